@@ -1,0 +1,21 @@
+// Tests that find every route by themselves, including any that's added later.
+import server/access_test { Customer }
+import server/request_search
+import server/scenarios
+import ./scenes/village { log_in, register, sign_up, with_server }
+
+// A resident with a router. If a test can't make a route work, send that route a request here.
+fn set_up_household(name: Str) -> Customer {
+  (admin, owner) = (log_in("admin"), sign_up(name))
+  _ = register(admin, "roof-{name}", name)
+  Customer { people: [owner], staff: [admin], staff_only: ["POST /routers"] }
+}
+
+test "no resident can see or change another's data" with scenarios {
+  set_time_limit(5m)
+  access_test.run(with_server, set_up_household)
+}
+
+test "no sequence of requests breaks a rule" (seed: request_search.Seed) with scenarios {
+  request_search.run(with_server, seed, set_up_household)
+}

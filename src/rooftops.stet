@@ -1,0 +1,18 @@
+// A rooftop router, and the household that it serves. It's called a Rooftop here, since a Router is
+// the server's list of routes.
+
+const name_characters = ascii_set("abcdefghijklmnopqrstuvwxyz0123456789-")
+
+// What people and neighboring routers call a router, such as "gurb-esglesia".
+pub type RouterName = Text
+  where 1 <= it.size <= 63 and it.skip(0, name_characters) == it.size,
+    "must be 1 to 63 lower-case letters, digits or hyphens"
+
+pub type Label = Text where 1 <= it.char_count() <= 200
+
+pub data Rooftop {
+  owner_id: Text,
+  household: Label,
+  address: Label,
+  is_gateway: Bool,  // It has its own connection to the internet.
+}

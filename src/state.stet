@@ -1,0 +1,32 @@
+// The stored data, and the rules that every change to it has to pass.
+import server/saved_state { Tx }
+import server/store
+import ./rooftops { Rooftop }
+
+const max_routers = 5_000
+
+pub type State {
+  pub rooftops: store.Table<Text, Rooftop> = store.Table(),  // by the router's name
+}
+
+pub State is store.Tables
+
+pub const database = saved_state.Database<State>.new()
+
+pub State is saved_state.Stored {
+  keeps_members = true
+
+  fn rules(before: State, after: State, edit tx: Tx) {
+    State { rooftops } = after  // A new table won't compile until it's listed here.
+
+    // Other rows refer to a router by its name, so that must never pass to another roof.
+    are_kept = rooftops.all_changes(before.rooftops, (_, _, new) => new is not none)
+    tx.guard_rule("a router is never forgotten", are_kept)
+
+    tx.guard_rule(
+      "the number of routers is limited",
+      rooftops.size() <= max_routers,
+      message: "The network has too many routers.",
+    )
+  }
+}

@@ -1,0 +1,30 @@
+// These tests break each rule in `State.rules` on purpose. The routes never do, so nothing else
+// would notice if a rule were weakened or removed.
+
+// Returns whether the rules let `user_id` make this edit.
+fn is_allowed(before: State, user_id: Str, make_edit: fn(edit State)) -> Bool {
+  var after = copy before, tx = saved_state.fake_tx(user_id, Moment.epoch())
+  make_edit(edit after)
+  saved_state.run_rules(before, after, edit tx)
+  tx.broken_rule is none
+}
+
+fn add_rooftop(edit state: State, name: Str) {
+  rooftop = Rooftop { owner_id: "ona", household: "Ona", address: "Gurb", is_gateway: false }
+  state.rooftops.insert(name, rooftop)
+}
+
+fn with_rooftops(count: Int) -> State {
+  var state = State {}
+  for number in 0..count { add_rooftop(edit state, "r{number}") }
+  state
+}
+
+test "a router is never forgotten" {
+  expect not is_allowed(with_rooftops(1), "ona", state => state.rooftops.remove("r0"))
+}
+
+test "there are at most 5,000 routers" {
+  expect is_allowed(with_rooftops(4_999), "ona", state => add_rooftop(edit state, "last"))
+  expect not is_allowed(with_rooftops(5_000), "ona", state => add_rooftop(edit state, "last"))
+}
