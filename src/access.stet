@@ -1,6 +1,10 @@
 // Who may do what. A handler's first parameter is one of the callers here.
+import error
 import json { Json }
+import server/http { SignedIn }
 import server/verbs
+import ./rooftops { Rooftop }
+import ./state { State }
 
 const volunteer_rank = 1
 const coordinator_rank = 2
@@ -16,3 +20,17 @@ pub table Role | rank: Int {
 pub Role is Json
 
 pub type Volunteer = verbs.HasRole<Text, volunteer_rank>
+pub type Coordinator = http.Staff<Text>  // main sets the staff's role.
+
+pub fn sees_every_router(caller: SignedIn<Text>) -> Bool { caller.role >= volunteer_rank }
+
+// To a resident, someone else's router gets 404, as if it didn't exist.
+pub fn visible_rooftop(state: State, caller: SignedIn<Text>, name: Str) -> Rooftop {
+  claim if succeeds {
+    caller.role >= volunteer_rank or result.owner_id == caller.id
+  }
+
+  rooftop = error.found(state.rooftops.get(name))
+  if not sees_every_router(caller) and rooftop.owner_id != caller.id { fail error.not_found() }
+  rooftop
+}

@@ -2,13 +2,19 @@
 import server/access_test { Customer }
 import server/request_search
 import server/scenarios
-import ./scenes/village { log_in, register, sign_up, with_server }
+import ./scenes/village { log_in, register, set_role, sign_up, with_server }
 
 // A resident with a router. If a test can't make a route work, send that route a request here.
 fn set_up_household(name: Str) -> Customer {
-  (admin, owner) = (log_in("admin"), sign_up(name))
+  (admin, owner, spare) = (log_in("admin"), sign_up(name), log_in(name))
+  _ = set_role(admin, name, "resident")
   _ = register(admin, "roof-{name}", name)
-  Customer { people: [owner], staff: [admin], staff_only: ["POST /routers"] }
+  Customer {
+    people: [owner],
+    staff: [admin],
+    staff_only: ["POST /routers", "PATCH /routers/:name", "/members/*"],
+    leavers: [(spare, spare.new_request("POST", "/logout", ""))],
+  }
 }
 
 test "no resident can see or change another's data" with scenarios {

@@ -5,8 +5,15 @@ import ./rooftops { Rooftop }
 
 const max_routers = 5_000
 
+pub data RooftopIndexes { owner_id: store.Index<Text> }
+
+pub RooftopIndexes is store.Indexes<Text, Rooftop> {
+  fn add_keys(edit self, _name: Text, rooftop: Rooftop) { @owner_id.add(rooftop.owner_id) }
+}
+
 pub type State {
-  pub rooftops: store.Table<Text, Rooftop> = store.Table(),  // by the router's name
+  // A rooftop's key is its router's name.
+  pub rooftops: store.Table<Text, Rooftop, store.InMemory, RooftopIndexes> = store.Table(),
 }
 
 pub State is store.Tables

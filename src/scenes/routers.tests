@@ -1,5 +1,5 @@
 import server/scenarios { power_loss, start }
-import ./village { log_in, register, sign_up, with_server }
+import ./village { appoint, log_in, register, set_role, sign_up, with_server }
 
 test "a router is registered once, for a member, under a plain name" with scenarios {
   with_server(() => {
@@ -12,5 +12,45 @@ test "a router is registered once, for a member, under a plain name" with scenar
     power_loss()
     start([])
     expect register(admin, "mill", "ona").text_at("error") == "taken"
+  })
+}
+
+test "residents see their own routers, and volunteers see them all" with scenarios {
+  with_server(() => {
+    (vera, ona, pau) = (appoint("vera", "volunteer"), sign_up("ona"), sign_up("pau"))
+    _ = register(vera, "mill", "ona")
+    _ = register(vera, "farm", "pau")
+    expect ona.get("/routers").int_at("routers.size") == 1
+    expect ona.get("/routers/mill").text_at("address") == "Carrer mill, 1"
+    expect pau.get("/routers/mill").status() == 404
+
+    first = vera.get("/routers?limit=1")
+    expect first.text_at("routers.0.name") == "farm"
+    expect vera.get("/routers?from={first.text_at("next")}").text_at("routers.0.name") == "mill"
+  })
+}
+
+test "only a coordinator gives a router to another owner" with scenarios {
+  with_server(() => {
+    (cora, vera) = (appoint("cora", "coordinator"), appoint("vera", "volunteer"))
+    (ona, pau) = (sign_up("ona"), sign_up("pau"))
+    _ = register(vera, "mill", "ona")
+    for by in [ona, vera] {
+      expect by.patch("/routers/mill", `{"owner":"pau"}`).status() == 403
+    }
+
+    expect cora.patch("/routers/mill", `{"owner":"pau"}`).text_at("household") == "Can mill"
+    expect ona.get("/routers/mill").status() == 404
+    expect pau.get("/routers/mill").status() == 200
+  })
+}
+
+test "nobody promotes themselves, and a demotion applies at once" with scenarios {
+  with_server(() => {
+    (cora, vera) = (appoint("cora", "coordinator"), appoint("vera", "volunteer"))
+    expect set_role(vera, "vera", "coordinator").status() == 403
+    expect set_role(cora, "vera", "admin").status() == 403
+    expect set_role(cora, "vera", "resident").status() == 204
+    expect register(vera, "mill", "vera").status() == 403
   })
 }

@@ -19,6 +19,16 @@ pub fn sign_up(name: Str) -> TestClient { enter("/join", name) }
 
 pub fn log_in(name: Str) -> TestClient { enter("/login", name) }
 
+pub fn set_role(by: TestClient, name: Str, role: Str) -> Reply {
+  by.put("/members/{name}/role", json.object().put("role", role).finish())
+}
+
+pub fn appoint(name: Str, role: Str) -> TestClient {
+  member = sign_up(name)
+  expect set_role(log_in("admin"), name, role).status() == 204
+  member
+}
+
 pub fn register(by: TestClient, name: Str, owner: Str, is_gateway: Bool = false) -> Reply {
   body = json.object()
     .put("name", name)

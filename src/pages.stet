@@ -1,0 +1,7 @@
+// Lists are sent a page at a time.
+import server/http
+
+pub type PageSize = Int where 1 <= it <= 200
+
+// `from` is the `next` of the page before.
+pub data PageQuery is http.Query { from: Text = "", limit: PageSize = 50 }
