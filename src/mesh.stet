@@ -1,0 +1,122 @@
+// Which routers have a route to the internet, and which would lose it. Routers are numbered here,
+// and network.stet gives them their names.
+
+// `neighbors[a]` lists the routers that can relay through router a.
+pub data Mesh { gateways: List<Size>, neighbors: List<List<Size>> }
+  where every gateway in gateways { gateway < neighbors.size },
+    every list in neighbors {
+      every neighbor in list { neighbor < neighbors.size }
+    }
+
+// What isn't working.
+pub type Outage = nothing | router(Size) | links(hub: Size, peers: List<Size>)
+
+fn Outage.stops(self, router: Int) -> Bool { self is :router(stopped) and stopped == router }
+
+fn Outage.breaks(self, a: Size, b: Size) -> Bool {
+  match self {
+    :nothing => false
+    :router(stopped) => a == stopped or b == stopped
+    :links(hub, peers) => (a == hub and peers.has(b)) or (b == hub and peers.has(a))
+  }
+}
+
+// Whether a chain of `hops` working links leads to this router from a working gateway.
+spec fn Mesh.has_route(self, outage: Outage, router: Size, hops: Int) -> Bool {
+  if hops <= 0 {
+    return hops == 0 and @gateways.has(router) and not outage.stops(router)
+  }
+
+  any relay in 0..@neighbors.size {
+    @neighbors[relay].has(router)
+      and not outage.breaks(relay, router)
+      and @has_route(outage, relay, hops - 1)
+  }
+}
+
+// Whether the search has gone on from `relay` to each router that it can serve.
+spec fn Mesh.is_followed(self, outage: Outage, hops: [Int?], relay: Size) -> Bool {
+  relay < @neighbors.size and every next in @neighbors[relay] {
+    outage.breaks(relay, next) or (next < hops.size and hops[next] is not none)
+  }
+}
+
+// How many hops each router is from a gateway during the outage, or none if it has no route.
+pub fn Mesh.hops(self, outage: Outage) -> List<Int?> {
+  claim result.size == @neighbors.size
+  claim every router in 0..result.size {
+    if result[router] is some(count) { @has_route(outage, router, count) }
+  }
+
+  claim every router in 0..result.size {
+    every count: Int {
+      if @has_route(outage, router, count) { result[router] is not none }
+    }
+  }
+
+  var hops: List<Int?> = List.filled(@neighbors.size, none), found = List<Size>(), done = 0
+  for at, gateway in @gateways {
+    invariant every router in @gateways[..at] { outage.stops(router) or hops[router] is not none }
+    invariant every router in 0..hops.size { hops[router] is none or found.has(router) }
+
+    if not outage.stops(gateway) {
+      hops[gateway] = 0
+      found.push(gateway)
+    }
+  }
+
+  while done < found.size {
+    invariant every router in @gateways { outage.stops(router) or hops[router] is not none }
+    invariant every router in 0..hops.size { hops[router] is none or found.has(router) }
+    invariant every at in 0..done { @is_followed(outage, hops, found[at]) }
+
+    relay = found[done]
+    count = hops[relay] else panic("a router that was found has a route")
+    for position, next in @neighbors[relay] {
+      invariant done < found.size and found[done] == relay
+      invariant every router in @gateways { outage.stops(router) or hops[router] is not none }
+      invariant every router in 0..hops.size { hops[router] is none or found.has(router) }
+      invariant every at in 0..done { @is_followed(outage, hops, found[at]) }
+      invariant every router in @neighbors[relay][..position] {
+        outage.breaks(relay, router) or hops[router] is not none
+      }
+
+      if hops[next] is none and not outage.breaks(relay, next) {
+        hops[next] = count + 1
+        found.push(next)
+      }
+    }
+
+    done += 1
+  }
+
+  prove every router in 0..hops.size {
+    every count: Int {
+      if @has_route(outage, router, count) { hops[router] is not none }
+    }
+  } by {
+    misses_no_route(self, outage, hops, router, count)
+  }
+
+  hops
+}
+
+// A search that starts from every gateway and follows every link finds each route, by induction on
+// the route's length.
+proof fn misses_no_route(mesh: Mesh, outage: Outage, hops: [Int?], router: Size, count: Int) {
+  require hops.size == mesh.neighbors.size, router < hops.size
+  require every gateway in mesh.gateways { outage.stops(gateway) or hops[gateway] is not none }
+  require every relay in 0..hops.size {
+    hops[relay] is none or mesh.is_followed(outage, hops, relay)
+  }
+
+  claim if mesh.has_route(outage, router, count) { hops[router] is not none }
+
+  if count > 0 {
+    prove every relay in 0..hops.size {
+      if mesh.has_route(outage, relay, count - 1) { hops[relay] is not none }
+    } by {
+      misses_no_route(mesh, outage, hops, relay, count - 1)
+    }
+  }
+}
