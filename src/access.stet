@@ -1,7 +1,9 @@
 // Who may do what. A handler's first parameter is one of the callers here.
 import error
 import json { Json }
+import server/api_keys
 import server/http { SignedIn }
+import server/saved_state { Tx }
 import server/verbs
 import ./rooftops { Rooftop }
 import ./state { State }
@@ -33,4 +35,10 @@ pub fn visible_rooftop(state: State, caller: SignedIn<Text>, name: Str) -> Rooft
   rooftop = error.found(state.rooftops.get(name))
   if not sees_every_router(caller) and rooftop.owner_id != caller.id { fail error.not_found() }
   rooftop
+}
+
+// The name of the router whose key signed this request in. To server/api_keys, each router is a
+// team.
+pub fn calling_router(tx: Tx, caller: SignedIn<Text>) -> Text {
+  api_keys.team_of(tx.members, caller) else fail error.new(401, code: "key_revoked")
 }

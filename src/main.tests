@@ -2,17 +2,19 @@
 import server/access_test { Customer }
 import server/request_search
 import server/scenarios
-import ./scenes/village { log_in, register, set_role, sign_up, with_server }
+import ./scenes/village { device, log_in, register, set_role, sign_up, with_server }
 
 // A resident with a router. If a test can't make a route work, send that route a request here.
 fn set_up_household(name: Str) -> Customer {
   (admin, owner, spare) = (log_in("admin"), sign_up(name), log_in(name))
   _ = set_role(admin, name, "resident")
-  _ = register(admin, "roof-{name}", name)
+  roof = device(register(admin, "roof-{name}", name))
+  _ = roof.post("/device/check-in", `{"links":[]}`)
+  _ = spare.get("/routers/roof-{name}")
   Customer {
-    people: [owner],
+    people: [owner, roof],
     staff: [admin],
-    staff_only: ["POST /routers", "PATCH /routers/:name", "/members/*"],
+    staff_only: ["POST /routers", "PATCH /routers/:name", "/routers/:name/key", "/members/*"],
     leavers: [(spare, spare.new_request("POST", "/logout", ""))],
   }
 }

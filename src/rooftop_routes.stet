@@ -1,6 +1,8 @@
 // The routes by which people register routers and look after them.
 import error
 import json { Json }
+import server/api_keys
+import server/auth
 import server/http { Created, Reply, Request, Response, SignedIn }
 import server/saved_state { Tx }
 import server/verbs { Verbs }
@@ -14,14 +16,34 @@ pub fn add_routes(edit router: http.Router<Text>) {
   router.read("GET /routers", list)
   router.read("GET /routers/:name", show)
   router.write("PATCH /routers/:name", correct)
+  router.write("POST /routers/:name/key", replace_key)
+  router.write("DELETE /routers/:name/key", retire)
 }
 
-data RooftopView { name: Text, owner_id: Text, household: Text, address: Text, is_gateway: Bool }
+data RooftopView {
+  name: Text,
+  owner_id: Text,
+  household: Text,
+  address: Text,
+  is_gateway: Bool,
+  is_retired: Bool,
+  checked_in_at: Moment?,
+  links: List<RouterName>,
+}
+
 RooftopView is Json { writes_null = true }
 
 fn view(name: Str, rooftop: Rooftop) -> RooftopView {
-  Rooftop { owner_id, household, address, is_gateway } = rooftop
-  RooftopView { name, owner_id, household, address, is_gateway }
+  RooftopView {
+    name,
+    owner_id: rooftop.owner_id,
+    household: rooftop.household,
+    address: rooftop.address,
+    is_gateway: rooftop.is_gateway,
+    is_retired: rooftop.is_retired,
+    checked_in_at: rooftop.last_check_in?.at,
+    links: rooftop.last_check_in?.links else [],
+  }
 }
 
 data Registration is Json {
@@ -38,8 +60,21 @@ fn register(by: Volunteer, request: Request, registration: Registration) -> Resp
     if state.rooftops.has(name) { fail error.conflict("a router has that name", code: "taken") }
     rooftop = Rooftop { owner_id: id_of_owner(tx, owner), household, address, is_gateway }
     state.rooftops.insert(name, rooftop)
-    Created(view(name, rooftop)).respond()
+    with_new_key(Created(view(name, rooftop)).respond(), edit tx, by.caller, name)
   })
+}
+
+// Gives the router a key in place of any that it had. This response is the only copy.
+fn with_new_key(
+  take response: Response,
+  edit tx: Tx,
+  caller: SignedIn<Text>,
+  name: Str,
+) -> Response {
+  token = auth.new_prefixed_token("router_")
+  api_keys.revoke_team_keys(edit tx, name)
+  _ = api_keys.add(edit tx, caller, name, token, rights: :team(name))
+  response.with_token("key", token)
 }
 
 fn id_of_owner(tx: Tx, name: Str) -> Text {
@@ -85,5 +120,24 @@ fn correct(
     if correction.is_gateway is some(is_gateway) { rooftop.is_gateway = is_gateway }
     state.rooftops.put(name, rooftop)
     http.json_of(200, view(name, rooftop))
+  })
+}
+
+// Whoever has a router's key can invent backup routes for it, and so avoid the need for an
+// approval. That's why a volunteer can't replace one.
+fn replace_key(by: Coordinator, request: Request, name: RouterName) -> Response {
+  database.write(request, by, (state, tx) => {
+    rooftop = Rooftop { ..error.found(state.rooftops.get(name)), is_retired: false }
+    state.rooftops.put(name, rooftop)
+    with_new_key(Created(view(name, rooftop)).respond(), edit tx, http.caller_of_staff(by), name)
+  })
+}
+
+fn retire(by: Coordinator, request: Request, name: RouterName) -> Response {
+  database.write(request, by, (state, tx) => {
+    rooftop = error.found(state.rooftops.get(name))
+    state.rooftops.put(name, Rooftop { ..rooftop, is_retired: true, last_check_in: none })
+    api_keys.revoke_team_keys(edit tx, name)
+    http.empty(204)
   })
 }

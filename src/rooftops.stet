@@ -10,9 +10,21 @@ pub type RouterName = Text
 
 pub type Label = Text where 1 <= it.char_count() <= 200
 
+pub const max_links = 200
+
+pub type Links = List<RouterName> where it.size <= max_links
+
+pub data CheckIn {
+  at: Moment,
+  links: Links,      // the neighbors that it could reach
+  has_uplink: Bool,  // Its own connection to the internet worked. Only a gateway is believed.
+}
+
 pub data Rooftop {
   owner_id: Text,
   household: Label,
   address: Label,
-  is_gateway: Bool,  // It has its own connection to the internet.
+  is_gateway: Bool,          // It has its own connection to the internet.
+  is_retired: Bool = false,  // It has no key, and is no part of the network.
+  last_check_in: CheckIn? = none,
 }

@@ -20,6 +20,11 @@ pub State is store.Tables
 
 pub const database = saved_state.Database<State>.new()
 
+// For a name that comes from a saved row or a key.
+pub fn State.rooftop(self, name: Str) -> Rooftop {
+  @rooftops.get(name) else panic("a router is never forgotten")
+}
+
 pub State is saved_state.Stored {
   keeps_members = true
 

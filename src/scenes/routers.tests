@@ -1,5 +1,5 @@
 import server/scenarios { power_loss, start }
-import ./village { appoint, log_in, register, set_role, sign_up, with_server }
+import ./village { appoint, device, log_in, register, set_role, sign_up, with_server }
 
 test "a router is registered once, for a member, under a plain name" with scenarios {
   with_server(() => {
@@ -52,5 +52,28 @@ test "nobody promotes themselves, and a demotion applies at once" with scenarios
     expect set_role(cora, "vera", "admin").status() == 403
     expect set_role(cora, "vera", "resident").status() == 204
     expect register(vera, "mill", "vera").status() == 403
+  })
+}
+
+test "only a router's current key speaks for it, and the key can do nothing else" with scenarios {
+  with_server(() => {
+    (cora, vera) = (appoint("cora", "coordinator"), appoint("vera", "volunteer"))
+    mill = device(register(vera, "mill", "vera"))
+    status = `{"links":["farm"]}`
+    expect mill.post("/device/check-in", status).status() == 200
+    expect vera.get("/routers/mill").json_at("links") == `["farm"]`
+    expect vera.post("/device/check-in", status).status() == 401
+    expect mill.get("/routers").status() == 401
+
+    expect vera.post("/routers/mill/key", "").status() == 403
+    replacement = device(cora.post("/routers/mill/key", ""))
+    expect mill.post("/device/check-in", status).status() == 401
+    expect replacement.post("/device/check-in", status).status() == 200
+
+    expect vera.delete("/routers/mill/key").status() == 403
+    expect cora.delete("/routers/mill/key").status() == 204
+    expect replacement.post("/device/check-in", status).status() == 401
+    expect vera.get("/routers/mill").json_at("is_retired") == "true"
+    expect cora.post("/routers/mill/key", "").json_at("is_retired") == "false"
   })
 }

@@ -38,3 +38,8 @@ pub fn register(by: TestClient, name: Str, owner: Str, is_gateway: Bool = false)
     .put("is_gateway", is_gateway)
   by.post("/routers", body.finish())
 }
+
+// The router that a reply has just given a key.
+pub fn device(reply: Reply) -> TestClient {
+  as_user(reply.text_at("name")).with_header("authorization", "Bearer {reply.text_at("key")}")
+}
