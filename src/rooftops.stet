@@ -28,3 +28,12 @@ pub data Rooftop {
   is_retired: Bool = false,  // It has no key, and is no part of the network.
   last_check_in: CheckIn? = none,
 }
+
+// Routers check in every minute, so this allows for a few lost calls.
+pub const silent_after = 5m
+
+// A check-in may be a little newer than a reader's `now`. If it's much newer, the clock has been
+// set back, and its age is unknown.
+pub fn Rooftop.is_silent(self, now: Moment) -> Bool {
+  not (@last_check_in is some(last) and now - silent_after < last.at <= now + 1m)
+}

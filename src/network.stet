@@ -1,0 +1,122 @@
+// The network at one moment, as the routers' check-ins describe it, and what an action would do to
+// it.
+//
+// Doubt counts against a change. A link is a route only if both ends have reported it lately. But a
+// router that has no such route may still be online, so it's counted as cut off along with any
+// router that it might be linked to.
+import graph
+import ./actions { Action }
+import ./mesh { Mesh, Outage }
+import ./rooftops { Rooftop }
+
+pub type Network {
+  numbers: Map<Text, Size>,
+  nodes: List<Node>,
+  mesh: Mesh,
+  hops: List<Int?>,
+  doubtful_links: List<List<Size>>,
+}
+
+// What the network needs to know of a router. `links` is sorted.
+data Node { name: Text, is_silent: Bool, has_uplink: Bool, links: List<Size> }
+
+fn Node.new(name: Str, rooftop: Rooftop, numbers: Map<Text, Size>, now: Moment) -> Node {
+  var node = Node { name, is_silent: rooftop.is_silent(now), has_uplink: false, links: [] }
+  if rooftop.last_check_in is some(check_in) {
+    node.has_uplink = rooftop.is_gateway and check_in.has_uplink
+    node.links = check_in.links.filter_map(neighbor => numbers.get(neighbor)).sorted()
+  }
+
+  node
+}
+
+fn Node.reports(self, number: Size) -> Bool {
+  @links.get(@links.partition_point(link => link < number)) == number
+}
+
+pub fn Network.new(rooftops: [(Text, Rooftop)], now: Moment) -> Network {
+  var numbers = Map<Text, Size>(), nodes = List<Node>()
+  for (name, rooftop) in rooftops {
+    if not rooftop.is_retired { numbers[name] = numbers.size }
+  }
+
+  for (name, rooftop) in rooftops {
+    if not rooftop.is_retired { nodes.push(Node(name, rooftop, numbers, now)) }
+  }
+
+  var gateways = List<Size>()
+  var neighbors = List.filled(nodes.size, List<Size>())
+  var doubtful_links = List.filled(nodes.size, List<Size>())
+  for near, node in nodes {
+    if node.has_uplink and not node.is_silent { gateways.push(near) }
+    for far in node.links {
+      is_mutual = nodes[far].reports(near)
+      if is_mutual and not node.is_silent and not nodes[far].is_silent {
+        neighbors[near].push(far)
+      } else if is_mutual or not node.is_silent {
+        doubtful_links[near].push(far)
+        doubtful_links[far].push(near)
+      }
+    }
+  }
+
+  confirmed = Mesh { gateways, neighbors }
+  Network { numbers, nodes, hops: confirmed.hops(:nothing), mesh: confirmed, doubtful_links }
+}
+
+// How far the router is from a gateway, or none if it has no confirmed route.
+pub fn Network.hops_of(self, name: Str) -> Int? { @hops[try @numbers.get(name)] }
+
+// A router that acts in a change, or is cut off by it.
+pub data Affected { router: Text, hops: Int?, is_cut_off: Bool }
+
+// `affected` is in order, with the far ends first.
+pub data Impact { affected: List<Affected> }
+
+pub fn Network.impact(self, action: Action) -> Impact {
+  actors = Set.of(action.actors())
+  during = @mesh.hops(@outage(action))
+
+  // A retired router is no part of the network, so it has no route.
+  var affected = actors.filter_map(name => {
+    if @numbers.has(name) { none } else { Affected { router: name, hops: none, is_cut_off: true } }
+  })
+
+  var stranded = List<Size>()
+  for number, node in @nodes {
+    if during[number] is none and (@hops[number] is not none or actors.has(node.name)) {
+      stranded.push(number)
+    }
+  }
+
+  cut_off = graph.reachable(stranded, number => @unrouted_neighbors(number))
+  for number, node in @nodes {
+    is_cut_off = cut_off.has(number)
+    if is_cut_off or actors.has(node.name) {
+      affected.push(Affected { router: node.name, hops: @hops[number], is_cut_off })
+    }
+  }
+
+  affected.sort_by_int(each => -(each.hops else @nodes.size))
+  Impact { affected }
+}
+
+fn Network.unrouted_neighbors(self, number: Size) -> List<Size> {
+  (@mesh.neighbors[number] + @doubtful_links[number]).filter(neighbor => @hops[neighbor] is none)
+}
+
+fn Network.outage(self, action: Action) -> Outage {
+  number = @numbers.get(action.router()) else return :nothing
+  match action {
+    :restart(_) => :router(number)
+    :retune(retune) =>
+      :links(hub: number, peers: retune.peers.filter_map(peer => @numbers.get(peer)))
+  }
+}
+
+// The households that would be cut off for someone else's router.
+pub fn Impact.bystanders(self, action: Action) -> List<Text> {
+  @affected
+    .filter(each => each.is_cut_off and each.router != action.router())
+    .map(each => each.router)
+}
