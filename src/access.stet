@@ -37,6 +37,17 @@ pub fn visible_rooftop(state: State, caller: SignedIn<Text>, name: Str) -> Rooft
   rooftop
 }
 
+pub fn own_rooftop(state: State, caller: SignedIn<Text>, name: Str) -> Rooftop {
+  claim if succeeds { result.owner_id == caller.id }
+
+  rooftop = visible_rooftop(state, caller, name)
+  if rooftop.owner_id != caller.id {
+    fail error.forbidden("only its owner may", code: "not_owner")
+  }
+
+  rooftop
+}
+
 // The name of the router whose key signed this request in. To server/api_keys, each router is a
 // team.
 pub fn calling_router(tx: Tx, caller: SignedIn<Text>) -> Text {

@@ -5,9 +5,11 @@
 // router that has no such route may still be online, so it's counted as cut off along with any
 // router that it might be linked to.
 import graph
+import time { Hour }
 import ./actions { Action }
 import ./mesh { Mesh, Outage }
 import ./rooftops { Rooftop }
+import ./slots { Hours }
 
 pub type Network {
   numbers: Map<Text, Size>,
@@ -18,10 +20,17 @@ pub type Network {
 }
 
 // What the network needs to know of a router. `links` is sorted.
-data Node { name: Text, is_silent: Bool, has_uplink: Bool, links: List<Size> }
+data Node { name: Text, hours: Hours, is_silent: Bool, has_uplink: Bool, links: List<Size> }
 
 fn Node.new(name: Str, rooftop: Rooftop, numbers: Map<Text, Size>, now: Moment) -> Node {
-  var node = Node { name, is_silent: rooftop.is_silent(now), has_uplink: false, links: [] }
+  var node = Node {
+    name,
+    hours: rooftop.accepted_hours(),
+    is_silent: rooftop.is_silent(now),
+    has_uplink: false,
+    links: [],
+  }
+
   if rooftop.last_check_in is some(check_in) {
     node.has_uplink = rooftop.is_gateway and check_in.has_uplink
     node.links = check_in.links.filter_map(neighbor => numbers.get(neighbor)).sorted()
@@ -70,8 +79,8 @@ pub fn Network.hops_of(self, name: Str) -> Int? { @hops[try @numbers.get(name)] 
 // A router that acts in a change, or is cut off by it.
 pub data Affected { router: Text, hops: Int?, is_cut_off: Bool }
 
-// `affected` is in order, with the far ends first.
-pub data Impact { affected: List<Affected> }
+// `affected` is in order, with the far ends first. `hours` are those that all their owners accept.
+pub data Impact { affected: List<Affected>, hours: List<Hour> }
 
 pub fn Network.impact(self, action: Action) -> Impact {
   actors = Set.of(action.actors())
@@ -90,15 +99,17 @@ pub fn Network.impact(self, action: Action) -> Impact {
   }
 
   cut_off = graph.reachable(stranded, number => @unrouted_neighbors(number))
+  var hours: List<Hour> = slots.any_hour
   for number, node in @nodes {
     is_cut_off = cut_off.has(number)
     if is_cut_off or actors.has(node.name) {
       affected.push(Affected { router: node.name, hops: @hops[number], is_cut_off })
+      hours.retain(hour => node.hours.has(hour))
     }
   }
 
   affected.sort_by_int(each => -(each.hops else @nodes.size))
-  Impact { affected }
+  Impact { affected, hours }
 }
 
 fn Network.unrouted_neighbors(self, number: Size) -> List<Size> {

@@ -59,6 +59,15 @@ test "links to itself, to strangers and to retired routers are ignored" {
     == [Affected { router: "gone", hops: none, is_cut_off: true }]
 }
 
+test "the hours are those that every affected owner accepts" {
+  var rooftops = [roof("gate", ["a"]), roof("a", ["gate", "b"]), roof("b", ["a"])]
+  rooftops[0].1.hours = [12]
+  rooftops[1].1.hours = [4, 2, 3]
+  rooftops[2].1.hours = [3, 4, 5]
+  expect Network(rooftops, monday).impact(restart("a")).hours == [3, 4]
+  expect Network(rooftops, monday).impact(retune("a", ["gate"])).hours.is_empty()
+}
+
 const names = ["gate-1", "gate-2", "a", "b", "c", "d", "e"]
 type Number = Int where 0 <= it < 7
 

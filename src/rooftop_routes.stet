@@ -9,6 +9,7 @@ import server/verbs { Verbs }
 import ./access { Coordinator, Volunteer }
 import ./pages { PageQuery }
 import ./rooftops { Label, Rooftop, RouterName }
+import ./slots { Hours }
 import ./state { database }
 
 pub fn add_routes(edit router: http.Router<Text>) {
@@ -16,6 +17,7 @@ pub fn add_routes(edit router: http.Router<Text>) {
   router.read("GET /routers", list)
   router.read("GET /routers/:name", show)
   router.write("PATCH /routers/:name", correct)
+  router.write("PUT /routers/:name/hours", set_hours)
   router.write("POST /routers/:name/key", replace_key)
   router.write("DELETE /routers/:name/key", retire)
 }
@@ -27,6 +29,7 @@ data RooftopView {
   address: Text,
   is_gateway: Bool,
   is_retired: Bool,
+  hours: Hours,
   checked_in_at: Moment?,
   links: List<RouterName>,
 }
@@ -41,6 +44,7 @@ fn view(name: Str, rooftop: Rooftop) -> RooftopView {
     address: rooftop.address,
     is_gateway: rooftop.is_gateway,
     is_retired: rooftop.is_retired,
+    hours: rooftop.accepted_hours(),
     checked_in_at: rooftop.last_check_in?.at,
     links: rooftop.last_check_in?.links else [],
   }
@@ -118,6 +122,21 @@ fn correct(
     if correction.household is some(household) { rooftop.household = household }
     if correction.address is some(address) { rooftop.address = address }
     if correction.is_gateway is some(is_gateway) { rooftop.is_gateway = is_gateway }
+    state.rooftops.put(name, rooftop)
+    http.json_of(200, view(name, rooftop))
+  })
+}
+
+data NewHours is Json { hours: Hours }
+
+fn set_hours(
+  caller: SignedIn<Text>,
+  request: Request,
+  name: RouterName,
+  new: NewHours,
+) -> Response {
+  database.write(request, caller, (state, _) => {
+    rooftop = Rooftop { ..access.own_rooftop(state, caller, name), hours: new.hours }
     state.rooftops.put(name, rooftop)
     http.json_of(200, view(name, rooftop))
   })

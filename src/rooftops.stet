@@ -1,5 +1,6 @@
 // A rooftop router, and the household that it serves. It's called a Rooftop here, since a Router is
 // the server's list of routes.
+import ./slots { Hours }
 
 const name_characters = ascii_set("abcdefghijklmnopqrstuvwxyz0123456789-")
 
@@ -26,8 +27,11 @@ pub data Rooftop {
   address: Label,
   is_gateway: Bool,          // It has its own connection to the internet.
   is_retired: Bool = false,  // It has no key, and is no part of the network.
+  hours: Hours? = none,      // when the owner accepts a disturbance, if they've said
   last_check_in: CheckIn? = none,
 }
+
+pub fn Rooftop.accepted_hours(self) -> Hours { @hours else slots.any_hour }
 
 // Routers check in every minute, so this allows for a few lost calls.
 pub const silent_after = 5m

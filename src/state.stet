@@ -35,6 +35,12 @@ pub State is saved_state.Stored {
     are_kept = rooftops.all_changes(before.rooftops, (_, _, new) => new is not none)
     tx.guard_rule("a router is never forgotten", are_kept)
 
+    by_owner = rooftops.all_changes(before.rooftops, (_, was, now) => {
+      was?.hours == now?.hours or was?.owner_id == tx.user_id
+    })
+
+    tx.guard_rule("only its owner sets a router's hours", by_owner)
+
     tx.guard_rule(
       "the number of routers is limited",
       rooftops.size() <= max_routers,

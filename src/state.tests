@@ -28,3 +28,12 @@ test "there are at most 5,000 routers" {
   expect is_allowed(with_rooftops(4_999), "ona", state => add_rooftop(edit state, "last"))
   expect not is_allowed(with_rooftops(5_000), "ona", state => add_rooftop(edit state, "last"))
 }
+
+test "only its owner sets a router's hours" {
+  user_id = each("ona", "pau", "")
+  allowed = is_allowed(with_rooftops(1), user_id, state => {
+    _ = state.rooftops.update("r0", rooftop => { rooftop.hours = [3] })
+  })
+
+  expect allowed == (user_id == "ona")
+}

@@ -77,3 +77,16 @@ test "only a router's current key speaks for it, and the key can do nothing else
     expect cora.post("/routers/mill/key", "").json_at("is_retired") == "false"
   })
 }
+
+test "an owner sets their hours, and not even a coordinator can do it for them" with scenarios {
+  with_server(() => {
+    (cora, ona, pau) = (appoint("cora", "coordinator"), sign_up("ona"), sign_up("pau"))
+    expect register(cora, "mill", "ona").int_at("hours.size") == 24
+    expect ona.put("/routers/mill/hours", `{"hours":[23,0]}`).status() == 200
+    expect ona.put("/routers/mill/hours", `{"hours":[]}`).status() == 400
+    expect ona.put("/routers/mill/hours", `{"hours":[24]}`).status() == 400
+    expect pau.put("/routers/mill/hours", `{"hours":[9]}`).status() == 404
+    expect cora.put("/routers/mill/hours", `{"hours":[9]}`).status() == 403
+    expect ona.get("/routers/mill").json_at("hours") == "[23,0]"
+  })
+}
