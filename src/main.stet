@@ -12,12 +12,14 @@ import server/saved_state
 import ./access { Role }
 import ./accounts
 import ./device_routes
+import ./impact_routes
 import ./rooftop_routes
 import ./state { database }
 
 fn add_routes(edit router: http.Router<Text>) {
   accounts.add_routes(edit router)
   rooftop_routes.add_routes(edit router)
+  impact_routes.add_routes(edit router)
   device_routes.add_routes(edit router)
   router.health("/healthz", () => true)
 }

@@ -14,7 +14,14 @@ fn set_up_household(name: Str) -> Customer {
   Customer {
     people: [owner, roof],
     staff: [admin],
-    staff_only: ["POST /routers", "PATCH /routers/:name", "/routers/:name/key", "/members/*"],
+    staff_only: [
+      "POST /routers",
+      "PATCH /routers/:name",
+      "/routers/:name/key",
+      "/members/*",
+      "/routers/:name/dependents",
+      "/preview",
+    ],
     leavers: [(spare, spare.new_request("POST", "/logout", ""))],
   }
 }

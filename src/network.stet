@@ -131,3 +131,9 @@ pub fn Impact.bystanders(self, action: Action) -> List<Text> {
     .filter(each => each.is_cut_off and each.router != action.router())
     .map(each => each.router)
 }
+
+// The routers that nobody could repair from afar if the action went wrong.
+pub fn Impact.at_risk(self, action: Action) -> List<Text> {
+  actors = Set.of(action.actors())
+  @affected.filter(each => each.is_cut_off and actors.has(each.router)).map(each => each.router)
+}

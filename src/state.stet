@@ -1,6 +1,7 @@
 // The stored data, and the rules that every change to it has to pass.
 import server/saved_state { Tx }
 import server/store
+import ./network { Network }
 import ./rooftops { Rooftop }
 
 const max_routers = 5_000
@@ -24,6 +25,8 @@ pub const database = saved_state.Database<State>.new()
 pub fn State.rooftop(self, name: Str) -> Rooftop {
   @rooftops.get(name) else panic("a router is never forgotten")
 }
+
+pub fn State.network(self, now: Moment) -> Network { Network(@rooftops.all().to_list(), now) }
 
 pub State is saved_state.Stored {
   keeps_members = true

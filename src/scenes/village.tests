@@ -43,3 +43,89 @@ pub fn register(by: TestClient, name: Str, owner: Str, is_gateway: Bool = false)
 pub fn device(reply: Reply) -> TestClient {
   as_user(reply.text_at("name")).with_header("authorization", "Bearer {reply.text_at("key")}")
 }
+
+// East and west are each other's only backup, and only the tower is a gateway:
+//
+//     tower - east - mill - farm
+//         \ - west - /
+//
+// Cora is a coordinator and Vera is a volunteer. Ona owns the farm's router, and Pau the others.
+pub data Village {
+  cora: TestClient,
+  vera: TestClient,
+  ona: TestClient,
+  pau: TestClient,
+  devices: Map<Text, TestClient> = Map(),
+  links: List<(Text, Text)> = [],
+  switched_off: Set<Text> = Set(),
+}
+
+pub fn with_village(scene: fn(edit Village)) {
+  with_server(() => {
+    var town = Village {
+      cora: appoint("cora", "coordinator"),
+      vera: appoint("vera", "volunteer"),
+      ona: sign_up("ona"),
+      pau: sign_up("pau"),
+    }
+
+    town.add_router("tower", "pau", [])
+    town.add_router("east", "pau", ["tower"])
+    town.add_router("west", "pau", ["tower"])
+    town.add_router("mill", "pau", ["east", "west"])
+    town.add_router("farm", "ona", ["mill"])
+    scene(edit town)
+  })
+}
+
+pub fn Village.add_router(edit self, name: Str, owner: Str, neighbors: [Str]) {
+  @devices[name] = device(register(@vera, name, owner, is_gateway: name == "tower"))
+  for neighbor in neighbors {
+    @links.push((neighbor, name))
+    _ = @check_in(neighbor)
+  }
+
+  _ = @check_in(name)
+}
+
+pub fn Village.unlink(edit self, near: Str, far: Str) {
+  @links.retain(((a, b)) => a != near or b != far)
+  for name in [near, far] { _ = @check_in(name) }
+}
+
+pub fn Village.router(self, name: Str) -> TestClient {
+  @devices.get(name) else panic("the village has this router")
+}
+
+// Every router says that it has an uplink, which only the gateway should get away with.
+pub fn Village.check_in(self, name: Str) -> Reply {
+  links =
+    @links.filter(((a, b)) => a == name or b == name).map(((a, b)) => if a == name { b } else { a })
+  body = json.object().put("links", links).put("has_uplink", true)
+  reply = @router(name).post("/device/check-in", body.finish())
+  expect reply.status() == 200
+  reply
+}
+
+pub fn restart(router: Str) -> Text {
+  json.object().put("type", "restart").put("router", router).finish()
+}
+
+pub fn retune(router: Str, peer: Str) -> Text {
+  json.object()
+    .put("type", "retune")
+    .put("router", router)
+    .put("peers", ["{peer}"])
+    .object("settings", json.object().put("frequency_mhz", 5500).put("width_mhz", 20))
+    .object("fallback", json.object().put("frequency_mhz", 5180).put("width_mhz", 20))
+    .finish()
+}
+
+pub fn Village.preview(self, action: Str) -> Reply {
+  @vera.post("/preview", `{"action":` + action + "}")
+}
+
+// The routers in a list of objects, with spaces between them.
+pub fn routers_at(reply: Reply, path: Str) -> Text {
+  List.filled_by(reply.int_at("{path}.size"), at => reply.text_at("{path}.{at}.router")).join(" ")
+}
