@@ -1,5 +1,7 @@
 // Values that several modules' tests use.
 import ./actions { Action, Radio, Restart, Retune }
+import ./network { Affected, Impact }
+import ./slots
 import ./rooftops
 
 pub const monday = Moment.from_seconds(1_803_891_600)  // 2027-03-01, 10:00 in Catalonia
@@ -13,4 +15,13 @@ pub fn retune(router: Str, peers: [Str]) -> Action {
     settings: Radio { frequency_mhz: 5500, width_mhz: 40 },
     fallback: Radio { frequency_mhz: 5180, width_mhz: 20 },
   })
+}
+
+// What restarting the mill does, if the farm and the barn both depend on it.
+pub fn fork() -> Impact {
+  affected = [("farm", 2), ("barn", 2), ("mill", 1)].map(((router, hops)) => {
+    Affected { router, hops, is_cut_off: true }
+  })
+
+  Impact { affected, hours: slots.any_hour }
 }

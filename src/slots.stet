@@ -11,11 +11,12 @@ pub type Hours = List<Hour> where 1 <= it.size <= 24
 pub const any_hour: Hours = List.filled_by(24, hour => Hour(hour))
 
 const length = 15m
+pub const notice = 5m
 
 pub data Slot { switch_at: Moment } where switch_at.micros() % length.micros() == 0
 
 // Routers can be told to go ahead from this time.
-pub fn Slot.opens_at(self) -> Moment { @switch_at - 5m }
+pub fn Slot.opens_at(self) -> Moment { @switch_at - notice }
 
 // After this it's too late to tell them, since one might not check in again before the switch.
 pub fn Slot.release_by(self) -> Moment { @switch_at - 2m }

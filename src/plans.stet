@@ -1,0 +1,62 @@
+// One attempt at a change: its switching time, and the order in which routers are prepared for it.
+import ./network { Impact }
+import ./slots { Hours, Slot }
+
+pub data Step { router: Text, hops: Int, is_acknowledged: Bool = false }
+
+// All of a plan's routers share its slot, so linked routers can't be given different times.
+pub data Plan { slot: Slot, steps: List<Step> }
+
+// Routers at the same distance are prepared together, and have two check-ins in which to answer.
+const time_per_distance = 2m
+
+// Returns none if an affected router can't be reached, or the owners have no hour in common.
+pub fn draw_up(impact: Impact, taken: [Moment], now: Moment) -> Plan? {
+  claim if result is some(plan) {
+    not taken.has(plan.slot.switch_at) and plan.steps.all(step => not step.is_acknowledged)
+  }
+
+  hours = try Hours.of(copy impact.hours)
+  var steps = List<Step>()
+  for each in impact.affected {
+    steps.push(Step { router: each.router, hops: try each.hops })
+  }
+
+  distances = Set.of(steps.map(step => step.hops))
+  earliest = now + time_per_distance * distances.size + slots.notice
+  Plan { slot: slots.first_free(earliest, hours, taken), steps }
+}
+
+pub fn Plan.step_of(self, router: Str) -> read Step? {
+  @steps.first_where(step => step.router == router)
+}
+
+// A router gets its instructions only once everyone farther out has acknowledged theirs.
+pub fn Plan.is_turn_of(self, step: Step) -> Bool {
+  @steps.all(other => other.hops <= step.hops or other.is_acknowledged)
+}
+
+// Returns false if the router hasn't been asked.
+pub fn Plan.acknowledge(edit self, router: Str) -> Bool {
+  claim @slot == old @slot and @steps.size == (old @steps).size
+  claim every at, was in old @steps {
+    @steps[at] == was
+      or (was.router == router
+        and (old self).is_turn_of(was)
+        and @steps[at] == Step { ..was, is_acknowledged: true })
+  }
+
+  at = @steps.find_where(step => step.router == router) else return false
+  if not @is_turn_of(@steps[at]) { return false }
+  @steps[at].is_acknowledged = true
+  true
+}
+
+pub fn Plan.is_acknowledged_by(self, routers: [Text]) -> Bool {
+  claim result == every router in routers {
+    any step in @steps { step.router == router and step.is_acknowledged }
+  }
+
+  acknowledged = Set.of(@steps.filter(step => step.is_acknowledged).map(step => step.router))
+  routers.all(router => acknowledged.has(router))
+}
