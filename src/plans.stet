@@ -39,6 +39,7 @@ pub fn Plan.is_turn_of(self, step: Step) -> Bool {
 // Returns false if the router hasn't been asked.
 pub fn Plan.acknowledge(edit self, router: Str) -> Bool {
   claim @slot == old @slot and @steps.size == (old @steps).size
+  claim result or @steps == old @steps
   claim every at, was in old @steps {
     @steps[at] == was
       or (was.router == router

@@ -1,0 +1,156 @@
+// A proposed change, and how it moves from one stage to the next. Nothing here uses a port.
+import server/store
+import ./actions { Action }
+import ./network { Impact }
+import ./plans { Plan }
+import ./rooftops { Label }
+
+pub type Stage =
+  | waiting
+  | preparing(Plan)  // Routers are acknowledging their instructions.
+  | released(Plan)   // The actors are being told to go ahead.
+  | recalled(Plan)   // The go-ahead was withdrawn, but an actor may not hear that in time.
+  | ended(plan: Plan, was_recalled: Bool)
+  | canceled
+
+pub data Proposal { action: Action, reason: Label, proposer_id: Text, at: Moment }
+
+// `households` names each by its router.
+pub data Approval { coordinator_id: Text, households: List<Text>, at: Moment }
+
+pub type Change {
+  pub readonly proposal: Proposal,
+  pub readonly approval: Approval? = none,
+  pub readonly stage: Stage = :waiting,
+}
+  claim if @stage is :released(plan) { plan.is_acknowledged_by(@proposal.action.actors()) }
+
+pub Change is store.Row
+
+pub fn Change.new(take proposal: Proposal) -> Change { Change { proposal } }
+
+pub fn Change.plan(self) -> read Plan? {
+  match @stage {
+    :preparing(plan) | :released(plan) | :recalled(plan) | :ended(plan, _) => plan
+    :waiting | :canceled => none
+  }
+}
+
+fn Approval.covers(self, households: [Text]) -> Bool {
+  claim result == every household in households { @households.has(household) }
+
+  listed = Set.of(@households)
+  households.all(household => listed.has(household))
+}
+
+pub fn Change.needs_approval(self, impact: Impact) -> Bool {
+  bystanders = impact.bystanders(@proposal.action)
+  if @approval is some(approval) {
+    not approval.covers(bystanders)
+  } else {
+    not bystanders.is_empty()
+  }
+}
+
+// Returns false if the approval leaves out a household that would be cut off.
+pub fn Change.approve(edit self, take approval: Approval, impact: Impact) -> Bool {
+  if not approval.covers(impact.bystanders(@proposal.action)) { return false }
+  @approval = approval
+  true
+}
+
+pub fn Change.withdraw_approval(edit self) { @approval = none }
+
+// Whether the plan still has every affected router, and is within their hours.
+fn fits(plan: Plan, impact: Impact) -> Bool {
+  planned = Set.of(plan.steps.map(step => step.router))
+  impact.affected.all(each => planned.has(each.router)) and impact.hours.has(plan.slot.local_hour())
+}
+
+fn Change.may_go_ahead(self, plan: Plan, impact: Impact) -> Bool {
+  claim if result { @wrongs_nobody(plan, impact) }
+
+  fits(plan, impact)
+    and not @needs_approval(impact)
+    and plan.is_acknowledged_by(impact.affected.map(each => each.router))
+    and plan.is_acknowledged_by(@proposal.action.actors())
+}
+
+// What each affected household is owed, in its own terms.
+spec fn Change.wrongs_nobody(self, plan: Plan, impact: Impact) -> Bool {
+  impact.hours.has(plan.slot.local_hour()) and every mine in impact.affected {
+    was_told = any step in plan.steps { step.router == mine.router and step.is_acknowledged }
+    was_listed = @approval is some(approval) and approval.households.has(mine.router)
+    was_told and (not mine.is_cut_off or mine.router == @proposal.action.router() or was_listed)
+  }
+}
+
+// Moves the change on, given what it would do to the network as that is now. `taken` has the
+// switching times of the other changes.
+pub fn Change.review(edit self, impact: Impact, taken: [Moment], now: Moment) {
+  claim if @stage is :released(plan) and now < plan.slot.switch_at { @wrongs_nobody(plan, impact) }
+  claim if @plan() is some(plan) and plan.slot != (old self).plan()?.slot {
+    not taken.has(plan.slot.switch_at)
+  }
+
+  @stage = @next_stage(impact, taken, now)
+}
+
+fn Change.next_stage(self, impact: Impact, taken: [Moment], now: Moment) -> Stage {
+  match @stage {
+    :waiting => @new_attempt(impact, taken, now) else :waiting
+    :preparing(plan) if now > plan.slot.release_by() =>
+      @new_attempt(impact, taken, now) else :waiting
+    :preparing(plan) if now >= plan.slot.opens_at() and @may_go_ahead(plan, impact) =>
+      :released(plan)
+
+    // If there's no better plan, this one keeps its slot, since the trouble may pass. It often
+    // does, when it's only the change before this one that has taken some links down.
+    :preparing(plan) if not fits(plan, impact) => @new_attempt(impact, taken, now) else @stage
+    :released(plan) if now < plan.slot.switch_at and not @may_go_ahead(plan, impact) =>
+      :recalled(plan)
+    :released(plan) if now >= plan.slot.ends_at() => :ended(plan, was_recalled: false)
+    :recalled(plan) if now >= plan.slot.ends_at() => :ended(plan, was_recalled: true)
+    else => @stage
+  }
+}
+
+fn Change.new_attempt(self, impact: Impact, taken: [Moment], now: Moment) -> Stage? {
+  if @needs_approval(impact) { return none }
+  :preparing(try plans.draw_up(impact, taken, now))
+}
+
+// Returns false if it's too late.
+pub fn Change.cancel(edit self, now: Moment) -> Bool {
+  claim if @stage is :released(plan) { not result and now >= plan.slot.switch_at }
+
+  match @stage {
+    :waiting | :preparing(_) => @stage = :canceled
+    :released(plan) if now < plan.slot.switch_at => @stage = :recalled(plan)
+    :released(_) | :ended(_, _) => return false
+    :recalled(_) | :canceled => {}
+  }
+
+  true
+}
+
+pub type AcknowledgmentRefusal = not_asked | different_instructions
+
+// The router repeats its instructions, so a late answer to an earlier plan can't count for this
+// one.
+pub fn Change.acknowledge(edit self, router: Str, action: Action, switch_at: Moment) {
+  claim if succeeds {
+    action == @proposal.action and @plan()?.slot.switch_at == switch_at
+  }
+
+  claim if fails { @stage == old @stage }
+
+  current = @plan() else fail AcknowledgmentRefusal.not_asked
+  if action != @proposal.action or switch_at != current.slot.switch_at {
+    fail AcknowledgmentRefusal.different_instructions
+  }
+
+  if current.step_of(router) is some(step) and step.is_acknowledged { return }
+  if edit @stage is :preparing(plan) and plan.acknowledge(router) { return }
+  fail AcknowledgmentRefusal.not_asked
+}

@@ -1,0 +1,87 @@
+import ./network { Affected }
+import ./samples { fork, monday, restart, retune }
+
+const switch_at = monday + 15m
+
+fn proposed() -> Change {
+  Change(Proposal { action: restart("mill"), reason: "firmware", proposer_id: "vera", at: monday })
+}
+
+fn approval_of(take households: List<Text>) -> Approval {
+  Approval { coordinator_id: "cora", households, at: monday }
+}
+
+fn acknowledged_by(routers: [Str]) -> Change {
+  var change = proposed()
+  expect change.approve(approval_of(["farm", "barn"]), fork())
+  change.review(fork(), [], monday)
+  for router in routers { change.acknowledge(router, restart("mill"), switch_at) }
+  change
+}
+
+fn ready() -> Change { acknowledged_by(["farm", "barn", "mill"]) }
+
+fn with_newcomer() -> Impact {
+  var impact = fork()
+  impact.affected.insert(0, Affected { router: "shed", hops: 3, is_cut_off: true })
+  impact
+}
+
+test "nothing is planned until an approval lists every other household" {
+  var change = proposed()
+  expect not change.approve(approval_of(["farm", "mill"]), fork())
+  change.review(fork(), [], monday)
+  expect change.stage is :waiting
+}
+
+test "a change is released from five until two minutes before its time" {
+  var change = ready()
+  early = each(301s, 300s, 120s, 119s, -1h)
+  change.review(fork(), [], switch_at - early)
+  expect (change.stage is :released(_)) == (120s <= early <= 300s)
+}
+
+test "if one router doesn't answer, all are asked again for a later time" {
+  var change = acknowledged_by(["farm", "barn"])
+  change.review(fork(), [], switch_at - 3m)
+  expect change.stage is :preparing(_)
+  change.review(fork(), [], switch_at - 1m)
+  expect change.plan()?.slot.switch_at == switch_at + 15m
+  expect change.acknowledge("mill", restart("mill"), switch_at) fails :different_instructions
+  expect change.acknowledge("mill", restart("mill"), switch_at + 15m) fails :not_asked
+}
+
+test "an acknowledgment of another action doesn't count" {
+  var change = acknowledged_by([])
+  expect change.acknowledge(
+    "farm",
+    retune("mill", ["farm"]),
+    switch_at,
+  ) fails :different_instructions
+}
+
+test "a new dependent holds the change until it's approved and prepared too" {
+  var change = ready()
+  change.review(with_newcomer(), [], switch_at - 4m)
+  expect change.stage == ready().stage
+  expect change.approve(approval_of(["farm", "barn", "shed"]), with_newcomer())
+  change.review(with_newcomer(), [], switch_at - 4m)
+  expect change.stage is :preparing(plan) and plan.steps.size == 4
+}
+
+test "a released change is recalled if it stops being safe before its time, but not after" {
+  var change = ready()
+  change.review(fork(), [], switch_at - 4m)
+  early = each(1s, 0s)
+  change.review(each(with_newcomer(), Impact { ..fork(), hours: [3] }), [], switch_at - early)
+  expect (change.stage is :recalled(_)) == (early > 0s)
+  change.review(fork(), [], switch_at + 10m)
+  expect change.stage is :ended(_, was_recalled) and was_recalled == (early > 0s)
+}
+
+test "a change can be canceled until its time" {
+  var change = ready()
+  change.review(fork(), [], switch_at - 4m)
+  expect not change.cancel(switch_at)
+  expect change.cancel(switch_at - 1s) and change.stage is :recalled(_)
+}
