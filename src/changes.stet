@@ -101,8 +101,7 @@ fn Change.next_stage(self, impact: Impact, taken: [Moment], now: Moment) -> Stag
     :waiting => @new_attempt(impact, taken, now) else :waiting
     :preparing(plan) if now > plan.slot.release_by() =>
       @new_attempt(impact, taken, now) else :waiting
-    :preparing(plan) if now >= plan.slot.opens_at() and @may_go_ahead(plan, impact) =>
-      :released(plan)
+    :preparing(plan) if @is_ready(plan, impact, now) => :released(plan)
 
     // If there's no better plan, this one keeps its slot, since the trouble may pass. It often
     // does, when it's only the change before this one that has taken some links down.
@@ -113,6 +112,11 @@ fn Change.next_stage(self, impact: Impact, taken: [Moment], now: Moment) -> Stag
     :recalled(plan) if now >= plan.slot.ends_at() => :ended(plan, was_recalled: true)
     else => @stage
   }
+}
+
+// An end that has fallen silent since it acknowledged would probably miss the go-ahead.
+fn Change.is_ready(self, plan: Plan, impact: Impact, now: Moment) -> Bool {
+  now >= plan.slot.opens_at() and impact.unreachable().is_empty() and @may_go_ahead(plan, impact)
 }
 
 fn Change.new_attempt(self, impact: Impact, taken: [Moment], now: Moment) -> Stage? {

@@ -51,6 +51,13 @@ test "if one router doesn't answer, all are asked again for a later time" {
   expect change.acknowledge("mill", restart("mill"), switch_at + 15m) fails :not_asked
 }
 
+test "a change isn't released while a router is unreachable, though it has acknowledged" {
+  var change = ready(), impact = fork()
+  impact.affected[0].hops = none
+  change.review(impact, [], switch_at - 4m)
+  expect change.stage == ready().stage
+}
+
 test "an acknowledgment of another action doesn't count" {
   var change = acknowledged_by([])
   expect change.acknowledge(

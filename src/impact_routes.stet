@@ -36,7 +36,7 @@ pub fn ImpactView.new(state: State, action: Action, impact: Impact) -> ImpactVie
   ImpactView {
     other_households: households(state, impact.bystanders(action)),
     might_need_visit: households(state, impact.at_risk(action)),
-    unreachable: impact.affected.filter(each => each.hops is none).map(each => each.router),
+    unreachable: impact.unreachable(),
     order: impact.affected.map(each => each.router),
     common_hours: impact.hours,
   }

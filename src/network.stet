@@ -137,3 +137,9 @@ pub fn Impact.at_risk(self, action: Action) -> List<Text> {
   actors = Set.of(action.actors())
   @affected.filter(each => each.is_cut_off and actors.has(each.router)).map(each => each.router)
 }
+
+// The affected routers that have no confirmed route, and so can't be counted on to get
+// instructions.
+pub fn Impact.unreachable(self) -> List<Text> {
+  @affected.filter(each => each.hops is none).map(each => each.router)
+}
