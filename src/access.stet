@@ -5,6 +5,7 @@ import server/api_keys
 import server/http { SignedIn }
 import server/saved_state { Tx }
 import server/verbs
+import ./changes { Proposal }
 import ./rooftops { Rooftop }
 import ./state { State }
 
@@ -23,6 +24,16 @@ pub Role is Json
 
 pub type Volunteer = verbs.HasRole<Text, volunteer_rank>
 pub type Coordinator = http.Staff<Text>  // main sets the staff's role.
+
+pub fn has_role(tx: Tx, member_id: Str, role: Role) -> Bool {
+  tx.members.get(member_id) is some(member) and member.role >= role.rank
+}
+
+pub fn permit_cancel(by: Volunteer, proposal: Proposal) {
+  if by.caller.id != proposal.proposer_id and by.caller.role < coordinator_rank {
+    fail error.forbidden("only its proposer or a coordinator may", code: "not_proposer")
+  }
+}
 
 pub fn sees_every_router(caller: SignedIn<Text>) -> Bool { caller.role >= volunteer_rank }
 

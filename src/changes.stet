@@ -22,18 +22,30 @@ pub type Change {
   pub readonly proposal: Proposal,
   pub readonly approval: Approval? = none,
   pub readonly stage: Stage = :waiting,
+  pub readonly reviewed_at: Moment,
 }
   claim if @stage is :released(plan) { plan.is_acknowledged_by(@proposal.action.actors()) }
 
 pub Change is store.Row
 
-pub fn Change.new(take proposal: Proposal) -> Change { Change { proposal } }
+pub fn Change.new(take proposal: Proposal) -> Change {
+  Change { reviewed_at: proposal.at, proposal }
+}
 
 pub fn Change.plan(self) -> read Plan? {
   match @stage {
     :preparing(plan) | :released(plan) | :recalled(plan) | :ended(plan, _) => plan
     :waiting | :canceled => none
   }
+}
+
+pub fn Change.is_open(self) -> Bool { not (@stage is :ended(_, _) | :canceled) }
+
+// Whether it has yet to be released.
+pub fn Change.is_pending(self) -> Bool { @stage is :waiting | :preparing(_) }
+
+pub fn Change.can_be_stopped(self, now: Moment) -> Bool {
+  @is_pending() or (@stage is :released(plan) and now < plan.slot.switch_at)
 }
 
 fn Approval.covers(self, households: [Text]) -> Bool {
@@ -94,6 +106,7 @@ pub fn Change.review(edit self, impact: Impact, taken: [Moment], now: Moment) {
   }
 
   @stage = @next_stage(impact, taken, now)
+  @reviewed_at = now
 }
 
 fn Change.next_stage(self, impact: Impact, taken: [Moment], now: Moment) -> Stage {

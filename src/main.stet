@@ -11,8 +11,10 @@ import server/members
 import server/saved_state
 import ./access { Role }
 import ./accounts
+import ./change_routes
 import ./device_routes
 import ./impact_routes
+import ./planner
 import ./rooftop_routes
 import ./state { database }
 
@@ -20,7 +22,9 @@ fn add_routes(edit router: http.Router<Text>) {
   accounts.add_routes(edit router)
   rooftop_routes.add_routes(edit router)
   impact_routes.add_routes(edit router)
+  change_routes.add_routes(edit router)
   device_routes.add_routes(edit router)
+  router.background(planner.run)
   router.health("/healthz", () => true)
 }
 

@@ -1,16 +1,29 @@
 // Tests that find every route by themselves, including any that's added later.
+import json
 import server/access_test { Customer }
 import server/request_search
 import server/scenarios
-import ./scenes/village { device, log_in, register, set_role, sign_up, with_server }
+import ./scenes/village {
+  device, log_in, proposal, register, restart, retune, set_role, sign_up, with_server,
+}
 
 // A resident with a router. If a test can't make a route work, send that route a request here.
 fn set_up_household(name: Str) -> Customer {
   (admin, owner, spare) = (log_in("admin"), sign_up(name), log_in(name))
   _ = set_role(admin, name, "resident")
-  roof = device(register(admin, "roof-{name}", name))
-  _ = roof.post("/device/check-in", `{"links":[]}`)
+  roof = device(register(admin, "roof-{name}", name, is_gateway: true))
+  _ = roof.post("/device/check-in", `{"links":[],"has_uplink":true}`)
   _ = spare.get("/routers/roof-{name}")
+  _ = register(admin, "shed-{name}", name)
+  for action in [restart("roof-{name}"), retune("roof-{name}", "shed-{name}")] {
+    _ = admin.post("/preview", `{"action":` + action + "}")
+    id = admin.post("/changes", proposal(action)).text_at("id")
+    _ = admin.post(
+      "/changes/{id}/approve",
+      json.object().put("households", ["shed-{name}"]).finish(),
+    )
+  }
+
   Customer {
     people: [owner, roof],
     staff: [admin],
@@ -21,6 +34,7 @@ fn set_up_household(name: Str) -> Customer {
       "/members/*",
       "/routers/:name/dependents",
       "/preview",
+      "/changes/*",
     ],
     leavers: [(spare, spare.new_request("POST", "/logout", ""))],
   }

@@ -1,10 +1,13 @@
 // The stored data, and the rules that every change to it has to pass.
 import server/saved_state { Tx }
 import server/store
+import ./changes { Change }
 import ./network { Network }
 import ./rooftops { Rooftop }
 
 const max_routers = 5_000
+const max_open_changes = 100
+const review_interval = 1m
 
 pub data RooftopIndexes { owner_id: store.Index<Text> }
 
@@ -12,9 +15,28 @@ pub RooftopIndexes is store.Indexes<Text, Rooftop> {
   fn add_keys(edit self, _name: Text, rooftop: Rooftop) { @owner_id.add(rooftop.owner_id) }
 }
 
+pub data ChangeIndexes {
+  open: store.Index<Text>,
+  review_at: store.Due,
+  switch_at: store.Index<Moment>,
+}
+
+pub ChangeIndexes is store.Indexes<Text, Change> {
+  fn add_keys(edit self, id: Text, change: Change) {
+    if change.is_open() {
+      @open.add(id)
+      @review_at.add(change.reviewed_at + review_interval)
+    }
+
+    // No two changes can be saved with the same slot, so no two routers restart together.
+    if change.plan() is some(plan) { @switch_at.add_unique(plan.slot.switch_at) }
+  }
+}
+
 pub type State {
   // A rooftop's key is its router's name.
   pub rooftops: store.Table<Text, Rooftop, store.InMemory, RooftopIndexes> = store.Table(),
+  pub changes: store.Table<Text, Change, store.InMemory, ChangeIndexes> = store.Table(),
 }
 
 pub State is store.Tables
@@ -26,13 +48,16 @@ pub fn State.rooftop(self, name: Str) -> Rooftop {
   @rooftops.get(name) else panic("a router is never forgotten")
 }
 
+// For an id that has just been saved or looked up.
+pub fn State.change(self, id: Str) -> Change { @changes.get(id) else panic("the change is saved") }
+
 pub fn State.network(self, now: Moment) -> Network { Network(@rooftops.all().to_list(), now) }
 
 pub State is saved_state.Stored {
   keeps_members = true
 
   fn rules(before: State, after: State, edit tx: Tx) {
-    State { rooftops } = after  // A new table won't compile until it's listed here.
+    State { rooftops, changes } = after  // A new table won't compile until it's listed here.
 
     // Other rows refer to a router by its name, so that must never pass to another roof.
     are_kept = rooftops.all_changes(before.rooftops, (_, _, new) => new is not none)
@@ -48,6 +73,12 @@ pub State is saved_state.Stored {
       "the number of routers is limited",
       rooftops.size() <= max_routers,
       message: "The network has too many routers.",
+    )
+
+    tx.guard_rule(
+      "the number of open changes is limited",
+      changes.all_by(it => it.open).count() <= max_open_changes,
+      message: "Too many changes are open.",
     )
   }
 }

@@ -1,5 +1,7 @@
 // These tests break each rule in `State.rules` on purpose. The routes never do, so nothing else
 // would notice if a rule were weakened or removed.
+import ./changes { Proposal }
+import ./samples { monday, restart }
 
 // Returns whether the rules let `user_id` make this edit.
 fn is_allowed(before: State, user_id: Str, make_edit: fn(edit State)) -> Bool {
@@ -36,4 +38,14 @@ test "only its owner sets a router's hours" {
   })
 
   expect allowed == (user_id == "ona")
+}
+
+fn add_changes(edit state: State, count: Int) {
+  proposal = Proposal { action: restart("r0"), reason: "firmware", proposer_id: "vera", at: monday }
+  for number in 0..count { state.changes.insert("{number}", Change(proposal)) }
+}
+
+test "at most 100 changes are open" {
+  expect is_allowed(with_rooftops(1), "vera", state => add_changes(edit state, 100))
+  expect not is_allowed(with_rooftops(1), "vera", state => add_changes(edit state, 101))
 }

@@ -1,6 +1,6 @@
 // Helpers for the scenes, which run the real server on a simulated network, disk and clock.
 import json
-import server/scenarios { Reply, TestClient, anonymous, as_user }
+import server/scenarios { Reply, TestClient, anonymous, as_user, wait }
 import ../main
 
 pub fn with_server(scene: fn()) {
@@ -123,6 +123,31 @@ pub fn retune(router: Str, peer: Str) -> Text {
 
 pub fn Village.preview(self, action: Str) -> Reply {
   @vera.post("/preview", `{"action":` + action + "}")
+}
+
+pub fn proposal(action: Str) -> Text { `{"reason":"maintenance","action":` + action + "}" }
+
+// Returns the change's id.
+pub fn Village.propose(self, action: Str) -> Text {
+  @vera.post("/changes", proposal(action)).text_at("id")
+}
+
+pub fn Village.approve(self, id: Str, households: List<Text>) -> Reply {
+  @cora.post("/changes/{id}/approve", json.object().put("households", households).finish())
+}
+
+pub fn Village.show(self, id: Str) -> Reply { @vera.get("/changes/{id}") }
+
+pub fn Village.status(self, id: Str) -> Text { @show(id).text_at("status") }
+
+// After each minute, every router that's on checks in.
+pub fn Village.pass_minutes(self, count: Int) {
+  for _ in 0..count {
+    wait(1m)
+    for name, _ in @devices {
+      if not @switched_off.has(name) { _ = @check_in(name) }
+    }
+  }
 }
 
 // The routers in a list of objects, with spaces between them.

@@ -1,0 +1,114 @@
+// The routes by which volunteers propose changes, and coordinators approve them.
+import error
+import json { Json }
+import server/http { Created, Reply, Request, Response }
+import server/verbs { Verbs }
+import ./access { Coordinator, Volunteer }
+import ./actions { Action }
+import ./change_views { Details, Summary }
+import ./changes { Approval, Change, Proposal }
+import ./impact_routes
+import ./pages { PageQuery }
+import ./planner
+import ./rooftops { Label }
+import ./state { database }
+
+pub fn add_routes(edit router: http.Router<Text>) {
+  router.write("POST /changes", propose)
+  router.read("GET /changes", list)
+  router.read("GET /changes/:id", show)
+  router.write("POST /changes/:id/cancel", cancel)
+
+  // An approval may name every router in the network.
+  router.with(http.Options { max_body: 1 << 20 }, group => {
+    group.write("POST /changes/:id/approve", approve)
+  })
+}
+
+data NewChange is Json { action: Action, reason: Label }
+
+fn propose(by: Volunteer, request: Request, new: NewChange) -> Response {
+  database.write(request, by.caller, (state, tx) => {
+    impact_routes.check_actors(state, new.action)
+    id = tx.new_id()
+    proposal = Proposal {
+      action: new.action,
+      reason: new.reason,
+      proposer_id: tx.user_id,
+      at: tx.now,
+    }
+
+    state.changes.insert(id, Change(proposal))
+    impact = planner.review(edit state, tx, id)
+    Created(Details(state, id, impact)).respond()
+  })
+}
+
+data Filter is http.Query { open: Bool = false }
+
+data ChangePage { changes: List<Summary>, next: Text? }
+ChangePage is Json { writes_null = true }
+
+fn list(_: Volunteer, request: Request, query: PageQuery, filter: Filter) -> ChangePage {
+  database.read(request, state => {
+    page = if filter.open {
+      open = state.changes.all_by(it => it.open).reversed()
+      open.page(query.from, query.limit, (id, change) => Summary(id, change))
+    } else {
+      state.changes.all()
+        .reversed()
+        .page(query.from, query.limit, (id, change) => Summary(id, change))
+    }
+
+    ChangePage { changes: page.items, next: page.next }
+  })
+}
+
+fn show(_: Volunteer, request: Request, id: Str) -> Details {
+  now = Clock.now()
+  database.read(request, state => {
+    change = error.found(state.changes.get(id))
+    Details(state, id, state.network(now).impact(change.proposal.action))
+  })
+}
+
+// The coordinator sends back the list that they read, so they can't approve one that has since
+// grown.
+data Consent is Json { households: List<Text> }
+
+fn approve(by: Coordinator, request: Request, id: Str, consent: Consent) -> Response {
+  database.write(request, by, (state, tx) => {
+    var change = error.found(state.changes.get(id))
+    if not change.is_pending() { fail too_late() }
+
+    households = Set.of(consent.households).keys()
+    are_known = households.all(name => state.rooftops.has(name))
+    error.check(are_known, "a router is unknown", code: "unknown_router")
+
+    approval = Approval { coordinator_id: tx.user_id, households, at: tx.now }
+    if not change.approve(approval, state.network(tx.now).impact(change.proposal.action)) {
+      fail error.conflict(
+        "it leaves out a household that would be cut off",
+        code: "incomplete_list",
+      )
+    }
+
+    state.changes.put(id, change)
+    impact = planner.review(edit state, tx, id)
+    http.json_of(200, Details(state, id, impact))
+  })
+}
+
+fn cancel(by: Volunteer, request: Request, id: Str) -> Response {
+  database.write(request, by.caller, (state, tx) => {
+    var change = error.found(state.changes.get(id))
+    access.permit_cancel(by, change.proposal)
+    if not change.cancel(tx.now) { fail too_late() }
+    state.changes.put(id, change)
+    http.json_of(200, Summary(id, change))
+  })
+}
+
+fn too_late() -> error.Error {
+  error.conflict("the change is past that stage", code: "too_late")
+}

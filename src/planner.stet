@@ -1,0 +1,38 @@
+// Reviews the saved changes against the network as it is now.
+import server/jobs
+import server/saved_state { Tx }
+import ./access
+import ./network { Impact }
+import ./state { database, State }
+
+pub fn run() {
+  jobs.when_due(
+    database,
+    state => state.changes.times(it => it.review_at),
+    (state, tx, id) => { _ = review(edit state, tx, id) },
+  )
+}
+
+// Returns the impact that it went by.
+pub fn review(edit state: State, tx: Tx, id: Str) -> Impact {
+  var change = state.change(id)
+
+  // Neither a proposal nor an approval outlasts the role that allowed it.
+  if not access.has_role(tx, change.proposal.proposer_id, :volunteer) { _ = change.cancel(tx.now) }
+  if change.approval is some(approval)
+      and change.can_be_stopped(tx.now)
+      and not access.has_role(tx, approval.coordinator_id, :coordinator) {
+    change.withdraw_approval()
+  }
+
+  impact = state.network(tx.now).impact(change.proposal.action)
+  change.review(impact, times_taken(state, tx.now, id), tx.now)
+  state.changes.put(id, change)
+  impact
+}
+
+fn times_taken(state: State, now: Moment, own_id: Str) -> List<Moment> {
+  state.changes.all_by(it => it.switch_at).from(now).filter_map(row => {
+    if row.key() == own_id { none } else { row.value().plan()?.slot.switch_at }
+  })
+}
