@@ -5,7 +5,7 @@ import server/api_keys
 import server/http { SignedIn }
 import server/saved_state { Tx }
 import server/verbs
-import ./changes { Proposal }
+import ./changes { Change, Proposal }
 import ./rooftops { Rooftop }
 import ./state { State }
 
@@ -63,4 +63,11 @@ pub fn own_rooftop(state: State, caller: SignedIn<Text>, name: Str) -> Rooftop {
 // team.
 pub fn calling_router(tx: Tx, caller: SignedIn<Text>) -> Text {
   api_keys.team_of(tx.members, caller) else fail error.new(401, code: "key_revoked")
+}
+
+// To a router, a change whose plan doesn't include it gets 404.
+pub fn change_affecting(state: State, router: Str, id: Str) -> Change {
+  change = error.found(state.changes.get(id))
+  if change.plan()?.step_of(router) is none { fail error.not_found() }
+  change
 }

@@ -1,21 +1,26 @@
 // The routes that routers call, each with its own key.
+import error
 import json { Json }
 import server/http { Request, Response, SignedIn }
 import server/verbs { Verbs }
 import ./access
+import ./actions { Action }
+import ./instructions { Instruction }
+import ./planner
 import ./rooftops { CheckIn, Links }
 import ./state { database }
 
 pub fn add_routes(edit router: http.Router<Text>) {
   router.with(http.Options { caller_kinds: ["team_key"] }, group => {
     group.write("POST /device/check-in", check_in)
+    group.write("POST /device/changes/:id/acknowledge", acknowledge)
   })
 }
 
 data Status is Json { links: Links, has_uplink: Bool = false }
 
 // Few routers have a clock that survives a restart, so each reply tells the time.
-data Orders is Json { now: Moment }
+data Orders is Json { now: Moment, instructions: List<Instruction> }
 
 fn check_in(caller: SignedIn<Text>, request: Request, status: Status) -> Response {
   database.write(request, caller, (state, tx) => {
@@ -28,6 +33,29 @@ fn check_in(caller: SignedIn<Text>, request: Request, status: Status) -> Respons
     }
 
     state.rooftops.put(name, rooftop)
-    http.json_of(200, Orders { now: tx.now })
+    http.json_of(200, Orders { now: tx.now, instructions: planner.instruct(edit state, tx, name) })
+  })
+}
+
+data Acknowledgment is Json { action: Action, switch_at: Moment }
+
+fn acknowledge(
+  caller: SignedIn<Text>,
+  request: Request,
+  id: Str,
+  given: Acknowledgment,
+) -> Response {
+  database.write(request, caller, (state, tx) => {
+    name = access.calling_router(tx, caller)
+    var change = access.change_affecting(state, name, id)
+    change.acknowledge(name, given.action, given.switch_at) catch refusal {
+      fail match refusal {
+        :not_asked => error.conflict("it isn't this router's turn", code: "not_asked")
+        :different_instructions => error.conflict("check in again", code: "different_instructions")
+      }
+    }
+
+    state.changes.put(id, change)
+    http.empty(204)
   })
 }

@@ -24,6 +24,10 @@ fn set_up_household(name: Str) -> Customer {
     )
   }
 
+  asked = roof.post("/device/check-in", `{"links":[],"has_uplink":true}`)
+  path = "/device/changes/{asked.text_at("instructions.0.change")}"
+  _ = roof.post("{path}/acknowledge", village.acknowledgment(asked, 0))
+
   Customer {
     people: [owner, roof],
     staff: [admin],

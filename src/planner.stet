@@ -2,6 +2,8 @@
 import server/jobs
 import server/saved_state { Tx }
 import ./access
+import ./instructions { Instruction }
+import ./slots
 import ./network { Impact }
 import ./state { database, State }
 
@@ -29,6 +31,18 @@ pub fn review(edit state: State, tx: Tx, id: Str) -> Impact {
   change.review(impact, times_taken(state, tx.now, id), tx.now)
   state.changes.put(id, change)
   impact
+}
+
+// The router's instructions, soonest first.
+pub fn instruct(edit state: State, tx: Tx, router: Str) -> List<Instruction> {
+  // Reviewing here means that a go-ahead always rests on the latest links, hours and approval.
+  imminent = state.changes.all_by(it => it.switch_at).after(tx.now).through(tx.now + slots.notice)
+  for id in imminent.keys() {
+    if state.change(id).proposal.action.actors().has(router) { _ = review(edit state, tx, id) }
+  }
+
+  upcoming = state.changes.all_by(it => it.switch_at).after(tx.now)
+  upcoming.filter_map(row => instructions.for_router(router, row.key(), row.value(), tx.now))
 }
 
 fn times_taken(state: State, now: Moment, own_id: Str) -> List<Moment> {

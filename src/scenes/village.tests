@@ -140,12 +140,36 @@ pub fn Village.show(self, id: Str) -> Reply { @vera.get("/changes/{id}") }
 
 pub fn Village.status(self, id: Str) -> Text { @show(id).text_at("status") }
 
-// After each minute, every router that's on checks in.
-pub fn Village.pass_minutes(self, count: Int) {
+// Checks the router in, and returns its orders with spaces between them.
+pub fn Village.orders(self, name: Str) -> Text { orders_in(@check_in(name)).join(" ") }
+
+fn orders_in(reply: Reply) -> List<Text> {
+  List.filled_by(reply.int_at("instructions.size"), at => reply.text_at("instructions.{at}.order"))
+}
+
+// The body that acknowledges one of the instructions in a check-in's reply.
+pub fn acknowledgment(reply: Reply, at: Int) -> Text {
+  action = reply.json_at("instructions.{at}.action")
+  `{"action":` + action + `,"switch_at":` + reply.json_at("instructions.{at}.switch_at") + "}"
+}
+
+pub fn Village.acknowledge(self, name: Str, reply: Reply, at: Int = 0) -> Reply {
+  id = reply.text_at("instructions.{at}.change")
+  @router(name).post("/device/changes/{id}/acknowledge", acknowledgment(reply, at))
+}
+
+// After each minute, every router that's on checks in, and acknowledges what it's asked to.
+pub fn Village.pass_minutes(self, count: Int, answering: Bool = true) {
   for _ in 0..count {
     wait(1m)
     for name, _ in @devices {
-      if not @switched_off.has(name) { _ = @check_in(name) }
+      if @switched_off.has(name) { continue }
+      reply = @check_in(name)
+      for at, order in orders_in(reply) {
+        if answering and order == "acknowledge" {
+          expect @acknowledge(name, reply, at).status() == 204
+        }
+      }
     }
   }
 }

@@ -1,0 +1,129 @@
+import tasks
+import server/scenarios { kill, start, wait }
+import ./village { Village, restart, retune, with_village }
+
+test "a link switches only after both ends acknowledge, the far one first" with scenarios {
+  with_village(town => {
+    id = town.propose(retune("farm", "mill"))
+    expect town.orders("mill") == ""
+
+    to_farm = town.check_in("farm")
+    expect to_farm.json_at("instructions.0.action") == retune("farm", "mill")
+    expect town.acknowledge("mill", to_farm).text_at("error") == "not_asked"
+    expect town.acknowledge("east", to_farm).status() == 404
+    expect town.acknowledge("farm", to_farm).status() == 204
+
+    town.pass_minutes(11, answering: false)
+    expect town.orders("farm") == "wait" and town.orders("mill") == "acknowledge"
+    expect town.acknowledge("mill", town.check_in("mill")).status() == 204
+
+    for end in ["farm", "mill"] {
+      reply = town.check_in(end)
+      expect reply.text_at("instructions.0.order") == "go"
+      expect reply.text_at("instructions.0.switch_at") == "2027-03-01T09:15:00.000Z"
+      expect reply.text_at("instructions.0.fall_back_at") == "2027-03-01T09:20:00.000Z"
+    }
+
+    expect town.status(id) == "released" and town.orders("east") == ""
+  })
+}
+
+test "an acknowledgment has to repeat the settings, the fallback and the time" with scenarios {
+  with_village(town => {
+    id = town.propose(retune("farm", "mill"))
+    right = village.acknowledgment(town.check_in("farm"), 0)
+    for (was, now) in [("5500", "5520"), ("5180", "5200"), ("09:15", "09:30")] {
+      reply = town.router("farm").post("/device/changes/{id}/acknowledge", right.replace(was, now))
+      expect reply.text_at("error") == "different_instructions"
+    }
+  })
+}
+
+test "a dependent that doesn't answer holds up a restart until it does" with scenarios {
+  with_village(town => {
+    id = town.propose(restart("mill"))
+    _ = town.approve(id, ["farm"])
+    town.switched_off.add("farm")
+    for _ in 0..16 {
+      town.pass_minutes(1)
+      expect town.orders("mill") == ""
+    }
+
+    expect town.show(id).json_at("waiting_for") == `["unreachable_routers"]`
+    town.switched_off.clear()
+    town.pass_minutes(10)
+    expect town.orders("mill") == "go" and town.orders("farm") == "wait"
+  })
+}
+
+test "a backup restarts only once its partner is back" with scenarios {
+  with_village(town => {
+    (_, second) = (town.propose(restart("east")), town.propose(restart("west")))
+    town.pass_minutes(14)
+    expect town.orders("east") == "go" and town.orders("west") == "wait"
+
+    // Its neighbors go on reporting it, so only its silence shows that it's gone.
+    town.switched_off.add("east")
+    town.pass_minutes(7)
+    comes_back = each(true, false)
+    if comes_back { town.switched_off.clear() }
+    town.pass_minutes(4)
+    expect town.orders("west") == if comes_back { "go" } else { "wait" }
+    expect town.show(second).json_at("waiting_for").contains("approval") == not comes_back
+  })
+}
+
+fn release_east(town: Village) -> Text {
+  id = town.propose(restart("east"))
+  town.pass_minutes(11)
+  expect town.orders("east") == "go"
+  id
+}
+
+test "the go-ahead is withdrawn as soon as the backup fails" with scenarios {
+  with_village(town => {
+    id = release_east(town)
+    town.unlink("west", "mill")
+    expect town.orders("east") == "" and town.status(id) == "recalled"
+  })
+}
+
+test "canceling withdraws the go-ahead" with scenarios {
+  with_village(town => {
+    expect town.vera.post("/changes/{release_east(town)}/cancel", "").text_at("status")
+      == "recalled"
+    expect town.orders("east") == ""
+  })
+}
+
+test "a time that's missed while the service is down is replaced" with scenarios {
+  with_village(town => {
+    id = town.propose(restart("east"))
+    town.pass_minutes(1)
+    kill()
+    wait(13m)
+    start([])
+    town.pass_minutes(12)
+    expect town.orders("east") == "go"
+    expect town.show(id).text_at("switch_at") == "2027-03-01T09:30:00.000Z"
+  })
+}
+
+test "whatever fails, acknowledgments that arrive together are all kept" with scenarios {
+  set_time_limit(5m)
+  with_village(town => {
+    town.add_router("barn", "ona", ["mill"])
+    id = town.propose(restart("mill"))
+    _ = town.approve(id, ["barn", "farm"])
+    asked = town.check_in("farm")
+    replies = simulate(() => tasks.map(["barn", "farm"], name => town.acknowledge(name, asked)))
+    for at, reply in replies {
+      if reply.end is :status(204) {
+        expect town.show(id).json_at("steps.{at}.is_acknowledged") == "true"
+      }
+    }
+
+    for name in ["barn", "farm"] { expect town.acknowledge(name, asked).status() == 204 }
+    expect town.orders("mill") == "acknowledge"
+  })
+}
