@@ -1,23 +1,41 @@
 // What volunteers are shown of a change.
 import format
 import json { Json }
-import ./changes { Approval, Change, Proposal, Stage }
+import ./changes { Approval, Change, Proposal, Report }
 import ./impact_routes { ImpactView }
 import ./network { Impact }
 import ./plans { Step }
 import ./state { State }
 
-pub type Status = waiting | preparing | released | recalled | ended | canceled
+pub type Status =
+  | waiting
+  | preparing
+  | released
+  | recalled
+  | canceled
+  | done
+  | not_applied
+  | mismatched
+  | unconfirmed
 
-fn status_of(stage: Stage) -> Status {
-  match stage {
+fn status_of(change: Change) -> Status {
+  match change.stage {
     :waiting => :waiting
     :preparing(_) => :preparing
     :released(_) => :released
     :recalled(_) => :recalled
-    :ended(_, _) => :ended
     :canceled => :canceled
+    :ended(_, was_recalled) => final_status(change, was_recalled)
   }
+}
+
+fn final_status(change: Change, was_recalled: Bool) -> Status {
+  reports = change.reports
+  applied = reports.count(report => report.outcome is :applied)
+  if was_recalled and applied == 0 { return :recalled }
+  if 0 < applied < reports.size { return :mismatched }
+  if reports.size < change.proposal.action.actors().size { return :unconfirmed }
+  if applied > 0 { :done } else { :not_applied }
 }
 
 pub type Obstacle = approval | unreachable_routers | common_hours | acknowledgments
@@ -37,7 +55,7 @@ pub Summary is Json { writes_null = true }
 
 pub fn Summary.new(id: Str, change: Change) -> Summary {
   switch_at = change.plan()?.slot.switch_at
-  Summary { id, status: status_of(change.stage), proposal: change.proposal, switch_at }
+  Summary { id, status: status_of(change), proposal: change.proposal, switch_at }
 }
 
 pub data Details {
@@ -46,6 +64,7 @@ pub data Details {
   impact: ImpactView? = none,
   approval: Approval?,
   steps: List<Step>,
+  reports: List<Report>,
 }
 
 pub Details is Json { writes_null = true }
@@ -57,6 +76,7 @@ pub fn Details.new(state: State, id: Str, impact: Impact) -> Details {
     summary: format.Flat { value: Summary(id, change) },
     approval: change.approval,
     steps: change.plan()?.steps else [],
+    reports: change.reports,
   }
 
   if change.is_pending() {

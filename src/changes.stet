@@ -18,10 +18,14 @@ pub data Proposal { action: Action, reason: Label, proposer_id: Text, at: Moment
 // `households` names each by its router.
 pub data Approval { coordinator_id: Text, households: List<Text>, at: Moment }
 
+pub type Outcome = applied | fell_back | skipped
+pub data Report { router: Text, outcome: Outcome }
+
 pub type Change {
   pub readonly proposal: Proposal,
   pub readonly approval: Approval? = none,
   pub readonly stage: Stage = :waiting,
+  pub readonly reports: List<Report> = [],
   pub readonly reviewed_at: Moment,
 }
   claim if @stage is :released(plan) { plan.is_acknowledged_by(@proposal.action.actors()) }
@@ -170,4 +174,23 @@ pub fn Change.acknowledge(edit self, router: Str, action: Action, switch_at: Mom
   if current.step_of(router) is some(step) and step.is_acknowledged { return }
   if edit @stage is :preparing(plan) and plan.acknowledge(router) { return }
   fail AcknowledgmentRefusal.not_asked
+}
+
+// Whether the router was to act, and its time has come.
+pub fn Change.may_have_acted(self, router: Str, now: Moment) -> Bool {
+  is_past = match @stage {
+    :released(plan) | :recalled(plan) => now >= plan.slot.switch_at
+    :ended(_, _) => true
+    :waiting | :preparing(_) | :canceled => false
+  }
+
+  is_past and @proposal.action.actors().has(router)
+}
+
+// Replaces any earlier report by that router. Returns false if it can't have acted.
+pub fn Change.record(edit self, take report: Report, now: Moment) -> Bool {
+  if not @may_have_acted(report.router, now) { return false }
+  @reports.retain(earlier => earlier.router != report.router)
+  @reports.push(report)
+  true
 }

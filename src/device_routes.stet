@@ -5,6 +5,7 @@ import server/http { Request, Response, SignedIn }
 import server/verbs { Verbs }
 import ./access
 import ./actions { Action }
+import ./changes { Outcome, Report }
 import ./instructions { Instruction }
 import ./planner
 import ./rooftops { CheckIn, Links }
@@ -14,6 +15,7 @@ pub fn add_routes(edit router: http.Router<Text>) {
   router.with(http.Options { caller_kinds: ["team_key"] }, group => {
     group.write("POST /device/check-in", check_in)
     group.write("POST /device/changes/:id/acknowledge", acknowledge)
+    group.write("POST /device/changes/:id/report", report)
   })
 }
 
@@ -53,6 +55,21 @@ fn acknowledge(
         :not_asked => error.conflict("it isn't this router's turn", code: "not_asked")
         :different_instructions => error.conflict("check in again", code: "different_instructions")
       }
+    }
+
+    state.changes.put(id, change)
+    http.empty(204)
+  })
+}
+
+data NewReport is Json { outcome: Outcome }
+
+fn report(caller: SignedIn<Text>, request: Request, id: Str, new: NewReport) -> Response {
+  database.write(request, caller, (state, tx) => {
+    name = access.calling_router(tx, caller)
+    var change = access.change_affecting(state, name, id)
+    if not change.record(Report { router: name, outcome: new.outcome }, tx.now) {
+      fail error.conflict("this router has nothing to report yet", code: "not_asked")
     }
 
     state.changes.put(id, change)

@@ -3,7 +3,7 @@ import json { Json }
 import ./actions { Action }
 import ./changes { Change }
 
-pub type Order = acknowledge | wait | go
+pub type Order = acknowledge | wait | go | report
 
 // Returns none if the router has nothing to do with this change at present.
 pub fn order_for(router: Str, change: Change, now: Moment) -> Order? {
@@ -26,7 +26,10 @@ pub fn order_for(router: Str, change: Change, now: Moment) -> Order? {
 
   plan = try change.plan()
   step = try plan.step_of(router)
+  if change.reports.any(report => report.router == router) { return none }
+  if change.may_have_acted(router, now) { return :report }
   if now >= plan.slot.switch_at { return none }
+
   match change.stage {
     :preparing(_) if step.is_acknowledged => :wait
     :preparing(_) if plan.is_turn_of(step) => :acknowledge

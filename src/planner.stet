@@ -41,8 +41,8 @@ pub fn instruct(edit state: State, tx: Tx, router: Str) -> List<Instruction> {
     if state.change(id).proposal.action.actors().has(router) { _ = review(edit state, tx, id) }
   }
 
-  upcoming = state.changes.all_by(it => it.switch_at).after(tx.now)
-  upcoming.filter_map(row => instructions.for_router(router, row.key(), row.value(), tx.now))
+  current = state.changes.all_by(it => it.switch_at).after(tx.now - slots.recovery)
+  current.filter_map(row => instructions.for_router(router, row.key(), row.value(), tx.now))
 }
 
 fn times_taken(state: State, now: Moment, own_id: Str) -> List<Moment> {

@@ -12,6 +12,7 @@ pub const any_hour: Hours = List.filled_by(24, hour => Hour(hour))
 
 const length = 15m
 pub const notice = 5m
+pub const recovery = 10m
 
 pub data Slot { switch_at: Moment } where switch_at.micros() % length.micros() == 0
 
@@ -25,7 +26,7 @@ pub fn Slot.release_by(self) -> Moment { @switch_at - 2m }
 pub fn Slot.fall_back_at(self) -> Moment { @switch_at + 5m }
 
 // By this time, every router should be back.
-pub fn Slot.ends_at(self) -> Moment { @switch_at + 10m }
+pub fn Slot.ends_at(self) -> Moment { @switch_at + recovery }
 
 // The hour in which routers are disturbed, from the switch until the slot ends.
 pub fn Slot.local_hour(self) -> Hour { catalonia.to_local(@switch_at).time.hour }

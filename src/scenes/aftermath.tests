@@ -1,0 +1,46 @@
+import json
+import server/scenarios { Reply }
+import ./village { Village, restart, retune, with_village }
+
+fn report(town: Village, name: Str, id: Str, outcome: Str) -> Reply {
+  body = json.object().put("outcome", outcome).finish()
+  town.router(name).post("/device/changes/{id}/report", body)
+}
+
+test "a change's status follows what both ends report, however late" with scenarios {
+  with_village(town => {
+    (far, near, status) = each(
+      ("applied", "applied", "done"),
+      ("fell_back", "skipped", "not_applied"),
+      ("applied", "fell_back", "mismatched"),
+    )
+    id = town.propose(retune("farm", "mill"))
+    town.pass_minutes(14)
+    expect report(town, "farm", id, far).text_at("error") == "not_asked"
+
+    town.pass_minutes(1)
+    expect town.orders("farm") == "report"
+    expect town.vera.post("/changes/{id}/cancel", "").text_at("error") == "too_late"
+    for _ in 0..2 { expect report(town, "farm", id, far).status() == 204 }
+    expect town.orders("farm") == ""
+
+    town.pass_minutes(12)
+    expect town.status(id) == "unconfirmed"
+    expect report(town, "mill", id, near).status() == 204
+    expect town.status(id) == status
+  })
+}
+
+test "a recalled change shows as done if the router went ahead anyway" with scenarios {
+  with_village(town => {
+    id = town.propose(restart("mill"))
+    _ = town.approve(id, ["farm"])
+    town.pass_minutes(14)
+    _ = town.vera.post("/changes/{id}/cancel", "")
+    town.pass_minutes(13)
+    expect town.status(id) == "recalled"
+    expect report(town, "farm", id, "applied").text_at("error") == "not_asked"
+    expect report(town, "mill", id, "applied").status() == 204
+    expect town.status(id) == "done"
+  })
+}
