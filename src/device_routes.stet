@@ -28,6 +28,7 @@ fn check_in(caller: SignedIn<Text>, request: Request, status: Status) -> Respons
   database.write(request, caller, (state, tx) => {
     name = access.calling_router(tx, caller)
     var rooftop = state.rooftop(name)
+    rooftop.lost_in_change = none
     rooftop.last_check_in = CheckIn {
       at: tx.now,
       links: status.links,

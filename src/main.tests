@@ -38,6 +38,7 @@ fn set_up_household(name: Str) -> Customer {
       "/members/*",
       "/routers/:name/dependents",
       "/preview",
+      "/visits",
       "/changes/*",
     ],
     leavers: [(spare, spare.new_request("POST", "/logout", ""))],

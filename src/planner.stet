@@ -3,8 +3,10 @@ import server/jobs
 import server/saved_state { Tx }
 import ./access
 import ./instructions { Instruction }
-import ./slots
 import ./network { Impact }
+import ./plans { Plan }
+import ./rooftops { Rooftop }
+import ./slots
 import ./state { database, State }
 
 pub fn run() {
@@ -28,9 +30,23 @@ pub fn review(edit state: State, tx: Tx, id: Str) -> Impact {
   }
 
   impact = state.network(tx.now).impact(change.proposal.action)
+  was_open = change.is_open()
   change.review(impact, times_taken(state, tx.now, id), tx.now)
+  if was_open and change.stage is :ended(plan, _) {
+    note_lost_routers(edit state, id, plan, tx.now)
+  }
+
   state.changes.put(id, change)
   impact
+}
+
+fn note_lost_routers(edit state: State, id: Str, plan: Plan, now: Moment) {
+  for step in plan.steps {
+    rooftop = state.rooftop(step.router)
+    if rooftop.is_silent(now) and not rooftop.is_retired {
+      state.rooftops.put(step.router, Rooftop { ..rooftop, lost_in_change: id })
+    }
+  }
 }
 
 // The router's instructions, soonest first.

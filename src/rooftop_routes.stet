@@ -20,6 +20,7 @@ pub fn add_routes(edit router: http.Router<Text>) {
   router.write("PUT /routers/:name/hours", set_hours)
   router.write("POST /routers/:name/key", replace_key)
   router.write("DELETE /routers/:name/key", retire)
+  router.read("GET /visits", list_visits)
 }
 
 data RooftopView {
@@ -32,6 +33,7 @@ data RooftopView {
   hours: Hours,
   checked_in_at: Moment?,
   links: List<RouterName>,
+  lost_in_change: Text?,
 }
 
 RooftopView is Json { writes_null = true }
@@ -47,6 +49,7 @@ fn view(name: Str, rooftop: Rooftop) -> RooftopView {
     hours: rooftop.accepted_hours(),
     checked_in_at: rooftop.last_check_in?.at,
     links: rooftop.last_check_in?.links else [],
+    lost_in_change: rooftop.lost_in_change,
   }
 }
 
@@ -103,6 +106,14 @@ fn list(caller: SignedIn<Text>, request: Request, query: PageQuery) -> RooftopPa
   })
 }
 
+fn list_visits(_: Volunteer, request: Request, query: PageQuery) -> RooftopPage {
+  database.read(request, state => {
+    lost = state.rooftops.all_by(it => it.lost_in_change)
+    page = lost.page(query.from, query.limit, (name, rooftop) => view(name, rooftop))
+    RooftopPage { routers: page.items, next: page.next }
+  })
+}
+
 fn show(caller: SignedIn<Text>, request: Request, name: RouterName) -> RooftopView {
   database.read(request, state => view(name, access.visible_rooftop(state, caller, name)))
 }
@@ -155,7 +166,13 @@ fn replace_key(by: Coordinator, request: Request, name: RouterName) -> Response 
 fn retire(by: Coordinator, request: Request, name: RouterName) -> Response {
   database.write(request, by, (state, tx) => {
     rooftop = error.found(state.rooftops.get(name))
-    state.rooftops.put(name, Rooftop { ..rooftop, is_retired: true, last_check_in: none })
+    state.rooftops.put(name, Rooftop {
+      ..rooftop,
+      is_retired: true,
+      last_check_in: none,
+      lost_in_change: none,
+    })
+
     api_keys.revoke_team_keys(edit tx, name)
     http.empty(204)
   })

@@ -29,6 +29,7 @@ pub data Rooftop {
   is_retired: Bool = false,  // It has no key, and is no part of the network.
   hours: Hours? = none,      // when the owner accepts a disturbance, if they've said
   last_check_in: CheckIn? = none,
+  lost_in_change: Text? = none,  // the change that it hasn't come back from
 }
 
 pub fn Rooftop.accepted_hours(self) -> Hours { @hours else slots.any_hour }

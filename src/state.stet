@@ -9,10 +9,13 @@ const max_routers = 5_000
 const max_open_changes = 100
 const review_interval = 1m
 
-pub data RooftopIndexes { owner_id: store.Index<Text> }
+pub data RooftopIndexes { owner_id: store.Index<Text>, lost_in_change: store.Index<Text> }
 
 pub RooftopIndexes is store.Indexes<Text, Rooftop> {
-  fn add_keys(edit self, _name: Text, rooftop: Rooftop) { @owner_id.add(rooftop.owner_id) }
+  fn add_keys(edit self, _name: Text, rooftop: Rooftop) {
+    @owner_id.add(rooftop.owner_id)
+    if rooftop.lost_in_change is some(id) { @lost_in_change.add(id) }
+  }
 }
 
 pub data ChangeIndexes {

@@ -44,3 +44,27 @@ test "a recalled change shows as done if the router went ahead anyway" with scen
     expect town.status(id) == "done"
   })
 }
+
+test "a roof needs a visit if its router doesn't come back, until it does" with scenarios {
+  with_village(town => {
+    id = town.propose(retune("farm", "mill"))
+    town.pass_minutes(15)
+    town.switched_off.add("farm")
+    town.pass_minutes(9)
+    expect town.vera.get("/visits").int_at("routers.size") == 0
+
+    town.pass_minutes(3)
+    visits = town.vera.get("/visits")
+    expect visits.int_at("routers.size") == 1
+    expect visits.text_at("routers.0.address") == "Carrer farm, 1"
+    expect visits.text_at("routers.0.lost_in_change") == id
+
+    _ = if each(true, false) {
+      town.check_in("farm")
+    } else {
+      town.cora.delete("/routers/farm/key")
+    }
+
+    expect town.vera.get("/visits").int_at("routers.size") == 0
+  })
+}
