@@ -1,6 +1,7 @@
 // The stored data, and the rules that every change to it has to pass.
 import server/saved_state { Tx }
 import server/store
+import ./access { Role }
 import ./changes { Change }
 import ./network { Network }
 import ./rooftops { Rooftop }
@@ -71,6 +72,24 @@ pub State is saved_state.Stored {
     })
 
     tx.guard_rule("only its owner sets a router's hours", by_owner)
+
+    // Approvals and acknowledgments are for what was proposed.
+    is_as_proposed = changes.all_changes(before.changes, (_, was, now) => {
+      was is none or was?.proposal == now?.proposal
+    })
+
+    tx.guard_rule("a proposal is never edited or removed", is_as_proposed)
+
+    by_coordinator = changes.all_new_values(
+      before.changes,
+      change => change.approval,
+      approval => {
+        approval is none
+          or (approval?.coordinator_id == tx.user_id and tx.role >= Role.coordinator.rank)
+      },
+    )
+
+    tx.guard_rule("only a coordinator approves, in their own name", by_coordinator)
 
     tx.guard_rule(
       "the number of routers is limited",

@@ -1,11 +1,16 @@
 // These tests break each rule in `State.rules` on purpose. The routes never do, so nothing else
 // would notice if a rule were weakened or removed.
-import ./changes { Proposal }
-import ./samples { monday, restart }
+import ./changes { Approval, Proposal }
+import ./samples { fork, monday, restart }
 
 // Returns whether the rules let `user_id` make this edit.
-fn is_allowed(before: State, user_id: Str, make_edit: fn(edit State)) -> Bool {
-  var after = copy before, tx = saved_state.fake_tx(user_id, Moment.epoch())
+fn is_allowed(
+  before: State,
+  user_id: Str,
+  role: Role = :resident,
+  make_edit: fn(edit State),
+) -> Bool {
+  var after = copy before, tx = saved_state.fake_tx(user_id, Moment.epoch(), role: role.rank)
   make_edit(edit after)
   saved_state.run_rules(before, after, edit tx)
   tx.broken_rule is none
@@ -48,4 +53,24 @@ fn add_changes(edit state: State, count: Int) {
 test "at most 100 changes are open" {
   expect is_allowed(with_rooftops(1), "vera", state => add_changes(edit state, 100))
   expect not is_allowed(with_rooftops(1), "vera", state => add_changes(edit state, 101))
+}
+
+test "a proposal is never edited or removed" {
+  var before = with_rooftops(2)
+  add_changes(edit before, 1)
+  other = Change(Proposal { ..before.change("0").proposal, action: restart("r1") })
+  expect not is_allowed(before, "vera", state => state.changes.put("0", other))
+  expect not is_allowed(before, "vera", state => state.changes.remove("0"))
+}
+
+test "only a coordinator approves, in their own name" {
+  var before = with_rooftops(1)
+  add_changes(edit before, 1)
+  var approved = before.change("0")
+  approval = Approval { coordinator_id: "cora", households: ["farm", "barn", "mill"], at: monday }
+  expect approved.approve(approval, fork())
+
+  (user_id, role) = (each("cora", "vera"), each(Role.volunteer, Role.coordinator))
+  allowed = is_allowed(before, user_id, role, state => state.changes.put("0", approved))
+  expect allowed == (user_id == "cora" and role is :coordinator)
 }
