@@ -26,6 +26,7 @@ pub type Change {
   pub readonly approval: Approval? = none,
   pub readonly stage: Stage = :waiting,
   pub readonly reports: List<Report> = [],
+  pub readonly is_wanted: Bool = true,  // Nobody has canceled it.
   pub readonly reviewed_at: Moment,
 }
   claim if @stage is :released(plan) { plan.is_acknowledged_by(@proposal.action.actors()) }
@@ -111,6 +112,7 @@ pub fn Change.review(edit self, impact: Impact, taken: [Moment], now: Moment) {
 
   @stage = @next_stage(impact, taken, now)
   @reviewed_at = now
+  if @stage is :waiting { @reports.clear() }
 }
 
 fn Change.next_stage(self, impact: Impact, taken: [Moment], now: Moment) -> Stage {
@@ -125,6 +127,7 @@ fn Change.next_stage(self, impact: Impact, taken: [Moment], now: Moment) -> Stag
     :preparing(plan) if not fits(plan, impact) => @new_attempt(impact, taken, now) else @stage
     :released(plan) if now < plan.slot.switch_at and not @may_go_ahead(plan, impact) =>
       :recalled(plan)
+    :released(plan) | :recalled(plan) if now >= plan.slot.ends_at() and @should_retry() => :waiting
     :released(plan) if now >= plan.slot.ends_at() => :ended(plan, was_recalled: false)
     :recalled(plan) if now >= plan.slot.ends_at() => :ended(plan, was_recalled: true)
     else => @stage
@@ -134,6 +137,12 @@ fn Change.next_stage(self, impact: Impact, taken: [Moment], now: Moment) -> Stag
 // An end that has fallen silent since it acknowledged would probably miss the go-ahead.
 fn Change.is_ready(self, plan: Plan, impact: Impact, now: Moment) -> Bool {
   now >= plan.slot.opens_at() and impact.unreachable().is_empty() and @may_go_ahead(plan, impact)
+}
+
+// It's safe to try again only if every actor has said that it did nothing.
+fn Change.should_retry(self) -> Bool {
+  @is_wanted
+    and @proposal.action.actors().all(router => @reports.has(Report { router, outcome: :skipped }))
 }
 
 fn Change.new_attempt(self, impact: Impact, taken: [Moment], now: Moment) -> Stage? {
@@ -152,6 +161,7 @@ pub fn Change.cancel(edit self, now: Moment) -> Bool {
     :recalled(_) | :canceled => {}
   }
 
+  @is_wanted = false
   true
 }
 

@@ -92,3 +92,20 @@ test "a change can be canceled until its time" {
   expect not change.cancel(switch_at)
   expect change.cancel(switch_at - 1s) and change.stage is :recalled(_)
 }
+
+test "a recalled change is tried again if it was skipped, unless it's been canceled" {
+  var change = ready()
+  change.review(fork(), [], switch_at - 4m)
+  change.review(with_newcomer(), [], switch_at - 1m)
+
+  (is_canceled, outcome) =
+    (each(false, true), each(some(Outcome.skipped), some(Outcome.applied), none))
+  if is_canceled { expect change.cancel(switch_at) }
+  if outcome is some(known) {
+    expect change.record(Report { router: "mill", outcome: known }, switch_at)
+  }
+
+  change.review(fork(), [], switch_at + 10m)
+  expect (change.stage is :waiting) == (outcome == :skipped and not is_canceled)
+  if change.stage is :waiting { expect change.reports.is_empty() }
+}

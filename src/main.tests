@@ -1,32 +1,41 @@
 // Tests that find every route by themselves, including any that's added later.
-import json
+import time
 import server/access_test { Customer }
 import server/request_search
-import server/scenarios
+import server/scenarios { TestClient, checkpoint, move_clock }
 import ./scenes/village {
-  device, log_in, proposal, register, restart, retune, set_role, sign_up, with_server,
+  acknowledgment, device, log_in, proposal, register, restart, retune, set_role, sign_up,
+  with_server,
 }
 
-// A resident with a router. If a test can't make a route work, send that route a request here.
+// Takes a gateway's restart from its proposal to its report.
+fn carry_out_restart(admin: TestClient, roof: TestClient) {
+  status = `{"links":[],"has_uplink":true}`
+  _ = roof.post("/device/check-in", status)
+  id = admin.post("/changes", proposal(restart(roof.name))).text_at("id")
+  _ = admin.post("/changes/{id}/approve", `{"households":[]}`)
+  asked = roof.post("/device/check-in", status)
+  _ = roof.post("/device/changes/{id}/acknowledge", acknowledgment(asked, 0))
+
+  switch_at = time.parse(asked.text_at("instructions.0.switch_at")) else panic("it's a time")
+  move_clock(switch_at - 4m - Moment.from_ms(checkpoint().at))
+  _ = roof.post("/device/check-in", status)
+  move_clock(5m)
+  expect roof.post("/device/changes/{id}/report", `{"outcome":"applied"}`).status() == 204
+}
+
+// A resident with two routers. If a test can't make a route work, send that route a request here.
 fn set_up_household(name: Str) -> Customer {
   (admin, owner, spare) = (log_in("admin"), sign_up(name), log_in(name))
   _ = set_role(admin, name, "resident")
   roof = device(register(admin, "roof-{name}", name, is_gateway: true))
-  _ = roof.post("/device/check-in", `{"links":[],"has_uplink":true}`)
   _ = spare.get("/routers/roof-{name}")
-  _ = register(admin, "shed-{name}", name)
-  for action in [restart("roof-{name}"), retune("roof-{name}", "shed-{name}")] {
-    _ = admin.post("/preview", `{"action":` + action + "}")
-    id = admin.post("/changes", proposal(action)).text_at("id")
-    _ = admin.post(
-      "/changes/{id}/approve",
-      json.object().put("households", ["shed-{name}"]).finish(),
-    )
-  }
+  carry_out_restart(admin, roof)
 
-  asked = roof.post("/device/check-in", `{"links":[],"has_uplink":true}`)
-  path = "/device/changes/{asked.text_at("instructions.0.change")}"
-  _ = roof.post("{path}/acknowledge", village.acknowledgment(asked, 0))
+  _ = register(admin, "shed-{name}", name)
+  action = retune("roof-{name}", "shed-{name}")
+  _ = admin.post("/preview", `{"action":` + action + "}")
+  _ = admin.post("/changes", proposal(action))
 
   Customer {
     people: [owner, roof],

@@ -1,11 +1,5 @@
-import json
-import server/scenarios { Reply }
-import ./village { Village, restart, retune, with_village }
-
-fn report(town: Village, name: Str, id: Str, outcome: Str) -> Reply {
-  body = json.object().put("outcome", outcome).finish()
-  town.router(name).post("/device/changes/{id}/report", body)
-}
+import server/scenarios
+import ./village { restart, retune, with_village }
 
 test "a change's status follows what both ends report, however late" with scenarios {
   with_village(town => {
@@ -16,17 +10,17 @@ test "a change's status follows what both ends report, however late" with scenar
     )
     id = town.propose(retune("farm", "mill"))
     town.pass_minutes(14)
-    expect report(town, "farm", id, far).text_at("error") == "not_asked"
+    expect town.report("farm", id, far).text_at("error") == "not_asked"
 
     town.pass_minutes(1)
     expect town.orders("farm") == "report"
     expect town.vera.post("/changes/{id}/cancel", "").text_at("error") == "too_late"
-    for _ in 0..2 { expect report(town, "farm", id, far).status() == 204 }
+    for _ in 0..2 { expect town.report("farm", id, far).status() == 204 }
     expect town.orders("farm") == ""
 
     town.pass_minutes(12)
     expect town.status(id) == "unconfirmed"
-    expect report(town, "mill", id, near).status() == 204
+    expect town.report("mill", id, near).status() == 204
     expect town.status(id) == status
   })
 }
@@ -39,8 +33,8 @@ test "a recalled change shows as done if the router went ahead anyway" with scen
     _ = town.vera.post("/changes/{id}/cancel", "")
     town.pass_minutes(13)
     expect town.status(id) == "recalled"
-    expect report(town, "farm", id, "applied").text_at("error") == "not_asked"
-    expect report(town, "mill", id, "applied").status() == 204
+    expect town.report("farm", id, "applied").text_at("error") == "not_asked"
+    expect town.report("mill", id, "applied").status() == 204
     expect town.status(id) == "done"
   })
 }

@@ -158,6 +158,10 @@ pub fn Village.acknowledge(self, name: Str, reply: Reply, at: Int = 0) -> Reply 
   @router(name).post("/device/changes/{id}/acknowledge", acknowledgment(reply, at))
 }
 
+pub fn Village.report(self, name: Str, id: Str, outcome: Str) -> Reply {
+  @router(name).post("/device/changes/{id}/report", json.object().put("outcome", outcome).finish())
+}
+
 // After each minute, every router that's on checks in, and acknowledges what it's asked to.
 pub fn Village.pass_minutes(self, count: Int, answering: Bool = true) {
   for _ in 0..count {
