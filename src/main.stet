@@ -21,9 +21,14 @@ import ./state { database }
 fn add_routes(edit router: http.Router<Text>) {
   accounts.add_routes(edit router)
   rooftop_routes.add_routes(edit router)
-  impact_routes.add_routes(edit router)
-  change_routes.add_routes(edit router)
-  device_routes.add_routes(edit router)
+
+  // These search the whole network, which takes about a quarter of a second at its largest.
+  router.with(http.Options { cpu: 2s }, group => {
+    impact_routes.add_routes(edit group)
+    change_routes.add_routes(edit group)
+    device_routes.add_routes(edit group)
+  })
+
   router.background(planner.run)
   router.health("/healthz", () => true)
 }

@@ -58,11 +58,13 @@ pub fn instruct(edit state: State, tx: Tx, router: Str) -> List<Instruction> {
   }
 
   current = state.changes.all_by(it => it.switch_at).after(tx.now - slots.recovery)
-  current.filter_map(row => instructions.for_router(router, row.key(), row.value(), tx.now))
+  current.filter_map(row => {
+    row.read(change => instructions.for_router(router, row.key(), change, tx.now))
+  })
 }
 
 fn times_taken(state: State, now: Moment, own_id: Str) -> List<Moment> {
   state.changes.all_by(it => it.switch_at).from(now).filter_map(row => {
-    if row.key() == own_id { none } else { row.value().plan()?.slot.switch_at }
+    if row.key() == own_id { none } else { row.read(change => change.plan()?.slot.switch_at) }
   })
 }
