@@ -22,7 +22,7 @@ pub type Network {
 // What the network needs to know of a router. `links` is sorted.
 data Node { name: Text, hours: Hours, is_silent: Bool, has_uplink: Bool, links: List<Size> }
 
-fn Node.new(name: Str, rooftop: Rooftop, numbers: Map<Text, Size>, now: Moment) -> Node {
+fn Node.new(name: Str, rooftop: Rooftop, edit numbers: Map<Text, Size>, now: Moment) -> Node {
   var node = Node {
     name,
     hours: rooftop.accepted_hours(),
@@ -33,7 +33,12 @@ fn Node.new(name: Str, rooftop: Rooftop, numbers: Map<Text, Size>, now: Moment) 
 
   if rooftop.last_check_in is some(check_in) {
     node.has_uplink = rooftop.is_gateway and check_in.has_uplink
-    node.links = check_in.links.filter_map(neighbor => numbers.get(neighbor)).sorted()
+    for neighbor in check_in.links {
+      unused = numbers.size
+      node.links.push(numbers.get_or_insert(neighbor, unused))
+    }
+
+    node.links.sort()
   }
 
   node
@@ -49,17 +54,19 @@ pub fn Network.new(rooftops: [(Text, Rooftop)], now: Moment) -> Network {
     if not rooftop.is_retired { numbers[name] = numbers.size }
   }
 
+  // A neighbor that's retired or unregistered may still be relaying. It gets a number but no node.
+  var with_strangers = copy numbers
   for (name, rooftop) in rooftops {
-    if not rooftop.is_retired { nodes.push(Node(name, rooftop, numbers, now)) }
+    if not rooftop.is_retired { nodes.push(Node(name, rooftop, edit with_strangers, now)) }
   }
 
   var gateways = List<Size>()
-  var neighbors = List.filled(nodes.size, List<Size>())
-  var doubtful_links = List.filled(nodes.size, List<Size>())
+  var neighbors = List.filled(with_strangers.size, List<Size>())
+  var doubtful_links = List.filled(with_strangers.size, List<Size>())
   for near, node in nodes {
     if node.has_uplink and not node.is_silent { gateways.push(near) }
     for far in node.links {
-      is_mutual = nodes[far].reports(near)
+      is_mutual = far < nodes.size and nodes[far].reports(near)
       if is_mutual and not node.is_silent and not nodes[far].is_silent {
         neighbors[near].push(far)
       } else if is_mutual or not node.is_silent {
@@ -86,7 +93,7 @@ pub fn Network.impact(self, action: Action) -> Impact {
   actors = Set.of(action.actors())
   during = @mesh.hops(@outage(action))
 
-  // A retired router is no part of the network, so it has no route.
+  // A retired router has no node, and no route.
   var affected = actors.filter_map(name => {
     if @numbers.has(name) { none } else { Affected { router: name, hops: none, is_cut_off: true } }
   })

@@ -50,7 +50,15 @@ test "a newcomer is listed before its relay has reported it" {
   expect bystanders_of(restart("gate"), [roof("gate", []), roof("new", ["gate"])]) == "new"
 }
 
-test "links to itself, to strangers and to retired routers are ignored" {
+test "a household behind a retired or unregistered relay is listed" {
+  var gone = roof("gone", ["gate", "far"])
+  gone.1.is_retired = true
+  relay = each("gone", "stranger")
+  expect bystanders_of(restart("gate"), [roof("gate", [relay]), roof("far", [relay]), gone])
+    == "far"
+}
+
+test "strangers and retired routers aren't listed, and a link to oneself is harmless" {
   var gone = roof("gone", ["gate"])
   gone.1.is_retired = true
   rooftops = [roof("gate", ["gate", "stranger", "gone"]), gone]

@@ -26,7 +26,7 @@ pub data Rooftop {
   household: Label,
   address: Label,
   is_gateway: Bool,          // It has its own connection to the internet.
-  is_retired: Bool = false,  // It has no key, and is no part of the network.
+  is_retired: Bool = false,  // It has no key, and no change waits for it.
   hours: Hours? = none,      // when the owner accepts a disturbance, if they've said
   last_check_in: CheckIn? = none,
   lost_in_change: Text? = none,  // the change that it hasn't come back from
