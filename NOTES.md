@@ -3,7 +3,7 @@
 ## Open questions about the spec
 - **Who are the "other households"?** Each router is taken to serve one household, and the others are all but the one whose router the change names. So restarting a router that nobody depends on needs no approval, though it keeps to its owner's hours.
 - **May unrelated changes run together?** Here they don't: the whole network makes one change in each quarter of an hour. That keeps backups apart even if three routers cover for each other, or a link fails after the times were set. The price is at most four changes an hour.
-- **What if a router that would be cut off can't be told?** The change waits, and names that router. An approval doesn't override this. A coordinator can take the router out of service.
+- **What if a router that would be cut off can't be told?** The change waits, and names that router. An approval doesn't override this. A coordinator can retire the router, and its household is then no longer listed or protected.
 - **What if the owners have no hour in common?** The change waits, and says so. Nobody can override an owner's hours.
 - **May a coordinator approve their own proposal?** Yes, since a small network may have only one coordinator.
 
@@ -14,3 +14,16 @@
 4. My household isn't cut off for someone else's router unless it's on a list that a coordinator approved.
 5. My router is disturbed only in the hours that I accept.
 6. Only volunteers see where I live, only I set my hours, and only my router's key speaks for it.
+
+## Other rules
+- A router is silent after five minutes without a check-in. A link counts as a route only if both ends report it and neither is silent.
+- A router with no such route is listed as cut off along with any router that it might be linked to, even through a retired or unregistered relay, though not through two in a row, since nobody reports the link between those. The change then waits for it.
+- A change in which a retired router has to act waits until that router is back, or the change is canceled.
+- Only a router that's registered as a gateway is believed about its uplink.
+- An owner who hasn't set hours accepts any. Hours stay with a router when its owner changes. They count for both ends of a link, even one that keeps its route.
+- Switching times are on the quarter hour, and at least five minutes ahead, plus two for each distance that has to be prepared. The fallback is five minutes after the switch, and the change ends after ten.
+- Each open change is reviewed every minute. One that isn't released by two minutes before its time gets a new time, and new acknowledgments. So does one whose acting routers all report `skipped`, unless it was canceled.
+- A household that comes to depend on a router after the approval needs a new approval, which replaces the old one.
+- If its proposer is no longer a volunteer, a change is canceled. If its approver is no longer a coordinator, the approval is withdrawn.
+- An affected router that's silent when its change ends needs a visit, until it checks in or is retired.
+- A router's name is never freed, and accounts and past changes are never deleted.

@@ -1,3 +1,105 @@
 # Mesh Rooftop Change Order
 
 An HTTP service that orders restarts and radio changes across a community wireless network, so that no rooftop router loses its route before it has received its instructions.
+
+1. Routers check in with their working links, and a volunteer proposes a change.
+2. The service lists the households that would be cut off. If there are any but the router's own, it waits for a coordinator to approve that list.
+3. It picks a switching time that every affected owner accepts, and that no other change has.
+4. The affected routers acknowledge their instructions, the farthest from the internet first.
+5. Five minutes before the time, it looks at the links again, and gives the go-ahead.
+6. Routers report how it went. One that doesn't come back goes on the list of roofs to visit.
+
+## Running it
+
+    stet build
+    ADMIN_NAME=admin ADMIN_PASSWORD='a long pass phrase' tmp/main
+
+It listens on `HOST` and `PORT` (127.0.0.1:8080), and keeps its data in the folder `DATA` (data). To serve a real network, put it behind a proxy that ends TLS, and list its names in `HOSTS`.
+
+This registers two routers, and proposes to restart the one that the other depends on:
+
+```sh
+post() { curl -s "127.0.0.1:8080$2" -H "Authorization: Bearer $1" --json "$3"; echo; }
+field() { python3 -c "import json, sys; print(json.load(sys.stdin)['$1'])"; }
+
+admin=$(curl -s 127.0.0.1:8080/login --json '{"name":"admin","password":"a long pass phrase"}' | field token)
+curl -s 127.0.0.1:8080/join --json '{"name":"ona","password":"another long phrase"}' | field name
+
+tower=$(post $admin /routers '{"name":"tower","owner":"admin","household":"Rectoria","address":"Plaça Major, 1","is_gateway":true}' | field key)
+farm=$(post $admin /routers '{"name":"farm","owner":"ona","household":"Can Puig","address":"Camí del Molí, 4"}' | field key)
+post $tower /device/check-in '{"links":["farm"],"has_uplink":true}'
+post $farm /device/check-in '{"links":["tower"]}'
+
+id=$(post $admin /changes '{"action":{"type":"restart","router":"tower"},"reason":"new firmware"}' | field id)
+post $admin /changes/$id/approve '{"households":["farm"]}'
+post $farm /device/check-in '{"links":["tower"]}'   # The far end is asked first.
+```
+
+## Routes for people
+Anyone can join, as a `resident`. The roles above that are `volunteer`, `coordinator` and `admin`, and each includes those below it. Lists take `limit`, and `from`, which is the `next` of the page before.
+
+| Route | Who | What |
+|-|-|-|
+| `POST /join`, `/login` | anyone | `name` and `password` get a bearer `token`, which `POST /logout` ends |
+| `PUT /members/:name/role` | coordinator | Gives a `role`, up to one's own, to someone of a lower one |
+| `POST /routers` | volunteer | Registers a router, and shows its `key` once |
+| `GET /routers`, `/routers/:name` | resident | One's own routers. A volunteer sees them all |
+| `PUT /routers/:name/hours` | its owner | `{"hours":[2,3,4]}` accepts changes from 02:00 until 05:00, Catalan time |
+| `PATCH /routers/:name` | coordinator | Corrects `owner`, `household`, `address` or `is_gateway` |
+| `DELETE /routers/:name/key` | coordinator | Retires the router, so that no change waits for it |
+| `POST /routers/:name/key` | coordinator | Replaces its key, and brings it back if it was retired |
+| `GET /routers/:name/dependents` | volunteer | The households that have no other route |
+| `POST /preview` | volunteer | The impact of an `action`, without proposing it |
+| `POST /changes` | volunteer | Proposes an `action`, with a `reason` |
+| `GET /changes`, `/changes/:id` | volunteer | Newest first. `?open=true` leaves out those that are over |
+| `POST /changes/:id/approve` | coordinator | `households` has to name the router of each of `other_households` |
+| `POST /changes/:id/cancel` | its proposer, or a coordinator | Works until the switching time |
+| `GET /visits` | volunteer | The routers that haven't come back from a change |
+
+An action is a restart, as above, or new settings for the links between a router and its peers. Name every peer that uses that radio.
+
+```json
+{"type": "retune", "router": "farm", "peers": ["tower"],
+ "settings": {"frequency_mhz": 5500, "width_mhz": 40},
+ "fallback": {"frequency_mhz": 5180, "width_mhz": 20}}
+```
+
+An `impact` has the `other_households` that would be cut off, the routers that `might_need_visit` because they act while nobody can reach them, those that are `unreachable` already, the `order` of preparation, and the owners' `common_hours`.
+
+| A change's `status` | Meaning |
+|-|-|
+| `waiting`, `preparing` | It has no time yet, or has one. `waiting_for` may list `approval`, `unreachable_routers`, `common_hours` and `acknowledgments` |
+| `released` | The routers are being told to go ahead |
+| `recalled` | It was released, and then was canceled or became unsafe |
+| `canceled` | It was canceled before its release |
+| `done`, `not_applied` | Every acting router reported that it applied the change, or that it didn't |
+| `mismatched`, `unconfirmed` | Their reports disagree, or one is missing |
+
+## What a router has to do
+Every minute, it sends `POST /device/check-in` with its key, the names of the neighbors that it can reach as `links`, and on a gateway `has_uplink`. The reply has the time as `now`, and `instructions`, which replace all earlier ones. Each has a `change`, an `action`, a `switch_at` and an `order`:
+
+| Order | The router |
+|-|-|
+| `acknowledge` | Saves the instruction, and sends its `action` and `switch_at` to `POST /device/changes/:id/acknowledge`. An end of a link does so only if the fallback is what that link runs on now |
+| `wait` | Does nothing |
+| `go` | Acts at `switch_at`, if its latest reply before then still says `go`. After a retune, it returns to the fallback unless it has reached all its peers by `fall_back_at` |
+| `report` | Sends an `outcome` of `applied`, `fell_back` or `skipped` to `POST /device/changes/:id/report`, once it knows. It can do so later without being asked |
+
+A router that stops checking in during the last five minutes can miss a go-ahead, or its withdrawal. One end of a link may then switch alone, which the fallback repairs, or a recalled restart may happen anyway.
+
+## What's proved, and what isn't
+The numbers are those of the rules in NOTES.md.
+
+**Proved**
+- The search for routes is exact: during any outage, it finds a route for a router if and only if a chain of the links that it was given leads there from a gateway (1, 4).
+- A review before the switching time leaves a change released only if each router that was found to be affected has acknowledged (1), each other household found to be cut off is in the approval (4), and the time is in the hours found to be common (5).
+- A router is told to go only before the switching time, and only if every end has acknowledged. An acknowledgment counts only if it repeats the settings, the fallback and the time (2).
+- A router is asked to acknowledge only after all those that its plan puts farther out have done so (1).
+- Two different slots never overlap, and a new plan never takes a time that it was told is taken (3).
+- The lookup of one router gives a resident only their own, and the lookup for setting hours gives anyone only their own (6).
+
+**Checked on every save:** no two changes have the same slot (3), only a coordinator approves (4), a proposal is never edited, and only the owner sets a router's hours (6).
+
+**Only tested:** turning check-ins into links, and the search's answer into the affected routers, their distances and their common hours; local time; that a review comes before each go-ahead; that changes do get made; reports and visits; router keys, lists and the other permissions; and surviving crashes and a failing disk. One test plays whole changes through on random networks that lose check-ins. No real router has been tried.
+
+**Limits:** 5,000 routers, 200 links each, and 100 open changes. slow/every-limit.sh reaches them all at once.
