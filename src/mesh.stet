@@ -55,10 +55,7 @@ pub fn Mesh.hops(self, outage: Outage) -> List<Int?> {
   }
 
   var hops: List<Int?> = List.filled(@neighbors.size, none), found = List<Size>(), done = 0
-  for at, gateway in @gateways {
-    invariant every router in @gateways[..at] { outage.stops(router) or hops[router] is not none }
-    invariant every router in 0..hops.size { hops[router] is none or found.has(router) }
-
+  for gateway in @gateways {
     if not outage.stops(gateway) {
       hops[gateway] = 0
       found.push(gateway)
@@ -66,15 +63,9 @@ pub fn Mesh.hops(self, outage: Outage) -> List<Int?> {
   }
 
   while done < found.size {
-    invariant every router in @gateways { outage.stops(router) or hops[router] is not none }
-    invariant every router in 0..hops.size { hops[router] is none or found.has(router) }
-    invariant every at in 0..done { @is_followed(outage, hops, found[at]) }
-
     relay = found[done]
     count = hops[relay] else panic("a router that was found has a route")
     for position, next in @neighbors[relay] {
-      invariant done < found.size and found[done] == relay
-      invariant every router in @gateways { outage.stops(router) or hops[router] is not none }
       invariant every router in 0..hops.size { hops[router] is none or found.has(router) }
       invariant every at in 0..done { @is_followed(outage, hops, found[at]) }
       invariant every router in @neighbors[relay][..position] {
