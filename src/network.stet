@@ -55,21 +55,21 @@ pub fn Network.new(rooftops: [(Text, Rooftop)], now: Moment) -> Network {
   }
 
   // A neighbor that's retired or unregistered may still be relaying. It gets a number but no node.
-  var with_strangers = copy numbers
   for (name, rooftop) in rooftops {
-    if not rooftop.is_retired { nodes.push(Node(name, rooftop, edit with_strangers, now)) }
+    if not rooftop.is_retired { nodes.push(Node(name, rooftop, edit numbers, now)) }
   }
 
   var gateways = List<Size>()
-  var neighbors = List.filled(with_strangers.size, List<Size>())
-  var doubtful_links = List.filled(with_strangers.size, List<Size>())
+  var neighbors = List.filled(numbers.size, List<Size>())
+  var doubtful_links = List.filled(numbers.size, List<Size>())
   for near, node in nodes {
     if node.has_uplink and not node.is_silent { gateways.push(near) }
     for far in node.links {
-      is_mutual = far < nodes.size and nodes[far].reports(near)
-      if is_mutual and not node.is_silent and not nodes[far].is_silent {
+      is_heard = far < nodes.size and not nodes[far].is_silent
+      is_seconded = is_heard and nodes[far].reports(near)
+      if is_seconded and not node.is_silent {
         neighbors[near].push(far)
-      } else if is_mutual or not node.is_silent {
+      } else if is_seconded or not is_heard or not node.is_silent {
         doubtful_links[near].push(far)
         doubtful_links[far].push(near)
       }
@@ -95,12 +95,12 @@ pub fn Network.impact(self, action: Action) -> Impact {
 
   // A retired router has no node, and no route.
   var affected = actors.filter_map(name => {
-    if @numbers.has(name) { none } else { Affected { router: name, hops: none, is_cut_off: true } }
+    if @has_node(name) { none } else { Affected { router: name, hops: none, is_cut_off: true } }
   })
 
   var stranded = List<Size>()
-  for number, node in @nodes {
-    if during[number] is none and (@hops[number] is not none or actors.has(node.name)) {
+  for name, number in @numbers {
+    if during[number] is none and (@hops[number] is not none or actors.has(name)) {
       stranded.push(number)
     }
   }
@@ -117,6 +117,10 @@ pub fn Network.impact(self, action: Action) -> Impact {
 
   affected.sort_by_int(each => -(each.hops else @nodes.size))
   Impact { affected, hours }
+}
+
+fn Network.has_node(self, name: Str) -> Bool {
+  @numbers.get(name) is some(number) and number < @nodes.size
 }
 
 fn Network.unrouted_neighbors(self, number: Size) -> List<Size> {

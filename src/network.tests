@@ -1,3 +1,4 @@
+import random
 import ./rooftops { CheckIn, RouterName }
 import ./samples { monday, restart, retune }
 
@@ -56,6 +57,19 @@ test "a household behind a retired or unregistered relay is listed" {
   relay = each("gone", "stranger")
   expect bystanders_of(restart("gate"), [roof("gate", [relay]), roof("far", [relay]), gone])
     == "far"
+}
+
+test "a silent household is listed if its relay can't say that their link is gone" {
+  (gate, quiet) = (roof("gate", ["relay"]), roof("quiet", ["relay"], 1h))
+  expect bystanders_of(restart("gate"), [gate, quiet]) == "quiet"
+  expect bystanders_of(restart("gate"), [gate, quiet, roof("relay", ["gate"], 2h)]) == "quiet relay"
+}
+
+test "a household stays listed when the router that's to act is retired" {
+  var gone = roof("gone", [])
+  gone.1.is_retired = true
+  rooftops = [roof("gate", ["gone"]), roof("far", ["gone"]), gone]
+  expect bystanders_of(each(restart("gone"), retune("gone", ["gate"])), rooftops) == "far"
 }
 
 test "strangers and retired routers aren't listed, and a link to oneself is harmless" {
@@ -119,5 +133,153 @@ test "the routers that are cut off are those that a plain model finds" (
     expect listed == lost
   } else {
     expect listed.has_all(lost) and affected.any(each => each.hops is none)
+  }
+}
+
+// The rest of this file draws every kind of doubt at once, and compares the whole impact with a
+// plain reading of NOTES.md.
+type Condition = fresh | silent | never_heard | retired | unregistered
+
+data Drawn {
+  condition: Condition,
+  is_gateway: Bool,
+  has_uplink: Bool,
+  hours: Hours?,
+  reported: Set<Text> = Set(),
+}
+
+data Sketch { routers: Map<Text, Drawn> }
+
+fn draw_sketch(edit rng: random.Rng) -> Sketch {
+  var routers = Map<Text, Drawn>()
+  for name in names {
+    routers[name] = Drawn {
+      condition: if rng.below(2) == 0 { :fresh } else { Condition.all[rng.below(5)] },
+      is_gateway: name.starts_with("gate"),
+      has_uplink: rng.below(4) > 0,
+      hours: if rng.below(2) == 0 {
+        none
+      } else {
+        Hours.of(slots.any_hour.filter(_ => rng.below(2) == 0))
+      },
+    }
+  }
+
+  for _ in 0..rng.below(16) {
+    (near, far) = (names[rng.below(7)], names[rng.below(7)])
+    routers[near].reported.add(far)
+    if rng.below(5) > 0 { routers[far].reported.add(near) }
+  }
+
+  Sketch { routers }
+}
+
+fn Sketch.rooftops(self) -> List<(Text, Rooftop)> {
+  @routers.filter_map((name, drawn) => {
+    if drawn.condition is :unregistered { return none }
+    links = drawn.reported.keys()
+    var rooftop =
+      roof(name, links.map(link => link[..]), if drawn.condition is :silent { 5m } else { 299s }).1
+    rooftop.hours = drawn.hours
+    rooftop.is_retired = drawn.condition is :retired
+    if edit rooftop.last_check_in is some(check_in) { check_in.has_uplink = drawn.has_uplink }
+    if drawn.condition is :never_heard { rooftop.last_check_in = none }
+    (name, rooftop)
+  })
+}
+
+fn Sketch.is_fresh(self, name: Str) -> Bool { @routers[name].condition is :fresh }
+
+fn Sketch.is_in_service(self, name: Str) -> Bool {
+  @routers[name].condition is :fresh | :silent | :never_heard
+}
+
+fn Sketch.reports(self, near: Str, far: Str) -> Bool {
+  (@routers[near].condition is :fresh | :silent) and @routers[near].reported.has(far)
+}
+
+fn Sketch.is_confirmed(self, a: Str, b: Str) -> Bool {
+  @is_fresh(a) and @is_fresh(b) and @reports(a, b) and @reports(b, a)
+}
+
+// If just one end is fresh, it has the last word. Otherwise either end's report will do.
+fn Sketch.is_possible(self, a: Str, b: Str) -> Bool {
+  match (@is_fresh(a), @is_fresh(b)) {
+    (true, false) => @reports(a, b)
+    (false, true) => @reports(b, a)
+    else => @reports(a, b) or @reports(b, a)
+  }
+}
+
+// How far each router that has a confirmed route is from a gateway.
+fn Sketch.distances(
+  self,
+  is_off: fn(Str) -> Bool,
+  is_broken: fn(Str, Str) -> Bool,
+) -> Map<Text, Int> {
+  var distances = Map<Text, Int>()
+  for distance in 0..names.size {
+    for name, drawn in @routers {
+      is_reached = if distance == 0 {
+        @is_fresh(name) and drawn.is_gateway and drawn.has_uplink
+      } else {
+        names.any(relay => {
+          distances.get(relay) == distance - 1
+            and @is_confirmed(relay, name)
+            and not is_broken(relay, name)
+        })
+      }
+
+      if is_reached and not is_off(name) and not distances.has(name) { distances[name] = distance }
+    }
+  }
+
+  distances
+}
+
+// For a retune of the links to `peers`, or a restart if there are none. It isn't put in order.
+fn Sketch.impact(self, router: Str, peers: [Str]) -> Impact {
+  before = @distances(_ => false, (_, _) => false)
+  during = @distances(
+    name => peers.is_empty() and name == router,
+    (a, b) => (a == router and peers.has(b)) or (b == router and peers.has(a)),
+  )
+
+  actors = names.filter(name => name == router or peers.has(name))
+  var cut_off =
+    names.filter(name => not during.has(name) and (before.has(name) or actors.has(name)))
+  for _ in names {
+    for name in names {
+      if not before.has(name) and cut_off.any(other => @is_possible(name, other)) {
+        cut_off.push_unique(name)
+      }
+    }
+  }
+
+  listed = names.filter(name => actors.has(name) or (cut_off.has(name) and @is_in_service(name)))
+  Impact {
+    affected: listed.map(name => {
+      Affected { router: name, hops: before.get(name), is_cut_off: cut_off.has(name) }
+    }),
+    hours: slots.any_hour.filter(hour => not listed.any(name => {
+      @is_in_service(name) and @routers[name].hours is some(hours) and not hours.has(hour)
+    })),
+  }
+}
+
+test "the whole impact is a plain model's, whatever is in doubt" (seed: u32) {
+  var rng = random.new(seed)
+  for _ in 0..30 {
+    sketch = draw_sketch(edit rng)
+    router = names[rng.below(7)]
+    peers = List.filled_by(rng.below(4), _ => names[rng.below(7)]).filter(peer => peer != router)
+    action = if peers.is_empty() { restart(router) } else { retune(router, peers) }
+
+    (found, expected) =
+      (Network(sketch.rooftops(), monday).impact(action), sketch.impact(router, peers))
+    expect found.affected.sorted_by(each => each.router[..])
+      == expected.affected.sorted_by(each => each.router[..])
+    expect found.affected.map(each => each.hops else names.size).reversed().is_sorted()
+    expect found.hours == expected.hours
   }
 }
