@@ -23,7 +23,8 @@
 - Only a router that's registered as a gateway is believed about its uplink.
 - An owner who hasn't set hours accepts any. Hours stay with a router when its owner changes. They count for both ends of a link, even one that keeps its route.
 - Switching times are on the quarter hour, and at least five minutes ahead, plus two for each distance that has to be prepared. The fallback is five minutes after the switch, and the change ends after ten.
-- Each open change is reviewed every minute. One that isn't released by two minutes before its time gets a new time, and new acknowledgments. So does one whose acting routers all report `skipped`, unless it was canceled.
+- Each open change is reviewed every minute. One that isn't released by two minutes before its time gets a new time, and new acknowledgments. So does one whose acting routers all report `skipped`, unless it was canceled. If one of them hasn't reported by the change's end, it isn't tried again.
+- A change keeps its time even if the owners later accept an earlier hour.
 - A household that comes to depend on a router after the approval needs a new approval, which replaces the old one.
 - If its proposer is no longer a volunteer, a change is canceled. If its approver is no longer a coordinator, the approval is withdrawn.
 - An affected router that's silent when its change ends needs a visit, until it checks in or is retired.

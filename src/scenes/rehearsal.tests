@@ -1,15 +1,18 @@
-// Plays whole changes through on random networks, with routers that obey their instructions and
-// lose some check-ins. It judges by who really goes offline, and uses none of the service's own
-// code for that.
+// Plays whole changes through on random networks. Routers obey their instructions, lose some
+// check-ins, and can't check in at all while they're offline. Each switch is judged by who really
+// loses their route.
+import json
 import random
 import time
 import server/scenarios { checkpoint, wait }
+import ./valley { Valley }
 import ./village { Village, restart, retune, routers_at, with_village }
 
 // A restart of `router`, or a retune of its link to `peer`.
 data Job {
   router: Text,
   peer: Text?,
+  downtime: Duration = 2m,
   approved: List<Text> = [],
   acknowledged: Set<(Text, Moment)> = Set(),
   applied_by: Set<Text> = Set(),
@@ -17,93 +20,217 @@ data Job {
 
 fn Job.actors(self) -> Set<Text> { Set.of([@router, @peer else @router]) }
 
-fn Job.breaks(self, a: Str, b: Str) -> Bool {
-  if @peer is none { a == @router or b == @router } else { @actors().has(a) and @actors().has(b) }
+fn Job.action(self) -> Text {
+  if @peer is some(peer) { retune(@router, peer) } else { restart(@router) }
 }
 
-fn offline_during(job: Job, town: Village) -> List<Text> {
-  var online = Set<Text>()
-  if job.router != "tower" or job.peer is not none { online.add("tower") }
-  for _ in 0..town.devices.size {
-    for (a, b) in town.links {
-      if not job.breaks(a, b) and (online.has(a) or online.has(b)) { online.extend([a, b]) }
-    }
+data Rehearsal {
+  town: Village,
+  valley: Valley,
+  rng: random.Rng,
+  jobs: Map<Text, Job> = Map(),
+  go_aheads: Map<Text, (Text, Moment)> = Map(),  // the change and time in a router's latest reply
+  made: Map<Text, Moment> = Map(),
+  check_ins: List<(Text, Moment)> = [],
+  clear_rounds: Int = 0,  // how many more rounds lose no check-in
+}
+
+fn now() -> Moment { Moment.from_ms(checkpoint().at) }
+
+fn Rehearsal.new(take town: Village, seed: Int) -> Rehearsal {
+  var rng = random.new(seed)
+  for name in ["barn", "school", "hermitage"] {
+    others = town.devices.keys()
+    neighbors = List.filled_by(1 + rng.below(2), _ => others[rng.below(others.size)][..])
+    town.add_router(name, "pau", neighbors)
   }
 
-  town.devices.keys().filter(name => not online.has(name))
+  Rehearsal { valley: Valley { routers: town.devices.keys(), links: town.links }, town, rng }
 }
 
-fn propose_at_random(town: Village, edit rng: random.Rng) -> (Text, Job) {
-  (router, peer) = town.links[rng.below(town.links.size)]
-  is_restart = rng.below(2) == 0
-  id = town.propose(if is_restart { restart(router) } else { retune(router, peer) })
-  listed = routers_at(town.show(id), "impact.other_households")
-  approved = listed.words().map(name => "{name}")
-  expect town.approve(id, approved).status() == 200
-  (id, Job { router, peer: if is_restart { none } else { peer }, approved })
+fn Rehearsal.propose(edit self, take job: Job) {
+  id = @town.propose(job.action())
+  @jobs[id] = job
+  @approve(id)
 }
 
-// Checks the router in. Returns the change that it's now to go ahead with, and the time.
-fn obey(town: Village, name: Str, edit jobs: Map<Text, Job>) -> (Text, Moment)? {
-  reply = town.check_in(name)
-  var go_ahead: (Text, Moment)? = none
+fn Rehearsal.propose_at_random(edit self) {
+  (router, peer) = @valley.links[@rng.below(@valley.links.size)]
+  is_restart = @rng.below(2) == 0
+  @propose(Job { router, peer: if is_restart { none } else { peer } })
+}
+
+fn Rehearsal.approve(edit self, id: Str) {
+  listed = routers_at(@town.show(id), "impact.other_households")
+  @jobs[id].approved = listed.words().map(name => "{name}")
+  expect @town.approve(id, @jobs[id].approved).status() == 200
+}
+
+fn Rehearsal.approve_what_waits(edit self) {
+  for id in @jobs.keys() {
+    if @town.show(id).json_at("waiting_for").contains("approval") { @approve(id) }
+  }
+}
+
+fn Rehearsal.check_in(edit self, name: Str) {
+  reply = @town.check_in(name)
+  @check_ins.push((name, now()))
+  _ = @go_aheads.swap_remove(name)
   for at in 0..reply.int_at("instructions.size") {
     id = reply.text_at("instructions.{at}.change")
     order = reply.text_at("instructions.{at}.order")
     switch_at = time.parse(reply.text_at("instructions.{at}.switch_at")) else panic("it's a time")
-    edit job = jobs.get(id) else panic("the change was proposed")
-    if order == "go" { go_ahead = (id, switch_at) }
+    expect reply.json_at("instructions.{at}.action") == @jobs[id].action()
+    if order == "go" {
+      expect not @go_aheads.has(name)
+      expect @jobs[id].actors().all(actor => @valley.accepts(actor, switch_at))
+      @go_aheads[name] = (id, switch_at)
+    }
+
     if order == "report" {
-      outcome = if job.applied_by.has(name) { "applied" } else { "skipped" }
-      expect town.report(name, id, outcome).status() == 204
+      outcome = if @jobs[id].applied_by.has(name) { "applied" } else { "skipped" }
+      expect @town.report(name, id, outcome).status() == 204
     }
 
     if order == "acknowledge" {
-      expect town.acknowledge(name, reply, at).status() == 204
-      job.acknowledged.add((name, switch_at))
+      expect @town.acknowledge(name, reply, at).status() == 204
+      @jobs[id].acknowledged.add((name, switch_at))
+    }
+  }
+}
+
+fn Rehearsal.act(edit self, name: Str, id: Str, switch_at: Moment) {
+  edit job = @jobs[id]
+  were_online = @valley.online(switch_at)
+  if job.peer is some(peer) {
+    @valley.break_link((job.router, peer), switch_at + job.downtime)
+  } else {
+    @valley.switch_off(name, switch_at + job.downtime)
+  }
+
+  for actor in job.actors() { expect job.acknowledged.has((actor, switch_at)) }
+  for loser in were_online.difference(@valley.online(switch_at)) {
+    expect job.acknowledged.has((loser, switch_at))
+    expect loser == job.router or job.approved.has(loser)
+    expect @valley.accepts(loser, switch_at)
+  }
+
+  expect job.actors().has(name)
+  job.applied_by.add(name)
+  expect @made.get_or_insert(id, switch_at) == switch_at
+}
+
+fn Rehearsal.pass_minute(edit self) {
+  wait(1m)
+  for name in @go_aheads.keys() {
+    if @go_aheads.get(name) is some((id, switch_at)) and switch_at <= now() {
+      @act(name, id, switch_at)
+      _ = @go_aheads.swap_remove(name)
     }
   }
 
-  go_ahead
+  @town.links = @valley.working_links(now())
+  var callers = @valley.online(now()).keys()
+  @rng.shuffle(edit callers)
+  for name in callers {
+    if @clear_rounds > 0 or @rng.below(10) > 0 { @check_in(name) }
+  }
+
+  @clear_rounds -= 1
 }
 
-fn expect_no_harm(job: Job, switch_at: Moment, town: Village) {
-  for name in job.actors() { expect job.acknowledged.has((name, switch_at)) }
-  for name in offline_during(job, town) {
-    expect job.acknowledged.has((name, switch_at))
-    expect name == job.router or job.approved.has(name)
+// Fails a link or a router, builds a link, or changes an owner's hours.
+//
+// It takes one round of check-ins for the service to learn of that, and another to withdraw a
+// go-ahead. No service could do without them, so both come before the next switch, and aren't lost.
+fn Rehearsal.stir(edit self) {
+  next_switch = now().round_up(15m)
+  if next_switch - now() <= 2m { return }
+  @clear_rounds = 2
+
+  repaired_at = next_switch + 15m * @rng.below(3) + 1m
+  router = @valley.routers[@rng.below(@valley.routers.size)]
+  match @rng.below(4) {
+    0 => @valley.break_link(@valley.links[@rng.below(@valley.links.size)], repaired_at)
+    1 => @valley.switch_off(router, repaired_at)
+    2 => {
+      other = @valley.routers[@rng.below(@valley.routers.size)]
+      if other != router and not @valley.links.has((other, router)) {
+        @valley.links.push((router, other))
+      }
+    }
+    else => {
+      hours = List.filled_by(24, hour => hour).filter(_ => @rng.below(2) == 0)
+      @set_hours(router, hours)
+    }
   }
+}
+
+fn Rehearsal.set_hours(edit self, router: Str, take hours: List<Int>) {
+  owner = if router == "farm" { @town.ona } else { @town.pau }
+  body = json.object().put("hours", hours).finish()
+  expect owner.put("/routers/{router}/hours", body).status() == 200
+  @valley.hours[router] = hours
+}
+
+// A change isn't tried again if an actor was away for the whole time in which it's asked to report.
+fn Rehearsal.is_settled(self, id: Str) -> Bool {
+  if @made.has(id) { return true }
+  shown = @town.show(id)
+  if not ["recalled", "unconfirmed"].has(shown.text_at("status")) { return false }
+  switch_at = time.parse(shown.text_at("switch_at")) else panic("it's a time")
+  heard = @check_ins.filter(((_, at)) => switch_at <= at < switch_at + 10m).map(((name, _)) => name)
+  now() >= switch_at + 10m and @jobs[id].actors().any(actor => not heard.has(actor))
+}
+
+fn Rehearsal.expect_made_in_turn(self) {
+  times = @made.values().sorted()
+  for at in 1..times.size { expect times[at] - times[at - 1] >= 15m }
 }
 
 test "every change is made, one at a time, and takes nobody offline unannounced" with scenarios {
   set_time_limit(5m)
-  var rng = random.new(each(1, 2, 3, 4))
   with_village(town => {
-    for name in ["barn", "school", "hermitage"] {
-      others = town.devices.keys()
-      neighbors = List.filled_by(1 + rng.below(2), _ => others[rng.below(others.size)][..])
-      town.add_router(name, "pau", neighbors)
+    var rehearsal = Rehearsal(town, each(1, 2, 3, 4))
+    for _ in 0..4 { rehearsal.propose_at_random() }
+    for _ in 0..120 { rehearsal.pass_minute() }
+    expect rehearsal.made.size == rehearsal.jobs.size
+    rehearsal.expect_made_in_turn()
+  })
+}
+
+test "nobody is wronged while backups fail or stay down, and links and hours change"
+    with scenarios {
+  set_time_limit(5m)
+  with_village(town => {
+    var rehearsal = Rehearsal(town, each(1..9))
+
+    // East is still down when the time comes for its only backup.
+    rehearsal.propose(Job { router: "east", peer: none, downtime: 35m })
+    rehearsal.propose(Job { router: "west", peer: none })
+    for minute in 1..=120 {
+      rehearsal.pass_minute()
+      if minute % 20 == 0 { rehearsal.propose_at_random() }
+      if minute % 40 == 0 { rehearsal.approve_what_waits() }
+
+      // Trouble matters most once a go-ahead is out.
+      odds = if rehearsal.go_aheads.is_empty() { 10 } else { 2 }
+      if rehearsal.rng.below(odds) == 0 { rehearsal.stir() }
     }
 
-    var jobs = Map.of_pairs(List.filled_by(4, _ => propose_at_random(town, edit rng)))
-    var go_aheads = Map<Text, (Text, Moment)?>(), made = Map<Text, Moment>()
-    for _ in 0..120 {
-      wait(1m)
-      for name, _ in town.devices {
-        if go_aheads.get(name) is some(some((id, switch_at)))
-            and switch_at.ms() <= checkpoint().at {
-          edit job = jobs.get(id) else panic("the change was proposed")
-          expect_no_harm(job, switch_at, town)
-          job.applied_by.add(name)
-          expect made.get_or_insert(id, switch_at) == switch_at
-        }
-
-        if rng.below(10) > 0 { go_aheads[name] = obey(town, name, edit jobs) }
-      }
+    // Once the trouble has passed, no change is left stuck. One may keep a time that's up to a day
+    // ahead, which it got while the hours were narrow.
+    for router in town.devices.keys() {
+      rehearsal.set_hours(router, List.filled_by(24, hour => hour))
     }
 
-    times = made.values().sorted()
-    expect times.size == jobs.size
-    for at in 1..times.size { expect times[at] - times[at - 1] >= 15m }
+    for _ in 0..24 * 6 {
+      if rehearsal.jobs.all((id, _) => rehearsal.is_settled(id)) { break }
+      rehearsal.approve_what_waits()
+      for _ in 0..10 { rehearsal.pass_minute() }
+    }
+
+    for id, _ in rehearsal.jobs { expect rehearsal.is_settled(id) }
+    rehearsal.expect_made_in_turn()
   })
 }

@@ -1,0 +1,50 @@
+// What really happens on the roofs during a rehearsal. It uses none of the service's own code.
+
+pub type Link = (Text, Text)
+
+pub data Valley {
+  routers: List<Text>,
+  links: List<Link>,  // all that have been built, whether or not they work
+  off_until: Map<Text, Moment> = Map(),
+  broken_until: Map<Link, Moment> = Map(),
+  hours: Map<Text, List<Int>> = Map(),
+}
+
+pub fn Valley.switch_off(edit self, router: Str, until: Moment) {
+  if @is_on(router, until) { @off_until[router] = until }
+}
+
+pub fn Valley.break_link(edit self, link: Link, until: Moment) {
+  if @is_whole(link, until) { @broken_until[link] = until }
+}
+
+pub fn Valley.is_on(self, router: Str, now: Moment) -> Bool {
+  not (@off_until.get(router) is some(until) and now < until)
+}
+
+fn Valley.is_whole(self, link: Link, now: Moment) -> Bool {
+  not (@broken_until.get(link) is some(until) and now < until)
+}
+
+pub fn Valley.working_links(self, now: Moment) -> List<Link> {
+  @links.filter(link => @is_whole(link, now) and @is_on(link.0, now) and @is_on(link.1, now))
+}
+
+pub fn Valley.online(self, now: Moment) -> Set<Text> {
+  var online = Set<Text>()
+  if @is_on("tower", now) { online.add("tower") }
+  links = @working_links(now)
+  for _ in @routers {
+    for (a, b) in links {
+      if online.has(a) or online.has(b) { online.extend([a, b]) }
+    }
+  }
+
+  online
+}
+
+// Scenes are set in early March, when Catalonia is an hour ahead of UTC.
+pub fn Valley.accepts(self, router: Str, at: Moment) -> Bool {
+  hours = @hours.get(router) else return true
+  hours.has((at.seconds() / 3600 + 1) % 24)
+}
