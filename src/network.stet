@@ -9,56 +9,17 @@ import time { Hour }
 import ./actions { Action }
 import ./mesh { Mesh, Outage }
 import ./rooftops { Rooftop }
-import ./slots { Hours }
+import ./roster { Roster }
+import ./slots
+import ./survey
 
-pub type Network {
-  numbers: Map<Text, Size>,
-  nodes: List<Node>,
-  mesh: Mesh,
-  hops: List<Int?>,
-  doubtful_links: List<List<Size>>,
-}
-
-// What the network needs to know of a router. `links` is sorted.
-data Node { name: Text, hours: Hours, is_silent: Bool, has_uplink: Bool, links: List<Size> }
-
-fn Node.new(name: Str, rooftop: Rooftop, edit numbers: Map<Text, Size>, now: Moment) -> Node {
-  var node = Node {
-    name,
-    hours: rooftop.accepted_hours(),
-    is_silent: rooftop.is_silent(now),
-    has_uplink: false,
-    links: [],
-  }
-
-  if rooftop.last_check_in is some(check_in) {
-    node.has_uplink = rooftop.is_gateway and check_in.has_uplink
-    for neighbor in check_in.links {
-      unused = numbers.size
-      node.links.push(numbers.get_or_insert(neighbor, unused))
-    }
-
-    node.links.sort()
-  }
-
-  node
-}
-
-fn Node.reports(self, number: Size) -> Bool {
-  @links.get(@links.partition_point(link => link < number)) == number
-}
+pub type Network { roster: Roster, mesh: Mesh, hops: List<Int?>, doubtful_links: List<List<Size>> }
 
 pub fn Network.new(rooftops: [(Text, Rooftop)], now: Moment) -> Network {
-  var numbers = Map<Text, Size>(), nodes = List<Node>()
-  for (name, rooftop) in rooftops {
-    if not rooftop.is_retired { numbers[name] = numbers.size }
-  }
+  proved require survey.are_distinct(rooftops)
 
-  // A neighbor that's retired or unregistered may still be relaying. It gets a number but no node.
-  for (name, rooftop) in rooftops {
-    if not rooftop.is_retired { nodes.push(Node(name, rooftop, edit numbers, now)) }
-  }
-
+  roster = Roster(rooftops, now)
+  Roster { numbers, nodes, .. } = roster
   var gateways = List<Size>()
   var neighbors = List.filled(numbers.size, List<Size>())
   var doubtful_links = List.filled(numbers.size, List<Size>())
@@ -77,11 +38,11 @@ pub fn Network.new(rooftops: [(Text, Rooftop)], now: Moment) -> Network {
   }
 
   confirmed = Mesh { gateways, neighbors }
-  Network { numbers, nodes, hops: confirmed.hops(:nothing), mesh: confirmed, doubtful_links }
+  Network { roster, hops: confirmed.hops(:nothing), mesh: confirmed, doubtful_links }
 }
 
 // How far the router is from a gateway, or none if it has no confirmed route.
-pub fn Network.hops_of(self, name: Str) -> Int? { @hops[try @numbers.get(name)] }
+pub fn Network.hops_of(self, name: Str) -> Int? { @hops[try @roster.numbers.get(name)] }
 
 // A router that acts in a change, or is cut off by it.
 pub data Affected { router: Text, hops: Int?, is_cut_off: Bool }
@@ -95,11 +56,15 @@ pub fn Network.impact(self, action: Action) -> Impact {
 
   // A retired router has no node, and no route.
   var affected = actors.filter_map(name => {
-    if @has_node(name) { none } else { Affected { router: name, hops: none, is_cut_off: true } }
+    if @roster.has_node(name) {
+      none
+    } else {
+      Affected { router: name, hops: none, is_cut_off: true }
+    }
   })
 
   var stranded = List<Size>()
-  for name, number in @numbers {
+  for name, number in @roster.numbers {
     if during[number] is none and (@hops[number] is not none or actors.has(name)) {
       stranded.push(number)
     }
@@ -107,7 +72,7 @@ pub fn Network.impact(self, action: Action) -> Impact {
 
   cut_off = graph.reachable(stranded, number => @unrouted_neighbors(number))
   var hours: List<Hour> = slots.any_hour
-  for number, node in @nodes {
+  for number, node in @roster.nodes {
     is_cut_off = cut_off.has(number)
     if is_cut_off or actors.has(node.name) {
       affected.push(Affected { router: node.name, hops: @hops[number], is_cut_off })
@@ -115,12 +80,8 @@ pub fn Network.impact(self, action: Action) -> Impact {
     }
   }
 
-  affected.sort_by_int(each => -(each.hops else @nodes.size))
+  affected.sort_by_int(each => -(each.hops else @roster.nodes.size))
   Impact { affected, hours }
-}
-
-fn Network.has_node(self, name: Str) -> Bool {
-  @numbers.get(name) is some(number) and number < @nodes.size
 }
 
 fn Network.unrouted_neighbors(self, number: Size) -> List<Size> {
@@ -128,11 +89,11 @@ fn Network.unrouted_neighbors(self, number: Size) -> List<Size> {
 }
 
 fn Network.outage(self, action: Action) -> Outage {
-  number = @numbers.get(action.router()) else return :nothing
+  number = @roster.numbers.get(action.router()) else return :nothing
   match action {
     :restart(_) => :router(number)
     :retune(retune) =>
-      :links(hub: number, peers: retune.peers.filter_map(peer => @numbers.get(peer)))
+      :links(hub: number, peers: retune.peers.filter_map(peer => @roster.numbers.get(peer)))
   }
 }
 

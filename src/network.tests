@@ -144,7 +144,7 @@ data Drawn {
   condition: Condition,
   is_gateway: Bool,
   has_uplink: Bool,
-  hours: Hours?,
+  hours: slots.Hours?,
   reported: Set<Text> = Set(),
 }
 
@@ -160,7 +160,7 @@ fn draw_sketch(edit rng: random.Rng) -> Sketch {
       hours: if rng.below(2) == 0 {
         none
       } else {
-        Hours.of(slots.any_hour.filter(_ => rng.below(2) == 0))
+        slots.Hours.of(slots.any_hour.filter(_ => rng.below(2) == 0))
       },
     }
   }
