@@ -11,9 +11,9 @@ pub data Mesh { gateways: List<Size>, neighbors: List<List<Size>> }
 // What isn't working.
 pub type Outage = nothing | router(Size) | links(hub: Size, peers: List<Size>)
 
-fn Outage.stops(self, router: Int) -> Bool { self is :router(stopped) and stopped == router }
+pub fn Outage.stops(self, router: Int) -> Bool { self is :router(stopped) and stopped == router }
 
-fn Outage.breaks(self, a: Size, b: Size) -> Bool {
+pub fn Outage.breaks(self, a: Size, b: Size) -> Bool {
   match self {
     :nothing => false
     :router(stopped) => a == stopped or b == stopped
@@ -22,7 +22,7 @@ fn Outage.breaks(self, a: Size, b: Size) -> Bool {
 }
 
 // Whether a chain of `hops` working links leads to this router from a working gateway.
-spec fn Mesh.has_route(self, outage: Outage, router: Size, hops: Int) -> Bool {
+pub spec fn Mesh.has_route(self, outage: Outage, router: Size, hops: Int) -> Bool {
   if hops <= 0 {
     return hops == 0 and @gateways.has(router) and not outage.stops(router)
   }
@@ -35,7 +35,7 @@ spec fn Mesh.has_route(self, outage: Outage, router: Size, hops: Int) -> Bool {
 }
 
 // Whether the search has gone on from `relay` to each router that it can serve.
-spec fn Mesh.is_followed(self, outage: Outage, hops: [Int?], relay: Size) -> Bool {
+pub spec fn Mesh.is_followed(self, outage: Outage, hops: [Int?], relay: Size) -> Bool {
   relay < @neighbors.size and every next in @neighbors[relay] {
     outage.breaks(relay, next) or (next < hops.size and hops[next] is not none)
   }
@@ -52,6 +52,10 @@ pub fn Mesh.hops(self, outage: Outage) -> List<Int?> {
     every count: Int {
       if @has_route(outage, router, count) { result[router] is not none }
     }
+  }
+
+  claim every relay in 0..result.size {
+    result[relay] is none or @is_followed(outage, result, relay)
   }
 
   var hops: List<Int?> = List.filled(@neighbors.size, none), found = List<Size>(), done = 0

@@ -4,41 +4,91 @@
 // Doubt counts against a change. A link is a route only if both ends have reported it lately. But a
 // router that has no such route may still be online, so it's counted as cut off along with any
 // router that it might be linked to.
-import graph
+part proofs/network
+
 import time { Hour }
 import ./actions { Action }
 import ./mesh { Mesh, Outage }
+import ./reality { Hops, Reality, acts_in, breaks, may_lose_route, route_brings_online, stops }
 import ./rooftops { Rooftop }
-import ./roster { Roster }
+import ./roster { Node, Roster }
 import ./slots
-import ./survey
+import ./survey { Survey, are_distinct }
 
-pub type Network { roster: Roster, mesh: Mesh, hops: List<Int?>, doubtful_links: List<List<Size>> }
+pub type Network { pub readonly roster: Roster, links: Links, hops: List<Int?> }
+  claim @links.are_of(@roster.nodes, @roster.numbers.size)
+  claim @hops.size == @roster.numbers.size
+
+data Links { confirmed: Mesh, doubtful: List<List<Size>> }
 
 pub fn Network.new(rooftops: [(Text, Rooftop)], now: Moment) -> Network {
-  proved require survey.are_distinct(rooftops)
+  proved require are_distinct(rooftops)
+  claim result.roster.survey == Survey { rooftops, now }
 
   roster = Roster(rooftops, now)
-  Roster { numbers, nodes, .. } = roster
+  links = Links(roster.nodes, roster.numbers.size)
+  Network { roster, hops: links.confirmed.hops(:nothing), links }
+}
+
+type Verdict = confirmed | doubtful | gone
+
+// What to make of a link that `near` has reported.
+fn judge_link(nodes: [Node], near: Size, far: Size) -> Verdict {
+  is_heard = far < nodes.size and not nodes[far].is_silent
+  if not is_heard { return :doubtful }
+  match (nodes[near].is_silent, nodes[far].reports(near)) {
+    (false, true) => :confirmed
+    (true, false) => :gone
+    else => :doubtful
+  }
+}
+
+// `count` includes the routers that have no node.
+fn Links.new(nodes: [Node], count: Size) -> Links {
+  proved require nodes.size <= count and every node in nodes { node.links.is_sorted() }
+  claim result.are_of(nodes, count)
+
   var gateways = List<Size>()
-  var neighbors = List.filled(numbers.size, List<Size>())
-  var doubtful_links = List.filled(numbers.size, List<Size>())
+  var neighbors = List.filled(count, List<Size>()), doubtful = List.filled(count, List<Size>())
   for near, node in nodes {
+    invariant neighbors.size == count and doubtful.size == count
+    invariant every gateway in gateways {
+      is_heard_at(nodes, gateway) and nodes[gateway].has_uplink
+    }
+
+    invariant every a, list in neighbors {
+      every b in list { is_confirmed(nodes, a, b) }
+    }
+
+    invariant every a in 0..near {
+      every b in nodes[a].links { is_filed(nodes, neighbors, doubtful, a, b) }
+    }
+
     if node.has_uplink and not node.is_silent { gateways.push(near) }
-    for far in node.links {
-      is_heard = far < nodes.size and not nodes[far].is_silent
-      is_seconded = is_heard and nodes[far].reports(near)
-      if is_seconded and not node.is_silent {
-        neighbors[near].push(far)
-      } else if is_seconded or not is_heard or not node.is_silent {
-        doubtful_links[near].push(far)
-        doubtful_links[far].push(near)
+    for done, far in node.links {
+      invariant neighbors.size == count and doubtful.size == count
+      invariant every a, list in neighbors {
+        every b in list { is_confirmed(nodes, a, b) }
+      }
+
+      invariant every a in 0..near {
+        every b in nodes[a].links { is_filed(nodes, neighbors, doubtful, a, b) }
+      }
+
+      invariant every b in node.links[..done] { is_filed(nodes, neighbors, doubtful, near, b) }
+
+      match judge_link(nodes, near, far) {
+        :confirmed => neighbors[near].push(far)
+        :doubtful => {
+          doubtful[near].push(far)
+          doubtful[far].push(near)
+        }
+        :gone => {}
       }
     }
   }
 
-  confirmed = Mesh { gateways, neighbors }
-  Network { roster, hops: confirmed.hops(:nothing), mesh: confirmed, doubtful_links }
+  Links { confirmed: Mesh { gateways, neighbors }, doubtful }
 }
 
 // How far the router is from a gateway, or none if it has no confirmed route.
@@ -50,45 +100,130 @@ pub data Affected { router: Text, hops: Int?, is_cut_off: Bool }
 // `affected` is in order, with the far ends first. `hours` are those that all their owners accept.
 pub data Impact { affected: List<Affected>, hours: List<Hour> }
 
-pub fn Network.impact(self, action: Action) -> Impact {
-  actors = Set.of(action.actors())
-  during = @mesh.hops(@outage(action))
-
-  // A retired router has no node, and no route.
-  var affected = actors.filter_map(name => {
-    if @roster.has_node(name) {
-      none
-    } else {
-      Affected { router: name, hops: none, is_cut_off: true }
-    }
-  })
-
-  var stranded = List<Size>()
-  for name, number in @roster.numbers {
-    if during[number] is none and (@hops[number] is not none or actors.has(name)) {
-      stranded.push(number)
-    }
+// It has every router that acts, marks every one that may lose its route, and offers only hours
+// that all their owners accept.
+pub spec fn Impact.misses_nobody(self, survey: Survey, action: Action) -> Bool {
+  has_actors = every name: Text {
+    if acts_in(action, name) { includes(@affected, name) }
   }
 
-  cut_off = graph.reachable(stranded, number => @unrouted_neighbors(number))
+  has_losses = every name: Text {
+    if may_lose_route(survey, action, name) { marks(@affected, name) }
+  }
+
+  has_actors and has_losses and all_accept(survey, @affected, @hours)
+}
+
+spec fn includes(affected: [Affected], name: Text) -> Bool {
+  any each in affected { each.router == name }
+}
+
+spec fn marks(affected: [Affected], name: Text) -> Bool {
+  any each in affected { each.router == name and each.is_cut_off }
+}
+
+spec fn all_accept(survey: Survey, affected: [Affected], hours: [Hour]) -> Bool {
+  every each in affected {
+    every hour in hours { survey.accepts(each.router, hour) }
+  }
+}
+
+pub fn Network.impact(self, action: Action) -> Impact {
+  claim result.misses_nobody(@roster.survey, action)
+
+  actors = Set.of(action.actors())
+  cut_off = @cut_off_by(action)
+  spec survey = @roster.survey
+
+  // A retired router has no node, and no route.
+  var affected = action.actors()
+    .filter(name => not @roster.has_node(name))
+    .map(name => { Affected { router: name, hops: none, is_cut_off: true } })
+
   var hours: List<Hour> = slots.any_hour
   for number, node in @roster.nodes {
-    is_cut_off = cut_off.has(number)
+    invariant every name in actors { @roster.has_node(name) or includes(affected, name) }
+    invariant every at in 0..number {
+      not actors.has(@roster.nodes[at].name) or includes(affected, @roster.nodes[at].name)
+    }
+
+    invariant every at in 0..number { not cut_off[at] or marks(affected, @roster.nodes[at].name) }
+    invariant all_accept(survey, affected, hours)
+
+    is_cut_off = cut_off[number]
     if is_cut_off or actors.has(node.name) {
       affected.push(Affected { router: node.name, hops: @hops[number], is_cut_off })
       hours.retain(hour => node.hours.has(hour))
     }
   }
 
+  prove every name: Text {
+    if acts_in(action, name) { includes(affected, name) }
+  }
+
+  prove every name: Text {
+    if may_lose_route(survey, action, name) { marks(affected, name) }
+  }
+
   affected.sort_by_int(each => -(each.hops else @roster.nodes.size))
   Impact { affected, hours }
 }
 
+// Says for each number whether that router is cut off.
+fn Network.cut_off_by(self, action: Action) -> List<Bool> {
+  claim result.size == @hops.size
+  claim every name: Text {
+    if may_lose_route(@roster.survey, action, name) { @is_among(result, name) }
+  }
+
+  outage = @outage(action)
+  during = @links.confirmed.hops(outage)
+
+  // Being cut off spreads from the stranded routers just as a route does from the gateways.
+  spread = Mesh {
+    gateways: @stranded(action, during),
+    neighbors: List.filled_by(@hops.size, number => @unrouted_neighbors(number)),
+  }
+
+  reached = spread.hops(:nothing)
+  prove every number in spread.gateways {
+    spread.has_route(:nothing, number, 0) and reached[number] is not none
+  }
+
+  cut_off = reached.map(distance => distance is not none)
+  proof finds_every_loss(self, action, outage, during, cut_off)
+  cut_off
+}
+
+// The routers that have no confirmed route during the action, and either have one now or act in it.
+fn Network.stranded(self, action: Action, during: [Int?]) -> List<Size> {
+  proved require during.size == @hops.size
+  claim every name: Text {
+    if @is_stranded(action, during, name) { result.has(@roster.numbers[name]) }
+  }
+
+  actors = Set.of(action.actors().filter_map(name => @roster.numbers.get(name)))
+  var stranded = List<Size>()
+  for number, hops in during {
+    if hops is none and (@hops[number] is not none or actors.has(number)) { stranded.push(number) }
+  }
+
+  stranded
+}
+
 fn Network.unrouted_neighbors(self, number: Size) -> List<Size> {
-  (@mesh.neighbors[number] + @doubtful_links[number]).filter(neighbor => @hops[neighbor] is none)
+  claim every far in 0..@hops.size {
+    if @links.join(number, far) and @hops[far] is none { result.has(far) }
+  }
+
+  (@links.confirmed.neighbors[number] + @links.doubtful[number]).filter(
+    neighbor => @hops[neighbor] is none
+  )
 }
 
 fn Network.outage(self, action: Action) -> Outage {
+  claim @covers(result, action)
+
   number = @roster.numbers.get(action.router()) else return :nothing
   match action {
     :restart(_) => :router(number)

@@ -55,3 +55,20 @@ pub spec fn Survey.accepts(self, name: Text, hour: Hour) -> Bool {
     true
   }
 }
+
+pub spec fn Survey.confirms_uplink(self, name: Text) -> Bool {
+  @is_heard(name) and @reports_uplink(name)
+}
+
+pub spec fn Survey.confirms_link(self, a: Text, b: Text) -> Bool {
+  @is_heard(a) and @is_heard(b) and @reports(a, b) and @reports(b, a)
+}
+
+pub spec fn Survey.allows_link(self, a: Text, b: Text) -> Bool {
+  @has_standing_report(a, b) or @has_standing_report(b, a)
+}
+
+// A silent router's report stands only while its neighbor can't speak for itself.
+spec fn Survey.has_standing_report(self, name: Text, neighbor: Text) -> Bool {
+  @reports(name, neighbor) and (@is_heard(name) or not @is_heard(neighbor))
+}
