@@ -3,6 +3,7 @@ import server/store
 import ./actions { Action }
 import ./network { Impact }
 import ./plans { Plan }
+import ./reality { acts_in }
 import ./rooftops { Label }
 
 pub type Stage =
@@ -30,6 +31,13 @@ pub type Change {
   pub readonly reviewed_at: Moment,
 }
   claim if @stage is :released(plan) { plan.is_acknowledged_by(@proposal.action.actors()) }
+  // Nothing else makes up an acknowledgment, or carries one over to another action or time.
+  claim every method except [acknowledge] {
+    @proposal == old @proposal and every router: Text {
+      @acknowledged_time(router) is none
+        or @acknowledged_time(router) == (old self).acknowledged_time(router)
+    }
+  }
 
 pub Change is store.Row
 
@@ -42,6 +50,13 @@ pub fn Change.plan(self) -> read Plan? {
     :preparing(plan) | :released(plan) | :recalled(plan) | :ended(plan, _) => plan
     :waiting | :canceled => none
   }
+}
+
+// The switching time for which the router has acknowledged the proposed action, if it has.
+pub spec fn Change.acknowledged_time(self, router: Text) -> Moment? {
+  plan = try @plan()
+  has_answered = any step in plan.steps { step.router == router and step.is_acknowledged }
+  if has_answered { plan.slot.switch_at } else { none }
 }
 
 pub fn Change.is_open(self) -> Bool { not (@stage is :ended(_, _) | :canceled) }
@@ -174,7 +189,11 @@ pub fn Change.acknowledge(edit self, router: Str, action: Action, switch_at: Mom
     action == @proposal.action and @plan()?.slot.switch_at == switch_at
   }
 
+  claim if succeeds { @acknowledged_time(router) == switch_at }
   claim if fails { @stage == old @stage }
+  claim @proposal == old @proposal and every other: Text {
+    other == router or @acknowledged_time(other) == (old self).acknowledged_time(other)
+  }
 
   current = @plan() else fail AcknowledgmentRefusal.not_asked
   if action != @proposal.action or switch_at != current.slot.switch_at {

@@ -2,6 +2,7 @@
 import json { Json }
 import ./actions { Action }
 import ./changes { Change }
+import ./reality { acts_in }
 
 pub type Order = acknowledge | wait | go | report
 
@@ -33,6 +34,9 @@ pub fn order_for(router: Str, change: Change, now: Moment) -> Order? {
   match change.stage {
     :preparing(_) if step.is_acknowledged => :wait
     :preparing(_) if plan.is_turn_of(step) => :acknowledge
+
+    // The clock has been set back. A check-in reviews a change only once its slot has opened.
+    :released(_) if now < plan.slot.opens_at() => :wait
     :released(_) => if change.proposal.action.actors().has(router) { :go } else { :wait }
     else => none
   }
@@ -47,8 +51,35 @@ pub data Instruction is Json {
 }
 
 pub fn for_router(router: Str, id: Str, change: Change, now: Moment) -> Instruction? {
+  claim if result is some(told) {
+    told.change == id
+      and told.order == order_for(router, change, now)
+      and told.action == change.proposal.action
+      and told.switch_at == change.plan()?.slot.switch_at
+      and told.fall_back_at
+        == if told.action is :retune(_) { some(told.switch_at + 5m) } else { none }
+  }
+
+  // A go-ahead has the very time that every end acknowledged, and is only given in the five minutes
+  // before it.
+  claim if result is some(told) and told.order is :go {
+    acts_in(told.action, router) and now < told.switch_at <= now + 5m and every end: Text {
+      if acts_in(told.action, end) { change.acknowledged_time(end) == told.switch_at }
+    }
+  }
+
   order = try order_for(router, change, now)
   (action, slot) = (change.proposal.action, try change.plan()?.slot)
   fall_back_at = if action is :retune(_) { some(slot.fall_back_at()) } else { none }
   Instruction { change: id, order, action, switch_at: slot.switch_at, fall_back_at }
+}
+
+// Whenever one end would be told to go, the other would be told just the same, unless it has
+// already reported.
+pub proof fn ends_are_told_the_same(near: Text, far: Text, id: Text, change: Change, now: Moment) {
+  require acts_in(change.proposal.action, far)
+  require every report in change.reports { report.router != far }
+  claim if for_router(near, id, change, now) is some(told) and told.order is :go {
+    for_router(far, id, change, now) == told
+  }
 }

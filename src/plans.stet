@@ -40,6 +40,10 @@ pub fn Plan.is_turn_of(self, step: Step) -> Bool {
 pub fn Plan.acknowledge(edit self, router: Str) -> Bool {
   claim @slot == old @slot and @steps.size == (old @steps).size
   claim result or @steps == old @steps
+  claim if result {
+    any step in @steps { step.router == router and step.is_acknowledged }
+  }
+
   claim every at, was in old @steps {
     @steps[at] == was
       or (was.router == router

@@ -1,5 +1,5 @@
 import tasks
-import server/scenarios { kill, start, wait }
+import server/scenarios { kill, move_clock, start, wait }
 import ./village { Village, restart, retune, with_village }
 
 test "a link switches only after both ends acknowledge, the far one first" with scenarios {
@@ -85,6 +85,15 @@ test "the go-ahead is withdrawn as soon as the backup fails" with scenarios {
     id = release_east(town)
     town.unlink("west", "mill")
     expect town.orders("east") == "" and town.status(id) == "recalled"
+  })
+}
+
+test "a clock that's set back doesn't repeat a go-ahead that nobody has reviewed" with scenarios {
+  with_village(town => {
+    _ = release_east(town)
+    move_clock(-1h)
+    town.unlink("west", "mill")
+    expect town.orders("east") == "wait"
   })
 }
 
