@@ -3,8 +3,9 @@ import server/store
 import ./actions { Action }
 import ./network { Impact }
 import ./plans { Plan }
-import ./reality { acts_in }
+import ./reality { acts_in, may_lose_route }
 import ./rooftops { Label }
+import ./survey { Survey }
 
 pub type Stage =
   | waiting
@@ -30,7 +31,7 @@ pub type Change {
   pub readonly is_wanted: Bool = true,  // Nobody has canceled it.
   pub readonly reviewed_at: Moment,
 }
-  claim if @stage is :released(plan) { plan.is_acknowledged_by(@proposal.action.actors()) }
+  claim if @stage is :released(plan) { has_every_end(plan, @proposal.action) }
   // Nothing else makes up an acknowledgment, or carries one over to another action or time.
   claim every method except [acknowledge] {
     @proposal == old @proposal and every router: Text {
@@ -40,6 +41,30 @@ pub type Change {
   }
 
 pub Change is store.Row
+
+// The store tests this as it reads a row. It mustn't build a list or a set, since that could panic,
+// and proofs know nothing of a table whose rows may not read back.
+spec fn has_every_end(plan: Plan, action: Action) -> Bool {
+  match action {
+    :restart(restart) => plan.has_answer_from(restart.router)
+    :retune(retune) => plan.has_answer_from(retune.router)
+      and every peer in retune.peers { plan.has_answer_from(peer) }
+  }
+}
+
+pub proof fn every_end_is_every_actor(plan: Plan, action: Action) {
+  claim has_every_end(plan, action) == plan.is_acknowledged_by(action.actors())
+
+  prove every name in action.actors() { acts_in(action, name) } by {
+    prove action.actors().has(name)
+  }
+
+  prove action.actors().has(action.router())
+
+  if action is :retune(retune) {
+    prove every peer in retune.peers { action.actors().has(peer) }
+  }
+}
 
 pub fn Change.new(take proposal: Proposal) -> Change {
   Change { reviewed_at: proposal.at, proposal }
@@ -55,8 +80,7 @@ pub fn Change.plan(self) -> read Plan? {
 // The switching time for which the router has acknowledged the proposed action, if it has.
 pub spec fn Change.acknowledged_time(self, router: Text) -> Moment? {
   plan = try @plan()
-  has_answered = any step in plan.steps { step.router == router and step.is_acknowledged }
-  if has_answered { plan.slot.switch_at } else { none }
+  if plan.has_answer_from(router) { plan.slot.switch_at } else { none }
 }
 
 pub fn Change.is_open(self) -> Bool { not (@stage is :ended(_, _) | :canceled) }
@@ -101,7 +125,9 @@ fn fits(plan: Plan, impact: Impact) -> Bool {
 
 fn Change.may_go_ahead(self, plan: Plan, impact: Impact) -> Bool {
   claim if result { @wrongs_nobody(plan, impact) }
+  claim if result { has_every_end(plan, @proposal.action) }
 
+  proof every_end_is_every_actor(plan, @proposal.action)
   fits(plan, impact)
     and not @needs_approval(impact)
     and plan.is_acknowledged_by(impact.affected.map(each => each.router))
@@ -117,12 +143,43 @@ spec fn Change.wrongs_nobody(self, plan: Plan, impact: Impact) -> Bool {
   }
 }
 
+// Rules 1, 4 and 5, for each router that may really be disturbed.
+pub spec fn Change.is_harmless(self, survey: Survey) -> Bool {
+  opaque
+  plan = @plan() else return false
+  action = @proposal.action
+  every mine: Text {
+    may_lose = may_lose_route(survey, action, mine)
+    was_told = @acknowledged_time(mine) == plan.slot.switch_at
+    was_listed = @approval is some(approval) and approval.households.has(mine)
+    if may_lose or acts_in(action, mine) {
+      was_told
+        and survey.accepts(mine, plan.slot.local_hour())
+        and (not may_lose or mine == action.router() or was_listed)
+    }
+  }
+}
+
+pub spec fn Change.is_going_ahead(self, now: Moment) -> Bool {
+  @stage is :released(plan) and now < plan.slot.switch_at
+}
+
 // Moves the change on, given what it would do to the network as that is now. `taken` has the
 // switching times of the other changes.
 pub fn Change.review(edit self, impact: Impact, taken: [Moment], now: Moment) {
   claim if @stage is :released(plan) and now < plan.slot.switch_at { @wrongs_nobody(plan, impact) }
+  claim every survey: Survey {
+    if @is_going_ahead(now) and impact.misses_nobody(survey, @proposal.action) {
+      @is_harmless(survey)
+    }
+  }
+
   claim if @plan() is some(plan) and plan.slot != (old self).plan()?.slot {
-    not taken.has(plan.slot.switch_at)
+    not taken.has(plan.slot.switch_at) and now < plan.slot.switch_at
+  }
+
+  claim if (old self).is_open() and @stage is :ended(plan, _) {
+    plan.slot == (old self).plan()?.slot and plan.slot.switch_at < now
   }
 
   @stage = @next_stage(impact, taken, now)
@@ -161,6 +218,8 @@ fn Change.should_retry(self) -> Bool {
 }
 
 fn Change.new_attempt(self, impact: Impact, taken: [Moment], now: Moment) -> Stage? {
+  claim result is none | some(:preparing(_))
+
   if @needs_approval(impact) { return none }
   :preparing(try plans.draw_up(impact, taken, now))
 }

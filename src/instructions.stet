@@ -50,23 +50,23 @@ pub data Instruction is Json {
   fall_back_at: Moment?,  // only for a retune
 }
 
-pub fn for_router(router: Str, id: Str, change: Change, now: Moment) -> Instruction? {
-  claim if result is some(told) {
-    told.change == id
-      and told.order == order_for(router, change, now)
-      and told.action == change.proposal.action
-      and told.switch_at == change.plan()?.slot.switch_at
-      and told.fall_back_at
-        == if told.action is :retune(_) { some(told.switch_at + 5m) } else { none }
+// It has the change's action and times. A go-ahead is only for an end, in the five minutes before
+// the very time that every end acknowledged.
+pub spec fn Instruction.is_true_to(self, change: Change, router: Text, now: Moment) -> Bool {
+  is_as_planned = @action == change.proposal.action
+    and @switch_at == change.plan()?.slot.switch_at
+    and @fall_back_at == if @action is :retune(_) { some(@switch_at + 5m) } else { none }
+  may_go = change.is_going_ahead(now) and @switch_at <= now + 5m and acts_in(@action, router)
+  is_agreed = every end: Text {
+    if acts_in(@action, end) { change.acknowledged_time(end) == @switch_at }
   }
 
-  // A go-ahead has the very time that every end acknowledged, and is only given in the five minutes
-  // before it.
-  claim if result is some(told) and told.order is :go {
-    acts_in(told.action, router) and now < told.switch_at <= now + 5m and every end: Text {
-      if acts_in(told.action, end) { change.acknowledged_time(end) == told.switch_at }
-    }
-  }
+  is_as_planned and (@order is not :go or (may_go and is_agreed))
+}
+
+pub fn for_router(router: Str, id: Str, change: Change, now: Moment) -> Instruction? {
+  claim result?.order == order_for(router, change, now)
+  claim if result is some(told) { told.change == id and told.is_true_to(change, router, now) }
 
   order = try order_for(router, change, now)
   (action, slot) = (change.proposal.action, try change.plan()?.slot)

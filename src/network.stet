@@ -103,6 +103,7 @@ pub data Impact { affected: List<Affected>, hours: List<Hour> }
 // It has every router that acts, marks every one that may lose its route, and offers only hours
 // that all their owners accept.
 pub spec fn Impact.misses_nobody(self, survey: Survey, action: Action) -> Bool {
+  opaque
   has_actors = every name: Text {
     if acts_in(action, name) { includes(@affected, name) }
   }

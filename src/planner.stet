@@ -2,9 +2,11 @@
 import server/jobs
 import server/saved_state { Tx }
 import ./access
+import ./changes { Change }
 import ./instructions { Instruction }
 import ./network { Impact }
 import ./plans { Plan }
+import ./reality { acts_in }
 import ./rooftops { Rooftop }
 import ./slots
 import ./state { database, State }
@@ -17,8 +19,32 @@ pub fn run() {
   )
 }
 
+spec fn time_of(state: State, id: Text) -> Moment? { state.changes.row(id)?.plan()?.slot.switch_at }
+
+// If the change is going ahead, then by the saved check-ins and hours, it harms nobody.
+spec fn is_safe(state: State, id: Text, now: Moment) -> Bool {
+  change = state.changes.row(id) else return false
+  not change.is_going_ahead(now) or change.is_harmless(state.survey(now))
+}
+
+spec fn is_still_to_come(state: State, id: Text, now: Moment) -> Bool {
+  not (time_of(state, id) is some(switch_at) and switch_at <= now)
+}
+
 // Returns the impact that it went by.
 pub fn review(edit state: State, tx: Tx, id: Str) -> Impact {
+  claim is_safe(state, id, tx.now)
+  claim state.changes.differs_only_at(old state.changes, id)
+
+  // It never takes another change's time.
+  claim if time_of(state, id) is some(switch_at) and switch_at != time_of(old state, id) {
+    every other: Text { other == id or time_of(state, other) != switch_at }
+  }
+
+  claim if is_still_to_come(old state, id, tx.now) {
+    is_still_to_come(state, id, tx.now) and identical(state.rooftops, old state.rooftops)
+  }
+
   var change = state.change(id)
 
   // Neither a proposal nor an approval outlasts the role that allowed it.
@@ -41,6 +67,8 @@ pub fn review(edit state: State, tx: Tx, id: Str) -> Impact {
 }
 
 fn note_lost_routers(edit state: State, id: Str, plan: Plan, now: Moment) {
+  claim identical(state.changes, old state.changes)
+
   for step in plan.steps {
     rooftop = state.rooftop(step.router)
     if rooftop.is_silent(now) and not rooftop.is_retired {
@@ -51,20 +79,92 @@ fn note_lost_routers(edit state: State, id: Str, plan: Plan, now: Moment) {
 
 // The router's instructions, soonest first.
 pub fn instruct(edit state: State, tx: Tx, router: Str) -> List<Instruction> {
-  // Reviewing here means that a go-ahead always rests on the latest links, hours and approval.
-  imminent = state.changes.all_by(it => it.switch_at).after(tx.now).through(tx.now + slots.notice)
-  for id in imminent.keys() {
-    if state.change(id).proposal.action.actors().has(router) { _ = review(edit state, tx, id) }
+  claim every told in result { is_for_saved_change(state, router, told, tx.now) }
+  claim every told in result {
+    if told.order is :go {
+      state.changes.row(told.change) is some(change) and change.is_harmless(state.survey(tx.now))
+    }
   }
 
-  current = state.changes.all_by(it => it.switch_at).after(tx.now - slots.recovery)
-  current.filter_map(row => {
-    row.read(change => instructions.for_router(router, row.key(), change, tx.now))
-  })
+  review_imminent(edit state, tx, router)
+  saved_instructions(state, router, tx.now)
+}
+
+// Makes sure that a go-ahead rests on the latest links, hours and approval.
+fn review_imminent(edit state: State, tx: Tx, router: Str) {
+  claim every id: Text {
+    if is_about_to_act(state, router, id, tx.now) { is_safe(state, id, tx.now) }
+  }
+
+  ids = imminent(state, tx.now)
+  for done, id in ids {
+    invariant every later in ids { is_still_to_come(state, later, tx.now) }
+    invariant every other: Text {
+      if is_about_to_act(state, router, other, tx.now) {
+        ids[done..].has(other) or is_safe(state, other, tx.now)
+      }
+    }
+
+    if state.change(id).proposal.action.actors().has(router) { _ = review(edit state, tx, id) }
+  }
+}
+
+fn imminent(state: State, now: Moment) -> List<Text> {
+  claim every id: Text {
+    result.has(id)
+      == (time_of(state, id) is some(switch_at) and now < switch_at <= now + slots.notice)
+  }
+
+  state.changes.all_by(it => it.switch_at).after(now).through(now + slots.notice).keys()
+}
+
+spec fn is_about_to_act(state: State, router: Text, id: Text, now: Moment) -> Bool {
+  state.changes.row(id) is some(change)
+    and acts_in(change.proposal.action, router)
+    and time_of(state, id) is some(switch_at)
+    and now < switch_at <= now + slots.notice
+}
+
+fn saved_instructions(state: State, router: Str, now: Moment) -> List<Instruction> {
+  claim every told in result { is_for_saved_change(state, router, told, now) }
+
+  current = state.changes.all_by(it => it.switch_at).after(now - slots.recovery)
+  var all = List<Instruction>()
+  for id in current.keys() {
+    invariant every told in all { is_for_saved_change(state, router, told, now) }
+
+    found = state.changes.read(id, change => instructions.for_router(router, id, change, now))
+    if found is some(some(instruction)) { all.push(instruction) }
+  }
+
+  all
+}
+
+spec fn is_for_saved_change(state: State, router: Text, told: Instruction, now: Moment) -> Bool {
+  state.changes.row(told.change) is some(change) and told.is_true_to(change, router, now)
 }
 
 fn times_taken(state: State, now: Moment, own_id: Str) -> List<Moment> {
-  state.changes.all_by(it => it.switch_at).from(now).filter_map(row => {
-    if row.key() == own_id { none } else { row.read(change => change.plan()?.slot.switch_at) }
-  })
+  claim every id: Text {
+    if id != own_id and time_of(state, id) is some(switch_at) and switch_at > now {
+      result.has(switch_at)
+    }
+  }
+
+  ids = state.changes.all_by(it => it.switch_at).after(now).keys()
+  prove every id: Text {
+    if time_of(state, id) is some(switch_at) and switch_at > now { ids.has(id) }
+  }
+
+  var times = List<Moment>()
+  for done, id in ids {
+    invariant every other in ids[..done] {
+      if other != own_id and time_of(state, other) is some(time) { times.has(time) }
+    }
+
+    found = state.changes.read(id, change => change.plan()?.slot.switch_at)
+    if id != own_id and found is some(some(switch_at)) { times.push(switch_at) }
+  }
+
+  times
 }

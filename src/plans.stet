@@ -16,6 +16,8 @@ pub fn draw_up(impact: Impact, taken: [Moment], now: Moment) -> Plan? {
     not taken.has(plan.slot.switch_at) and plan.steps.all(step => not step.is_acknowledged)
   }
 
+  claim if result is some(plan) { now < plan.slot.switch_at }
+
   hours = try Hours.of(copy impact.hours)
   var steps = List<Step>()
   for each in impact.affected {
@@ -31,6 +33,10 @@ pub fn Plan.step_of(self, router: Str) -> read Step? {
   @steps.first_where(step => step.router == router)
 }
 
+pub spec fn Plan.has_answer_from(self, router: Str) -> Bool {
+  any step in @steps { step.router == router and step.is_acknowledged }
+}
+
 // A router gets its instructions only once everyone farther out has acknowledged theirs.
 pub fn Plan.is_turn_of(self, step: Step) -> Bool {
   @steps.all(other => other.hops <= step.hops or other.is_acknowledged)
@@ -40,10 +46,7 @@ pub fn Plan.is_turn_of(self, step: Step) -> Bool {
 pub fn Plan.acknowledge(edit self, router: Str) -> Bool {
   claim @slot == old @slot and @steps.size == (old @steps).size
   claim result or @steps == old @steps
-  claim if result {
-    any step in @steps { step.router == router and step.is_acknowledged }
-  }
-
+  claim if result { @has_answer_from(router) }
   claim every at, was in old @steps {
     @steps[at] == was
       or (was.router == router

@@ -38,6 +38,7 @@ pub proof fn slots_never_overlap(a: Slot, b: Slot) {
 // The first slot from `earliest` on that's in one of the hours, and whose time isn't taken.
 pub fn first_free(earliest: Moment, hours: Hours, taken: [Moment]) -> Slot {
   claim hours.has(result.local_hour()) and not taken.has(result.switch_at)
+  claim result.switch_at >= earliest
 
   var slot = Slot { switch_at: earliest.round_up(length) }
   while not hours.has(slot.local_hour()) or taken.has(slot.switch_at) {

@@ -5,6 +5,7 @@ import ./access { Role }
 import ./changes { Change }
 import ./network { Network }
 import ./rooftops { Rooftop }
+import ./survey { Survey }
 
 const max_routers = 5_000
 const max_open_changes = 100
@@ -55,7 +56,15 @@ pub fn State.rooftop(self, name: Str) -> Rooftop {
 // For an id that has just been saved or looked up.
 pub fn State.change(self, id: Str) -> Change { @changes.get(id) else panic("the change is saved") }
 
-pub fn State.network(self, now: Moment) -> Network { Network(@rooftops.all().to_list(), now) }
+pub spec fn State.survey(self, now: Moment) -> Survey {
+  Survey { rooftops: @rooftops.entries(), now }
+}
+
+pub fn State.network(self, now: Moment) -> Network {
+  claim result.roster.survey == @survey(now)
+
+  Network(@rooftops.all().to_list(), now)
+}
 
 pub State is saved_state.Stored {
   keeps_members = true
