@@ -35,6 +35,11 @@ pub fn permit_cancel(by: Volunteer, proposal: Proposal) {
   }
 }
 
+// The route has tested its caller's role, but the proof of `State.rules` only knows the change's.
+pub fn permit_approval(tx: Tx) {
+  if tx.role < coordinator_rank { fail error.forbidden() }
+}
+
 pub fn sees_every_router(caller: SignedIn<Text>) -> Bool { caller.role >= volunteer_rank }
 
 // To a resident, someone else's router gets 404, as if it didn't exist.
@@ -48,11 +53,11 @@ pub fn visible_rooftop(state: State, caller: SignedIn<Text>, name: Str) -> Rooft
   rooftop
 }
 
-pub fn own_rooftop(state: State, caller: SignedIn<Text>, name: Str) -> Rooftop {
-  claim if succeeds { result.owner_id == caller.id }
+pub fn own_rooftop(state: State, tx: Tx, caller: SignedIn<Text>, name: Str) -> Rooftop {
+  claim if succeeds { result.owner_id == tx.user_id }
 
   rooftop = visible_rooftop(state, caller, name)
-  if rooftop.owner_id != caller.id {
+  if rooftop.owner_id != tx.user_id {
     fail error.forbidden("only its owner may", code: "not_owner")
   }
 

@@ -78,6 +78,7 @@ data Consent is Json { households: List<Text> }
 
 fn approve(by: Coordinator, request: Request, id: Str, consent: Consent) -> Response {
   database.write(request, by, (state, tx) => {
+    access.permit_approval(tx)
     var change = error.found(state.changes.get(id))
     if not change.is_pending() { fail too_late() }
 

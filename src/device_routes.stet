@@ -5,7 +5,7 @@ import server/http { Request, Response, SignedIn }
 import server/verbs { Verbs }
 import ./access
 import ./actions { Action }
-import ./changes { Outcome, Report }
+import ./changes { Change, Outcome, Report }
 import ./instructions { Instruction }
 import ./planner
 import ./rooftops { CheckIn, Links }
@@ -25,6 +25,10 @@ data Status is Json { links: Links, has_uplink: Bool = false }
 data Orders is Json { now: Moment, instructions: List<Instruction> }
 
 fn check_in(caller: SignedIn<Text>, request: Request, status: Status) -> Response {
+  claim before planner.instruct(_, _, router) {
+    any access.calling_router(_, _) returned own { own == router }
+  }
+
   database.write(request, caller, (state, tx) => {
     name = access.calling_router(tx, caller)
     var rooftop = state.rooftop(name)
@@ -48,6 +52,13 @@ fn acknowledge(
   id: Str,
   given: Acknowledgment,
 ) -> Response {
+  // A key speaks only for its own router, and acknowledges only what it sent.
+  claim before Change.acknowledge(_, router, action, switch_at) {
+    action == given.action
+      and switch_at == given.switch_at
+      and any access.calling_router(_, _) returned own { own == router }
+  }
+
   database.write(request, caller, (state, tx) => {
     name = access.calling_router(tx, caller)
     var change = access.change_affecting(state, name, id)
@@ -66,6 +77,11 @@ fn acknowledge(
 data NewReport is Json { outcome: Outcome }
 
 fn report(caller: SignedIn<Text>, request: Request, id: Str, new: NewReport) -> Response {
+  claim before Change.record(_, saved, _) {
+    saved.outcome == new.outcome
+      and any access.calling_router(_, _) returned own { own == saved.router }
+  }
+
   database.write(request, caller, (state, tx) => {
     name = access.calling_router(tx, caller)
     var change = access.change_affecting(state, name, id)

@@ -146,8 +146,8 @@ fn set_hours(
   name: RouterName,
   new: NewHours,
 ) -> Response {
-  database.write(request, caller, (state, _) => {
-    rooftop = Rooftop { ..access.own_rooftop(state, caller, name), hours: new.hours }
+  database.write(request, caller, (state, tx) => {
+    rooftop = Rooftop { ..access.own_rooftop(state, tx, caller, name), hours: new.hours }
     state.rooftops.put(name, rooftop)
     http.json_of(200, view(name, rooftop))
   })

@@ -74,20 +74,23 @@ pub State is saved_state.Stored {
 
     // Other rows refer to a router by its name, so that must never pass to another roof.
     are_kept = rooftops.all_changes(before.rooftops, (_, _, new) => new is not none)
-    tx.guard_rule("a router is never forgotten", are_kept)
+    kept_routers = tx.keeps_rule("a router is never forgotten", are_kept)
+    proved require kept_routers
 
     by_owner = rooftops.all_changes(before.rooftops, (_, was, now) => {
       was?.hours == now?.hours or was?.owner_id == tx.user_id
     })
 
-    tx.guard_rule("only its owner sets a router's hours", by_owner)
+    kept_by_owner = tx.keeps_rule("only its owner sets a router's hours", by_owner)
+    proved require kept_by_owner
 
     // Approvals and acknowledgments are for what was proposed.
     is_as_proposed = changes.all_changes(before.changes, (_, was, now) => {
       was is none or was?.proposal == now?.proposal
     })
 
-    tx.guard_rule("a proposal is never edited or removed", is_as_proposed)
+    kept_proposals = tx.keeps_rule("a proposal is never edited or removed", is_as_proposed)
+    proved require kept_proposals
 
     by_coordinator = changes.all_new_values(
       before.changes,
@@ -98,7 +101,9 @@ pub State is saved_state.Stored {
       },
     )
 
-    tx.guard_rule("only a coordinator approves, in their own name", by_coordinator)
+    kept_by_coordinator =
+      tx.keeps_rule("only a coordinator approves, in their own name", by_coordinator)
+    proved require kept_by_coordinator
 
     tx.guard_rule(
       "the number of routers is limited",

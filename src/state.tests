@@ -1,6 +1,7 @@
 // These tests break each rule in `State.rules` on purpose. The routes never do, so nothing else
 // would notice if a rule were weakened or removed.
 import ./changes { Approval, Proposal }
+import ./network { Impact }
 import ./samples { fork, monday, restart }
 
 // Returns whether the rules let `user_id` make this edit.
@@ -73,4 +74,18 @@ test "only a coordinator approves, in their own name" {
   (user_id, role) = (each("cora", "vera"), each(Role.volunteer, Role.coordinator))
   allowed = is_allowed(before, user_id, role, state => state.changes.put("0", approved))
   expect allowed == (user_id == "cora" and role is :coordinator)
+}
+
+// The index refuses this, and not a rule.
+test "no two changes are saved with the same time" {
+  var state = with_rooftops(1)
+  add_changes(edit state, 2)
+  var first = state.change("0"), second = state.change("1")
+  impact = Impact { ..fork(), affected: [] }
+  first.review(impact, [], monday)
+  state.changes.put("0", first)
+
+  is_told = each(true, false)
+  second.review(impact, if is_told { [monday + 15m] } else { [] }, monday)
+  expect state.changes.has_conflict("1", second) == not is_told
 }
