@@ -19,7 +19,8 @@
 - A router is silent after five minutes without a check-in. A link counts as a route only if both ends report it and neither is silent.
 - A router with no such route is listed as cut off along with any router that it might be linked to, even through a retired or unregistered relay, though not through two in a row, since nobody reports the link between those. The change then waits for it.
 - A silent router might still have each link that it last reported, unless the other end is checking in and doesn't report it.
-- A change in which a retired router has to act waits until that router is back, or the change is canceled.
+- A change in which a retired router has to act waits until that router is back, or the change is canceled. If it had been released, it's recalled.
+- Replacing a router's key voids what the old key acknowledged. A change that's being prepared starts again, and one that has been released is recalled.
 - Only a router that's registered as a gateway is believed about its uplink.
 - An owner who hasn't set hours accepts any. Hours stay with a router when its owner changes. They count for both ends of a link, even one that keeps its route.
 - Switching times are on the quarter hour, and at least five minutes ahead, plus two for each distance that has to be prepared. The fallback is five minutes after the switch, and the change ends after ten.

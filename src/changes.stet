@@ -264,6 +264,21 @@ pub fn Change.acknowledge(edit self, router: Str, action: Action, switch_at: Mom
   fail AcknowledgmentRefusal.not_asked
 }
 
+// Whether it can still be stopped, and counts on an acknowledgment from the router.
+pub fn Change.relies_on(self, router: Str, now: Moment) -> Bool {
+  @can_be_stopped(now)
+    and @plan() is some(plan)
+    and plan.steps.any(step => step.router == router and step.is_acknowledged)
+}
+
+// Gives up this attempt if it relies on the router. The change is still wanted.
+pub fn Change.distrust(edit self, router: Str, now: Moment) {
+  claim if @can_be_stopped(now) { @acknowledged_time(router) is none }
+
+  if not @relies_on(router, now) { return }
+  @stage = if @stage is :released(plan) { :recalled(plan) } else { :waiting }
+}
+
 // Whether the router was to act, and its time has come.
 pub fn Change.may_have_acted(self, router: Str, now: Moment) -> Bool {
   is_past = match @stage {

@@ -77,6 +77,22 @@ fn note_lost_routers(edit state: State, id: Str, plan: Plan, now: Moment) {
   }
 }
 
+// For a router whose key has been revoked. Whoever held it may not have been the router that's
+// there now.
+pub fn void_acknowledgments(edit state: State, router: Str, now: Moment) {
+  is_retired = state.rooftop(router).is_retired
+  for id in state.changes.all_by(it => it.open).keys() {
+    is_void = state.changes.read(id, change => {
+      change.relies_on(router, now)
+        and (not is_retired or change.proposal.action.actors().has(router))
+    })
+
+    if is_void == true {
+      _ = state.changes.update(id, change => change.distrust(router, now))
+    }
+  }
+}
+
 // The router's instructions, soonest first.
 pub fn instruct(edit state: State, tx: Tx, router: Str) -> List<Instruction> {
   claim every told in result { is_for_saved_change(state, router, told, tx.now) }

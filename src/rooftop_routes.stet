@@ -8,6 +8,7 @@ import server/saved_state { Tx }
 import server/verbs { Verbs }
 import ./access { Coordinator, Volunteer }
 import ./pages { PageQuery }
+import ./planner
 import ./rooftops { Label, Rooftop, RouterName }
 import ./slots { Hours }
 import ./state { database }
@@ -18,9 +19,13 @@ pub fn add_routes(edit router: http.Router<Text>) {
   router.read("GET /routers/:name", show)
   router.write("PATCH /routers/:name", correct)
   router.write("PUT /routers/:name/hours", set_hours)
-  router.write("POST /routers/:name/key", replace_key)
-  router.write("DELETE /routers/:name/key", retire)
   router.read("GET /visits", list_visits)
+
+  // These may rewrite every open change, which takes about a fifth of a second at the limits.
+  router.with(http.Options { cpu: 2s }, group => {
+    group.write("POST /routers/:name/key", replace_key)
+    group.write("DELETE /routers/:name/key", retire)
+  })
 }
 
 data RooftopView {
@@ -159,6 +164,7 @@ fn replace_key(by: Coordinator, request: Request, name: RouterName) -> Response 
   database.write(request, by, (state, tx) => {
     rooftop = Rooftop { ..error.found(state.rooftops.get(name)), is_retired: false }
     state.rooftops.put(name, rooftop)
+    planner.void_acknowledgments(edit state, name, tx.now)
     with_new_key(Created(view(name, rooftop)).respond(), edit tx, http.caller_of_staff(by), name)
   })
 }
@@ -174,6 +180,7 @@ fn retire(by: Coordinator, request: Request, name: RouterName) -> Response {
     })
 
     api_keys.revoke_team_keys(edit tx, name)
+    planner.void_acknowledgments(edit state, name, tx.now)
     http.empty(204)
   })
 }

@@ -129,5 +129,12 @@ def main():
         assert [step["router"] for step in steps if step["is_acknowledged"]] == NAMES[-1:]
         assert len(call(token, "GET", "/changes?limit=200")["changes"]) == OPEN_CHANGES
 
+        for told in check_in(keys, ROUTERS - 1):
+            echo = {"action": told["action"], "switch_at": told["switch_at"]}
+            call(keys[-1], "POST", f"/device/changes/{told['change']}/acknowledge", echo, 204)
+        with timed("replace a key that has acknowledged every change"):
+            call(token, "POST", f"/routers/{NAMES[-1]}/key", expected=201)
+        assert not any(step["is_acknowledged"] for step in call(token, "GET", path)["steps"])
+
 
 main()

@@ -136,3 +136,35 @@ test "whatever fails, acknowledgments that arrive together are all kept" with sc
     expect town.orders("mill") == "acknowledge"
   })
 }
+
+test "what a replaced key acknowledged has to be acknowledged again" with scenarios {
+  with_village(town => {
+    id = town.propose(restart("mill"))
+    _ = town.approve(id, ["farm"])
+    town.pass_minutes(each(3, 11))
+    name = each("farm", "mill")
+    town.devices[name] = village.device(town.cora.post("/routers/{name}/key", ""))
+    for _ in 0..12 {
+      expect town.orders("mill") != "go"
+      town.pass_minutes(1, answering: false)
+    }
+
+    _ = town.report("mill", id, "skipped")
+    for _ in 0..20 {
+      if town.status(id) != "released" { town.pass_minutes(1) }
+    }
+
+    expect town.orders("mill") == "go"
+  })
+}
+
+test "retiring an end withdraws the go-ahead, and retiring a dependent doesn't" with scenarios {
+  with_village(town => {
+    is_end = each(true, false)
+    id = town.propose(if is_end { retune("mill", "farm") } else { restart("mill") })
+    _ = town.approve(id, ["farm"])
+    town.pass_minutes(11)
+    expect town.cora.delete("/routers/farm/key").status() == 204
+    expect town.orders("mill") == if is_end { "" } else { "go" }
+  })
+}
