@@ -53,6 +53,31 @@ pub fn visible_rooftop(state: State, caller: SignedIn<Text>, name: Str) -> Rooft
   rooftop
 }
 
+type Lookup = found(Rooftop) | refused(error.Error)
+
+fn look_up(state: State, caller: SignedIn<Text>, name: Str) -> Lookup {
+  :found(visible_rooftop(state, caller, name) catch refusal { return :refused(refusal) })
+}
+
+// Whatever a resident looks up, the answer or the refusal is the same as if someone else's router
+// didn't exist. Nothing calls this, since it's only here to be proved.
+pub fn hides_other_routers(
+  edit state: State,
+  caller: SignedIn<Text>,
+  asked: Str,
+  hidden: Str,
+) -> ProofOnly<Bool> fails nothing {
+  claim result
+
+  rooftop = state.rooftops.get(hidden) else return proof_only(true)
+  if caller.role > Role.resident.rank or rooftop.owner_id == caller.id { return proof_only(true) }
+
+  before = look_up(state, caller, asked)
+  state.rooftops.remove(hidden)
+  after = look_up(state, caller, asked)
+  proof_only(identical(before, after))
+}
+
 pub fn own_rooftop(state: State, tx: Tx, caller: SignedIn<Text>, name: Str) -> Rooftop {
   claim if succeeds { result.owner_id == tx.user_id }
 

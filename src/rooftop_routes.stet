@@ -6,12 +6,12 @@ import server/auth
 import server/http { Created, Reply, Request, Response, SignedIn }
 import server/saved_state { Tx }
 import server/verbs { Verbs }
-import ./access { Coordinator, Volunteer }
+import ./access { Coordinator, Role, Volunteer }
 import ./pages { PageQuery }
 import ./planner
 import ./rooftops { Label, Rooftop, RouterName }
 import ./slots { Hours }
-import ./state { database }
+import ./state { database, State }
 
 pub fn add_routes(edit router: http.Router<Text>) {
   router.write("POST /routers", register)
@@ -99,16 +99,22 @@ data RooftopPage { routers: List<RooftopView>, next: Text? }
 RooftopPage is Json { writes_null = true }
 
 fn list(caller: SignedIn<Text>, request: Request, query: PageQuery) -> RooftopPage {
-  database.read(request, state => {
-    page = if access.sees_every_router(caller) {
-      state.rooftops.all().page(query.from, query.limit, (name, rooftop) => view(name, rooftop))
-    } else {
-      owned = state.rooftops.all_with_key(it => it.owner_id, caller.id)
-      owned.page(query.from, query.limit, (name, rooftop) => view(name, rooftop))
-    }
+  database.read(request, state => visible_page(state, caller, query))
+}
 
-    RooftopPage { routers: page.items, next: page.next }
-  })
+fn visible_page(state: State, caller: SignedIn<Text>, query: PageQuery) -> RooftopPage {
+  claim if succeeds and caller.role < Role.volunteer.rank {
+    every shown in result.routers { shown.owner_id == caller.id }
+  }
+
+  page = if access.sees_every_router(caller) {
+    state.rooftops.all().page(query.from, query.limit, (name, rooftop) => view(name, rooftop))
+  } else {
+    owned = state.rooftops.all_with_key(it => it.owner_id, caller.id)
+    owned.page(query.from, query.limit, (name, rooftop) => view(name, rooftop))
+  }
+
+  RooftopPage { routers: page.items, next: page.next }
 }
 
 fn list_visits(_: Volunteer, request: Request, query: PageQuery) -> RooftopPage {

@@ -60,20 +60,25 @@ pub data Village {
   switched_off: Set<Text> = Set(),
 }
 
+pub fn Village.new() -> Village {
+  var town = Village {
+    cora: appoint("cora", "coordinator"),
+    vera: appoint("vera", "volunteer"),
+    ona: sign_up("ona"),
+    pau: sign_up("pau"),
+  }
+
+  town.add_router("tower", "pau", [])
+  town.add_router("east", "pau", ["tower"])
+  town.add_router("west", "pau", ["tower"])
+  town.add_router("mill", "pau", ["east", "west"])
+  town.add_router("farm", "ona", ["mill"])
+  town
+}
+
 pub fn with_village(scene: fn(edit Village)) {
   with_server(() => {
-    var town = Village {
-      cora: appoint("cora", "coordinator"),
-      vera: appoint("vera", "volunteer"),
-      ona: sign_up("ona"),
-      pau: sign_up("pau"),
-    }
-
-    town.add_router("tower", "pau", [])
-    town.add_router("east", "pau", ["tower"])
-    town.add_router("west", "pau", ["tower"])
-    town.add_router("mill", "pau", ["east", "west"])
-    town.add_router("farm", "ona", ["mill"])
+    var town = Village()
     scene(edit town)
   })
 }

@@ -1,0 +1,24 @@
+import server/scenarios { anonymous }
+import server/two_worlds
+import ./village { Village, restart, with_server }
+
+// Pau's mill relays for Ona's farm, and they both go through a change.
+test "neither a neighbor nor their router learns where I live" with scenarios {
+  set_time_limit(5m)
+  two_worlds.run(with_server, worlds => {
+    town = Village()
+    _ = worlds.secretly_either(
+      owner: town.ona,
+      outsiders: [town.pau, town.router("mill"), anonymous()],
+      () => town.cora.patch("/routers/farm", `{"household":"Can Puig","address":"Camí Vell, 4"}`),
+      () => town.cora.patch("/routers/farm", `{"household":"Mas Nou","address":"Raval, 12"}`),
+    )
+
+    id = town.propose(restart("mill"))
+    _ = town.approve(id, ["farm"])
+    town.pass_minutes(15)
+    expect town.report("mill", id, "applied").status() == 204
+    for name in ["farm", "mill"] { _ = town.pau.put("/routers/{name}/hours", `{"hours":[3]}`) }
+    worlds.also_get(["/routers?limit=1", "/routers/farm", "/routers/mill/dependents"])
+  })
+}
