@@ -55,10 +55,6 @@ spec fn has_every_end(plan: Plan, action: Action) -> Bool {
 pub proof fn every_end_is_every_actor(plan: Plan, action: Action) {
   claim has_every_end(plan, action) == plan.is_acknowledged_by(action.actors())
 
-  prove every name in action.actors() { acts_in(action, name) } by {
-    prove action.actors().has(name)
-  }
-
   prove action.actors().has(action.router())
 
   if action is :retune(retune) {

@@ -51,26 +51,12 @@ fn Links.new(nodes: [Node], count: Size) -> Links {
   var gateways = List<Size>()
   var neighbors = List.filled(count, List<Size>()), doubtful = List.filled(count, List<Size>())
   for near, node in nodes {
-    invariant neighbors.size == count and doubtful.size == count
-    invariant every gateway in gateways {
-      is_heard_at(nodes, gateway) and nodes[gateway].has_uplink
-    }
-
     invariant every a, list in neighbors {
       every b in list { is_confirmed(nodes, a, b) }
     }
 
-    invariant every a in 0..near {
-      every b in nodes[a].links { is_filed(nodes, neighbors, doubtful, a, b) }
-    }
-
     if node.has_uplink and not node.is_silent { gateways.push(near) }
     for done, far in node.links {
-      invariant neighbors.size == count and doubtful.size == count
-      invariant every a, list in neighbors {
-        every b in list { is_confirmed(nodes, a, b) }
-      }
-
       invariant every a in 0..near {
         every b in nodes[a].links { is_filed(nodes, neighbors, doubtful, a, b) }
       }

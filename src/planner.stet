@@ -147,8 +147,6 @@ fn saved_instructions(state: State, router: Str, now: Moment) -> List<Instructio
   current = state.changes.all_by(it => it.switch_at).after(now - slots.recovery)
   var all = List<Instruction>()
   for id in current.keys() {
-    invariant every told in all { is_for_saved_change(state, router, told, now) }
-
     found = state.changes.read(id, change => instructions.for_router(router, id, change, now))
     if found is some(some(instruction)) { all.push(instruction) }
   }

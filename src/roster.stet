@@ -75,33 +75,14 @@ pub fn Roster.new(rooftops: [(Text, Rooftop)], now: Moment) -> Roster {
   var nodes = List<Node>()
   for done, row in rows {
     invariant is_numbering(numbers) and extends(numbers, in_service) and nodes.size == done
-    invariant every number, node in nodes {
-      in_service.get(node.name) == number and node.agrees_with(survey, numbers)
-    }
 
     (name, rooftop) = rooftops[row]
-    prove survey.in_service(name) == rooftop
-    spec earlier = numbers
     node = Node(name, rooftop, edit numbers, now)
-    prove node.agrees_with(survey, numbers)
-    prove every other in nodes { other.agrees_with(survey, numbers) } by {
-      still_agrees(other, survey, earlier, numbers)
-    }
 
     nodes.push(node)
   }
 
   Roster { survey: proof_only(survey), numbers, nodes }
-}
-
-proof fn still_agrees(
-  node: Node,
-  survey: Survey,
-  earlier: Map<Text, Size>,
-  numbers: Map<Text, Size>,
-) {
-  require node.agrees_with(survey, earlier), extends(numbers, earlier)
-  claim node.agrees_with(survey, numbers)
 }
 
 fn Node.new(name: Str, rooftop: Rooftop, edit numbers: Map<Text, Size>, now: Moment) -> Node {
@@ -139,10 +120,6 @@ fn sorted_numbers(names: rooftops.Links, edit numbers: Map<Text, Size>) -> List<
 
     unused = numbers.size
     links.push(numbers.get_or_insert(name, unused))
-  }
-
-  prove every name: Text {
-    (any each in names { each == name }) == (numbers.get(name) is some(link) and links.has(link))
   }
 
   links.sort()

@@ -83,12 +83,7 @@ proof fn route_is_real(
       }
     } by {
       route_is_real(network, action, outage, reality, relay, hops - 1)
-      prove is_confirmed(nodes, relay, number)
-      prove network.roster.survey.confirms_link(nodes[relay].name, nodes[number].name)
-      prove reality.links.has((nodes[relay].name, nodes[number].name))
     }
-  } else {
-    prove is_heard_at(nodes, number) and network.roster.survey.confirms_uplink(nodes[number].name)
   }
 }
 
@@ -229,7 +224,6 @@ proof fn finds_loss(
   } by {
     if numbers.get(routed) is some(at) and during[at] is some(count) {
       route_is_real(network, action, outage, reality, at, count)
-      route_brings_online(reality, action, routed, Hops { count })
     }
   }
 
@@ -261,7 +255,6 @@ proof fn finds_every_loss(
   claim every name: Text {
     if may_lose_route(network.roster.survey, action, name) { network.is_among(cut_off, name) }
   } by {
-    prove network.roster.numbers.has(name)
     prove every reality: Reality {
       if reality.fits(network.roster.survey) and reality.is_online(none, name) {
         network.is_accounted_for(action, reality, cut_off, name)
