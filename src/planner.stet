@@ -95,6 +95,7 @@ pub fn void_acknowledgments(edit state: State, router: Str, now: Moment) {
 
 // The router's instructions, soonest first.
 pub fn instruct(edit state: State, tx: Tx, router: Str) -> List<Instruction> {
+  claim identical(state.rooftops, old state.rooftops)
   claim every told in result { is_for_saved_change(state, router, told, tx.now) }
   claim every told in result {
     if told.order is :go {
@@ -108,6 +109,7 @@ pub fn instruct(edit state: State, tx: Tx, router: Str) -> List<Instruction> {
 
 // Makes sure that a go-ahead rests on the latest links, hours and approval.
 fn review_imminent(edit state: State, tx: Tx, router: Str) {
+  claim identical(state.rooftops, old state.rooftops)
   claim every id: Text {
     if is_about_to_act(state, router, id, tx.now) { is_safe(state, id, tx.now) }
   }
