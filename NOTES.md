@@ -4,6 +4,7 @@
 - **Who are the "other households"?** Each router is taken to serve one household, and the others are all but the one whose router the change names. So restarting a router that nobody depends on needs no approval, though it keeps to its owner's hours.
 - **May unrelated changes run together?** Here they don't: the whole network makes one change in each quarter of an hour. That keeps backups apart even if three routers cover for each other, or a link fails after the times were set. The price is at most four changes an hour.
 - **What if a router that would be cut off can't be told?** The change waits, and names that router. An approval doesn't override this. A coordinator can retire the router, and its household is then no longer listed or protected.
+- **May a router restart while its only backup is still down from an earlier change?** Yes, but only as any other cut: the households that now depend on it are listed, approved and prepared first.
 - **What if the owners have no hour in common?** The change waits, and says so. Nobody can override an owner's hours.
 - **May a coordinator approve their own proposal?** Yes, since a small network may have only one coordinator.
 
@@ -26,6 +27,7 @@
 - Switching times are on the quarter hour, and at least five minutes ahead, plus two for each distance that has to be prepared. The fallback is five minutes after the switch, and the change ends after ten.
 - Each open change is reviewed every minute. One that isn't released by two minutes before its time gets a new time, and new acknowledgments. So does one whose acting routers all report `skipped`, unless it was canceled. If one of them hasn't reported by the change's end, it isn't tried again.
 - A change keeps its time even if the owners later accept an earlier hour.
+- If the service's clock is set back after a release, the routers are told to wait until five minutes before the switch again.
 - A household that comes to depend on a router after the approval needs a new approval, which replaces the old one.
 - If its proposer is no longer a volunteer, a change is canceled. If its approver is no longer a coordinator, the approval is withdrawn.
 - An affected router that's silent when its change ends needs a visit, until it checks in or is retired.

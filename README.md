@@ -47,7 +47,7 @@ Anyone can join, as a `resident`. The roles above that are `volunteer`, `coordin
 | `PUT /routers/:name/hours` | its owner | `{"hours":[2,3,4]}` accepts changes from 02:00 until 05:00, Catalan time |
 | `PATCH /routers/:name` | coordinator | Corrects `owner`, `household`, `address` or `is_gateway` |
 | `DELETE /routers/:name/key` | coordinator | Retires the router, so that no change waits for it |
-| `POST /routers/:name/key` | coordinator | Replaces its key, and brings it back if it was retired |
+| `POST /routers/:name/key` | coordinator | Replaces its key, voids what the old one acknowledged, and brings it back if it was retired |
 | `GET /routers/:name/dependents` | volunteer | The households that have no other route |
 | `POST /preview` | volunteer | The impact of an `action`, without proposing it |
 | `POST /changes` | volunteer | Proposes an `action`, with a `reason` |
@@ -90,16 +90,31 @@ A router that stops checking in during the last five minutes can miss a go-ahead
 ## What's proved, and what isn't
 The numbers are those of the rules in NOTES.md.
 
-**Proved**
-- The search for routes is exact: during any outage, it finds a route for a router if and only if a chain of the links that it was given leads there from a gateway (1, 4).
-- A review before the switching time leaves a change released only if each router that was found to be affected has acknowledged (1), each other household found to be cut off is in the approval (4), and the time is in the hours found to be common (5).
-- A router is told to go only before the switching time, and only if every end has acknowledged. An acknowledgment counts only if it repeats the settings, the fallback and the time (2).
+**Proved of every go-ahead,** from the saved check-ins, hours and approval as they are when it's given (`instruct` in src/planner.stet):
+- Every router in service that could lose its route has acknowledged this change and this time (1).
+- Every end has acknowledged the very action and time that the go-ahead carries, and a retune's fallback is five minutes later. Asked at the same moment, any other end that hasn't yet reported would be told just the same (2).
+- It's given only to a router that's to act, and only in the five minutes before the switch (2, 3).
+- Every household that could lose its route is in the approval, apart from the one whose router the change names (4). So if a backup is down, nobody who relied on it is cut off unlisted (3).
+- The switch is in an hour that's accepted by the owner of every router in service that acts or could lose its route (5).
+
+"Could lose its route" covers every network that fits the check-ins (src/reality.stet). In such a network, a link works if both ends are checking in and report it, and so does the uplink of a gateway that's checking in and reports one. Any other reported link may or may not work, except a silent router's link to a neighbor that's checking in and doesn't report it. So **the proof stops** at a failure that the check-ins don't show yet, a link that nobody reports, a retired or unregistered household, and whatever happens after a router's last check-in before the switch.
+
+**Also proved**
+- An acknowledgment counts only for the router whose key was found to have sent it, and only if it repeats the settings, the fallback and the time. No other step of a change creates one, or carries one over to a new time (2, 6).
 - A router is asked to acknowledge only after all those that its plan puts farther out have done so (1).
-- Two different slots never overlap, and a new plan never takes a time that it was told is taken (3).
-- The lookup of one router gives a resident only their own, and the lookup for setting hours gives anyone only their own (6).
+- A review never gives a change another saved change's time, and two different slots never overlap (3).
+- The search for routes is exact: during any outage, it finds a route for a router if and only if a chain of the links that it was given leads there from a gateway.
+- On every route and in the background job, only a coordinator approves, and in their own name (4), only the owner sets a router's hours (6), a proposal is never edited, and a router is never forgotten. These are checked on every save too.
+- A resident's list has only their own routers. Looking one up gives the same answer or refusal as if someone else's router didn't exist (6).
 
-**Checked on every save:** no two changes have the same slot (3), only a coordinator approves (4), a proposal is never edited, and only the owner sets a router's hours (6).
+The proofs take the library's word for its store and its sign-in, and trust the handlers to send what these functions return. A service that never gave a go-ahead would satisfy them too, so it's the tests that show that changes get made.
 
-**Only tested:** turning check-ins into links, and the search's answer into the affected routers, their distances and their common hours; local time; that a review comes before each go-ahead; that changes do get made; reports and visits; router keys, lists and the other permissions; and surviving crashes and a failing disk. One test plays whole changes through on random networks that lose check-ins. No real router has been tried.
+**Only checked on every save:** that no two changes have the same slot, however they got it (3), and the limits on routers and open changes.
+
+**Only tested:** that nobody is listed needlessly; the distances that order a plan; local time, which the claim about hours takes from the code; saving a check-in, and what volunteers are shown; finding a key's router, and voiding what a revoked key acknowledged; reports and visits; the other permissions, and that no other route gives an address away; and surviving crashes and a failing disk.
+- src/network.tests compares whole impacts with a plain model, drawing silent, retired and unregistered routers, one-sided links, lost uplinks, several peers and hours together.
+- src/scenes/rehearsal.tests plays whole changes through on twelve seeded networks whose routers really go offline. On eight, backups fail or stay down, and links and hours change, though never in the last two minutes before a switch.
+
+No real router has been tried.
 
 **Limits:** 5,000 routers, 200 links each, and 100 open changes. slow/every-limit.sh reaches them all at once.
