@@ -73,6 +73,32 @@ test "a backup restarts only once its partner is back" with scenarios {
   })
 }
 
+test "a router doesn't restart while its backup still is, whatever is approved" with scenarios {
+  with_village(town => {
+    (_, second) = (town.propose(restart("east")), town.propose(restart("west")))
+    town.pass_minutes(14)
+    links = town.links
+    town.switched_off.add("east")
+    town.links.retain(((a, b)) => a != "east" and b != "east")
+    town.pass_minutes(1)
+    expect town.approve(second, ["east", "mill", "farm"]).status() == 200
+    for _ in 0..30 {
+      town.pass_minutes(1)
+      expect town.orders("west") != "go"
+    }
+
+    if each(true, false) {
+      town.switched_off.clear()
+      town.links = links
+    } else {
+      expect town.cora.delete("/routers/east/key").status() == 204
+    }
+
+    town.pass_until_released(second)
+    expect town.orders("west") == "go"
+  })
+}
+
 fn release_east(town: Village) -> Text {
   id = town.propose(restart("east"))
   town.pass_minutes(11)
@@ -150,10 +176,7 @@ test "what a replaced key acknowledged has to be acknowledged again" with scenar
     }
 
     _ = town.report("mill", id, "skipped")
-    for _ in 0..20 {
-      if town.status(id) != "released" { town.pass_minutes(1) }
-    }
-
+    town.pass_until_released(id)
     expect town.orders("mill") == "go"
   })
 }

@@ -183,6 +183,13 @@ pub fn Village.pass_minutes(self, count: Int, answering: Bool = true) {
   }
 }
 
+// Gives up after 20 minutes.
+pub fn Village.pass_until_released(self, id: Str) {
+  for _ in 0..20 {
+    if @status(id) != "released" { @pass_minutes(1) }
+  }
+}
+
 // The routers in a list of objects, with spaces between them.
 pub fn routers_at(reply: Reply, path: Str) -> Text {
   List.filled_by(reply.int_at("{path}.size"), at => reply.text_at("{path}.{at}.router")).join(" ")
