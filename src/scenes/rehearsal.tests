@@ -105,7 +105,8 @@ fn Rehearsal.act(edit self, name: Str, id: Str, switch_at: Moment) {
   if job.peer is some(peer) {
     @valley.break_link((job.router, peer), switch_at + job.downtime)
   } else {
-    @valley.switch_off(name, switch_at + job.downtime)
+    expect @valley.restarting_backups(name, switch_at) == []
+    @valley.restart(name, switch_at + job.downtime)
   }
 
   for actor in job.actors() { expect job.acknowledged.has((actor, switch_at)) }
@@ -232,5 +233,25 @@ test "nobody is wronged while backups fail or stay down, and links and hours cha
 
     for id, _ in rehearsal.jobs { expect rehearsal.is_settled(id) }
     rehearsal.expect_made_in_turn()
+  })
+}
+
+test "backups never restart together, however long a restart takes" with scenarios {
+  set_time_limit(5m)
+  with_village(town => {
+    var rehearsal = Rehearsal(town, each(1..5)), routers = copy rehearsal.valley.routers
+    rehearsal.rng.shuffle(edit routers)
+    for router in routers {
+      downtime = 1m + 1m * rehearsal.rng.below(70)
+      rehearsal.propose(Job { router, peer: none, downtime })
+    }
+
+    for _ in 0..24 * 20 {
+      if rehearsal.jobs.all((id, _) => rehearsal.is_settled(id)) { break }
+      rehearsal.approve_what_waits()
+      for _ in 0..3 { rehearsal.pass_minute() }
+    }
+
+    for id, _ in rehearsal.jobs { expect rehearsal.is_settled(id) }
   })
 }

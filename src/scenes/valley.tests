@@ -6,12 +6,18 @@ pub data Valley {
   routers: List<Text>,
   links: List<Link>,  // all that have been built, whether or not they work
   off_until: Map<Text, Moment> = Map(),
+  restarting_until: Map<Text, Moment> = Map(),
   broken_until: Map<Link, Moment> = Map(),
   hours: Map<Text, List<Int>> = Map(),
 }
 
 pub fn Valley.switch_off(edit self, router: Str, until: Moment) {
   if @is_on(router, until) { @off_until[router] = until }
+}
+
+pub fn Valley.restart(edit self, router: Str, until: Moment) {
+  @restarting_until[router] = until
+  @switch_off(router, until)
 }
 
 pub fn Valley.break_link(edit self, link: Link, until: Moment) {
@@ -41,6 +47,18 @@ pub fn Valley.online(self, now: Moment) -> Set<Text> {
   }
 
   online
+}
+
+// The routers that are still restarting, and would have kept someone online while this one is off.
+pub fn Valley.restarting_backups(self, router: Str, now: Moment) -> List<Text> {
+  var without = copy self
+  without.switch_off(router, now + 1m)
+  losers = @online(now).difference(without.online(now))
+  @restarting_until.keys().filter(other => {
+    var with_other = copy without
+    _ = with_other.off_until.swap_remove(other)
+    now < @restarting_until[other] and with_other.online(now).has_any(losers)
+  })
 }
 
 // Scenes are set in early March, when Catalonia is an hour ahead of UTC.
