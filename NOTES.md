@@ -4,7 +4,7 @@
 - **Who are the "other households"?** Each router is taken to serve one household, and the others are all but the one whose router the change names. So restarting a router that nobody depends on needs no approval, though it keeps to its owner's hours.
 - **May unrelated changes run together?** Here they don't: the whole network makes one change in each quarter of an hour. That keeps backups apart even if three routers cover for each other, or a link fails after the times were set. The price is at most four changes an hour.
 - **What if a router that would be cut off can't be told?** The change waits, and names that router. An approval doesn't override this. A coordinator can retire the router, and its household is then no longer listed or protected.
-- **May a router restart while its only backup is still down from an earlier change?** Yes, but only as any other cut: the households that now depend on it are listed, approved and prepared first.
+- **May a router restart while its only backup is down for some other reason than a restart?** Yes, but only as any other cut: the households that now depend on it are listed, approved and prepared first.
 - **What if the owners have no hour in common?** The change waits, and says so. Nobody can override an owner's hours.
 - **May a coordinator approve their own proposal?** Yes, since a small network may have only one coordinator.
 
@@ -20,6 +20,7 @@
 - A router is silent after five minutes without a check-in. A link counts as a route only if both ends report it and neither is silent.
 - A router with no such route is listed as cut off along with any router that it might be linked to, even through a retired or unregistered relay, though not through two in a row, since nobody reports the link between those. The change then waits for it.
 - A silent router might still have each link that it last reported, unless the other end is checking in and doesn't report it.
+- A router that fell silent during its restart is still restarting, until it checks in or is retired. If by its last check-in it could give a route to anyone whom another restart cuts off, that restart waits, even with an approval.
 - A change in which a retired router has to act waits until that router is back, or the change is canceled. If it had been released, it's recalled.
 - Replacing a router's key voids what the old key acknowledged. A change that's being prepared starts again, and one that has been released is recalled.
 - Only a router that's registered as a gateway is believed about its uplink.

@@ -64,11 +64,11 @@ An action is a restart, as above, or new settings for the links between a router
  "fallback": {"frequency_mhz": 5180, "width_mhz": 20}}
 ```
 
-An `impact` has the `other_households` that would be cut off, the routers that `might_need_visit` because they act while nobody can reach them, those that are `unreachable` already, the `order` of preparation, and the owners' `common_hours`.
+An `impact` has the `other_households` that would be cut off, the routers that `might_need_visit` because they act while nobody can reach them, those that are `unreachable` already, the `restarting_backups` that haven't come back from their own restarts, the `order` of preparation, and the owners' `common_hours`.
 
 | A change's `status` | Meaning |
 |-|-|
-| `waiting`, `preparing` | It has no time yet, or has one. `waiting_for` may list `approval`, `unreachable_routers`, `common_hours` and `acknowledgments` |
+| `waiting`, `preparing` | It has no time yet, or has one. `waiting_for` may list `approval`, `unreachable_routers`, `restarting_backups`, `common_hours` and `acknowledgments` |
 | `released` | The routers are being told to go ahead |
 | `recalled` | It was released, and then was canceled or became unsafe |
 | `canceled` | It was canceled before its release |
@@ -111,9 +111,9 @@ The proofs take the library's word for its store and its sign-in, and trust the 
 
 **Only checked on every save:** that no two changes have the same slot, however they got it (3), and the limits on routers and open changes.
 
-**Only tested:** that nobody is listed needlessly; the distances that order a plan; local time, which the claim about hours takes from the code; saving a check-in, and what volunteers are shown; finding a key's router, and voiding what a revoked key acknowledged; reports and visits; the other permissions, and that no other route gives an address away; and surviving crashes and a failing disk.
+**Only tested:** that a restart waits for a backup whose own restart has outlasted its slot (3); that nobody is listed needlessly; the distances that order a plan; local time, which the claim about hours takes from the code; saving a check-in, and what volunteers are shown; finding a key's router, and voiding what a revoked key acknowledged; reports and visits; the other permissions, and that no other route gives an address away; and surviving crashes and a failing disk.
 - src/network.tests compares whole impacts with a plain model, drawing silent, retired and unregistered routers, one-sided links, lost uplinks, several peers and hours together.
-- src/scenes/rehearsal.tests plays whole changes through on twelve seeded networks whose routers really go offline. On eight, backups fail or stay down, and links and hours change, though never in the last two minutes before a switch.
+- src/scenes/rehearsal.tests plays whole changes through on sixteen seeded networks whose routers really go offline. On four, a restart takes up to 70 minutes. On eight, backups fail or stay down, and links and hours change, though never in the last two minutes before a switch.
 
 No real router has been tried.
 

@@ -68,7 +68,7 @@ fn show(_: Volunteer, request: Request, id: Str) -> Details {
   now = Clock.now()
   database.read(request, state => {
     change = error.found(state.changes.get(id))
-    Details(state, id, state.network(now).impact(change.proposal.action))
+    Details(state, id, state.impact(change.proposal.action, now))
   })
 }
 
@@ -87,7 +87,7 @@ fn approve(by: Coordinator, request: Request, id: Str, consent: Consent) -> Resp
     error.check(are_known, "a router is unknown", code: "unknown_router")
 
     approval = Approval { coordinator_id: tx.user_id, households, at: tx.now }
-    if not change.approve(approval, state.network(tx.now).impact(change.proposal.action)) {
+    if not change.approve(approval, state.impact(change.proposal.action, tx.now)) {
       fail error.conflict(
         "it leaves out a household that would be cut off",
         code: "incomplete_list",

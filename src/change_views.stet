@@ -38,12 +38,18 @@ fn final_status(change: Change, was_recalled: Bool) -> Status {
   if applied > 0 { :done } else { :not_applied }
 }
 
-pub type Obstacle = approval | unreachable_routers | common_hours | acknowledgments
+pub type Obstacle =
+  | approval
+  | unreachable_routers
+  | restarting_backups
+  | common_hours
+  | acknowledgments
 
 fn obstacles(change: Change, impact: Impact) -> List<Obstacle> {
   Obstacle.all.filter(obstacle => match obstacle {
     :approval => change.needs_approval(impact)
     :unreachable_routers => not impact.unreachable().is_empty()
+    :restarting_backups => not impact.restarting_backups.is_empty()
     :common_hours => impact.hours.is_empty()
     :acknowledgments =>
       change.plan() is some(plan) and plan.steps.any(step => not step.is_acknowledged)

@@ -126,6 +126,7 @@ fn Change.may_go_ahead(self, plan: Plan, impact: Impact) -> Bool {
   proof every_end_is_every_actor(plan, @proposal.action)
   fits(plan, impact)
     and not @needs_approval(impact)
+    and impact.restarting_backups.is_empty()
     and plan.is_acknowledged_by(impact.affected.map(each => each.router))
     and plan.is_acknowledged_by(@proposal.action.actors())
 }
@@ -216,7 +217,7 @@ fn Change.should_retry(self) -> Bool {
 fn Change.new_attempt(self, impact: Impact, taken: [Moment], now: Moment) -> Stage? {
   claim result is none | some(:preparing(_))
 
-  if @needs_approval(impact) { return none }
+  if @needs_approval(impact) or not impact.restarting_backups.is_empty() { return none }
   :preparing(try plans.draw_up(impact, taken, now))
 }
 

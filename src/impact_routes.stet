@@ -28,6 +28,7 @@ pub data ImpactView is Json {
   other_households: List<Household>,
   might_need_visit: List<Household>,
   unreachable: List<Text>,
+  restarting_backups: List<Text>,
   order: List<Text>,
   common_hours: List<Hour>,
 }
@@ -37,6 +38,7 @@ pub fn ImpactView.new(state: State, action: Action, impact: Impact) -> ImpactVie
     other_households: households(state, impact.bystanders(action)),
     might_need_visit: households(state, impact.at_risk(action)),
     unreachable: impact.unreachable(),
+    restarting_backups: impact.restarting_backups,
     order: impact.affected.map(each => each.router),
     common_hours: impact.hours,
   }
@@ -68,6 +70,6 @@ fn preview(_: Volunteer, request: Request, question: Question) -> ImpactView {
   now = Clock.now()
   database.read(request, state => {
     check_actors(state, question.action)
-    ImpactView(state, question.action, state.network(now).impact(question.action))
+    ImpactView(state, question.action, state.impact(question.action, now))
   })
 }

@@ -84,7 +84,11 @@ pub fn Network.hops_of(self, name: Str) -> Int? { @hops[try @roster.numbers.get(
 pub data Affected { router: Text, hops: Int?, is_cut_off: Bool }
 
 // `affected` is in order, with the far ends first. `hours` are those that all their owners accept.
-pub data Impact { affected: List<Affected>, hours: List<Hour> }
+pub data Impact {
+  affected: List<Affected>,
+  hours: List<Hour>,
+  restarting_backups: List<Text> = [],  // `State.impact` finds these, from the earlier changes.
+}
 
 // It has every router that acts, marks every one that may lose its route, and offers only hours
 // that all their owners accept.

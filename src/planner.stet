@@ -55,7 +55,7 @@ pub fn review(edit state: State, tx: Tx, id: Str) -> Impact {
     change.withdraw_approval()
   }
 
-  impact = state.network(tx.now).impact(change.proposal.action)
+  impact = state.impact(change.proposal.action, tx.now)
   was_open = change.is_open()
   change.review(impact, times_taken(state, tx.now, id), tx.now)
   if was_open and change.stage is :ended(plan, _) {

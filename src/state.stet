@@ -2,8 +2,10 @@
 import server/saved_state { Tx }
 import server/store
 import ./access { Role }
+import ./actions { Action }
+import ./backups
 import ./changes { Change }
-import ./network { Network }
+import ./network { Impact, Network }
 import ./rooftops { Rooftop }
 import ./survey { Survey }
 
@@ -64,6 +66,18 @@ pub fn State.network(self, now: Moment) -> Network {
   claim result.roster.survey == @survey(now)
 
   Network(@rooftops.all().to_list(), now)
+}
+
+pub fn State.impact(self, action: Action, now: Moment) -> Impact {
+  claim result.misses_nobody(@survey(now), action)
+
+  current = @network(now)
+  var impact = current.impact(action)
+  if action is :restart(_) {
+    impact.restarting_backups = backups.still_restarting(self, current, impact)
+  }
+
+  impact
 }
 
 pub State is saved_state.Stored {

@@ -87,6 +87,12 @@ test "a router doesn't restart while its backup still is, whatever is approved" 
       expect town.orders("west") != "go"
     }
 
+    expect town.show(second).json_at("waiting_for") == `["restarting_backups"]`
+    expect town.show(second).json_at("impact.restarting_backups") == `["east"]`
+    for other in ["tower", "farm"] {
+      expect town.preview(restart(other)).json_at("restarting_backups") == "[]"
+    }
+
     if each(true, false) {
       town.switched_off.clear()
       town.links = links
@@ -95,6 +101,20 @@ test "a router doesn't restart while its backup still is, whatever is approved" 
     }
 
     town.pass_until_released(second)
+    expect town.orders("west") == "go"
+  })
+}
+
+test "a backup that failed by itself doesn't hold up an approved restart" with scenarios {
+  with_village(town => {
+    _ = town.propose(restart("east"))
+    town.pass_minutes(26)
+    town.switched_off.add("east")
+    town.links.retain(((a, b)) => a != "east" and b != "east")
+    town.pass_minutes(6)
+    id = town.propose(restart("west"))
+    _ = town.approve(id, ["mill", "farm"])
+    town.pass_until_released(id)
     expect town.orders("west") == "go"
   })
 }
