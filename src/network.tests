@@ -59,6 +59,13 @@ test "a household behind a retired or unregistered relay is listed" {
     == "far"
 }
 
+test "a household that checks in from behind two such relays is listed" {
+  var gone = roof("gone", [])
+  gone.1.is_retired = true
+  rooftops = [roof("gate", ["gone"]), gone, roof("far", ["stranger"])]
+  expect bystanders_of(restart("gate"), rooftops) == "far"
+}
+
 test "a silent household is listed if its relay can't say that their link is gone" {
   (gate, quiet) = (roof("gate", ["relay"]), roof("quiet", ["relay"], 1h))
   expect bystanders_of(restart("gate"), [gate, quiet]) == "quiet"
