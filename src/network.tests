@@ -112,6 +112,18 @@ fn online(gateways: [Number], links: [(Number, Number)]) -> Set<Number> {
   reached
 }
 
+// A retune of the link to `peer`, or a restart if that's the target itself, and who stays online.
+fn disturb(links: [(Number, Number)], target: Number, peer: Number) -> (Action, Set<Number>) {
+  gateways: List<Number> = [0, 1]
+  if peer == target {
+    left = links.filter(((a, b)) => a != target and b != target)
+    (restart(names[target]), online(gateways.filter(gateway => gateway != target), left))
+  } else {
+    left = links.filter(link => link != (target, peer) and link != (peer, target))
+    (retune(names[target], [names[peer]]), online(gateways, left))
+  }
+}
+
 test "the routers that are cut off are those that a plain model finds" (
   links: List<(Number, Number)>,
   target: Number,
@@ -123,16 +135,8 @@ test "the routers that are cut off are those that a plain model finds" (
     roof(names[a], linked.map(b => names[b]))
   })
 
-  gateways: List<Number> = [0, 1]
-  (action, after) = if peer == target {
-    left = links.filter(((a, b)) => a != target and b != target)
-    (restart(names[target]), online(gateways.filter(gateway => gateway != target), left))
-  } else {
-    left = links.filter(link => link != (target, peer) and link != (peer, target))
-    (retune(names[target], [names[peer]]), online(gateways, left))
-  }
-
-  before = online(gateways, links)
+  (action, after) = disturb(links, target, peer)
+  before = online([0, 1], links)
   affected = Network(rooftops, monday).impact(action).affected
   listed = Set.of(affected.filter(each => each.is_cut_off).map(each => each.router))
   lost = Set.of(before.difference(after).map(number => "{names[number]}"))
@@ -288,5 +292,39 @@ test "the whole impact is a plain model's, whatever is in doubt" (seed: u32) {
       == expected.affected.sorted_by(each => each.router[..])
     expect found.affected.map(each => each.hops else names.size).reversed().is_sorted()
     expect found.hours == expected.hours
+  }
+}
+
+// This goes by the links that really work, including those that neither end can report.
+test "whoever is checking in and really loses their route is listed" (seed: u32) {
+  var rng = random.new(seed)
+  for _ in 0..30 {
+    links: List<(Number, Number)> =
+      List.filled_by(rng.below(12), _ => (Number(rng.below(7)), Number(rng.below(7))))
+    before = online([0, 1], links)
+
+    var sketch = draw_sketch(edit rng)
+    for number, name in names {
+      edit drawn = sketch.routers[name]
+      drawn.has_uplink = true
+      drawn.reported = Set()
+      if drawn.condition is :fresh and not before.has(number) { drawn.condition = :silent }
+    }
+
+    for (a, b) in links {
+      sketch.routers[names[a]].reported.add(names[b])
+      sketch.routers[names[b]].reported.add(names[a])
+    }
+
+    current = Network(sketch.rooftops(), monday)
+    for (a, b) in links {
+      for (action, after) in [disturb(links, a, a), disturb(links, a, b)] {
+        listed = current.impact(action).affected.filter(each => each.is_cut_off)
+        for loser in before.difference(after) {
+          expect not sketch.is_fresh(names[loser])
+            or listed.any(each => each.router == names[loser])
+        }
+      }
+    }
   }
 }
