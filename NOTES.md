@@ -18,7 +18,8 @@
 
 ## Other rules
 - A router is silent after five minutes without a check-in. A link counts as a route only if both ends report it and neither is silent.
-- A router with no such route is listed as cut off along with any router that it might be linked to, even through a retired or unregistered relay, though not through two in a row, since nobody reports the link between those. The change then waits for it.
+- A router with no such route is listed as cut off along with any router that it might be linked to, even through a retired or unregistered relay. The change then waits for it.
+- A router may check in from behind a silent, retired or unregistered relay, though no reported links join it to a route. It's then listed in every change that cuts off any such relay, and that change waits for it.
 - A silent router might still have each link that it last reported, unless the other end is checking in and doesn't report it.
 - A router that fell silent during its restart is still restarting, until it checks in or is retired. If by its last check-in it could give a route to anyone whom another restart cuts off, that restart waits, even with an approval.
 - A change in which a retired router has to act waits until that router is back, or the change is canceled. If it had been released, it's recalled.

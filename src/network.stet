@@ -30,12 +30,15 @@ pub fn Network.new(rooftops: [(Text, Rooftop)], now: Moment) -> Network {
   Network { roster, hops: links.confirmed.hops(:nothing), links }
 }
 
+fn is_heard(nodes: [Node], number: Size) -> Bool {
+  number < nodes.size and not nodes[number].is_silent
+}
+
 type Verdict = confirmed | doubtful | gone
 
 // What to make of a link that `near` has reported.
 fn judge_link(nodes: [Node], near: Size, far: Size) -> Verdict {
-  is_heard = far < nodes.size and not nodes[far].is_silent
-  if not is_heard { return :doubtful }
+  if not is_heard(nodes, far) { return :doubtful }
   match (nodes[near].is_silent, nodes[far].reports(near)) {
     (false, true) => :confirmed
     (true, false) => :gone
@@ -169,10 +172,33 @@ fn Network.cut_off_by(self, action: Action) -> List<Bool> {
 
   outage = @outage(action)
   during = @links.confirmed.hops(outage)
+  stranded = @stranded(action, during)
+  var cut_off = @spread_from(stranded)
 
-  // Being cut off spreads from the stranded routers just as a route does from the gateways.
+  // A link that nobody reports could begin at any router that isn't heard.
+  cuts_off_unheard = action.actors().any(name => not @roster.has_node(name))
+    or any number, is_cut_off in cut_off { is_cut_off and not is_heard(@roster.nodes, number) }
+  if cuts_off_unheard {
+    hidden = @behind_unreported_links()
+    if not hidden.is_empty() { cut_off = @spread_from(stranded + hidden) }
+  }
+
+  proof finds_every_loss(self, action, outage, during, cut_off)
+  cut_off
+}
+
+// Marks these routers, and each that has no confirmed route and might be linked to a marked one.
+fn Network.spread_from(self, take sources: List<Size>) -> List<Bool> {
+  claim result.size == @hops.size and every number in old sources { result.get(number) == true }
+  claim every near in 0..result.size {
+    every far in 0..result.size {
+      if result[near] and @links.join(near, far) and @hops[far] is none { result[far] }
+    }
+  }
+
+  // The mark spreads just as a route does from the gateways.
   spread = Mesh {
-    gateways: @stranded(action, during),
+    gateways: sources,
     neighbors: List.filled_by(@hops.size, number => @unrouted_neighbors(number)),
   }
 
@@ -181,9 +207,25 @@ fn Network.cut_off_by(self, action: Action) -> List<Bool> {
     spread.has_route(:nothing, number, 0) and reached[number] is not none
   }
 
-  cut_off = reached.map(distance => distance is not none)
-  proof finds_every_loss(self, action, outage, during, cut_off)
-  cut_off
+  reached.map(distance => distance is not none)
+}
+
+// The routers that check in from behind a relay that isn't heard, though no chain of reported links
+// joins them to a confirmed route.
+fn Network.behind_unreported_links(self) -> List<Size> {
+  nodes = @roster.nodes
+  var routed = List<Size>(), unrouted = List<Size>()
+  for number, node in nodes {
+    if @hops[number] is not none {
+      routed.push(number)
+    } else if not node.is_silent and node.links.any(link => not is_heard(nodes, link)) {
+      unrouted.push(number)
+    }
+  }
+
+  if unrouted.is_empty() { return [] }
+  is_joined = @spread_from(routed)
+  unrouted.filter(number => not is_joined[number])
 }
 
 // The routers that have no confirmed route during the action, and either have one now or act in it.

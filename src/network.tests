@@ -62,8 +62,12 @@ test "a household behind a retired or unregistered relay is listed" {
 test "a household that checks in from behind two such relays is listed" {
   var gone = roof("gone", [])
   gone.1.is_retired = true
-  rooftops = [roof("gate", ["gone"]), gone, roof("far", ["stranger"])]
+  rooftops = [roof("gate", ["gone"]), gone, roof("far", ["stranger"]), roof("gate-2", [])]
   expect bystanders_of(restart("gate"), rooftops) == "far"
+  expect bystanders_of(restart("gate-2"), rooftops) == ""
+
+  // Even a retired router that nobody reports may be one of them.
+  expect bystanders_of(restart("gone"), rooftops[1..]) == "far"
 }
 
 test "a silent household is listed if its relay can't say that their link is gone" {
@@ -259,11 +263,19 @@ fn Sketch.impact(self, router: Str, peers: [Str]) -> Impact {
   actors = names.filter(name => name == router or peers.has(name))
   var cut_off =
     names.filter(name => not during.has(name) and (before.has(name) or actors.has(name)))
+  var joined = names.filter(name => before.has(name))
+  for _ in names {
+    joined = names.filter(name => joined.any(other => other == name or @is_possible(name, other)))
+  }
+
   for _ in names {
     for name in names {
-      if not before.has(name) and cut_off.any(other => @is_possible(name, other)) {
-        cut_off.push_unique(name)
-      }
+      is_hidden = @is_fresh(name)
+        and not joined.has(name)
+        and names.any(relay => @reports(name, relay) and not @is_fresh(relay))
+      may_follow =
+        cut_off.any(other => @is_possible(name, other) or (is_hidden and not @is_fresh(other)))
+      if not before.has(name) and may_follow { cut_off.push_unique(name) }
     }
   }
 
