@@ -56,6 +56,23 @@ test "a dependent that doesn't answer holds up a restart until it does" with sce
   })
 }
 
+test "a change keeps its time if the router that didn't answer no longer matters" with scenarios {
+  with_village(town => {
+    id = town.propose(restart("mill"))
+    _ = town.approve(id, ["farm"])
+    town.switched_off.add("farm")
+    town.pass_minutes(6)
+    if each(true, false) {
+      expect town.cora.delete("/routers/farm/key").status() == 204
+    } else {
+      town.links.retain(link => link != ("mill", "farm"))
+    }
+
+    town.pass_minutes(6)
+    expect town.orders("mill") == "go"
+  })
+}
+
 test "a backup restarts only once its partner is back" with scenarios {
   with_village(town => {
     (_, second) = (town.propose(restart("east")), town.propose(restart("west")))
