@@ -179,6 +179,13 @@ pub fn Change.review(edit self, impact: Impact, taken: [Moment], now: Moment) {
     plan.slot == (old self).plan()?.slot and plan.slot.switch_at < now
   }
 
+  // It only waits for routers that it affects.
+  claim if @stage is :preparing(plan) {
+    every step in plan.steps {
+      step.is_acknowledged or any each in impact.affected { each.router == step.router }
+    }
+  }
+
   @stage = @next_stage(impact, taken, now)
   @reviewed_at = now
   if @stage is :waiting { @reports.clear() }
