@@ -101,7 +101,7 @@ The numbers are those of the rules in NOTES.md.
 
 **Also proved**
 - An acknowledgment counts only for the router whose key was found to have sent it, and only if it repeats the settings, the fallback and the time. No other step of a change creates one, or carries one over to a new time (2, 6).
-- A router is asked to acknowledge only after all those that its plan puts farther out have done so (1).
+- A router is asked to acknowledge only after all those that its plan puts farther out have done so (1). After a review, a plan only waits for routers that the review found to be affected.
 - A review never gives a change another saved change's time, and two different slots never overlap (3).
 - The search for routes is exact: during any outage, it finds a route for a router if and only if a chain of the links that it was given leads there from a gateway.
 - On every route and in the background job, only a coordinator approves, and in their own name (4), only the owner sets a router's hours (6), a proposal is never edited, and a router is never forgotten. These are checked on every save too.

@@ -187,6 +187,7 @@ pub fn Change.review(edit self, impact: Impact, taken: [Moment], now: Moment) {
   }
 
   @stage = @next_stage(impact, taken, now)
+  if edit @stage is :preparing(plan) { plan.excuse_unaffected(impact) }
   @reviewed_at = now
   if @stage is :waiting { @reports.clear() }
 }

@@ -76,6 +76,15 @@ test "a new dependent holds the change until it's approved and prepared too" {
   expect change.stage is :preparing(plan) and plan.steps.size == 4
 }
 
+test "a router that was excused has to acknowledge if it's affected again" {
+  var change = acknowledged_by(["barn"]), without_farm = fork()
+  without_farm.affected.retain(each => each.router != "farm")
+  change.review(without_farm, [], monday + 1m)
+  change.acknowledge("mill", restart("mill"), switch_at)
+  change.review(fork(), [], switch_at - 4m)
+  expect change.stage is :preparing(plan) and plan.step_of("farm")?.is_acknowledged == false
+}
+
 test "a released change is recalled if it stops being safe before its time, but not after" {
   var change = ready()
   change.review(fork(), [], switch_at - 4m)

@@ -60,6 +60,13 @@ pub fn Plan.acknowledge(edit self, router: Str) -> Bool {
   true
 }
 
+// Stops waiting for routers that are no longer affected. Acknowledgments are kept, in case their
+// routers are affected again.
+pub fn Plan.excuse_unaffected(edit self, impact: Impact) {
+  affected = Set.of(impact.affected.map(each => each.router))
+  @steps.retain(step => step.is_acknowledged or affected.has(step.router))
+}
+
 pub fn Plan.is_acknowledged_by(self, routers: [Text]) -> Bool {
   claim result == every router in routers {
     any step in @steps { step.router == router and step.is_acknowledged }
