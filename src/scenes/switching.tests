@@ -39,6 +39,21 @@ test "an acknowledgment has to repeat the settings, the fallback and the time" w
   })
 }
 
+test "a fallback is acknowledged again once its link may have been retuned" with scenarios {
+  with_village(town => {
+    (first, is_same_link) = each(
+      (retune("farm", "mill"), true),
+      (retune("east", "mill"), false),
+      (restart("farm"), false),
+    )
+    _ = town.propose(first)
+    second = town.propose(retune("farm", "mill").replace("5500", "5600"))
+    town.pass_minutes(14)
+    town.pass_minutes(13, answering: false)
+    expect town.status(second) == if is_same_link { "preparing" } else { "released" }
+  })
+}
+
 test "a dependent that doesn't answer holds up a restart until it does" with scenarios {
   with_village(town => {
     id = town.propose(restart("mill"))
