@@ -39,3 +39,11 @@ pub fn Action.actors(self) -> List<Text> {
 
   actors
 }
+
+// Whether some link is retuned by both.
+pub fn Action.shares_link_with(self, other: Action) -> Bool {
+  :retune(ours) = self else return false
+  :retune(theirs) = other else return false
+  if ours.router == theirs.router { return ours.peers.any(peer => theirs.peers.has(peer)) }
+  ours.peers.has(theirs.router) and theirs.peers.has(ours.router)
+}

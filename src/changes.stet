@@ -276,11 +276,15 @@ pub fn Change.relies_on(self, router: Str, now: Moment) -> Bool {
     and plan.steps.any(step => step.router == router and step.is_acknowledged)
 }
 
-// Gives up this attempt if it relies on the router. The change is still wanted.
 pub fn Change.distrust(edit self, router: Str, now: Moment) {
   claim if @can_be_stopped(now) { @acknowledged_time(router) is none }
 
-  if not @relies_on(router, now) { return }
+  if @relies_on(router, now) { @start_over(now) }
+}
+
+// Gives up this attempt, unless it's too late. The change is still wanted.
+pub fn Change.start_over(edit self, now: Moment) {
+  if not @can_be_stopped(now) { return }
   @stage = if @stage is :released(plan) { :recalled(plan) } else { :waiting }
 }
 

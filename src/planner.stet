@@ -55,6 +55,12 @@ pub fn review(edit state: State, tx: Tx, id: Str) -> Impact {
     change.withdraw_approval()
   }
 
+  // Its ends vouched for the fallback as what their link ran on, so they're asked again.
+  if was_retuned_meanwhile(state, change, tx.now)
+      and change.proposal.action.actors().any(end => change.relies_on(end, tx.now)) {
+    change.start_over(tx.now)
+  }
+
   impact = state.impact(change.proposal.action, tx.now)
   was_open = change.is_open()
   change.review(impact, times_taken(state, tx.now, id), tx.now)
@@ -64,6 +70,16 @@ pub fn review(edit state: State, tx: Tx, id: Str) -> Impact {
 
   state.changes.put(id, change)
   impact
+}
+
+// Whether a retune that may have changed one of its links has ended since its last review.
+fn was_retuned_meanwhile(state: State, change: Change, now: Moment) -> Bool {
+  by_time = state.changes.all_by(it => it.switch_at)
+  ended = by_time.after(change.reviewed_at - slots.recovery).through(now - slots.recovery)
+  ended.values().any(other => {
+    action = other.proposal.action
+    other.may_have_acted(action.router(), now) and action.shares_link_with(change.proposal.action)
+  })
 }
 
 fn note_lost_routers(edit state: State, id: Str, plan: Plan, now: Moment) {

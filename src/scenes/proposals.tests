@@ -1,5 +1,5 @@
 import tasks
-import server/scenarios { power_loss, start }
+import server/scenarios { move_clock, power_loss, start }
 import ./village { appoint, log_in, restart, routers_at, set_role, with_village }
 
 test "a change that cuts off other households lists them, and waits for a coordinator"
@@ -44,6 +44,15 @@ test "a change waits for an hour that suits every owner, and moves when theirs d
     _ = town.ona.put("/routers/farm/hours", `{"hours":[3]}`)
     town.pass_minutes(2)
     expect town.show(id).text_at("switch_at") == "2027-03-02T02:00:00.000Z"
+  })
+}
+
+test "a change can still be approved after the clock is set back" with scenarios {
+  with_village(town => {
+    id = town.propose(restart("mill"))
+    move_clock(-1h)
+    town.pass_minutes(1)
+    expect town.approve(id, ["farm"]).text_at("status") == "preparing"
   })
 }
 

@@ -43,10 +43,11 @@ test "a fallback is acknowledged again once its link may have been retuned" with
   with_village(town => {
     (first, is_same_link) = each(
       (retune("farm", "mill"), true),
+      (retune("mill", "farm"), true),
       (retune("east", "mill"), false),
       (restart("farm"), false),
     )
-    _ = town.propose(first)
+    _ = town.approve(town.propose(first), ["farm"])
     second = town.propose(retune("farm", "mill").replace("5500", "5600"))
     town.pass_minutes(14)
     town.pass_minutes(13, answering: false)
