@@ -103,6 +103,23 @@ fn Antenna.pass_minute(edit self, absent: Str) {
   }
 }
 
+test "a peer follows its antenna back when another peer missed the switch" with scenarios {
+  with_village(town => {
+    town.add_router("barn", "ona", ["mill"])
+    var antenna = Antenna(town, ["farm", "barn"])
+    antenna.propose(5500, 5180)
+    for minute in 1..=25 {
+      antenna.pass_minute(if 10 <= minute < 15 { "barn" } else { "" })
+    }
+
+    for name in ["mill", "farm"] {
+      expect antenna.radios[name].outcomes.values() == ["fell_back"]
+    }
+
+    expect antenna.reaches_other_ends("mill")
+  })
+}
+
 test "every link works again when a retune ends, whichever end missed it" with scenarios {
   set_time_limit(5m)
   with_village(town => {
