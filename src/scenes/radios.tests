@@ -123,7 +123,9 @@ test "a peer follows its antenna back when another peer missed the switch" with 
 test "every link works again when a retune ends, whichever end missed it" with scenarios {
   set_time_limit(5m)
   with_village(town => {
-    var rng = random.new(each(1..5)), antenna = Antenna(town, ["farm"])
+    peers: List<Text> = if each(true, false) { ["farm"] } else { ["farm", "barn", "shed"] }
+    for peer in peers[1..] { town.add_router(peer, "ona", ["mill"]) }
+    var rng = random.new(each(1..5)), antenna = Antenna(town, peers)
     var retunes: List<(Int, Int)> = [
       (5500, 5180),
       (5600, 5180),
@@ -139,7 +141,7 @@ test "every link works again when a retune ends, whichever end missed it" with s
       if slot >= 12 and not antenna.has_retune_to_try() { break }
 
       // It's still heard when the slot opens, but never gets the go-ahead.
-      absent = if rng.below(2) == 0 { "" } else { "farm" }
+      absent = if rng.below(2) == 0 { "" } else { peers.get(rng.below(peers.size + 1)) else "mill" }
       for minute in 1..=15 {
         antenna.pass_minute(if 10 <= minute < 15 { absent } else { "" })
         if minute == 10 { expect antenna.reaches_other_ends("mill") }
