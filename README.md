@@ -82,10 +82,10 @@ Every minute, it sends `POST /device/check-in` with its key, the names of the ne
 |-|-|
 | `acknowledge` | Saves the instruction, and sends its `action` and `switch_at` to `POST /device/changes/:id/acknowledge`. An end of a link does so only if the fallback is what that link runs on now |
 | `wait` | Does nothing |
-| `go` | Acts at `switch_at`, if its latest reply before then still says `go`. After a retune, it returns to the fallback unless it has reached all its peers by `fall_back_at` |
-| `report` | Sends an `outcome` of `applied`, `fell_back` or `skipped` to `POST /device/changes/:id/report`, once it knows. It can do so later without being asked |
+| `go` | Acts at `switch_at`, if its latest reply before then still says `go`. After a retune, it returns to the fallback if any of its retuned links is down at `fall_back_at`, or goes down in the next two minutes. That's how a peer follows an antenna that fell back because of another peer |
+| `report` | Sends an `outcome` of `applied`, `fell_back` or `skipped` to `POST /device/changes/:id/report`, once that can't change. It can do so later without being asked |
 
-A router that stops checking in during the last five minutes can miss a go-ahead, or its withdrawal. One end of a link may then switch alone, which the fallback repairs, or a recalled restart may happen anyway.
+A router that stops checking in during the last five minutes can miss a go-ahead, or its withdrawal, and any router can miss a withdrawal in the last minute. One end of a link may then switch alone, which the fallback repairs, or a recalled restart may happen anyway.
 
 ## What's proved, and what isn't
 The numbers are those of the rules in NOTES.md.

@@ -87,6 +87,7 @@ fn Radio.keep_time(edit self, reaches_other_ends: Bool) {
 
   if @trial is some(told) and told.fall_back_at <= now() {
     if not reaches_other_ends { @frequency = told.fallback }
+    if now() < told.fall_back_at + 2m { return }
     @outcomes[told.id] = if @frequency == told.settings { "applied" } else { "fell_back" }
     @trial = none
   }
