@@ -234,6 +234,17 @@ test "what a replaced key acknowledged has to be acknowledged again" with scenar
   })
 }
 
+test "a go-ahead doesn't rest on a route that a replaced key reported" with scenarios {
+  with_village(town => {
+    _ = town.cora.patch("/routers/farm", `{"is_gateway":true}`)
+    _ = town.propose(restart("mill"))
+    town.pass_minutes(11)
+    expect town.orders("mill") == "go"
+    expect town.cora.post("/routers/farm/key", "").status() == 201
+    expect town.orders("mill") == ""
+  })
+}
+
 test "retiring an end withdraws the go-ahead, and retiring a dependent doesn't" with scenarios {
   with_village(town => {
     is_end = each(true, false)
