@@ -1,5 +1,5 @@
 import server/scenarios { wait }
-import ./village { restart, retune, routers_at, with_village }
+import ./village { Village, restart, retune, routers_at, with_village }
 
 test "volunteers see who depends on each router" with scenarios {
   with_village(town => {
@@ -42,4 +42,29 @@ test "an action needs known routers, two ends and a real fallback" with scenario
     expect town.preview(retune("mill", "farm").replace(`["farm"]`, "[]")).status() == 400
     expect town.preview(retune("mill", "farm").replace("5180", "5500")).status() == 400
   })
+}
+
+test "a router whose key is replaced counts just as a silent one, until it checks in"
+    with scenarios {
+  with_village(town => {
+    // Only the barn's own report says that it depends on the farm.
+    town.add_router("barn", "ona", [])
+    town.links.extend([("farm", "stranger"), ("stranger", "barn")])
+    town.pass_minutes(1)
+    usual = every_preview(town)
+
+    name = each(town.devices.keys())
+    town.devices[name] = village.device(town.cora.post("/routers/{name}/key", ""))
+    at_once = every_preview(town)
+    town.switched_off.add(name)
+    town.pass_minutes(5)
+    expect at_once == every_preview(town)
+
+    _ = town.check_in(name)
+    expect every_preview(town) == usual
+  })
+}
+
+fn every_preview(town: Village) -> List<Text> {
+  town.devices.keys().map(name => "{town.preview(restart(name)).body}")
 }
