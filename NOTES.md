@@ -23,7 +23,7 @@
 - A silent router might still have each link that it last reported, unless the other end is checking in and doesn't report it.
 - A router that fell silent during its restart is still restarting, until it checks in or is retired. If by its last check-in it could give a route to anyone whom another restart cuts off, that restart waits, even with an approval.
 - A change in which a retired router has to act waits until that router is back, or the change is canceled. If it had been released, it's recalled.
-- Replacing a router's key voids what the old key acknowledged. A change that's being prepared starts again, and one that has been released is recalled.
+- Replacing a router's key makes it silent until the new key checks in, and voids what the old key acknowledged. A change that's being prepared starts again, and one that has been released is recalled.
 - When a retune that was released ends, any other retune of the same link has to be acknowledged again, and may get a new time.
 - Only a router that's registered as a gateway is believed about its uplink.
 - An owner who hasn't set hours accepts any. Hours stay with a router when its owner changes. They count for both ends of a link, even one that keeps its route.

@@ -111,7 +111,7 @@ The proofs take the library's word for its store and its sign-in, and trust the 
 
 **Only checked on every save:** that no two changes have the same slot, however they got it (3), and the limits on routers and open changes.
 
-**Only tested:** that a restart waits for a backup whose own restart has outlasted its slot (3); that nobody is listed needlessly; the distances that order a plan; local time, which the claim about hours takes from the code; saving a check-in, and what volunteers are shown; finding a key's router, and voiding what a revoked key acknowledged; asking again about a fallback after its link is retuned (2); reports and visits; the other permissions, and that no other route gives an address away; and surviving crashes and a failing disk.
+**Only tested:** that a restart waits for a backup whose own restart has outlasted its slot (3); that nobody is listed needlessly; the distances that order a plan; local time, which the claim about hours takes from the code; saving a check-in, and what volunteers are shown; finding a key's router, and voiding what a revoked key reported of its links or acknowledged; asking again about a fallback after its link is retuned (2); reports and visits; the other permissions, and that no other route gives an address away; and surviving crashes and a failing disk.
 - src/network.tests compares whole impacts with a plain model, drawing silent, retired and unregistered routers, one-sided links, lost uplinks, several peers and hours together. It also checks that, if the reports are true, a household that's checking in is listed even when nobody can report a link on its route.
 - src/scenes/rehearsal.tests plays whole changes through on sixteen seeded networks whose routers really go offline. On four, a restart takes up to 70 minutes. On eight, backups fail or stay down, and links and hours change, though never in the last two minutes before a switch.
 - src/scenes/radios.tests queues rival retunes of one antenna, has ends miss their go-aheads, and checks that no link stays broken.

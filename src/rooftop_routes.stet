@@ -168,7 +168,8 @@ fn set_hours(
 // approval. That's why a volunteer can't replace one.
 fn replace_key(by: Coordinator, request: Request, name: RouterName) -> Response {
   database.write(request, by, (state, tx) => {
-    rooftop = Rooftop { ..error.found(state.rooftops.get(name)), is_retired: false }
+    var rooftop = Rooftop { ..error.found(state.rooftops.get(name)), is_retired: false }
+    if edit rooftop.last_check_in is some(last) { last.is_revoked = true }
     state.rooftops.put(name, rooftop)
     planner.void_acknowledgments(edit state, name, tx.now)
     with_new_key(Created(view(name, rooftop)).respond(), edit tx, http.caller_of_staff(by), name)

@@ -17,8 +17,9 @@ pub type Links = List<RouterName> where it.size <= max_links
 
 pub data CheckIn {
   at: Moment,
-  links: Links,      // the neighbors that it could reach
-  has_uplink: Bool,  // Its own connection to the internet worked. Only a gateway is believed.
+  links: Links,              // the neighbors that it could reach
+  has_uplink: Bool,          // Its own uplink worked. Only a gateway is believed.
+  is_revoked: Bool = false,  // The key that sent it has been replaced.
 }
 
 pub data Rooftop {
@@ -40,5 +41,7 @@ pub const silent_after = 5m
 // A check-in may be a little newer than a reader's `now`. If it's much newer, the clock has been
 // set back, and its age is unknown.
 pub fn Rooftop.is_silent(self, now: Moment) -> Bool {
-  not (@last_check_in is some(last) and now - silent_after < last.at <= now + 1m)
+  not (@last_check_in is some(last)
+    and not last.is_revoked
+    and now - silent_after < last.at <= now + 1m)
 }

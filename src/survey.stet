@@ -32,6 +32,7 @@ pub spec fn Survey.in_service(self, name: Text) -> Rooftop? {
 pub spec fn Survey.is_heard(self, name: Text) -> Bool {
   @in_service(name) is some(rooftop)
     and rooftop.last_check_in is some(last)
+    and not last.is_revoked
     and @now - 5m < last.at <= @now + 1m
 }
 
