@@ -71,8 +71,14 @@ def neighbors(number):
     return NAMES[max(number - LINKS // 2, 0) : number] + NAMES[number + 1 : number + 1 + LINKS // 2]
 
 
-def check_in(keys, number):
-    status = {"links": neighbors(number), "has_uplink": True}
+def mostly_strangers(number):
+    """Unregistered neighbors take the most memory, if no two routers report the same one."""
+    known = NAMES[max(number - 1, 0) : number] + NAMES[number + 1 : number + 2]
+    return known + [f"{number:031}-{other:031}" for other in range(LINKS - len(known))]
+
+
+def check_in(keys, number, links_of=neighbors):
+    status = {"links": links_of(number), "has_uplink": True}
     return call(keys[number], "POST", "/device/check-in", status)["instructions"]
 
 
@@ -133,8 +139,14 @@ def main():
             echo = {"action": told["action"], "switch_at": told["switch_at"]}
             call(keys[-1], "POST", f"/device/changes/{told['change']}/acknowledge", echo, 204)
         with timed("replace a key that has acknowledged every change"):
-            call(token, "POST", f"/routers/{NAMES[-1]}/key", expected=201)
+            keys[-1] = call(token, "POST", f"/routers/{NAMES[-1]}/key", expected=201)["key"]
         assert not any(step["is_acknowledged"] for step in call(token, "GET", path)["steps"])
+
+        with timed("check every router in with strangers"):
+            for_every_router(lambda number: check_in(keys, number, mostly_strangers))
+        with timed("show and approve a change among strangers"):
+            assert len(call(token, "GET", path)["impact"]["other_households"]) == ROUTERS - 1
+            call(token, "POST", f"{path}/approve", {"households": NAMES[1:]})
 
 
 main()
