@@ -22,8 +22,9 @@ fn add_routes(edit router: http.Router<Text>) {
   accounts.add_routes(edit router)
   rooftop_routes.add_routes(edit router)
 
-  // These search the whole network, which takes about a quarter of a second at its largest.
-  router.with(http.Options { cpu: 2s }, group => {
+  // These search the whole network. At its largest, that takes half a second, and more memory than
+  // a request usually gets.
+  router.with(http.Options { cpu: 2s, memory: 1 << 30 }, group => {
     impact_routes.add_routes(edit group)
     change_routes.add_routes(edit group)
     device_routes.add_routes(edit group)
