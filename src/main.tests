@@ -8,9 +8,21 @@ import ./scenes/village {
   with_server,
 }
 
+const status = `{"links":[],"has_uplink":true}`
+
+// Takes a retune between two gateways as far as its first acknowledgment, and cancels it.
+fn prepare_retune(admin: TestClient, roof: TestClient, peer: TestClient) {
+  for end in [roof, peer] { _ = end.post("/device/check-in", status) }
+  action = retune(roof.name, peer.name)
+  _ = admin.post("/preview", `{"action":` + action + "}")
+  id = admin.post("/changes", proposal(action)).text_at("id")
+  asked = roof.post("/device/check-in", status)
+  expect roof.post("/device/changes/{id}/acknowledge", acknowledgment(asked, 0)).status() == 204
+  _ = admin.post("/changes/{id}/cancel", "")
+}
+
 // Takes a gateway's restart from its proposal to its report.
 fn carry_out_restart(admin: TestClient, roof: TestClient) {
-  status = `{"links":[],"has_uplink":true}`
   _ = roof.post("/device/check-in", status)
   id = admin.post("/changes", proposal(restart(roof.name))).text_at("id")
   _ = admin.post("/changes/{id}/approve", `{"households":[]}`)
@@ -30,12 +42,9 @@ fn set_up_household(name: Str) -> Customer {
   _ = set_role(admin, name, "resident")
   roof = device(register(admin, "roof-{name}", name, is_gateway: true))
   _ = spare.get("/routers/roof-{name}")
+  prepare_retune(admin, roof, device(register(admin, "shed-{name}", name, is_gateway: true)))
   carry_out_restart(admin, roof)
-
-  _ = register(admin, "shed-{name}", name)
-  action = retune("roof-{name}", "shed-{name}")
-  _ = admin.post("/preview", `{"action":` + action + "}")
-  _ = admin.post("/changes", proposal(action))
+  _ = admin.post("/changes", proposal(retune("roof-{name}", "shed-{name}")))
 
   Customer {
     people: [owner, roof],
