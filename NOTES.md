@@ -1,12 +1,18 @@
 # Notes
 
 ## Open questions about the spec
-- **Who are the "other households"?** Each router is taken to serve one household, and the others are all but the one whose router the change names. So restarting a router that nobody depends on needs no approval, though it keeps to its owner's hours.
+- **Who are the "other households"?** Each router is taken to serve one household, and the others are all but the one whose router the change names. So restarting a router that nobody depends on needs no approval, though it keeps to its owner's hours. Retuning a farm's only link needs one only if the change names the relay.
 - **May unrelated changes run together?** Here they don't: the whole network makes one change in each quarter of an hour. That keeps backups apart even if three routers cover for each other, or a link fails after the times were set. The price is at most four changes an hour.
-- **What if a router that would be cut off can't be told?** The change waits, and names that router. An approval doesn't override this. A coordinator can retire the router, and its household is then no longer listed or protected.
+- **What if a router that would be cut off can't be told?** The change waits, and names that router. An approval doesn't override this. A coordinator can retire the router, and its household is then no longer listed or protected. That goes even for a router that checks in, if its route is through a retired or unregistered relay. The alternative is to prepare it first, like any far end.
 - **May a router restart while its only backup is down for some other reason than a restart?** Yes, but only as any other cut: the households that now depend on it are listed, approved and prepared first.
-- **What if the owners have no hour in common?** The change waits, and says so. Nobody can override an owner's hours.
+- **What if the owners have no hour in common?** The change waits, and says so.
+- **May a coordinator override an owner's hours?** No route is meant for that, but they can give the router to themselves, set its hours and give it back. Stopping that would take the owner's consent to a transfer.
 - **May a coordinator approve their own proposal?** Yes, since a small network may have only one coordinator.
+- **May an approval name households that wouldn't be cut off yet?** Yes, and it still stands if they come to be. The alternative is to accept only the exact list.
+- **Should a router's key outlast the role of the volunteer who was shown it?** It does, until a coordinator replaces it. Ending it with the role would silence every router that they installed.
+- **Should a change be tried again if an actor says too late that it skipped it?** It isn't, and routers are only asked for ten minutes after the switch, even if the service was down. A volunteer has to propose it again.
+- **Should a change move up when owners widen their hours?** It keeps its time, and so its acknowledgments.
+- **Should a released retune be recalled if an end falls silent?** Not for that alone, so the other end may switch by itself and fall back.
 
 ## Rules that must always hold
 1. My router never loses its route before it has acknowledged its instructions.
@@ -29,9 +35,9 @@
 - An owner who hasn't set hours accepts any. Hours stay with a router when its owner changes. They count for both ends of a link, even one that keeps its route.
 - Switching times are on the quarter hour, and at least five minutes ahead, plus two for each distance that has to be prepared. The fallback is five minutes after the switch, and the change ends after ten.
 - Each open change is reviewed every minute. One that isn't released by two minutes before its time gets a new time, and new acknowledgments. So does one whose acting routers all report `skipped`, unless it was canceled. If one of them hasn't reported by the change's end, it isn't tried again.
-- A change keeps its time even if the owners later accept an earlier hour.
-- If the service's clock is set back after a release, the routers are told to wait until five minutes before the switch again.
-- A household that comes to depend on a router after the approval needs a new approval, which replaces the old one.
+- A router's report replaces its earlier one, and counts for the change's latest attempt.
+- If the service's clock is set back after a release, the routers are told to wait until five minutes before the switch again. One that has acted but not reported may then be told to go again.
+- A household that comes to depend on a router after the approval, and isn't in it, needs a new approval, which replaces the old one.
 - If its proposer is no longer a volunteer, a change is canceled. If its approver is no longer a coordinator, the approval is withdrawn.
 - An affected router that's silent when its change ends needs a visit, until it checks in or is retired.
 - A router's name is never freed, and accounts and past changes are never deleted.

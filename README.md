@@ -14,7 +14,7 @@ An HTTP service that orders restarts and radio changes across a community wirele
     stet build
     ADMIN_NAME=admin ADMIN_PASSWORD='a long pass phrase' tmp/main
 
-It listens on `HOST` and `PORT` (127.0.0.1:8080), and keeps its data in the folder `DATA` (data). To serve a real network, put it behind a proxy that ends TLS, and list its names in `HOSTS`.
+It listens on `HOST` and `PORT` (127.0.0.1:8080), and keeps its data in the folder `DATA` (data). To serve a real network, put it behind a proxy that ends TLS, list its names in `HOSTS`, and set `STET_BEHIND_PROXY=https`, or one stranger's wrong passwords will hold up everyone's sign-in.
 
 This registers two routers, and proposes to restart the one that the other depends on:
 
@@ -97,14 +97,14 @@ The numbers are those of the rules in NOTES.md.
 - Every household that could lose its route is in the approval, apart from the one whose router the change names (4). So if a backup is down, nobody who relied on it is cut off unlisted (3).
 - The switch is in an hour that's accepted by the owner of every router in service that acts or could lose its route (5).
 
-"Could lose its route" covers every network that fits the check-ins (src/reality.stet). In such a network, a link works if both ends are checking in and report it, and so does the uplink of a gateway that's checking in and reports one. Any other reported link may or may not work, except a silent router's link to a neighbor that's checking in and doesn't report it. So **the proof stops** at a failure that the check-ins don't show yet, a link that nobody reports, a retired or unregistered household, and whatever happens after a router's last check-in before the switch.
+"Could lose its route" covers every network that fits the check-ins (src/reality.stet). In such a network, a link works if both ends are checking in and report it, and so does the uplink of a gateway that's checking in and reports one. Any other reported link may or may not work, except a silent router's link to a neighbor that's checking in and doesn't report it. So **the proof stops** at a check-in that's false, a failure that the check-ins don't show yet, a link that nobody reports, a peer that a retune fails to name, a retired or unregistered household, and whatever happens after a router's last check-in before the switch.
 
 **Also proved**
 - An acknowledgment counts only for the router whose key was found to have sent it, and only if it repeats the settings, the fallback and the time. No other step of a change creates one, or carries one over to a new time (2, 6).
 - A router is asked to acknowledge only after all those that its plan puts farther out have done so (1). After a review, a plan only waits for routers that the review found to be affected.
 - A review never gives a change another saved change's time, and two different slots never overlap (3).
 - The search for routes is exact: during any outage, it finds a route for a router if and only if a chain of the links that it was given leads there from a gateway.
-- On every route and in the background job, only a coordinator approves, and in their own name (4), only the owner sets a router's hours (6), a proposal is never edited, and a router is never forgotten. These are checked on every save too.
+- On every route and in the background job, only a coordinator approves, and in their own name (4), only the owner sets a router's hours (6), a proposal is never edited, and a router is never forgotten. These are checked on every save too. A coordinator can still change who the owner is.
 - A resident's list has only their own routers. Looking one up gives the same answer or refusal as if someone else's router didn't exist (6).
 
 The proofs take the library's word for its store and its sign-in, and trust the handlers to send what these functions return. A service that never gave a go-ahead would satisfy them too, so it's the tests that show that changes get made.
@@ -118,4 +118,4 @@ The proofs take the library's word for its store and its sign-in, and trust the 
 
 No real router has been tried.
 
-**Limits:** 5,000 routers, 200 links each, and 100 open changes. slow/every-limit.sh reaches them all at once.
+**Limits:** 5,000 routers, 200 links each, and 100 open changes. slow/every-limit.sh reaches them all at once. There's little to spare there: just before a retune with 200 peers, a minute's check-ins took about 50 seconds on four cores.

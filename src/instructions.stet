@@ -8,7 +8,7 @@ pub type Order = acknowledge | wait | go | report
 
 // Returns none if the router has nothing to do with this change at present.
 pub fn order_for(router: Str, change: Change, now: Moment) -> Order? {
-  // A router that has just restarted is never told to do it again, and one end of a link is never
+  // No router is told to go once the clock has reached its time, and one end of a link is never
   // told to switch unless the other has acknowledged.
   claim if result == :go {
     change.proposal.action.actors().has(router)
