@@ -138,6 +138,18 @@ test "a router doesn't restart while its backup still is, whatever is approved" 
   })
 }
 
+test "a gateway waits for the other one, even if that checked in as it went down" with scenarios {
+  with_village(town => {
+    _ = town.cora.patch("/routers/farm", `{"is_gateway":true}`)
+    _ = town.propose(restart("farm"))
+    town.pass_minutes(each(10, 15))
+    town.switched_off.add("farm")
+    town.links.retain(link => link != ("mill", "farm"))
+    town.pass_minutes(20)
+    expect town.preview(restart("tower")).json_at("restarting_backups") == `["farm"]`
+  })
+}
+
 test "a backup that failed by itself doesn't hold up an approved restart" with scenarios {
   with_village(town => {
     _ = town.propose(restart("east"))
