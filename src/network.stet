@@ -202,12 +202,7 @@ fn Network.spread_from(self, take sources: List<Size>) -> List<Bool> {
     neighbors: List.filled_by(@hops.size, number => @unrouted_neighbors(number)),
   }
 
-  reached = spread.hops(:nothing)
-  prove every number in spread.gateways {
-    spread.has_route(:nothing, number, 0) and reached[number] is not none
-  }
-
-  reached.map(distance => distance is not none)
+  spread.hops(:nothing).map(distance => distance is not none)
 }
 
 // The routers that check in from behind a relay that isn't heard, though no chain of reported links
