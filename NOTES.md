@@ -1,18 +1,7 @@
 # Notes
 
 ## Open questions about the spec
-- **Who are the "other households"?** Each router is taken to serve one household, and the others are all but the one whose router the change names. So restarting a router that nobody depends on needs no approval, though it keeps to its owner's hours. Retuning a farm's only link needs one only if the change names the relay.
-- **May unrelated changes run together?** Here they don't: the whole network makes one change in each quarter of an hour. That keeps backups apart even if three routers cover for each other, or a link fails after the times were set. The price is at most four changes an hour.
-- **What if a router that would be cut off can't be told?** The change waits, and names that router. An approval doesn't override this. A coordinator can retire the router, and its household is then no longer listed or protected. That goes even for a router that checks in, if its route is through a retired or unregistered relay. The alternative is to prepare it first, like any far end.
-- **May a router restart while its only backup is down for some other reason than a restart?** Yes, but only as any other cut: the households that now depend on it are listed, approved and prepared first.
-- **What if the owners have no hour in common?** The change waits, and says so.
-- **May a coordinator override an owner's hours?** No route is meant for that, but they can give the router to themselves, set its hours and give it back. Stopping that would take the owner's consent to a transfer.
-- **May a coordinator approve their own proposal?** Yes, since a small network may have only one coordinator.
-- **May an approval name households that wouldn't be cut off yet?** Yes, and it still stands if they come to be. The alternative is to accept only the exact list.
-- **Should a router's key outlast the role of the volunteer who was shown it?** It does, until a coordinator replaces it. Ending it with the role would silence every router that they installed.
-- **Should a change be tried again if an actor says too late that it skipped it?** It isn't, and routers are only asked for ten minutes after the switch, even if the service was down. A volunteer has to propose it again.
-- **Should a change move up when owners widen their hours?** It keeps its time, and so its acknowledgments.
-- **Should a released retune be recalled if an end falls silent?** Not for that alone, so the other end may switch by itself and fall back.
+None.
 
 ## Rules that must always hold
 1. My router never loses its route before it has acknowledged its instructions.
@@ -23,6 +12,14 @@
 6. Only volunteers see where I live, only I set my hours, and only my router's key speaks for it.
 
 ## Other rules
+- Each router serves one household, and the "other households" are all but the one whose router the change names. So restarting a router that nobody depends on needs no approval, though it keeps to its owner's hours. Retuning a farm's only link needs one only if the change names the relay.
+- The whole network makes one change in each quarter of an hour, even if the changes are unrelated.
+- A change waits for an affected router that can't be told, and names it. An approval doesn't override this. A coordinator can retire the router, and its household is then no longer listed or protected.
+- A router may restart while its only backup is down for some other reason than a restart. The households that now depend on it are listed, approved and prepared first.
+- If the owners have no hour in common, the change waits, and says so. If they widen their hours, a change keeps its time and its acknowledgments.
+- A coordinator may approve their own proposal.
+- An approval may name households that wouldn't be cut off yet, and it still stands if they come to be.
+- A router's key outlasts the role of the volunteer who was shown it, until a coordinator replaces it.
 - A router is silent after five minutes without a check-in. A link counts as a route only if both ends report it and neither is silent.
 - A router with no such route is listed as cut off along with any router that it might be linked to, even through a retired or unregistered relay. The change then waits for it.
 - A router may check in from behind a silent, retired or unregistered relay, though no reported links join it to a route. It's then listed in every change that cuts off any such relay, and that change waits for it.
@@ -34,7 +31,8 @@
 - Only a router that's registered as a gateway is believed about its uplink.
 - An owner who hasn't set hours accepts any. Hours stay with a router when its owner changes. They count for both ends of a link, even one that keeps its route.
 - Switching times are on the quarter hour, and at least five minutes ahead, plus two for each distance that has to be prepared. The fallback is five minutes after the switch, and the change ends after ten.
-- Each open change is reviewed every minute. One that isn't released by two minutes before its time gets a new time, and new acknowledgments. So does one whose acting routers all report `skipped`, unless it was canceled. If one of them hasn't reported by the change's end, it isn't tried again.
+- Each open change is reviewed every minute. One that isn't released by two minutes before its time gets a new time, and new acknowledgments. So does one whose acting routers all report `skipped`, unless it was canceled.
+- Routers are asked to report for ten minutes after the switch, even if the service was down. A change isn't tried again if an actor reports `skipped` any later, so a volunteer has to propose it again.
 - A router's report replaces its earlier one, and counts for the change's latest attempt.
 - If the service's clock is set back after a release, the routers are told to wait until five minutes before the switch again. One that has acted but not reported may then be told to go again.
 - A household that comes to depend on a router after the approval, and isn't in it, needs a new approval, which replaces the old one.
