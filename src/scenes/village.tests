@@ -60,14 +60,17 @@ pub data Village {
   switched_off: Set<Text> = Set(),
 }
 
-pub fn Village.new() -> Village {
-  var town = Village {
+fn without_routers() -> Village {
+  Village {
     cora: appoint("cora", "coordinator"),
     vera: appoint("vera", "volunteer"),
     ona: sign_up("ona"),
     pau: sign_up("pau"),
   }
+}
 
+pub fn Village.new() -> Village {
+  var town = without_routers()
   town.add_router("tower", "pau", [])
   town.add_router("east", "pau", ["tower"])
   town.add_router("west", "pau", ["tower"])
@@ -81,6 +84,28 @@ pub fn with_village(scene: fn(edit Village)) {
     var town = Village()
     scene(edit town)
   })
+}
+
+// The same people, with these links in place of the village's. A relay whose name begins with
+// "ghost" isn't registered.
+pub fn with_links(links: [(Str, Str)], scene: fn(edit Village)) {
+  with_server(() => {
+    var town = without_routers()
+    for (a, b) in links { town.links.push((a, b)) }
+    for (a, b) in links {
+      for name in [a, b] {
+        if name.starts_with("ghost") or town.devices.has(name) { continue }
+        town.add_router(name, if name == "farm" { "ona" } else { "pau" }, [])
+      }
+    }
+
+    scene(edit town)
+  })
+}
+
+// A time by the clock in Catalonia, as the service writes it. A scene begins just after 10:00.
+pub fn today_at(hour: Int, minute: Int) -> Text {
+  "2027-03-01T{(hour - 1).zero_pad(2)}:{minute.zero_pad(2)}:00.000Z"
 }
 
 pub fn Village.add_router(edit self, name: Str, owner: Str, neighbors: [Str]) {
