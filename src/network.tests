@@ -304,6 +304,13 @@ test "the whole impact is a plain model's, whatever is in doubt" (seed: u32) {
       == expected.affected.sorted_by(each => each.router[..])
     expect found.affected.map(each => each.hops else names.size).reversed().is_sorted()
     expect found.hours == expected.hours
+
+    // Whoever is checking in can be told, but a link's end needs a confirmed route too.
+    for each in expected.affected {
+      is_end = not peers.is_empty() and (each.router == router or peers.has(each.router))
+      can_be_told = sketch.is_fresh(each.router) and (each.hops is not none or not is_end)
+      expect found.unreachable().has(each.router) == not can_be_told
+    }
   }
 }
 

@@ -48,6 +48,23 @@ fn Rehearsal.new(take town: Village, seed: Int) -> Rehearsal {
   Rehearsal { valley: Valley { routers: town.devices.keys(), links: town.links }, town, rng }
 }
 
+// Puts one or two unregistered relays in the middle of some of the links.
+fn Rehearsal.add_ghosts(edit self) {
+  for (near, far) in replace(edit @valley.links, []) {
+    var last = near
+    for number in 0..[0, 0, 1, 2][@rng.below(4)] {
+      ghost = "ghost-{near}-{far}-{number}"
+      @valley.links.push((last, ghost))
+      last = ghost
+    }
+
+    @valley.links.push((last, far))
+  }
+
+  @clear_rounds = 1
+  @pass_minute()
+}
+
 fn Rehearsal.propose(edit self, take job: Job) {
   id = @town.propose(job.action())
   @jobs[id] = job
@@ -236,22 +253,37 @@ test "nobody is wronged while backups fail or stay down, and links and hours cha
   })
 }
 
+// Each restart takes up to `max_minutes`, and none may be left stuck.
+fn Rehearsal.restart_every_router(edit self, max_minutes: Int) {
+  var routers = copy @valley.routers
+  @rng.shuffle(edit routers)
+  for router in routers {
+    downtime = 1m + 1m * @rng.below(max_minutes)
+    @propose(Job { router, peer: none, downtime })
+  }
+
+  for _ in 0..24 * 20 {
+    if @jobs.all((id, _) => @is_settled(id)) { break }
+    @approve_what_waits()
+    for _ in 0..3 { @pass_minute() }
+  }
+
+  for id, _ in @jobs { expect @is_settled(id) }
+}
+
 test "backups never restart together, however long a restart takes" with scenarios {
   set_time_limit(5m)
   with_village(town => {
-    var rehearsal = Rehearsal(town, each(1..5)), routers = copy rehearsal.valley.routers
-    rehearsal.rng.shuffle(edit routers)
-    for router in routers {
-      downtime = 1m + 1m * rehearsal.rng.below(70)
-      rehearsal.propose(Job { router, peer: none, downtime })
-    }
+    var rehearsal = Rehearsal(town, each(1..5))
+    rehearsal.restart_every_router(max_minutes: 70)
+  })
+}
 
-    for _ in 0..24 * 20 {
-      if rehearsal.jobs.all((id, _) => rehearsal.is_settled(id)) { break }
-      rehearsal.approve_what_waits()
-      for _ in 0..3 { rehearsal.pass_minute() }
-    }
-
-    for id, _ in rehearsal.jobs { expect rehearsal.is_settled(id) }
+test "every restart is made, and wrongs nobody, wherever relays are unregistered" with scenarios {
+  set_time_limit(5m)
+  with_village(town => {
+    var rehearsal = Rehearsal(town, each(1..9))
+    rehearsal.add_ghosts()
+    rehearsal.restart_every_router(max_minutes: 3)
   })
 }

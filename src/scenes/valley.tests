@@ -3,8 +3,8 @@
 pub type Link = (Text, Text)
 
 pub data Valley {
-  routers: List<Text>,
-  links: List<Link>,  // all that have been built, whether or not they work
+  routers: List<Text>,  // those that are registered
+  links: List<Link>,    // all that have been built, whether or not they work
   off_until: Map<Text, Moment> = Map(),
   restarting_until: Map<Text, Moment> = Map(),
   broken_until: Map<Link, Moment> = Map(),
@@ -40,12 +40,13 @@ pub fn Valley.online(self, now: Moment) -> Set<Text> {
   var online = Set<Text>()
   if @is_on("tower", now) { online.add("tower") }
   links = @working_links(now)
-  for _ in @routers {
+  for _ in links {
     for (a, b) in links {
       if online.has(a) or online.has(b) { online.extend([a, b]) }
     }
   }
 
+  online.retain(name => @routers.has(name))
   online
 }
 
