@@ -7,22 +7,23 @@ None.
 1. My router never loses its route before it has acknowledged its instructions.
 2. My link is changed only after both ends have acknowledged the new settings, the fallback and the same switching time.
 3. Routers that are each other's only backup never restart together.
-4. My household isn't cut off for someone else's router unless it's on a list that a coordinator approved.
+4. However my router reaches the network, my household isn't cut off for someone else's router unless it's on a list that a coordinator approved, and my router has acknowledged.
 5. My router is disturbed only in the hours that I accept.
 6. Only volunteers see where I live, only I set my hours, and only my router's key speaks for it.
 
 ## Other rules
 - Each router serves one household, and the "other households" are all but the one whose router the change names. So restarting a router that nobody depends on needs no approval, though it keeps to its owner's hours. Retuning a farm's only link needs one only if the change names the relay.
 - The whole network makes one change in each quarter of an hour, even if the changes are unrelated.
-- A change waits for an affected router that can't be told, and names it. An approval doesn't override this. A coordinator can retire the router, and its household is then no longer listed or protected.
+- A change waits for an affected router that's `unreachable`, and names it. An approval doesn't override this. A coordinator can retire the router, and its household is then no longer listed or protected.
 - A router may restart while its only backup is down for some other reason than a restart. The households that now depend on it are listed, approved and prepared first.
 - If the owners have no hour in common, the change waits, and says so. If they widen their hours, a change keeps its time and its acknowledgments.
 - A coordinator may approve their own proposal.
 - An approval may name households that wouldn't be cut off yet, and it still stands if they come to be.
 - A router's key outlasts the role of the volunteer who was shown it, until a coordinator replaces it.
 - A router is silent after five minutes without a check-in. A link counts as a route only if both ends report it and neither is silent.
-- A router with no such route is listed as cut off along with any router that it might be linked to, even through a retired or unregistered relay. The change then waits for it.
-- A router may check in from behind a silent, retired or unregistered relay, though no reported links join it to a route. It's then listed in every change that cuts off any such relay, and that change waits for it.
+- A router with no such route is listed as cut off along with any router that it might be linked to, even through a retired or unregistered relay.
+- A router may check in from behind a silent, retired or unregistered relay, though no reported links join it to a route. It's then listed in every change that cuts off any such relay.
+- Affected routers that check in with no confirmed route count as one more distance, the farthest, and are prepared together before the rest. In a change's `steps`, their `hops` is one more than the greatest of the others, or 1 if there are no others. An attempt keeps the distances that it was planned with, even if routes change.
 - A silent router might still have each link that it last reported, unless the other end is checking in and doesn't report it.
 - A router that fell silent during its restart is still restarting, until it checks in or is retired. If by its last check-in it could give a route to anyone whom another restart cuts off, that restart waits, even with an approval.
 - A change in which a retired router has to act waits until that router is back, or the change is canceled. If it had been released, it's recalled.

@@ -68,6 +68,8 @@ An action is a restart, as above, or new settings for the links between a router
 
 An `impact` has the `other_households` that would be cut off, the routers that `might_need_visit` because they act while nobody can reach them, those that are `unreachable` already, the `restarting_backups` that haven't come back from their own restarts, the `order` of preparation, and the owners' `common_hours`.
 
+A change waits while an affected router is `unreachable`, as one that's silent or retired is. One that's checking in can be told, even with no confirmed route, as when it's behind an unregistered relay. But **an end of a retune needs a confirmed route,** and is `unreachable` without one. To retune such a link, first register the relays on its route and have them check in.
+
 | A change's `status` | Meaning |
 |-|-|
 | `waiting`, `preparing` | It has no time yet, or has one. `waiting_for` may list `approval`, `unreachable_routers`, `restarting_backups`, `common_hours` and `acknowledgments` |

@@ -40,6 +40,11 @@ pub fn Action.actors(self) -> List<Text> {
   actors
 }
 
+// The ends of the links that it retunes. A restart has none.
+pub fn Action.link_ends(self) -> List<Text> {
+  if self is :retune(_) { @actors() } else { [] }
+}
+
 // Whether some link is retuned by both.
 pub fn Action.shares_link_with(self, other: Action) -> Bool {
   :retune(ours) = self else return false

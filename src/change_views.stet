@@ -48,7 +48,7 @@ pub type Obstacle =
 fn obstacles(change: Change, impact: Impact) -> List<Obstacle> {
   Obstacle.all.filter(obstacle => match obstacle {
     :approval => change.needs_approval(impact)
-    :unreachable_routers => not impact.unreachable().is_empty()
+    :unreachable_routers => not impact.unreachable(change.proposal.action).is_empty()
     :restarting_backups => not impact.restarting_backups.is_empty()
     :common_hours => impact.hours.is_empty()
     :acknowledgments =>

@@ -213,7 +213,9 @@ fn Change.next_stage(self, impact: Impact, taken: [Moment], now: Moment) -> Stag
 
 // An end that has fallen silent since it acknowledged would probably miss the go-ahead.
 fn Change.is_ready(self, plan: Plan, impact: Impact, now: Moment) -> Bool {
-  now >= plan.slot.opens_at() and impact.unreachable().is_empty() and @may_go_ahead(plan, impact)
+  now >= plan.slot.opens_at()
+    and impact.unreachable(@proposal.action).is_empty()
+    and @may_go_ahead(plan, impact)
 }
 
 // It's safe to try again only if every actor has said that it did nothing.
@@ -226,7 +228,7 @@ fn Change.new_attempt(self, impact: Impact, taken: [Moment], now: Moment) -> Sta
   claim result is none | some(:preparing(_))
 
   if @needs_approval(impact) or not impact.restarting_backups.is_empty() { return none }
-  :preparing(try plans.draw_up(impact, taken, now))
+  :preparing(try plans.draw_up(@proposal.action, impact, taken, now))
 }
 
 // Returns false if it's too late.

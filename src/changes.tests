@@ -23,7 +23,13 @@ fn ready() -> Change { acknowledged_by(["farm", "barn", "mill"]) }
 
 fn with_newcomer() -> Impact {
   var impact = fork()
-  impact.affected.insert(0, Affected { router: "shed", hops: 3, is_cut_off: true })
+  impact.affected.insert(0, Affected {
+    router: "shed",
+    hops: 3,
+    is_cut_off: true,
+    is_silent: false,
+  })
+
   impact
 }
 
@@ -53,7 +59,7 @@ test "if one router doesn't answer, all are asked again for a later time" {
 
 test "a change isn't released while a router is unreachable, though it has acknowledged" {
   var change = ready(), impact = fork()
-  impact.affected[0].hops = none
+  impact.affected[0] = Affected { ..impact.affected[0], hops: none, is_silent: true }
   change.review(impact, [], switch_at - 4m)
   expect change.stage == ready().stage
 }

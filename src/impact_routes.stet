@@ -37,7 +37,7 @@ pub fn ImpactView.new(state: State, action: Action, impact: Impact) -> ImpactVie
   ImpactView {
     other_households: households(state, impact.bystanders(action)),
     might_need_visit: households(state, impact.at_risk(action)),
-    unreachable: impact.unreachable(),
+    unreachable: impact.unreachable(action),
     restarting_backups: impact.restarting_backups,
     order: impact.affected.map(each => each.router),
     common_hours: impact.hours,

@@ -83,8 +83,8 @@ fn Links.new(nodes: [Node], count: Size) -> Links {
 // How far the router is from a gateway, or none if it has no confirmed route.
 pub fn Network.hops_of(self, name: Str) -> Int? { @hops[try @roster.numbers.get(name)] }
 
-// A router that acts in a change, or is cut off by it.
-pub data Affected { router: Text, hops: Int?, is_cut_off: Bool }
+// A router that acts in a change, or is cut off by it. One that's retired counts as silent.
+pub data Affected { router: Text, hops: Int?, is_cut_off: Bool, is_silent: Bool }
 
 // `affected` is in order, with the far ends first. `hours` are those that all their owners accept.
 pub data Impact {
@@ -130,9 +130,9 @@ pub fn Network.impact(self, action: Action) -> Impact {
   spec survey = @roster.survey
 
   // A retired router has no node, and no route.
-  var affected = action.actors()
-    .filter(name => not @roster.has_node(name))
-    .map(name => { Affected { router: name, hops: none, is_cut_off: true } })
+  var affected = action.actors().filter(name => not @roster.has_node(name)).map(name => {
+    Affected { router: name, hops: none, is_cut_off: true, is_silent: true }
+  })
 
   var hours: List<Hour> = slots.any_hour
   for number, node in @roster.nodes {
@@ -146,7 +146,13 @@ pub fn Network.impact(self, action: Action) -> Impact {
 
     is_cut_off = cut_off[number]
     if is_cut_off or actors.has(node.name) {
-      affected.push(Affected { router: node.name, hops: @hops[number], is_cut_off })
+      affected.push(Affected {
+        router: node.name,
+        hops: @hops[number],
+        is_cut_off,
+        is_silent: node.is_silent,
+      })
+
       hours.retain(hour => node.hours.has(hour))
     }
   }
@@ -273,8 +279,11 @@ pub fn Impact.at_risk(self, action: Action) -> List<Text> {
   @affected.filter(each => each.is_cut_off and actors.has(each.router)).map(each => each.router)
 }
 
-// The affected routers that have no confirmed route, and so can't be counted on to get
-// instructions.
-pub fn Impact.unreachable(self) -> List<Text> {
-  @affected.filter(each => each.hops is none).map(each => each.router)
+// The affected routers that can't be counted on to get instructions. One that's checking in can,
+// whatever its route, but a link is only retuned if its ends have confirmed routes.
+pub fn Impact.unreachable(self, action: Action) -> List<Text> {
+  ends = Set.of(action.link_ends())
+  @affected
+    .filter(each => each.is_silent or (each.hops is none and ends.has(each.router)))
+    .map(each => each.router)
 }

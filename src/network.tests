@@ -89,7 +89,7 @@ test "strangers and retired routers aren't listed, and a link to oneself is harm
   rooftops = [roof("gate", ["gate", "stranger", "gone"]), gone]
   expect bystanders_of(restart("gate"), rooftops) == ""
   expect Network(rooftops, monday).impact(restart("gone")).affected
-    == [Affected { router: "gone", hops: none, is_cut_off: true }]
+    == [Affected { router: "gone", hops: none, is_cut_off: true, is_silent: true }]
 }
 
 test "the hours are those that every affected owner accepts" {
@@ -282,7 +282,12 @@ fn Sketch.impact(self, router: Str, peers: [Str]) -> Impact {
   listed = names.filter(name => actors.has(name) or (cut_off.has(name) and @is_in_service(name)))
   Impact {
     affected: listed.map(name => {
-      Affected { router: name, hops: before.get(name), is_cut_off: cut_off.has(name) }
+      Affected {
+        router: name,
+        hops: before.get(name),
+        is_cut_off: cut_off.has(name),
+        is_silent: not @is_fresh(name),
+      }
     }),
     hours: slots.any_hour.filter(hour => not listed.any(name => {
       @is_in_service(name) and @routers[name].hours is some(hours) and not hours.has(hour)
@@ -309,7 +314,7 @@ test "the whole impact is a plain model's, whatever is in doubt" (seed: u32) {
     for each in expected.affected {
       is_end = not peers.is_empty() and (each.router == router or peers.has(each.router))
       can_be_told = sketch.is_fresh(each.router) and (each.hops is not none or not is_end)
-      expect found.unreachable().has(each.router) == not can_be_told
+      expect found.unreachable(action).has(each.router) == not can_be_told
     }
   }
 }

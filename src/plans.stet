@@ -1,4 +1,5 @@
 // One attempt at a change: its switching time, and the order in which routers are prepared for it.
+import ./actions { Action }
 import ./network { Impact }
 import ./slots { Hours, Slot }
 
@@ -11,17 +12,21 @@ pub data Plan { slot: Slot, steps: List<Step> }
 const time_per_distance = 2m
 
 // Returns none if an affected router can't be reached, or the owners have no hour in common.
-pub fn draw_up(impact: Impact, taken: [Moment], now: Moment) -> Plan? {
+pub fn draw_up(action: Action, impact: Impact, taken: [Moment], now: Moment) -> Plan? {
   claim if result is some(plan) {
     not taken.has(plan.slot.switch_at) and plan.steps.all(step => not step.is_acknowledged)
   }
 
   claim if result is some(plan) { now < plan.slot.switch_at }
 
+  if not impact.unreachable(action).is_empty() { return none }
   hours = try Hours.of(copy impact.hours)
+
+  // Routers with no confirmed route could be behind any of the others, so they come first.
+  beyond_the_rest = (impact.affected.filter_map(each => each.hops).max() else 0) + 1
   var steps = List<Step>()
   for each in impact.affected {
-    steps.push(Step { router: each.router, hops: try each.hops })
+    steps.push(Step { router: each.router, hops: each.hops else beyond_the_rest })
   }
 
   distances = Set.of(steps.map(step => step.hops))

@@ -1,7 +1,7 @@
-import ./samples { fork, monday }
+import ./samples { fork, monday, restart, retune }
 
 fn plan_for_fork() -> Plan {
-  draw_up(fork(), [], monday) else panic("the fork can be planned")
+  draw_up(restart("mill"), fork(), [], monday) else panic("the fork can be planned")
 }
 
 test "the far ends are prepared first" {
@@ -16,14 +16,23 @@ test "the far ends are prepared first" {
 }
 
 test "a plan leaves two minutes for each distance, and five more for the go-ahead" {
-  expect draw_up(fork(), [], monday + 6m)?.slot.switch_at == monday + 15m
-  expect draw_up(fork(), [], monday + 7m)?.slot.switch_at == monday + 30m
+  expect draw_up(restart("mill"), fork(), [], monday + 6m)?.slot.switch_at == monday + 15m
+  expect draw_up(restart("mill"), fork(), [], monday + 7m)?.slot.switch_at == monday + 30m
 }
 
 test "there's no plan without a common hour, or with a router that can't be reached" {
-  expect draw_up(Impact { ..fork(), hours: [] }, [], monday) is none
+  expect draw_up(restart("mill"), Impact { ..fork(), hours: [] }, [], monday) is none
 
   var impact = fork()
   impact.affected[0].hops = none
-  expect draw_up(impact, [], monday) is none
+  expect draw_up(retune("mill", ["farm"]), impact, [], monday) is none
+  impact.affected[0].is_silent = true
+  expect draw_up(restart("mill"), impact, [], monday) is none
+}
+
+test "routers with no confirmed route share one distance, beyond the rest" {
+  var impact = fork()
+  for at in [1, 2] { impact.affected[at].hops = none }
+  expect draw_up(restart("mill"), impact, [], monday) is some(plan)
+    and plan.steps.map(step => step.hops) == [2, 3, 3]
 }

@@ -20,7 +20,7 @@ pub fn retune(router: Str, peers: [Str]) -> Action {
 // What restarting the mill does, if the farm and the barn both depend on it.
 pub fn fork() -> Impact {
   affected = [("farm", 2), ("barn", 2), ("mill", 1)].map(((router, hops)) => {
-    Affected { router, hops, is_cut_off: true }
+    Affected { router, hops, is_cut_off: true, is_silent: false }
   })
 
   Impact { affected, hours: slots.any_hour }

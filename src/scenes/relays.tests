@@ -71,3 +71,12 @@ test "a link behind an unregistered relay isn't retuned" with scenarios {
     expect town.show(id).json_at("impact.unreachable") == `["hut","mas"]`
   })
 }
+
+test "a retune goes ahead once a home behind an unregistered relay has answered" with scenarios {
+  with_links([("tower", "farm"), ("farm", "ghost"), ("ghost", "mas")], town => {
+    id = town.propose(retune("farm", "tower"))
+    expect routers_at(town.approve(id, ["mas"]), "steps") == "mas farm tower"
+    town.pass_minutes(10)
+    expect town.orders("farm") == "go" and town.orders("mas") == "wait"
+  })
+}
