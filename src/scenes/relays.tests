@@ -80,3 +80,34 @@ test "a retune goes ahead once a home behind an unregistered relay has answered"
     expect town.orders("farm") == "go" and town.orders("mas") == "wait"
   })
 }
+
+test "a restart waits for a backup that's restarting behind an unregistered relay" with scenarios {
+  links: List<(Str, Str)> = [
+    ("tower", "ghost-1"),
+    ("ghost-1", "east"),
+    ("east", "mill"),
+    ("tower", "ghost-2"),
+    (each("ghost-2", "tower"), "west"),
+    ("west", "mill"),
+  ]
+  with_links(links, town => {
+    (first, second) = (town.propose(restart("east")), town.propose(restart("west")))
+    for id in [first, second] { _ = town.approve(id, ["east", "west", "mill"]) }
+    town.pass_minutes(14)
+    expect town.orders("east") == "go wait"
+
+    usual = town.links
+    town.switched_off.add("east")
+    town.links.retain(((a, b)) => a != "east" and b != "east")
+    for _ in 0..30 {
+      town.pass_minutes(1)
+      expect not town.orders("west").contains("go")
+    }
+
+    expect town.show(second).json_at("impact.restarting_backups") == `["east"]`
+    town.switched_off.clear()
+    town.links = usual
+    town.pass_until_released(second)
+    expect town.orders("west") == "go"
+  })
+}
