@@ -284,6 +284,6 @@ test "every restart is made, and wrongs nobody, wherever relays are unregistered
   with_village(town => {
     var rehearsal = Rehearsal(town, each(1..9))
     rehearsal.add_ghosts()
-    rehearsal.restart_every_router(max_minutes: 3)
+    rehearsal.restart_every_router(max_minutes: each(3, 70))
   })
 }
