@@ -25,7 +25,7 @@ None.
 - A router may check in from behind a silent, retired or unregistered relay, though no reported links join it to a route. It's then listed in every change that cuts off any such relay.
 - Affected routers that check in with no confirmed route count as one more distance, the farthest, and are prepared together before the rest. In a change's `steps`, their `hops` is one more than the greatest of the others, or 1 if there are no others. An attempt keeps the distances that it was planned with, even if routes change.
 - A silent router might still have each link that it last reported, unless the other end is checking in and doesn't report it.
-- A router that fell silent during its restart is still restarting, until it checks in or is retired. If by its last check-in it could give a route to anyone whom another restart cuts off, that restart waits, even with an approval.
+- A router that fell silent during its restart is still restarting, until it checks in or is retired. If by its last check-in it could give a route to anyone whom another restart cuts off, that restart waits, even with an approval. Such a route may pass through retired or unregistered relays, any two of which might be linked.
 - A change in which a retired router has to act waits until that router is back, or the change is canceled. If it had been released, it's recalled.
 - Replacing a router's key makes it silent until the new key checks in, and voids what the old key acknowledged. A change that's being prepared starts again, and one that has been released is recalled.
 - When a retune that was released ends, any other retune of the same link has to be acknowledged again, and may get a new time.

@@ -83,6 +83,30 @@ fn Links.new(nodes: [Node], count: Size) -> Links {
 // How far the router is from a gateway, or none if it has no confirmed route.
 pub fn Network.hops_of(self, name: Str) -> Int? { @hops[try @roster.numbers.get(name)] }
 
+// Says for each node whether it has a route during the action, supposing that retired and
+// unregistered relays work. Nobody reports the links between those, so they count as one relay,
+// whose answer comes last.
+pub fn Network.might_keep_route(self, action: Action) -> List<Bool> {
+  relay = @roster.nodes.size
+  var neighbors = copy @links.confirmed.neighbors[..relay], beside_relay = List<Size>()
+  for number, node in @roster.nodes {
+    if not node.is_silent and node.links.any(link => link >= relay) {
+      neighbors[number].push(relay)
+      beside_relay.push(number)
+    }
+  }
+
+  // If none of its neighbors could be giving it a route, it has an uplink of its own.
+  var gateways = copy @links.confirmed.gateways
+  if not beside_relay.is_empty() and beside_relay.all(number => @hops[number] is none) {
+    gateways.push(relay)
+  }
+
+  neighbors.push(beside_relay)
+  hopeful = Mesh { gateways, neighbors }
+  hopeful.hops(@outage(action)).map(distance => distance is not none)
+}
+
 // A router that acts in a change, or is cut off by it. One that's retired counts as silent.
 pub data Affected { router: Text, hops: Int?, is_cut_off: Bool, is_silent: Bool }
 

@@ -74,7 +74,7 @@ pub fn State.impact(self, action: Action, now: Moment) -> Impact {
   current = @network(now)
   var impact = current.impact(action)
   if action is :restart(_) {
-    impact.restarting_backups = backups.still_restarting(self, current, impact)
+    impact.restarting_backups = backups.still_restarting(self, current, action, impact)
   }
 
   impact

@@ -111,3 +111,16 @@ test "a restart waits for a backup that's restarting behind an unregistered rela
     expect town.orders("west") == "go"
   })
 }
+
+test "a restart doesn't wait for a router whose unregistered neighbor leads nowhere"
+    with scenarios {
+  with_links([("tower", "mill"), ("mill", "east"), ("east", "ghost")], town => {
+    _ = town.propose(restart("east"))
+    town.pass_minutes(14)
+    expect town.orders("east") == "go"
+    town.switched_off.add("east")
+    town.links = [("tower", "mill")]
+    town.pass_minutes(15)
+    expect town.preview(restart("mill")).json_at("restarting_backups") == "[]"
+  })
+}
