@@ -1,5 +1,5 @@
 import server/scenarios
-import ./village { restart, retune, with_village }
+import ./village { restart, retune, today_at, with_links, with_village }
 
 test "a change's status follows what both ends report, however late" with scenarios {
   with_village(town => {
@@ -60,5 +60,27 @@ test "a roof needs a visit if its router doesn't come back, until it does" with 
     }
 
     expect town.vera.get("/visits").int_at("routers.size") == 0
+  })
+}
+
+test "a late copy of a report doesn't count for the next attempt" with scenarios {
+  with_links([("tower", "farm")], town => {
+    town.pass_minutes(15)
+    id = town.propose(restart("farm"))
+    expect town.show(id).text_at("switch_at") == today_at(10, 30)
+    town.pass_minutes(16)
+    expect town.report("farm", id, "skipped").status() == 204
+    town.pass_minutes(31)
+    expect town.show(id).text_at("switch_at") == today_at(11, 0)
+    expect town.report("farm", id, "applied").status() == 204
+
+    town.pass_minutes(1)
+    _ = town.report("farm", id, "skipped")
+    for _ in 0..40 {
+      town.pass_minutes(1)
+      expect town.orders("farm") != "go"
+    }
+
+    expect town.status(id) == "done"
   })
 }
