@@ -39,8 +39,19 @@ pub type Change {
         or @acknowledged_time(router) == (old self).acknowledged_time(router)
     }
   }
+  // Nor does anything else make up a report, or carry one over to another attempt.
+  claim every method except [record] {
+    if (old self).has_no_early_report() and not @reports.is_empty() {
+      @reports == old @reports and @plan()?.slot == (old self).plan()?.slot
+    }
+  }
+  claim every method {
+    if (old self).has_no_early_report() { @has_no_early_report() }
+  }
 
 pub Change is store.Row
+
+spec fn Change.has_no_early_report(self) -> Bool { not @is_pending() or @reports.is_empty() }
 
 // The store tests this as it reads a row. It mustn't build a list or a set, since that could panic,
 // and proofs know nothing of a table whose rows may not read back.
@@ -302,7 +313,10 @@ pub fn Change.may_have_acted(self, router: Str, now: Moment) -> Bool {
 }
 
 // Replaces any earlier report by that router. Returns false if it can't have acted.
-pub fn Change.record(edit self, take report: Report, now: Moment) -> Bool {
+pub fn Change.record(edit self, take report: Report, switch_at: Moment?, now: Moment) -> Bool {
+  claim @reports == old @reports or switch_at == @plan()?.slot.switch_at
+  claim @stage == old @stage
+
   if not @may_have_acted(report.router, now) { return false }
   @reports.retain(earlier => earlier.router != report.router)
   @reports.push(report)

@@ -74,18 +74,19 @@ fn acknowledge(
   })
 }
 
-data NewReport is Json { outcome: Outcome }
+data NewReport is Json { outcome: Outcome, switch_at: Moment? }
 
 fn report(caller: SignedIn<Text>, request: Request, id: Str, new: NewReport) -> Response {
-  claim before Change.record(_, saved, _) {
+  claim before Change.record(_, saved, switch_at, _) {
     saved.outcome == new.outcome
+      and switch_at == new.switch_at
       and any access.calling_router(_, _) returned own { own == saved.router }
   }
 
   database.write(request, caller, (state, tx) => {
     name = access.calling_router(tx, caller)
     var change = access.change_affecting(state, name, id)
-    if not change.record(Report { router: name, outcome: new.outcome }, tx.now) {
+    if not change.record(Report { router: name, outcome: new.outcome }, new.switch_at, tx.now) {
       fail error.conflict("this router has nothing to report yet", code: "not_asked")
     }
 

@@ -1,4 +1,5 @@
 // Tests that find every route by themselves, including any that's added later.
+import json
 import time
 import server/access_test { Customer }
 import server/request_search
@@ -33,7 +34,8 @@ fn carry_out_restart(admin: TestClient, roof: TestClient) {
   move_clock(switch_at - 4m - Moment.from_ms(checkpoint().at))
   _ = roof.post("/device/check-in", status)
   move_clock(5m)
-  expect roof.post("/device/changes/{id}/report", `{"outcome":"applied"}`).status() == 204
+  report = json.object().put("outcome", "applied").put("switch_at", time.format(switch_at))
+  expect roof.post("/device/changes/{id}/report", report.finish()).status() == 204
 }
 
 // A resident with two routers. If a test can't make a route work, send that route a request here.

@@ -10,17 +10,20 @@ test "a change's status follows what both ends report, however late" with scenar
     )
     id = town.propose(retune("farm", "mill"))
     town.pass_minutes(14)
-    expect town.report("farm", id, far).text_at("error") == "not_asked"
+    expect town.report("farm", id, far, today_at(10, 15)).text_at("error") == "not_asked"
 
     town.pass_minutes(1)
     expect town.orders("farm") == "report"
     expect town.vera.post("/changes/{id}/cancel", "").text_at("error") == "too_late"
-    for _ in 0..2 { expect town.report("farm", id, far).status() == 204 }
+    for _ in 0..2 {
+      expect town.report("farm", id, far, today_at(10, 15)).status() == 204
+    }
+
     expect town.orders("farm") == ""
 
     town.pass_minutes(12)
     expect town.status(id) == "unconfirmed"
-    expect town.report("mill", id, near).status() == 204
+    expect town.report("mill", id, near, today_at(10, 15)).status() == 204
     expect town.status(id) == status
   })
 }
@@ -33,8 +36,8 @@ test "a recalled change shows as done if the router went ahead anyway" with scen
     _ = town.vera.post("/changes/{id}/cancel", "")
     town.pass_minutes(13)
     expect town.status(id) == "recalled"
-    expect town.report("farm", id, "applied").text_at("error") == "not_asked"
-    expect town.report("mill", id, "applied").status() == 204
+    expect town.report("farm", id, "applied", today_at(10, 15)).text_at("error") == "not_asked"
+    expect town.report("mill", id, "applied", today_at(10, 15)).status() == 204
     expect town.status(id) == "done"
   })
 }
@@ -69,13 +72,13 @@ test "a late copy of a report doesn't count for the next attempt" with scenarios
     id = town.propose(restart("farm"))
     expect town.show(id).text_at("switch_at") == today_at(10, 30)
     town.pass_minutes(16)
-    expect town.report("farm", id, "skipped").status() == 204
+    expect town.report("farm", id, "skipped", today_at(10, 30)).status() == 204
     town.pass_minutes(31)
     expect town.show(id).text_at("switch_at") == today_at(11, 0)
-    expect town.report("farm", id, "applied").status() == 204
+    expect town.report("farm", id, "applied", today_at(11, 0)).status() == 204
 
     town.pass_minutes(1)
-    _ = town.report("farm", id, "skipped")
+    _ = town.report("farm", id, "skipped", today_at(10, 30))
     for _ in 0..40 {
       town.pass_minutes(1)
       expect town.orders("farm") != "go"

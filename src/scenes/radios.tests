@@ -73,6 +73,7 @@ fn Antenna.check_in(edit self, name: Str) {
         name,
         told.id,
         radio.outcomes.get(told.id) else "skipped",
+        time.format(told.switch_at),
       ).status() == 204
       else => {}
     }

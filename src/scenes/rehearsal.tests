@@ -106,7 +106,7 @@ fn Rehearsal.check_in(edit self, name: Str) {
 
     if order == "report" {
       outcome = if @jobs[id].applied_by.has(name) { "applied" } else { "skipped" }
-      expect @town.report(name, id, outcome).status() == 204
+      expect @town.report(name, id, outcome, time.format(switch_at)).status() == 204
     }
 
     if order == "acknowledge" {

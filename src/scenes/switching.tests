@@ -1,6 +1,6 @@
 import tasks
 import server/scenarios { kill, move_clock, start, wait }
-import ./village { Village, restart, retune, with_village }
+import ./village { Village, restart, retune, today_at, with_village }
 
 test "a link switches only after both ends acknowledge, the far one first" with scenarios {
   with_village(town => {
@@ -240,7 +240,7 @@ test "what a replaced key acknowledged has to be acknowledged again" with scenar
       town.pass_minutes(1, answering: false)
     }
 
-    _ = town.report("mill", id, "skipped")
+    _ = town.report("mill", id, "skipped", today_at(10, 15))
     town.pass_until_released(id)
     expect town.orders("mill") == "go"
   })

@@ -188,8 +188,9 @@ pub fn Village.acknowledge(self, name: Str, reply: Reply, at: Int = 0) -> Reply 
   @router(name).post("/device/changes/{id}/acknowledge", acknowledgment(reply, at))
 }
 
-pub fn Village.report(self, name: Str, id: Str, outcome: Str) -> Reply {
-  @router(name).post("/device/changes/{id}/report", json.object().put("outcome", outcome).finish())
+pub fn Village.report(self, name: Str, id: Str, outcome: Str, switch_at: Str) -> Reply {
+  body = json.object().put("outcome", outcome).put("switch_at", switch_at)
+  @router(name).post("/device/changes/{id}/report", body.finish())
 }
 
 // After each minute, every router that's on checks in, and acknowledges what it's asked to.
