@@ -10,6 +10,7 @@ None.
 4. However my router reaches the network, my household isn't cut off for someone else's router unless it's on a list that a coordinator approved, and my router has acknowledged.
 5. My router is disturbed only in the hours that I accept.
 6. Only volunteers see where I live, only I set my hours, and only my router's key speaks for it.
+7. A report about one attempt never counts for another.
 
 ## Other rules
 - Each router serves one household, and the "other households" are all but the one whose router the change names. So restarting a router that nobody depends on needs no approval, though it keeps to its owner's hours. Retuning a farm's only link needs one only if the change names the relay.
@@ -34,8 +35,8 @@ None.
 - Switching times are on the quarter hour, and at least five minutes ahead, plus two for each distance that has to be prepared. The fallback is five minutes after the switch, and the change ends after ten.
 - Each open change is reviewed every minute. One that isn't released by two minutes before its time gets a new time, and new acknowledgments. So does one whose acting routers all report `skipped`, unless it was canceled.
 - Routers are asked to report for ten minutes after the switch, even if the service was down. A change isn't tried again if an actor reports `skipped` any later, so a volunteer has to propose it again.
-- A router's report replaces its earlier one, and counts for the change's latest attempt.
-- If the service's clock is set back after a release, the routers are told to wait until five minutes before the switch again. One that has acted but not reported may then be told to go again.
+- A router's report replaces its earlier one about the same attempt. 404 and `not_asked` come before a refusal for a missing or different `switch_at`.
+- If the service's clock is set back after a release, the routers are told to wait until five minutes before the switch again. One that has acted but not reported may then be told to go again, with the same `switch_at`, and has to ignore that.
 - A household that comes to depend on a router after the approval, and isn't in it, needs a new approval, which replaces the old one.
 - If its proposer is no longer a volunteer, a change is canceled. If its approver is no longer a coordinator, the approval is withdrawn.
 - An affected router that's silent when its change ends needs a visit, until it checks in or is retired.

@@ -312,13 +312,18 @@ pub fn Change.may_have_acted(self, router: Str, now: Moment) -> Bool {
   is_past and @proposal.action.actors().has(router)
 }
 
-// Replaces any earlier report by that router. Returns false if it can't have acted.
-pub fn Change.record(edit self, take report: Report, switch_at: Moment?, now: Moment) -> Bool {
+pub type ReportRefusal = not_asked | no_time | different_instructions
+
+// Replaces any earlier report by that router. `switch_at` says which attempt it's about, so a late
+// copy of a report on an earlier one can't count for this one.
+pub fn Change.record(edit self, take report: Report, switch_at: Moment?, now: Moment) {
   claim @reports == old @reports or switch_at == @plan()?.slot.switch_at
   claim @stage == old @stage
+  claim if fails { identical(self, old self) }
 
-  if not @may_have_acted(report.router, now) { return false }
+  if not @may_have_acted(report.router, now) { fail ReportRefusal.not_asked }
+  if switch_at is none { fail ReportRefusal.no_time }
+  if switch_at != @plan()?.slot.switch_at { fail ReportRefusal.different_instructions }
   @reports.retain(earlier => earlier.router != report.router)
   @reports.push(report)
-  true
 }

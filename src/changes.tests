@@ -117,7 +117,7 @@ test "a recalled change is tried again if it was skipped, unless it's been cance
     (each(false, true), each(some(Outcome.skipped), some(Outcome.applied), none))
   if is_canceled { expect change.cancel(switch_at) }
   if outcome is some(known) {
-    expect change.record(Report { router: "mill", outcome: known }, switch_at, switch_at)
+    change.record(Report { router: "mill", outcome: known }, switch_at, switch_at)
   }
 
   change.review(fork(), [], switch_at + 10m)

@@ -74,6 +74,7 @@ fn acknowledge(
   })
 }
 
+// `switch_at` is needed, but a report without one gets any other refusal first.
 data NewReport is Json { outcome: Outcome, switch_at: Moment? }
 
 fn report(caller: SignedIn<Text>, request: Request, id: Str, new: NewReport) -> Response {
@@ -86,8 +87,17 @@ fn report(caller: SignedIn<Text>, request: Request, id: Str, new: NewReport) -> 
   database.write(request, caller, (state, tx) => {
     name = access.calling_router(tx, caller)
     var change = access.change_affecting(state, name, id)
-    if not change.record(Report { router: name, outcome: new.outcome }, new.switch_at, tx.now) {
-      fail error.conflict("this router has nothing to report yet", code: "not_asked")
+    change.record(
+      Report { router: name, outcome: new.outcome },
+      new.switch_at,
+      tx.now,
+    ) catch refusal {
+      fail match refusal {
+        :not_asked => error.conflict("this router has nothing to report yet", code: "not_asked")
+        :no_time => error.bad_request("a report needs its switch_at")
+        :different_instructions =>
+          error.conflict("that isn't the latest attempt's time", code: "different_instructions")
+      }
     }
 
     state.changes.put(id, change)

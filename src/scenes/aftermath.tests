@@ -78,12 +78,33 @@ test "a late copy of a report doesn't count for the next attempt" with scenarios
     expect town.report("farm", id, "applied", today_at(11, 0)).status() == 204
 
     town.pass_minutes(1)
-    _ = town.report("farm", id, "skipped", today_at(10, 30))
+    for other in [today_at(10, 30), today_at(11, 1), today_at(11, 30)] {
+      late = town.report("farm", id, "skipped", other)
+      expect late.status() == 409 and late.text_at("error") == "different_instructions"
+    }
+
+    for body in [`{"outcome":"skipped"}`, `{"outcome":"skipped","switch_at":null}`] {
+      expect town.router("farm").post("/device/changes/{id}/report", body).status() == 400
+    }
+
     for _ in 0..40 {
       town.pass_minutes(1)
       expect town.orders("farm") != "go"
     }
 
     expect town.status(id) == "done"
+  })
+}
+
+test "a report's other refusals come before any about its time" with scenarios {
+  with_village(town => {
+    path = "/device/changes/{town.propose(restart("farm"))}/report"
+    for body in [
+      `{"outcome":"skipped"}`,
+      `{"outcome":"skipped","switch_at":"2027-03-01T08:00:00Z"}`,
+    ] {
+      expect town.router("east").post(path, body).status() == 404
+      expect town.router("farm").post(path, body).text_at("error") == "not_asked"
+    }
   })
 }
