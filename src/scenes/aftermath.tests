@@ -1,4 +1,4 @@
-import server/scenarios
+import server/scenarios { becomes_true, move_clock }
 import ./village { restart, retune, today_at, with_links, with_village }
 
 test "a change's status follows what both ends report, however late" with scenarios {
@@ -106,5 +106,17 @@ test "a report's other refusals come before any about its time" with scenarios {
       expect town.router("east").post(path, body).status() == 404
       expect town.router("farm").post(path, body).text_at("error") == "not_asked"
     }
+  })
+}
+
+test "a retry doesn't get the skipped attempt's time, though the clock is set back" with scenarios {
+  with_village(town => {
+    id = town.propose(restart("farm"))
+    town.pass_minutes(24)
+    expect town.report("farm", id, "skipped", today_at(10, 15)).status() == 204
+    expect becomes_true(2m, () => town.status(id) == "waiting")
+    move_clock(-25m)
+    town.pass_minutes(1)
+    expect town.approve(id, []).text_at("switch_at") == today_at(10, 30)
   })
 }
