@@ -124,3 +124,24 @@ test "a recalled change is tried again if it was skipped, unless it's been cance
   expect (change.stage is :waiting) == (outcome == :skipped and not is_canceled)
   if change.stage is :waiting { expect change.reports.is_empty() }
 }
+
+type Minute = Int where 0 <= it < 90
+
+test "a report on an earlier attempt is refused, however the clock moves" (starts: List<Minute>) {
+  var change = proposed(), earlier = List<Moment>()
+  expect change.approve(approval_of(["farm", "barn"]), fork())
+  skipped = Report { router: "mill", outcome: :skipped }
+  for start in starts {
+    change.review(fork(), [], monday + 1m * start)
+    time = change.plan()?.slot.switch_at else panic("it can be planned")
+    for router in ["farm", "barn", "mill"] { change.acknowledge(router, restart("mill"), time) }
+    change.review(fork(), [], time - 4m)
+    for stale in earlier {
+      expect change.record(skipped, stale, time) fails :different_instructions
+    }
+
+    change.record(skipped, time, time)
+    change.review(fork(), [], time + 10m)
+    earlier.push(time)
+  }
+}
