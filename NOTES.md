@@ -33,7 +33,7 @@ None.
 - Only a router that's registered as a gateway is believed about its uplink.
 - An owner who hasn't set hours accepts any. Hours stay with a router when its owner changes. They count for both ends of a link, even one that keeps its route.
 - Switching times are on the quarter hour, and at least five minutes ahead, plus two for each distance that has to be prepared. The fallback is five minutes after the switch, and the change ends after ten.
-- Each open change is reviewed every minute. One that isn't released by two minutes before its time gets a new time, and new acknowledgments. So does one whose acting routers all report `skipped`, unless it was canceled.
+- Each open change is reviewed every minute. One that isn't released by two minutes before its time gets a new time, and new acknowledgments. So does one whose acting routers all report `skipped`, unless it was canceled. It never gets a skipped attempt's time again, even if the clock is set back.
 - Routers are asked to report for ten minutes after the switch, even if the service was down. A change isn't tried again if an actor reports `skipped` any later, so a volunteer has to propose it again.
 - A router's report replaces its earlier one about the same attempt. 404 and `not_asked` come before a refusal for a missing or different `switch_at`.
 - If the service's clock is set back after a release, the routers are told to wait until five minutes before the switch again. One that has acted but not reported may then be told to go again, with the same `switch_at`, and has to ignore that.

@@ -30,6 +30,9 @@ pub type Change {
   pub readonly reports: List<Report> = [],
   pub readonly is_wanted: Bool = true,  // Nobody has canceled it.
   pub readonly reviewed_at: Moment,
+
+  // A report names its attempt by its time, so none of these is used again.
+  skipped_times: List<Moment> = [],
 }
   claim if @stage is :released(plan) { has_every_end(plan, @proposal.action) }
   // Nothing else makes up an acknowledgment, or carries one over to another action or time.
@@ -183,7 +186,9 @@ pub fn Change.review(edit self, impact: Impact, taken: [Moment], now: Moment) {
   }
 
   claim if @plan() is some(plan) and plan.slot != (old self).plan()?.slot {
-    not taken.has(plan.slot.switch_at) and now < plan.slot.switch_at
+    not taken.has(plan.slot.switch_at)
+      and not @skipped_times.has(plan.slot.switch_at)
+      and now < plan.slot.switch_at
   }
 
   claim if (old self).is_open() and @stage is :ended(plan, _) {
@@ -197,10 +202,13 @@ pub fn Change.review(edit self, impact: Impact, taken: [Moment], now: Moment) {
     }
   }
 
-  @stage = @next_stage(impact, taken, now)
+  previous = replace(edit @stage, @next_stage(impact, taken, now))
   if edit @stage is :preparing(plan) { plan.excuse_unaffected(impact) }
   @reviewed_at = now
-  if @stage is :waiting { @reports.clear() }
+  if @stage is :waiting {
+    @reports.clear()
+    if previous is :released(plan) | :recalled(plan) { @skipped_times.push(plan.slot.switch_at) }
+  }
 }
 
 fn Change.next_stage(self, impact: Impact, taken: [Moment], now: Moment) -> Stage {
@@ -239,7 +247,7 @@ fn Change.new_attempt(self, impact: Impact, taken: [Moment], now: Moment) -> Sta
   claim result is none | some(:preparing(_))
 
   if @needs_approval(impact) or not impact.restarting_backups.is_empty() { return none }
-  :preparing(try plans.draw_up(@proposal.action, impact, taken, now))
+  :preparing(try plans.draw_up(@proposal.action, impact, taken + @skipped_times, now))
 }
 
 // Returns false if it's too late.
