@@ -141,11 +141,13 @@ pub fn restart(router: Str) -> Text {
   json.object().put("type", "restart").put("router", router).finish()
 }
 
-pub fn retune(router: Str, peer: Str) -> Text {
+pub fn retune(router: Str, peer: Str) -> Text { retune_antenna(router, [peer]) }
+
+pub fn retune_antenna(router: Str, peers: List<Text>) -> Text {
   json.object()
     .put("type", "retune")
     .put("router", router)
-    .put("peers", ["{peer}"])
+    .put("peers", peers)
     .object("settings", json.object().put("frequency_mhz", 5500).put("width_mhz", 20))
     .object("fallback", json.object().put("frequency_mhz", 5180).put("width_mhz", 20))
     .finish()
