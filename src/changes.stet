@@ -3,7 +3,7 @@ import server/store
 import ./actions { Action }
 import ./network { Impact }
 import ./plans { Plan }
-import ./reality { acts_in, may_lose_route }
+import ./reality { acts_in, is_end_in, may_lose_route }
 import ./rooftops { Label }
 import ./survey { Survey }
 
@@ -154,7 +154,7 @@ spec fn Change.wrongs_nobody(self, plan: Plan, impact: Impact) -> Bool {
   }
 }
 
-// Rules 1, 4 and 5, for each router that may really be disturbed.
+// Rules 1, 4, 5 and 8, for each router that may really be disturbed.
 pub spec fn Change.is_harmless(self, survey: Survey) -> Bool {
   opaque
   plan = @plan() else return false
@@ -167,6 +167,7 @@ pub spec fn Change.is_harmless(self, survey: Survey) -> Bool {
       was_told
         and survey.accepts(mine, plan.slot.local_hour())
         and (not may_lose or mine == action.router() or was_listed)
+        and (not is_end_in(action, mine) or survey.is_heard(mine))
     }
   }
 }

@@ -29,6 +29,10 @@ pub spec fn acts_in(action: Action, name: Text) -> Bool {
   }
 }
 
+pub spec fn is_end_in(action: Action, name: Text) -> Bool {
+  action is :retune(_) and acts_in(action, name)
+}
+
 pub spec fn stops(action: Action?, name: Text) -> Bool {
   action is some(:restart(restart)) and name == restart.router
 }
