@@ -11,6 +11,7 @@ None.
 5. My router is disturbed only in the hours that I accept.
 6. Only volunteers see where I live, only I set my hours, and only my router's key speaks for it.
 7. A report about one attempt never counts for another.
+8. No end of a link is told to switch while another end is silent.
 
 ## Other rules
 - Each router serves one household, and the "other households" are all but the one whose router the change names. So restarting a router that nobody depends on needs no approval, though it keeps to its owner's hours. Retuning a farm's only link needs one only if the change names the relay.
@@ -28,6 +29,7 @@ None.
 - A silent router might still have each link that it last reported, unless the other end is checking in and doesn't report it.
 - A router that fell silent during its restart is still restarting, until it checks in or is retired. If by its last check-in it could give a route to anyone whom another restart cuts off, that restart waits, even with an approval. Such a route may pass through retired or unregistered relays, any two of which might be linked.
 - A change in which a retired router has to act waits until that router is back, or the change is canceled. If it had been released, it's recalled.
+- A released retune is recalled if a review before the switch finds an end silent. Each check-in by an end brings a review. Silence alone recalls nothing else.
 - Replacing a router's key makes it silent until the new key checks in, and voids what the old key acknowledged. A change that's being prepared starts again, and one that has been released is recalled.
 - When a retune that was released ends, any other retune of the same link has to be acknowledged again, and may get a new time.
 - Only a router that's registered as a gateway is believed about its uplink.

@@ -89,7 +89,7 @@ Every minute, it sends `POST /device/check-in` with its key, the names of the ne
 | `go` | Acts at `switch_at`, if its latest reply before then still says `go`. It never acts twice on the same `change` and `switch_at`, though it may be told to if the service's clock is set back, so it has to remember them across a restart. After a retune, it returns to the fallback if any of its retuned links is down at `fall_back_at`, or goes down in the next two minutes. That's how a peer follows an antenna that fell back because of another peer |
 | `report` | Sends an `outcome` of `applied`, `fell_back` or `skipped`, with the `switch_at` of that attempt, to `POST /device/changes/:id/report`, once that can't change. It can do so later without being asked. A report with no `switch_at` gets 400, and one with any time but the latest attempt's gets 409 `different_instructions`, and changes nothing |
 
-A router that stops checking in during the last five minutes can miss a go-ahead, or its withdrawal, and any router can miss a withdrawal in the last minute. One end of a link may then switch alone, which the fallback repairs, or a recalled restart may happen anyway.
+A released retune is recalled if an end is silent before the switch. That takes five minutes without a check-in, so a router that stops checking in during the last five can still miss a go-ahead, or its withdrawal, and any router can miss a withdrawal in the last minute. One end of a link may then switch alone, which the fallback repairs, or a recalled restart may happen anyway.
 
 ## What's proved, and what isn't
 The numbers are those of the rules in NOTES.md.

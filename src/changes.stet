@@ -141,6 +141,7 @@ fn Change.may_go_ahead(self, plan: Plan, impact: Impact) -> Bool {
   fits(plan, impact)
     and not @needs_approval(impact)
     and impact.restarting_backups.is_empty()
+    and not impact.has_silent_end(@proposal.action)
     and plan.is_acknowledged_by(impact.affected.map(each => each.router))
     and plan.is_acknowledged_by(@proposal.action.actors())
 }
@@ -150,7 +151,10 @@ spec fn Change.wrongs_nobody(self, plan: Plan, impact: Impact) -> Bool {
   impact.hours.has(plan.slot.local_hour()) and every mine in impact.affected {
     was_told = any step in plan.steps { step.router == mine.router and step.is_acknowledged }
     was_listed = @approval is some(approval) and approval.households.has(mine.router)
-    was_told and (not mine.is_cut_off or mine.router == @proposal.action.router() or was_listed)
+    is_missing_end = mine.is_silent and is_end_in(@proposal.action, mine.router)
+    was_told
+      and not is_missing_end
+      and (not mine.is_cut_off or mine.router == @proposal.action.router() or was_listed)
   }
 }
 
@@ -231,7 +235,7 @@ fn Change.next_stage(self, impact: Impact, taken: [Moment], now: Moment) -> Stag
   }
 }
 
-// An end that has fallen silent since it acknowledged would probably miss the go-ahead.
+// Any unreachable router holds up a release, though only a silent end of a link recalls one.
 fn Change.is_ready(self, plan: Plan, impact: Impact, now: Moment) -> Bool {
   now >= plan.slot.opens_at()
     and impact.unreachable(@proposal.action).is_empty()

@@ -117,8 +117,8 @@ pub data Impact {
   restarting_backups: List<Text> = [],  // `State.impact` finds these, from the earlier changes.
 }
 
-// It has every router that acts, marks every one that may lose its route, and offers only hours
-// that all their owners accept.
+// It has every router that acts, marks every one that may lose its route or is silent, and offers
+// only hours that all their owners accept.
 pub spec fn Impact.misses_nobody(self, survey: Survey, action: Action) -> Bool {
   opaque
   has_actors = every name: Text {
@@ -129,7 +129,10 @@ pub spec fn Impact.misses_nobody(self, survey: Survey, action: Action) -> Bool {
     if may_lose_route(survey, action, name) { marks(@affected, name) }
   }
 
-  has_actors and has_losses and all_accept(survey, @affected, @hours)
+  has_actors
+    and has_losses
+    and marks_silence(survey, @affected)
+    and all_accept(survey, @affected, @hours)
 }
 
 spec fn includes(affected: [Affected], name: Text) -> Bool {
@@ -138,6 +141,10 @@ spec fn includes(affected: [Affected], name: Text) -> Bool {
 
 spec fn marks(affected: [Affected], name: Text) -> Bool {
   any each in affected { each.router == name and each.is_cut_off }
+}
+
+spec fn marks_silence(survey: Survey, affected: [Affected]) -> Bool {
+  every each in affected { each.is_silent or survey.is_heard(each.router) }
 }
 
 spec fn all_accept(survey: Survey, affected: [Affected], hours: [Hour]) -> Bool {
@@ -167,6 +174,7 @@ pub fn Network.impact(self, action: Action) -> Impact {
 
     invariant every at in 0..number { not cut_off[at] or marks(affected, @roster.nodes[at].name) }
     invariant all_accept(survey, affected, hours)
+    invariant marks_silence(survey, affected)
 
     is_cut_off = cut_off[number]
     if is_cut_off or actors.has(node.name) {
@@ -310,4 +318,9 @@ pub fn Impact.unreachable(self, action: Action) -> List<Text> {
   @affected
     .filter(each => each.is_silent or (each.hops is none and ends.has(each.router)))
     .map(each => each.router)
+}
+
+pub fn Impact.has_silent_end(self, action: Action) -> Bool {
+  ends = Set.of(action.link_ends())
+  @affected.any(each => each.is_silent and ends.has(each.router))
 }

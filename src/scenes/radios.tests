@@ -94,14 +94,24 @@ fn Radio.keep_time(edit self, reaches_other_ends: Bool) {
   }
 }
 
-// `absent` misses its check-in.
-fn Antenna.pass_minute(edit self, absent: Str) {
+// Those who are `absent` miss their check-ins.
+fn Antenna.pass_minute(edit self, absent: [Text]) {
   wait(1m)
   names = @radios.keys()
   linked = names.filter(name => @reaches_other_ends(name))
   for name in names { @radios[name].keep_time(linked.has(name)) }
   for name in names {
-    if name != absent and (name == "mill" or @reaches_other_ends(name)) { @check_in(name) }
+    if not absent.has(name) and (name == "mill" or @reaches_other_ends(name)) { @check_in(name) }
+  }
+}
+
+// Who is absent in this minute of a quarter of an hour that ends with a switch. `lost` never gets
+// the go-ahead, and is silent by the last minute, when the `unwarned` miss the withdrawal.
+fn absent_in(minute: Int, lost: Str, unwarned: List<Text>) -> List<Text> {
+  match minute {
+    10..=13 => [lost]
+    14 => unwarned + [lost]
+    else => []
   }
 }
 
@@ -111,7 +121,7 @@ test "a peer follows its antenna back when another peer missed the switch" with 
     var antenna = Antenna(town, ["farm", "barn"])
     antenna.propose(5500, 5180)
     for minute in 1..=25 {
-      antenna.pass_minute(if 10 <= minute < 15 { "barn" } else { "" })
+      antenna.pass_minute(absent_in(minute, "barn", unwarned: ["mill", "farm"]))
     }
 
     for name in ["mill", "farm"] {
@@ -139,13 +149,13 @@ test "every link works again when a retune ends, whichever end missed it" with s
     rng.shuffle(edit retunes)
     for (settings, fallback) in retunes { antenna.propose(settings, fallback) }
 
+    unwarned: List<Text> = if each(true, false) { peers + ["mill"] } else { [] }
     for slot in 0..48 {
       if slot >= 12 and not antenna.has_retune_to_try() { break }
 
-      // It's still heard when the slot opens, but never gets the go-ahead.
-      absent = if rng.below(2) == 0 { "" } else { peers.get(rng.below(peers.size + 1)) else "mill" }
+      lost = if rng.below(2) == 0 { "" } else { peers.get(rng.below(peers.size + 1)) else "mill" }
       for minute in 1..=15 {
-        antenna.pass_minute(if 10 <= minute < 15 { absent } else { "" })
+        antenna.pass_minute(absent_in(minute, lost, unwarned))
         if minute == 10 { expect antenna.reaches_other_ends("mill") }
       }
     }
