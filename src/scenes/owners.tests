@@ -1,0 +1,21 @@
+// What becomes of a router's hours as it changes hands.
+import server/scenarios { kill, start }
+import ./village { log_in, restart, set_role, today_at, with_links }
+
+test "a router comes back with its owner's hours, and its restart moves" with scenarios {
+  with_links([("tower", "farm")], town => {
+    _ = set_role(log_in("admin"), "pau", "coordinator")
+    _ = town.ona.put("/routers/farm/hours", `{"hours":[2,3,4]}`)
+    expect town.pau.patch("/routers/farm", `{"owner":"pau"}`).json_at("hours") == "[2,3,4]"
+    _ = town.pau.put("/routers/farm/hours", `{"hours":[12]}`)
+    id = town.propose(restart("farm"))
+    expect town.show(id).text_at("switch_at") == today_at(12, 0)
+
+    kill()
+    start([])
+    expect town.pau.patch("/routers/farm", `{"owner":"ona"}`).json_at("hours") == "[2,3,4]"
+    town.pass_minutes(2)
+    expect town.show(id).text_at("switch_at") == "2027-03-02T01:00:00.000Z"
+    expect town.pau.patch("/routers/farm", `{"owner":"pau"}`).json_at("hours") == "[12]"
+  })
+}
