@@ -12,6 +12,7 @@ None.
 6. Only volunteers see where I live, only I set my hours, and only my router's key speaks for it.
 7. A report about one attempt never counts for another.
 8. No end of a link is told to switch while another end is silent.
+9. A router that returns to me has the hours that it had when it last left me.
 
 ## Other rules
 - Each router serves one household, and the "other households" are all but the one whose router the change names. So restarting a router that nobody depends on needs no approval, though it keeps to its owner's hours. Retuning a farm's only link needs one only if the change names the relay.
@@ -33,7 +34,8 @@ None.
 - Replacing a router's key makes it silent until the new key checks in, and voids what the old key acknowledged. A change that's being prepared starts again, and one that has been released is recalled.
 - When a retune that was released ends, any other retune of the same link has to be acknowledged again, and may get a new time.
 - Only a router that's registered as a gateway is believed about its uplink.
-- An owner who hasn't set hours accepts any. Hours stay with a router when its owner changes. They count for both ends of a link, even one that keeps its route.
+- An owner who hasn't set hours accepts any. Hours count for both ends of a link, even one that keeps its route.
+- A former owner who had set no hours gets a router back accepting any. One whom it left before the service kept former owners' hours inherits them, like a new owner.
 - Switching times are on the quarter hour, and at least five minutes ahead, plus two for each distance that has to be prepared. The fallback is five minutes after the switch, and the change ends after ten.
 - Each open change is reviewed every minute. One that isn't released by two minutes before its time gets a new time, and new acknowledgments. So does one whose acting routers all report `skipped`, unless it was canceled. It never gets a skipped attempt's time again, even if the clock is set back.
 - Routers are asked to report for ten minutes after the switch, even if the service was down. A change isn't tried again if an actor reports `skipped` any later, so a volunteer has to propose it again.

@@ -56,6 +56,8 @@ Anyone can join, as a `resident`. The roles above that are `volunteer`, `coordin
 | `POST /changes/:id/cancel` | its proposer, or a coordinator | Works until the switching time |
 | `GET /visits` | volunteer | The routers that haven't come back from a change |
 
+A router that returns to a former owner gets back the hours that it had when it last left them, and planned changes follow at their next review. Someone who has never owned it inherits its hours. A coordinator can still keep a router, and set its hours as its owner, or retire it.
+
 A router's key goes on working when the volunteer who was shown it loses their role. If a volunteer is no longer trusted, replace every key that they were shown.
 
 An action is a restart, as above, or new settings for the links between a router and its peers. Name every peer that uses that radio.

@@ -23,7 +23,7 @@ data Links { confirmed: Mesh, doubtful: List<List<Size>> }
 
 pub fn Network.new(rooftops: [(Text, Rooftop)], now: Moment) -> Network {
   proved require are_distinct(rooftops)
-  claim result.roster.survey == Survey { rooftops, now }
+  claim identical(result.roster.survey, Survey { rooftops, now })
 
   roster = Roster(rooftops, now)
   links = Links(roster.nodes, roster.numbers.size)

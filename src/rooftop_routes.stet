@@ -140,7 +140,7 @@ fn correct(
 ) -> Response {
   database.write(request, by, (state, tx) => {
     var rooftop = error.found(state.rooftops.get(name))
-    if correction.owner is some(owner) { rooftop.owner_id = id_of_owner(tx, owner) }
+    if correction.owner is some(owner) { rooftop.give_to(id_of_owner(tx, owner)) }
     if correction.household is some(household) { rooftop.household = household }
     if correction.address is some(address) { rooftop.address = address }
     if correction.is_gateway is some(is_gateway) { rooftop.is_gateway = is_gateway }

@@ -30,7 +30,16 @@ pub data Rooftop {
   is_retired: Bool = false,  // It has no key, and no change waits for it.
   hours: Hours? = none,      // when the owner accepts a disturbance, if they've said
   last_check_in: CheckIn? = none,
-  lost_in_change: Text? = none,  // the change that it hasn't come back from
+  lost_in_change: Text? = none,             // the change that it hasn't come back from
+  former_hours: Map<Text, Hours?> = Map(),  // what it had when it last left each owner
+}
+
+// A former owner gets their hours back, and anyone else inherits those that it has.
+pub fn Rooftop.give_to(edit self, owner_id: Str) {
+  if owner_id == @owner_id { return }
+  @former_hours[@owner_id] = @hours
+  if @former_hours.get(owner_id) is some(hours) { @hours = hours }
+  @owner_id = owner_id
 }
 
 pub fn Rooftop.accepted_hours(self) -> Hours { @hours else slots.any_hour }

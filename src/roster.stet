@@ -52,7 +52,7 @@ pub spec fn Node.agrees_with(self, survey: Survey, numbers: Map<Text, Size>) -> 
 
 pub fn Roster.new(rooftops: [(Text, Rooftop)], now: Moment) -> Roster {
   proved require are_distinct(rooftops)
-  claim result.survey == Survey { rooftops, now }
+  claim identical(result.survey, Survey { rooftops, now })
 
   spec survey = Survey { rooftops, now }
   var numbers = Map<Text, Size>(), rows = List<Size>()

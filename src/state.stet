@@ -63,7 +63,7 @@ pub spec fn State.survey(self, now: Moment) -> Survey {
 }
 
 pub fn State.network(self, now: Moment) -> Network {
-  claim result.roster.survey == @survey(now)
+  claim identical(result.roster.survey, @survey(now))
 
   Network(@rooftops.all().to_list(), now)
 }
@@ -80,6 +80,16 @@ pub fn State.impact(self, action: Action, now: Moment) -> Impact {
   impact
 }
 
+// A transfer records the last owner's hours, and gives the next their own, or else those. Nothing
+// else touches that record.
+fn hands_hours_over(was: Rooftop, now: Rooftop) -> Bool {
+  if was.owner_id == now.owner_id { return now.former_hours == was.former_hours }
+
+  var recorded = copy was.former_hours
+  recorded[was.owner_id] = was.hours
+  now.former_hours == recorded and now.hours == (was.former_hours.get(now.owner_id) else was.hours)
+}
+
 pub State is saved_state.Stored {
   keeps_members = true
 
@@ -92,11 +102,19 @@ pub State is saved_state.Stored {
     proved require kept_routers
 
     by_owner = rooftops.all_changes(before.rooftops, (_, was, now) => {
-      was?.hours == now?.hours or was?.owner_id == tx.user_id
+      changes_hands = was is not none and was?.owner_id != now?.owner_id  // See the next rule.
+      was?.hours == now?.hours or was?.owner_id == tx.user_id or changes_hands
     })
 
     kept_by_owner = tx.keeps_rule("only its owner sets a router's hours", by_owner)
     proved require kept_by_owner
+
+    are_handed_over = rooftops.all_changes(before.rooftops, (_, was, now) => {
+      hands_hours_over(was else return true, now else return true)
+    })
+
+    kept_hours = tx.keeps_rule("an owner gets back the hours that they left", are_handed_over)
+    proved require kept_hours
 
     // Approvals and acknowledgments are for what was proposed.
     is_as_proposed = changes.all_changes(before.changes, (_, was, now) => {

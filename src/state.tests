@@ -46,6 +46,21 @@ test "only its owner sets a router's hours" {
   expect allowed == (user_id == "ona")
 }
 
+test "a transfer neither sets hours nor forgets a former owner's" {
+  var before = with_rooftops(1)
+  _ = before.rooftops.update("r0", rooftop => {
+    rooftop.give_to("pau")
+    rooftop.hours = [12]
+  })
+
+  var moved = before.rooftop("r0")
+  moved.give_to(each("ona", "pau", "vera"))
+  expect is_allowed(before, "cora", state => state.rooftops.put("r0", moved))
+  for wrong in [Rooftop { ..moved, hours: [9] }, Rooftop { ..moved, former_hours: Map() }] {
+    expect not is_allowed(before, "cora", state => state.rooftops.put("r0", wrong))
+  }
+}
+
 fn add_changes(edit state: State, count: Int) {
   proposal = Proposal { action: restart("r0"), reason: "firmware", proposer_id: "vera", at: monday }
   for number in 0..count { state.changes.insert("{number}", Change(proposal)) }
