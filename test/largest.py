@@ -148,5 +148,17 @@ def main():
             assert len(call(token, "GET", path)["impact"]["other_households"]) == ROUTERS - 1
             call(token, "POST", f"{path}/approve", {"households": NAMES[1:]})
 
+        # Without the gateway's one confirmed link, every home is behind unregistered relays.
+        check_in(keys, 0, lambda number: mostly_strangers(number)[1:])
+        call(token, "POST", f"{path}/cancel")
+        with timed("plan a change in which no home has a confirmed route"):
+            path = "/changes/" + call(token, "POST", "/changes", restart, 201)["id"]
+            steps = call(token, "POST", f"{path}/approve", {"households": NAMES[1:]})["steps"]
+        assert [step["hops"] for step in steps] == [1] * (ROUTERS - 1) + [0]
+
+        call(token, "POST", f"/routers/{NAMES[-1]}/key", expected=201)
+        with timed("look for restarting backups among strangers"):
+            assert call(token, "GET", path)["impact"]["unreachable"] == NAMES[-1:]
+
 
 main()
