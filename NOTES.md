@@ -1,7 +1,7 @@
 # Notes
 
 ## Open questions about the spec
-None.
+- **Should a home be listed if only an out-of-date report gives it another route?** Suppose that it really depends on a router through two unregistered relays, whose link nobody can report, while a silent router's last check-in still joins it to the tower another way. That router's restart doesn't list it, which falls short of rule 4. Doubting such a route would list more homes, and the owner has asked that who is listed not change.
 
 ## Rules that must always hold
 1. My router never loses its route before it has acknowledged its instructions.
@@ -30,7 +30,7 @@ None.
 - A silent router might still have each link that it last reported, unless the other end is checking in and doesn't report it.
 - A router that fell silent during its restart is still restarting, until it checks in or is retired. If by its last check-in it could give a route to anyone whom another restart cuts off, that restart waits, even with an approval. Such a route may pass through retired or unregistered relays, any two of which might be linked.
 - A change in which a retired router has to act waits until that router is back, or the change is canceled. If it had been released, it's recalled.
-- A released retune is recalled if a review before the switch finds an end silent. Each check-in by an end brings a review. Silence alone recalls nothing else.
+- A released retune is recalled if a review before the switch finds an end silent. Each check-in by an end brings a review. Any other router's silence recalls a change only if it makes it unsafe, as by taking away a backup.
 - Replacing a router's key makes it silent until the new key checks in, and voids what the old key acknowledged. A change that's being prepared starts again, and one that has been released is recalled.
 - When a retune that was released ends, any other retune of the same link has to be acknowledged again, and may get a new time.
 - Only a router that's registered as a gateway is believed about its uplink.

@@ -99,28 +99,30 @@ The numbers are those of the rules in NOTES.md.
 **Proved of every go-ahead,** from the saved check-ins, hours and approval as they are when it's given (`instruct` in src/planner.stet):
 - Every router in service that could lose its route has acknowledged this change and this time (1).
 - Every end has acknowledged the very action and time that the go-ahead carries, and a retune's fallback is five minutes later. Asked at the same moment, any other end that hasn't yet reported would be told just the same (2).
+- No end of a retune is silent (8).
 - It's given only to a router that's to act, and only in the five minutes before the switch (2, 3).
 - Every household that could lose its route is in the approval, apart from the one whose router the change names (4). So if a backup is down, nobody who relied on it is cut off unlisted (3).
 - The switch is in an hour that's accepted by the owner of every router in service that acts or could lose its route (5).
 
-"Could lose its route" covers every network that fits the check-ins (src/reality.stet). In such a network, a link works if both ends are checking in and report it, and so does the uplink of a gateway that's checking in and reports one. Any other reported link may or may not work, except a silent router's link to a neighbor that's checking in and doesn't report it. So **the proof stops** at a check-in that's false, a failure that the check-ins don't show yet, a link that nobody reports, a peer that a retune fails to name, a retired or unregistered household, and whatever happens after a router's last check-in before the switch.
+"Could lose its route" covers every network that fits the check-ins (src/reality.stet). In such a network, a link works if both ends are checking in and report it, and so does the uplink of a gateway that's checking in and reports one. Any other reported link may or may not work, except a silent router's link to a neighbor that's checking in and doesn't report it. So **the proof stops** at a check-in that's false, a failure that the check-ins don't show yet, a link that nobody reports (see the open question in NOTES.md), a peer that a retune fails to name, a retired or unregistered household, and whatever happens after a router's last check-in before the switch.
 
 **Also proved**
 - An acknowledgment counts only for the router whose key was found to have sent it, and only if it repeats the settings, the fallback and the time. No other step of a change creates one, or carries one over to a new time (2, 6).
+- A report is saved only if it names the latest attempt's time, and one that's refused changes nothing. No other step of a change creates one, or carries one over to a new time (7).
 - A router is asked to acknowledge only after all those that its plan puts farther out have done so (1). After a review, a plan only waits for routers that the review found to be affected.
 - A review never gives a change another saved change's time, and two different slots never overlap (3).
 - The search for routes is exact: during any outage, it finds a route for a router if and only if a chain of the links that it was given leads there from a gateway.
-- On every route and in the background job, only a coordinator approves, and in their own name (4), only the owner sets a router's hours (6), a proposal is never edited, and a router is never forgotten. These are checked on every save too. A coordinator can still change who the owner is.
+- On every route and in the background job, only a coordinator approves, and in their own name (4), only the owner sets a router's hours (6), a transfer gives a former owner the hours recorded when it last left them and otherwise leaves them alone (9), a proposal is never edited, and a router is never forgotten. These are checked on every save too. A coordinator can still change who the owner is.
 - A resident's list has only their own routers. Looking one up gives the same answer or refusal as if someone else's router didn't exist (6).
 
 The proofs take the library's word for its store and its sign-in, and trust the handlers to send what these functions return. A service that never gave a go-ahead would satisfy them too, so it's the tests that show that changes get made.
 
 **Only checked on every save:** that no two changes have the same slot, however they got it (3), and the limits on routers and open changes.
 
-**Only tested:** that a restart waits for a backup whose own restart has outlasted its slot (3); that nobody is listed needlessly; the distances that order a plan; local time, which the claim about hours takes from the code; saving a check-in, and what volunteers are shown; finding a key's router, and voiding what a revoked key reported of its links or acknowledged; asking again about a fallback after its link is retuned (2); reports and visits; the other permissions, and that no other route gives an address away; and surviving crashes and a failing disk.
+**Only tested:** that a restart waits for a backup whose own restart has outlasted its slot (3); that nobody is listed needlessly; who is `unreachable`; that a retry never gets an earlier attempt's time (7); the distances that order a plan; local time, which the claim about hours takes from the code; saving a check-in, and what volunteers are shown; finding a key's router, and voiding what a revoked key reported of its links or acknowledged; asking again about a fallback after its link is retuned (2); what follows from reports, and visits; the other permissions, and that no other route gives an address away; and surviving crashes and a failing disk.
 - src/network.tests compares whole impacts with a plain model, drawing silent, retired and unregistered routers, one-sided links, lost uplinks, several peers and hours together. It also checks that, if the reports are true, a household that's checking in is listed even when nobody can report a link on its route.
-- src/scenes/rehearsal.tests plays whole changes through on sixteen seeded networks whose routers really go offline. On four, a restart takes up to 70 minutes. On eight, backups fail or stay down, and links and hours change, though never in the last two minutes before a switch.
-- src/scenes/radios.tests queues rival retunes of one antenna, has ends miss their go-aheads, and checks that no link stays broken.
+- src/scenes/rehearsal.tests plays whole changes through on 24 seeded networks whose routers really go offline. On twelve, a restart takes up to 70 minutes, and eight of those have unregistered relays. On another eight, backups fail or stay down, and links and hours change, though never in the last two minutes before a switch.
+- src/scenes/radios.tests queues rival retunes of one antenna, has ends miss their go-aheads and withdrawals, and checks that no link stays broken.
 
 No real router has been tried.
 

@@ -77,6 +77,8 @@ pub proof fn every_end_is_every_actor(plan: Plan, action: Action) {
 }
 
 pub fn Change.new(take proposal: Proposal) -> Change {
+  claim result.has_no_early_report()
+
   Change { reviewed_at: proposal.at, proposal }
 }
 
