@@ -1,7 +1,7 @@
 # Notes
 
 ## Open questions about the spec
-- **Should a home be listed if only an out-of-date report gives it another route?** Suppose that it really depends on a router through two unregistered relays, whose link nobody can report, while a silent router's last check-in still joins it to the tower another way. That router's restart doesn't list it, which falls short of rule 4. Doubting such a route would list more homes, and the owner has asked that who is listed not change.
+- **May two routers share a wave if one only might be a home's backup for the other?** Suppose that a home is listed for east, but might have a route through west too, by a link that only one end reports or through unregistered relays. Going by the lists, east cuts it off alone, so they could share a time. If that route works, though, only the two together cut it off, against rules 3 and 10. So they get different times, which may lengthen a rollout needlessly.
 
 ## Rules that must always hold
 1. My router never loses its route before it has acknowledged its instructions.
@@ -13,10 +13,13 @@
 7. A report about one attempt never counts for another.
 8. No end of a link is told to switch while another end is silent.
 9. A router that returns to me has the hours that it had when it last left me.
+10. Restarting routers together never cuts off a household that none of them would cut off alone.
+11. Once a rollout has lost a router, it restarts no more until a coordinator resumes it.
+12. Rules 1 to 9 hold for each restart of a rollout too.
 
 ## Other rules
 - Each router serves one household, and the "other households" are all but the one whose router the change names. So restarting a router that nobody depends on needs no approval, though it keeps to its owner's hours. Retuning a farm's only link needs one only if the change names the relay.
-- The whole network makes one change in each quarter of an hour, even if the changes are unrelated.
+- The whole network makes one change, or one wave of a rollout, in each quarter of an hour, even if the changes are unrelated.
 - A change waits for an affected router that's `unreachable`, and names it. An approval doesn't override this. A coordinator can retire the router, and its household is then no longer listed or protected.
 - A router may restart while its only backup is down for some other reason than a restart. The households that now depend on it are listed, approved and prepared first.
 - If the owners have no hour in common, the change waits, and says so. If they widen their hours, a change keeps its time and its acknowledgments.
@@ -25,7 +28,7 @@
 - A router's key outlasts the role of the volunteer who was shown it, until a coordinator replaces it.
 - A router is silent after five minutes without a check-in. A link counts as a route only if both ends report it and neither is silent.
 - A router with no such route is listed as cut off along with any router that it might be linked to, even through a retired or unregistered relay.
-- A router may check in from behind a silent, retired or unregistered relay, though no reported links join it to a route. It's then listed in every change that cuts off any such relay.
+- A router may check in from behind a silent, retired or unregistered relay, though no reported links join it to a route. It's then listed in every change that cuts off any such relay. A link that only a silent router reports never spares anyone from being listed.
 - Affected routers that check in with no confirmed route count as one more distance, the farthest, and are prepared together before the rest. In a change's `steps`, their `hops` is one more than the greatest of the others, or 1 if there are no others. An attempt keeps the distances that it was planned with, even if routes change.
 - A silent router might still have each link that it last reported, unless the other end is checking in and doesn't report it.
 - A router that fell silent during its restart is still restarting, until it checks in or is retired. If by its last check-in it could give a route to anyone whom another restart cuts off, that restart waits, even with an approval. Such a route may pass through retired or unregistered relays, any two of which might be linked.
@@ -45,3 +48,13 @@
 - If its proposer is no longer a volunteer, a change is canceled. If its approver is no longer a coordinator, the approval is withdrawn.
 - An affected router that's silent when its change ends needs a visit, until it checks in or is retired.
 - A router's name is never freed, and accounts and past changes are never deleted.
+
+### Rollouts
+- Up to `wave_size` restarts of one rollout may share a time, if none of their routers reports a link to another, no router is affected by two of them, and together they cut off nobody whom none cuts off alone.
+- Restarts that become ready together get times farthest router first (no confirmed route is farthest), then by name. Each takes the earliest that's allowed, and doesn't move up if an earlier one comes free.
+- A restart is released only if it could share its time with its wave's released and recalled restarts. Otherwise it misses its time. If those can no longer share it before the switch, all are recalled.
+- A wave isn't released until the one before has ended, and been checked for lost routers.
+- A rollout halts when one of its restarts ends with any affected router needing a visit, even if that's only because the service was down. Its unreleased restarts lose their times and acknowledgments, and keep their approvals.
+- Only a coordinator's resume continues it, whether or not the router is back, and only a further loss halts it again.
+- Approving a rollout gives the whole list to each restart that's `waiting` or `preparing`, in place of any approval that it had.
+- No restart of a canceled rollout is tried again, even one that was past canceling and is then skipped. A rollout is canceled when its proposer ceases to be a volunteer, unless it has finished.
