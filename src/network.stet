@@ -15,7 +15,12 @@ import ./roster { Node, Roster }
 import ./slots
 import ./survey { Survey, are_distinct }
 
-pub type Network { pub readonly roster: Roster, links: Links, hops: List<Int?> }
+pub type Network {
+  pub readonly roster: Roster,
+  links: Links,
+  hops: List<Int?>,
+  hidden: List<Size>,  // those whose route may have a link that nobody reports
+}
   claim @links.are_of(@roster.nodes, @roster.numbers.size)
   claim @hops.size == @roster.numbers.size
 
@@ -27,7 +32,8 @@ pub fn Network.new(rooftops: [(Text, Rooftop)], now: Moment) -> Network {
 
   roster = Roster(rooftops, now)
   links = Links(roster.nodes, roster.numbers.size)
-  Network { roster, hops: links.confirmed.hops(:nothing), links }
+  hops = links.confirmed.hops(:nothing)
+  Network { hidden: links.behind_unreported(roster.nodes, hops), roster, hops, links }
 }
 
 fn is_heard(nodes: [Node], number: Size) -> Bool {
@@ -78,6 +84,58 @@ fn Links.new(nodes: [Node], count: Size) -> Links {
   }
 
   Links { confirmed: Mesh { gateways, neighbors }, doubtful }
+}
+
+// The routers that this one might be linked to.
+fn Links.possible(self, number: Size) -> List<Size> {
+  @confirmed.neighbors[number] + @doubtful[number]
+}
+
+// The routers that check in from behind a relay that isn't heard, though no chain of reported links
+// joins them to a confirmed route, and those that may be behind them. A silent router's report may
+// be out of date, so it joins nobody to a route.
+fn Links.behind_unreported(self, nodes: [Node], hops: [Int?]) -> List<Size> {
+  var routed = List<Size>(), unrouted = List<Size>()
+  for number, node in nodes {
+    if hops[number] is not none {
+      routed.push(number)
+    } else if not node.is_silent and node.links.any(link => not is_heard(nodes, link)) {
+      unrouted.push(number)
+    }
+  }
+
+  if unrouted.is_empty() { return [] }
+  is_joined = @reach(routed, (near, far) => {
+    hops[far] is none and (vouches_for(nodes, near, far) or vouches_for(nodes, far, near))
+  })
+
+  unrouted.retain(number => not is_joined[number])
+  var hidden = List<Size>()
+  for number, is_hidden in @reach(unrouted, (_, far) => not is_joined[far]) {
+    if is_hidden { hidden.push(number) }
+  }
+
+  hidden
+}
+
+fn vouches_for(nodes: [Node], near: Size, far: Size) -> Bool {
+  is_heard(nodes, near) and nodes[near].reports(far)
+}
+
+// Marks these routers, and each that they might be joined to by links that `follows` accepts.
+fn Links.reach(self, sources: [Size], follows: fn(Size, Size) -> Bool) -> List<Bool> {
+  var is_reached = List.filled(@doubtful.size, false), pending = copy sources
+  for number in sources { is_reached[number] = true }
+  while pending.pop() is some(near) {
+    for far in @possible(near) {
+      if not is_reached[far] and follows(near, far) {
+        is_reached[far] = true
+        pending.push(far)
+      }
+    }
+  }
+
+  is_reached
 }
 
 // How far the router is from a gateway, or none if it has no confirmed route.
@@ -210,18 +268,16 @@ fn Network.cut_off_by(self, action: Action) -> List<Bool> {
 
   outage = @outage(action)
   during = @links.confirmed.hops(outage)
-  stranded = @stranded(action, during)
-  var cut_off = @spread_from(stranded)
+  var cut_off = @spread_from(@stranded(action, during))
+  proof finds_every_loss(self, action, outage, during, cut_off)
 
   // A link that nobody reports could begin at any router that isn't heard.
   cuts_off_unheard = action.actors().any(name => not @roster.has_node(name))
     or any number, is_cut_off in cut_off { is_cut_off and not is_heard(@roster.nodes, number) }
   if cuts_off_unheard {
-    hidden = @behind_unreported_links()
-    if not hidden.is_empty() { cut_off = @spread_from(stranded + hidden) }
+    for number in @hidden { cut_off[number] = true }
   }
 
-  proof finds_every_loss(self, action, outage, during, cut_off)
   cut_off
 }
 
@@ -241,24 +297,6 @@ fn Network.spread_from(self, take sources: List<Size>) -> List<Bool> {
   }
 
   spread.hops(:nothing).map(distance => distance is not none)
-}
-
-// The routers that check in from behind a relay that isn't heard, though no chain of reported links
-// joins them to a confirmed route.
-fn Network.behind_unreported_links(self) -> List<Size> {
-  nodes = @roster.nodes
-  var routed = List<Size>(), unrouted = List<Size>()
-  for number, node in nodes {
-    if @hops[number] is not none {
-      routed.push(number)
-    } else if not node.is_silent and node.links.any(link => not is_heard(nodes, link)) {
-      unrouted.push(number)
-    }
-  }
-
-  if unrouted.is_empty() { return [] }
-  is_joined = @spread_from(routed)
-  unrouted.filter(number => not is_joined[number])
 }
 
 // The routers that have no confirmed route during the action, and either have one now or act in it.
@@ -282,9 +320,7 @@ fn Network.unrouted_neighbors(self, number: Size) -> List<Size> {
     if @links.join(number, far) and @hops[far] is none { result.has(far) }
   }
 
-  (@links.confirmed.neighbors[number] + @links.doubtful[number]).filter(
-    neighbor => @hops[neighbor] is none
-  )
+  @links.possible(number).filter(neighbor => @hops[neighbor] is none)
 }
 
 fn Network.outage(self, action: Action) -> Outage {

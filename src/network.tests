@@ -70,6 +70,16 @@ test "a household that checks in from behind two such relays is listed" {
   expect bystanders_of(restart("gone"), rooftops[1..]) == "far"
 }
 
+test "a link that only a silent router reports spares nobody from being listed" {
+  rooftops = [
+    roof("gate", ["mill", "old"]),
+    roof("mill", ["gate", "ghost-1"]),
+    roof("mas", ["ghost-2"]),
+    roof("old", ["gate", "ghost-2"], 1h),
+  ]
+  expect bystanders_of(restart("mill"), rooftops) == "mas"
+}
+
 test "a silent household is listed if its relay can't say that their link is gone" {
   (gate, quiet) = (roof("gate", ["relay"]), roof("quiet", ["relay"], 1h))
   expect bystanders_of(restart("gate"), [gate, quiet]) == "quiet"
@@ -226,6 +236,10 @@ fn Sketch.is_possible(self, a: Str, b: Str) -> Bool {
   }
 }
 
+fn Sketch.is_current(self, a: Str, b: Str) -> Bool {
+  (@is_fresh(a) and @reports(a, b)) or (@is_fresh(b) and @reports(b, a))
+}
+
 // How far each router that has a confirmed route is from a gateway.
 fn Sketch.distances(
   self,
@@ -265,20 +279,28 @@ fn Sketch.impact(self, router: Str, peers: [Str]) -> Impact {
     names.filter(name => not during.has(name) and (before.has(name) or actors.has(name)))
   var joined = names.filter(name => before.has(name))
   for _ in names {
-    joined = names.filter(name => joined.any(other => other == name or @is_possible(name, other)))
+    joined = names.filter(name => joined.any(other => other == name or @is_current(name, other)))
   }
+
+  var hidden = names.filter(name => {
+    @is_fresh(name)
+      and not joined.has(name)
+      and names.any(relay => @reports(name, relay) and not @is_fresh(relay))
+  })
 
   for _ in names {
     for name in names {
-      is_hidden = @is_fresh(name)
-        and not joined.has(name)
-        and names.any(relay => @reports(name, relay) and not @is_fresh(relay))
-      may_follow =
-        cut_off.any(other => @is_possible(name, other) or (is_hidden and not @is_fresh(other)))
-      if not before.has(name) and may_follow { cut_off.push_unique(name) }
+      if not before.has(name) and cut_off.any(other => @is_possible(name, other)) {
+        cut_off.push_unique(name)
+      }
+
+      if not joined.has(name) and hidden.any(other => @is_possible(name, other)) {
+        hidden.push_unique(name)
+      }
     }
   }
 
+  if cut_off.any(name => not @is_fresh(name)) { cut_off.extend(hidden) }
   listed = names.filter(name => actors.has(name) or (cut_off.has(name) and @is_in_service(name)))
   Impact {
     affected: listed.map(name => {
@@ -338,6 +360,13 @@ test "whoever is checking in and really loses their route is listed" (seed: u32)
     for (a, b) in links {
       sketch.routers[names[a]].reported.add(names[b])
       sketch.routers[names[b]].reported.add(names[a])
+    }
+
+    // A silent router's last report may have links that have gone since.
+    for name in names {
+      if sketch.routers[name].condition is :silent and rng.below(2) == 0 {
+        for _ in 0..3 { sketch.routers[name].reported.add(names[rng.below(7)]) }
+      }
     }
 
     current = Network(sketch.rooftops(), monday)
