@@ -9,14 +9,25 @@ pub data Mesh { gateways: List<Size>, neighbors: List<List<Size>> }
     }
 
 // What isn't working.
-pub type Outage = nothing | router(Size) | links(hub: Size, peers: List<Size>)
+pub type Outage =
+  | nothing
+  | router(Size)
+  | routers(are_stopped: List<Bool>)
+  | links(hub: Size, peers: List<Size>)
 
-pub fn Outage.stops(self, router: Int) -> Bool { self is :router(stopped) and stopped == router }
+pub fn Outage.stops(self, router: Int) -> Bool {
+  match self {
+    :router(stopped) => stopped == router
+    :routers(are_stopped) => are_stopped.get(router) == true
+    :nothing | :links(_, _) => false
+  }
+}
 
 pub fn Outage.breaks(self, a: Size, b: Size) -> Bool {
   match self {
     :nothing => false
     :router(stopped) => a == stopped or b == stopped
+    :routers(_) => @stops(a) or @stops(b)
     :links(hub, peers) => (a == hub and peers.has(b)) or (b == hub and peers.has(a))
   }
 }

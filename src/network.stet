@@ -10,7 +10,7 @@ import time { Hour }
 import ./actions { Action }
 import ./mesh { Mesh, Outage }
 import ./reality { Hops, Reality, acts_in, breaks, may_lose_route, route_brings_online, stops }
-import ./rooftops { Rooftop }
+import ./rooftops { Rooftop, RouterName }
 import ./roster { Node, Roster }
 import ./slots
 import ./survey { Survey, are_distinct }
@@ -260,7 +260,7 @@ pub fn Network.impact(self, action: Action) -> Impact {
 }
 
 // Says for each number whether that router is cut off.
-fn Network.cut_off_by(self, action: Action) -> List<Bool> {
+pub fn Network.cut_off_by(self, action: Action) -> List<Bool> {
   claim result.size == @hops.size
   claim every name: Text {
     if may_lose_route(@roster.survey, action, name) { @is_among(result, name) }
@@ -332,6 +332,44 @@ fn Network.outage(self, action: Action) -> Outage {
     :retune(retune) =>
       :links(hub: number, peers: retune.peers.filter_map(peer => @roster.numbers.get(peer)))
   }
+}
+
+// Which of several stopped routers someone might get their route through.
+type Reliance = nobody | one(Size) | several
+
+fn Reliance.along_with(self, other: Reliance) -> Reliance {
+  if self is :nobody { other } else if other is :nobody or other == self { self } else { :several }
+}
+
+// Whether each household that has no confirmed route while all these routers are off might rely on
+// only one of them. If so, they cut off together only those whom one would cut off alone.
+pub fn Network.are_independent(self, routers: [RouterName]) -> Bool {
+  stopped = routers.filter_map(router => @roster.numbers.get(router))
+  var are_stopped = List.filled(@hops.size, false)
+  for number in stopped { are_stopped[number] = true }
+  outage = Outage.routers(are_stopped)
+
+  during = @links.confirmed.hops(outage)
+  reliances = @reliances(stopped, outage, during)
+  not reliances[..@roster.nodes.size].has(:several)
+}
+
+// Spreads from each stopped router, through those that are on but have no confirmed route.
+fn Network.reliances(self, stopped: [Size], outage: Outage, during: [Int?]) -> List<Reliance> {
+  var reliances = List.filled(@hops.size, Reliance.nobody), pending = copy stopped
+  for number in stopped { reliances[number] = :one(number) }
+  while pending.pop() is some(near) {
+    for far in @links.possible(near) {
+      if during[far] is not none or outage.stops(far) { continue }
+      both = reliances[far].along_with(reliances[near])
+      if both != reliances[far] {
+        reliances[far] = both
+        pending.push(far)
+      }
+    }
+  }
+
+  reliances
 }
 
 // The households that would be cut off for someone else's router.

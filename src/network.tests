@@ -1,6 +1,7 @@
 import random
 import ./rooftops { CheckIn, RouterName }
 import ./samples { monday, restart, retune }
+import ./waves { Forecast }
 
 // A router whose last check-in was `age` ago. It's a gateway if its name begins with "gate".
 fn roof(name: Str, links: [Str], age: Duration = 0s) -> (Text, Rooftop) {
@@ -266,15 +267,9 @@ fn Sketch.distances(
   distances
 }
 
-// For a retune of the links to `peers`, or a restart if there are none. It isn't put in order.
-fn Sketch.impact(self, router: Str, peers: [Str]) -> Impact {
+// `during` has those that keep a confirmed route.
+fn Sketch.cut_off(self, actors: [Str], during: Map<Text, Int>) -> List<Str> {
   before = @distances(_ => false, (_, _) => false)
-  during = @distances(
-    name => peers.is_empty() and name == router,
-    (a, b) => (a == router and peers.has(b)) or (b == router and peers.has(a)),
-  )
-
-  actors = names.filter(name => name == router or peers.has(name))
   var cut_off =
     names.filter(name => not during.has(name) and (before.has(name) or actors.has(name)))
   var joined = names.filter(name => before.has(name))
@@ -301,6 +296,19 @@ fn Sketch.impact(self, router: Str, peers: [Str]) -> Impact {
   }
 
   if cut_off.any(name => not @is_fresh(name)) { cut_off.extend(hidden) }
+  cut_off
+}
+
+// For a retune of the links to `peers`, or a restart if there are none. It isn't put in order.
+fn Sketch.impact(self, router: Str, peers: [Str]) -> Impact {
+  before = @distances(_ => false, (_, _) => false)
+  during = @distances(
+    name => peers.is_empty() and name == router,
+    (a, b) => (a == router and peers.has(b)) or (b == router and peers.has(a)),
+  )
+
+  actors = names.filter(name => name == router or peers.has(name))
+  cut_off = @cut_off(actors, during)
   listed = names.filter(name => actors.has(name) or (cut_off.has(name) and @is_in_service(name)))
   Impact {
     affected: listed.map(name => {
@@ -341,34 +349,42 @@ test "the whole impact is a plain model's, whatever is in doubt" (seed: u32) {
   }
 }
 
+fn draw_links(edit rng: random.Rng) -> List<(Number, Number)> {
+  List.filled_by(rng.below(12), _ => (Number(rng.below(7)), Number(rng.below(7))))
+}
+
+// Routers that report these links truly, if they can.
+fn draw_reports(edit rng: random.Rng, links: [(Number, Number)]) -> Sketch {
+  before = online([0, 1], links)
+  var sketch = draw_sketch(edit rng)
+  for number, name in names {
+    edit drawn = sketch.routers[name]
+    drawn.has_uplink = true
+    drawn.reported = Set()
+    if drawn.condition is :fresh and not before.has(number) { drawn.condition = :silent }
+  }
+
+  for (a, b) in links {
+    sketch.routers[names[a]].reported.add(names[b])
+    sketch.routers[names[b]].reported.add(names[a])
+  }
+
+  // A silent router's last report may have links that have gone since.
+  for name in names {
+    if sketch.routers[name].condition is :silent and rng.below(2) == 0 {
+      for _ in 0..3 { sketch.routers[name].reported.add(names[rng.below(7)]) }
+    }
+  }
+
+  sketch
+}
+
 // This goes by the links that really work, including those that neither end can report.
 test "whoever is checking in and really loses their route is listed" (seed: u32) {
   var rng = random.new(seed)
   for _ in 0..30 {
-    links: List<(Number, Number)> =
-      List.filled_by(rng.below(12), _ => (Number(rng.below(7)), Number(rng.below(7))))
-    before = online([0, 1], links)
-
-    var sketch = draw_sketch(edit rng)
-    for number, name in names {
-      edit drawn = sketch.routers[name]
-      drawn.has_uplink = true
-      drawn.reported = Set()
-      if drawn.condition is :fresh and not before.has(number) { drawn.condition = :silent }
-    }
-
-    for (a, b) in links {
-      sketch.routers[names[a]].reported.add(names[b])
-      sketch.routers[names[b]].reported.add(names[a])
-    }
-
-    // A silent router's last report may have links that have gone since.
-    for name in names {
-      if sketch.routers[name].condition is :silent and rng.below(2) == 0 {
-        for _ in 0..3 { sketch.routers[name].reported.add(names[rng.below(7)]) }
-      }
-    }
-
+    links = draw_links(edit rng)
+    (before, sketch) = (online([0, 1], links), draw_reports(edit rng, links))
     current = Network(sketch.rooftops(), monday)
     for (a, b) in links {
       for (action, after) in [disturb(links, a, a), disturb(links, a, b)] {
@@ -378,6 +394,109 @@ test "whoever is checking in and really loses their route is listed" (seed: u32)
             or listed.any(each => each.router == names[loser])
         }
       }
+    }
+  }
+}
+
+// The tests of waves.stet are here, since they need the same models.
+fn can_share_time(routers: [Str], rooftops: [(Text, Rooftop)]) -> Bool {
+  var forecast = Forecast(Network(rooftops, monday))
+  forecast.can_share_time(routers.map(router => RouterName(router)))
+}
+
+test "two of a home's three relays may restart together, but not all three" {
+  rooftops = [roof("gate", ["a", "b", "c"]), roof("far", ["a", "b", "c"])]
+    + ["a", "b", "c"].map(relay => roof(relay, ["gate", "far"]))
+  expect can_share_time(["a", "c"], rooftops) and not can_share_time(["a", "b", "c"], rooftops)
+}
+
+test "a router doesn't restart with one that might be its dependent's only backup" {
+  (seen_by_far, seen_by_b) = each(("b", "gate"), ("ghost", "ghost"), ("ghost-1", "ghost-2"))
+  expect not can_share_time(
+    ["a", "b"],
+    [
+      roof("gate", ["a", "b"]),
+      roof("a", ["gate", "far"]),
+      roof("b", ["gate", seen_by_b]),
+      roof("far", ["a", seen_by_far]),
+    ],
+  )
+}
+
+test "homes that nobody depends on restart together, whatever strangers they see" {
+  expect can_share_time(
+    ["a", "b", "c", "d"],
+    [
+      roof("gate", ["a", "b", "ghost-1", "ghost-2", "ghost-3"]),
+      roof("a", ["gate", "stranger", "a"]),
+      roof("b", ["gate", "stranger"]),
+      roof("c", ["ghost-1"]),
+      roof("d", ["ghost-2"]),
+      roof("e", ["ghost-3"]),
+    ],
+  )
+}
+
+fn draw_wave(edit rng: random.Rng) -> List<Number> {
+  var numbers = List.filled_by(7, number => Number(number))
+  rng.shuffle(edit numbers)
+  numbers.truncate(2 + rng.below(2))
+  numbers
+}
+
+// The ticket's three conditions, word for word.
+fn Sketch.allows_wave(self, wave: [Str]) -> Bool {
+  alone = wave.map(router => @impact(router, []).affected.map(each => each.router))
+  together = @cut_off(wave, @distances(name => wave.has(name), (_, _) => false))
+  not wave.any(near => wave.any(far => near != far and @reports(near, far)))
+    and names.all(name => alone.count(affected => affected.has(name)) <= 1)
+    and together.all(name => not @is_in_service(name) or alone.any(affected => affected.has(name)))
+}
+
+test "a wave meets the three conditions, which are enough unless a link is in doubt" (seed: u32) {
+  var rng = random.new(seed)
+  for _ in 0..30 {
+    links = draw_links(edit rng)
+    var certain = draw_sketch(edit rng)
+    for number, name in names {
+      linked =
+        links.filter_map(((a, b)) => if a == number { b } else if b == number { a } else { none })
+      certain.routers[name].condition = :fresh
+      certain.routers[name].reported = Set.of(linked.map(other => "{names[other]}"))
+    }
+
+    wave = draw_wave(edit rng).map(number => names[number])
+    expect can_share_time(wave, certain.rooftops()) == certain.allows_wave(wave)
+    doubtful = draw_sketch(edit rng)
+    if can_share_time(wave, doubtful.rooftops()) { expect doubtful.allows_wave(wave) }
+  }
+}
+
+test "a wave really cuts off only those whom one of it would cut off alone" (seed: u32) {
+  var rng = random.new(seed)
+  for _ in 0..100 {
+    (links, wave) = (draw_links(edit rng), draw_wave(edit rng))
+    sketch = draw_reports(edit rng, links)
+
+    // A restart isn't released while a router that it affects is silent.
+    can_be_told = wave.all(number => {
+      sketch.impact(names[number], []).affected.all(each => not each.is_silent)
+    })
+
+    if not can_be_told or not can_share_time(wave.map(number => names[number]), sketch.rooftops()) {
+      continue
+    }
+
+    gateways: List<Number> = [0, 1]
+    after = online(
+      gateways.filter(gateway => not wave.has(gateway)),
+      links.filter(((a, b)) => not wave.has(a) and not wave.has(b)),
+    )
+
+    for loser in online(gateways, links).difference(after) {
+      // Nothing shows where a router is if it has never checked in, and only a relay sees it.
+      if sketch.routers[names[loser]].condition is not (:fresh | :silent) { continue }
+      expect wave.any(router => not disturb(links, router, router).1.has(loser))
     }
   }
 }
