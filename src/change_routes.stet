@@ -39,7 +39,7 @@ fn propose(by: Volunteer, request: Request, new: NewChange) -> Response {
     }
 
     state.changes.insert(id, Change(proposal))
-    impact = planner.review(edit state, tx, id)
+    impact = planner.review_alone(edit state, tx, id)
     Created(Details(state, id, impact)).respond()
   })
 }
@@ -95,7 +95,7 @@ fn approve(by: Coordinator, request: Request, id: Str, consent: Consent) -> Resp
     }
 
     state.changes.put(id, change)
-    impact = planner.review(edit state, tx, id)
+    impact = planner.review_alone(edit state, tx, id)
     http.json_of(200, Details(state, id, impact))
   })
 }

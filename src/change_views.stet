@@ -56,12 +56,25 @@ fn obstacles(change: Change, impact: Impact) -> List<Obstacle> {
   })
 }
 
-pub data Summary { id: Text, status: Status, proposal: Proposal, switch_at: Moment? }
+pub data Summary {
+  id: Text,
+  status: Status,
+  proposal: Proposal,
+  switch_at: Moment?,
+  rollout: Text?,
+}
+
 pub Summary is Json { writes_null = true }
 
 pub fn Summary.new(id: Str, change: Change) -> Summary {
   switch_at = change.plan()?.slot.switch_at
-  Summary { id, status: status_of(change), proposal: change.proposal, switch_at }
+  Summary {
+    id,
+    status: status_of(change),
+    proposal: change.proposal,
+    switch_at,
+    rollout: change.rollout,
+  }
 }
 
 pub data Details {

@@ -33,6 +33,7 @@ pub type Change {
 
   // A report names its attempt by its time, so none of these is used again.
   skipped_times: List<Moment> = [],
+  pub readonly rollout: Text? = none,
 }
   claim if @stage is :released(plan) { has_every_end(plan, @proposal.action) }
   // Nothing else makes up an acknowledgment, or carries one over to another action or time.
@@ -76,10 +77,10 @@ pub proof fn every_end_is_every_actor(plan: Plan, action: Action) {
   }
 }
 
-pub fn Change.new(take proposal: Proposal) -> Change {
+pub fn Change.new(take proposal: Proposal, take rollout: Text? = none) -> Change {
   claim result.has_no_early_report()
 
-  Change { reviewed_at: proposal.at, proposal }
+  Change { reviewed_at: proposal.at, proposal, rollout }
 }
 
 pub fn Change.plan(self) -> read Plan? {
@@ -211,7 +212,9 @@ pub fn Change.review(edit self, impact: Impact, taken: [Moment], now: Moment) {
 
   previous = replace(edit @stage, @next_stage(impact, taken, now))
   if edit @stage is :preparing(plan) { plan.excuse_unaffected(impact) }
-  @reviewed_at = now
+
+  // A rollout is reviewed as a whole, so its restarts needn't all be saved again every minute.
+  if @rollout is none { @reviewed_at = now }
   if @stage is :waiting {
     @reports.clear()
     if previous is :released(plan) | :recalled(plan) { @skipped_times.push(plan.slot.switch_at) }

@@ -15,6 +15,8 @@ import ./change_routes
 import ./device_routes
 import ./impact_routes
 import ./planner
+import ./rollout_planner
+import ./rollout_routes
 import ./rooftop_routes
 import ./state { database }
 
@@ -28,9 +30,11 @@ fn add_routes(edit router: http.Router<Text>) {
     impact_routes.add_routes(edit group)
     change_routes.add_routes(edit group)
     device_routes.add_routes(edit group)
+    rollout_routes.add_routes(edit group)
   })
 
   router.background(planner.run)
+  router.background(rollout_planner.run)
   router.health("/healthz", () => true)
 }
 

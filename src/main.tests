@@ -5,8 +5,8 @@ import server/access_test { Customer }
 import server/request_search
 import server/scenarios { TestClient, checkpoint, move_clock }
 import ./scenes/village {
-  acknowledgment, device, log_in, proposal, register, restart, retune, set_role, sign_up,
-  with_server,
+  acknowledgment, device, log_in, proposal, register, restart, retune, rollout_of, set_role,
+  sign_up, with_server,
 }
 
 const status = `{"links":[],"has_uplink":true}`
@@ -38,6 +38,12 @@ fn carry_out_restart(admin: TestClient, roof: TestClient) {
   expect roof.post("/device/changes/{id}/report", report.finish()).status() == 204
 }
 
+// It leaves none open, since that would keep the next from being proposed.
+fn try_rollout(admin: TestClient, router: Str) {
+  made = admin.post("/rollouts", rollout_of([router]))
+  _ = admin.post("/changes/{made.text_at("changes.0.id")}/cancel", "")
+}
+
 // A resident with two routers. If a test can't make a route work, send that route a request here.
 fn set_up_household(name: Str) -> Customer {
   (admin, owner, spare) = (log_in("admin"), sign_up(name), log_in(name))
@@ -47,6 +53,7 @@ fn set_up_household(name: Str) -> Customer {
   prepare_retune(admin, roof, device(register(admin, "shed-{name}", name, is_gateway: true)))
   carry_out_restart(admin, roof)
   _ = admin.post("/changes", proposal(retune("roof-{name}", "shed-{name}")))
+  try_rollout(admin, "shed-{name}")
 
   Customer {
     people: [owner, roof],
@@ -60,6 +67,7 @@ fn set_up_household(name: Str) -> Customer {
       "/preview",
       "/visits",
       "/changes/*",
+      "/rollouts/*",
     ],
     leavers: [(spare, spare.new_request("POST", "/logout", ""))],
   }

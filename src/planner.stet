@@ -10,12 +10,13 @@ import ./reality { acts_in }
 import ./rooftops { Rooftop }
 import ./slots
 import ./state { database, State }
+import ./waves { Forecast }
 
 pub fn run() {
   jobs.when_due(
     database,
     state => state.changes.times(it => it.review_at),
-    (state, tx, id) => { _ = review(edit state, tx, id) },
+    (state, tx, id) => { _ = review_alone(edit state, tx, id) },
   )
 }
 
@@ -31,9 +32,21 @@ spec fn is_still_to_come(state: State, id: Text, now: Moment) -> Bool {
   not (time_of(state, id) is some(switch_at) and switch_at <= now)
 }
 
-// Returns the impact that it went by.
-pub fn review(edit state: State, tx: Tx, id: Str) -> Impact {
+pub fn review_alone(edit state: State, tx: Tx, id: Str) -> Impact {
   claim is_safe(state, id, tx.now)
+
+  var forecast = Forecast(state.network(tx.now))
+  review(edit state, tx, id, edit forecast)
+}
+
+// Returns the impact that it went by. Reading the network is most of the work, so reviews that are
+// made together share a forecast.
+pub fn review(edit state: State, tx: Tx, id: Str, edit forecast: Forecast) -> Impact {
+  claim identical(forecast.network, old forecast.network)
+  claim if identical(forecast.network.roster.survey, (old state).survey(tx.now)) {
+    is_safe(state, id, tx.now)
+  }
+
   claim state.changes.differs_only_at(old state.changes, id)
 
   // It never takes another change's time.
@@ -61,14 +74,14 @@ pub fn review(edit state: State, tx: Tx, id: Str) -> Impact {
     change.start_over(tx.now)
   }
 
-  impact = state.impact(change.proposal.action, tx.now)
+  impact = state.impact_on(forecast.network, change.proposal.action)
   was_open = change.is_open()
   change.review(impact, times_taken(state, tx.now, id), tx.now)
   if was_open and change.stage is :ended(plan, _) {
     note_lost_routers(edit state, id, plan, tx.now)
   }
 
-  state.changes.put(id, change)
+  if state.changes.read(id, saved => saved == change) != true { state.changes.put(id, change) }
   impact
 }
 
@@ -139,7 +152,9 @@ fn review_imminent(edit state: State, tx: Tx, router: Str) {
       }
     }
 
-    if state.change(id).proposal.action.actors().has(router) { _ = review(edit state, tx, id) }
+    if state.change(id).proposal.action.actors().has(router) {
+      _ = review_alone(edit state, tx, id)
+    }
   }
 }
 

@@ -6,12 +6,13 @@ import ./actions { Action }
 import ./backups
 import ./changes { Change }
 import ./network { Impact, Network }
-import ./rooftops { Rooftop }
+import ./rollouts { Rollout }
+import ./rooftops { Rooftop, RouterName }
 import ./survey { Survey }
 
 const max_routers = 5_000
 const max_open_changes = 100
-const review_interval = 1m
+pub const review_interval = 1m
 
 pub data RooftopIndexes { owner_id: store.Index<Text>, lost_in_change: store.Index<Text> }
 
@@ -26,24 +27,39 @@ pub data ChangeIndexes {
   open: store.Index<Text>,
   review_at: store.Due,
   switch_at: store.Index<Moment>,
+  rollout: store.Index<Text>,
+  open_in_rollout: store.Index<Text>,
 }
 
 pub ChangeIndexes is store.Indexes<Text, Change> {
   fn add_keys(edit self, id: Text, change: Change) {
     if change.is_open() {
       @open.add(id)
-      @review_at.add(change.reviewed_at + review_interval)
+      if change.rollout is some(rollout) {
+        @open_in_rollout.add(rollout)
+      } else {
+        @review_at.add(change.reviewed_at + review_interval)
+      }
     }
+
+    if change.rollout is some(rollout) { @rollout.add(rollout) }
 
     // No two changes can be saved with the same slot, so no two routers restart together.
     if change.plan() is some(plan) { @switch_at.add_unique(plan.slot.switch_at) }
   }
 }
 
+pub data RolloutIndexes { review_at: store.Due }
+
+pub RolloutIndexes is store.Indexes<Text, Rollout> {
+  fn add_keys(edit self, _id: Text, rollout: Rollout) { @review_at.add(rollout.review_at) }
+}
+
 pub type State {
   // A rooftop's key is its router's name.
   pub rooftops: store.Table<Text, Rooftop, store.InMemory, RooftopIndexes> = store.Table(),
   pub changes: store.Table<Text, Change, store.InMemory, ChangeIndexes> = store.Table(),
+  pub rollouts: store.Table<Text, Rollout, store.InMemory, RolloutIndexes> = store.Table(),
 }
 
 pub State is store.Tables
@@ -58,6 +74,30 @@ pub fn State.rooftop(self, name: Str) -> Rooftop {
 // For an id that has just been saved or looked up.
 pub fn State.change(self, id: Str) -> Change { @changes.get(id) else panic("the change is saved") }
 
+pub fn State.rollout(self, id: Str) -> Rollout {
+  @rollouts.get(id) else panic("the rollout is saved")
+}
+
+// The router that a saved change names. Unlike `State.change`, this doesn't copy its plan.
+pub fn State.router_of(self, id: Str) -> RouterName {
+  @changes.read(id, change => RouterName(change.proposal.action.router()))
+    else panic("the change is saved")
+}
+
+// The ids of the rollouts that have a restart open.
+pub fn State.unfinished_rollouts(self) -> List<Text> {
+  reviewed = @rollouts.all_by(it => it.review_at.index).keys()
+  reviewed.filter(id => @changes.count_by(it => it.open_in_rollout, id) > 0)
+}
+
+pub fn State.open_restarts(self, rollout: Str) -> List<Text> {
+  @changes.all_with_key(it => it.open_in_rollout, rollout).keys()
+}
+
+pub fn State.pending_restarts(self, rollout: Str) -> List<Text> {
+  @open_restarts(rollout).filter(id => @changes.read(id, change => change.is_pending()) == true)
+}
+
 pub spec fn State.survey(self, now: Moment) -> Survey {
   Survey { rooftops: @rooftops.entries(), now }
 }
@@ -71,7 +111,12 @@ pub fn State.network(self, now: Moment) -> Network {
 pub fn State.impact(self, action: Action, now: Moment) -> Impact {
   claim result.misses_nobody(@survey(now), action)
 
-  current = @network(now)
+  @impact_on(@network(now), action)
+}
+
+pub fn State.impact_on(self, current: Network, action: Action) -> Impact {
+  claim result.misses_nobody(current.roster.survey, action)
+
   var impact = current.impact(action)
   if action is :restart(_) {
     impact.restarting_backups = backups.still_restarting(self, current, action, impact)
@@ -94,7 +139,8 @@ pub State is saved_state.Stored {
   keeps_members = true
 
   fn rules(before: State, after: State, edit tx: Tx) {
-    State { rooftops, changes } = after  // A new table won't compile until it's listed here.
+    // A new table won't compile until it's listed here.
+    State { rooftops, changes, rollouts: _ } = after
 
     // Other rows refer to a router by its name, so that must never pass to another roof.
     are_kept = rooftops.all_changes(before.rooftops, (_, _, new) => new is not none)
@@ -118,7 +164,7 @@ pub State is saved_state.Stored {
 
     // Approvals and acknowledgments are for what was proposed.
     is_as_proposed = changes.all_changes(before.changes, (_, was, now) => {
-      was is none or was?.proposal == now?.proposal
+      was is none or (was?.proposal == now?.proposal and was?.rollout == now?.rollout)
     })
 
     kept_proposals = tx.keeps_rule("a proposal is never edited or removed", is_as_proposed)
@@ -145,7 +191,8 @@ pub State is saved_state.Stored {
 
     tx.guard_rule(
       "the number of open changes is limited",
-      changes.all_by(it => it.open).count() <= max_open_changes,
+      changes.all_by(it => it.open).count() - changes.all_by(it => it.open_in_rollout).count()
+        <= max_open_changes,
       message: "Too many changes are open.",
     )
   }

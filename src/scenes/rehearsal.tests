@@ -4,9 +4,9 @@
 import json
 import random
 import time
-import server/scenarios { checkpoint, wait }
+import server/scenarios { wait }
 import ./valley { Valley }
-import ./village { Village, restart, retune, routers_at, with_village }
+import ./village { Village, now, restart, retune, routers_at, with_village }
 
 // A restart of `router`, or a retune of its link to `peer`.
 data Job {
@@ -34,8 +34,6 @@ data Rehearsal {
   check_ins: List<(Text, Moment)> = [],
   clear_rounds: Int = 0,  // how many more rounds lose no check-in
 }
-
-fn now() -> Moment { Moment.from_ms(checkpoint().at) }
 
 fn Rehearsal.new(take town: Village, seed: Int) -> Rehearsal {
   var rng = random.new(seed)

@@ -1,7 +1,9 @@
 // Helpers for the scenes, which run the real server on a simulated network, disk and clock.
 import json
-import server/scenarios { Reply, TestClient, anonymous, as_user, wait }
+import time
+import server/scenarios { Reply, TestClient, anonymous, as_user, checkpoint, wait }
 import ../main
+import ../samples { monday }
 
 pub fn with_server(scene: fn()) {
   scenarios.run(
@@ -221,4 +223,85 @@ pub fn Village.pass_until_released(self, id: Str) {
 // The routers in a list of objects, with spaces between them.
 pub fn routers_at(reply: Reply, path: Str) -> Text {
   List.filled_by(reply.int_at("{path}.size"), at => reply.text_at("{path}.{at}.router")).join(" ")
+}
+
+pub const star: List<(Str, Str)> = [
+  ("tower", "a"),
+  ("tower", "b"),
+  ("tower", "c"),
+  ("tower", "d"),
+  ("tower", "e"),
+  ("tower", "f"),
+]
+
+pub fn rollout_of(routers: List<Text>, wave_size: Int = 20) -> Text {
+  json.object()
+    .put("reason", "firmware")
+    .put("routers", routers)
+    .put("wave_size", wave_size)
+    .finish()
+}
+
+// Returns the rollout's id.
+pub fn Village.roll_out(self, routers: List<Text>, wave_size: Int = 20) -> Text {
+  @vera.post("/rollouts", rollout_of(routers, wave_size)).text_at("id")
+}
+
+pub fn Village.watch(self, rollout: Str) -> Reply { @cora.get("/rollouts/{rollout}") }
+
+data ShownRestart { id: Text, router: Text, status: Text, time: Text }
+
+fn Village.restarts(self, rollout: Str) -> List<ShownRestart> {
+  shown = json.parse(@watch(rollout).body)
+  shown.at("changes").items().map(change => ShownRestart {
+    id: change.at("id").text(),
+    router: change.at("proposal").at("action").at("router").text(),
+    status: change.at("status").text(),
+    time: if change.at("switch_at").opt_text() is some(text) { clock_time(text) } else { "none" },
+  })
+}
+
+// The id of that router's change.
+pub fn Village.restart_in(self, rollout: Str, router: Str) -> Text {
+  @restarts(rollout).first_where(each => each.router == router)?.id
+    else panic("it's in the rollout")
+}
+
+// Such as "a 10:15, b none".
+pub fn Village.times(self, rollout: Str) -> Text {
+  @restarts(rollout).map(each => "{each.router} {each.time}").join(", ")
+}
+
+pub fn Village.statuses(self, rollout: Str) -> Text {
+  @restarts(rollout).map(each => each.status).join(" ")
+}
+
+// By the clock in Catalonia.
+fn clock_time(written: Str) -> Text {
+  moment = time.parse(written) else panic("it's a time")
+  time.format(moment + 1h)[11..16]
+}
+
+pub fn now() -> Moment { Moment.from_ms(checkpoint().at) }
+
+// On each minute up to that time, every router that's on checks in, acknowledges what it's asked
+// to, and reports this outcome. Returns the go-aheads that were given, such as "a 10:15, b 10:30".
+pub fn Village.run_until(self, hour: Int, minute: Int, outcome: Str = "applied") -> Text {
+  var go_aheads = Set<Text>()
+  while now() < monday + 1h * (hour - 10) + 1m * minute {
+    wait((now() + 1ms).round_up(1m) - now())
+    for name, _ in @devices {
+      if @switched_off.has(name) { continue }
+      reply = @check_in(name)
+      for at, order in orders_in(reply) {
+        id = reply.text_at("instructions.{at}.change")
+        switch_at = reply.text_at("instructions.{at}.switch_at")
+        if order == "acknowledge" { expect @acknowledge(name, reply, at).status() == 204 }
+        if order == "go" { go_aheads.add("{name} {clock_time(switch_at)}") }
+        if order == "report" { expect @report(name, id, outcome, switch_at).status() == 204 }
+      }
+    }
+  }
+
+  go_aheads.keys().sorted().join(", ")
 }

@@ -1,0 +1,67 @@
+// The routes by which a restart is rolled out to many routers.
+import error
+import json { Json }
+import server/http { Created, Reply, Request, Response }
+import server/verbs { Verbs }
+import ./access { Volunteer }
+import ./actions { Action, Restart }
+import ./changes { Change, Proposal }
+import ./impact_routes
+import ./pages { PageQuery }
+import ./rollout_planner
+import ./rollout_views { Details, Summary, status_of }
+import ./rollouts { Rollout, WaveSize }
+import ./rooftops { Label, RouterName }
+import ./state { database }
+
+pub fn add_routes(edit router: http.Router<Text>) {
+  router.write("POST /rollouts", propose)
+  router.read("GET /rollouts", list)
+  router.read("GET /rollouts/:id", show)
+}
+
+type Routers = List<RouterName>
+  where 1 <= it.size <= 500, "must name 1 to 500 routers",
+    Set.of(it).size == it.size, "can't name a router twice"
+
+data NewRollout is Json { reason: Label, routers: Routers, wave_size: WaveSize = 20 }
+
+fn propose(by: Volunteer, request: Request, new: NewRollout) -> Response {
+  NewRollout { reason, routers, wave_size } = new
+  restarts = routers.map(router => Action.restart(Restart { router }))
+  database.write(request, by.caller, (state, tx) => {
+    for action in restarts { impact_routes.check_actors(state, action) }
+    if state.unfinished_rollouts().any(other => status_of(state, other).is_open()) {
+      fail error.conflict("another rollout is running or halted", code: "rollout_open")
+    }
+
+    (id, proposer_id) = (tx.new_id(), tx.user_id)
+    state.rollouts.insert(id, Rollout { reason, proposer_id, wave_size, review_at: tx.now })
+    for action in restarts {
+      proposal = Proposal { action, reason, proposer_id, at: tx.now }
+      state.changes.insert(tx.new_id(), Change(proposal, rollout: id))
+    }
+
+    rollout_planner.review(edit state, tx, id)
+    Created(Details(state, id, tx.now)).respond()
+  })
+}
+
+data RolloutPage { rollouts: List<Summary>, next: Text? }
+RolloutPage is Json { writes_null = true }
+
+fn list(_: Volunteer, request: Request, query: PageQuery) -> RolloutPage {
+  database.read(request, state => {
+    newest_first = state.rollouts.all().reversed()
+    page = newest_first.page(query.from, query.limit, (id, _) => Summary(state, id))
+    RolloutPage { rollouts: page.items, next: page.next }
+  })
+}
+
+fn show(_: Volunteer, request: Request, id: Str) -> Details {
+  now = Clock.now()
+  database.read(request, state => {
+    if not state.rollouts.has(id) { fail error.not_found() }
+    Details(state, id, now)
+  })
+}

@@ -1,0 +1,11 @@
+// Restarts of many routers that were proposed together. Each is a Change, which names its rollout.
+import ./rooftops { Label }
+
+pub type WaveSize = Int where 1 <= it <= 50
+
+pub data Rollout {
+  reason: Label,
+  proposer_id: Text,
+  wave_size: WaveSize,
+  review_at: Moment?,  // It's none once a review has found no restart open.
+}
