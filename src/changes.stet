@@ -23,6 +23,11 @@ pub data Approval { coordinator_id: Text, households: List<Text>, at: Moment }
 pub type Outcome = applied | fell_back | skipped
 pub data Report { router: Text, outcome: Outcome }
 
+// What a change's rollout says of it. The defaults are for a change that has none.
+pub data Terms {
+  is_held: Bool = false,  // It may keep its time, but can't be released at present.
+}
+
 pub type Change {
   pub readonly proposal: Proposal,
   pub readonly approval: Approval? = none,
@@ -100,6 +105,9 @@ pub fn Change.is_open(self) -> Bool { not (@stage is :ended(_, _) | :canceled) }
 
 // Whether it has yet to be released.
 pub fn Change.is_pending(self) -> Bool { @stage is :waiting | :preparing(_) }
+
+// Whether its routers may have a go-ahead, or be acting on one.
+pub fn Change.is_under_way(self) -> Bool { @stage is :released(_) | :recalled(_) }
 
 pub fn Change.can_be_stopped(self, now: Moment) -> Bool {
   @is_pending() or (@stage is :released(plan) and now < plan.slot.switch_at)
@@ -184,8 +192,14 @@ pub spec fn Change.is_going_ahead(self, now: Moment) -> Bool {
 }
 
 // Moves the change on, given what it would do to the network as that is now. `taken` has the
-// switching times of the other changes.
-pub fn Change.review(edit self, impact: Impact, taken: [Moment], now: Moment) {
+// switching times of the other changes, apart from any that it may share.
+pub fn Change.review(
+  edit self,
+  impact: Impact,
+  taken: [Moment],
+  now: Moment,
+  terms: Terms = Terms {},
+) {
   claim if @stage is :released(plan) and now < plan.slot.switch_at { @wrongs_nobody(plan, impact) }
   claim every survey: Survey {
     if @is_going_ahead(now) and impact.misses_nobody(survey, @proposal.action) {
@@ -210,7 +224,7 @@ pub fn Change.review(edit self, impact: Impact, taken: [Moment], now: Moment) {
     }
   }
 
-  previous = replace(edit @stage, @next_stage(impact, taken, now))
+  previous = replace(edit @stage, @next_stage(impact, taken, now, terms))
   if edit @stage is :preparing(plan) { plan.excuse_unaffected(impact) }
 
   // A rollout is reviewed as a whole, so its restarts needn't all be saved again every minute.
@@ -221,12 +235,12 @@ pub fn Change.review(edit self, impact: Impact, taken: [Moment], now: Moment) {
   }
 }
 
-fn Change.next_stage(self, impact: Impact, taken: [Moment], now: Moment) -> Stage {
+fn Change.next_stage(self, impact: Impact, taken: [Moment], now: Moment, terms: Terms) -> Stage {
   match @stage {
     :waiting => @new_attempt(impact, taken, now) else :waiting
     :preparing(plan) if now > plan.slot.release_by() =>
       @new_attempt(impact, taken, now) else :waiting
-    :preparing(plan) if @is_ready(plan, impact, now) => :released(plan)
+    :preparing(plan) if not terms.is_held and @is_ready(plan, impact, now) => :released(plan)
 
     // If there's no better plan, this one keeps its slot, since the trouble may pass. It often
     // does, when it's only the change before this one that has taken some links down.
@@ -256,8 +270,21 @@ fn Change.should_retry(self) -> Bool {
 fn Change.new_attempt(self, impact: Impact, taken: [Moment], now: Moment) -> Stage? {
   claim result is none | some(:preparing(_))
 
-  if @needs_approval(impact) or not impact.restarting_backups.is_empty() { return none }
+  if not @can_be_planned(impact) { return none }
   :preparing(try plans.draw_up(@proposal.action, impact, taken + @skipped_times, now))
+}
+
+fn Change.can_be_planned(self, impact: Impact) -> Bool {
+  not @needs_approval(impact) and impact.restarting_backups.is_empty()
+}
+
+// Those of these times that a review could give it if they weren't taken. There are none unless it
+// needs a new one.
+pub fn Change.usable_times(self, times: [Moment], impact: Impact, now: Moment) -> List<Moment> {
+  needs_time = @stage is :waiting
+    or (@stage is :preparing(plan) and (now > plan.slot.release_by() or not fits(plan, impact)))
+  if not needs_time or not @can_be_planned(impact) { return [] }
+  plans.suitable(times, impact, now).filter(time => not @skipped_times.has(time))
 }
 
 // Returns false if it's too late.

@@ -2,12 +2,12 @@
 import server/jobs
 import server/saved_state { Tx }
 import ./access
-import ./changes { Change }
+import ./changes { Change, Terms }
 import ./instructions { Instruction }
-import ./network { Impact }
+import ./network { Impact, Network }
 import ./plans { Plan }
 import ./reality { acts_in }
-import ./rooftops { Rooftop }
+import ./rooftops { Rooftop, RouterName }
 import ./slots
 import ./state { database, State }
 import ./waves { Forecast }
@@ -26,6 +26,10 @@ spec fn time_of(state: State, id: Text) -> Moment? { state.changes.row(id)?.plan
 spec fn is_safe(state: State, id: Text, now: Moment) -> Bool {
   change = state.changes.row(id) else return false
   not change.is_going_ahead(now) or change.is_harmless(state.survey(now))
+}
+
+spec fn are_in_one_rollout(state: State, id: Text, other: Text) -> Bool {
+  state.changes.row(id)?.rollout is some(rollout) and state.changes.row(other)?.rollout == rollout
 }
 
 spec fn is_still_to_come(state: State, id: Text, now: Moment) -> Bool {
@@ -49,9 +53,11 @@ pub fn review(edit state: State, tx: Tx, id: Str, edit forecast: Forecast) -> Im
 
   claim state.changes.differs_only_at(old state.changes, id)
 
-  // It never takes another change's time.
+  // It never takes another change's time, unless they're in the same rollout.
   claim if time_of(state, id) is some(switch_at) and switch_at != time_of(old state, id) {
-    every other: Text { other == id or time_of(state, other) != switch_at }
+    every other: Text {
+      other == id or time_of(state, other) != switch_at or are_in_one_rollout(state, id, other)
+    }
   }
 
   claim if is_still_to_come(old state, id, tx.now) {
@@ -75,14 +81,76 @@ pub fn review(edit state: State, tx: Tx, id: Str, edit forecast: Forecast) -> Im
   }
 
   impact = state.impact_on(forecast.network, change.proposal.action)
+  terms = Terms { is_held: is_held(state, change, edit forecast, tx.now) }
+  var taken = times_taken(state, tx.now, id)
+  if change.rollout is some(rollout) {
+    times = change.usable_times(taken, impact, tx.now)
+    wave = first_wave_to_join(state, rollout, id, times, edit forecast)
+    taken.retain(time => time != wave)
+  }
+
   was_open = change.is_open()
-  change.review(impact, times_taken(state, tx.now, id), tx.now)
+  change.review(impact, taken, tx.now, terms)
   if was_open and change.stage is :ended(plan, _) {
     note_lost_routers(edit state, id, plan, tx.now)
   }
 
   if state.changes.read(id, saved => saved == change) != true { state.changes.put(id, change) }
   impact
+}
+
+// The first of these times that the restart may share with all that have it.
+fn first_wave_to_join(
+  state: State,
+  rollout: Str,
+  id: Str,
+  times: [Moment],
+  edit forecast: Forecast,
+) -> Moment? {
+  wave_size = state.rollout(rollout).wave_size
+  for time in Set.of(times) {
+    var wave = state.changes_at(time)
+    wave.push_unique(id)
+    if wave.size <= wave_size
+        and wave.all(each => state.rollout_of(each) == rollout)
+        and forecast.can_share_time(wave.map(each => state.router_of(each))) {
+      return time
+    }
+  }
+
+  none
+}
+
+// Whether it's due for release, but can't go with the restarts that are under way at its time.
+fn is_held(state: State, change: Change, edit forecast: Forecast, now: Moment) -> Bool {
+  :preparing(plan) = change.stage else return false
+  if change.rollout is none or now < plan.slot.opens_at() { return false }
+
+  own = RouterName(change.proposal.action.router())
+  not forecast.can_share_time(routers_under_way(state, plan.slot.switch_at) + [own])
+}
+
+// A recalled restart counts, since its router may not have heard.
+fn routers_under_way(state: State, switch_at: Moment) -> List<RouterName> {
+  ids = state.changes.all_with_key(it => it.under_way_at, switch_at).keys()
+  ids.map(id => state.router_of(id))
+}
+
+// Recalls the wave that's about to switch, if its restarts can no longer share their time.
+pub fn recall_unsafe_wave(edit state: State, edit forecast: Forecast, now: Moment) {
+  coming = state.changes.all_by(it => it.under_way_at).after(now).through(now + slots.notice).keys()
+  if forecast.can_share_time(coming.map(id => state.router_of(id))) { return }
+  for id in coming {
+    _ = state.changes.update(id, change => change.start_over(now))
+  }
+}
+
+// The order in which changes get times. No confirmed route is farthest, and equals go by name.
+pub fn farthest_first(state: State, network: Network, ids: [Text]) -> List<Text> {
+  ids.sorted_by(id => {
+    router = state.router_of(id)
+    (-(network.hops_of(router) else network.roster.nodes.size), router)
+  })
 }
 
 // Whether a retune that may have changed one of its links has ended since its last review.
@@ -143,7 +211,16 @@ fn review_imminent(edit state: State, tx: Tx, router: Str) {
     if is_about_to_act(state, router, id, tx.now) { is_safe(state, id, tx.now) }
   }
 
-  ids = imminent(state, tx.now)
+  wave = imminent(state, tx.now)
+  acts = wave.any(id => {
+    state.changes.read(id, change => change.proposal.action.actors().has(router)) == true
+  })
+
+  if not acts { return }
+
+  // They're all reviewed, so that those that have missed their time get new ones in order.
+  var forecast = Forecast(state.network(tx.now))
+  ids = farthest_first(state, forecast.network, wave)
   for done, id in ids {
     invariant every later in ids { is_still_to_come(state, later, tx.now) }
     invariant every other: Text {
@@ -152,10 +229,10 @@ fn review_imminent(edit state: State, tx: Tx, router: Str) {
       }
     }
 
-    if state.change(id).proposal.action.actors().has(router) {
-      _ = review_alone(edit state, tx, id)
-    }
+    _ = review(edit state, tx, id, edit forecast)
   }
+
+  recall_unsafe_wave(edit state, edit forecast, tx.now)
 }
 
 fn imminent(state: State, now: Moment) -> List<Text> {

@@ -21,17 +21,27 @@ pub fn draw_up(action: Action, impact: Impact, taken: [Moment], now: Moment) -> 
 
   if not impact.unreachable(action).is_empty() { return none }
   hours = try Hours.of(copy impact.hours)
+  steps = steps_for(impact)
+  Plan { slot: slots.first_free(earliest(steps, now), hours, taken), steps }
+}
 
+fn steps_for(impact: Impact) -> List<Step> {
   // Routers with no confirmed route could be behind any of the others, so they come first.
   beyond_the_rest = (impact.affected.filter_map(each => each.hops).max() else 0) + 1
-  var steps = List<Step>()
-  for each in impact.affected {
-    steps.push(Step { router: each.router, hops: each.hops else beyond_the_rest })
-  }
+  impact.affected.map(each => Step { router: each.router, hops: each.hops else beyond_the_rest })
+}
 
+fn earliest(steps: [Step], now: Moment) -> Moment {
   distances = Set.of(steps.map(step => step.hops))
-  earliest = now + time_per_distance * distances.size + slots.notice
-  Plan { slot: slots.first_free(earliest, hours, taken), steps }
+  now + time_per_distance * distances.size + slots.notice
+}
+
+// Those of these switching times that `draw_up` could choose, if they weren't taken.
+pub fn suitable(times: [Moment], impact: Impact, now: Moment) -> List<Moment> {
+  first = earliest(steps_for(impact), now)
+  times.filter(
+    switch_at => switch_at >= first and impact.hours.has(Slot { switch_at }.local_hour())
+  )
 }
 
 pub fn Plan.step_of(self, router: Str) -> read Step? {

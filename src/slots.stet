@@ -1,4 +1,5 @@
-// When changes happen. Each has a quarter of an hour to itself, across the whole network.
+// When changes happen. Each change, or wave of a rollout, has a quarter of an hour to itself,
+// across the whole network.
 import time { Hour }
 import tzdata
 import zone

@@ -29,6 +29,8 @@ pub data ChangeIndexes {
   switch_at: store.Index<Moment>,
   rollout: store.Index<Text>,
   open_in_rollout: store.Index<Text>,
+  // the switching times of rollouts' restarts that are under way
+  under_way_at: store.Index<Moment>,
 }
 
 pub ChangeIndexes is store.Indexes<Text, Change> {
@@ -44,8 +46,12 @@ pub ChangeIndexes is store.Indexes<Text, Change> {
 
     if change.rollout is some(rollout) { @rollout.add(rollout) }
 
-    // No two changes can be saved with the same slot, so no two routers restart together.
-    if change.plan() is some(plan) { @switch_at.add_unique(plan.slot.switch_at) }
+    if change.plan() is some(plan) {
+      @switch_at.add(plan.slot.switch_at)
+      if change.rollout is not none and change.is_under_way() {
+        @under_way_at.add(plan.slot.switch_at)
+      }
+    }
   }
 }
 
@@ -82,6 +88,14 @@ pub fn State.rollout(self, id: Str) -> Rollout {
 pub fn State.router_of(self, id: Str) -> RouterName {
   @changes.read(id, change => RouterName(change.proposal.action.router()))
     else panic("the change is saved")
+}
+
+pub fn State.rollout_of(self, id: Str) -> Text? {
+  @changes.read(id, change => change.rollout) else panic("the change is saved")
+}
+
+pub fn State.changes_at(self, switch_at: Moment) -> List<Text> {
+  @changes.all_with_key(it => it.switch_at, switch_at).keys()
 }
 
 // The ids of the rollouts that have a restart open.
@@ -135,6 +149,13 @@ fn hands_hours_over(was: Rooftop, now: Rooftop) -> Bool {
   now.former_hours == recorded and now.hours == (was.former_hours.get(now.owner_id) else was.hours)
 }
 
+fn State.has_one_change_or_wave_at(self, switch_at: Moment) -> Bool {
+  ids = @changes_at(switch_at)
+  if ids.size <= 1 { return true }
+  rollout = @rollout_of(ids[0]) else return false
+  ids.size <= @rollout(rollout).wave_size and ids.all(id => @rollout_of(id) == rollout)
+}
+
 pub State is saved_state.Stored {
   keeps_members = true
 
@@ -182,6 +203,14 @@ pub State is saved_state.Stored {
     kept_by_coordinator =
       tx.keeps_rule("only a coordinator approves, in their own name", by_coordinator)
     proved require kept_by_coordinator
+
+    are_apart = changes.all_new_values(
+      before.changes,
+      change => change.plan()?.slot.switch_at,
+      switch_at => after.has_one_change_or_wave_at(switch_at else return true),
+    )
+
+    tx.guard_rule("only a wave of one rollout shares a time", are_apart)
 
     tx.guard_rule(
       "the number of routers is limited",

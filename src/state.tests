@@ -2,6 +2,7 @@
 // would notice if a rule were weakened or removed.
 import ./changes { Approval, Proposal }
 import ./network { Impact }
+import ./rollouts { Rollout }
 import ./samples { fork, monday, restart }
 
 // Returns whether the rules let `user_id` make this edit.
@@ -77,6 +78,8 @@ test "a proposal is never edited or removed" {
   other = Change(Proposal { ..before.change("0").proposal, action: restart("r1") })
   expect not is_allowed(before, "vera", state => state.changes.put("0", other))
   expect not is_allowed(before, "vera", state => state.changes.remove("0"))
+  adopted = Change(before.change("0").proposal, rollout: "one")
+  expect not is_allowed(before, "vera", state => state.changes.put("0", adopted))
 }
 
 test "only a coordinator approves, in their own name" {
@@ -91,16 +94,32 @@ test "only a coordinator approves, in their own name" {
   expect allowed == (user_id == "cora" and role is :coordinator)
 }
 
-// The index refuses this, and not a rule.
-test "no two changes are saved with the same time" {
+fn with_rollouts() -> State {
   var state = with_rooftops(1)
-  add_changes(edit state, 2)
-  var first = state.change("0"), second = state.change("1")
-  impact = Impact { ..fork(), affected: [] }
-  first.review(impact, [], monday)
-  state.changes.put("0", first)
+  for id in ["one", "two"] {
+    rollout = Rollout { reason: "firmware", proposer_id: "vera", wave_size: 2, review_at: monday }
+    state.rollouts.insert(id, rollout)
+  }
 
-  is_told = each(true, false)
-  second.review(impact, if is_told { [monday + 15m] } else { [] }, monday)
-  expect state.changes.has_conflict("1", second) == not is_told
+  state
+}
+
+// A restart at 10:15, in the rollout with that id unless it's "".
+fn planned_in(rollout: Str) -> Change {
+  proposal = Proposal { action: restart("r0"), reason: "firmware", proposer_id: "vera", at: monday }
+  var change = Change(proposal, if rollout == "" { none } else { rollout })
+  change.review(Impact { ..fork(), affected: [] }, [], monday)
+  change
+}
+
+fn may_share_time(rollouts: [Str]) -> Bool {
+  is_allowed(with_rollouts(), "vera", state => {
+    for at, rollout in rollouts { state.changes.insert("{at}", planned_in(rollout)) }
+  })
+}
+
+test "no two changes are saved with the same time, unless they're one wave" {
+  expect may_share_time([""]) and may_share_time(["one", "one"])
+  expect not may_share_time([each("", "one"), each("", "two")])
+  expect not may_share_time(["one", "one", "one"])
 }

@@ -305,3 +305,13 @@ pub fn Village.run_until(self, hour: Int, minute: Int, outcome: Str = "applied")
 
   go_aheads.keys().sorted().join(", ")
 }
+
+// These links, at 10:05 exactly.
+pub fn with_links_at_five_past(links: [(Str, Str)], scene: fn(edit Village)) {
+  with_links(links, town => {
+    _ = town.run_until(10, 5)
+    scene(edit town)
+  })
+}
+
+pub fn from_tower(routers: [Str]) -> List<(Str, Str)> { routers.map(router => ("tower", router)) }
