@@ -11,7 +11,7 @@ import ./impact_routes
 import ./pages { PageQuery }
 import ./planner
 import ./rooftops { Label }
-import ./state { database }
+import ./state { database, State }
 
 pub fn add_routes(edit router: http.Router<Text>) {
   router.write("POST /changes", propose)
@@ -74,7 +74,13 @@ fn show(_: Volunteer, request: Request, id: Str) -> Details {
 
 // The coordinator sends back the list that they read, so they can't approve one that has since
 // grown.
-data Consent is Json { households: List<Text> }
+pub data Consent is Json { households: List<Text> }
+
+pub fn Consent.known_households(self, state: State) -> Set<Text> {
+  are_known = @households.all(name => state.rooftops.has(name))
+  error.check(are_known, "a router is unknown", code: "unknown_router")
+  Set.of(@households)
+}
 
 fn approve(by: Coordinator, request: Request, id: Str, consent: Consent) -> Response {
   database.write(request, by, (state, tx) => {
@@ -82,16 +88,10 @@ fn approve(by: Coordinator, request: Request, id: Str, consent: Consent) -> Resp
     var change = error.found(state.changes.get(id))
     if not change.is_pending() { fail too_late() }
 
-    households = Set.of(consent.households).keys()
-    are_known = households.all(name => state.rooftops.has(name))
-    error.check(are_known, "a router is unknown", code: "unknown_router")
-
+    households = consent.known_households(state).keys()
     approval = Approval { coordinator_id: tx.user_id, households, at: tx.now }
     if not change.approve(approval, state.impact(change.proposal.action, tx.now)) {
-      fail error.conflict(
-        "it leaves out a household that would be cut off",
-        code: "incomplete_list",
-      )
+      fail incomplete_list()
     }
 
     state.changes.put(id, change)
@@ -110,6 +110,10 @@ fn cancel(by: Volunteer, request: Request, id: Str) -> Response {
   })
 }
 
-fn too_late() -> error.Error {
+pub fn incomplete_list() -> error.Error {
+  error.conflict("it leaves out a household that would be cut off", code: "incomplete_list")
+}
+
+pub fn too_late() -> error.Error {
   error.conflict("the change is past that stage", code: "too_late")
 }

@@ -1,7 +1,7 @@
 // What volunteers are shown of a change.
 import format
 import json { Json }
-import ./changes { Approval, Change, Proposal, Report }
+import ./changes { Change, Proposal, Report }
 import ./impact_routes { ImpactView }
 import ./network { Impact }
 import ./plans { Step }
@@ -45,9 +45,9 @@ pub type Obstacle =
   | common_hours
   | acknowledgments
 
-fn obstacles(change: Change, impact: Impact) -> List<Obstacle> {
+fn obstacles(state: State, change: Change, impact: Impact) -> List<Obstacle> {
   Obstacle.all.filter(obstacle => match obstacle {
-    :approval => change.needs_approval(impact)
+    :approval => change.needs_approval(impact, state.shared_list_of(change))
     :unreachable_routers => not impact.unreachable(change.proposal.action).is_empty()
     :restarting_backups => not impact.restarting_backups.is_empty()
     :common_hours => impact.hours.is_empty()
@@ -77,11 +77,19 @@ pub fn Summary.new(id: Str, change: Change) -> Summary {
   }
 }
 
+pub data ApprovalView { coordinator_id: Text, households: List<Text>, at: Moment }
+
+fn approval_of(state: State, change: Change) -> ApprovalView? {
+  approval = try change.approval
+  households = approval.households + state.shared_list_of(change).households.keys()
+  ApprovalView { coordinator_id: approval.coordinator_id, households, at: approval.at }
+}
+
 pub data Details {
   summary: format.Flat<Summary>,
   waiting_for: List<Obstacle> = [],
   impact: ImpactView? = none,
-  approval: Approval?,
+  approval: ApprovalView?,
   steps: List<Step>,
   reports: List<Report>,
 }
@@ -93,13 +101,13 @@ pub fn Details.new(state: State, id: Str, impact: Impact) -> Details {
   change = state.change(id)
   var details = Details {
     summary: format.Flat { value: Summary(id, change) },
-    approval: change.approval,
+    approval: approval_of(state, change),
     steps: change.plan()?.steps else [],
     reports: change.reports,
   }
 
   if change.is_pending() {
-    details.waiting_for = obstacles(change, impact)
+    details.waiting_for = obstacles(state, change, impact)
     details.impact = ImpactView(state, change.proposal.action, impact)
   }
 

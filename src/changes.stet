@@ -17,14 +17,23 @@ pub type Stage =
 
 pub data Proposal { action: Action, reason: Label, proposer_id: Text, at: Moment }
 
-// `households` names each by its router.
-pub data Approval { coordinator_id: Text, households: List<Text>, at: Moment }
+// `households` names each by its router. A rollout's approval leaves that empty and has the id of
+// a SharedList, since 500 restarts would otherwise each save up to 5,000 names.
+pub data Approval {
+  coordinator_id: Text,
+  households: List<Text>,
+  at: Moment,
+  shared_list: Text? = none,
+}
+
+pub data SharedList { households: Frozen<Set<Text>> = Frozen.of(Set()) }
 
 pub type Outcome = applied | fell_back | skipped
 pub data Report { router: Text, outcome: Outcome }
 
 // What a change's rollout says of it. The defaults are for a change that has none.
 pub data Terms {
+  shared_list: SharedList = SharedList {},  // the one that its approval names
   is_held: Bool = false,  // It may keep its time, but can't be released at present.
 }
 
@@ -113,17 +122,21 @@ pub fn Change.can_be_stopped(self, now: Moment) -> Bool {
   @is_pending() or (@stage is :released(plan) and now < plan.slot.switch_at)
 }
 
-fn Approval.covers(self, households: [Text]) -> Bool {
-  claim result == every household in households { @households.has(household) }
-
-  listed = Set.of(@households)
-  households.all(household => listed.has(household))
+spec fn Approval.names(self, household: Text, list: SharedList) -> Bool {
+  @households.has(household) or list.households.has(household)
 }
 
-pub fn Change.needs_approval(self, impact: Impact) -> Bool {
+fn Approval.covers(self, households: [Text], list: SharedList) -> Bool {
+  claim result == every household in households { @names(household, list) }
+
+  listed = Set.of(@households)
+  households.all(household => listed.has(household) or list.households.has(household))
+}
+
+pub fn Change.needs_approval(self, impact: Impact, list: SharedList) -> Bool {
   bystanders = impact.bystanders(@proposal.action)
   if @approval is some(approval) {
-    not approval.covers(bystanders)
+    not approval.covers(bystanders, list)
   } else {
     not bystanders.is_empty()
   }
@@ -131,9 +144,14 @@ pub fn Change.needs_approval(self, impact: Impact) -> Bool {
 
 // Returns false if the approval leaves out a household that would be cut off.
 pub fn Change.approve(edit self, take approval: Approval, impact: Impact) -> Bool {
-  if not approval.covers(impact.bystanders(@proposal.action)) { return false }
+  if not approval.covers(impact.bystanders(@proposal.action), SharedList {}) { return false }
   @approval = approval
   true
+}
+
+// Each review checks that the list still has everyone.
+pub fn Change.approve_by_list(edit self, coordinator_id: Str, list_id: Str, at: Moment) {
+  @approval = Approval { coordinator_id, households: [], at, shared_list: list_id }
 }
 
 pub fn Change.withdraw_approval(edit self) { @approval = none }
@@ -144,13 +162,13 @@ fn fits(plan: Plan, impact: Impact) -> Bool {
   impact.affected.all(each => planned.has(each.router)) and impact.hours.has(plan.slot.local_hour())
 }
 
-fn Change.may_go_ahead(self, plan: Plan, impact: Impact) -> Bool {
-  claim if result { @wrongs_nobody(plan, impact) }
+fn Change.may_go_ahead(self, plan: Plan, impact: Impact, terms: Terms) -> Bool {
+  claim if result { @wrongs_nobody(plan, impact, terms.shared_list) }
   claim if result { has_every_end(plan, @proposal.action) }
 
   proof every_end_is_every_actor(plan, @proposal.action)
   fits(plan, impact)
-    and not @needs_approval(impact)
+    and not @needs_approval(impact, terms.shared_list)
     and impact.restarting_backups.is_empty()
     and not impact.has_silent_end(@proposal.action)
     and plan.is_acknowledged_by(impact.affected.map(each => each.router))
@@ -158,10 +176,10 @@ fn Change.may_go_ahead(self, plan: Plan, impact: Impact) -> Bool {
 }
 
 // What each affected household is owed, in its own terms.
-spec fn Change.wrongs_nobody(self, plan: Plan, impact: Impact) -> Bool {
+spec fn Change.wrongs_nobody(self, plan: Plan, impact: Impact, list: SharedList) -> Bool {
   impact.hours.has(plan.slot.local_hour()) and every mine in impact.affected {
     was_told = any step in plan.steps { step.router == mine.router and step.is_acknowledged }
-    was_listed = @approval is some(approval) and approval.households.has(mine.router)
+    was_listed = @approval is some(approval) and approval.names(mine.router, list)
     is_missing_end = mine.is_silent and is_end_in(@proposal.action, mine.router)
     was_told
       and not is_missing_end
@@ -170,14 +188,14 @@ spec fn Change.wrongs_nobody(self, plan: Plan, impact: Impact) -> Bool {
 }
 
 // Rules 1, 4, 5 and 8, for each router that may really be disturbed.
-pub spec fn Change.is_harmless(self, survey: Survey) -> Bool {
+pub spec fn Change.is_harmless(self, survey: Survey, list: SharedList) -> Bool {
   opaque
   plan = @plan() else return false
   action = @proposal.action
   every mine: Text {
     may_lose = may_lose_route(survey, action, mine)
     was_told = @acknowledged_time(mine) == plan.slot.switch_at
-    was_listed = @approval is some(approval) and approval.households.has(mine)
+    was_listed = @approval is some(approval) and approval.names(mine, list)
     if may_lose or acts_in(action, mine) {
       was_told
         and survey.accepts(mine, plan.slot.local_hour())
@@ -200,10 +218,13 @@ pub fn Change.review(
   now: Moment,
   terms: Terms = Terms {},
 ) {
-  claim if @stage is :released(plan) and now < plan.slot.switch_at { @wrongs_nobody(plan, impact) }
+  claim if @stage is :released(plan) and now < plan.slot.switch_at {
+    @wrongs_nobody(plan, impact, terms.shared_list)
+  }
+
   claim every survey: Survey {
     if @is_going_ahead(now) and impact.misses_nobody(survey, @proposal.action) {
-      @is_harmless(survey)
+      @is_harmless(survey, terms.shared_list)
     }
   }
 
@@ -237,15 +258,16 @@ pub fn Change.review(
 
 fn Change.next_stage(self, impact: Impact, taken: [Moment], now: Moment, terms: Terms) -> Stage {
   match @stage {
-    :waiting => @new_attempt(impact, taken, now) else :waiting
+    :waiting => @new_attempt(impact, taken, now, terms) else :waiting
     :preparing(plan) if now > plan.slot.release_by() =>
-      @new_attempt(impact, taken, now) else :waiting
-    :preparing(plan) if not terms.is_held and @is_ready(plan, impact, now) => :released(plan)
+      @new_attempt(impact, taken, now, terms) else :waiting
+    :preparing(plan) if @is_ready(plan, impact, now, terms) => :released(plan)
 
     // If there's no better plan, this one keeps its slot, since the trouble may pass. It often
     // does, when it's only the change before this one that has taken some links down.
-    :preparing(plan) if not fits(plan, impact) => @new_attempt(impact, taken, now) else @stage
-    :released(plan) if now < plan.slot.switch_at and not @may_go_ahead(plan, impact) =>
+    :preparing(plan) if not fits(plan, impact) =>
+      @new_attempt(impact, taken, now, terms) else @stage
+    :released(plan) if now < plan.slot.switch_at and not @may_go_ahead(plan, impact, terms) =>
       :recalled(plan)
     :released(plan) | :recalled(plan) if now >= plan.slot.ends_at() and @should_retry() => :waiting
     :released(plan) if now >= plan.slot.ends_at() => :ended(plan, was_recalled: false)
@@ -255,10 +277,11 @@ fn Change.next_stage(self, impact: Impact, taken: [Moment], now: Moment, terms: 
 }
 
 // Any unreachable router holds up a release, though only a silent end of a link recalls one.
-fn Change.is_ready(self, plan: Plan, impact: Impact, now: Moment) -> Bool {
+fn Change.is_ready(self, plan: Plan, impact: Impact, now: Moment, terms: Terms) -> Bool {
   now >= plan.slot.opens_at()
     and impact.unreachable(@proposal.action).is_empty()
-    and @may_go_ahead(plan, impact)
+    and not terms.is_held
+    and @may_go_ahead(plan, impact, terms)
 }
 
 // It's safe to try again only if every actor has said that it did nothing.
@@ -267,23 +290,29 @@ fn Change.should_retry(self) -> Bool {
     and @proposal.action.actors().all(router => @reports.has(Report { router, outcome: :skipped }))
 }
 
-fn Change.new_attempt(self, impact: Impact, taken: [Moment], now: Moment) -> Stage? {
+fn Change.new_attempt(self, impact: Impact, taken: [Moment], now: Moment, terms: Terms) -> Stage? {
   claim result is none | some(:preparing(_))
 
-  if not @can_be_planned(impact) { return none }
+  if not @can_be_planned(impact, terms) { return none }
   :preparing(try plans.draw_up(@proposal.action, impact, taken + @skipped_times, now))
 }
 
-fn Change.can_be_planned(self, impact: Impact) -> Bool {
-  not @needs_approval(impact) and impact.restarting_backups.is_empty()
+fn Change.can_be_planned(self, impact: Impact, terms: Terms) -> Bool {
+  not @needs_approval(impact, terms.shared_list) and impact.restarting_backups.is_empty()
 }
 
 // Those of these times that a review could give it if they weren't taken. There are none unless it
 // needs a new one.
-pub fn Change.usable_times(self, times: [Moment], impact: Impact, now: Moment) -> List<Moment> {
+pub fn Change.usable_times(
+  self,
+  times: [Moment],
+  impact: Impact,
+  now: Moment,
+  terms: Terms,
+) -> List<Moment> {
   needs_time = @stage is :waiting
     or (@stage is :preparing(plan) and (now > plan.slot.release_by() or not fits(plan, impact)))
-  if not needs_time or not @can_be_planned(impact) { return [] }
+  if not needs_time or not @can_be_planned(impact, terms) { return [] }
   plans.suitable(times, impact, now).filter(time => not @skipped_times.has(time))
 }
 

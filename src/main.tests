@@ -41,6 +41,7 @@ fn carry_out_restart(admin: TestClient, roof: TestClient) {
 // It leaves none open, since that would keep the next from being proposed.
 fn try_rollout(admin: TestClient, router: Str) {
   made = admin.post("/rollouts", rollout_of([router]))
+  _ = admin.post("/rollouts/{made.text_at("id")}/approve", `{"households":[]}`)
   _ = admin.post("/changes/{made.text_at("changes.0.id")}/cancel", "")
 }
 

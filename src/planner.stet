@@ -25,7 +25,8 @@ spec fn time_of(state: State, id: Text) -> Moment? { state.changes.row(id)?.plan
 // If the change is going ahead, then by the saved check-ins and hours, it harms nobody.
 spec fn is_safe(state: State, id: Text, now: Moment) -> Bool {
   change = state.changes.row(id) else return false
-  not change.is_going_ahead(now) or change.is_harmless(state.survey(now))
+  not change.is_going_ahead(now)
+    or change.is_harmless(state.survey(now), state.shared_list_of(change))
 }
 
 spec fn are_in_one_rollout(state: State, id: Text, other: Text) -> Bool {
@@ -81,10 +82,14 @@ pub fn review(edit state: State, tx: Tx, id: Str, edit forecast: Forecast) -> Im
   }
 
   impact = state.impact_on(forecast.network, change.proposal.action)
-  terms = Terms { is_held: is_held(state, change, edit forecast, tx.now) }
+  terms = Terms {
+    shared_list: state.shared_list_of(change),
+    is_held: is_held(state, change, edit forecast, tx.now),
+  }
+
   var taken = times_taken(state, tx.now, id)
   if change.rollout is some(rollout) {
-    times = change.usable_times(taken, impact, tx.now)
+    times = change.usable_times(taken, impact, tx.now, terms)
     wave = first_wave_to_join(state, rollout, id, times, edit forecast)
     taken.retain(time => time != wave)
   }
@@ -196,7 +201,8 @@ pub fn instruct(edit state: State, tx: Tx, router: Str) -> List<Instruction> {
   claim every told in result { is_for_saved_change(state, router, told, tx.now) }
   claim every told in result {
     if told.order is :go {
-      state.changes.row(told.change) is some(change) and change.is_harmless(state.survey(tx.now))
+      state.changes.row(told.change) is some(change)
+        and change.is_harmless(state.survey(tx.now), state.shared_list_of(change))
     }
   }
 

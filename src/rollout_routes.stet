@@ -3,9 +3,10 @@ import error
 import json { Json }
 import server/http { Created, Reply, Request, Response }
 import server/verbs { Verbs }
-import ./access { Volunteer }
+import ./access { Coordinator, Volunteer }
 import ./actions { Action, Restart }
-import ./changes { Change, Proposal }
+import ./change_routes { Consent, incomplete_list, too_late }
+import ./changes { Change, Proposal, SharedList }
 import ./impact_routes
 import ./pages { PageQuery }
 import ./rollout_planner
@@ -18,6 +19,11 @@ pub fn add_routes(edit router: http.Router<Text>) {
   router.write("POST /rollouts", propose)
   router.read("GET /rollouts", list)
   router.read("GET /rollouts/:id", show)
+
+  // An approval may name every router in the network.
+  router.with(http.Options { max_body: 1 << 20 }, group => {
+    group.write("POST /rollouts/:id/approve", approve)
+  })
 }
 
 type Routers = List<RouterName>
@@ -63,5 +69,30 @@ fn show(_: Volunteer, request: Request, id: Str) -> Details {
   database.read(request, state => {
     if not state.rollouts.has(id) { fail error.not_found() }
     Details(state, id, now)
+  })
+}
+
+fn approve(by: Coordinator, request: Request, id: Str, consent: Consent) -> Response {
+  database.write(request, by, (state, tx) => {
+    access.permit_approval(tx)
+    if not state.rollouts.has(id) { fail error.not_found() }
+    if not status_of(state, id).is_open() { fail too_late() }
+
+    households = consent.known_households(state)
+    if not rollout_views.bystanders(state, id, tx.now).all(name => households.has(name)) {
+      fail incomplete_list()
+    }
+
+    list_id = tx.new_id()
+    state.shared_lists.insert(list_id, SharedList { households: Frozen.of(households) })
+    for restart in state.pending_restarts(id) {
+      _ = state.changes.update(
+        restart,
+        change => change.approve_by_list(tx.user_id, list_id, tx.now),
+      )
+    }
+
+    rollout_planner.review(edit state, tx, id)
+    http.json_of(200, Details(state, id, tx.now))
   })
 }

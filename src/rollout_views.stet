@@ -42,7 +42,7 @@ pub fn Details.new(state: State, id: Str, now: Moment) -> Details {
 }
 
 // Everyone whom a restart lists that has yet to be released, by name.
-fn bystanders(state: State, id: Str, now: Moment) -> List<Text> {
+pub fn bystanders(state: State, id: Str, now: Moment) -> List<Text> {
   network = state.network(now)
   var listed = Set<Text>()
   for restart in state.pending_restarts(id) {

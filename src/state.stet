@@ -4,7 +4,7 @@ import server/store
 import ./access { Role }
 import ./actions { Action }
 import ./backups
-import ./changes { Change }
+import ./changes { Change, SharedList }
 import ./network { Impact, Network }
 import ./rollouts { Rollout }
 import ./rooftops { Rooftop, RouterName }
@@ -66,6 +66,7 @@ pub type State {
   pub rooftops: store.Table<Text, Rooftop, store.InMemory, RooftopIndexes> = store.Table(),
   pub changes: store.Table<Text, Change, store.InMemory, ChangeIndexes> = store.Table(),
   pub rollouts: store.Table<Text, Rollout, store.InMemory, RolloutIndexes> = store.Table(),
+  pub shared_lists: store.Table<Text, SharedList> = store.Table(),
 }
 
 pub State is store.Tables
@@ -92,6 +93,12 @@ pub fn State.router_of(self, id: Str) -> RouterName {
 
 pub fn State.rollout_of(self, id: Str) -> Text? {
   @changes.read(id, change => change.rollout) else panic("the change is saved")
+}
+
+// It's empty unless the change was approved along with its rollout.
+pub fn State.shared_list_of(self, change: Change) -> SharedList {
+  id = change.approval?.shared_list else return SharedList {}
+  @shared_lists.get(id) else panic("a list is never removed")
 }
 
 pub fn State.changes_at(self, switch_at: Moment) -> List<Text> {
@@ -161,7 +168,7 @@ pub State is saved_state.Stored {
 
   fn rules(before: State, after: State, edit tx: Tx) {
     // A new table won't compile until it's listed here.
-    State { rooftops, changes, rollouts: _ } = after
+    State { rooftops, changes, rollouts: _, shared_lists } = after
 
     // Other rows refer to a router by its name, so that must never pass to another roof.
     are_kept = rooftops.all_changes(before.rooftops, (_, _, new) => new is not none)
@@ -203,6 +210,13 @@ pub State is saved_state.Stored {
     kept_by_coordinator =
       tx.keeps_rule("only a coordinator approves, in their own name", by_coordinator)
     proved require kept_by_coordinator
+
+    are_as_approved = shared_lists.all_changes(before.shared_lists, (_, was, _) => {
+      was is none and tx.role >= Role.coordinator.rank
+    })
+
+    kept_lists = tx.keeps_rule("a coordinator's list is never edited or removed", are_as_approved)
+    proved require kept_lists
 
     are_apart = changes.all_new_values(
       before.changes,

@@ -123,3 +123,15 @@ test "no two changes are saved with the same time, unless they're one wave" {
   expect not may_share_time([each("", "one"), each("", "two")])
   expect not may_share_time(["one", "one", "one"])
 }
+
+test "only a coordinator saves a list, and nobody edits it" {
+  role = each(Role.volunteer, Role.coordinator)
+  var before = State {}
+  expect is_allowed(before, "cora", role, state => state.shared_lists.put("0", SharedList {}))
+    == (role is :coordinator)
+
+  before.shared_lists.put("0", SharedList {})
+  longer = SharedList { households: Frozen.of(Set.of(["farm"])) }
+  expect not is_allowed(before, "cora", role, state => state.shared_lists.put("0", longer))
+  expect not is_allowed(before, "cora", role, state => state.shared_lists.remove("0"))
+}

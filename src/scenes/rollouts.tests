@@ -1,8 +1,11 @@
-// Proposing a rollout, and watching it.
+// What people do with a rollout.
 import json
 import tasks
-import server/scenarios
-import ./village { proposal, restart, rollout_of, routers_at, star, with_links }
+import server/scenarios { power_loss, start }
+import ./village {
+  Village, log_in, proposal, restart, rollout_of, routers_at, set_role, star, with_links,
+  with_links_at_five_past,
+}
 
 test "a rollout gives each router an ordinary restart, and finishes with them" with scenarios {
   with_links(star, town => {
@@ -83,5 +86,76 @@ test "restarts get times farthest first, and then by name" with scenarios {
   with_links(star + [("f", "farm"), ("tower", "ghost"), ("ghost", "mas")], town => {
     id = town.roll_out(["b", "farm", "a", "mas"], 1)
     expect town.times(id) == "a 10:45, b 11:00, farm 10:30, mas 10:15"
+  })
+}
+
+fn with_mill_and_farm(scene: fn(edit Village, Str)) {
+  with_links_at_five_past(
+    [("tower", "mill"), ("tower", "farm"), ("mill", "a"), ("mill", "b")],
+    town => {
+      id = town.roll_out(["tower", "mill", "farm", "a", "b"])
+      scene(edit town, id)
+    },
+  )
+}
+
+test "one approval has to name everyone, and the far ends don't wait for it" with scenarios {
+  with_mill_and_farm((town, id) => {
+    expect routers_at(town.watch(id), "other_households") == "a b farm mill"
+    expect town.vera.post("/rollouts/{id}/approve", `{"households":[]}`).status() == 403
+    expect town.approve_rollout(id, ["castle"]).text_at("error") == "unknown_router"
+    refused = town.approve_rollout(id, ["a", "b", "mill"])
+    expect refused.status() == 409 and refused.text_at("error") == "incomplete_list"
+    expect town.times(id) == "a 10:15, b 10:15, farm 10:15, mill none, tower none"
+    for name in ["mill", "tower"] {
+      expect town.show(town.restart_in(id, name)).json_at("waiting_for") == `["approval"]`
+    }
+
+    expect town.approve_rollout(id, ["a", "b", "farm", "mill"]).body == town.watch(id).body
+    expect town.times(id) == "a 10:15, b 10:15, farm 10:15, mill 10:30, tower 10:45"
+
+    power_loss()
+    start([])
+    expect town.show(town.restart_in(id, "mill")).json_at("approval.households")
+      == `["a","b","farm","mill"]`
+    expect town.run_until(10, 41) == "a 10:15, b 10:15, farm 10:15, mill 10:30, tower 10:45"
+    expect routers_at(town.watch(id), "other_households") == ""
+    _ = town.run_until(10, 57)
+    expect town.approve_rollout(id, []).text_at("error") == "too_late"
+  })
+}
+
+test "a rollout's restart can be approved alone" with scenarios {
+  with_mill_and_farm((town, id) => {
+    expect town.approve(town.restart_in(id, "mill"), ["a", "b"]).text_at("rollout") == id
+    expect town.times(id) == "a 10:15, b 10:15, farm 10:15, mill 10:30, tower none"
+  })
+}
+
+test "a rollout's approval stands for all that it names, and for nobody else" with scenarios {
+  with_mill_and_farm((town, id) => {
+    _ = town.approve_rollout(id, ["a", "b", "farm", "mill"])
+    town.links.push(("mill", "farm"))
+    town.unlink("tower", "farm")
+    town.add_router("shed", "pau", ["tower"])
+    expect town.run_until(11, 0) == "a 10:15, b 10:15, farm 10:15, mill 10:30"
+    expect town.show(town.restart_in(id, "tower")).text_at("waiting_for.0") == "approval"
+  })
+}
+
+test "a second approval of a rollout leaves the released restarts with the first" with scenarios {
+  with_mill_and_farm((town, id) => {
+    _ = town.approve_rollout(id, ["a", "b", "farm", "mill"])
+    _ = town.run_until(10, 41)
+    expect town.approve_rollout(id, []).status() == 200
+    expect town.orders("tower") == "go"
+  })
+}
+
+test "a rollout's approval ends with its coordinator's role" with scenarios {
+  with_mill_and_farm((town, id) => {
+    _ = town.approve_rollout(id, ["a", "b", "farm", "mill"])
+    _ = set_role(log_in("admin"), "cora", "volunteer")
+    expect town.run_until(10, 45) == "a 10:15, b 10:15, farm 10:15"
   })
 }

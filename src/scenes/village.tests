@@ -247,6 +247,10 @@ pub fn Village.roll_out(self, routers: List<Text>, wave_size: Int = 20) -> Text 
   @vera.post("/rollouts", rollout_of(routers, wave_size)).text_at("id")
 }
 
+pub fn Village.approve_rollout(self, id: Str, households: List<Text>) -> Reply {
+  @cora.post("/rollouts/{id}/approve", json.object().put("households", households).finish())
+}
+
 pub fn Village.watch(self, rollout: Str) -> Reply { @cora.get("/rollouts/{rollout}") }
 
 data ShownRestart { id: Text, router: Text, status: Text, time: Text }
