@@ -36,7 +36,7 @@ pub fn permit_cancel(by: Volunteer, proposal: Proposal) {
 }
 
 // The route has tested its caller's role, but the proof of `State.rules` only knows the change's.
-pub fn permit_approval(tx: Tx) {
+pub fn permit_coordinator(tx: Tx) {
   if tx.role < coordinator_rank { fail error.forbidden() }
 }
 

@@ -84,7 +84,7 @@ pub fn Consent.known_households(self, state: State) -> Set<Text> {
 
 fn approve(by: Coordinator, request: Request, id: Str, consent: Consent) -> Response {
   database.write(request, by, (state, tx) => {
-    access.permit_approval(tx)
+    access.permit_coordinator(tx)
     var change = error.found(state.changes.get(id))
     if not change.is_pending() { fail too_late() }
 

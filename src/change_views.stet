@@ -44,6 +44,7 @@ pub type Obstacle =
   | restarting_backups
   | common_hours
   | acknowledgments
+  | rollout_halted
 
 fn obstacles(state: State, change: Change, impact: Impact) -> List<Obstacle> {
   Obstacle.all.filter(obstacle => match obstacle {
@@ -53,6 +54,7 @@ fn obstacles(state: State, change: Change, impact: Impact) -> List<Obstacle> {
     :common_hours => impact.hours.is_empty()
     :acknowledgments =>
       change.plan() is some(plan) and plan.steps.any(step => not step.is_acknowledged)
+    :rollout_halted => state.halts(change)
   })
 }
 

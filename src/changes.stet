@@ -35,6 +35,7 @@ pub data Report { router: Text, outcome: Outcome }
 pub data Terms {
   shared_list: SharedList = SharedList {},  // the one that its approval names
   is_held: Bool = false,  // It may keep its time, but can't be released at present.
+  is_halted: Bool = false,  // It can't have a time.
 }
 
 pub type Change {
@@ -168,6 +169,7 @@ fn Change.may_go_ahead(self, plan: Plan, impact: Impact, terms: Terms) -> Bool {
 
   proof every_end_is_every_actor(plan, @proposal.action)
   fits(plan, impact)
+    and not terms.is_halted
     and not @needs_approval(impact, terms.shared_list)
     and impact.restarting_backups.is_empty()
     and not impact.has_silent_end(@proposal.action)
@@ -228,6 +230,7 @@ pub fn Change.review(
     }
   }
 
+  claim if terms.is_halted { not @is_going_ahead(now) and @stage is not :preparing(_) }
   claim if @plan() is some(plan) and plan.slot != (old self).plan()?.slot {
     not taken.has(plan.slot.switch_at)
       and not @skipped_times.has(plan.slot.switch_at)
@@ -259,6 +262,7 @@ pub fn Change.review(
 fn Change.next_stage(self, impact: Impact, taken: [Moment], now: Moment, terms: Terms) -> Stage {
   match @stage {
     :waiting => @new_attempt(impact, taken, now, terms) else :waiting
+    :preparing(_) if terms.is_halted => :waiting
     :preparing(plan) if now > plan.slot.release_by() =>
       @new_attempt(impact, taken, now, terms) else :waiting
     :preparing(plan) if @is_ready(plan, impact, now, terms) => :released(plan)
@@ -298,7 +302,9 @@ fn Change.new_attempt(self, impact: Impact, taken: [Moment], now: Moment, terms:
 }
 
 fn Change.can_be_planned(self, impact: Impact, terms: Terms) -> Bool {
-  not @needs_approval(impact, terms.shared_list) and impact.restarting_backups.is_empty()
+  not terms.is_halted
+    and not @needs_approval(impact, terms.shared_list)
+    and impact.restarting_backups.is_empty()
 }
 
 // Those of these times that a review could give it if they weren't taken. There are none unless it

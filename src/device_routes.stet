@@ -8,6 +8,7 @@ import ./actions { Action }
 import ./changes { Change, Outcome, Report }
 import ./instructions { Instruction }
 import ./planner
+import ./rollout_planner
 import ./rooftops { CheckIn, Links }
 import ./state { database }
 
@@ -40,6 +41,7 @@ fn check_in(caller: SignedIn<Text>, request: Request, status: Status) -> Respons
     }
 
     state.rooftops.put(name, rooftop)
+    rollout_planner.end_overdue_restarts(edit state, tx)
     http.json_of(200, Orders { now: tx.now, instructions: planner.instruct(edit state, tx, name) })
   })
 }

@@ -85,6 +85,7 @@ pub fn review(edit state: State, tx: Tx, id: Str, edit forecast: Forecast) -> Im
   terms = Terms {
     shared_list: state.shared_list_of(change),
     is_held: is_held(state, change, edit forecast, tx.now),
+    is_halted: state.halts(change),
   }
 
   var taken = times_taken(state, tx.now, id)
@@ -126,13 +127,21 @@ fn first_wave_to_join(
   none
 }
 
-// Whether it's due for release, but can't go with the restarts that are under way at its time.
+// Whether it's due for release, but can't go with the restarts that are under way.
 fn is_held(state: State, change: Change, edit forecast: Forecast, now: Moment) -> Bool {
   :preparing(plan) = change.stage else return false
   if change.rollout is none or now < plan.slot.opens_at() { return false }
 
+  // The wave before ends just as this one's slot opens, and may turn out to have lost a router.
+  if not overdue_restarts(state, now).is_empty() { return true }
+
   own = RouterName(change.proposal.action.router())
   not forecast.can_share_time(routers_under_way(state, plan.slot.switch_at) + [own])
+}
+
+// The rollouts' restarts that are still under way, though their slot is over.
+pub fn overdue_restarts(state: State, now: Moment) -> List<Text> {
+  state.changes.all_by(it => it.under_way_at).through(now - slots.recovery).keys()
 }
 
 // A recalled restart counts, since its router may not have heard.
@@ -160,6 +169,7 @@ pub fn farthest_first(state: State, network: Network, ids: [Text]) -> List<Text>
 
 // Whether a retune that may have changed one of its links has ended since its last review.
 fn was_retuned_meanwhile(state: State, change: Change, now: Moment) -> Bool {
+  if change.proposal.action is :restart(_) { return false }
   by_time = state.changes.all_by(it => it.switch_at)
   ended = by_time.after(change.reviewed_at - slots.recovery).through(now - slots.recovery)
   ended.values().any(other => {

@@ -14,6 +14,8 @@ pub fn run() {
 }
 
 pub fn review(edit state: State, tx: Tx, id: Str) {
+  end_overdue_restarts(edit state, tx)
+
   var forecast = Forecast(state.network(tx.now))
   for restart in planner.farthest_first(state, forecast.network, state.open_restarts(id)) {
     _ = planner.review(edit state, tx, restart, edit forecast)
@@ -23,4 +25,29 @@ pub fn review(edit state: State, tx: Tx, id: Str) {
 
   next = if state.open_restarts(id).is_empty() { none } else { some(tx.now + review_interval) }
   _ = state.rollouts.update(id, rollout => { rollout.review_at = next })
+}
+
+// Halts their rollout if a router hasn't come back. No wave is released until this has run.
+pub fn end_overdue_restarts(edit state: State, tx: Tx) {
+  overdue = planner.overdue_restarts(state, tx.now)
+  if overdue.is_empty() { return }
+
+  var forecast = Forecast(state.network(tx.now))
+  for restart in overdue {
+    _ = planner.review(edit state, tx, restart, edit forecast)
+    lost = state.rooftops.all_with_key(it => it.lost_in_change, restart).keys()
+    if not lost.is_empty() and state.rollout_of(restart) is some(id) {
+      halt(edit state, id, lost, tx.now)
+    }
+  }
+}
+
+fn halt(edit state: State, id: Str, lost: [Text], now: Moment) {
+  _ = state.rollouts.update(id, rollout => {
+    rollout.halted_by = Set.of(rollout.halted_by + lost).keys().sorted()
+  })
+
+  for restart in state.open_restarts(id) {
+    _ = state.changes.update(restart, change => change.start_over(now))
+  }
 }

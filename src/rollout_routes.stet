@@ -19,6 +19,7 @@ pub fn add_routes(edit router: http.Router<Text>) {
   router.write("POST /rollouts", propose)
   router.read("GET /rollouts", list)
   router.read("GET /rollouts/:id", show)
+  router.write("POST /rollouts/:id/resume", resume)
 
   // An approval may name every router in the network.
   router.with(http.Options { max_body: 1 << 20 }, group => {
@@ -74,7 +75,7 @@ fn show(_: Volunteer, request: Request, id: Str) -> Details {
 
 fn approve(by: Coordinator, request: Request, id: Str, consent: Consent) -> Response {
   database.write(request, by, (state, tx) => {
-    access.permit_approval(tx)
+    access.permit_coordinator(tx)
     if not state.rollouts.has(id) { fail error.not_found() }
     if not status_of(state, id).is_open() { fail too_late() }
 
@@ -92,6 +93,20 @@ fn approve(by: Coordinator, request: Request, id: Str, consent: Consent) -> Resp
       )
     }
 
+    rollout_planner.review(edit state, tx, id)
+    http.json_of(200, Details(state, id, tx.now))
+  })
+}
+
+fn resume(by: Coordinator, request: Request, id: Str) -> Response {
+  database.write(request, by, (state, tx) => {
+    access.permit_coordinator(tx)
+    if not state.rollouts.has(id) { fail error.not_found() }
+    if status_of(state, id) is not :halted {
+      fail error.conflict("the rollout isn't halted", code: "not_halted")
+    }
+
+    _ = state.rollouts.update(id, rollout => rollout.halted_by.clear())
     rollout_planner.review(edit state, tx, id)
     http.json_of(200, Details(state, id, tx.now))
   })

@@ -9,7 +9,8 @@ import ./state { State }
 pub type Status = running | halted | finished | canceled
 
 pub fn status_of(state: State, id: Str) -> Status {
-  if state.changes.count_by(it => it.open_in_rollout, id) == 0 { :finished } else { :running }
+  if state.changes.count_by(it => it.open_in_rollout, id) == 0 { return :finished }
+  if state.rollout(id).is_halted() { :halted } else { :running }
 }
 
 pub fn Status.is_open(self) -> Bool { self is :running | :halted }
@@ -24,6 +25,7 @@ pub fn Summary.new(state: State, id: Str) -> Summary {
 pub data Details is Json {
   summary: format.Flat<Summary>,
   other_households: List<Household>,
+  halted_by: List<Text>,
   changes: List<change_views.Summary>,
 }
 
@@ -37,6 +39,7 @@ pub fn Details.new(state: State, id: Str, now: Moment) -> Details {
   Details {
     summary: format.Flat { value: Summary(state, id) },
     other_households: impact_routes.households(state, bystanders(state, id, now)),
+    halted_by: if status_of(state, id) is :halted { state.rollout(id).halted_by } else { [] },
     changes,
   }
 }

@@ -7,5 +7,8 @@ pub data Rollout {
   reason: Label,
   proposer_id: Text,
   wave_size: WaveSize,
-  review_at: Moment?,  // It's none once a review has found no restart open.
+  halted_by: List<Text> = [],  // the routers that it has lost since it was last resumed
+  review_at: Moment?,          // It's none once a review has found no restart open.
 }
+
+pub fn Rollout.is_halted(self) -> Bool { not @halted_by.is_empty() }

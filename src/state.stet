@@ -95,6 +95,10 @@ pub fn State.rollout_of(self, id: Str) -> Text? {
   @changes.read(id, change => change.rollout) else panic("the change is saved")
 }
 
+pub fn State.halts(self, change: Change) -> Bool {
+  change.rollout is some(id) and @rollouts.read(id, rollout => rollout.is_halted()) == true
+}
+
 // It's empty unless the change was approved along with its rollout.
 pub fn State.shared_list_of(self, change: Change) -> SharedList {
   id = change.approval?.shared_list else return SharedList {}
@@ -168,7 +172,7 @@ pub State is saved_state.Stored {
 
   fn rules(before: State, after: State, edit tx: Tx) {
     // A new table won't compile until it's listed here.
-    State { rooftops, changes, rollouts: _, shared_lists } = after
+    State { rooftops, changes, rollouts, shared_lists } = after
 
     // Other rows refer to a router by its name, so that must never pass to another roof.
     are_kept = rooftops.all_changes(before.rooftops, (_, _, new) => new is not none)
@@ -217,6 +221,13 @@ pub State is saved_state.Stored {
 
     kept_lists = tx.keeps_rule("a coordinator's list is never edited or removed", are_as_approved)
     proved require kept_lists
+
+    stay_halted = rollouts.all_changes(before.rollouts, (_, was, now) => {
+      was?.is_halted() != true or now?.is_halted() == true or tx.role >= Role.coordinator.rank
+    })
+
+    kept_halted = tx.keeps_rule("only a coordinator resumes a rollout", stay_halted)
+    proved require kept_halted
 
     are_apart = changes.all_new_values(
       before.changes,

@@ -135,3 +135,13 @@ test "only a coordinator saves a list, and nobody edits it" {
   expect not is_allowed(before, "cora", role, state => state.shared_lists.put("0", longer))
   expect not is_allowed(before, "cora", role, state => state.shared_lists.remove("0"))
 }
+
+test "only a coordinator resumes a rollout" {
+  var before = with_rollouts()
+  running = before.rollout("one")
+  before.rollouts.put("one", Rollout { ..running, halted_by: ["r0"] })
+
+  role = each(Role.resident, Role.volunteer, Role.coordinator)
+  expect is_allowed(before, "cora", role, state => state.rollouts.put("one", running))
+    == (role is :coordinator)
+}

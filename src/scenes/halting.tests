@@ -1,0 +1,104 @@
+// Rollouts whose routers don't come back.
+import tasks
+import server/scenarios { kill, start, wait }
+import ./village { Village, restart, star, with_links_at_five_past }
+
+// Runs until 10:24, with these routers off from 10:15.
+fn with_losses(lost: [Str], scene: fn(edit Village, Str)) {
+  with_links_at_five_past(star, town => {
+    id = town.roll_out(["e", "d", "c", "b", "a"], 2)
+    expect town.run_until(10, 14) == "a 10:15, b 10:15"
+    for name in lost { town.switched_off.add(name) }
+    expect town.run_until(10, 24) == ""
+    scene(edit town, id)
+  })
+}
+
+test "a rollout that has lost a router waits for a coordinator, even once it's back"
+    with scenarios {
+  with_losses(["b"], (town, id) => {
+    expect town.run_until(10, 27) == ""
+    expect town.watch(id).text_at("status") == "halted"
+    expect town.watch(id).json_at("halted_by") == `["b"]`
+    expect town.vera.get("/visits").text_at("routers.0.name") == "b"
+    expect town.times(id) == "a 10:15, b 10:15, c none, d none, e none"
+    for name in ["c", "d", "e"] {
+      expect town.show(town.restart_in(id, name)).json_at("waiting_for") == `["rollout_halted"]`
+    }
+
+    kill()
+    start([])
+    expect town.approve_rollout(id, []).text_at("status") == "halted"
+    expect town.approve(town.restart_in(id, "c"), []).text_at("status") == "waiting"
+    expect town.vera.post("/rollouts", village.rollout_of(["f"])).text_at("error") == "rollout_open"
+    expect town.run_until(10, 59) == ""
+    town.switched_off.clear()
+    expect town.run_until(11, 5) == "" and town.watch(id).json_at("halted_by") == `["b"]`
+
+    expect town.vera.post("/rollouts/{id}/resume", "").status() == 403
+    resumed = town.cora.post("/rollouts/{id}/resume", "")
+    expect resumed.text_at("status") == "running" and resumed.json_at("halted_by") == "[]"
+    expect town.times(id) == "a 10:15, b 10:15, c 11:15, d 11:15, e 11:30"
+    expect town.orders("c") == "acknowledge"
+    again = town.cora.post("/rollouts/{id}/resume", "")
+    expect again.status() == 409 and again.text_at("error") == "not_halted"
+  })
+}
+
+test "the next wave isn't released, whatever arrives as the last one ends" with scenarios {
+  set_time_limit(5m)
+  with_losses(["b"], (town, id) => {
+    next = town.restart_in(id, "c")
+    wait(village.now().round_up(5m) - village.now())
+    replies = simulate(only: [], () => tasks.map(["cora", "c", "d"], name => {
+      if name == "cora" { town.approve(next, []) } else { town.check_in(name) }
+    }))
+
+    expect replies.all(reply => reply.status() == 200 and not reply.body.contains(`"go"`))
+    expect town.statuses(id) == "done unconfirmed waiting waiting waiting"
+  })
+}
+
+test "the next wave is released on time if every router is back" with scenarios {
+  with_losses([], (town, _) => expect town.run_until(10, 25) == "c 10:30, d 10:30")
+}
+
+test "a rollout resumes without its lost routers, and only a further loss halts it" with scenarios {
+  with_losses(["b", "a"], (town, id) => {
+    _ = town.run_until(10, 27)
+    expect town.watch(id).json_at("halted_by") == `["a","b"]`
+    _ = town.cora.post("/rollouts/{id}/resume", "")
+    expect town.run_until(10, 44) == "c 10:45, d 10:45"
+
+    loses_another = each(false, true)
+    if loses_another { town.switched_off.add("d") }
+    expect town.run_until(10, 57) == if loses_another { "" } else { "e 11:00" }
+    expect town.watch(id).json_at("halted_by") == if loses_another { `["d"]` } else { "[]" }
+  })
+}
+
+test "a halted rollout holds up no other change, and finishes if no restart is left"
+    with scenarios {
+  with_losses(["b"], (town, id) => {
+    _ = town.run_until(10, 27)
+    _ = town.propose(restart("f"))
+    expect town.run_until(10, 45) == "f 10:45"
+
+    for name in ["c", "d", "e"] {
+      _ = town.vera.post("/changes/{town.restart_in(id, name)}/cancel", "")
+    }
+
+    expect town.watch(id).text_at("status") == "finished"
+    expect town.watch(id).json_at("halted_by") == "[]"
+  })
+}
+
+test "a rollout halts if a dependent doesn't come back" with scenarios {
+  with_links_at_five_past(star + [("a", "farm")], town => {
+    id = town.roll_out(["a", "tower"])
+    _ = town.approve_rollout(id, town.devices.keys())
+    expect town.run_until(10, 14) == "a 10:15"
+    town.switched_off.add("farm")
+    expect town.run_until(10, 30) == "" and town.watch(id).json_at("halted_by") == `["farm"]`
+  })
+}
