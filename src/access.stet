@@ -5,7 +5,7 @@ import server/api_keys
 import server/http { SignedIn }
 import server/saved_state { Tx }
 import server/verbs
-import ./changes { Change, Proposal }
+import ./changes { Change }
 import ./rooftops { Rooftop }
 import ./state { State }
 
@@ -29,8 +29,8 @@ pub fn has_role(tx: Tx, member_id: Str, role: Role) -> Bool {
   tx.members.get(member_id) is some(member) and member.role >= role.rank
 }
 
-pub fn permit_cancel(by: Volunteer, proposal: Proposal) {
-  if by.caller.id != proposal.proposer_id and by.caller.role < coordinator_rank {
+pub fn permit_cancel(by: Volunteer, proposer_id: Str) {
+  if by.caller.id != proposer_id and by.caller.role < coordinator_rank {
     fail error.forbidden("only its proposer or a coordinator may", code: "not_proposer")
   }
 }

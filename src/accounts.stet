@@ -5,6 +5,7 @@ import server/http { Anyone, NoLimit, Request, Response, SignedIn }
 import server/members
 import server/verbs { Verbs }
 import ./access { Coordinator, Role }
+import ./rollout_planner
 import ./state { database }
 
 pub fn add_routes(edit router: http.Router<Text>) {
@@ -35,9 +36,10 @@ data NewRole is Json { role: Role }
 
 // server/members refuses to edit the caller's equals, or to give a role above the caller's own.
 fn set_role(by: Coordinator, request: Request, name: Str, new: NewRole) -> Response {
-  database.write(request, by, (_, tx) => {
+  database.write(request, by, (state, tx) => {
     member = error.found(tx.members.by_name(name))
     members.set_role(edit tx, member.id, new.role.rank, members.as_staff(by), database)
+    rollout_planner.cancel_for_former_volunteers(edit state, tx)
     http.empty(204)
   })
 }

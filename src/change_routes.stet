@@ -103,7 +103,7 @@ fn approve(by: Coordinator, request: Request, id: Str, consent: Consent) -> Resp
 fn cancel(by: Volunteer, request: Request, id: Str) -> Response {
   database.write(request, by.caller, (state, tx) => {
     var change = error.found(state.changes.get(id))
-    access.permit_cancel(by, change.proposal)
+    access.permit_cancel(by, change.proposal.proposer_id)
     if not change.cancel(tx.now) { fail too_late() }
     state.changes.put(id, change)
     http.json_of(200, Summary(id, change))

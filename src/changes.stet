@@ -337,6 +337,14 @@ pub fn Change.cancel(edit self, now: Moment) -> Bool {
   true
 }
 
+// Cancels it if there's still time, and either way it's never tried again.
+pub fn Change.abandon(edit self, now: Moment) {
+  claim not @is_wanted and not @can_be_stopped(now)
+
+  _ = @cancel(now)
+  @is_wanted = false
+}
+
 pub type AcknowledgmentRefusal = not_asked | different_instructions
 
 // The router repeats its instructions, so a late answer to an earlier plan can't count for this

@@ -3,7 +3,7 @@ import json
 import time
 import server/access_test { Customer }
 import server/request_search
-import server/scenarios { TestClient, checkpoint, move_clock }
+import server/scenarios { TestClient, checkpoint, move_clock, wait }
 import ./scenes/village {
   acknowledgment, device, log_in, proposal, register, restart, retune, rollout_of, set_role,
   sign_up, with_server,
@@ -22,27 +22,37 @@ fn prepare_retune(admin: TestClient, roof: TestClient, peer: TestClient) {
   _ = admin.post("/changes/{id}/cancel", "")
 }
 
-// Takes a gateway's restart from its proposal to its report.
-fn carry_out_restart(admin: TestClient, roof: TestClient) {
-  _ = roof.post("/device/check-in", status)
-  id = admin.post("/changes", proposal(restart(roof.name))).text_at("id")
-  _ = admin.post("/changes/{id}/approve", `{"households":[]}`)
+// Acknowledges the router's first instruction, and goes on to four minutes before its time.
+fn release_restart(roof: TestClient) -> Moment {
   asked = roof.post("/device/check-in", status)
+  id = asked.text_at("instructions.0.change")
   _ = roof.post("/device/changes/{id}/acknowledge", acknowledgment(asked, 0))
 
   switch_at = time.parse(asked.text_at("instructions.0.switch_at")) else panic("it's a time")
   move_clock(switch_at - 4m - Moment.from_ms(checkpoint().at))
   _ = roof.post("/device/check-in", status)
+  switch_at
+}
+
+// Takes a gateway's restart from its proposal to its report.
+fn carry_out_restart(admin: TestClient, roof: TestClient) {
+  _ = roof.post("/device/check-in", status)
+  id = admin.post("/changes", proposal(restart(roof.name))).text_at("id")
+  _ = admin.post("/changes/{id}/approve", `{"households":[]}`)
+  switch_at = release_restart(roof)
   move_clock(5m)
   report = json.object().put("outcome", "applied").put("switch_at", time.format(switch_at))
   expect roof.post("/device/changes/{id}/report", report.finish()).status() == 204
 }
 
-// It leaves none open, since that would keep the next from being proposed.
-fn try_rollout(admin: TestClient, router: Str) {
-  made = admin.post("/rollouts", rollout_of([router]))
-  _ = admin.post("/rollouts/{made.text_at("id")}/approve", `{"households":[]}`)
-  _ = admin.post("/changes/{made.text_at("changes.0.id")}/cancel", "")
+// Takes a rollout through the loss of its first router, and cancels it so that another can follow.
+fn try_rollout(admin: TestClient, roof: TestClient, other: Str) {
+  path = "/rollouts/" + admin.post("/rollouts", rollout_of([roof.name, other], 1)).text_at("id")
+  _ = admin.post(path + "/approve", `{"households":[]}`)
+  _ = release_restart(roof)
+  move_clock(15m)
+  wait(5s)
+  for step in ["/resume", "/cancel"] { expect admin.post(path + step, "").status() == 200 }
 }
 
 // A resident with two routers. If a test can't make a route work, send that route a request here.
@@ -52,9 +62,9 @@ fn set_up_household(name: Str) -> Customer {
   roof = device(register(admin, "roof-{name}", name, is_gateway: true))
   _ = spare.get("/routers/roof-{name}")
   prepare_retune(admin, roof, device(register(admin, "shed-{name}", name, is_gateway: true)))
+  try_rollout(admin, roof, "shed-{name}")
   carry_out_restart(admin, roof)
   _ = admin.post("/changes", proposal(retune("roof-{name}", "shed-{name}")))
-  try_rollout(admin, "shed-{name}")
 
   Customer {
     people: [owner, roof],

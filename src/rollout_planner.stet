@@ -1,6 +1,7 @@
 // Reviews a rollout's restarts together, so that they get their times in order.
 import server/jobs
 import server/saved_state { Tx }
+import ./access
 import ./planner
 import ./state { database, review_interval, State }
 import ./waves { Forecast }
@@ -49,5 +50,20 @@ fn halt(edit state: State, id: Str, lost: [Text], now: Moment) {
 
   for restart in state.open_restarts(id) {
     _ = state.changes.update(restart, change => change.start_over(now))
+  }
+}
+
+pub fn cancel(edit state: State, id: Str, now: Moment) {
+  _ = state.rollouts.update(id, rollout => { rollout.is_canceled = true })
+  for restart in state.open_restarts(id) {
+    _ = state.changes.update(restart, change => change.abandon(now))
+  }
+}
+
+pub fn cancel_for_former_volunteers(edit state: State, tx: Tx) {
+  for id in state.open_rollouts() {
+    if not access.has_role(tx, state.rollout(id).proposer_id, :volunteer) {
+      cancel(edit state, id, tx.now)
+    }
   }
 }

@@ -10,7 +10,7 @@ import ./changes { Change, Proposal, SharedList }
 import ./impact_routes
 import ./pages { PageQuery }
 import ./rollout_planner
-import ./rollout_views { Details, Summary, status_of }
+import ./rollout_views { Details, Summary }
 import ./rollouts { Rollout, WaveSize }
 import ./rooftops { Label, RouterName }
 import ./state { database }
@@ -20,6 +20,7 @@ pub fn add_routes(edit router: http.Router<Text>) {
   router.read("GET /rollouts", list)
   router.read("GET /rollouts/:id", show)
   router.write("POST /rollouts/:id/resume", resume)
+  router.write("POST /rollouts/:id/cancel", cancel)
 
   // An approval may name every router in the network.
   router.with(http.Options { max_body: 1 << 20 }, group => {
@@ -38,7 +39,7 @@ fn propose(by: Volunteer, request: Request, new: NewRollout) -> Response {
   restarts = routers.map(router => Action.restart(Restart { router }))
   database.write(request, by.caller, (state, tx) => {
     for action in restarts { impact_routes.check_actors(state, action) }
-    if state.unfinished_rollouts().any(other => status_of(state, other).is_open()) {
+    if not state.open_rollouts().is_empty() {
       fail error.conflict("another rollout is running or halted", code: "rollout_open")
     }
 
@@ -77,7 +78,7 @@ fn approve(by: Coordinator, request: Request, id: Str, consent: Consent) -> Resp
   database.write(request, by, (state, tx) => {
     access.permit_coordinator(tx)
     if not state.rollouts.has(id) { fail error.not_found() }
-    if not status_of(state, id).is_open() { fail too_late() }
+    if not state.rollout_status(id).is_open() { fail too_late() }
 
     households = consent.known_households(state)
     if not rollout_views.bystanders(state, id, tx.now).all(name => households.has(name)) {
@@ -102,12 +103,21 @@ fn resume(by: Coordinator, request: Request, id: Str) -> Response {
   database.write(request, by, (state, tx) => {
     access.permit_coordinator(tx)
     if not state.rollouts.has(id) { fail error.not_found() }
-    if status_of(state, id) is not :halted {
+    if state.rollout_status(id) is not :halted {
       fail error.conflict("the rollout isn't halted", code: "not_halted")
     }
 
     _ = state.rollouts.update(id, rollout => rollout.halted_by.clear())
     rollout_planner.review(edit state, tx, id)
+    http.json_of(200, Details(state, id, tx.now))
+  })
+}
+
+fn cancel(by: Volunteer, request: Request, id: Str) -> Response {
+  database.write(request, by.caller, (state, tx) => {
+    access.permit_cancel(by, error.found(state.rollouts.get(id)).proposer_id)
+    if not state.rollout_status(id).is_open() { fail too_late() }
+    rollout_planner.cancel(edit state, id, tx.now)
     http.json_of(200, Details(state, id, tx.now))
   })
 }

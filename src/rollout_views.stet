@@ -4,22 +4,19 @@ import json { Json }
 import ./actions { Action, Restart }
 import ./change_views
 import ./impact_routes { Household }
+import ./rollouts { Status }
 import ./state { State }
-
-pub type Status = running | halted | finished | canceled
-
-pub fn status_of(state: State, id: Str) -> Status {
-  if state.changes.count_by(it => it.open_in_rollout, id) == 0 { return :finished }
-  if state.rollout(id).is_halted() { :halted } else { :running }
-}
-
-pub fn Status.is_open(self) -> Bool { self is :running | :halted }
 
 pub data Summary is Json { id: Text, reason: Text, wave_size: Int, status: Status }
 
 pub fn Summary.new(state: State, id: Str) -> Summary {
   rollout = state.rollout(id)
-  Summary { id, reason: rollout.reason, wave_size: rollout.wave_size, status: status_of(state, id) }
+  Summary {
+    id,
+    reason: rollout.reason,
+    wave_size: rollout.wave_size,
+    status: state.rollout_status(id),
+  }
 }
 
 pub data Details is Json {
@@ -39,7 +36,7 @@ pub fn Details.new(state: State, id: Str, now: Moment) -> Details {
   Details {
     summary: format.Flat { value: Summary(state, id) },
     other_households: impact_routes.households(state, bystanders(state, id, now)),
-    halted_by: if status_of(state, id) is :halted { state.rollout(id).halted_by } else { [] },
+    halted_by: if state.rollout_status(id) is :halted { state.rollout(id).halted_by } else { [] },
     changes,
   }
 }

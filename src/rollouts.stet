@@ -7,8 +7,19 @@ pub data Rollout {
   reason: Label,
   proposer_id: Text,
   wave_size: WaveSize,
+  is_canceled: Bool = false,
   halted_by: List<Text> = [],  // the routers that it has lost since it was last resumed
   review_at: Moment?,          // It's none once a review has found no restart open.
 }
 
 pub fn Rollout.is_halted(self) -> Bool { not @halted_by.is_empty() }
+
+pub type Status = running | halted | finished | canceled
+
+pub fn Rollout.status(self, has_open_restart: Bool) -> Status {
+  if @is_canceled { return :canceled }
+  if not has_open_restart { return :finished }
+  if @is_halted() { :halted } else { :running }
+}
+
+pub fn Status.is_open(self) -> Bool { self is :running | :halted }

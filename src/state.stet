@@ -109,10 +109,13 @@ pub fn State.changes_at(self, switch_at: Moment) -> List<Text> {
   @changes.all_with_key(it => it.switch_at, switch_at).keys()
 }
 
-// The ids of the rollouts that have a restart open.
-pub fn State.unfinished_rollouts(self) -> List<Text> {
-  reviewed = @rollouts.all_by(it => it.review_at.index).keys()
-  reviewed.filter(id => @changes.count_by(it => it.open_in_rollout, id) > 0)
+pub fn State.rollout_status(self, id: Str) -> rollouts.Status {
+  @rollout(id).status(has_open_restart: @changes.count_by(it => it.open_in_rollout, id) > 0)
+}
+
+// The ids of those that are running or halted. `State.rules` allows only one.
+pub fn State.open_rollouts(self) -> List<Text> {
+  @rollouts.all_by(it => it.review_at.index).keys().filter(id => @rollout_status(id).is_open())
 }
 
 pub fn State.open_restarts(self, rollout: Str) -> List<Text> {
@@ -236,6 +239,9 @@ pub State is saved_state.Stored {
     )
 
     tx.guard_rule("only a wave of one rollout shares a time", are_apart)
+
+    is_alone = rollouts.all_changes(before.rollouts, (_, _, _) => after.open_rollouts().size <= 1)
+    tx.guard_rule("only one rollout is open", is_alone)
 
     tx.guard_rule(
       "the number of routers is limited",

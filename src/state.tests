@@ -145,3 +145,17 @@ test "only a coordinator resumes a rollout" {
   expect is_allowed(before, "cora", role, state => state.rollouts.put("one", running))
     == (role is :coordinator)
 }
+
+test "a rollout isn't added while another is open" {
+  var before = with_rollouts()
+  before.changes.insert("0", planned_in("one"))
+  (another, is_canceled) = (before.rollout("one"), each(false, true))
+  before.rollouts.put("one", Rollout { ..another, is_canceled })
+
+  allowed = is_allowed(before, "vera", state => {
+    state.rollouts.insert("three", another)
+    state.changes.insert("1", Change(before.change("0").proposal, rollout: "three"))
+  })
+
+  expect allowed == is_canceled
+}

@@ -3,8 +3,8 @@ import json
 import tasks
 import server/scenarios { power_loss, start }
 import ./village {
-  Village, log_in, proposal, restart, rollout_of, routers_at, set_role, star, with_links,
-  with_links_at_five_past,
+  Village, appoint, log_in, proposal, restart, rollout_of, routers_at, set_role, star, today_at,
+  with_links, with_links_at_five_past,
 }
 
 test "a rollout gives each router an ordinary restart, and finishes with them" with scenarios {
@@ -157,5 +157,81 @@ test "a rollout's approval ends with its coordinator's role" with scenarios {
     _ = town.approve_rollout(id, ["a", "b", "farm", "mill"])
     _ = set_role(log_in("admin"), "cora", "volunteer")
     expect town.run_until(10, 45) == "a 10:15, b 10:15, farm 10:15"
+  })
+}
+
+// Runs until 10:12, when a and b have been released. An ordinary restart of f has 11:00.
+fn with_first_wave_released(scene: fn(Village, Str)) {
+  with_links_at_five_past(star, town => {
+    id = town.roll_out(["e", "d", "c", "b", "a"], 2)
+    ordinary = town.propose(restart("f"))
+    _ = town.run_until(10, 12)
+    scene(town, id)
+    expect town.show(ordinary).text_at("switch_at") == today_at(11, 0)
+  })
+}
+
+test "its proposer or a coordinator can cancel a rollout, and another can follow" with scenarios {
+  with_first_wave_released((town, id) => {
+    expect appoint("vidal", "volunteer").post("/rollouts/{id}/cancel", "").status() == 403
+    canceled = each(town.vera, town.cora).post("/rollouts/{id}/cancel", "")
+    expect canceled.text_at("status") == "canceled" and town.orders("a") == ""
+    expect town.statuses(id) == "recalled recalled canceled canceled canceled"
+
+    expect town.vera.post("/rollouts/{id}/cancel", "").text_at("error") == "too_late"
+    expect town.approve_rollout(id, []).text_at("error") == "too_late"
+    expect town.cora.post("/rollouts/{id}/resume", "").text_at("error") == "not_halted"
+    expect town.times(town.roll_out(["c"])) == "c 10:30"
+  })
+}
+
+test "a rollout goes on if only one of its restarts is canceled" with scenarios {
+  with_first_wave_released((town, id) => {
+    _ = town.vera.post("/changes/{town.restart_in(id, "c")}/cancel", "")
+    expect town.run_until(10, 57) == "a 10:15, b 10:15, d 10:30, e 10:45, f 11:00"
+    expect town.watch(id).text_at("status") == "finished"
+    expect town.vera.post("/rollouts/{id}/cancel", "").text_at("error") == "too_late"
+  })
+}
+
+test "a canceled rollout's restart isn't tried again, though it was too late to stop"
+    with scenarios {
+  with_first_wave_released((town, id) => {
+    _ = town.run_until(10, 16, "skipped")
+    if each(false, true) {
+      _ = town.vera.post("/rollouts/{id}/cancel", "")
+    } else {
+      for role in ["resident", "volunteer"] { _ = set_role(town.cora, "vera", role) }
+    }
+
+    expect town.run_until(10, 50) == "" and town.watch(id).text_at("status") == "canceled"
+    expect town.statuses(id) == "not_applied not_applied canceled canceled canceled"
+  })
+}
+
+test "a rollout is only canceled for its own proposer's role, and while it's open" with scenarios {
+  with_links_at_five_past(star, town => {
+    id = town.roll_out(["a"])
+    for name in ["ona", "vera"] { _ = set_role(town.cora, name, "volunteer") }
+    _ = set_role(town.cora, "ona", "resident")
+    expect town.run_until(10, 27) == "a 10:15"
+    _ = set_role(town.cora, "vera", "resident")
+    expect town.watch(id).text_at("status") == "finished"
+  })
+}
+
+test "a resident gets 403 on every rollout route" with scenarios {
+  with_links(star, town => {
+    path = "/rollouts/{town.roll_out(["a"])}"
+    for reply in [
+      town.pau.post("/rollouts", rollout_of(["b"])),
+      town.pau.get("/rollouts"),
+      town.pau.get(path),
+      town.pau.post(path + "/approve", `{"households":[]}`),
+      town.pau.post(path + "/resume", ""),
+      town.pau.post(path + "/cancel", ""),
+    ] {
+      expect reply.status() == 403
+    }
   })
 }
