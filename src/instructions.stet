@@ -26,6 +26,7 @@ pub fn order_for(router: Str, change: Change, now: Moment) -> Order? {
   }
 
   plan = try change.plan()
+  if change.stage is :preparing(_) and not plan.has_reached(router) { return none }
   step = try plan.step_of(router)
   if change.reports.any(report => report.router == router) { return none }
   if change.may_have_acted(router, now) { return :report }

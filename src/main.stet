@@ -20,6 +20,8 @@ import ./rollout_routes
 import ./rooftop_routes
 import ./state { database }
 
+const rollout_cpu = 20s
+
 fn add_routes(edit router: http.Router<Text>) {
   accounts.add_routes(edit router)
   rooftop_routes.add_routes(edit router)
@@ -30,6 +32,10 @@ fn add_routes(edit router: http.Router<Text>) {
     impact_routes.add_routes(edit group)
     change_routes.add_routes(edit group)
     device_routes.add_routes(edit group)
+  })
+
+  // These search it again for each of 500 restarts.
+  router.with(http.Options { cpu: rollout_cpu, memory: 1 << 30 }, group => {
     rollout_routes.add_routes(edit group)
   })
 
@@ -50,11 +56,14 @@ fn main() {
     max_body: 65_536,
     staff_role: Role.coordinator.rank,
     logged_params: ["id", "name"],
+    max_background_slice: rollout_cpu,
   }
 
   // Check the settings first, since opening the data may upgrade it, and that can't be undone.
   http_config.validate(host)
-  with saved_state.Store = database.open() {
+
+  // One approval may save 500 plans, each with every router in it.
+  with saved_state.Store = database.open(saved_state.Options { max_change_bytes: 256 << 20 }) {
     members.add_admin_from_env("ADMIN_NAME", "ADMIN_PASSWORD", database, Role.admin.rank)
     cores.each(config.core_count(port), _ => {
       http.serve(

@@ -107,6 +107,43 @@ pub fn Mesh.hops(self, outage: Outage) -> List<Int?> {
   hops
 }
 
+// For each router, how many others have no route but through it while `stopped` is off. Every link
+// has to work both ways. This is the depth-first search for cut vertices, with the internet as
+// place 0.
+pub fn Mesh.dependent_counts(self, stopped: Size?) -> List<Int> {
+  var counts = List.filled(@neighbors.size, 0), places = List.filled(@neighbors.size, 0)
+  var path = List<Visit>(), last_place = 0
+  gateways = Set.of(@gateways)
+  for gateway in @gateways {
+    if places[gateway] == 0 and gateway != stopped { path.push(Visit { router: gateway }) }
+    while path.pop() is some(visit) {
+      var lowest = visit.lowest
+      if visit.followed == 0 {
+        last_place += 1
+        places[visit.router] = last_place
+        lowest = if gateways.has(visit.router) { 0 } else { last_place }
+      }
+
+      if @neighbors[visit.router].get(visit.followed) is some(next) {
+        if places[next] > 0 { lowest = min(lowest, places[next]) }
+        path.push(Visit { router: visit.router, followed: visit.followed + 1, lowest })
+        if places[next] == 0 and next != stopped { path.push(Visit { router: next }) }
+      } else if path.pop() is some(relay) {
+        if lowest >= places[relay.router] {
+          counts[relay.router] += last_place - places[visit.router] + 1
+        }
+
+        path.push(Visit { ..relay, lowest: min(relay.lowest, lowest) })
+      }
+    }
+  }
+
+  counts
+}
+
+// `lowest` is the earliest place that the router, or any found through it, is linked to.
+data Visit { router: Size, followed: Int = 0, lowest: Int = 0 }
+
 // A search that starts from every gateway and follows every link finds each route, by induction on
 // the route's length.
 proof fn misses_no_route(mesh: Mesh, outage: Outage, hops: [Int?], router: Size, count: Int) {

@@ -18,3 +18,23 @@ test "hops are as few as possible" (gateways: List<Number>, links: List<(Number,
     if hops[a] is some(near) { expect hops[b] is some(far) and far <= near + 1 }
   }
 }
+
+test "a router's dependents are those that have no route without it" (
+  gateways: List<Number>,
+  links: List<(Number, Number)>,
+  stopped: Number?,
+) {
+  var neighbors = List.filled(7, List<Size>())
+  for (a, b) in links {
+    neighbors[a].push(b)
+    neighbors[b].push(a)
+  }
+
+  drawn = Mesh { gateways: gateways.map(gateway => Size(gateway)), neighbors }
+  before = drawn.hops(:routers(List.filled_by(7, each => each == stopped)))
+  for router, count in drawn.dependent_counts(stopped) {
+    after = drawn.hops(:routers(List.filled_by(7, each => each == stopped or each == router)))
+    others = List.filled_by(7, each => each).filter(each => each != router)
+    expect count == others.count(each => before[each] is not none and after[each] is none)
+  }
+}

@@ -282,21 +282,15 @@ pub fn Network.cut_off_by(self, action: Action) -> List<Bool> {
 }
 
 // Marks these routers, and each that has no confirmed route and might be linked to a marked one.
-fn Network.spread_from(self, take sources: List<Size>) -> List<Bool> {
-  claim result.size == @hops.size and every number in old sources { result.get(number) == true }
+fn Network.spread_from(self, sources: [Size]) -> List<Bool> {
+  claim result.size == @hops.size and every number in sources { result.get(number) == true }
   claim every near in 0..result.size {
     every far in 0..result.size {
       if result[near] and @links.join(near, far) and @hops[far] is none { result[far] }
     }
   }
 
-  // The mark spreads just as a route does from the gateways.
-  spread = Mesh {
-    gateways: sources,
-    neighbors: List.filled_by(@hops.size, number => @unrouted_neighbors(number)),
-  }
-
-  spread.hops(:nothing).map(distance => distance is not none)
+  @links.reach(sources, (_, far) => @hops[far] is none)
 }
 
 // The routers that have no confirmed route during the action, and either have one now or act in it.
@@ -315,14 +309,6 @@ fn Network.stranded(self, action: Action, during: [Int?]) -> List<Size> {
   stranded
 }
 
-fn Network.unrouted_neighbors(self, number: Size) -> List<Size> {
-  claim every far in 0..@hops.size {
-    if @links.join(number, far) and @hops[far] is none { result.has(far) }
-  }
-
-  @links.possible(number).filter(neighbor => @hops[neighbor] is none)
-}
-
 fn Network.outage(self, action: Action) -> Outage {
   claim @covers(result, action)
 
@@ -332,6 +318,14 @@ fn Network.outage(self, action: Action) -> Outage {
     :retune(retune) =>
       :links(hub: number, peers: retune.peers.filter_map(peer => @roster.numbers.get(peer)))
   }
+}
+
+// Says for each node whether it and this router are each other's only backup for someone, going by
+// the confirmed links.
+pub fn Network.only_backups_of(self, router: Str) -> List<Bool> {
+  usual = @links.confirmed.dependent_counts(none)
+  without = @links.confirmed.dependent_counts(@roster.numbers.get(router))
+  List.filled_by(@roster.nodes.size, number => without[number] > usual[number])
 }
 
 // Which of several stopped routers someone might get their route through.

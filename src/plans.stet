@@ -57,6 +57,19 @@ pub fn Plan.is_turn_of(self, step: Step) -> Bool {
   @steps.all(other => other.hops <= step.hops or other.is_acknowledged)
 }
 
+// Whether the router's turn has come. The steps are farthest first, so unlike `step_of`, this
+// needn't read them all. Every check-in asks it of every plan.
+pub fn Plan.has_reached(self, router: Str) -> Bool {
+  var waits_at: Int? = none
+  for step in @steps {
+    if waits_at is some(hops) and step.hops < hops { return false }
+    if step.router == router { return true }
+    if not step.is_acknowledged { waits_at = step.hops }
+  }
+
+  false
+}
+
 // Returns false if the router hasn't been asked.
 pub fn Plan.acknowledge(edit self, router: Str) -> Bool {
   claim @slot == old @slot and @steps.size == (old @steps).size

@@ -36,3 +36,17 @@ test "routers with no confirmed route share one distance, beyond the rest" {
   expect draw_up(restart("mill"), impact, [], monday) is some(plan)
     and plan.steps.map(step => step.hops) == [2, 3, 3]
 }
+
+type Position = Int where 0 <= it < 3
+
+test "a plan has reached just the routers whose turn has come" (answers: List<Position>) {
+  var plan = plan_for_fork()
+  for at in answers {
+    _ = plan.acknowledge(plan.steps[at].router)
+    for step in plan.steps {
+      expect plan.has_reached(step.router) == plan.is_turn_of(step)
+    }
+
+    expect not plan.has_reached("stranger")
+  }
+}

@@ -5,6 +5,7 @@ import ./rooftops { RouterName }
 
 // The routers that one restart affects. A relay here is one that's retired or unregistered.
 data Footprint {
+  is_only_backup: List<Bool>,  // for each node
   affected: List<Size> = [],
   is_beside_relay: Bool = false,
   has_bystander_beside_relay: Bool = false,
@@ -13,7 +14,7 @@ data Footprint {
 fn Footprint.new(network: Network, router: RouterName) -> Footprint {
   nodes = network.roster.nodes
   cut_off = network.cut_off_by(:restart(Restart { router }))
-  var footprint = Footprint {}
+  var footprint = Footprint { is_only_backup: network.only_backups_of(router) }
   for number, node in nodes {
     if not cut_off[number] { continue }
     footprint.affected.push(number)
@@ -40,6 +41,7 @@ pub fn Forecast.can_share_time(edit self, routers: [RouterName]) -> Bool {
   }
 
   not @is_any_affected_twice(routers)
+    and not @are_any_only_backups(routers)
     and not @might_be_backups_by_relays(routers)
     and @network.are_independent(routers)
 }
@@ -62,6 +64,16 @@ fn Forecast.is_any_affected_twice(self, routers: [RouterName]) -> Bool {
   }
 
   false
+}
+
+// `are_independent` would find these too, but it searches the whole network. On a ring, where every
+// router is tried with every other, those searches would take ten seconds.
+fn Forecast.are_any_only_backups(self, routers: [RouterName]) -> Bool {
+  numbers = routers.filter_map(router => @network.roster.numbers.get(router))
+  routers.any(router => {
+    footprint = @footprints[router]
+    numbers.any(number => footprint.is_only_backup.get(number) == true)
+  })
 }
 
 // Nobody reports the links between relays, so a household that one of the routers cuts off might

@@ -161,4 +161,5 @@ def main():
             assert call(token, "GET", path)["impact"]["unreachable"] == NAMES[-1:]
 
 
-main()
+if __name__ == "__main__":
+    main()
