@@ -285,3 +285,72 @@ test "every restart is made, and wrongs nobody, wherever relays are unregistered
     rehearsal.restart_every_router(max_minutes: each(3, 70))
   })
 }
+
+// Returns the rollout's id. One restart in four takes up to `max_minutes`.
+fn Rehearsal.roll_out_to_every_router(edit self, max_minutes: Int) -> Text {
+  id = @town.roll_out(@valley.routers, 2 + @rng.below(3))
+  approved = routers_at(@town.watch(id), "other_households").words().map(name => "{name}")
+  expect @town.approve_rollout(id, approved).status() == 200
+  for router in copy @valley.routers {
+    downtime = if @rng.below(4) == 0 { 1m + 1m * @rng.below(max_minutes) } else { 2m }
+    @jobs[@town.restart_in(id, router)] = Job { router, peer: none, downtime, approved }
+  }
+
+  id
+}
+
+// No restart follows one that outlasted its slot, unless there was a resume between them.
+fn Rehearsal.expect_halts(self, resumes: [Moment]) {
+  for id, began in @made {
+    if @jobs[id].downtime <= 10m { continue }
+    for later in @made.values().filter(other => other > began) {
+      expect resumes.any(resume => began < resume < later)
+    }
+  }
+}
+
+// Its coordinator looks in every 40 minutes.
+fn Rehearsal.see_rollout_through(edit self, id: Str, is_stirred: Bool) {
+  var resumes = List<Moment>()
+  for round in 0..50 {
+    if round == 3 {
+      for router in copy @valley.routers { @set_hours(router, List.filled_by(24, hour => hour)) }
+    }
+
+    for _ in 0..40 {
+      @pass_minute()
+      if is_stirred and round < 3 and @rng.below(if @go_aheads.is_empty() { 20 } else { 3 }) == 0 {
+        @stir()
+      }
+    }
+
+    if @town.watch(id).text_at("status") == "finished" { break }
+    @approve_what_waits()
+    if @town.cora.post("/rollouts/{id}/resume", "").status() == 200 { resumes.push(now()) }
+  }
+
+  expect @town.watch(id).text_at("status") == "finished"
+  for job, _ in @jobs { expect @is_settled(job) }
+  @expect_halts(resumes)
+}
+
+test "a rollout wrongs nobody, and halts whenever a restart outlasts its slot" with scenarios {
+  set_time_limit(10m)
+  with_village(town => {
+    var rehearsal = Rehearsal(town, each(1..5))
+    has_ghosts = each(false, true)
+    if has_ghosts { rehearsal.add_ghosts() }
+    id = rehearsal.roll_out_to_every_router(max_minutes: 70)
+    rehearsal.see_rollout_through(id, is_stirred: false)
+    expect has_ghosts or Set.of(rehearsal.made.values()).size < rehearsal.made.size
+  })
+}
+
+test "a rollout wrongs nobody while backups fail, and links and hours change" with scenarios {
+  set_time_limit(10m)
+  with_village(town => {
+    var rehearsal = Rehearsal(town, each(1..7))
+    id = rehearsal.roll_out_to_every_router(max_minutes: 5)
+    rehearsal.see_rollout_through(id, is_stirred: true)
+  })
+}
