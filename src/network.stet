@@ -123,11 +123,32 @@ fn vouches_for(nodes: [Node], near: Size, far: Size) -> Bool {
 }
 
 // Marks these routers, and each that they might be joined to by links that `follows` accepts.
-fn Links.reach(self, sources: [Size], follows: fn(Size, Size) -> Bool) -> List<Bool> {
+fn Links.reach(self, sources: [Size], follows: pure fn(Size, Size) -> Bool) -> List<Bool> {
+  claim result.size == @doubtful.size and every number in sources { result.get(number) == true }
+  claim every near in 0..result.size {
+    every far in 0..result.size {
+      if result[near] and @join(near, far) and follows(near, far) { result[far] }
+    }
+  }
+
   var is_reached = List.filled(@doubtful.size, false), pending = copy sources
   for number in sources { is_reached[number] = true }
   while pending.pop() is some(near) {
-    for far in @possible(near) {
+    invariant every a in 0..is_reached.size {
+      every b in 0..is_reached.size {
+        if is_reached[a] and @join(a, b) and follows(a, b) and not is_reached[b] { pending.has(a) }
+      }
+    }
+
+    for done, far in @possible(near) {
+      invariant every a in 0..is_reached.size {
+        every b in 0..is_reached.size {
+          if is_reached[a] and @join(a, b) and follows(a, b) and not is_reached[b] {
+            pending.has(a) or (a == near and @possible(near)[done..].has(b))
+          }
+        }
+      }
+
       if not is_reached[far] and follows(near, far) {
         is_reached[far] = true
         pending.push(far)

@@ -26,7 +26,7 @@ spec fn time_of(state: State, id: Text) -> Moment? { state.changes.row(id)?.plan
 spec fn is_safe(state: State, id: Text, now: Moment) -> Bool {
   change = state.changes.row(id) else return false
   not change.is_going_ahead(now)
-    or change.is_harmless(state.survey(now), state.shared_list_of(change))
+    or change.is_harmless(state.survey(now), state.list_named_by(change))
 }
 
 spec fn are_in_one_rollout(state: State, id: Text, other: Text) -> Bool {
@@ -35,6 +35,16 @@ spec fn are_in_one_rollout(state: State, id: Text, other: Text) -> Bool {
 
 spec fn is_still_to_come(state: State, id: Text, now: Moment) -> Bool {
   not (time_of(state, id) is some(switch_at) and switch_at <= now)
+}
+
+// No change is added or removed, or gets another proposal, rollout or approval.
+pub spec fn only_moves_changes_on(state: State, before: State) -> Bool {
+  every id: Text {
+    (now, was) = (state.changes.row(id), before.changes.row(id))
+    now?.proposal == was?.proposal
+      and now?.rollout == was?.rollout
+      and (now?.approval is none or now?.approval == was?.approval)
+  }
 }
 
 pub fn review_alone(edit state: State, tx: Tx, id: Str) -> Impact {
@@ -53,6 +63,7 @@ pub fn review(edit state: State, tx: Tx, id: Str, edit forecast: Forecast) -> Im
   }
 
   claim state.changes.differs_only_at(old state.changes, id)
+  claim only_moves_changes_on(state, old state)
 
   // It never takes another change's time, unless they're in the same rollout.
   claim if time_of(state, id) is some(switch_at) and switch_at != time_of(old state, id) {
@@ -113,6 +124,12 @@ fn first_wave_to_join(
   times: [Moment],
   edit forecast: Forecast,
 ) -> Moment? {
+  claim every other: Text {
+    if result is not none and time_of(state, other) == result {
+      state.changes.row(other)?.rollout == rollout
+    }
+  }
+
   wave_size = state.rollout(rollout).wave_size
   for time in Set.of(times) {
     var wave = state.changes_at(time)
@@ -150,11 +167,23 @@ fn routers_under_way(state: State, switch_at: Moment) -> List<RouterName> {
   ids.map(id => state.router_of(id))
 }
 
+spec fn only_stops_changes(state: State, before: State, now: Moment) -> Bool {
+  every id: Text {
+    identical(state.changes.row(id), before.changes.row(id))
+      or (state.changes.row(id) is some(change) and not change.is_going_ahead(now))
+  }
+}
+
 // Recalls the wave that's about to switch, if its restarts can no longer share their time.
 pub fn recall_unsafe_wave(edit state: State, edit forecast: Forecast, now: Moment) {
+  claim only_moves_changes_on(state, old state)
+  claim only_stops_changes(state, old state, now)
+
   coming = state.changes.all_by(it => it.under_way_at).after(now).through(now + slots.notice).keys()
   if forecast.can_share_time(coming.map(id => state.router_of(id))) { return }
   for id in coming {
+    invariant only_stops_changes(state, old state, now)
+
     _ = state.changes.update(id, change => change.start_over(now))
   }
 }
@@ -208,11 +237,12 @@ pub fn void_acknowledgments(edit state: State, router: Str, now: Moment) {
 // The router's instructions, soonest first.
 pub fn instruct(edit state: State, tx: Tx, router: Str) -> List<Instruction> {
   claim identical(state.rooftops, old state.rooftops)
+  claim only_moves_changes_on(state, old state)
   claim every told in result { is_for_saved_change(state, router, told, tx.now) }
   claim every told in result {
     if told.order is :go {
       state.changes.row(told.change) is some(change)
-        and change.is_harmless(state.survey(tx.now), state.shared_list_of(change))
+        and change.is_harmless(state.survey(tx.now), state.list_named_by(change))
     }
   }
 
@@ -223,6 +253,7 @@ pub fn instruct(edit state: State, tx: Tx, router: Str) -> List<Instruction> {
 // Makes sure that a go-ahead rests on the latest links, hours and approval.
 fn review_imminent(edit state: State, tx: Tx, router: Str) {
   claim identical(state.rooftops, old state.rooftops)
+  claim only_moves_changes_on(state, old state)
   claim every id: Text {
     if is_about_to_act(state, router, id, tx.now) { is_safe(state, id, tx.now) }
   }
@@ -257,7 +288,18 @@ fn imminent(state: State, now: Moment) -> List<Text> {
       == (time_of(state, id) is some(switch_at) and now < switch_at <= now + slots.notice)
   }
 
-  state.changes.all_by(it => it.switch_at).after(now).through(now + slots.notice).keys()
+  ids = state.changes.all_by(it => it.switch_at).after(now).through(now + slots.notice).keys()
+  prove every id in ids {
+    time_of(state, id) is some(switch_at) and now < switch_at <= now + slots.notice
+  }
+
+  prove every id: Text {
+    if time_of(state, id) is some(switch_at) and now < switch_at <= now + slots.notice {
+      ids.has(id)
+    }
+  }
+
+  ids
 }
 
 spec fn is_about_to_act(state: State, router: Text, id: Text, now: Moment) -> Bool {

@@ -15,6 +15,8 @@ pub fn run() {
 }
 
 pub fn review(edit state: State, tx: Tx, id: Str) {
+  claim planner.only_moves_changes_on(state, old state)
+
   end_overdue_restarts(edit state, tx)
 
   var forecast = Forecast(state.network(tx.now))
@@ -30,6 +32,8 @@ pub fn review(edit state: State, tx: Tx, id: Str) {
 
 // Halts their rollout if a router hasn't come back. No wave is released until this has run.
 pub fn end_overdue_restarts(edit state: State, tx: Tx) {
+  claim planner.only_moves_changes_on(state, old state)
+
   overdue = planner.overdue_restarts(state, tx.now)
   if overdue.is_empty() { return }
 

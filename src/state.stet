@@ -99,8 +99,15 @@ pub fn State.halts(self, change: Change) -> Bool {
   change.rollout is some(id) and @rollouts.read(id, rollout => rollout.is_halted()) == true
 }
 
+pub spec fn State.list_named_by(self, change: Change) -> SharedList {
+  id = change.approval?.shared_list else return SharedList {}
+  @shared_lists.row(id) else SharedList {}
+}
+
 // It's empty unless the change was approved along with its rollout.
 pub fn State.shared_list_of(self, change: Change) -> SharedList {
+  claim identical(result, @list_named_by(change))
+
   id = change.approval?.shared_list else return SharedList {}
   @shared_lists.get(id) else panic("a list is never removed")
 }
