@@ -4,12 +4,15 @@
 // Doubt counts against a change. A link is a route only if both ends have reported it lately. But a
 // router that has no such route may still be online, so it's counted as cut off along with any
 // router that it might be linked to.
-part proofs/network
+part proofs/network, proofs/waves
 
 import time { Hour }
-import ./actions { Action }
+import ./actions { Action, Restart }
 import ./mesh { Mesh, Outage }
-import ./reality { Hops, Reality, acts_in, breaks, may_lose_route, route_brings_online, stops }
+import ./reality {
+  Hops, Reality, acts_in, are_harmless_together, breaks, is_off, may_lose_route,
+  route_brings_online, route_keeps_online, stops,
+}
 import ./rooftops { Rooftop, RouterName }
 import ./roster { Node, Roster }
 import ./slots
@@ -359,6 +362,8 @@ fn Reliance.along_with(self, other: Reliance) -> Reliance {
 // Whether each household that has no confirmed route while all these routers are off might rely on
 // only one of them. If so, they cut off together only those whom one would cut off alone.
 pub fn Network.are_independent(self, routers: [RouterName]) -> Bool {
+  claim if result { are_harmless_together(@roster.survey, routers) }
+
   stopped = routers.filter_map(router => @roster.numbers.get(router))
   var are_stopped = List.filled(@hops.size, false)
   for number in stopped { are_stopped[number] = true }
@@ -366,15 +371,42 @@ pub fn Network.are_independent(self, routers: [RouterName]) -> Bool {
 
   during = @links.confirmed.hops(outage)
   reliances = @reliances(stopped, outage, during)
-  not reliances[..@roster.nodes.size].has(:several)
+  if reliances[..@roster.nodes.size].has(:several) { return false }
+  proof independent_routers_are_harmless(self, routers, outage, during, reliances)
+  true
 }
 
 // Spreads from each stopped router, through those that are on but have no confirmed route.
 fn Network.reliances(self, stopped: [Size], outage: Outage, during: [Int?]) -> List<Reliance> {
-  var reliances = List.filled(@hops.size, Reliance.nobody), pending = copy stopped
-  for number in stopped { reliances[number] = :one(number) }
+  proved require during.size == @hops.size
+  proved require every number in 0..@hops.size { outage.stops(number) == stopped.has(number) }
+  claim @is_traced(outage, during, result)
+
+  var reliances = List.filled_by(@hops.size, number => if outage.stops(number) {
+    Reliance.one(number)
+  } else {
+    :nobody
+  })
+
+  var pending = copy stopped
   while pending.pop() is some(near) {
-    for far in @links.possible(near) {
+    invariant begin_at_stopped(outage, reliances)
+    invariant every a in 0..@hops.size {
+      every b in 0..@hops.size {
+        @is_passed_on(outage, during, reliances, a, b) or pending.has(a)
+      }
+    }
+
+    for done, far in @links.possible(near) {
+      invariant begin_at_stopped(outage, reliances)
+      invariant every a in 0..@hops.size {
+        every b in 0..@hops.size {
+          @is_passed_on(outage, during, reliances, a, b)
+            or pending.has(a)
+            or (a == near and @links.possible(near)[done..].has(b))
+        }
+      }
+
       if during[far] is not none or outage.stops(far) { continue }
       both = reliances[far].along_with(reliances[near])
       if both != reliances[far] {

@@ -1,4 +1,6 @@
 // Reviews the saved changes against the network as it is now.
+part proofs/planner
+
 import server/jobs
 import server/saved_state { Tx }
 import ./access
@@ -6,10 +8,11 @@ import ./changes { Change, Terms }
 import ./instructions { Instruction }
 import ./network { Impact, Network }
 import ./plans { Plan }
-import ./reality { acts_in }
+import ./reality { acts_in, are_harmless_together }
 import ./rooftops { Rooftop, RouterName }
 import ./slots
 import ./state { database, State }
+import ./survey { Survey }
 import ./waves { Forecast }
 
 pub fn run() {
@@ -22,11 +25,19 @@ pub fn run() {
 
 spec fn time_of(state: State, id: Text) -> Moment? { state.changes.row(id)?.plan()?.slot.switch_at }
 
-// If the change is going ahead, then by the saved check-ins and hours, it harms nobody.
+// If the change is going ahead, then by the saved check-ins and hours, it harms nobody, and its
+// rollout isn't halted.
 spec fn is_safe(state: State, id: Text, now: Moment) -> Bool {
   change = state.changes.row(id) else return false
   not change.is_going_ahead(now)
-    or change.is_harmless(state.survey(now), state.list_named_by(change))
+    or (change.is_harmless(state.survey(now), state.list_named_by(change))
+      and not is_halted(state, change))
+}
+
+spec fn is_halted(state: State, change: Change) -> Bool {
+  change.rollout is some(id)
+    and state.rollouts.row(id) is some(rollout)
+    and rollout.halted_by.size > 0
 }
 
 spec fn are_in_one_rollout(state: State, id: Text, other: Text) -> Bool {
@@ -74,6 +85,11 @@ pub fn review(edit state: State, tx: Tx, id: Str, edit forecast: Forecast) -> Im
 
   claim if is_still_to_come(old state, id, tx.now) {
     is_still_to_come(state, id, tx.now) and identical(state.rooftops, old state.rooftops)
+  }
+
+  claim every router: Text {
+    lost_in = state.rooftops.row(router)?.lost_in_change
+    lost_in == id or lost_in == (old state).rooftops.row(router)?.lost_in_change
   }
 
   var change = state.change(id)
@@ -178,10 +194,30 @@ spec fn only_stops_changes(state: State, before: State, now: Moment) -> Bool {
 pub fn recall_unsafe_wave(edit state: State, edit forecast: Forecast, now: Moment) {
   claim only_moves_changes_on(state, old state)
   claim only_stops_changes(state, old state, now)
+  claim is_wave_safe(state, (old forecast).network.roster.survey, now)
 
   coming = state.changes.all_by(it => it.under_way_at).after(now).through(now + slots.notice).keys()
-  if forecast.can_share_time(coming.map(id => state.router_of(id))) { return }
-  for id in coming {
+  routers = coming.map(id => state.router_of(id))
+  prove every id in coming {
+    state.changes.row(id) is some(change) and is_in_coming_wave(change, now)
+  }
+
+  prove every id: Text {
+    if state.changes.row(id) is some(change) and is_in_coming_wave(change, now) { coming.has(id) }
+  }
+
+  prove is_coming_wave(state, routers, now)
+
+  if forecast.can_share_time(routers) { return }
+  for done, id in coming {
+    invariant every other: Text {
+      if state.changes.row(other) is some(change)
+          and is_in_coming_wave(change, now)
+          and change.is_going_ahead(now) {
+        coming[done..].has(other)
+      }
+    }
+
     invariant only_stops_changes(state, old state, now)
 
     _ = state.changes.update(id, change => change.start_over(now))
@@ -243,6 +279,8 @@ pub fn instruct(edit state: State, tx: Tx, router: Str) -> List<Instruction> {
     if told.order is :go {
       state.changes.row(told.change) is some(change)
         and change.is_harmless(state.survey(tx.now), state.list_named_by(change))
+        and not is_halted(state, change)
+        and (change.rollout is none or has_harmless_wave(state, state.survey(tx.now), tx.now))
     }
   }
 
@@ -255,7 +293,9 @@ fn review_imminent(edit state: State, tx: Tx, router: Str) {
   claim identical(state.rooftops, old state.rooftops)
   claim only_moves_changes_on(state, old state)
   claim every id: Text {
-    if is_about_to_act(state, router, id, tx.now) { is_safe(state, id, tx.now) }
+    if is_about_to_act(state, router, id, tx.now) {
+      is_safe(state, id, tx.now) and is_wave_safe(state, state.survey(tx.now), tx.now)
+    }
   }
 
   wave = imminent(state, tx.now)

@@ -1,6 +1,7 @@
 // Who really loses their route, on any network that could have sent these check-ins. Only claims
 // use this.
 import ./actions { Action, Restart }
+import ./rooftops { RouterName }
 import ./survey { Survey }
 
 // What really works. In each link, the second router can relay through the first.
@@ -74,6 +75,51 @@ pub spec fn may_lose_route(survey: Survey, action: Action, name: Text) -> Bool {
   opaque
   survey.in_service(name) is not none and any reality: Reality {
     reality.fits(survey) and reality.is_online(none, name) and not reality.is_online(action, name)
+  }
+}
+
+pub spec fn is_off(routers: [RouterName], name: Text) -> Bool {
+  any router in routers { router == name }
+}
+
+// Like `has_route`, while all these routers are off.
+pub spec fn Reality.has_route_without(self, routers: [RouterName], name: Text, hops: Int) -> Bool {
+  decreases hops
+
+  if is_off(routers, name) { return false }
+  if hops <= 0 { return hops == 0 and @uplinks.has(name) }
+  any link in @links {
+    link.1 == name and @has_route_without(routers, link.0, hops - 1)
+  }
+}
+
+pub spec fn Reality.is_online_without(self, routers: [RouterName], name: Text) -> Bool {
+  any hops: Hops { @has_route_without(routers, name, hops.count) }
+}
+
+pub proof fn route_keeps_online(reality: Reality, routers: [RouterName], name: Text, hops: Hops) {
+  claim if reality.has_route_without(routers, name, hops.count) {
+    reality.is_online_without(routers, name)
+  }
+}
+
+// Whether it's online, and would stay so if any one of these routers restarted alone.
+pub spec fn Reality.outlasts_each(self, routers: [RouterName], name: Text) -> Bool {
+  @is_online(none, name)
+    and every router in routers { @is_online(Action.restart(Restart { router }), name) }
+}
+
+// Rule 10.
+pub spec fn are_harmless_together(survey: Survey, routers: [RouterName]) -> Bool {
+  opaque
+  routers.size <= 1 or every name: Text {
+    every reality: Reality {
+      if survey.in_service(name) is not none
+          and reality.fits(survey)
+          and reality.outlasts_each(routers, name) {
+        reality.is_online_without(routers, name)
+      }
+    }
   }
 }
 

@@ -30,17 +30,36 @@ pub fn review(edit state: State, tx: Tx, id: Str) {
   _ = state.rollouts.update(id, rollout => { rollout.review_at = next })
 }
 
+spec fn halts_for_every_loss(state: State, before: State) -> Bool {
+  every router: Text {
+    if state.rooftops.row(router)?.lost_in_change is some(restart)
+        and before.rooftops.row(router)?.lost_in_change != restart
+        and state.changes.row(restart)?.rollout is some(id)
+        and state.rollouts.row(id) is some(rollout) {
+      rollout.halted_by.has(router)
+    }
+  }
+}
+
 // Halts their rollout if a router hasn't come back. No wave is released until this has run.
 pub fn end_overdue_restarts(edit state: State, tx: Tx) {
   claim planner.only_moves_changes_on(state, old state)
+  claim halts_for_every_loss(state, old state)
 
   overdue = planner.overdue_restarts(state, tx.now)
   if overdue.is_empty() { return }
 
   var forecast = Forecast(state.network(tx.now))
   for restart in overdue {
+    invariant planner.only_moves_changes_on(state, old state)
+    invariant halts_for_every_loss(state, old state)
+
     _ = planner.review(edit state, tx, restart, edit forecast)
     lost = state.rooftops.all_with_key(it => it.lost_in_change, restart).keys()
+    prove every router: Text {
+      if state.rooftops.row(router)?.lost_in_change == restart { lost.has(router) }
+    }
+
     if not lost.is_empty() and state.rollout_of(restart) is some(id) {
       halt(edit state, id, lost, tx.now)
     }
@@ -48,6 +67,14 @@ pub fn end_overdue_restarts(edit state: State, tx: Tx) {
 }
 
 fn halt(edit state: State, id: Str, lost: [Text], now: Moment) {
+  claim planner.only_moves_changes_on(state, old state)
+  claim state.rollouts.differs_only_at(old state.rollouts, id)
+  claim if state.rollouts.row(id) is some(rollout) {
+    (old state).rollouts.row(id) is some(was) and every router: Text {
+      rollout.halted_by.has(router) == (was.halted_by.has(router) or lost.has(router))
+    }
+  }
+
   _ = state.rollouts.update(id, rollout => {
     rollout.halted_by = Set.of(rollout.halted_by + lost).keys().sorted()
   })

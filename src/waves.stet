@@ -1,6 +1,7 @@
 // Which routers may restart at the same time.
 import ./actions { Restart }
 import ./network { Network }
+import ./reality { are_harmless_together }
 import ./rooftops { RouterName }
 
 // The routers that one restart affects. A relay here is one that's retired or unregistered.
@@ -34,6 +35,9 @@ pub type Forecast { pub readonly network: Network, footprints: Map<Text, Footpri
 pub fn Forecast.new(take network: Network) -> Forecast { Forecast { network } }
 
 pub fn Forecast.can_share_time(edit self, routers: [RouterName]) -> Bool {
+  claim identical(@network, old @network)
+  claim if result { are_harmless_together(@network.roster.survey, routers) }
+
   if routers.size <= 1 { return true }
   if are_any_linked(@network, routers) { return false }
   for router in routers {
