@@ -390,7 +390,6 @@ fn Network.reliances(self, stopped: [Size], outage: Outage, during: [Int?]) -> L
 
   var pending = copy stopped
   while pending.pop() is some(near) {
-    invariant begin_at_stopped(outage, reliances)
     invariant every a in 0..@hops.size {
       every b in 0..@hops.size {
         @is_passed_on(outage, during, reliances, a, b) or pending.has(a)

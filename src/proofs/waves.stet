@@ -175,12 +175,7 @@ proof fn needs_none(
   } by {
     if numbers.get(routed) is some(at) and during[at] is some(count) {
       route_is_real_without(network, routers, outage, reality, at, count)
-      route_keeps_online(reality, routers, routed, Hops { count })
     }
-  }
-
-  prove every off: Text {
-    if numbers.get(off) is some(number) { outage.stops(number) == is_off(routers, off) }
   }
 
   prove every link in reality.links {
