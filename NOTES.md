@@ -1,7 +1,7 @@
 # Notes
 
 ## Open questions about the spec
-- **May two routers share a wave if one only might be a home's backup for the other?** Suppose that a home is listed for east, but might have a route through west too, by a link that only one end reports or through unregistered relays. Going by the lists, east cuts it off alone, so they could share a time. If that route works, though, only the two together cut it off, against rules 3 and 10. So they get different times, which may lengthen a rollout needlessly.
+- **May two routers share a wave if one only might be a home's backup for the other?** Suppose that a home is listed for east, but might have a route through west too, by a link that only one end reports or through unregistered relays. Going by the lists, east cuts it off alone, so they could share a time. If that route works, though, only the two together cut it off, against rules 3 and 10. So they get different times, which may lengthen a rollout needlessly. That matters most where many homes report unregistered neighbors, since any two of those might be linked (README.md has a measurement).
 
 ## Rules that must always hold
 1. My router never loses its route before it has acknowledged its instructions.

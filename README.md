@@ -4,7 +4,7 @@ An HTTP service that orders restarts and radio changes across a community wirele
 
 1. Routers check in with their working links, and a volunteer proposes a change.
 2. The service lists the households that would be cut off. If there are any but the router's own, it waits for a coordinator to approve that list.
-3. It picks a switching time that every affected owner accepts, and that no other change has.
+3. It picks a switching time that every affected owner accepts, and that no other change has, apart from those in the same wave of a rollout.
 4. The affected routers acknowledge their instructions, the farthest from the internet first.
 5. Five minutes before the time, it looks at the links again, and gives the go-ahead.
 6. Routers report how it went. One that doesn't come back goes on the list of roofs to visit.
@@ -54,6 +54,11 @@ Anyone can join, as a `resident`. The roles above that are `volunteer`, `coordin
 | `GET /changes`, `/changes/:id` | volunteer | Newest first. `?open=true` leaves out those that are over |
 | `POST /changes/:id/approve` | coordinator | `households` has to name the router of each of `other_households` |
 | `POST /changes/:id/cancel` | its proposer, or a coordinator | Works until the switching time |
+| `POST /rollouts` | volunteer | Proposes a restart of 1 to 500 `routers`, with a `reason` and a `wave_size` of 1 to 50 (20 if left out) |
+| `GET /rollouts`, `/rollouts/:id` | volunteer | Newest first. A page leaves out each rollout's lists |
+| `POST /rollouts/:id/approve` | coordinator | Approves every restart that's `waiting` or `preparing`. `households` has to name the router of each of its `other_households` |
+| `POST /rollouts/:id/resume` | coordinator | Continues one that's `halted` |
+| `POST /rollouts/:id/cancel` | its proposer, or a coordinator | Cancels each restart that still can be, and none is tried again |
 | `GET /visits` | volunteer | The routers that haven't come back from a change |
 
 A router that returns to a former owner gets back the hours that it had when it last left them, and planned changes follow at their next review. Someone who has never owned it inherits its hours. A coordinator can still keep a router, and set its hours as its owner, or retire it.
@@ -74,12 +79,24 @@ A change waits while an affected router is `unreachable`, as one that's silent o
 
 | A change's `status` | Meaning |
 |-|-|
-| `waiting`, `preparing` | It has no time yet, or has one. `waiting_for` may list `approval`, `unreachable_routers`, `restarting_backups`, `common_hours` and `acknowledgments` |
+| `waiting`, `preparing` | It has no time yet, or has one. `waiting_for` may list `approval`, `unreachable_routers`, `restarting_backups`, `common_hours`, `acknowledgments` and `rollout_halted` |
 | `released` | The routers are being told to go ahead |
 | `recalled` | It was released, and then was canceled or became unsafe |
 | `canceled` | It was canceled before its release |
 | `done`, `not_applied` | Every acting router reported that it applied the change, or that it didn't |
 | `mismatched`, `unconfirmed` | Their reports disagree, or one is missing |
+
+## Rollouts
+A rollout gives each of its routers an ordinary restart, which can be read, approved or canceled alone. Every change shows its `rollout`, or null. Up to `wave_size` of them share a switching time, by the rules in NOTES.md, and routers see no difference.
+
+A rollout shows its `id`, `reason`, `wave_size` and `status`, and three lists in order of router name: the `other_households` that an approval has to name, the routers that it's `halted_by`, and its `changes`.
+
+| A rollout's `status` | Meaning |
+|-|-|
+| `running` | Some of its restarts are open. Until it's `finished` or `canceled`, another gets 409 `rollout_open` |
+| `halted` | A restart ended with a router needing a visit. The rest have no time until a coordinator resumes it. Resuming any other gets 409 `not_halted` |
+| `finished` | No restart is open. That doesn't say that each was applied, or that the last wave came back, so look at its `changes` and at `/visits` |
+| `canceled` | Someone canceled it, or its proposer ceased to be a volunteer. Approving or canceling this or a `finished` one gets 409 `too_late` |
 
 ## What a router has to do
 Every minute, it sends `POST /device/check-in` with its key, the names of the neighbors that it can reach as `links`, and on a gateway `has_uplink`. The reply has the time as `now`, and `instructions`, which replace all earlier ones. Each has a `change`, an `action`, a `switch_at` and an `order`:
@@ -96,34 +113,49 @@ A released retune is recalled if an end is silent before the switch. That takes 
 ## What's proved, and what isn't
 The numbers are those of the rules in NOTES.md.
 
-**Proved of every go-ahead,** from the saved check-ins, hours and approval as they are when it's given (`instruct` in src/planner.stet):
+**Proved of every go-ahead,** in a rollout or not (12), from the saved check-ins, hours and approval as they are when it's given (`instruct` in src/planner.stet):
 - Every router in service that could lose its route has acknowledged this change and this time (1).
 - Every end has acknowledged the very action and time that the go-ahead carries, and a retune's fallback is five minutes later. Asked at the same moment, any other end that hasn't yet reported would be told just the same (2).
 - No end of a retune is silent (8).
 - It's given only to a router that's to act, and only in the five minutes before the switch (2, 3).
 - Every household that could lose its route is in the approval, apart from the one whose router the change names (4). So if a backup is down, nobody who relied on it is cut off unlisted (3).
 - The switch is in an hour that's accepted by the owner of every router in service that acts or could lose its route (5).
+- In a rollout, restarting all of the wave's released and recalled routers at once takes no route from a household that would keep one through each of those restarts alone (3, 10).
+- Its rollout isn't halted (11).
 
-"Could lose its route" covers every network that fits the check-ins (src/reality.stet). In such a network, a link works if both ends are checking in and report it, and so does the uplink of a gateway that's checking in and reports one. Any other reported link may or may not work, except a silent router's link to a neighbor that's checking in and doesn't report it. So **the proof stops** at a check-in that's false, a failure that the check-ins don't show yet, a link that nobody reports (see the open question in NOTES.md), a peer that a retune fails to name, a retired or unregistered household, and whatever happens after a router's last check-in before the switch.
+"Could lose its route", and the claim about waves, cover every network that fits the check-ins (src/reality.stet). In such a network, a link works if both ends are checking in and report it, and so does the uplink of a gateway that's checking in and reports one. Any other reported link may or may not work, except a silent router's link to a neighbor that's checking in and doesn't report it. So **the proof stops** at a check-in that's false, a failure that the check-ins don't show yet, a link that nobody reports, a peer that a retune fails to name, a retired or unregistered household, and whatever happens after a router's last check-in before the switch.
 
 **Also proved**
 - An acknowledgment counts only for the router whose key was found to have sent it, and only if it repeats the settings, the fallback and the time. No other step of a change creates one, or carries one over to a new time (2, 6).
 - A report is saved only if it names the latest attempt's time, and one that's refused changes nothing. No other step of a change creates one, or carries one over to a new time (7).
 - A router is asked to acknowledge only after all those that its plan puts farther out have done so (1). After a review, a plan only waits for routers that the review found to be affected.
-- A review never gives a change another saved change's time, and two different slots never overlap (3).
+- A review never gives a change another saved change's time, unless both are in one rollout, and two different slots never overlap (3).
+- The step that ends a wave halts its rollout for every router that it marks as needing a visit (11).
 - The search for routes is exact: during any outage, it finds a route for a router if and only if a chain of the links that it was given leads there from a gateway.
-- On every route and in the background job, only a coordinator approves, and in their own name (4), only the owner sets a router's hours (6), a transfer gives a former owner the hours recorded when it last left them and otherwise leaves them alone (9), a proposal is never edited, and a router is never forgotten. These are checked on every save too. A coordinator can still change who the owner is.
+- On every route and in the background job, only a coordinator approves, and in their own name (4), only the owner sets a router's hours (6), a transfer gives a former owner the hours recorded when it last left them and otherwise leaves them alone (9), only a coordinator resumes a rollout (11), neither a proposal nor a rollout's approved list is ever edited, and a router is never forgotten. These are checked on every save too. A coordinator can still change who the owner is.
 - A resident's list has only their own routers. Looking one up gives the same answer or refusal as if someone else's router didn't exist (6).
 
 The proofs take the library's word for its store and its sign-in, and trust the handlers to send what these functions return. A service that never gave a go-ahead would satisfy them too, so it's the tests that show that changes get made.
 
-**Only checked on every save:** that no two changes have the same slot, however they got it (3), and the limits on routers and open changes.
+**Only checked on every save:** that no two changes have the same slot, however they got it, unless they're in one rollout and no more than its `wave_size` (3), that only one rollout is open, and the limits on routers and open changes.
 
-**Only tested:** that a restart waits for a backup whose own restart has outlasted its slot (3); that nobody is listed needlessly; who is `unreachable`; that a retry never gets an earlier attempt's time (7); the distances that order a plan; local time, which the claim about hours takes from the code; saving a check-in, and what volunteers are shown; finding a key's router, and voiding what a revoked key reported of its links or acknowledged; asking again about a fallback after its link is retuned (2); what follows from reports, and visits; the other permissions, and that no other route gives an address away; and surviving crashes and a failing disk.
-- src/network.tests compares whole impacts with a plain model, drawing silent, retired and unregistered routers, one-sided links, lost uplinks, several peers and hours together. It also checks that, if the reports are true, a household that's checking in is listed even when nobody can report a link on its route.
-- src/scenes/rehearsal.tests plays whole changes through on 24 seeded networks whose routers really go offline. On twelve, a restart takes up to 70 minutes, and eight of those have unregistered relays. On another eight, backups fail or stay down, and links and hours change, though never in the last two minutes before a switch.
+**Only tested:** that a wave is ended and checked for lost routers before the next is released (11); which restarts are put in a wave, in what order, and that none of them are neighbors or affect the same router; canceling a rollout; that a restart waits for a backup whose own restart has outlasted its slot (3); that nobody is listed needlessly; who is `unreachable`; that a retry never gets an earlier attempt's time (7); the distances that order a plan; local time, which the claim about hours takes from the code; saving a check-in, and what volunteers are shown; finding a key's router, and voiding what a revoked key reported of its links or acknowledged; asking again about a fallback after its link is retuned (2); what follows from reports, and visits; the other permissions, and that no other route gives an address away; and surviving crashes and a failing disk.
+- src/network.tests compares whole impacts with a plain model, drawing silent, retired and unregistered routers, one-sided links, lost uplinks, several peers and hours together. It also checks that, if the reports are true, a household that's checking in is listed even when nobody can report a link on its route, and that such a link never lets a wave cut off more households, apart from one whose router has never checked in. It compares waves with a plain reading of their three conditions too.
+- src/scenes/rehearsal.tests plays whole changes through on 24 seeded networks whose routers really go offline. On twelve, a restart takes up to 70 minutes, and eight of those have unregistered relays. On another eight, backups fail or stay down, and links and hours change, though never in the last two minutes before a switch. Fourteen more runs play a rollout through, with the same troubles.
 - src/scenes/radios.tests queues rival retunes of one antenna, has ends miss their go-aheads and withdrawals, and checks that no link stays broken.
 
 No real router has been tried.
 
-**Limits:** 5,000 routers, 200 links each, and 100 open changes. slow/every-limit.sh reaches them all at once. There's little to spare there: just before a retune with 200 peers, a minute's check-ins took about 50 seconds on four cores.
+**Limits:** 5,000 routers, 200 links each, and 100 open changes, not counting a rollout's. slow/every-limit.sh reaches them all at once. There's little to spare there: just before a retune with 200 peers, a minute's check-ins took about 50 seconds on four cores.
+
+slow/rollouts.sh times a rollout of 500, in waves of up to 50, on 5,000 routers with a few links each. These are seconds on four cores. A minute's check-ins include the acknowledgments that they ask for, just after the approval.
+
+| Network | Waves | Propose | Approve | Watch | A minute's check-ins |
+|-|-|-|-|-|-|
+| A tree | 12 | 0.2 | 0.3 | 0.1 | 6 |
+| A tree in which every router also reports three unregistered ones | 293 | 0.2 | 0.4 | 0.1 | 13 |
+| A grid | 11 | 0.3 | 0.2 | 0.1 | 1.4 |
+| A ring | 500 | 0.3 | 0.2 | 0.1 | 1.3 |
+| A chain | 500 | 1.1 | 3.3 | 0.6 | 3 |
+
+Canceling took under 0.1. On the tree, a minute's check-ins took about 4 while a wave of 50 was being released. Check-ins take longer the more restarts affect each router, since it's told of each and acknowledges each. On the chain, where that's up to 500 and preparing takes a week, only the first half hour was measured. With 200 links for each router, the slowest call took about 7 seconds.
