@@ -1,7 +1,9 @@
 # Notes
 
 ## Open questions about the spec
-- **May two routers share a wave if one only might be a home's backup for the other?** Suppose that a home is listed for east, but might have a route through west too, by a link that only one end reports or through unregistered relays. Going by the lists, east cuts it off alone, so they could share a time. If that route works, though, only the two together cut it off, against rules 3 and 10. So they get different times, which may lengthen a rollout needlessly. That matters most where many homes report unregistered neighbors, since any two of those might be linked (README.md has a measurement).
+- **May a resident see the household names or addresses of the others that a change cuts off?** The "usual details" have both, but rule 6 says that only volunteers see where I live, and a house's name, such as Can Puig, says that too. So a resident sees every router in `other_households` and `might_need_visit`, with a null `household` and `address` unless it's their own.
+- **Does a released or recalled change concern a router that has only since come to depend on it?** It shows no `impact` by then, and the router isn't in its `steps`, so by the definition it doesn't. But it's open and would cut that router off, so by rule 13 it does, until it's over.
+- **Should a household still be able to read a change that was canceled before its release?** That has no `steps` or `impact`, so it concerns only the routers that were to act. Someone whom it would only have cut off gets 404, and can't see that it was canceled.
 
 ## Rules that must always hold
 1. My router never loses its route before it has acknowledged its instructions.
@@ -16,6 +18,8 @@
 10. Restarting routers together never cuts off a household that none of them would cut off alone.
 11. Once a rollout has lost a router, it restarts no more until a coordinator resumes it.
 12. Rules 1 to 9 hold for each restart of a rollout too.
+13. Every open change that would cut my router off, or have it act, is on my router's list, and I can read it.
+14. Looking at a change never alters it.
 
 ## Other rules
 - Each router serves one household, and the "other households" are all but the one whose router the change names. So restarting a router that nobody depends on needs no approval, though it keeps to its owner's hours. Retuning a farm's only link needs one only if the change names the relay.
@@ -48,9 +52,11 @@
 - If its proposer is no longer a volunteer, a change is canceled. If its approver is no longer a coordinator, the approval is withdrawn.
 - An affected router that's silent when its change ends needs a visit, until it checks in or is retired.
 - A router's name is never freed, and accounts and past changes are never deleted.
+- A change concerns a router that acts in it, is in its `steps`, or, while it's open, would be cut off by it. That goes by the plan, the links and the owners at the time of asking, so a former owner can read nothing more.
 
 ### Rollouts
 - Up to `wave_size` restarts of one rollout may share a time, if none of their routers reports a link to another, no router is affected by two of them, and together they cut off nobody whom none cuts off alone.
+- Two routers get different times even if one only might be a home's backup for the other, by a link that only one end reports or through unregistered relays. That may lengthen a rollout.
 - Restarts that become ready together get times farthest router first (no confirmed route is farthest), then by name. Each takes the earliest that's allowed, and doesn't move up if an earlier one comes free.
 - A restart is released only if it could share its time with its wave's released and recalled restarts. Otherwise it misses its time. If those can no longer share it before the switch, all are recalled.
 - A wave isn't released until the one before has ended, and been checked for lost routers.
