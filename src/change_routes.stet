@@ -1,16 +1,17 @@
-// The routes by which volunteers propose changes, and coordinators approve them.
+// The routes by which volunteers propose changes, coordinators approve them, and owners see them.
 import error
 import json { Json }
-import server/http { Created, Reply, Request, Response }
+import server/http { Created, Reply, Request, Response, SignedIn }
 import server/verbs { Verbs }
 import ./access { Coordinator, Volunteer }
 import ./actions { Action }
 import ./change_views { Details, Summary }
 import ./changes { Approval, Change, Proposal }
 import ./impact_routes
+import ./network { Network }
 import ./pages { PageQuery }
 import ./planner
-import ./rooftops { Label }
+import ./rooftops { Label, RouterName }
 import ./state { database, State }
 
 pub fn add_routes(edit router: http.Router<Text>) {
@@ -23,6 +24,11 @@ pub fn add_routes(edit router: http.Router<Text>) {
   router.with(http.Options { max_body: 1 << 20 }, group => {
     group.write("POST /changes/:id/approve", approve)
   })
+}
+
+// It may search the network for each of 500 restarts, so main gives it a rollout's limits.
+pub fn add_list_for_router(edit router: http.Router<Text>) {
+  router.read("GET /routers/:name/changes", list_for_router)
 }
 
 data NewChange is Json { action: Action, reason: Label }
@@ -62,6 +68,27 @@ fn list(_: Volunteer, request: Request, query: PageQuery, filter: Filter) -> Cha
 
     ChangePage { changes: page.items, next: page.next }
   })
+}
+
+fn list_for_router(
+  caller: SignedIn<Text>,
+  request: Request,
+  name: RouterName,
+  query: PageQuery,
+) -> ChangePage {
+  now = Clock.now()
+  database.read(request, state => {
+    _ = access.visible_rooftop(state, caller, name)
+    network = state.network(now)
+    open = state.changes.all_by(it => it.open).reversed()
+    page = open.page(query.from, query.limit, (id, change) => entry_for(name, id, change, network))
+    ChangePage { changes: page.items, next: page.next }
+  })
+}
+
+// Returns none if the change doesn't belong on the router's list.
+fn entry_for(router: Text, id: Str, change: Change, network: Network) -> Summary? {
+  if change.concerns(Set.of([router]), network) { Summary(id, change) } else { none }
 }
 
 fn show(_: Volunteer, request: Request, id: Str) -> Details {

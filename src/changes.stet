@@ -1,7 +1,7 @@
 // A proposed change, and how it moves from one stage to the next. Nothing here uses a port.
 import server/store
 import ./actions { Action }
-import ./network { Impact }
+import ./network { Impact, Network }
 import ./plans { Plan }
 import ./reality { acts_in, is_end_in, may_lose_route }
 import ./rooftops { Label }
@@ -121,6 +121,15 @@ pub fn Change.is_under_way(self) -> Bool { @stage is :released(_) | :recalled(_)
 
 pub fn Change.can_be_stopped(self, now: Moment) -> Bool {
   @is_pending() or (@stage is :released(plan) and now < plan.slot.switch_at)
+}
+
+// Whether any of these routers acts in it, is in its plan, or would be cut off by it. A router may
+// come to depend on it after its release, so the network counts for as long as it's open.
+pub fn Change.concerns(self, routers: Set<Text>, network: Network) -> Bool {
+  action = @proposal.action
+  action.actors().any(actor => routers.has(actor))
+    or (@plan() is some(plan) and plan.steps.any(step => routers.has(step.router)))
+    or (@is_open() and network.impact(action).affected.any(each => routers.has(each.router)))
 }
 
 spec fn Approval.names(self, household: Text, list: SharedList) -> Bool {

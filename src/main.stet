@@ -37,6 +37,7 @@ fn add_routes(edit router: http.Router<Text>) {
   // These search it again for each of 500 restarts.
   router.with(http.Options { cpu: rollout_cpu, memory: 1 << 30 }, group => {
     rollout_routes.add_routes(edit group)
+    change_routes.add_list_for_router(edit group)
   })
 
   router.background(planner.run)

@@ -86,7 +86,10 @@ fn set_up_household(name: Str) -> Customer {
 
 test "no resident can see or change another's data" with scenarios {
   set_time_limit(5m)
-  access_test.run(with_server, set_up_household)
+
+  // Its made-up check-ins put both homes behind unregistered relays, so one's change can really cut
+  // off the other. scenes/concerns.tests checks just who sees which.
+  access_test.run(with_server, set_up_household, [:shared_reply("GET /routers/:name/changes")])
 }
 
 test "no sequence of requests breaks a rule" (seed: request_search.Seed) with scenarios {
