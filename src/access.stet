@@ -6,6 +6,7 @@ import server/http { SignedIn }
 import server/saved_state { Tx }
 import server/verbs
 import ./changes { Change }
+import ./network { Network }
 import ./rooftops { Rooftop }
 import ./state { State }
 
@@ -87,6 +88,17 @@ pub fn own_rooftop(state: State, tx: Tx, caller: SignedIn<Text>, name: Str) -> R
   }
 
   rooftop
+}
+
+// To a resident, a change that concerns none of their routers gets 404, as if it didn't exist.
+pub fn visible_change(state: State, caller: SignedIn<Text>, id: Str, network: Network) -> Change {
+  change = error.found(state.changes.get(id))
+  if not sees_every_router(caller)
+      and not change.concerns(state.routers_owned_by(caller.id), network) {
+    fail error.not_found()
+  }
+
+  change
 }
 
 // The name of the router whose key signed this request in. To server/api_keys, each router is a

@@ -91,12 +91,23 @@ fn entry_for(router: Text, id: Str, change: Change, network: Network) -> Summary
   if change.concerns(Set.of([router]), network) { Summary(id, change) } else { none }
 }
 
-fn show(_: Volunteer, request: Request, id: Str) -> Details {
+fn show(caller: SignedIn<Text>, request: Request, id: Str) -> Details {
   now = Clock.now()
-  database.read(request, state => {
-    change = error.found(state.changes.get(id))
-    Details(state, id, state.impact(change.proposal.action, now))
-  })
+  database.read(request, state => visible_details(state, caller, id, now))
+}
+
+fn visible_details(state: State, caller: SignedIn<Text>, id: Str, now: Moment) -> Details {
+  // Anyone can join and make up an id, so that mustn't cost a reading of the network.
+  if not state.changes.has(id) { fail error.not_found() }
+
+  network = state.network(now)
+  change = access.visible_change(state, caller, id, network)
+  var details = Details(state, id, state.impact_on(network, change.proposal.action))
+  if not access.sees_every_router(caller) and edit details.impact is some(impact) {
+    impact.hide_homes_except(state.routers_owned_by(caller.id))
+  }
+
+  details
 }
 
 // The coordinator sends back the list that they read, so they can't approve one that has since

@@ -1,4 +1,4 @@
-// What volunteers are shown of a change.
+// What people are shown of a change.
 import format
 import json { Json }
 import ./changes { Change, Proposal, Report }

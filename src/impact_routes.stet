@@ -15,7 +15,17 @@ pub fn add_routes(edit router: http.Router<Text>) {
   router.read("POST /preview", preview)
 }
 
-pub data Household is Json { router: Text, household: Text, address: Text }
+// A house's name says where it is, just as its address does, so a neighbor is shown neither.
+pub data Household { router: Text, household: Text?, address: Text? }
+pub Household is Json { writes_null = true }
+
+fn Household.for_owner_of(self, own: Set<Text>) -> Household {
+  if own.has(@router) {
+    self
+  } else {
+    Household { router: @router, household: none, address: none }
+  }
+}
 
 pub fn households(state: State, routers: [Text]) -> List<Household> {
   routers.map(router => {
@@ -42,6 +52,11 @@ pub fn ImpactView.new(state: State, action: Action, impact: Impact) -> ImpactVie
     order: impact.affected.map(each => each.router),
     common_hours: impact.hours,
   }
+}
+
+pub fn ImpactView.hide_homes_except(edit self, own: Set<Text>) {
+  @other_households = @other_households.map(home => home.for_owner_of(own))
+  @might_need_visit = @might_need_visit.map(home => home.for_owner_of(own))
 }
 
 data Dependents { hops: Int?, dependents: List<Household> }

@@ -64,7 +64,8 @@ fn set_up_household(name: Str) -> Customer {
   prepare_retune(admin, roof, device(register(admin, "shed-{name}", name, is_gateway: true)))
   try_rollout(admin, roof, "shed-{name}")
   carry_out_restart(admin, roof)
-  _ = admin.post("/changes", proposal(retune("roof-{name}", "shed-{name}")))
+  id = admin.post("/changes", proposal(retune("roof-{name}", "shed-{name}"))).text_at("id")
+  _ = spare.get("/changes/{id}")
 
   Customer {
     people: [owner, roof],
@@ -77,7 +78,8 @@ fn set_up_household(name: Str) -> Customer {
       "/routers/:name/dependents",
       "/preview",
       "/visits",
-      "/changes/*",
+      "/changes",
+      "POST /changes/*",
       "/rollouts/*",
     ],
     leavers: [(spare, spare.new_request("POST", "/logout", ""))],
@@ -89,7 +91,10 @@ test "no resident can see or change another's data" with scenarios {
 
   // Its made-up check-ins put both homes behind unregistered relays, so one's change can really cut
   // off the other. scenes/concerns.tests checks just who sees which.
-  access_test.run(with_server, set_up_household, [:shared_reply("GET /routers/:name/changes")])
+  access_test.run(with_server, set_up_household, [
+    :shared_reply("GET /routers/:name/changes"),
+    :shared_reply("GET /changes/:id"),
+  ])
 }
 
 test "no sequence of requests breaks a rule" (seed: request_search.Seed) with scenarios {

@@ -78,6 +78,10 @@ pub fn State.rooftop(self, name: Str) -> Rooftop {
   @rooftops.get(name) else panic("a router is never forgotten")
 }
 
+pub fn State.routers_owned_by(self, member_id: Str) -> Set<Text> {
+  Set.of(@rooftops.all_with_key(it => it.owner_id, member_id).keys())
+}
+
 // For an id that has just been saved or looked up.
 pub fn State.change(self, id: Str) -> Change { @changes.get(id) else panic("the change is saved") }
 

@@ -3,7 +3,8 @@ import json
 import random
 import server/scenarios { Reply, TestClient, anonymous }
 import ./village {
-  Village, log_in, proposal, restart, retune, rollout_of, today_at, with_links_at_five_past,
+  Village, log_in, proposal, restart, retune, rollout_of, routers_at, today_at,
+  with_links_at_five_past,
 }
 
 // Ona owns mill and farm, Pau owns far, and the admin owns the rest. The scene is given the admin.
@@ -35,6 +36,14 @@ fn ids_in(page: Reply) -> List<Text> {
 
 fn listed(by: TestClient, router: Str) -> List<Text> { ids_in(by.get("/routers/{router}/changes")) }
 
+// A refusal has to be the same as for a change that doesn't exist.
+fn can_read(by: TestClient, id: Str) -> Bool {
+  reply = by.get("/changes/{id}")
+  if reply.status() == 200 { return true }
+  expect reply.status() == 404 and reply.body == by.get("/changes/unknown").body
+  false
+}
+
 test "a restart is on the lists of its router and of those behind it" with scenarios {
   with_homes((town, admin) => {
     id = propose(admin, restart("mill"))
@@ -46,6 +55,12 @@ test "a restart is on the lists of its router and of those behind it" with scena
     }
 
     expect town.pau.get("/routers/far/changes").body == `{"changes":[],"next":null}`
+
+    details = town.ona.get("/changes/{id}")
+    expect details.body == admin.get("/changes/{id}").body
+    expect details.json_at("waiting_for") == `["approval"]`
+    expect routers_at(details, "impact.other_households") == "farm"
+    expect not can_read(town.pau, id)
   })
 }
 
@@ -61,6 +76,11 @@ test "an owner follows a change until it's over" with scenarios {
     expect town.ona.get("/routers/farm/changes").text_at("changes.0.status") == "released"
     _ = town.run_until(10, 27)
     expect listed(town.ona, "farm").is_empty()
+    expect town.ona.get("/changes/{id}").text_at("status") == "done"
+
+    // Farm was only in its steps.
+    give(town, "farm", "pau")
+    expect can_read(town.pau, id)
   })
 }
 
@@ -135,6 +155,7 @@ test "what an owner may see passes on with the router" with scenarios {
     give(town, "farm", "pau")
     expect listed(town.pau, "farm") == [id]
     expect town.ona.get("/routers/farm/changes").status() == 404
+    expect can_read(town.pau, id) and not can_read(town.ona, id)
   })
 }
 
@@ -143,7 +164,7 @@ test "a home that loses its backup after the release sees the restart from then 
     id = propose(admin, restart("east"))
     _ = town.run_until(10, 12)
     town.unlink("west", "far")
-    expect listed(town.pau, "far") == [id]
+    expect listed(town.pau, "far") == [id] and can_read(town.pau, id)
 
     // A review would recall it, but looking isn't one.
     expect town.status(id) == "released"
@@ -176,6 +197,52 @@ test "an end of a retune sees it, though it keeps its route" with scenarios {
   })
 }
 
+test "an owner may only look" with scenarios {
+  with_homes((town, admin) => {
+    id = propose(admin, restart("farm"))
+    expect can_read(town.ona, id) and not can_read(town.ona, "unknown")
+    for by in [anonymous(), town.router("farm")] { expect by.get("/changes/{id}").status() == 401 }
+
+    expect town.ona.get("/changes").status() == 403
+    expect town.ona.post("/changes", proposal(restart("farm"))).status() == 403
+    expect town.ona.post("/changes/{id}/cancel", "").status() == 403
+    expect town.ona.post("/changes/{id}/approve", `{"households":[]}`).status() == 403
+  })
+}
+
+test "an owner sees which other routers are cut off, but not where they are" with scenarios {
+  with_homes((town, admin) => {
+    id = propose(admin, restart("tower"))
+    details = town.pau.get("/changes/{id}")
+    expect routers_at(details, "impact.other_households") == "far farm east mill west"
+    expect details.json_at("impact.other_households.0")
+      == `{"router":"far","household":"Can far","address":"Carrer far, 1"}`
+    expect details.json_at("impact.other_households.1")
+      == `{"router":"farm","household":null,"address":null}`
+    expect details.json_at("impact.might_need_visit")
+      == `[{"router":"tower","household":null,"address":null}]`
+  })
+}
+
+test "a change that's canceled early concerns only the routers that were to act" with scenarios {
+  with_homes((town, admin) => {
+    give(town, "farm", "pau")
+    id = propose(admin, restart("mill"))
+    expect can_read(town.pau, id)
+    _ = admin.post("/changes/{id}/cancel", "")
+    expect can_read(town.ona, id) and not can_read(town.pau, id)
+  })
+}
+
+test "a change that's over doesn't concern a home that depends on its router later" with scenarios {
+  with_homes((town, admin) => {
+    id = propose(admin, restart("east"))
+    _ = town.run_until(10, 27)
+    town.unlink("west", "far")
+    expect town.status(id) == "done" and not can_read(town.pau, id)
+  })
+}
+
 // A plain reading of NOTES.md, from what a volunteer is shown.
 fn concerned_by(town: Village, id: Str, is_open: Bool) -> Set<Text> {
   shown = town.show(id)
@@ -196,6 +263,18 @@ fn concerned_by(town: Village, id: Str, is_open: Bool) -> Set<Text> {
   routers
 }
 
+// What a volunteer is shown, less the household and address of each router but these.
+fn details_for(town: Village, id: Str, own: [Text]) -> Text {
+  var body = town.show(id).body
+  for name in town.devices.keys().filter(each => not own.has(each)) {
+    for secret in ["Can {name}", "Carrer {name}, 1"] {
+      body = body.replace(json.quote(secret), "null")
+    }
+  }
+
+  body
+}
+
 fn check_who_sees_what(town: Village) {
   open = ids_in(town.vera.get("/changes?open=true"))
   concerned =
@@ -203,6 +282,17 @@ fn check_who_sees_what(town: Village) {
 
   for name, _ in town.devices {
     expect listed(town.vera, name) == open.filter(id => concerned[id].has(name))
+  }
+
+  for owner in [town.ona, town.pau] {
+    own = town.devices.keys().filter(name => owner.get("/routers/{name}").status() == 200)
+    for id, routers in concerned {
+      if own.any(name => routers.has(name)) {
+        expect owner.get("/changes/{id}").body == details_for(town, id, own)
+      } else {
+        expect not can_read(owner, id)
+      }
+    }
   }
 }
 

@@ -1,6 +1,6 @@
 import server/scenarios { anonymous }
 import server/two_worlds
-import ./village { Village, restart, today_at, with_server }
+import ./village { Village, restart, retune, today_at, with_server }
 
 // Pau's mill relays for Ona's farm, and they both go through a change.
 test "neither a neighbor nor their router learns where I live" with scenarios {
@@ -16,9 +16,12 @@ test "neither a neighbor nor their router learns where I live" with scenarios {
 
     id = town.propose(restart("mill"))
     _ = town.approve(id, ["farm"])
+    expect town.pau.get("/changes/{id}").text_at("impact.other_households.0.router") == "farm"
     town.pass_minutes(15)
     expect town.report("mill", id, "applied", today_at(10, 15)).status() == 204
     for name in ["farm", "mill"] { _ = town.pau.put("/routers/{name}/hours", `{"hours":[3]}`) }
+    retuning = town.pau.get("/changes/{town.propose(retune("mill", "farm"))}")
+    expect retuning.text_at("impact.might_need_visit.0.router") == "farm"
     worlds.also_get(["/routers?limit=1", "/routers/farm", "/routers/mill/dependents"])
   })
 }
