@@ -82,12 +82,24 @@ def check_in(keys, number, links_of=neighbors):
     return call(keys[number], "POST", "/device/check-in", status)["instructions"]
 
 
-def listed_names(token):
-    cursor = ""
+def whole_list(token, path, field):
+    items, cursor = [], ""
     while cursor is not None:
-        page = call(token, "GET", f"/routers?limit=200&from={cursor}")
-        yield from (router["name"] for router in page["routers"])
+        page = call(token, "GET", f"{path}?limit=200&from={cursor}")
+        items += page[field]
         cursor = page["next"]
+    return items
+
+
+def changes_for(token, name):
+    return whole_list(token, f"/routers/{name}/changes", "changes")
+
+
+def give_to_resident(token, name):
+    """Returns the new owner's token."""
+    owner = call(None, "POST", "/join", {"name": "ona", "password": "another long phrase"})
+    call(token, "PATCH", f"/routers/{name}", {"owner": "ona"})
+    return owner["token"]
 
 
 def main():
@@ -113,7 +125,7 @@ def main():
         with timed("preview a retune"):
             assert len(call(token, "POST", "/preview", {"action": retune})["order"]) == LINKS + 1
         with timed("list every router"):
-            assert list(listed_names(token)) == NAMES
+            assert [each["name"] for each in whole_list(token, "/routers", "routers")] == NAMES
 
         with timed("propose and approve every change"):
             for _ in range(OPEN_CHANGES):
@@ -147,6 +159,13 @@ def main():
         with timed("show and approve a change among strangers"):
             assert len(call(token, "GET", path)["impact"]["other_households"]) == ROUTERS - 1
             call(token, "POST", f"{path}/approve", {"households": NAMES[1:]})
+        owner = give_to_resident(token, NAMES[-1])
+        with timed("list a home's changes among strangers"):
+            assert len(changes_for(owner, NAMES[-1])) == OPEN_CHANGES
+        with timed("show its owner one"):
+            homes = call(owner, "GET", path)["impact"]["other_households"]
+        assert len(homes) == ROUTERS - 1
+        assert [each["router"] for each in homes if each["address"] or each["household"]] == NAMES[-1:]
 
         # Without the gateway's one confirmed link, every home is behind unregistered relays.
         check_in(keys, 0, lambda number: mostly_strangers(number)[1:])

@@ -9,6 +9,7 @@ import time
 
 sys.dont_write_bytecode = True
 from largest import NAMES, ROUTERS, call, check_in, for_every_router, register, server, timed
+from largest import changes_for, give_to_resident
 
 
 def named(numbers):
@@ -71,6 +72,16 @@ def pass_round(keys, shape):
         print(f"    with {go_aheads} go-aheads")
 
 
+def look_as_owner(token, shape):
+    # Only its own restart concerns the gateway, so one page has to consider all 500.
+    assert len(within(10, "the gateway's list", lambda: changes_for(token, NAMES[0]))) == 1
+
+    owner = give_to_resident(token, NAMES[-1])
+    listed = within(10, "every page of a home's list", lambda: changes_for(owner, NAMES[-1]))
+    assert (len(listed) == 500) == (shape is chain)
+    within(10, "its owner's details", lambda: call(owner, "GET", f"/changes/{listed[-1]['id']}"))
+
+
 def roll_out(shape):
     def ask(what, *request):
         return within(10, what, lambda: call(token, *request))
@@ -85,6 +96,7 @@ def roll_out(shape):
         made = ask("propose", "POST", "/rollouts", proposal, 201)
         assert [each["router"] for each in made["other_households"]] == NAMES[1:]
         path = f"/rollouts/{made['id']}"
+        look_as_owner(token, shape)
         approved = ask("approve", "POST", f"{path}/approve", {"households": NAMES[1:]})
         assert [change["status"] for change in approved["changes"]] == ["preparing"] * 500
         waves = {change["switch_at"] for change in approved["changes"]}
@@ -94,6 +106,7 @@ def roll_out(shape):
 
     with server() as token:
         assert ask("watch after a kill", "GET", path) == approved
+        assert len(ask("the gateway's list", "GET", f"/routers/{NAMES[0]}/changes")["changes"]) == 1
         ask("approve again", "POST", f"{path}/approve", {"households": NAMES[1:]})
 
         for _ in range(30 if "--first-wave" in sys.argv else 0):
