@@ -3,7 +3,7 @@ import error
 import json { Json }
 import server/http { Created, Reply, Request, Response, SignedIn }
 import server/verbs { Verbs }
-import ./access { Coordinator, Volunteer }
+import ./access { Coordinator, Role, Volunteer }
 import ./actions { Action }
 import ./change_views { Details, Summary }
 import ./changes { Approval, Change, Proposal }
@@ -11,6 +11,7 @@ import ./impact_routes
 import ./network { Network }
 import ./pages { PageQuery }
 import ./planner
+import ./reality { may_disturb }
 import ./rooftops { Label, RouterName }
 import ./state { database, State }
 
@@ -88,6 +89,10 @@ fn list_for_router(
 
 // Returns none if the change doesn't belong on the router's list.
 fn entry_for(router: Text, id: Str, change: Change, network: Network) -> Summary? {
+  claim if change.is_open() and may_disturb(network.roster.survey, change.proposal.action, router) {
+    result?.id == id
+  }
+
   if change.concerns(Set.of([router]), network) { Summary(id, change) } else { none }
 }
 
@@ -97,6 +102,23 @@ fn show(caller: SignedIn<Text>, request: Request, id: Str) -> Details {
 }
 
 fn visible_details(state: State, caller: SignedIn<Text>, id: Str, now: Moment) -> Details {
+  // I can read every open change that may disturb my home.
+  claim if state.changes.row(id) is some(change) and change.is_open() {
+    every mine: Text {
+      if state.is_owner(caller.id, mine)
+          and may_disturb(state.survey(now), change.proposal.action, mine) {
+        succeeds
+      }
+    }
+  }
+
+  // No neighbor learns where I live.
+  claim if succeeds and caller.role < Role.volunteer.rank and result.impact is some(impact) {
+    every home in impact.other_households + impact.might_need_visit {
+      state.is_owner(caller.id, home.router) or (home.household is none and home.address is none)
+    }
+  }
+
   // Anyone can join and make up an id, so that mustn't cost a reading of the network.
   if not state.changes.has(id) { fail error.not_found() }
 

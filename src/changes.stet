@@ -3,7 +3,7 @@ import server/store
 import ./actions { Action }
 import ./network { Impact, Network }
 import ./plans { Plan }
-import ./reality { acts_in, is_end_in, may_lose_route }
+import ./reality { acts_in, is_end_in, may_disturb, may_lose_route }
 import ./rooftops { Label }
 import ./survey { Survey }
 
@@ -126,6 +126,10 @@ pub fn Change.can_be_stopped(self, now: Moment) -> Bool {
 // Whether any of these routers acts in it, is in its plan, or would be cut off by it. A router may
 // come to depend on it after its release, so the network counts for as long as it's open.
 pub fn Change.concerns(self, routers: Set<Text>, network: Network) -> Bool {
+  claim every mine in routers {
+    if @is_open() and may_disturb(network.roster.survey, @proposal.action, mine) { result }
+  }
+
   action = @proposal.action
   action.actors().any(actor => routers.has(actor))
     or (@plan() is some(plan) and plan.steps.any(step => routers.has(step.router)))

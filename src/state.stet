@@ -78,7 +78,13 @@ pub fn State.rooftop(self, name: Str) -> Rooftop {
   @rooftops.get(name) else panic("a router is never forgotten")
 }
 
+pub spec fn State.is_owner(self, member_id: Text, router: Text) -> Bool {
+  @rooftops.row(router)?.owner_id == member_id
+}
+
 pub fn State.routers_owned_by(self, member_id: Str) -> Set<Text> {
+  claim every router: Text { result.has(router) == @is_owner(member_id, router) }
+
   Set.of(@rooftops.all_with_key(it => it.owner_id, member_id).keys())
 }
 
