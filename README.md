@@ -44,6 +44,7 @@ Anyone can join, as a `resident`. The roles above that are `volunteer`, `coordin
 | `PUT /members/:name/role` | coordinator | Gives a `role`, up to one's own, to someone of a lower one |
 | `POST /routers` | volunteer | Registers a router, and shows its `key` once |
 | `GET /routers`, `/routers/:name` | resident | One's own routers. A volunteer sees them all |
+| `GET /routers/:name/changes` | its owner, or a volunteer | The open changes that concern the router, newest first |
 | `PUT /routers/:name/hours` | its owner | `{"hours":[2,3,4]}` accepts changes from 02:00 until 05:00, Catalan time |
 | `PATCH /routers/:name` | coordinator | Corrects `owner`, `household`, `address` or `is_gateway` |
 | `DELETE /routers/:name/key` | coordinator | Retires the router, so that no change waits for it |
@@ -51,7 +52,8 @@ Anyone can join, as a `resident`. The roles above that are `volunteer`, `coordin
 | `GET /routers/:name/dependents` | volunteer | The households that have no other route |
 | `POST /preview` | volunteer | The impact of an `action`, without proposing it |
 | `POST /changes` | volunteer | Proposes an `action`, with a `reason` |
-| `GET /changes`, `/changes/:id` | volunteer | Newest first. `?open=true` leaves out those that are over |
+| `GET /changes` | volunteer | Newest first. `?open=true` leaves out those that are over |
+| `GET /changes/:id` | a volunteer, or the owner of a router that it concerns | Its details, even once it's over. Any other resident gets 404 |
 | `POST /changes/:id/approve` | coordinator | `households` has to name the router of each of `other_households` |
 | `POST /changes/:id/cancel` | its proposer, or a coordinator | Works until the switching time |
 | `POST /rollouts` | volunteer | Proposes a restart of 1 to 500 `routers`, with a `reason` and a `wave_size` of 1 to 50 (20 if left out) |
@@ -60,6 +62,8 @@ Anyone can join, as a `resident`. The roles above that are `volunteer`, `coordin
 | `POST /rollouts/:id/resume` | coordinator | Continues one that's `halted` |
 | `POST /rollouts/:id/cancel` | its proposer, or a coordinator | Cancels each restart that still can be, and none is tried again |
 | `GET /visits` | volunteer | The routers that haven't come back from a change |
+
+A change **concerns** a router that acts in it, is in its `steps`, or, while it's open, would be cut off by it. A resident sees other people's homes by their routers' names alone, with a null `household` and `address`. They do see the `reason`, so keep addresses out of that, and out of routers' names.
 
 A router that returns to a former owner gets back the hours that it had when it last left them, and planned changes follow at their next review. Someone who has never owned it inherits its hours. A coordinator can still keep a router, and set its hours as its owner, or retire it.
 
@@ -134,14 +138,19 @@ The numbers are those of the rules in NOTES.md.
 - The search for routes is exact: during any outage, it finds a route for a router if and only if a chain of the links that it was given leads there from a gateway.
 - On every route and in the background job, only a coordinator approves, and in their own name (4), only the owner sets a router's hours (6), a transfer gives a former owner the hours recorded when it last left them and otherwise leaves them alone (9), only a coordinator resumes a rollout (11), neither a proposal nor a rollout's approved list is ever edited, and a router is never forgotten. These are checked on every save too. A coordinator can still change who the owner is.
 - A resident's list has only their own routers. Looking one up gives the same answer or refusal as if someone else's router didn't exist (6).
+- If a router acts in an open change, or could lose its route to it, its owner is never refused the details, and the change passes the filter for that router's list (13). Going through the open changes page by page is only tested.
+- The impact in a resident's details has no household name or address but those of their own routers (6).
+
+A router's list and a change's details are read routes, and the compiler checks that those save nothing (14).
 
 The proofs take the library's word for its store and its sign-in, and trust the handlers to send what these functions return. A service that never gave a go-ahead would satisfy them too, so it's the tests that show that changes get made.
 
 **Only checked on every save:** that no two changes have the same slot, however they got it, unless they're in one rollout and no more than its `wave_size` (3), that only one rollout is open, and the limits on routers and open changes.
 
-**Only tested:** that a wave is ended and checked for lost routers before the next is released (11); which restarts are put in a wave, in what order, and that none of them are neighbors or affect the same router; canceling a rollout; that a restart waits for a backup whose own restart has outlasted its slot (3); that nobody is listed needlessly; who is `unreachable`; that a retry never gets an earlier attempt's time (7); the distances that order a plan; local time, which the claim about hours takes from the code; saving a check-in, and what volunteers are shown; finding a key's router, and voiding what a revoked key reported of its links or acknowledged; asking again about a fallback after its link is retuned (2); what follows from reports, and visits; the other permissions, and that no other route gives an address away; and surviving crashes and a failing disk.
+**Only tested:** that a wave is ended and checked for lost routers before the next is released (11); which restarts are put in a wave, in what order, and that none of them are neighbors or affect the same router; canceling a rollout; that a restart waits for a backup whose own restart has outlasted its slot (3); that nobody is listed needlessly; who is `unreachable`; that a retry never gets an earlier attempt's time (7); the distances that order a plan; local time, which the claim about hours takes from the code; saving a check-in, and what volunteers are shown; finding a key's router, and voiding what a revoked key reported of its links or acknowledged; asking again about a fallback after its link is retuned (2); what follows from reports, and visits; that a change is kept from the lists and residents that it doesn't concern; the other permissions, and that no other route gives an address away; and surviving crashes and a failing disk.
 - src/network.tests compares whole impacts with a plain model, drawing silent, retired and unregistered routers, one-sided links, lost uplinks, several peers and hours together. It also checks that, if the reports are true, a household that's checking in is listed even when nobody can report a link on its route, and that such a link never lets a wave cut off more households, apart from one whose router has never checked in. It compares waves with a plain reading of their three conditions too.
 - src/scenes/rehearsal.tests plays whole changes through on 24 seeded networks whose routers really go offline. On twelve, a restart takes up to 70 minutes, and eight of those have unregistered relays. On another eight, backups fail or stay down, and links and hours change, though never in the last two minutes before a switch. Fourteen more runs play a rollout through, with the same troubles.
+- src/scenes/concerns.tests compares every router's list, and what each owner can read, with a plain reading of the rule, while links, owners and changes come and go.
 - src/scenes/radios.tests queues rival retunes of one antenna, has ends miss their go-aheads and withdrawals, and checks that no link stays broken.
 
 No real router has been tried.
@@ -159,3 +168,5 @@ slow/rollouts.sh times a rollout of 500, in waves of up to 50, on 5,000 routers 
 | A chain | 500 | 1.1 | 3.3 | 0.6 | 3 |
 
 Canceling took under 0.1. On the tree, a minute's check-ins took about 4 while a wave of 50 was being released. Check-ins take longer the more restarts affect each router, since it's told of each and acknowledges each. On the chain, where that's up to 500 and preparing takes a week, only the first half hour was measured. With 200 links for each router, the slowest call took about 7 seconds.
+
+During those rollouts, on a machine about half as fast, a router's list took under 0.2 seconds, or about 1 on the chain, and an owner's details under 0.1. With 100 more open changes and 200 links for each router, a list took about 1 second, or up to 14 if nearly all those links led to different unregistered routers.
