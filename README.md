@@ -119,7 +119,7 @@ The numbers are those of the rules in NOTES.md.
 
 **Proved of every go-ahead,** in a rollout or not (12), from the saved check-ins, hours and approval as they are when it's given (`instruct` in src/planner.stet):
 - Every router in service that could lose its route has acknowledged this change and this time (1).
-- Every end has acknowledged the very action and time that the go-ahead carries, and a retune's fallback is five minutes later. Asked at the same moment, any other end that hasn't yet reported would be told just the same (2).
+- Every end has acknowledged the very action and time that the go-ahead carries, and a retune's fallback is five minutes later. At that moment, any other end that hasn't yet reported is due the same go-ahead (2). Sending it to that end is only tested.
 - No end of a retune is silent (8).
 - It's given only to a router that's to act, and only in the five minutes before the switch (2, 3).
 - Every household that could lose its route is in the approval, apart from the one whose router the change names (4). So if a backup is down, nobody who relied on it is cut off unlisted (3).
@@ -127,19 +127,32 @@ The numbers are those of the rules in NOTES.md.
 - In a rollout, restarting all of the wave's released and recalled routers at once takes no route from a household that would keep one through each of those restarts alone (3, 10).
 - Its rollout isn't halted (11).
 
-"Could lose its route", and the claim about waves, cover every network that fits the check-ins (src/reality.stet). In such a network, a link works if both ends are checking in and report it, and so does the uplink of a gateway that's checking in and reports one. Any other reported link may or may not work, except a silent router's link to a neighbor that's checking in and doesn't report it. So **the proof stops** at a check-in that's false, a failure that the check-ins don't show yet, a link that nobody reports, a peer that a retune fails to name, a retired or unregistered household, and whatever happens after a router's last check-in before the switch.
+"Could lose its route", here and below, and the claim about waves, cover every network that fits the check-ins (src/reality.stet). In such a network, a link works if both ends are checking in and report it, and so does the uplink of a gateway that's checking in and reports one. Any other reported link may or may not work, except a silent router's link to a neighbor that's checking in and doesn't report it.
+
+So **the proof stops** at:
+- a link that nobody reports, such as one between two unregistered relays. A home behind one can be cut off unlisted, and its owner not shown the change (see REVIEWS.md)
+- a false check-in, or a failure that the check-ins don't show yet
+- whatever happens after a router's last check-in before the switch
+- a peer that a retune fails to name
+- a household whose router is retired or unregistered
 
 **Also proved**
 - An acknowledgment counts only for the router whose key was found to have sent it, and only if it repeats the settings, the fallback and the time. No other step of a change creates one, or carries one over to a new time (2, 6).
 - A report is saved only if it names the latest attempt's time, and one that's refused changes nothing. No other step of a change creates one, or carries one over to a new time (7).
 - A router is asked to acknowledge only after all those that its plan puts farther out have done so (1). After a review, a plan only waits for routers that the review found to be affected.
 - A review never gives a change another saved change's time, unless both are in one rollout, and two different slots never overlap (3).
-- The step that ends a wave halts its rollout for every router that it marks as needing a visit (11).
+- If a router is marked as needing a visit when its wave ends, the rollout halts (11). Noticing that a router hasn't come back is only tested.
 - The search for routes is exact: during any outage, it finds a route for a router if and only if a chain of the links that it was given leads there from a gateway.
-- On every route and in the background job, only a coordinator approves, and in their own name (4), only the owner sets a router's hours (6), a transfer gives a former owner the hours recorded when it last left them and otherwise leaves them alone (9), only a coordinator resumes a rollout (11), neither a proposal nor a rollout's approved list is ever edited, and a router is never forgotten. These are checked on every save too. A coordinator can still change who the owner is.
-- A resident's list has only their own routers. Looking one up gives the same answer or refusal as if someone else's router didn't exist (6).
-- If a router acts in an open change, or could lose its route to it, its owner is never refused the details, and the change passes the filter for that router's list (13). Going through the open changes page by page is only tested.
-- The impact in a resident's details has no household name or address but those of their own routers (6).
+- `GET /routers` gives a resident only their own routers. Looking one up gives the same answer or refusal as if someone else's router didn't exist (6).
+- If a router acts in an open change, or could lose its route to it, its owner may read the details, and the change counts as one for that router's list (13). That the list's pages reach every such change is only tested.
+- In the details that a resident reads, `other_households` and `might_need_visit` have no household name or address but their own (6).
+
+**Proved of every route and background job,** and checked on every save too:
+- Only a coordinator approves, and in their own name (4).
+- Only the owner sets a router's hours (6), though a coordinator can change who the owner is.
+- A router that returns to a former owner gets the hours that it had when it last left them. Any other transfer leaves its hours alone (9).
+- Only a coordinator resumes a halted rollout (11), though its proposer can cancel it and propose another.
+- A proposal and a rollout's approved list are never edited, and a router is never forgotten.
 
 A router's list and a change's details are read routes, and the compiler checks that those save nothing (14).
 
@@ -147,8 +160,17 @@ The proofs take the library's word for its store and its sign-in, and trust the 
 
 **Only checked on every save:** that no two changes have the same slot, however they got it, unless they're in one rollout and no more than its `wave_size` (3), that only one rollout is open, and the limits on routers and open changes.
 
-**Only tested:** that a wave is ended and checked for lost routers before the next is released (11); which restarts are put in a wave, in what order, and that none of them are neighbors or affect the same router; canceling a rollout; that a restart waits for a backup whose own restart has outlasted its slot (3); that nobody is listed needlessly; who is `unreachable`; that a retry never gets an earlier attempt's time (7); the distances that order a plan; local time, which the claim about hours takes from the code; saving a check-in, and what volunteers are shown; finding a key's router, and voiding what a revoked key reported of its links or acknowledged; asking again about a fallback after its link is retuned (2); what follows from reports, and visits; that a change is kept from the lists and residents that it doesn't concern; the other permissions, and that no other route gives an address away; and surviving crashes and a failing disk.
-- src/network.tests compares whole impacts with a plain model, drawing silent, retired and unregistered routers, one-sided links, lost uplinks, several peers and hours together. It also checks that, if the reports are true, a household that's checking in is listed even when nobody can report a link on its route, and that such a link never lets a wave cut off more households, apart from one whose router has never checked in. It compares waves with a plain reading of their three conditions too.
+**Only tested**
+- Planning: that nobody is listed needlessly, who is `unreachable`, the distances that order a plan, and what hour it is in Catalonia (5).
+- Backups: that a restart waits for a backup whose own restart has outlasted its slot (3).
+- Rollouts: which restarts share a wave and in what order, that none of them are neighbors or affect the same router, that a wave is checked for lost routers before the next is released (11), and canceling.
+- Routers: finding a key's router, saving a check-in, voiding a revoked key's links and acknowledgments, and asking again about a fallback after its link is retuned (2).
+- After a change: what follows from reports, which roofs need a visit, and that a retry never gets an earlier attempt's time (7).
+- Who sees what: what volunteers are shown, that a change is kept from the lists and residents that it doesn't concern, that nothing else gives an address away (6), and the other permissions.
+- Surviving crashes and a failing disk.
+
+The broadest tests are these:
+- src/network.tests compares whole impacts with a plain model, drawing silent, retired and unregistered routers, one-sided links, lost uplinks, several peers and hours together. It also checks that, if the routers that check in report exactly their working links, a household that's checking in is listed even when nobody can report a link on its route, and that such a link never lets a wave cut off more households, apart from one whose router has never checked in. It compares waves with a plain reading of their three conditions too.
 - src/scenes/rehearsal.tests plays whole changes through on 24 seeded networks whose routers really go offline. On twelve, a restart takes up to 70 minutes, and eight of those have unregistered relays. On another eight, backups fail or stay down, and links and hours change, though never in the last two minutes before a switch. Fourteen more runs play a rollout through, with the same troubles.
 - src/scenes/concerns.tests compares every router's list, and what each owner can read, with a plain reading of the rule, while links, owners and changes come and go.
 - src/scenes/radios.tests queues rival retunes of one antenna, has ends miss their go-aheads and withdrawals, and checks that no link stays broken.
