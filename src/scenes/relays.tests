@@ -1,6 +1,8 @@
 // Routers that check in through a relay that nobody has registered.
 import server/scenarios
-import ./village { Village, restart, retune, routers_at, today_at, with_links }
+import ./village {
+  Village, from_tower, restart, retune, routers_at, today_at, with_links, with_links_at_five_past,
+}
 
 fn with_ghost(scene: fn(edit Village)) {
   with_links([("tower", "farm"), ("tower", "ghost"), ("ghost", "mas"), ("mas", "hut")], scene)
@@ -122,5 +124,47 @@ test "a restart doesn't wait for a router whose unregistered neighbor leads nowh
     town.links = [("tower", "mill")]
     town.pass_minutes(15)
     expect town.preview(restart("mill")).json_at("restarting_backups") == "[]"
+  })
+}
+
+// Farm's only route is through mill and two unregistered relays. These routers also hear each
+// other.
+fn with_reports(heard: [(Str, Str)], scene: fn(edit Village)) {
+  links = from_tower(["mill", "west"]) + [("mill", "ghost-1"), ("ghost-2", "farm")]
+  with_links_at_five_past(links, town => {
+    for (near, far) in heard { town.one_sided.push((near, far)) }
+    for name in town.devices.keys() { _ = town.check_in(name) }
+    scene(edit town)
+  })
+}
+
+test "a link that only one end reports doesn't hide a home" with scenarios {
+  with_reports([each(("west", "farm"), ("farm", "west"), ("west", "ghost-2"))], town => {
+    rollout = if each(false, true) { some(town.roll_out(["mill"])) } else { none }
+    id = if rollout is some(made) {
+      town.restart_in(made, "mill")
+    } else {
+      town.propose(restart("mill"))
+    }
+
+    expect routers_at(town.show(id), "impact.other_households") == "farm"
+    expect town.show(id).json_at("waiting_for") == `["approval"]`
+    expect town.ona.get("/routers/farm/changes").text_at("changes.0.id") == id
+    expect town.ona.get("/changes/{id}").status() == 200
+
+    expect town.approve(id, ["farm"]).status() == 200
+    town.switched_off.add("farm")  // It only checks in below, and doesn't acknowledge.
+    for minute in 6..=12 {
+      expect town.run_until(10, minute) == "" and town.orders("farm") == "acknowledge"
+    }
+
+    town.switched_off.clear()
+    expect town.run_until(10, 14) == "mill 10:15"
+  })
+}
+
+test "a link that both ends report is a route" with scenarios {
+  with_reports([("west", "farm"), ("farm", "west")], town => {
+    expect routers_at(town.preview(restart("mill")), "other_households") == ""
   })
 }

@@ -59,6 +59,7 @@ pub data Village {
   pau: TestClient,
   devices: Map<Text, TestClient> = Map(),
   links: List<(Text, Text)> = [],
+  one_sided: List<(Text, Text)> = [],  // The first router reports the second.
   switched_off: Set<Text> = Set(),
 }
 
@@ -133,7 +134,8 @@ pub fn Village.router(self, name: Str) -> TestClient {
 pub fn Village.check_in(self, name: Str) -> Reply {
   links =
     @links.filter(((a, b)) => a == name or b == name).map(((a, b)) => if a == name { b } else { a })
-  body = json.object().put("links", links).put("has_uplink", true)
+  heard = @one_sided.filter(((a, _)) => a == name).map(((_, b)) => b)
+  body = json.object().put("links", links + heard).put("has_uplink", true)
   reply = @router(name).post("/device/check-in", body.finish())
   expect reply.status() == 200
   reply
