@@ -349,11 +349,35 @@ test "the whole impact is a plain model's, whatever is in doubt" (seed: u32) {
   }
 }
 
+// One router comes to hear another that doesn't hear it, or can't say so.
+fn Sketch.add_one_sided_report(edit self, edit rng: random.Rng) {
+  (near, far) = (names[rng.below(7)], names[rng.below(7)])
+  if not (@is_fresh(far) and @reports(far, near)) { @routers[near].reported.add(far) }
+}
+
+test "no report that only one end makes takes anyone off a list" (seed: u32) {
+  var rng = random.new(seed)
+  for _ in 0..30 {
+    var sketch = draw_sketch(edit rng)
+    without = Network(sketch.rooftops(), monday)
+    for _ in 0..=rng.below(3) { sketch.add_one_sided_report(edit rng) }
+    current = Network(sketch.rooftops(), monday)
+
+    for router in names {
+      for peer in names {
+        action = if peer == router { restart(router) } else { retune(router, [peer]) }
+        listed = Set.of(current.impact(action).bystanders(action))
+        expect listed.has_all(Set.of(without.impact(action).bystanders(action)))
+      }
+    }
+  }
+}
+
 fn draw_links(edit rng: random.Rng) -> List<(Number, Number)> {
   List.filled_by(rng.below(12), _ => (Number(rng.below(7)), Number(rng.below(7))))
 }
 
-// Routers that report these links truly, if they can.
+// Routers that report all these links, if they can, and some that don't work.
 fn draw_reports(edit rng: random.Rng, links: [(Number, Number)]) -> Sketch {
   before = online([0, 1], links)
   var sketch = draw_sketch(edit rng)
@@ -376,6 +400,7 @@ fn draw_reports(edit rng: random.Rng, links: [(Number, Number)]) -> Sketch {
     }
   }
 
+  for _ in 0..rng.below(4) { sketch.add_one_sided_report(edit rng) }
   sketch
 }
 
