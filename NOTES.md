@@ -1,9 +1,7 @@
 # Notes
 
 ## Open questions about the spec
-- **May a resident see the household names or addresses of the others that a change cuts off?** The "usual details" have both, but rule 6 says that only volunteers see where I live, and a house's name, such as Can Puig, says that too. So a resident sees every router in `other_households` and `might_need_visit`, with a null `household` and `address` unless it's their own.
-- **Does a released or recalled change concern a router that has only since come to depend on it?** It shows no `impact` by then, and the router isn't in its `steps`, so by the definition it doesn't. But it's open and would cut that router off, so by rule 13 it does, until it's over.
-- **Should a household still be able to read a change that was canceled before its release?** That has no `steps` or `impact`, so it concerns only the routers that were to act. Someone whom it would only have cut off gets 404, and can't see that it was canceled.
+- **Does rule 15 cover a link to an unregistered relay?** Only one end can report that, and the relay may not hear it, so the service says yes. A home behind any such relay is therefore listed for every router that reports one. Those restarts need an approval, and never share a wave. Registering the relays on that home's route ends this.
 
 ## Rules that must always hold
 1. My router never loses its route before it has acknowledged its instructions.
@@ -20,6 +18,7 @@
 12. Rules 1 to 9 hold for each restart of a rollout too.
 13. Every open change that would cut my router off, or have it act, is on my router's list, and I can read it.
 14. Looking at a change never alters it.
+15. A link that only one end reports never keeps my home off a list.
 
 ## Other rules
 - Each router serves one household, and the "other households" are all but the one whose router the change names. So restarting a router that nobody depends on needs no approval, though it keeps to its owner's hours. Retuning a farm's only link needs one only if the change names the relay.
@@ -32,7 +31,7 @@
 - A router's key outlasts the role of the volunteer who was shown it, until a coordinator replaces it.
 - A router is silent after five minutes without a check-in. A link counts as a route only if both ends report it and neither is silent.
 - A router with no such route is listed as cut off along with any router that it might be linked to, even through a retired or unregistered relay.
-- A router may check in from behind a silent, retired or unregistered relay, though no reported links join it to a route. It's then listed in every change that cuts off any such relay. A link that only a silent router reports never spares anyone from being listed.
+- A router that checks in with no confirmed route, and reports a silent, retired or unregistered relay, is listed in every change that cuts off any such relay, and so is anyone who may be behind it. That leaves out a silent router if it and a neighbor with a confirmed route last reported each other.
 - Affected routers that check in with no confirmed route count as one more distance, the farthest, and are prepared together before the rest. In a change's `steps`, their `hops` is one more than the greatest of the others, or 1 if there are no others. An attempt keeps the distances that it was planned with, even if routes change.
 - A silent router might still have each link that it last reported, unless the other end is checking in and doesn't report it.
 - A router that fell silent during its restart is still restarting, until it checks in or is retired. If by its last check-in it could give a route to anyone whom another restart cuts off, that restart waits, even with an approval. Such a route may pass through retired or unregistered relays, any two of which might be linked.
@@ -53,6 +52,9 @@
 - An affected router that's silent when its change ends needs a visit, until it checks in or is retired.
 - A router's name is never freed, and accounts and past changes are never deleted.
 - A change concerns a router that acts in it, is in its `steps`, or, while it's open, would be cut off by it. That goes by the plan, the links and the owners at the time of asking, so a former owner can read nothing more.
+- A released or recalled change concerns a router that has only since come to depend on it, until it's over.
+- A change that was canceled before its release concerns only the routers that were to act. Someone whom it would only have cut off gets 404.
+- A resident sees every router in a change's `other_households` and `might_need_visit`, with a null `household` and `address` unless it's their own.
 
 ### Rollouts
 - Up to `wave_size` restarts of one rollout may share a time, if none of their routers reports a link to another, no router is affected by two of them, and together they cut off nobody whom none cuts off alone.

@@ -94,35 +94,25 @@ fn Links.possible(self, number: Size) -> List<Size> {
   @confirmed.neighbors[number] + @doubtful[number]
 }
 
-// The routers that check in from behind a relay that isn't heard, though no chain of reported links
-// joins them to a confirmed route, and those that may be behind them. A silent router's report may
-// be out of date, so it joins nobody to a route.
+// The routers that check in with no confirmed route and report a relay that isn't heard, and those
+// that may be behind them. A link may not work unless both its ends report it.
 fn Links.behind_unreported(self, nodes: [Node], hops: [Int?]) -> List<Size> {
-  var routed = List<Size>(), unrouted = List<Size>()
+  var unrouted = List<Size>(), is_joined = hops.map(distance => distance is not none)
   for number, node in nodes {
-    if hops[number] is not none {
-      routed.push(number)
-    } else if not node.is_silent and node.links.any(link => not is_heard(nodes, link)) {
+    if node.is_silent {
+      is_joined[number] =
+        node.links.any(link => hops[link] is not none and nodes[link].reports(number))
+    } else if hops[number] is none and node.links.any(link => not is_heard(nodes, link)) {
       unrouted.push(number)
     }
   }
 
-  if unrouted.is_empty() { return [] }
-  is_joined = @reach(routed, (near, far) => {
-    hops[far] is none and (vouches_for(nodes, near, far) or vouches_for(nodes, far, near))
-  })
-
-  unrouted.retain(number => not is_joined[number])
   var hidden = List<Size>()
   for number, is_hidden in @reach(unrouted, (_, far) => not is_joined[far]) {
     if is_hidden { hidden.push(number) }
   }
 
   hidden
-}
-
-fn vouches_for(nodes: [Node], near: Size, far: Size) -> Bool {
-  is_heard(nodes, near) and nodes[near].reports(far)
 }
 
 // Marks these routers, and each that they might be joined to by links that `follows` accepts.

@@ -237,10 +237,6 @@ fn Sketch.is_possible(self, a: Str, b: Str) -> Bool {
   }
 }
 
-fn Sketch.is_current(self, a: Str, b: Str) -> Bool {
-  (@is_fresh(a) and @reports(a, b)) or (@is_fresh(b) and @reports(b, a))
-}
-
 // How far each router that has a confirmed route is from a gateway.
 fn Sketch.distances(
   self,
@@ -272,10 +268,9 @@ fn Sketch.cut_off(self, actors: [Str], during: Map<Text, Int>) -> List<Str> {
   before = @distances(_ => false, (_, _) => false)
   var cut_off =
     names.filter(name => not during.has(name) and (before.has(name) or actors.has(name)))
-  var joined = names.filter(name => before.has(name))
-  for _ in names {
-    joined = names.filter(name => joined.any(other => other == name or @is_current(name, other)))
-  }
+  joined = names.filter(name => {
+    before.has(name) or before.any((other, _) => @reports(name, other) and @reports(other, name))
+  })
 
   var hidden = names.filter(name => {
     @is_fresh(name)
@@ -349,10 +344,10 @@ test "the whole impact is a plain model's, whatever is in doubt" (seed: u32) {
   }
 }
 
-// One router comes to hear another that doesn't hear it, or can't say so.
+// One router comes to hear another that doesn't report it.
 fn Sketch.add_one_sided_report(edit self, edit rng: random.Rng) {
   (near, far) = (names[rng.below(7)], names[rng.below(7)])
-  if not (@is_fresh(far) and @reports(far, near)) { @routers[near].reported.add(far) }
+  if not @reports(far, near) { @routers[near].reported.add(far) }
 }
 
 test "no report that only one end makes takes anyone off a list" (seed: u32) {
@@ -448,18 +443,16 @@ test "a router doesn't restart with one that might be its dependent's only backu
   )
 }
 
-test "homes that nobody depends on restart together, whatever strangers they see" {
-  expect can_share_time(
-    ["a", "b", "c", "d"],
-    [
-      roof("gate", ["a", "b", "ghost-1", "ghost-2", "ghost-3"]),
-      roof("a", ["gate", "stranger", "a"]),
-      roof("b", ["gate", "stranger"]),
-      roof("c", ["ghost-1"]),
-      roof("d", ["ghost-2"]),
-      roof("e", ["ghost-3"]),
-    ],
-  )
+test "homes that see strangers restart together, unless a home might be behind those" {
+  rooftops = [
+    roof("gate", ["a", "b", "ghost"]),
+    roof("a", ["gate", "stranger", "a"]),
+    roof("b", ["gate", "stranger"]),
+  ]
+  expect can_share_time(["a", "b"], rooftops)
+
+  // The ghost may not hear the gateway, and may be linked to the stranger.
+  expect not can_share_time(["a", "b"], rooftops + [roof("c", ["ghost"])])
 }
 
 fn draw_wave(edit rng: random.Rng) -> List<Number> {

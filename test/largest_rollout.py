@@ -100,7 +100,7 @@ def roll_out(shape):
         approved = ask("approve", "POST", f"{path}/approve", {"households": NAMES[1:]})
         assert [change["status"] for change in approved["changes"]] == ["preparing"] * 500
         waves = {change["switch_at"] for change in approved["changes"]}
-        assert (len(waves) == 500) == (shape in (ring, chain))
+        assert (len(waves) == 500) == (shape in (tree_among_strangers, ring, chain))
         print(f"    in {len(waves)} waves")
         pass_round(keys, shape)
 

@@ -154,12 +154,12 @@ test "a link that only one end reports doesn't hide a home" with scenarios {
 
     expect town.approve(id, ["farm"]).status() == 200
     town.switched_off.add("farm")  // It only checks in below, and doesn't acknowledge.
-    for minute in 6..=12 {
+    for minute in 6..=15 {
       expect town.run_until(10, minute) == "" and town.orders("farm") == "acknowledge"
     }
 
     town.switched_off.clear()
-    expect town.run_until(10, 14) == "mill 10:15"
+    expect town.run_until(10, 29) == "mill 10:30"
   })
 }
 
