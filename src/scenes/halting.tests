@@ -102,3 +102,69 @@ test "a rollout halts if a dependent doesn't come back" with scenarios {
     expect town.run_until(10, 30) == "" and town.watch(id).json_at("halted_by") == `["farm"]`
   })
 }
+
+// A, b and c get 10:15, 10:30 and 10:45. A comes back, and last checks in at that minute past ten.
+fn with_late_loss(minute: Int, scene: fn(edit Village, Str)) {
+  with_links_at_five_past(star, town => {
+    id = town.roll_out(["a", "b", "c"], 1)
+    expect town.run_until(10, minute).starts_with("a 10:15")
+    town.switched_off.add("a")
+    scene(edit town, id)
+  })
+}
+
+// Such as "a 0668a14f…", which names the change that it was lost in.
+fn Village.visits(self) -> Text {
+  page = @vera.get("/visits")
+  List
+    .filled_by(page.int_at("routers.size"), at => {
+      "{page.text_at("routers.{at}.name")} {page.text_at("routers.{at}.lost_in_change")}"
+    })
+    .join(", ")
+}
+
+test "a router that comes back and then dies halts its rollout, once" with scenarios {
+  with_late_loss(21, (town, id) => {
+    _ = town.run_until(10, 28)
+    expect town.watch(id).text_at("status") == "halted"
+    expect town.watch(id).json_at("halted_by") == `["a"]`
+    expect town.visits() == "a {town.restart_in(id, "a")}"
+    expect town.run_until(10, 29) == "" and town.statuses(id) == "done recalled waiting"
+
+    expect town.run_until(10, each(31, 45), "skipped") == ""
+    expect town.cora.post("/rollouts/{id}/resume", "").status() == 200
+    told = town.run_until(11, 30)
+    expect told.count("b") == 1 and told.count("c") == 1
+    expect town.watch(id).text_at("status") == "finished" and town.statuses(id) == "done done done"
+  })
+}
+
+test "a silence that begins after half an hour isn't noticed" with scenarios {
+  with_late_loss(42, (town, id) => {
+    expect town.run_until(11, 0) == "c 10:45"
+    expect town.watch(id).text_at("status") == "finished" and town.visits() == ""
+  })
+}
+
+// Home restarts at 10:15. At 10:30, hub's restart cuts it off, and neither has been heard by 10:36.
+fn with_slow_hub(scene: fn(edit Village, Str, Str)) {
+  with_links_at_five_past([("tower", "hub"), ("hub", "home")], town => {
+    is_in_rollout = each(true, false)
+    id = town.roll_out(if is_in_rollout { ["home", "hub"] } else { ["home"] })
+    slow = if is_in_rollout { town.restart_in(id, "hub") } else { town.propose(restart("hub")) }
+    expect town.approve(slow, ["home"]).status() == 200
+    expect town.run_until(10, 29) == "home 10:15, hub 10:30"
+    town.switched_off.extend(["hub", "home"])
+    _ = town.run_until(10, 36)
+    expect town.watch(id).text_at("status") != "halted" and town.visits() == ""
+    scene(edit town, id, slow)
+  })
+}
+
+test "a router isn't lost while another change cuts it off" with scenarios {
+  with_slow_hub((town, id, _) => {
+    town.switched_off.clear()
+    _ = town.run_until(10, 42)
+    expect town.watch(id).text_at("status") == "finished" and town.visits() == ""
+  })
+}
