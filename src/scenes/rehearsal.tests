@@ -354,3 +354,34 @@ test "a rollout wrongs nobody while backups fail, and links and hours change" wi
     rehearsal.see_rollout_through(id, is_stirred: true)
   })
 }
+
+fn Rehearsal.pass_until(edit self, end: Moment) {
+  while now() < end { @pass_minute() }
+}
+
+test "whenever a restarted router dies within the half hour, its rollout stops, and only once"
+    with scenarios {
+  set_time_limit(10m)
+  with_village(town => {
+    var rehearsal = Rehearsal(town, each(1..5))
+    rehearsal.clear_rounds = 1_000
+    id = rehearsal.roll_out_to_every_router(max_minutes: 1)
+    for _ in 0..each(20, 35) { rehearsal.pass_minute() }
+
+    (last, began) = rehearsal.made.map((job, at) => (job, at)).last() else panic("it has begun")
+    victim = "{rehearsal.jobs[last].router}"
+    rehearsal.pass_until(began + each(7m, 11m, 17m, 23m))
+    died = now()
+    rehearsal.valley.switch_off(victim, died + 24h)
+
+    // It takes five minutes to fall silent, one to be reviewed, and one to withdraw a go-ahead.
+    rehearsal.pass_until(began + 31m)
+    expect rehearsal.made.values().all(at => at < died + 7m)
+    expect town.vera.get("/visits").body.contains(`"name":"` + victim + `"`)
+    expect town.watch(id).json_at("halted_by").contains(victim)
+
+    expect town.cora.post("/rollouts/{id}/resume", "").status() == 200
+    rehearsal.pass_until(began + 75m)
+    expect not town.watch(id).json_at("halted_by").contains(victim)
+  })
+}
