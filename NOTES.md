@@ -2,6 +2,7 @@
 
 ## Open questions about the spec
 - **Does rule 15 cover a link to an unregistered relay?** Only one end can report that, and the relay may not hear it, so the service says yes. A home behind any such relay is therefore listed for every router that reports one. Those restarts need an approval, and never share a wave. Registering the relays on that home's route ends this.
+- **Should a rollout halt if a router that it has just restarted doesn't come back from an ordinary change?** The firmware may or may not be to blame. Rule 11 is the safer guide, so it does.
 
 ## Rules that must always hold
 1. My router never loses its route before it has acknowledged its instructions.
@@ -63,6 +64,8 @@
 - A restart is released only if it could share its time with its wave's released and recalled restarts. Otherwise it misses its time. If those can no longer share it before the switch, all are recalled.
 - A wave isn't released until the one before has ended, and been checked for lost routers.
 - A rollout halts when one of its restarts ends with any affected router needing a visit, even if that's only because the service was down. Its unreleased restarts lose their times and acknowledgments, and keep their approvals.
-- Only a coordinator's resume continues it, whether or not the router is back, and only a further loss halts it again.
+- Unless it reported `skipped`, a router that a rollout told to restart is also lost if it's silent at a review from 10 to 30 minutes after its switch. It needs a visit under its own restart, whose status stays as it was, even if the rollout is finished or canceled. A running rollout halts, and a wave that's released but hasn't switched is recalled until a resume.
+- If another change may be cutting that router off then, that change's end decides instead. If it's still silent, it needs a visit under that change, and the rollout halts.
+- Only a coordinator's resume continues a halted rollout, whether or not the router is back, and only a further loss halts it again. A router that's lost in a rollout's restart stays under that restart until it checks in, and a silence after that is a further loss.
 - Approving a rollout gives the whole list to each restart that's `waiting` or `preparing`, in place of any approval that it had.
 - No restart of a canceled rollout is tried again, even one that was past canceling and is then skipped. A rollout is canceled when its proposer ceases to be a volunteer, unless it has finished.

@@ -302,9 +302,10 @@ fn Change.is_ready(self, plan: Plan, impact: Impact, now: Moment, terms: Terms) 
 }
 
 // It's safe to try again only if every actor has said that it did nothing.
-fn Change.should_retry(self) -> Bool {
-  @is_wanted
-    and @proposal.action.actors().all(router => @reports.has(Report { router, outcome: :skipped }))
+fn Change.should_retry(self) -> Bool { @is_wanted and @was_skipped() }
+
+fn Change.was_skipped(self) -> Bool {
+  @proposal.action.actors().all(router => @reports.has(Report { router, outcome: :skipped }))
 }
 
 fn Change.new_attempt(self, impact: Impact, taken: [Moment], now: Moment, terms: Terms) -> Stage? {
@@ -411,6 +412,10 @@ pub fn Change.may_have_acted(self, router: Str, now: Moment) -> Bool {
   }
 
   is_past and @proposal.action.actors().has(router)
+}
+
+pub fn Change.may_have_been_made(self, now: Moment) -> Bool {
+  @may_have_acted(@proposal.action.router(), now) and not @was_skipped()
 }
 
 pub type ReportRefusal = not_asked | no_time | different_instructions

@@ -42,6 +42,10 @@ fn check_in(caller: SignedIn<Text>, request: Request, status: Status) -> Respons
 
     state.rooftops.put(name, rooftop)
     rollout_planner.end_overdue_restarts(edit state, tx)
+    if planner.acts_soon(state, name, tx.now) {
+      rollout_planner.notice_late_losses(edit state, tx.now)
+    }
+
     http.json_of(200, Orders { now: tx.now, instructions: planner.instruct(edit state, tx, name) })
   })
 }

@@ -9,6 +9,7 @@ import ./instructions { Instruction }
 import ./network { Impact, Network }
 import ./plans { Plan }
 import ./reality { acts_in, are_harmless_together }
+import ./rollout_planner
 import ./rooftops { Rooftop, RouterName }
 import ./slots
 import ./state { database, State }
@@ -19,7 +20,10 @@ pub fn run() {
   jobs.when_due(
     database,
     state => state.changes.times(it => it.review_at),
-    (state, tx, id) => { _ = review_alone(edit state, tx, id) },
+    (state, tx, id) => {
+      _ = review_alone(edit state, tx, id)
+      rollout_planner.halt_for_losses_in(edit state, id, tx.now)
+    },
   )
 }
 
@@ -248,7 +252,11 @@ fn note_lost_routers(edit state: State, id: Str, plan: Plan, now: Moment) {
 
   for step in plan.steps {
     rooftop = state.rooftop(step.router)
-    if rooftop.is_silent(now) and not rooftop.is_retired {
+
+    // Otherwise one loss could halt a rollout twice.
+    is_lost_in_rollout =
+      rooftop.lost_in_change is some(earlier) and state.rollout_of(earlier) is not none
+    if rooftop.is_missing(now) and not is_lost_in_rollout {
       state.rooftops.put(step.router, Rooftop { ..rooftop, lost_in_change: id })
     }
   }
@@ -298,16 +306,11 @@ fn review_imminent(edit state: State, tx: Tx, router: Str) {
     }
   }
 
-  wave = imminent(state, tx.now)
-  acts = wave.any(id => {
-    state.changes.read(id, change => change.proposal.action.actors().has(router)) == true
-  })
-
-  if not acts { return }
+  if not acts_soon(state, router, tx.now) { return }
 
   // They're all reviewed, so that those that have missed their time get new ones in order.
   var forecast = Forecast(state.network(tx.now))
-  ids = farthest_first(state, forecast.network, wave)
+  ids = farthest_first(state, forecast.network, imminent(state, tx.now))
   for done, id in ids {
     invariant every later in ids { is_still_to_come(state, later, tx.now) }
     invariant every other: Text {
@@ -320,6 +323,13 @@ fn review_imminent(edit state: State, tx: Tx, router: Str) {
   }
 
   recall_unsafe_wave(edit state, edit forecast, tx.now)
+}
+
+// Whether it could be given a go-ahead now.
+pub fn acts_soon(state: State, router: Str, now: Moment) -> Bool {
+  imminent(state, now).any(id => {
+    state.changes.read(id, change => change.proposal.action.actors().has(router)) == true
+  })
 }
 
 fn imminent(state: State, now: Moment) -> List<Text> {

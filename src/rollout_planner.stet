@@ -3,8 +3,13 @@ import server/jobs
 import server/saved_state { Tx }
 import ./access
 import ./planner
+import ./rooftops { Rooftop }
+import ./slots
 import ./state { database, review_interval, State }
 import ./waves { Forecast }
+
+// A router that falls silent this soon after its restart may have been broken by it.
+const watch_time = 30m
 
 pub fn run() {
   jobs.when_due(
@@ -18,6 +23,7 @@ pub fn review(edit state: State, tx: Tx, id: Str) {
   claim planner.only_moves_changes_on(state, old state)
 
   end_overdue_restarts(edit state, tx)
+  notice_late_losses(edit state, tx.now)
 
   var forecast = Forecast(state.network(tx.now))
   for restart in planner.farthest_first(state, forecast.network, state.open_restarts(id)) {
@@ -26,7 +32,9 @@ pub fn review(edit state: State, tx: Tx, id: Str) {
 
   planner.recall_unsafe_wave(edit state, edit forecast, tx.now)
 
-  next = if state.open_restarts(id).is_empty() { none } else { some(tx.now + review_interval) }
+  is_over = state.open_restarts(id).is_empty()
+    and not watched_restarts(state, tx.now).any(restart => state.rollout_of(restart) == id)
+  next = if is_over { none } else { some(tx.now + review_interval) }
   _ = state.rollouts.update(id, rollout => { rollout.review_at = next })
 }
 
@@ -62,6 +70,67 @@ pub fn end_overdue_restarts(edit state: State, tx: Tx) {
 
     if not lost.is_empty() and state.rollout_of(restart) is some(id) {
       halt(edit state, id, lost, tx.now)
+    }
+  }
+}
+
+// The rollouts' restarts whose routers should be back, but might still fail.
+fn watched_restarts(state: State, now: Moment) -> List<Text> {
+  recent =
+    state.changes.all_by(it => it.switch_at).from(now - watch_time).through(now - slots.recovery)
+  recent.keys().filter(id => {
+    state.changes.read(id, change => change.rollout is not none and change.may_have_been_made(now))
+      == true
+  })
+}
+
+// Halts their rollout if a router has come back from its restart, and then fallen silent.
+pub fn notice_late_losses(edit state: State, now: Moment) {
+  claim planner.only_moves_changes_on(state, old state)
+  claim halts_for_every_loss(state, old state)
+
+  suspects = watched_restarts(state, now).filter(restart => {
+    rooftop = state.rooftop(state.router_of(restart))
+    rooftop.is_missing(now) and rooftop.lost_in_change is none
+  })
+
+  if suspects.is_empty() { return }
+
+  excused = being_disturbed(state, now)
+  for restart in suspects {
+    invariant planner.only_moves_changes_on(state, old state)
+    invariant halts_for_every_loss(state, old state)
+
+    router: Text = state.router_of(restart)
+    if not excused.has(router) and state.rollout_of(restart) is some(id) {
+      state.rooftops.put(router, Rooftop { ..state.rooftop(router), lost_in_change: restart })
+      halt(edit state, id, [router], now)
+    }
+  }
+}
+
+// The routers that a change may be cutting off at present.
+fn being_disturbed(state: State, now: Moment) -> Set<Text> {
+  recent = state.changes.all_by(it => it.switch_at).from(now - watch_time).through(now).values()
+  current = recent.filter(change => change.is_under_way() and change.may_have_been_made(now))
+  var routers = Set<Text>()
+  if current.is_empty() { return routers }
+
+  network = state.network(now)
+  for change in current {
+    if change.plan() is some(plan) { routers.extend(plan.steps.map(step => step.router)) }
+    routers.extend(network.impact(change.proposal.action).affected.map(each => each.router))
+  }
+
+  routers
+}
+
+// A watched router that hasn't come back from an ordinary change is its rollout's loss too.
+pub fn halt_for_losses_in(edit state: State, change: Str, now: Moment) {
+  for restart in watched_restarts(state, now) {
+    router: Text = state.router_of(restart)
+    if state.rooftop(router).lost_in_change == change and state.rollout_of(restart) is some(id) {
+      halt(edit state, id, [router], now)
     }
   }
 }

@@ -9,7 +9,7 @@ pub data Rollout {
   wave_size: WaveSize,
   is_canceled: Bool = false,
   halted_by: List<Text> = [],  // the routers that it has lost since it was last resumed
-  review_at: Moment?,          // It's none once a review has found no restart open.
+  review_at: Moment?,          // It's none once no restart is open or watched.
 }
 
 pub fn Rollout.is_halted(self) -> Bool { not @halted_by.is_empty() }

@@ -54,3 +54,5 @@ pub fn Rooftop.is_silent(self, now: Moment) -> Bool {
     and not last.is_revoked
     and now - silent_after < last.at <= now + 1m)
 }
+
+pub fn Rooftop.is_missing(self, now: Moment) -> Bool { @is_silent(now) and not @is_retired }

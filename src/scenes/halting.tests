@@ -146,11 +146,66 @@ test "a silence that begins after half an hour isn't noticed" with scenarios {
   })
 }
 
+test "a go-ahead isn't given once a restarted router is silent" with scenarios {
+  with_late_loss(24, (town, id) => {
+    expect town.run_until(10, 28) == "b 10:30"
+    wait(1m)
+    expect town.orders("b") == "" and town.watch(id).json_at("halted_by") == `["a"]`
+  })
+}
+
+test "a router that's lost again halts its rollout again" with scenarios {
+  with_late_loss(21, (town, id) => {
+    _ = town.run_until(10, 28)
+    _ = town.check_in("a")
+    expect town.cora.post("/rollouts/{id}/resume", "").text_at("status") == "running"
+    _ = town.run_until(10, 35, "skipped")
+    expect town.watch(id).json_at("halted_by") == `["a"]`
+  })
+}
+
+test "a rollout's last router is watched too, unless it skipped or is retired" with scenarios {
+  with_links_at_five_past(star, town => {
+    id = town.roll_out(["a"])
+    (outcome, is_retired) = each(("applied", false), ("skipped", false), ("applied", true))
+    _ = town.run_until(10, 16, outcome)
+    is_canceled = outcome == "skipped" or each(false, true)
+    if is_canceled { _ = town.vera.post("/rollouts/{id}/cancel", "") }
+    _ = town.run_until(10, 38)
+    town.switched_off.add("a")
+    if is_retired { _ = town.cora.delete("/routers/a/key") }
+
+    _ = town.run_until(10, 45)
+    is_lost = outcome == "applied" and not is_retired
+    expect town.visits() == if is_lost { "a {town.restart_in(id, "a")}" } else { "" }
+    expect town.watch(id).text_at("status") == if is_canceled { "canceled" } else { "finished" }
+  })
+}
+
+test "a later restart that ends without a lost router doesn't halt its rollout again"
+    with scenarios {
+  with_links_at_five_past([("tower", "hub"), ("hub", "home")], town => {
+    id = town.roll_out(["home", "hub", "tower"])
+    _ = town.approve_rollout(id, ["home", "hub"])
+    _ = town.run_until(10, 21)
+    town.switched_off.add("home")
+    _ = town.run_until(10, 28)
+    expect town.cora.post("/rollouts/{id}/resume", "").status() == 200
+
+    // Hub restarts, though it was recalled.
+    _ = town.run_until(10, 42)
+    expect town.statuses(id) == "done done waiting"
+      and town.watch(id).text_at("status") == "running"
+    expect town.visits() == "home {town.restart_in(id, "home")}"
+  })
+}
+
 // Home restarts at 10:15. At 10:30, hub's restart cuts it off, and neither has been heard by 10:36.
-fn with_slow_hub(scene: fn(edit Village, Str, Str)) {
+// The scene is given the rollout, which also has these routers, and hub's restart.
+fn with_slow_hub(others: List<Text>, scene: fn(edit Village, Str, Str)) {
   with_links_at_five_past([("tower", "hub"), ("hub", "home")], town => {
     is_in_rollout = each(true, false)
-    id = town.roll_out(if is_in_rollout { ["home", "hub"] } else { ["home"] })
+    id = town.roll_out(others + if is_in_rollout { ["home", "hub"] } else { ["home"] })
     slow = if is_in_rollout { town.restart_in(id, "hub") } else { town.propose(restart("hub")) }
     expect town.approve(slow, ["home"]).status() == 200
     expect town.run_until(10, 29) == "home 10:15, hub 10:30"
@@ -161,10 +216,34 @@ fn with_slow_hub(scene: fn(edit Village, Str, Str)) {
   })
 }
 
+test "the end of a change that cuts a watched router off decides whether it's lost" with scenarios {
+  with_slow_hub(["tower"], (town, id, slow) => {
+    _ = town.switched_off.swap_remove("hub")
+    _ = town.run_until(10, 42)
+    expect town.watch(id).json_at("halted_by") == `["home"]` and town.visits() == "home {slow}"
+    _ = town.cora.post("/rollouts/{id}/resume", "")
+    _ = town.run_until(10, 46)
+    expect town.watch(id).text_at("status") == "running"
+  })
+}
+
 test "a router isn't lost while another change cuts it off" with scenarios {
-  with_slow_hub((town, id, _) => {
+  with_slow_hub([], (town, id, _) => {
     town.switched_off.clear()
     _ = town.run_until(10, 42)
     expect town.watch(id).text_at("status") == "finished" and town.visits() == ""
+  })
+}
+
+test "nor is it if it only came to depend on that change at the last moment" with scenarios {
+  with_links_at_five_past(star + [("a", "home"), ("b", "home")], town => {
+    id = town.roll_out(["home", "a", "tower"])
+    expect town.run_until(10, 29) == "a 10:30, home 10:15"
+    town.switched_off.extend(["a", "home"])
+    town.links.retain(link => link != ("b", "home"))
+    _ = town.run_until(10, 36)
+    town.switched_off.clear()
+    _ = town.run_until(10, 42)
+    expect town.watch(id).text_at("status") == "running"
   })
 }
