@@ -9,7 +9,7 @@ import ./valley { Valley }
 import ./village { Village, now, restart, retune, routers_at, with_village }
 
 // A restart of `router`, or a retune of its link to `peer`.
-data Job {
+pub data Job {
   router: Text,
   peer: Text?,
   downtime: Duration = 2m,
@@ -24,7 +24,7 @@ fn Job.action(self) -> Text {
   if @peer is some(peer) { retune(@router, peer) } else { restart(@router) }
 }
 
-data Rehearsal {
+pub data Rehearsal {
   town: Village,
   valley: Valley,
   rng: random.Rng,
@@ -46,6 +46,12 @@ fn Rehearsal.new(take town: Village, seed: Int) -> Rehearsal {
   Rehearsal { valley: Valley { routers: town.devices.keys(), links: town.links }, town, rng }
 }
 
+// On the town's own links, and with no check-in lost.
+pub fn Rehearsal.without_losses(take town: Village) -> Rehearsal {
+  valley = Valley { routers: town.devices.keys(), links: town.links }
+  Rehearsal { valley, town, rng: random.new(0), clear_rounds: Int.max_value() }
+}
+
 // Puts one or two unregistered relays in the middle of some of the links.
 fn Rehearsal.add_ghosts(edit self) {
   for (near, far) in replace(edit @valley.links, []) {
@@ -63,7 +69,7 @@ fn Rehearsal.add_ghosts(edit self) {
   @pass_minute()
 }
 
-fn Rehearsal.propose(edit self, take job: Job) {
+pub fn Rehearsal.propose(edit self, take job: Job) {
   id = @town.propose(job.action())
   @jobs[id] = job
   @approve(id)
@@ -153,6 +159,10 @@ fn Rehearsal.pass_minute(edit self) {
   }
 
   @clear_rounds -= 1
+}
+
+pub fn Rehearsal.pass_until(edit self, end: Moment) {
+  while now() < end { @pass_minute() }
 }
 
 // Fails a link or a router, builds a link, or changes an owner's hours.
@@ -286,14 +296,30 @@ test "every restart is made, and wrongs nobody, wherever relays are unregistered
   })
 }
 
-// Returns the rollout's id. One restart in four takes up to `max_minutes`.
-fn Rehearsal.roll_out_to_every_router(edit self, max_minutes: Int) -> Text {
-  id = @town.roll_out(@valley.routers, 2 + @rng.below(3))
+// Returns the rollout's id. It's approved for its own list.
+pub fn Rehearsal.roll_out(
+  edit self,
+  routers: List<Text>,
+  wave_size: Int,
+  downtime: Duration,
+) -> Text {
+  id = @town.roll_out(routers, wave_size)
   approved = routers_at(@town.watch(id), "other_households").words().map(name => "{name}")
   expect @town.approve_rollout(id, approved).status() == 200
-  for router in copy @valley.routers {
-    downtime = if @rng.below(4) == 0 { 1m + 1m * @rng.below(max_minutes) } else { 2m }
+  for router in routers {
     @jobs[@town.restart_in(id, router)] = Job { router, peer: none, downtime, approved }
+  }
+
+  id
+}
+
+// One restart in four takes up to `max_minutes`.
+fn Rehearsal.roll_out_to_every_router(edit self, max_minutes: Int) -> Text {
+  id = @roll_out(copy @valley.routers, 2 + @rng.below(3), 2m)
+  for router in copy @valley.routers {
+    if @rng.below(4) > 0 { continue }
+    downtime = 1m + 1m * @rng.below(max_minutes)
+    @jobs[@town.restart_in(id, router)].downtime = downtime
   }
 
   id
@@ -353,10 +379,6 @@ test "a rollout wrongs nobody while backups fail, and links and hours change" wi
     id = rehearsal.roll_out_to_every_router(max_minutes: 5)
     rehearsal.see_rollout_through(id, is_stirred: true)
   })
-}
-
-fn Rehearsal.pass_until(edit self, end: Moment) {
-  while now() < end { @pass_minute() }
 }
 
 test "whenever a restarted router dies within the half hour, its rollout stops, and only once"
