@@ -1,10 +1,12 @@
 // What a passing outage does to a rollout's waves.
 import json
+import random
 import time
 import server/scenarios { wait }
 import ../samples { monday }
 import ./rehearsal { Job, Rehearsal }
-import ./village { Village, restart, routers_at, with_links_at_five_past }
+import ./valley { Valley }
+import ./village { Village, now, restart, routers_at, star, with_links_at_five_past }
 
 // The routers that have each time, soonest first.
 fn Village.waves(self, rollout: Str) -> List<(Moment, List<Text>)> {
@@ -95,5 +97,73 @@ test "nor do a rollout's own waves" with scenarios {
     rehearsal.pass_until(monday + 3h)
     expect town.watch(id).text_at("status") == "finished" and rehearsal.made.size == 36
     expect town.waves(id).size <= 6
+  })
+}
+
+// Twelve routers, most of them with a backup. Nothing restarts before the night.
+fn with_drawn_network(seed: Int, scene: fn(edit Village, edit random.Rng)) {
+  var rng = random.new(seed)
+  names = ["tower", "a", "b", "c", "d", "e", "f", "g", "h", "i", "j", "k"]
+  var links = List<(Str, Str)>()
+  for at in 1..names.size {
+    for _ in 0..1 + rng.below(3) { links.push_unique((names[rng.below(at)], names[at])) }
+  }
+
+  with_links_at_five_past(links, town => {
+    for name in names {
+      hours = if rng.below(4) == 0 { "[4,5,6]" } else { "[2,3,4,5,6]" }
+      expect town.pau.put("/routers/{name}/hours", `{"hours":` + hours + "}").status() == 200
+    }
+
+    wait(30s)
+    scene(edit town, edit rng)
+  })
+}
+
+fn Village.roll_out_to_all(self) -> Text {
+  id = @roll_out(@devices.keys(), 4)
+  expect @approve_rollout(id, @devices.keys()).status() == 200
+  id
+}
+
+test "after any outage, a rollout has the times that a new one would get" with scenarios {
+  set_time_limit(10m)
+  with_drawn_network(each(0..24), (town, rng) => {
+    // It's approved before the outage, or during it.
+    var made = if rng.below(2) == 0 { some(town.roll_out_to_all()) } else { none }
+    var valley = Valley { routers: town.devices.keys(), links: town.links }
+    end = now() + 2m + 1m * rng.below(8)
+    for _ in 0..=rng.below(3) {
+      link = town.links[rng.below(town.links.size)]
+      until = end - 1m * rng.below(2)
+      if rng.below(3) == 0 {
+        valley.switch_off(link.0, until)
+      } else {
+        valley.break_link(link, until)
+      }
+    }
+
+    while now() < end + 5m {
+      wait(30s)
+      town.links = valley.working_links(now())
+      for name in valley.online(now()) { _ = town.check_in(name) }
+      wait(30s)
+      if made is none { made = town.roll_out_to_all() }
+    }
+
+    id = made else panic("it was proposed")
+    waves = town.waves(id)
+    _ = town.vera.post("/rollouts/{id}/cancel", "")
+    expect waves == town.waves(town.roll_out_to_all())
+  })
+}
+
+test "an outage that displaces nothing moves nothing up" with scenarios {
+  with_links_at_five_past(star, town => {
+    var rehearsal = Rehearsal.without_losses(town)
+    id = rehearsal.roll_out(["a", "b", "c", "d"], 1, each(2m, 7m))
+    _ = town.vera.post("/changes/{town.restart_in(id, "c")}/cancel", "")
+    rehearsal.pass_until(monday + 35m)
+    expect town.times(id) == "a 10:15, b 10:30, c none, d 11:00"
   })
 }
