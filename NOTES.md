@@ -60,7 +60,8 @@
 ### Rollouts
 - Up to `wave_size` restarts of one rollout may share a time, if none of their routers reports a link to another, no router is affected by two of them, and together they cut off nobody whom none cuts off alone.
 - Two routers get different times even if one only might be a home's backup for the other, by a link that only one end reports or through unregistered relays. That may lengthen a rollout.
-- Restarts that become ready together get times farthest router first (no confirmed route is farthest), then by name. Each takes the earliest that's allowed, and doesn't move up if an earlier one comes free.
+- Restarts that become ready together get times farthest router first (no confirmed route is farthest), then by name. Each takes the earliest that's allowed. On a steady network, it doesn't move up if an earlier one comes free.
+- Once a router has more confirmed links than when one of a rollout's restarts got its time, or is heard again, the next review plans the unreleased restarts as if they were newly ready. One that gets the same time keeps its acknowledgments. One keeps its time regardless if that's too near to prepare it again, or if it couldn't get another at present.
 - A restart is released only if it could share its time with its wave's released and recalled restarts. Otherwise it misses its time. If those can no longer share it before the switch, all are recalled.
 - A wave isn't released until the one before has ended, and been checked for lost routers.
 - A rollout halts when one of its restarts ends with any affected router needing a visit, even if that's only because the service was down. Its unreleased restarts lose their times and acknowledgments, and keep their approvals.

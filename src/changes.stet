@@ -336,6 +336,14 @@ pub fn Change.usable_times(
   plans.suitable(times, impact, now).filter(time => not @skipped_times.has(time))
 }
 
+// Whether it has a time that it could give up, and still be given again.
+pub fn Change.is_movable(self, impact: Impact, now: Moment, terms: Terms) -> Bool {
+  @stage is :preparing(plan)
+    and @can_be_planned(impact, terms)
+    and impact.unreachable(@proposal.action).is_empty()
+    and not plans.suitable([plan.slot.switch_at], impact, now).is_empty()
+}
+
 // Returns false if it's too late.
 pub fn Change.cancel(edit self, now: Moment) -> Bool {
   claim if @stage is :released(plan) { not result and now >= plan.slot.switch_at }

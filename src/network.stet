@@ -155,6 +155,13 @@ fn Links.reach(self, sources: [Size], follows: pure fn(Size, Size) -> Bool) -> L
 // How far the router is from a gateway, or none if it has no confirmed route.
 pub fn Network.hops_of(self, name: Str) -> Int? { @hops[try @roster.numbers.get(name)] }
 
+// Its confirmed links, with one more each for its uplink and for being heard at all.
+pub fn Network.link_count(self, name: Str) -> Int {
+  number = @roster.numbers.get(name) else return 0
+  if not is_heard(@roster.nodes, number) { return 0 }
+  @links.confirmed.neighbors[number].size + if @roster.nodes[number].has_uplink { 2 } else { 1 }
+}
+
 // Says for each node whether it has a route during the action, supposing that retired and
 // unregistered relays work. Nobody reports the links between those, so they count as one relay,
 // whose answer comes last.

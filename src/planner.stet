@@ -6,6 +6,7 @@ import server/saved_state { Tx }
 import ./access
 import ./changes { Change, Terms }
 import ./instructions { Instruction }
+import ./link_counts { LinkCounts }
 import ./network { Impact, Network }
 import ./plans { Plan }
 import ./reality { acts_in, are_harmless_together }
@@ -126,14 +127,28 @@ pub fn review(edit state: State, tx: Tx, id: Str, edit forecast: Forecast) -> Im
     taken.retain(time => time != wave)
   }
 
-  was_open = change.is_open()
+  (was_open, old_slot) = (change.is_open(), change.plan()?.slot)
   change.review(impact, taken, tx.now, terms)
+  if change.rollout is some(rollout)
+      and change.stage is :preparing(plan)
+      and plan.slot != old_slot {
+    note_links(edit state, rollout, forecast.network)
+  }
+
   if was_open and change.stage is :ended(plan, _) {
     note_lost_routers(edit state, id, plan, tx.now)
   }
 
   if state.changes.read(id, saved => saved == change) != true { state.changes.put(id, change) }
   impact
+}
+
+fn note_links(edit state: State, rollout: Str, network: Network) {
+  is_lower = state.planned_on.read(rollout, counts => counts.has_more_than(network))
+  if is_lower is none { state.planned_on.insert(rollout, LinkCounts(network)) }
+  if is_lower == true {
+    _ = state.planned_on.update(rollout, counts => counts.lower_to(network))
+  }
 }
 
 // The first of these times that the restart may share with all that have it.

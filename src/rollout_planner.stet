@@ -2,6 +2,8 @@
 import server/jobs
 import server/saved_state { Tx }
 import ./access
+import ./changes { Terms }
+import ./link_counts { LinkCounts }
 import ./planner
 import ./rooftops { Rooftop }
 import ./slots
@@ -26,16 +28,43 @@ pub fn review(edit state: State, tx: Tx, id: Str) {
   notice_late_losses(edit state, tx.now)
 
   var forecast = Forecast(state.network(tx.now))
-  for restart in planner.farthest_first(state, forecast.network, state.open_restarts(id)) {
-    _ = planner.review(edit state, tx, restart, edit forecast)
+  restarts = planner.farthest_first(state, forecast.network, state.open_restarts(id))
+  for restart in restarts { _ = planner.review(edit state, tx, restart, edit forecast) }
+
+  if state.planned_on.read(id, counts => counts.has_fewer_than(forecast.network)) != false {
+    state.planned_on.put(id, LinkCounts(forecast.network))
+    regroup(edit state, tx, restarts, edit forecast)
   }
 
   planner.recall_unsafe_wave(edit state, edit forecast, tx.now)
 
   is_over = state.open_restarts(id).is_empty()
     and not watched_restarts(state, tx.now).any(restart => state.rollout_of(restart) == id)
+  if is_over { state.planned_on.remove(id) }
   next = if is_over { none } else { some(tx.now + review_interval) }
   _ = state.rollouts.update(id, rollout => { rollout.review_at = next })
+}
+
+// Plans these restarts again as if they were newly ready, so that an outage leaves no mark on them.
+// One that gets the same time keeps its plan, or a flapping link could stop it ever being prepared.
+fn regroup(edit state: State, tx: Tx, restarts: [Text], edit forecast: Forecast) {
+  claim planner.only_moves_changes_on(state, old state)
+
+  movable = restarts.map(id => (id, state.change(id))).filter(((_, change)) => {
+    terms = Terms { shared_list: state.shared_list_of(change), is_halted: state.halts(change) }
+    change.is_movable(state.impact_on(forecast.network, change.proposal.action), tx.now, terms)
+  })
+
+  for (id, _) in movable {
+    _ = state.changes.update(id, change => change.start_over(tx.now))
+  }
+
+  for (id, was) in take movable {
+    _ = planner.review(edit state, tx, id, edit forecast)
+    if state.changes.read(id, change => change.plan()?.slot == was.plan()?.slot) == true {
+      state.changes.put(id, was)
+    }
+  }
 }
 
 spec fn halts_for_every_loss(state: State, before: State) -> Bool {

@@ -5,6 +5,7 @@ import ./access { Role }
 import ./actions { Action }
 import ./backups
 import ./changes { Change, SharedList }
+import ./link_counts { LinkCounts }
 import ./network { Impact, Network }
 import ./rollouts { Rollout }
 import ./rooftops { Rooftop, RouterName }
@@ -67,6 +68,9 @@ pub type State {
   pub changes: store.Table<Text, Change, store.InMemory, ChangeIndexes> = store.Table(),
   pub rollouts: store.Table<Text, Rollout, store.InMemory, RolloutIndexes> = store.Table(),
   pub shared_lists: store.Table<Text, SharedList> = store.Table(),
+
+  // For each rollout, the fewest links that its restarts have got times on since it last regrouped.
+  pub planned_on: store.Table<Text, LinkCounts> = store.Table(),
 }
 
 pub State is store.Tables
@@ -192,7 +196,7 @@ pub State is saved_state.Stored {
 
   fn rules(before: State, after: State, edit tx: Tx) {
     // A new table won't compile until it's listed here.
-    State { rooftops, changes, rollouts, shared_lists } = after
+    State { rooftops, changes, rollouts, shared_lists, planned_on: _ } = after
 
     // Other rows refer to a router by its name, so that must never pass to another roof.
     are_kept = rooftops.all_changes(before.rooftops, (_, _, new) => new is not none)

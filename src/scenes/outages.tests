@@ -115,23 +115,34 @@ fn with_drawn_network(seed: Int, scene: fn(edit Village, edit random.Rng)) {
       expect town.pau.put("/routers/{name}/hours", `{"hours":` + hours + "}").status() == 200
     }
 
-    wait(30s)
     scene(edit town, edit rng)
   })
 }
 
+// It's approved while every router is silent, so that its restarts can all become ready together.
 fn Village.roll_out_to_all(self) -> Text {
+  wait(5m)
   id = @roll_out(@devices.keys(), 4)
   expect @approve_rollout(id, @devices.keys()).status() == 200
   id
 }
 
+// The rollout is reviewed at the end of this minute.
+fn Village.pass_minute_in(edit self, valley: Valley) {
+  wait(30s)
+  @links = valley.working_links(now())
+  for name in valley.online(now()) { _ = @check_in(name) }
+  wait(31s)
+}
+
 test "after any outage, a rollout has the times that a new one would get" with scenarios {
   set_time_limit(10m)
-  with_drawn_network(each(0..24), (town, rng) => {
-    // It's approved before the outage, or during it.
-    var made = if rng.below(2) == 0 { some(town.roll_out_to_all()) } else { none }
+  with_drawn_network(each(0..30), (town, rng) => {
     var valley = Valley { routers: town.devices.keys(), links: town.links }
+    id = town.roll_out_to_all()
+
+    // It gets its times before the outage, or during it.
+    if rng.below(2) == 0 { town.pass_minute_in(valley) }
     end = now() + 2m + 1m * rng.below(8)
     for _ in 0..=rng.below(3) {
       link = town.links[rng.below(town.links.size)]
@@ -143,18 +154,13 @@ test "after any outage, a rollout has the times that a new one would get" with s
       }
     }
 
-    while now() < end + 5m {
-      wait(30s)
-      town.links = valley.working_links(now())
-      for name in valley.online(now()) { _ = town.check_in(name) }
-      wait(30s)
-      if made is none { made = town.roll_out_to_all() }
-    }
-
-    id = made else panic("it was proposed")
+    while now() < end + 4m { town.pass_minute_in(valley) }
     waves = town.waves(id)
+
     _ = town.vera.post("/rollouts/{id}/cancel", "")
-    expect waves == town.waves(town.roll_out_to_all())
+    fresh = town.roll_out_to_all()
+    town.pass_minute_in(valley)
+    expect waves == town.waves(fresh)
   })
 }
 
@@ -165,5 +171,21 @@ test "an outage that displaces nothing moves nothing up" with scenarios {
     _ = town.vera.post("/changes/{town.restart_in(id, "c")}/cancel", "")
     rehearsal.pass_until(monday + 35m)
     expect town.times(id) == "a 10:15, b 10:30, c none, d 11:00"
+  })
+}
+
+test "a link that flaps every minute doesn't keep a rollout from finishing" with scenarios {
+  links = village.from_tower(["a", "b", "spare"]) + [("a", "farm"), ("b", "mas")]
+  with_links_at_five_past(links, town => {
+    wait(30s)
+    id = town.roll_out(["a", "b", "tower"])
+    _ = town.approve_rollout(id, town.devices.keys())
+    usual = town.links
+    for minute in 6..90 {
+      town.links = usual + [("spare", if minute % 2 == 0 { "farm" } else { "mas" })]
+      _ = town.run_until(10, minute)
+    }
+
+    expect town.statuses(id) == "done done done"
   })
 }
