@@ -168,3 +168,25 @@ test "a link that both ends report is a route" with scenarios {
     expect routers_at(town.preview(restart("mill")), "other_households") == ""
   })
 }
+
+test "a restart waits for a backup route that has two routers restarting" with scenarios {
+  links = from_tower(["west", "e1"])
+    + [("west", "farm"), ("e1", "ghost"), ("ghost", "e2"), ("e2", "farm")]
+  with_links_at_five_past(links, town => {
+    expect town.times(town.roll_out(["e1", "e2"])) == "e1 10:15, e2 10:15"
+    id = town.propose(restart("west"))
+    expect town.approve(id, ["farm", "e2"]).text_at("switch_at") == today_at(10, 30)
+    expect town.run_until(10, 14) == "e1 10:15, e2 10:15"
+
+    usual = town.links
+    town.switched_off.extend(["e1", "e2"])
+    town.links = [("tower", "west"), ("west", "farm")]
+    expect town.run_until(10, 29) == "" and town.status(id) == "waiting"
+    expect town.show(id).json_at("waiting_for") == `["restarting_backups"]`
+    expect town.show(id).json_at("impact.restarting_backups") == `["e1","e2"]`
+
+    town.switched_off.clear()
+    town.links = usual
+    expect town.run_until(10, 44) == "west 10:45"
+  })
+}
