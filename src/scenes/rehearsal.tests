@@ -6,7 +6,7 @@ import random
 import time
 import server/scenarios { wait }
 import ./valley { Valley }
-import ./village { Village, now, restart, retune, routers_at, with_village }
+import ./village { Village, now, restart, retune, routers_at, with_links, with_village }
 
 // A restart of `router`, or a retune of its link to `peer`.
 pub data Job {
@@ -126,7 +126,7 @@ fn Rehearsal.act(edit self, name: Str, id: Str, switch_at: Moment) {
   if job.peer is some(peer) {
     @valley.break_link((job.router, peer), switch_at + job.downtime)
   } else {
-    expect @valley.restarting_backups(name, switch_at) == []
+    expect @valley.left_without_backup(name, switch_at) == []
     @valley.restart(name, switch_at + job.downtime)
   }
 
@@ -293,6 +293,36 @@ test "every restart is made, and wrongs nobody, wherever relays are unregistered
     var rehearsal = Rehearsal(town, each(1..9))
     rehearsal.add_ghosts()
     rehearsal.restart_every_router(max_minutes: each(3, 70))
+  })
+}
+
+test "a restart waits for its backup route, however many of that route's routers are restarting"
+    with scenarios {
+  set_time_limit(5m)
+  var rng = random.new(each(0..12))
+  var route: List<Text> = ["tower"], relays = List<Text>()
+  for number in 0..2 + rng.below(3) {
+    relays.push("e{number}")
+    route.push("e{number}")
+    for ghost in 0..[0, 1, 1, 2][rng.below(4)] { route.push("ghost-{number}-{ghost}") }
+  }
+
+  route.extend(["farm", "west", "tower"])
+  rng.shuffle(edit relays)
+  with_links(List.filled_by(route.size - 1, at => (route[at][..], route[at + 1][..])), town => {
+    var rehearsal = Rehearsal.without_losses(town)
+    rehearsal.pass_minute()
+    for router in relays + ["west"] {
+      rehearsal.propose(Job { router, peer: none, downtime: 100m })
+    }
+
+    for _ in 0..20 {
+      rehearsal.approve_what_waits()
+      for _ in 0..5 { rehearsal.pass_minute() }
+    }
+
+    down = rehearsal.valley.restarting_until.keys().sorted()
+    expect town.preview(restart("west")).json_at("restarting_backups") == json.encode(down)
   })
 }
 

@@ -50,16 +50,16 @@ pub fn Valley.online(self, now: Moment) -> Set<Text> {
   online
 }
 
-// The routers that are still restarting, and would have kept someone online while this one is off.
-pub fn Valley.restarting_backups(self, router: Str, now: Moment) -> List<Text> {
+// Those whom this router's restart would cut off only because others are still restarting.
+pub fn Valley.left_without_backup(self, router: Str, now: Moment) -> List<Text> {
   var without = copy self
   without.switch_off(router, now + 1m)
   losers = @online(now).difference(without.online(now))
-  @restarting_until.keys().filter(other => {
-    var with_other = copy without
-    _ = with_other.off_until.swap_remove(other)
-    now < @restarting_until[other] and with_other.online(now).has_any(losers)
-  })
+  for other, until in @restarting_until {
+    if now < until and other != router { _ = without.off_until.swap_remove(other) }
+  }
+
+  losers.intersection(without.online(now)).keys()
 }
 
 // Scenes are set in early March, when Catalonia is an hour ahead of UTC.
