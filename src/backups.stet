@@ -1,35 +1,89 @@
 // Slots keep two restarts from beginning together, but a restart can outlast its slot. It isn't
 // over until its router is heard from again.
 import ./actions { Action }
+import ./mesh { Mesh }
 import ./network { Impact, Network }
+import ./rooftops { Rooftop }
 import ./roster { Node }
 import ./slots
 import ./state { State }
 
-// The routers that are still restarting, and that might otherwise give a route to someone whom
-// this impact cuts off. Their neighbors no longer see them, so this goes by their own last word.
-pub fn still_restarting(
-  state: State,
-  network: Network,
-  action: Action,
-  impact: Impact,
-) -> List<Text> {
-  nodes = network.roster.nodes
-  if not nodes.any(node => node.is_silent) { return [] }
+// Those of these routers that fell silent during their own restarts.
+pub fn restarting(state: State, rooftops: [(Text, Rooftop)], now: Moment) -> List<Text> {
+  rooftops.filter_map(((name, rooftop)) => {
+    last = try rooftop.last_check_in
+    if rooftop.is_missing(now) and was_restarting(state, name, last.at) { name } else { none }
+  })
+}
 
+// The action's impact, along with the backups that a restart has to wait for.
+pub fn impact_on(network: Network, action: Action) -> Impact {
+  claim result.misses_nobody(network.roster.survey, action)
+
+  var found = network.impact(action)
+  if action is :restart(_) {
+    found.restarting_backups = still_restarting(network, action, found)
+  }
+
+  found
+}
+
+// The routers that are still restarting, and that might otherwise give a route to someone whom
+// this impact cuts off, alone or together.
+fn still_restarting(network: Network, action: Action, impact: Impact) -> List<Text> {
+  if network.restarting.is_empty() { return [] }
+  nodes = network.roster.nodes
   (has_route, needs_route) =
     (network.might_keep_route(action), might_need_route(nodes, action, impact))
-  nodes.filter_map(node => {
-    if not node.is_silent { return none }
-    ways_out = node.links.filter(link => has_route[min(link, nodes.size)])
-    is_backup = node.links.any(link => {
-      needs_route[min(link, nodes.size)] and (node.has_uplink or ways_out.any(way => way != link))
+
+  neighbors = last_links(network)
+  beside_route = network.restarting.filter(number => {
+    nodes[number].has_uplink or neighbors[number].any(link => has_route[link])
+  })
+
+  beside_need =
+    network.restarting.filter(number => neighbors[number].any(link => needs_route[link]))
+  from_route = Mesh { gateways: beside_route, neighbors }.hops(:nothing)
+  from_need = Mesh { gateways: beside_need, neighbors }.hops(:nothing)
+  var is_between = List.filled_by(neighbors.size, number => {
+    from_route[number] is not none
+      and from_need[number] is not none
+      and not neighbors[number].is_empty()
+  })
+
+  // A route has to come in by one link and go on by another, so it takes in no dead end.
+  loop {
+    dead_ends = network.restarting.filter(number => {
+      leads_on =
+        neighbors[number].count(link => has_route[link] or needs_route[link] or is_between[link])
+      is_between[number] and leads_on < if nodes[number].has_uplink { 1 } else { 2 }
     })
 
-    if not is_backup { return none }
-    last = try state.rooftop(node.name).last_check_in
-    if was_restarting(state, node.name, last.at) { node.name } else { none }
-  })
+    if dead_ends.is_empty() { break }
+    for number in dead_ends { is_between[number] = false }
+  }
+
+  network.restarting.filter(number => is_between[number]).map(number => nodes[number].name)
+}
+
+// Their neighbors no longer see the restarting routers, so this goes by their own last word. The
+// retired and unregistered relays come last, as one. No other router leads anywhere.
+fn last_links(network: Network) -> List<List<Size>> {
+  nodes = network.roster.nodes
+  (relay, passable) = (nodes.size, Set.of(network.restarting + [nodes.size]))
+  var neighbors = List.filled(relay + 1, List<Size>())
+  for near in network.restarting {
+    for link in Set.of(nodes[near].links) {
+      far = min(link, relay)
+      if far == near { continue }
+      neighbors[near].push(far)
+      if passable.has(far) and (far == relay or not nodes[far].reports(near)) {
+        neighbors[far].push(near)
+      }
+    }
+  }
+
+  neighbors
 }
 
 // Says for each node whether it's cut off, and last, whether a retired or unregistered relay might

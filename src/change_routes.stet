@@ -5,6 +5,7 @@ import server/http { Created, Reply, Request, Response, SignedIn }
 import server/verbs { Verbs }
 import ./access { Coordinator, Role, Volunteer }
 import ./actions { Action }
+import ./backups
 import ./change_views { Details, Summary }
 import ./changes { Approval, Change, Proposal }
 import ./impact_routes
@@ -124,7 +125,7 @@ fn visible_details(state: State, caller: SignedIn<Text>, id: Str, now: Moment) -
 
   network = state.network(now)
   change = access.visible_change(state, caller, id, network)
-  var details = Details(state, id, state.impact_on(network, change.proposal.action))
+  var details = Details(state, id, backups.impact_on(network, change.proposal.action))
   if not access.sees_every_router(caller) and edit details.impact is some(impact) {
     impact.hide_homes_except(state.routers_owned_by(caller.id))
   }

@@ -20,6 +20,7 @@ import ./survey { Survey, are_distinct }
 
 pub type Network {
   pub readonly roster: Roster,
+  pub readonly restarting: List<Size>,  // the nodes that fell silent during their own restarts
   links: Links,
   hops: List<Int?>,
   hidden: List<Size>,  // those whose route may have a link that nobody reports
@@ -29,14 +30,20 @@ pub type Network {
 
 data Links { confirmed: Mesh, doubtful: List<List<Size>> }
 
-pub fn Network.new(rooftops: [(Text, Rooftop)], now: Moment) -> Network {
+pub fn Network.new(rooftops: [(Text, Rooftop)], now: Moment, restarting: [Text] = []) -> Network {
   proved require are_distinct(rooftops)
   claim identical(result.roster.survey, Survey { rooftops, now })
 
   roster = Roster(rooftops, now)
   links = Links(roster.nodes, roster.numbers.size)
   hops = links.confirmed.hops(:nothing)
-  Network { hidden: links.behind_unreported(roster.nodes, hops), roster, hops, links }
+  Network {
+    restarting: restarting.filter_map(name => roster.numbers.get(name)),
+    hidden: links.behind_unreported(roster.nodes, hops),
+    roster,
+    hops,
+    links,
+  }
 }
 
 fn is_heard(nodes: [Node], number: Size) -> Bool {
@@ -193,7 +200,7 @@ pub data Affected { router: Text, hops: Int?, is_cut_off: Bool, is_silent: Bool 
 pub data Impact {
   affected: List<Affected>,
   hours: List<Hour>,
-  restarting_backups: List<Text> = [],  // `State.impact` finds these, from the earlier changes.
+  restarting_backups: List<Text> = [],  // `backups.impact_on` finds these.
 }
 
 // It has every router that acts, marks every one that may lose its route or is silent, and offers

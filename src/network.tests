@@ -1,4 +1,5 @@
 import random
+import ./backups
 import ./rooftops { CheckIn, RouterName }
 import ./samples { monday, restart, retune }
 import ./waves { Forecast }
@@ -517,4 +518,20 @@ test "a wave really cuts off only those whom one of it would cut off alone" (see
       expect wave.any(router => not disturb(links, router, router).1.has(loser))
     }
   }
+}
+
+// The routers that west's restart waits for, if these are restarting with these last links.
+fn backups_for_west(restarting: [(Str, List<Str>)]) -> Text {
+  rooftops = [roof("gate", ["west"]), roof("west", ["gate", "farm"]), roof("farm", ["west"])]
+    + restarting.map(((name, links)) => roof(name, links, 1h))
+  current = Network(rooftops, monday, restarting.map(((name, _)) => "{name}"))
+  backups.impact_on(current, restart("west")).restarting_backups.join(" ")
+}
+
+test "a restart waits for each restarting router on a backup route, and for no dead end" {
+  // B last checked in after a had gone down.
+  route: List<(Str, List<Str>)> = [("a", ["gate", "b", "leaf"]), ("b", ["c"]), ("c", ["b", "farm"])]
+  expect backups_for_west(route + [("leaf", ["a", "twig"]), ("twig", ["leaf"])]) == "a b c"
+  expect backups_for_west([("a", ["gate", "leaf"]), ("leaf", ["a"]), ("c", ["farm"])]) == ""
+  expect backups_for_west([("gate-2", ["ghost-1"]), ("c", ["ghost-2", "farm"])]) == "gate-2 c"
 }

@@ -4,6 +4,7 @@ part proofs/planner
 import server/jobs
 import server/saved_state { Tx }
 import ./access
+import ./backups
 import ./changes { Change, Terms }
 import ./instructions { Instruction }
 import ./link_counts { LinkCounts }
@@ -113,7 +114,7 @@ pub fn review(edit state: State, tx: Tx, id: Str, edit forecast: Forecast) -> Im
     change.start_over(tx.now)
   }
 
-  impact = state.impact_on(forecast.network, change.proposal.action)
+  impact = backups.impact_on(forecast.network, change.proposal.action)
   terms = Terms {
     shared_list: state.shared_list_of(change),
     is_held: is_held(state, change, edit forecast, tx.now),

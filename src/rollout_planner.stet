@@ -2,6 +2,7 @@
 import server/jobs
 import server/saved_state { Tx }
 import ./access
+import ./backups
 import ./changes { Terms }
 import ./link_counts { LinkCounts }
 import ./planner
@@ -52,7 +53,7 @@ fn regroup(edit state: State, tx: Tx, restarts: [Text], edit forecast: Forecast)
 
   movable = restarts.map(id => (id, state.change(id))).filter(((_, change)) => {
     terms = Terms { shared_list: state.shared_list_of(change), is_halted: state.halts(change) }
-    change.is_movable(state.impact_on(forecast.network, change.proposal.action), tx.now, terms)
+    change.is_movable(backups.impact_on(forecast.network, change.proposal.action), tx.now, terms)
   })
 
   for (id, _) in movable {

@@ -154,24 +154,14 @@ pub spec fn State.survey(self, now: Moment) -> Survey {
 pub fn State.network(self, now: Moment) -> Network {
   claim identical(result.roster.survey, @survey(now))
 
-  Network(@rooftops.all().to_list(), now)
+  rows = @rooftops.all().to_list()
+  Network(rows, now, backups.restarting(self, rows, now))
 }
 
 pub fn State.impact(self, action: Action, now: Moment) -> Impact {
   claim result.misses_nobody(@survey(now), action)
 
-  @impact_on(@network(now), action)
-}
-
-pub fn State.impact_on(self, current: Network, action: Action) -> Impact {
-  claim result.misses_nobody(current.roster.survey, action)
-
-  var impact = current.impact(action)
-  if action is :restart(_) {
-    impact.restarting_backups = backups.still_restarting(self, current, action, impact)
-  }
-
-  impact
+  backups.impact_on(@network(now), action)
 }
 
 // A transfer records the last owner's hours, and gives the next their own, or else those. Nothing
