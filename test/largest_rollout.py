@@ -119,7 +119,8 @@ def roll_out(shape):
         assert ask("cancel", "POST", f"{path}/cancel")["status"] == "canceled"
 
 
-for name in [each for each in sys.argv[1:] if each != "--first-wave"] or ["tree", "ring"]:
-    print(name)
-    os.environ["DATA"] = name
-    roll_out(SHAPES[name])
+if __name__ == "__main__":
+    for name in [each for each in sys.argv[1:] if each != "--first-wave"] or ["tree", "ring"]:
+        print(name)
+        os.environ["DATA"] = name
+        roll_out(SHAPES[name])
