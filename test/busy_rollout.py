@@ -1,11 +1,12 @@
 #!/usr/bin/env python3
 """Proposes and approves a rollout of 500 on 5,000 routers of 200 links each, while all but the last
-check in once a minute. Every call has to work at the first try.
+check in once a minute. Every call has to work at the first try, on each shape that's named.
 
 With --halt, three routers of the first wave don't come back, and the rollout is resumed. That takes
 up to 40 minutes.
 """
 import os
+import random
 import sys
 import threading
 import time
@@ -14,7 +15,7 @@ from contextlib import contextmanager
 
 sys.dont_write_bytecode = True
 from largest import NAMES, ROUTERS, call, check_in, for_every_router, register, server
-from largest_rollout import chain, named, obey, within
+from largest_rollout import chain, named, obey, tree, within
 
 ROLLED_OUT = range(5, ROUTERS, 10)
 
@@ -31,7 +32,45 @@ def chain_among_strangers(number):
     return own_strangers(number, chain(number))
 
 
-SHAPES = {shape.__name__: shape for shape in [band, chain_among_strangers]}
+def tree_among_strangers(number):
+    return own_strangers(number, tree(number))
+
+
+def tree_among_shared_strangers(number):
+    return tree(number) + [f"stranger-{number + other}" for other in range(195)]
+
+
+def band_without_route(number):
+    return band(number) if number else []
+
+
+def one_sided(number):
+    return named(range(number + 1, number + 201))
+
+
+def band_behind_chain(number):
+    """The first 500 are the routers that restart, and each cuts the whole band off."""
+    rank = RANKS[number]
+    near = [rank - 1, rank + 1] + ([*range(rank - 99, rank + 100)] if rank >= 500 else [])
+    return named({ORDER[other] for other in near if 0 <= other < ROUTERS and other != rank})
+
+
+def three_chains_and_band(number):
+    """Any three restarts on different chains cut the band off, which no pair of them shows."""
+    rank = RANKS[number]
+    if rank == 0:
+        return named(ORDER[1:4])
+    near = [max(rank - 3, 0), rank + 3] + ([*range(rank - 99, rank + 100)] if rank > 500 else [])
+    return named({ORDER[other] for other in near if 0 <= other < ROUTERS and other != rank})
+
+
+def scattered(number):
+    return named([(number + side * step) % ROUTERS for step in STEPS for side in (1, -1)])
+
+
+ORDER = [0, *ROLLED_OUT] + [number for number in range(1, ROUTERS) if number not in ROLLED_OUT]
+RANKS = {number: rank for rank, number in enumerate(ORDER)}
+STEPS = random.Random(1).sample(range(1, ROUTERS // 2), 100)
 
 
 @contextmanager
@@ -97,7 +136,7 @@ def roll_out(shape):
                 assert ask("resume", "POST", f"{path}/resume")["status"] == "running"
 
 
-for name in [each for each in sys.argv[1:] if each != "--halt"] or SHAPES:
+for name in [each for each in sys.argv[1:] if each != "--halt"] or ["band", "chain_among_strangers"]:
     print(name)
     os.environ["DATA"] = name
-    roll_out(SHAPES[name])
+    roll_out(globals()[name])
