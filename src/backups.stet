@@ -1,6 +1,6 @@
 // Slots keep two restarts from beginning together, but a restart can outlast its slot. It isn't
 // over until its router is heard from again.
-import ./actions { Action }
+import ./actions { Action, Restart }
 import ./mesh { Mesh }
 import ./network { Impact, Network }
 import ./rooftops { Rooftop }
@@ -21,8 +21,8 @@ pub fn impact_on(network: Network, action: Action) -> Impact {
   claim result.misses_nobody(network.roster.survey, action)
 
   var found = network.impact(action)
-  if action is :restart(_) {
-    found.restarting_backups = still_restarting(network, action, found)
+  if action is :restart(restart) {
+    found.restarting_backups = still_restarting(network, restart, found)
   }
 
   found
@@ -30,11 +30,11 @@ pub fn impact_on(network: Network, action: Action) -> Impact {
 
 // The routers that are still restarting, and that might otherwise give a route to someone whom
 // this impact cuts off, alone or together.
-fn still_restarting(network: Network, action: Action, impact: Impact) -> List<Text> {
+fn still_restarting(network: Network, restart: Restart, impact: Impact) -> List<Text> {
   if network.restarting.is_empty() { return [] }
   nodes = network.roster.nodes
   (has_route, needs_route) =
-    (network.might_keep_route(action), might_need_route(nodes, action, impact))
+    (network.might_keep_route(restart), might_need_route(nodes, restart, impact))
 
   neighbors = last_links(network)
   beside_route = network.restarting.filter(number => {
@@ -88,11 +88,11 @@ fn last_links(network: Network) -> List<List<Size>> {
 
 // Says for each node whether it's cut off, and last, whether a retired or unregistered relay might
 // lead to a household that is.
-fn might_need_route(nodes: [Node], action: Action, impact: Impact) -> List<Bool> {
+fn might_need_route(nodes: [Node], restart: Restart, impact: Impact) -> List<Bool> {
   cut_off = Set.of(impact.affected.filter(each => each.is_cut_off).map(each => each.router))
   is_relay_needed = nodes.any(node => {
     cut_off.has(node.name)
-      and node.name != action.router()
+      and node.name != restart.router
       and node.links.any(link => link >= nodes.size)
   })
 

@@ -107,15 +107,59 @@ pub fn Mesh.hops(self, outage: Outage) -> List<Int?> {
   hops
 }
 
-// For each router, how many others have no route but through it while `stopped` is off. Every link
+// The same routers with at most four links each on average. If every link works both ways, any one
+// router's outage cuts off the same routers here, so 500 searches needn't each read a million
+// links. This is Cheriyan, Kao and Thurimella's sparse certificate.
+pub fn Mesh.backbone(self) -> Mesh {
+  claim result.is_part_of(self)
+
+  first = @forest(without: List.filled_by(@neighbors.size, router => router))
+  second = @forest(without: first)
+  neighbors = List.filled_by(@neighbors.size, a => {
+    @neighbors[a].filter(b => first[a] == b or first[b] == a or second[a] == b or second[b] == a)
+  })
+
+  Mesh { gateways: @gateways, neighbors }
+}
+
+pub spec fn Mesh.is_part_of(self, whole: Mesh) -> Bool {
+  @gateways == whole.gateways
+    and @neighbors.size == whole.neighbors.size
+    and every a, list in @neighbors {
+      every b in list { whole.neighbors[a].has(b) }
+    }
+}
+
+// Each router's parent in a search that uses no link of another forest. A root is its own parent.
+fn Mesh.forest(self, without: [Size]) -> List<Size> {
+  var parents = List.filled_by(@neighbors.size, router => Size(router))
+  var is_found = List.filled(@neighbors.size, false)
+  for root in 0..@neighbors.size {
+    if is_found[root] { continue }
+    is_found[root] = true
+    var pending: List<Size> = [root]
+    while pending.pop() is some(near) {
+      for far in @neighbors[near] {
+        if is_found[far] or without[near] == far or without[far] == near { continue }
+        is_found[far] = true
+        parents[far] = near
+        pending.push(far)
+      }
+    }
+  }
+
+  parents
+}
+
+// For each router, how many others have no route but through it while `stopped` are off. Every link
 // has to work both ways. This is the depth-first search for cut vertices, with the internet as
 // place 0.
-pub fn Mesh.dependent_counts(self, stopped: Size?) -> List<Int> {
+pub fn Mesh.dependent_counts(self, stopped: [Size]) -> List<Int> {
   var counts = List.filled(@neighbors.size, 0), places = List.filled(@neighbors.size, 0)
   var path = List<Visit>(), last_place = 0
   gateways = Set.of(@gateways)
   for gateway in @gateways {
-    if places[gateway] == 0 and gateway != stopped { path.push(Visit { router: gateway }) }
+    if places[gateway] == 0 and not stopped.has(gateway) { path.push(Visit { router: gateway }) }
     while path.pop() is some(visit) {
       var lowest = visit.lowest
       if visit.followed == 0 {
@@ -127,7 +171,7 @@ pub fn Mesh.dependent_counts(self, stopped: Size?) -> List<Int> {
       if @neighbors[visit.router].get(visit.followed) is some(next) {
         if places[next] > 0 { lowest = min(lowest, places[next]) }
         path.push(Visit { router: visit.router, followed: visit.followed + 1, lowest })
-        if places[next] == 0 and next != stopped { path.push(Visit { router: next }) }
+        if places[next] == 0 and not stopped.has(next) { path.push(Visit { router: next }) }
       } else if path.pop() is some(relay) {
         if lowest >= places[relay.router] {
           counts[relay.router] += last_place - places[visit.router] + 1
@@ -160,6 +204,25 @@ proof fn misses_no_route(mesh: Mesh, outage: Outage, hops: [Int?], router: Size,
       if mesh.has_route(outage, relay, count - 1) { hops[relay] is not none }
     } by {
       misses_no_route(mesh, outage, hops, relay, count - 1)
+    }
+  }
+}
+
+pub proof fn route_is_in_whole(
+  sparse: Mesh,
+  whole: Mesh,
+  outage: Outage,
+  router: Size,
+  count: Int,
+) {
+  require sparse.is_part_of(whole)
+  claim if sparse.has_route(outage, router, count) { whole.has_route(outage, router, count) }
+
+  if count > 0 {
+    prove every relay in 0..sparse.neighbors.size {
+      if sparse.has_route(outage, relay, count - 1) { whole.has_route(outage, relay, count - 1) }
+    } by {
+      route_is_in_whole(sparse, whole, outage, relay, count - 1)
     }
   }
 }

@@ -19,21 +19,36 @@ test "hops are as few as possible" (gateways: List<Number>, links: List<(Number,
   }
 }
 
-test "a router's dependents are those that have no route without it" (
-  gateways: List<Number>,
-  links: List<(Number, Number)>,
-  stopped: Number?,
-) {
+fn two_way(gateways: [Number], links: [(Number, Number)]) -> Mesh {
   var neighbors = List.filled(7, List<Size>())
   for (a, b) in links {
     neighbors[a].push(b)
     neighbors[b].push(a)
   }
 
-  drawn = Mesh { gateways: gateways.map(gateway => Size(gateway)), neighbors }
-  before = drawn.hops(:routers(List.filled_by(7, each => each == stopped)))
+  Mesh { gateways: gateways.map(gateway => Size(gateway)), neighbors }
+}
+
+test "one router's outage cuts off the same routers on the backbone" (
+  gateways: List<Number>,
+  links: List<(Number, Number)>,
+) {
+  drawn = two_way(gateways.first_items(2), links)
+  for router in 0..7 {
+    expect drawn.backbone().hops(:router(router)).map(hops => hops is none)
+      == drawn.hops(:router(router)).map(hops => hops is none)
+  }
+}
+
+test "a router's dependents are those that have no route without it" (
+  gateways: List<Number>,
+  links: List<(Number, Number)>,
+  off: List<Number>,
+) {
+  (drawn, stopped) = (two_way(gateways, links), off.first_items(3).map(router => Size(router)))
+  before = drawn.hops(:routers(List.filled_by(7, each => stopped.has(each))))
   for router, count in drawn.dependent_counts(stopped) {
-    after = drawn.hops(:routers(List.filled_by(7, each => each == stopped or each == router)))
+    after = drawn.hops(:routers(List.filled_by(7, each => stopped.has(each) or each == router)))
     others = List.filled_by(7, each => each).filter(each => each != router)
     expect count == others.count(each => before[each] is not none and after[each] is none)
   }

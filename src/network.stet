@@ -23,10 +23,14 @@ pub type Network {
   pub readonly restarting: List<Size>,  // the nodes that fell silent during their own restarts
   links: Links,
   hops: List<Int?>,
+  backbone: Mesh,      // enough of the confirmed links to judge any one restart
+  areas: List<Size>,   // of those with no confirmed route
   hidden: List<Size>,  // those whose route may have a link that nobody reports
 }
   claim @links.are_of(@roster.nodes, @roster.numbers.size)
   claim @hops.size == @roster.numbers.size
+  claim @backbone.is_part_of(@links.confirmed)
+  claim @links.are_divided(@hops.map(distance => distance is none), @areas)
 
 data Links { confirmed: Mesh, doubtful: List<List<Size>> }
 
@@ -39,6 +43,8 @@ pub fn Network.new(rooftops: [(Text, Rooftop)], now: Moment, restarting: [Text] 
   hops = links.confirmed.hops(:nothing)
   Network {
     restarting: restarting.filter_map(name => roster.numbers.get(name)),
+    backbone: links.confirmed.backbone(),
+    areas: links.areas(hops.map(distance => distance is none)),
     hidden: links.behind_unreported(roster.nodes, hops),
     roster,
     hops,
@@ -114,49 +120,33 @@ fn Links.behind_unreported(self, nodes: [Node], hops: [Int?]) -> List<Size> {
     }
   }
 
-  var hidden = List<Size>()
-  for number, is_hidden in @reach(unrouted, (_, far) => not is_joined[far]) {
-    if is_hidden { hidden.push(number) }
-  }
-
-  hidden
+  areas = @areas(is_joined.map(is_so => not is_so))
+  reached = Set.of(unrouted.map(number => areas[number]))
+  List.filled_by(nodes.size, number => Size(number)).filter(number => reached.has(areas[number]))
 }
 
-// Marks these routers, and each that they might be joined to by links that `follows` accepts.
-fn Links.reach(self, sources: [Size], follows: pure fn(Size, Size) -> Bool) -> List<Bool> {
-  claim result.size == @doubtful.size and every number in sources { result.get(number) == true }
-  claim every near in 0..result.size {
-    every far in 0..result.size {
-      if result[near] and @join(near, far) and follows(near, far) { result[far] }
-    }
-  }
+// Names each router's area by one of its members. Two routers are in one area if a chain of
+// possible links joins them, and `is_inside` accepts each router on it.
+fn Links.areas(self, is_inside: [Bool]) -> List<Size> {
+  proved require is_inside.size == @doubtful.size
+  claim @are_divided(is_inside, result)
 
-  var is_reached = List.filled(@doubtful.size, false), pending = copy sources
-  for number in sources { is_reached[number] = true }
-  while pending.pop() is some(near) {
-    invariant every a in 0..is_reached.size {
-      every b in 0..is_reached.size {
-        if is_reached[a] and @join(a, b) and follows(a, b) and not is_reached[b] { pending.has(a) }
-      }
-    }
-
-    for done, far in @possible(near) {
-      invariant every a in 0..is_reached.size {
-        every b in 0..is_reached.size {
-          if is_reached[a] and @join(a, b) and follows(a, b) and not is_reached[b] {
-            pending.has(a) or (a == near and @possible(near)[done..].has(b))
-          }
+  var areas: List<Size?> = List.filled(is_inside.size, none)
+  for first in 0..areas.size {
+    if areas[first] is not none { continue }
+    areas[first] = first
+    var pending: List<Size> = if is_inside[first] { [first] } else { [] }
+    while pending.pop() is some(near) {
+      for far in @possible(near) {
+        if is_inside[far] and areas[far] is none {
+          areas[far] = first
+          pending.push(far)
         }
       }
-
-      if not is_reached[far] and follows(near, far) {
-        is_reached[far] = true
-        pending.push(far)
-      }
     }
   }
 
-  is_reached
+  areas.map(area => area else panic("every router has an area"))
 }
 
 // How far the router is from a gateway, or none if it has no confirmed route.
@@ -169,12 +159,12 @@ pub fn Network.link_count(self, name: Str) -> Int {
   @links.confirmed.neighbors[number].size + if @roster.nodes[number].has_uplink { 2 } else { 1 }
 }
 
-// Says for each node whether it has a route during the action, supposing that retired and
+// Says for each node whether it has a route during the restart, supposing that retired and
 // unregistered relays work. Nobody reports the links between those, so they count as one relay,
 // whose answer comes last.
-pub fn Network.might_keep_route(self, action: Action) -> List<Bool> {
+pub fn Network.might_keep_route(self, restart: Restart) -> List<Bool> {
   relay = @roster.nodes.size
-  var neighbors = copy @links.confirmed.neighbors[..relay], beside_relay = List<Size>()
+  var neighbors = copy @backbone.neighbors[..relay], beside_relay = List<Size>()
   for number, node in @roster.nodes {
     if not node.is_silent and node.links.any(link => link >= relay) {
       neighbors[number].push(relay)
@@ -190,7 +180,7 @@ pub fn Network.might_keep_route(self, action: Action) -> List<Bool> {
 
   neighbors.push(beside_relay)
   hopeful = Mesh { gateways, neighbors }
-  hopeful.hops(@outage(action)).map(distance => distance is not none)
+  hopeful.hops(@outage(:restart(restart))).map(distance => distance is not none)
 }
 
 // A router that acts in a change, or is cut off by it. One that's retired counts as silent.
@@ -295,7 +285,12 @@ pub fn Network.cut_off_by(self, action: Action) -> List<Bool> {
   }
 
   outage = @outage(action)
-  during = @links.confirmed.hops(outage)
+  during = if action is :restart(_) {
+    @backbone.hops(outage)
+  } else {
+    @links.confirmed.hops(outage)
+  }
+
   var cut_off = @spread_from(@stranded(action, during))
   proof finds_every_loss(self, action, outage, during, cut_off)
 
@@ -318,7 +313,15 @@ fn Network.spread_from(self, sources: [Size]) -> List<Bool> {
     }
   }
 
-  @links.reach(sources, (_, far) => @hops[far] is none)
+  var is_reached = List.filled(@areas.size, false)
+  for near in sources {
+    is_reached[@areas[near]] = true
+    for far in @links.doubtful[near] {
+      if @hops[far] is none { is_reached[@areas[far]] = true }
+    }
+  }
+
+  @areas.map(area => is_reached[area])
 }
 
 // The routers that have no confirmed route during the action, and either have one now or act in it.
@@ -348,11 +351,12 @@ fn Network.outage(self, action: Action) -> Outage {
   }
 }
 
-// Says for each node whether it and this router are each other's only backup for someone, going by
-// the confirmed links.
-pub fn Network.only_backups_of(self, router: Str) -> List<Bool> {
-  usual = @links.confirmed.dependent_counts(none)
-  without = @links.confirmed.dependent_counts(@roster.numbers.get(router))
+// Says for each node whether it's someone's only backup for these routers, going by the confirmed
+// links.
+pub fn Network.only_backups_of(self, routers: [RouterName]) -> List<Bool> {
+  usual = @backbone.dependent_counts([])
+  without =
+    @links.confirmed.dependent_counts(routers.filter_map(router => @roster.numbers.get(router)))
   List.filled_by(@roster.nodes.size, number => without[number] > usual[number])
 }
 

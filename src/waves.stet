@@ -6,7 +6,6 @@ import ./rooftops { RouterName }
 
 // The routers that one restart affects. A relay here is one that's retired or unregistered.
 data Footprint {
-  is_only_backup: List<Bool>,  // for each node
   affected: List<Size> = [],
   is_beside_relay: Bool = false,
   has_bystander_beside_relay: Bool = false,
@@ -15,7 +14,7 @@ data Footprint {
 fn Footprint.new(network: Network, router: RouterName) -> Footprint {
   nodes = network.roster.nodes
   cut_off = network.cut_off_by(:restart(Restart { router }))
-  var footprint = Footprint { is_only_backup: network.only_backups_of(router) }
+  var footprint = Footprint {}
   for number, node in nodes {
     if not cut_off[number] { continue }
     footprint.affected.push(number)
@@ -30,7 +29,12 @@ fn Footprint.new(network: Network, router: RouterName) -> Footprint {
 
 // A network, and what has been worked out about it so far. Planning a rollout asks about each
 // router hundreds of times.
-pub type Forecast { pub readonly network: Network, footprints: Map<Text, Footprint> = Map() }
+pub type Forecast {
+  pub readonly network: Network,
+  footprints: Map<Text, Footprint> = Map(),
+  // for each wave that has refused a router
+  only_backups: Map<List<RouterName>, List<Bool>> = Map(),
+}
 
 pub fn Forecast.new(take network: Network) -> Forecast { Forecast { network } }
 
@@ -44,10 +48,15 @@ pub fn Forecast.can_share_time(edit self, routers: [RouterName]) -> Bool {
     if not @footprints.has(router) { @footprints[router] = Footprint(@network, router) }
   }
 
-  not @is_any_affected_twice(routers)
-    and not @are_any_only_backups(routers)
-    and not @might_be_backups_by_relays(routers)
-    and @network.are_independent(routers)
+  if @is_any_affected_twice(routers) or @might_be_backups_by_relays(routers) { return false }
+
+  // `are_independent` searches the whole network, and on a ring every router is tried with every
+  // wave. So once a wave has refused one, a single search finds the others that it will refuse.
+  (wave, last) = (copy routers[..routers.size - 1], routers[routers.size - 1])
+  if @is_known_backup(last, wave) { return false }
+  if @network.are_independent(routers) { return true }
+  if not @only_backups.has(wave) { @only_backups[wave] = @network.only_backups_of(wave) }
+  false
 }
 
 fn are_any_linked(network: Network, routers: [RouterName]) -> Bool {
@@ -70,14 +79,10 @@ fn Forecast.is_any_affected_twice(self, routers: [RouterName]) -> Bool {
   false
 }
 
-// `are_independent` would find these too, but it searches the whole network. On a ring, where every
-// router is tried with every other, those searches would take ten seconds.
-fn Forecast.are_any_only_backups(self, routers: [RouterName]) -> Bool {
-  numbers = routers.filter_map(router => @network.roster.numbers.get(router))
-  routers.any(router => {
-    footprint = @footprints[router]
-    numbers.any(number => footprint.is_only_backup.get(number) == true)
-  })
+fn Forecast.is_known_backup(self, router: Str, wave: [RouterName]) -> Bool {
+  @only_backups.get(wave) is some(backups)
+    and @network.roster.numbers.get(router) is some(number)
+    and backups.get(number) == true
 }
 
 // Nobody reports the links between relays, so a household that one of the routers cuts off might

@@ -45,6 +45,19 @@ spec fn Links.join(self, a: Size, b: Size) -> Bool {
   lists(@confirmed.neighbors, a, b) or lists(@doubtful, a, b)
 }
 
+// No link joins two areas from inside, and a router that's outside has an area to itself.
+spec fn Links.are_divided(self, is_inside: [Bool], areas: [Size]) -> Bool {
+  areas.size == is_inside.size
+    and every a, area in areas {
+      area < areas.size and if is_inside[a] { is_inside[area] } else { area == a }
+    }
+    and every a in 0..areas.size {
+      every b in 0..areas.size {
+        if is_inside[a] and is_inside[b] and @join(a, b) { areas[a] == areas[b] }
+      }
+    }
+}
+
 spec fn Network.is_among(self, cut_off: [Bool], name: Text) -> Bool {
   @roster.numbers.get(name) is some(number) and cut_off.get(number) == true
 }
