@@ -4,4 +4,4 @@
 set -e
 "$(dirname "$0")/../test/busy_rollout.py" band band_without_route band_behind_chain one_sided \
   scattered three_chains_and_band chain_among_strangers tree_among_strangers \
-  tree_among_shared_strangers
+  tree_among_shared_strangers chain_among_paired_strangers

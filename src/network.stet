@@ -27,8 +27,8 @@ pub type Network {
   areas: List<Size>,   // of those with no confirmed route
   hidden: List<Size>,  // those whose route may have a link that nobody reports
 }
-  claim @links.are_of(@roster.nodes, @roster.numbers.size)
-  claim @hops.size == @roster.numbers.size
+  claim @links.are_of(@roster.nodes, @roster.count)
+  claim @hops.size == @roster.count
   claim @backbone.is_part_of(@links.confirmed)
   claim @links.are_divided(@hops.map(distance => distance is none), @areas)
 
@@ -39,7 +39,7 @@ pub fn Network.new(rooftops: [(Text, Rooftop)], now: Moment, restarting: [Text] 
   claim identical(result.roster.survey, Survey { rooftops, now })
 
   roster = Roster(rooftops, now)
-  links = Links(roster.nodes, roster.numbers.size)
+  links = Links(roster.nodes, roster.count)
   hops = links.confirmed.hops(:nothing)
   Network {
     restarting: restarting.filter_map(name => roster.numbers.get(name)),
@@ -180,7 +180,10 @@ pub fn Network.might_keep_route(self, restart: Restart) -> List<Bool> {
 
   neighbors.push(beside_relay)
   hopeful = Mesh { gateways, neighbors }
-  hopeful.hops(@outage(:restart(restart))).map(distance => distance is not none)
+
+  // A retired router's number may be the one that stands for every relay here.
+  outage = if @roster.has_node(restart.router) { @outage(:restart(restart)) } else { :nothing }
+  hopeful.hops(outage).map(distance => distance is not none)
 }
 
 // A router that acts in a change, or is cut off by it. One that's retired counts as silent.
@@ -373,6 +376,7 @@ pub fn Network.are_independent(self, routers: [RouterName]) -> Bool {
   claim if result { are_harmless_together(@roster.survey, routers) }
 
   stopped = routers.filter_map(router => @roster.numbers.get(router))
+  if stopped.any(number => number >= @roster.registered) { return false }
   var are_stopped = List.filled(@hops.size, false)
   for number in stopped { are_stopped[number] = true }
   outage = Outage.routers(are_stopped)

@@ -535,3 +535,23 @@ test "a restart waits for each restarting router on a backup route, and for no d
   expect backups_for_west([("a", ["gate", "leaf"]), ("leaf", ["a"]), ("c", ["farm"])]) == ""
   expect backups_for_west([("gate-2", ["ghost-1"]), ("c", ["ghost-2", "farm"])]) == "gate-2 c"
 }
+
+test "more strangers that only one router reports change no impact" (seed: u32) {
+  var rng = random.new(seed)
+  for _ in 0..30 {
+    var few = draw_sketch(edit rng).rooftops(), many = copy few
+    for at in 0..few.size {
+      if rng.below(2) == 0 { continue }
+      strangers = List.filled_by(2 + rng.below(4), other => RouterName("stranger-{at}-{other}"))
+      if edit few[at].1.last_check_in is some(last) { last.links.extend(strangers[..2]) }
+      if edit many[at].1.last_check_in is some(last) { last.links = strangers + last.links }
+    }
+
+    restarting = few.filter(((_, rooftop)) => rooftop.is_missing(monday)).map(((name, _)) => name)
+    (plain, crowded) = (Network(few, monday, restarting), Network(many, monday, restarting))
+    for router in names {
+      expect backups.impact_on(crowded, restart(router))
+        == backups.impact_on(plain, restart(router))
+    }
+  }
+}

@@ -7,15 +7,18 @@ import ./survey { Survey, are_distinct }
 pub data Node { name: Text, hours: Hours, is_silent: Bool, has_uplink: Bool, links: List<Size> }
 
 // The routers that are in service come first. A neighbor that's retired or unregistered may still
-// be relaying, so it gets a number too, but no node.
+// be relaying, so it gets a number too, but no node. Unregistered ones come last, and may share
+// one.
 pub type Roster {
   pub readonly survey: ProofOnly<Survey>,
   pub readonly numbers: Map<Text, Size>,
   pub readonly nodes: List<Node>,
+  pub readonly registered: Size,
+  pub readonly count: Size,  // of all the numbers
 }
-  claim is_numbering(@numbers) and @nodes.size <= @numbers.size
+  claim @nodes.size <= @registered <= @count and is_numbering(@numbers, @registered, @count)
   claim every number, node in @nodes {
-    @numbers.get(node.name) == number and node.agrees_with(@survey, @numbers)
+    @numbers.get(node.name) == number and node.agrees_with(@survey, @numbers, @registered, @count)
   }
   claim every name: Text {
     if @survey.in_service(name) is not none {
@@ -23,12 +26,18 @@ pub type Roster {
     }
   }
 
-pub spec fn is_numbering(numbers: Map<Text, Size>) -> Bool {
+pub spec fn is_numbering(numbers: Map<Text, Size>, unshared: Int, count: Int) -> Bool {
   every name: Text {
     if numbers.get(name) is some(number) {
-      number < numbers.size and every other: Text { other == name or numbers.get(other) != number }
+      number < count and every other: Text {
+        other == name or numbers.get(other) != number or number >= unshared
+      }
     }
   }
+}
+
+spec fn has_no_shared_number(numbers: Map<Text, Size>) -> Bool {
+  is_numbering(numbers, numbers.size, numbers.size)
 }
 
 spec fn extends(numbers: Map<Text, Size>, earlier: Map<Text, Size>) -> Bool {
@@ -39,14 +48,24 @@ spec fn extends(numbers: Map<Text, Size>, earlier: Map<Text, Size>) -> Bool {
   }
 }
 
-pub spec fn Node.agrees_with(self, survey: Survey, numbers: Map<Text, Size>) -> Bool {
+pub spec fn Node.agrees_with(
+  self,
+  survey: Survey,
+  numbers: Map<Text, Size>,
+  unshared: Int,
+  count: Int,
+) -> Bool {
   @is_silent == not survey.is_heard(@name)
     and @has_uplink == survey.reports_uplink(@name)
     and every hour in @hours { survey.accepts(@name, hour) }
     and @links.is_sorted()
-    and every link in @links { link < numbers.size }
+    and every link in @links { link < count }
     and every neighbor: Text {
-      survey.reports(@name, neighbor) == (numbers.get(neighbor) is some(link) and @links.has(link))
+      if survey.reports(@name, neighbor) {
+        numbers.get(neighbor) is some(link) and @links.has(link)
+      } else {
+        not (numbers.get(neighbor) is some(link) and link < unshared and @links.has(link))
+      }
     }
 }
 
@@ -57,7 +76,7 @@ pub fn Roster.new(rooftops: [(Text, Rooftop)], now: Moment) -> Roster {
   spec survey = Survey { rooftops, now }
   var numbers = Map<Text, Size>(), rows = List<Size>()
   for row, (name, rooftop) in rooftops {
-    invariant is_numbering(numbers) and numbers.size == rows.size
+    invariant has_no_shared_number(numbers) and numbers.size == rows.size
     invariant every later in row..rooftops.size { not numbers.has(rooftops[later].0) }
     invariant every number, at in rows {
       at < row and not rooftops[at].1.is_retired and numbers.get(rooftops[at].0) == number
@@ -72,9 +91,17 @@ pub fn Roster.new(rooftops: [(Text, Rooftop)], now: Moment) -> Roster {
   }
 
   spec in_service = numbers
+  for (name, _) in rooftops {
+    invariant has_no_shared_number(numbers) and extends(numbers, in_service)
+
+    unused = numbers.size
+    _ = numbers.get_or_insert(name, unused)
+  }
+
+  registered = numbers.size
   var nodes = List<Node>()
   for done, row in rows {
-    invariant is_numbering(numbers) and extends(numbers, in_service) and nodes.size == done
+    invariant has_no_shared_number(numbers) and extends(numbers, in_service) and nodes.size == done
 
     (name, rooftop) = rooftops[row]
     node = Node(name, rooftop, edit numbers, now)
@@ -82,11 +109,59 @@ pub fn Roster.new(rooftops: [(Text, Rooftop)], now: Moment) -> Roster {
     nodes.push(node)
   }
 
-  Roster { survey: proof_only(survey), numbers, nodes }
+  Roster { survey: proof_only(survey), count: numbers.size, numbers, nodes, registered }.compacted()
+}
+
+// There may be a million unregistered neighbors, which would slow every search. Those that only one
+// router reports are all alike, so two of them can stand for the rest.
+fn Roster.compacted(take self) -> Roster {
+  claim identical(result.survey, old @survey)
+
+  if @count == @registered { return self }
+  (places, count) = places_for(@nodes, @registered, @count)
+  var numbers = take @numbers, nodes = take @nodes
+  for _, edit number in numbers { number = places[number] }
+  for edit node in nodes {
+    node.links = node.links.map(link => places[link])
+    node.links.dedup()
+  }
+
+  Roster { survey: @survey, numbers, nodes, registered: @registered, count }
+}
+
+type Reporters = nobody | one(Size) | several
+
+// Returns each number's new one, and how many there are.
+fn places_for(nodes: [Node], registered: Size, count: Size) -> (List<Size>, Size) {
+  proved require registered <= count
+  claim result.0.size == count and result.0.is_sorted() and registered <= result.1
+  claim every number, place in result.0 {
+    place < result.1 and if number < registered { place == number } else { place >= registered }
+  }
+
+  var reporters = List.filled(count, Reporters.nobody)
+  for near, node in nodes {
+    for far in node.links {
+      reporters[far] = if reporters[far] is :nobody { :one(near) } else { :several }
+    }
+  }
+
+  // A router's own neighbors were numbered one after another.
+  var places = List<Size>(), used = 0
+  for number, own in reporters {
+    is_third = number >= registered + 2
+      and own is :one(_)
+      and reporters[number - 1] == own
+      and reporters[number - 2] == own
+    if not is_third { used += 1 }
+    places.push(used - 1)
+  }
+
+  (places, used)
 }
 
 fn Node.new(name: Str, rooftop: Rooftop, edit numbers: Map<Text, Size>, now: Moment) -> Node {
-  proved require is_numbering(numbers)
+  proved require has_no_shared_number(numbers)
 
   var node = Node {
     name,
@@ -106,8 +181,8 @@ fn Node.new(name: Str, rooftop: Rooftop, edit numbers: Map<Text, Size>, now: Mom
 
 // Gives a number to each name that has none.
 fn sorted_numbers(names: rooftops.Links, edit numbers: Map<Text, Size>) -> List<Size> {
-  proved require is_numbering(numbers)
-  claim is_numbering(numbers) and extends(numbers, old numbers)
+  proved require has_no_shared_number(numbers)
+  claim has_no_shared_number(numbers) and extends(numbers, old numbers)
   claim result.is_sorted() and every link in result { link < numbers.size }
   claim every name: Text {
     (any each in names { each == name }) == (numbers.get(name) is some(link) and result.has(link))
@@ -115,7 +190,7 @@ fn sorted_numbers(names: rooftops.Links, edit numbers: Map<Text, Size>) -> List<
 
   var links = List<Size>()
   for done, name in names {
-    invariant is_numbering(numbers) and extends(numbers, old numbers) and links.size == done
+    invariant has_no_shared_number(numbers) and extends(numbers, old numbers) and links.size == done
     invariant every at in 0..done { numbers.get(names[at]) == links[at] }
 
     unused = numbers.size

@@ -40,6 +40,12 @@ def tree_among_shared_strangers(number):
     return tree(number) + [f"stranger-{number + other}" for other in range(195)]
 
 
+def chain_among_paired_strangers(number):
+    """Half a million, each reported by two routers that have no other in common."""
+    ends = [(number - side * step) % ROUTERS for step in range(1, 100) for side in (0, 1)]
+    return chain(number) + [f"stranger-{end}-{at // 2}" for at, end in enumerate(ends)]
+
+
 def band_without_route(number):
     return band(number) if number else []
 

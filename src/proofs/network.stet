@@ -107,19 +107,19 @@ proof fn link_is_known(network: Network, a: Text, b: Text) {
     and network.roster.numbers.get(b) is some(far)
     and network.links.join(near, far)
 
-  Roster { survey, numbers, nodes } = network.roster
+  Roster { survey, numbers, nodes, registered, count } = network.roster
   prove if survey.in_service(a) is not none {
     numbers.get(a) is some(near)
       and near < nodes.size
       and nodes[near].name == a
-      and nodes[near].agrees_with(survey, numbers)
+      and nodes[near].agrees_with(survey, numbers, registered, count)
   }
 
   prove if survey.in_service(b) is not none {
     numbers.get(b) is some(far)
       and far < nodes.size
       and nodes[far].name == b
-      and nodes[far].agrees_with(survey, numbers)
+      and nodes[far].agrees_with(survey, numbers, registered, count)
   }
 }
 
