@@ -8,7 +8,7 @@ part proofs/network, proofs/waves
 
 import time { Hour }
 import ./actions { Action, Restart }
-import ./mesh { Mesh, Outage }
+import ./mesh { Mesh, Outage, route_is_in_whole }
 import ./reality {
   Hops, Reality, acts_in, are_harmless_together, breaks, is_off, may_lose_route,
   route_brings_online, route_keeps_online, stops,
@@ -29,6 +29,7 @@ pub type Network {
 }
   claim @links.are_of(@roster.nodes, @roster.count)
   claim @hops.size == @roster.count
+  claim @links.keep_routes_together(@hops)
   claim @backbone.is_part_of(@links.confirmed)
   claim @links.are_divided(@hops.map(distance => distance is none), @areas)
 
@@ -71,7 +72,7 @@ fn judge_link(nodes: [Node], near: Size, far: Size) -> Verdict {
 // `count` includes the routers that have no node.
 fn Links.new(nodes: [Node], count: Size) -> Links {
   proved require nodes.size <= count and every node in nodes { node.links.is_sorted() }
-  claim result.are_of(nodes, count)
+  claim result.are_of(nodes, count) and result.are_two_way()
 
   var gateways = List<Size>()
   var neighbors = List.filled(count, List<Size>()), doubtful = List.filled(count, List<Size>())
@@ -80,6 +81,8 @@ fn Links.new(nodes: [Node], count: Size) -> Links {
       every b in list { is_confirmed(nodes, a, b) }
     }
 
+    invariant is_two_way(doubtful)
+
     if node.has_uplink and not node.is_silent { gateways.push(near) }
     for done, far in node.links {
       invariant every a in 0..near {
@@ -87,6 +90,7 @@ fn Links.new(nodes: [Node], count: Size) -> Links {
       }
 
       invariant every b in node.links[..done] { is_filed(nodes, neighbors, doubtful, near, b) }
+      invariant is_two_way(doubtful)
 
       match judge_link(nodes, near, far) {
         :confirmed => neighbors[near].push(far)
@@ -110,6 +114,8 @@ fn Links.possible(self, number: Size) -> List<Size> {
 // The routers that check in with no confirmed route and report a relay that isn't heard, and those
 // that may be behind them. A link may not work unless both its ends report it.
 fn Links.behind_unreported(self, nodes: [Node], hops: [Int?]) -> List<Size> {
+  proved require hops.size == @doubtful.size and @are_two_way()
+
   var unrouted = List<Size>(), is_joined = hops.map(distance => distance is not none)
   for number, node in nodes {
     if node.is_silent {
@@ -128,16 +134,38 @@ fn Links.behind_unreported(self, nodes: [Node], hops: [Int?]) -> List<Size> {
 // Names each router's area by one of its members. Two routers are in one area if a chain of
 // possible links joins them, and `is_inside` accepts each router on it.
 fn Links.areas(self, is_inside: [Bool]) -> List<Size> {
-  proved require is_inside.size == @doubtful.size
+  proved require is_inside.size == @doubtful.size and @are_two_way()
   claim @are_divided(is_inside, result)
 
   var areas: List<Size?> = List.filled(is_inside.size, none)
   for first in 0..areas.size {
+    invariant are_named(is_inside, areas, first)
+    invariant every a in 0..areas.size {
+      every b in 0..areas.size { @stays_in_area(is_inside, areas, a, b) }
+    }
+
     if areas[first] is not none { continue }
     areas[first] = first
     var pending: List<Size> = if is_inside[first] { [first] } else { [] }
     while pending.pop() is some(near) {
-      for far in @possible(near) {
+      invariant are_named(is_inside, areas, first + 1)
+      invariant every a in pending { a < areas.size and is_inside[a] and areas[a] == first }
+      invariant every a in 0..areas.size {
+        every b in 0..areas.size { @stays_in_area(is_inside, areas, a, b) or pending.has(a) }
+      }
+
+      for done, far in @possible(near) {
+        invariant are_named(is_inside, areas, first + 1) and areas[near] == first
+        invariant every a in pending { a < areas.size and is_inside[a] and areas[a] == first }
+        invariant every a in 0..areas.size {
+          every b in 0..areas.size {
+            @stays_in_area(is_inside, areas, a, b)
+              or pending.has(a)
+              or (a == near and @possible(near)[done..].has(b))
+          }
+        }
+
+        prove @join(near, far) and @join(far, near)
         if is_inside[far] and areas[far] is none {
           areas[far] = first
           pending.push(far)
@@ -288,12 +316,7 @@ pub fn Network.cut_off_by(self, action: Action) -> List<Bool> {
   }
 
   outage = @outage(action)
-  during = if action is :restart(_) {
-    @backbone.hops(outage)
-  } else {
-    @links.confirmed.hops(outage)
-  }
-
+  during = @routes_during(outage)
   var cut_off = @spread_from(@stranded(action, during))
   proof finds_every_loss(self, action, outage, during, cut_off)
 
@@ -307,6 +330,23 @@ pub fn Network.cut_off_by(self, action: Action) -> List<Bool> {
   cut_off
 }
 
+// The length of some confirmed route for each router that keeps one.
+fn Network.routes_during(self, outage: Outage) -> List<Int?> {
+  claim result.size == @hops.size and @are_routes(outage, result)
+
+  if outage is not :router(_) { return @links.confirmed.hops(outage) }
+  during = @backbone.hops(outage)
+  prove every number, found in during {
+    if found is some(hops) { @links.confirmed.has_route(outage, number, hops) }
+  } by {
+    if found is some(count) {
+      route_is_in_whole(@backbone, @links.confirmed, outage, number, count)
+    }
+  }
+
+  during
+}
+
 // Marks these routers, and each that has no confirmed route and might be linked to a marked one.
 fn Network.spread_from(self, sources: [Size]) -> List<Bool> {
   claim result.size == @hops.size and every number in sources { result.get(number) == true }
@@ -317,9 +357,21 @@ fn Network.spread_from(self, sources: [Size]) -> List<Bool> {
   }
 
   var is_reached = List.filled(@areas.size, false)
-  for near in sources {
+  for done, near in sources {
+    invariant every a in sources[..done] { is_reached[@areas[a]] }
+    invariant every a in 0..@hops.size {
+      every b in @links.doubtful[a] { @is_spread(is_reached, a, b) }
+    }
+
     is_reached[@areas[near]] = true
-    for far in @links.doubtful[near] {
+    for followed, far in @links.doubtful[near] {
+      invariant every a in sources[..=done] { is_reached[@areas[a]] }
+      invariant every a in 0..@hops.size {
+        every at, b in @links.doubtful[a] {
+          @is_spread(is_reached, a, b) or (a == near and at >= followed)
+        }
+      }
+
       if @hops[far] is none { is_reached[@areas[far]] = true }
     }
   }
@@ -376,7 +428,10 @@ pub fn Network.are_independent(self, routers: [RouterName]) -> Bool {
   claim if result { are_harmless_together(@roster.survey, routers) }
 
   stopped = routers.filter_map(router => @roster.numbers.get(router))
+
+  // An unregistered router can't restart, and its number may stand for others that stay on.
   if stopped.any(number => number >= @roster.registered) { return false }
+
   var are_stopped = List.filled(@hops.size, false)
   for number in stopped { are_stopped[number] = true }
   outage = Outage.routers(are_stopped)

@@ -119,14 +119,37 @@ fn Roster.compacted(take self) -> Roster {
 
   if @count == @registered { return self }
   (places, count) = places_for(@nodes, @registered, @count)
+  (survey, registered) = (@survey, @registered)
   var numbers = take @numbers, nodes = take @nodes
+  spec (old_numbers, old_nodes) = (numbers, nodes)
   for _, edit number in numbers { number = places[number] }
-  for edit node in nodes {
-    node.links = node.links.map(link => places[link])
-    node.links.dedup()
+  prove every name: Text {
+    numbers.get(name) == old_numbers.get(name).map(number => places[number])
   }
 
-  Roster { survey: @survey, numbers, nodes, registered: @registered, count }
+  for done, edit node in nodes {
+    invariant every at in 0..done {
+      nodes[at].name == old_nodes[at].name
+        and nodes[at].agrees_with(survey, numbers, registered, count)
+    }
+
+    node.links = renumbered(node.links, places)
+  }
+
+  Roster { survey, numbers, nodes, registered, count }
+}
+
+fn renumbered(links: [Size], places: [Size]) -> List<Size> {
+  proved require every link in links { link < places.size }
+  claim result.is_sorted() and every link in links { result.has(places[link]) }
+  claim every place in result {
+    any link in links { places[link] == place }
+  }
+
+  var moved = links.map(link => places[link])
+  moved.sort()
+  moved.dedup()
+  moved
 }
 
 type Reporters = nobody | one(Size) | several
@@ -134,7 +157,7 @@ type Reporters = nobody | one(Size) | several
 // Returns each number's new one, and how many there are.
 fn places_for(nodes: [Node], registered: Size, count: Size) -> (List<Size>, Size) {
   proved require registered <= count
-  claim result.0.size == count and result.0.is_sorted() and registered <= result.1
+  claim result.0.size == count and registered <= result.1
   claim every number, place in result.0 {
     place < result.1 and if number < registered { place == number } else { place >= registered }
   }

@@ -45,6 +45,53 @@ spec fn Links.join(self, a: Size, b: Size) -> Bool {
   lists(@confirmed.neighbors, a, b) or lists(@doubtful, a, b)
 }
 
+spec fn is_two_way(links: [List<Size>]) -> Bool {
+  every a, list in links {
+    every b in list { lists(links, b, a) }
+  }
+}
+
+spec fn Links.are_two_way(self) -> Bool {
+  is_two_way(@confirmed.neighbors) and is_two_way(@doubtful)
+}
+
+// A confirmed link from a router with a route leads to another.
+spec fn Links.keep_routes_together(self, hops: [Int?]) -> Bool {
+  every near, found in hops {
+    found is none or @confirmed.is_followed(:nothing, hops, near)
+  }
+}
+
+// The routers before `done` have areas, and each area is named after one of those.
+spec fn are_named(is_inside: [Bool], areas: [Size?], done: Int) -> Bool {
+  areas.size == is_inside.size and every a, found in areas {
+    if found is some(area) {
+      area < done and area < areas.size and if is_inside[a] { is_inside[area] } else { area == a }
+    } else {
+      a >= done
+    }
+  }
+}
+
+spec fn Links.stays_in_area(self, is_inside: [Bool], areas: [Size?], a: Size, b: Size) -> Bool {
+  if is_inside.get(a) == true and is_inside.get(b) == true and @join(a, b) {
+    areas.get(a) is some(none) or areas.get(a) == areas.get(b)
+  } else {
+    true
+  }
+}
+
+// If a router with a route is reached, so is the area of this neighbor that has none.
+spec fn Network.is_spread(self, is_reached: [Bool], near: Size, far: Size) -> Bool {
+  if is_reached.get(near) == true
+      and @hops.get(near) is some(some(_))
+      and @hops.get(far) is some(none) {
+    @areas.get(far) is some(area) and is_reached.get(area) == true
+  } else {
+    true
+  }
+}
+
 // No link joins two areas from inside, and a router that's outside has an area to itself.
 spec fn Links.are_divided(self, is_inside: [Bool], areas: [Size]) -> Bool {
   areas.size == is_inside.size

@@ -212,6 +212,10 @@ proof fn independent_routers_are_harmless(
   require network.stops_just(outage, routers), network.is_traced(outage, during, reliances)
   require network.are_routes(outage, during)
   require every number in 0..network.roster.nodes.size { reliances[number] is not :several }
+  require every router in routers {
+    if network.roster.numbers.get(router) is some(number) { number < network.roster.registered }
+  }
+
   claim are_harmless_together(network.roster.survey, routers)
 
   Roster { survey, numbers, .. } = network.roster
