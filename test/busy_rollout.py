@@ -132,7 +132,7 @@ def roll_out(shape):
             print(f"    {sum(map(bool, times))} restarts in {len(set(filter(None, times)))} waves")
 
             if "--halt" in sys.argv:
-                first = [number for number, at in zip(ROLLED_OUT, times) if at == min(times)]
+                first = [number for number, at in zip(ROLLED_OUT, times) if at == min(filter(None, times))]
                 doomed.update(first[:3])
                 for _ in range(80):
                     time.sleep(30)
