@@ -35,7 +35,7 @@
 - A router that checks in with no confirmed route, and reports a silent, retired or unregistered relay, is listed in every change that cuts off any such relay, and so is anyone who may be behind it. That leaves out a silent router if it and a neighbor with a confirmed route last reported each other.
 - Affected routers that check in with no confirmed route count as one more distance, the farthest, and are prepared together before the rest. In a change's `steps`, their `hops` is one more than the greatest of the others, or 1 if there are no others. An attempt keeps the distances that it was planned with, even if routes change.
 - A silent router might still have each link that it last reported, unless the other end is checking in and doesn't report it.
-- A router that fell silent during its restart is still restarting, until it checks in or is retired. If by its last check-in it could give a route to anyone whom another restart cuts off, that restart waits, even with an approval. Such a route may pass through other routers that are still restarting, and through retired or unregistered relays, any two of which might be linked.
+- A router that fell silent during its restart is still restarting, until it checks in or is retired. If by its last check-in it could give a route to anyone whom another restart cuts off, that restart waits, even with an approval. Such a route may pass through other routers that are still restarting, through silent ones between two of those, and through retired or unregistered relays, any two of which might be linked.
 - A change in which a retired router has to act waits until that router is back, or the change is canceled. If it had been released, it's recalled.
 - A released retune is recalled if a review before the switch finds an end silent. Each check-in by an end brings a review. Any other router's silence recalls a change only if it makes it unsafe, as by taking away a backup.
 - Replacing a router's key makes it silent until the new key checks in, and voids what the old key acknowledged. A change that's being prepared starts again, and one that has been released is recalled.

@@ -45,40 +45,44 @@ fn still_restarting(network: Network, restart: Restart, impact: Impact) -> List<
     network.restarting.filter(number => neighbors[number].any(link => needs_route[link]))
   from_route = Mesh { gateways: beside_route, neighbors }.hops(:nothing)
   from_need = Mesh { gateways: beside_need, neighbors }.hops(:nothing)
-  var is_between = List.filled_by(neighbors.size, number => {
-    from_route[number] is not none
-      and from_need[number] is not none
-      and not neighbors[number].is_empty()
-  })
+  var between = Set<Size>()
+  for number, links in neighbors {
+    if not links.is_empty() and from_route[number] is not none and from_need[number] is not none {
+      between.add(number)
+    }
+  }
 
   // A route has to come in by one link and go on by another, so it takes in no dead end.
   loop {
-    dead_ends = network.restarting.filter(number => {
-      leads_on =
-        neighbors[number].count(link => has_route[link] or needs_route[link] or is_between[link])
-      is_between[number] and leads_on < if nodes[number].has_uplink { 1 } else { 2 }
+    dead_ends = between.filter(number => {
+      open =
+        neighbors[number].count(link => has_route[link] or needs_route[link] or between.has(link))
+      open < if nodes.get(number)?.has_uplink == true { 1 } else { 2 }
     })
 
     if dead_ends.is_empty() { break }
-    for number in dead_ends { is_between[number] = false }
+    for number in dead_ends { _ = between.swap_remove(number) }
   }
 
-  network.restarting.filter(number => is_between[number]).map(number => nodes[number].name)
+  network.restarting.filter(number => between.has(number)).map(number => nodes[number].name)
 }
 
-// Their neighbors no longer see the restarting routers, so this goes by their own last word. The
-// retired and unregistered relays come last, as one. No other router leads anywhere.
+// Their neighbors no longer see the restarting routers, so this goes by their own last word. Other
+// silent routers may only be cut off, so each area of those leads from one restarting router to
+// another. So do the retired and unregistered relays, which come last, as one.
 fn last_links(network: Network) -> List<List<Size>> {
   nodes = network.roster.nodes
-  (relay, passable) = (nodes.size, Set.of(network.restarting + [nodes.size]))
+  relay = nodes.size
   var neighbors = List.filled(relay + 1, List<Size>())
   for near in network.restarting {
     for link in Set.of(nodes[near].links) {
-      far = min(link, relay)
-      if far == near { continue }
-      neighbors[near].push(far)
-      if passable.has(far) and (far == relay or not nodes[far].reports(near)) {
-        neighbors[far].push(near)
+      if link >= relay {
+        neighbors[near].push(relay)
+        neighbors[relay].push_unique(near)
+      } else if link != near {
+        far = network.silent_areas[link]
+        neighbors[near].push_unique(far)
+        if nodes[far].is_silent { neighbors[far].push_unique(near) }
       }
     }
   }

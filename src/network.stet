@@ -20,7 +20,8 @@ import ./survey { Survey, are_distinct }
 
 pub type Network {
   pub readonly roster: Roster,
-  pub readonly restarting: List<Size>,  // the nodes that fell silent during their own restarts
+  pub readonly restarting: List<Size>,    // the nodes that fell silent during their own restarts
+  pub readonly silent_areas: List<Size>,  // of the other silent nodes
   links: Links,
   hops: List<Int?>,
   backbone: Mesh,      // enough of the confirmed links to judge any one restart
@@ -42,8 +43,13 @@ pub fn Network.new(rooftops: [(Text, Rooftop)], now: Moment, restarting: [Text] 
   roster = Roster(rooftops, now)
   links = Links(roster.nodes, roster.count)
   hops = links.confirmed.hops(:nothing)
+  still_down = restarting.filter_map(name => roster.numbers.get(name))
+  var is_silent =
+    List.filled_by(roster.count, number => roster.nodes.get(number)?.is_silent == true)
+  for number in still_down { is_silent[number] = false }
   Network {
-    restarting: restarting.filter_map(name => roster.numbers.get(name)),
+    restarting: still_down,
+    silent_areas: links.areas(is_silent),
     backbone: links.confirmed.backbone(),
     areas: links.areas(hops.map(distance => distance is none)),
     hidden: links.behind_unreported(roster.nodes, hops),

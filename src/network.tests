@@ -520,11 +520,16 @@ test "a wave really cuts off only those whom one of it would cut off alone" (see
   }
 }
 
-// The routers that west's restart waits for, if these are restarting with these last links.
-fn backups_for_west(restarting: [(Str, List<Str>)]) -> Text {
+// The routers that west's restart waits for, if these are silent with these last links. One
+// whose name begins with "off" isn't restarting.
+fn backups_for_west(silent: [(Str, List<Str>)]) -> Text {
   rooftops = [roof("gate", ["west"]), roof("west", ["gate", "farm"]), roof("farm", ["west"])]
-    + restarting.map(((name, links)) => roof(name, links, 1h))
-  current = Network(rooftops, monday, restarting.map(((name, _)) => "{name}"))
+    + silent.map(((name, links)) => roof(name, links, 1h))
+  current = Network(
+    rooftops,
+    monday,
+    silent.map(((name, _)) => "{name}").filter(name => not name.starts_with("off")),
+  )
   backups.impact_on(current, restart("west")).restarting_backups.join(" ")
 }
 
@@ -534,6 +539,14 @@ test "a restart waits for each restarting router on a backup route, and for no d
   expect backups_for_west(route + [("leaf", ["a", "twig"]), ("twig", ["leaf"])]) == "a b c"
   expect backups_for_west([("a", ["gate", "leaf"]), ("leaf", ["a"]), ("c", ["farm"])]) == ""
   expect backups_for_west([("gate-2", ["ghost-1"]), ("c", ["ghost-2", "farm"])]) == "gate-2 c"
+}
+
+test "a silent router is on a backup route only if it lies between restarting ones" {
+  cut_off: List<(Str, List<Str>)> = [("a", ["gate", "off-1"]), ("off-1", ["a", "off-2"])]
+  expect backups_for_west(cut_off + [("off-2", ["off-1", "b"]), ("b", ["off-2", "farm"])]) == "a b"
+  expect backups_for_west(cut_off + [("off-2", ["off-1", "farm"])]) == ""
+  expect backups_for_west(cut_off + [("off-2", []), ("off-3", ["b"]), ("b", ["off-3", "farm"])])
+    == ""
 }
 
 test "more strangers that only one router reports change no impact" (seed: u32) {
