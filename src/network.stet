@@ -154,7 +154,6 @@ fn Links.areas(self, is_inside: [Bool]) -> List<Size> {
     areas[first] = first
     var pending: List<Size> = if is_inside[first] { [first] } else { [] }
     while pending.pop() is some(near) {
-      invariant are_named(is_inside, areas, first + 1)
       invariant every a in pending { a < areas.size and is_inside[a] and areas[a] == first }
       invariant every a in 0..areas.size {
         every b in 0..areas.size { @stays_in_area(is_inside, areas, a, b) or pending.has(a) }
@@ -162,7 +161,6 @@ fn Links.areas(self, is_inside: [Bool]) -> List<Size> {
 
       for done, far in @possible(near) {
         invariant are_named(is_inside, areas, first + 1) and areas[near] == first
-        invariant every a in pending { a < areas.size and is_inside[a] and areas[a] == first }
         invariant every a in 0..areas.size {
           every b in 0..areas.size {
             @stays_in_area(is_inside, areas, a, b)
@@ -171,7 +169,6 @@ fn Links.areas(self, is_inside: [Bool]) -> List<Size> {
           }
         }
 
-        prove @join(near, far) and @join(far, near)
         if is_inside[far] and areas[far] is none {
           areas[far] = first
           pending.push(far)
@@ -365,13 +362,9 @@ fn Network.spread_from(self, sources: [Size]) -> List<Bool> {
   var is_reached = List.filled(@areas.size, false)
   for done, near in sources {
     invariant every a in sources[..done] { is_reached[@areas[a]] }
-    invariant every a in 0..@hops.size {
-      every b in @links.doubtful[a] { @is_spread(is_reached, a, b) }
-    }
 
     is_reached[@areas[near]] = true
     for followed, far in @links.doubtful[near] {
-      invariant every a in sources[..=done] { is_reached[@areas[a]] }
       invariant every a in 0..@hops.size {
         every at, b in @links.doubtful[a] {
           @is_spread(is_reached, a, b) or (a == near and at >= followed)

@@ -121,20 +121,13 @@ fn Roster.compacted(take self) -> Roster {
   (places, count) = places_for(@nodes, @registered, @count)
   (survey, registered) = (@survey, @registered)
   var numbers = take @numbers, nodes = take @nodes
-  spec (old_numbers, old_nodes) = (numbers, nodes)
+  spec old_numbers = numbers
   for _, edit number in numbers { number = places[number] }
   prove every name: Text {
     numbers.get(name) == old_numbers.get(name).map(number => places[number])
   }
 
-  for done, edit node in nodes {
-    invariant every at in 0..done {
-      nodes[at].name == old_nodes[at].name
-        and nodes[at].agrees_with(survey, numbers, registered, count)
-    }
-
-    node.links = renumbered(node.links, places)
-  }
+  for edit node in nodes { node.links = renumbered(node.links, places) }
 
   Roster { survey, numbers, nodes, registered, count }
 }
