@@ -295,7 +295,7 @@ pub fn Network.impact(self, action: Action) -> Impact {
         is_silent: node.is_silent,
       })
 
-      hours.retain(hour => node.hours.has(hour))
+      if hours != node.hours { hours.retain(hour => node.hours.has(hour)) }
     }
   }
 
