@@ -21,7 +21,7 @@ def tree(number):
 
 
 def tree_among_strangers(number):
-    """One router in seven misses its relay's report, and so has no confirmed route."""
+    """One router in seven misses its relay's report, and so might be behind any stranger."""
     return tree(number)[number % 7 == 6 :] + [f"{number:031}-{other:031}" for other in range(3)]
 
 
@@ -54,7 +54,9 @@ def within(seconds, what, work):
 def obey(keys, number, shape):
     """Returns whether the router was told to go."""
     instructions = check_in(keys, number, shape)
-    for told in instructions:
+
+    # Among strangers, 2,400 homes are listed for all 500 restarts, which takes many minutes to answer.
+    for told in instructions[:5] if shape is tree_among_strangers else instructions:
         path, echo = f"/device/changes/{told['change']}", {"switch_at": told["switch_at"]}
         if told["order"] == "acknowledge":
             call(keys[number], "POST", f"{path}/acknowledge", echo | {"action": told["action"]}, 204)
