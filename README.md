@@ -93,12 +93,16 @@ A change waits while an affected router is `unreachable`, as one that's silent o
 ## Rollouts
 A rollout gives each of its routers an ordinary restart, which can be read, approved or canceled alone. Every change shows its `rollout`, or null. Up to `wave_size` of them share a switching time, by the rules in NOTES.md, and routers see no difference.
 
+A rollout watches each router for 30 minutes after its switch. One that falls silent in that time goes on `/visits`, and halts the rollout if that's running. Silence takes five minutes to show, and **a later silence isn't noticed,** so firmware that fails after 25 minutes can still reach every roof.
+
+An outage may spread the restarts out while it lasts. Within a minute of the links' return, they're planned again as if they were newly ready.
+
 A rollout shows its `id`, `reason`, `wave_size` and `status`, and three lists in order of router name: the `other_households` that an approval has to name, the routers that it's `halted_by`, and its `changes`.
 
 | A rollout's `status` | Meaning |
 |-|-|
 | `running` | Some of its restarts are open. Until it's `finished` or `canceled`, another gets 409 `rollout_open` |
-| `halted` | A restart ended with a router needing a visit. The rest have no time until a coordinator resumes it. Resuming any other gets 409 `not_halted` |
+| `halted` | A restart ended with a router needing a visit, or its router fell silent soon afterward. The rest have no time until a coordinator resumes it. Resuming any other gets 409 `not_halted` |
 | `finished` | No restart is open. That doesn't say that each was applied, or that the last wave came back, so look at its `changes` and at `/visits` |
 | `canceled` | Someone canceled it, or its proposer ceased to be a volunteer. Approving or canceling this or a `finished` one gets 409 `too_late` |
 
@@ -130,7 +134,7 @@ The numbers are those of the rules in NOTES.md.
 "Could lose its route", here and below, and the claim about waves, cover every network that fits the check-ins (src/reality.stet). In such a network, a link works if both ends are checking in and report it, and so does the uplink of a gateway that's checking in and reports one. Any other reported link may or may not work, except a silent router's link to a neighbor that's checking in and doesn't report it.
 
 So **the proof stops** at:
-- a link that nobody reports, such as one between two unregistered relays. A home behind one can be cut off unlisted, and its owner not shown the change (see REVIEWS.md)
+- a link that nobody reports, such as one between two unregistered relays. That a home which checks in from behind one is listed, and shown the change, is only tested
 - a false check-in, or a failure that the check-ins don't show yet
 - whatever happens after a router's last check-in before the switch
 - a peer that a retune fails to name
@@ -140,8 +144,8 @@ So **the proof stops** at:
 - An acknowledgment counts only for the router whose key was found to have sent it, and only if it repeats the settings, the fallback and the time. No other step of a change creates one, or carries one over to a new time (2, 6).
 - A report is saved only if it names the latest attempt's time, and one that's refused changes nothing. No other step of a change creates one, or carries one over to a new time (7).
 - A router is asked to acknowledge only after all those that its plan puts farther out have done so (1). After a review, a plan only waits for routers that the review found to be affected.
-- A review never gives a change another saved change's time, unless both are in one rollout, and two different slots never overlap (3).
-- If a router is marked as needing a visit when its wave ends, the rollout halts (11). Noticing that a router hasn't come back is only tested.
+- Picking a time never gives a change another saved change's time, unless both are in one rollout, and two different slots never overlap (3).
+- If a router is marked as needing a visit under a rollout's restart, when its wave ends or in the half hour that it's watched, the rollout halts (11). Noticing that a router hasn't come back, or has fallen silent since, is only tested.
 - The search for routes is exact: during any outage, it finds a route for a router if and only if a chain of the links that it was given leads there from a gateway.
 - `GET /routers` gives a resident only their own routers. Looking one up gives the same answer or refusal as if someone else's router didn't exist (6).
 - If a router acts in an open change, or could lose its route to it, its owner may read the details, and the change counts as one for that router's list (13). That the list's pages reach every such change is only tested.
@@ -161,17 +165,18 @@ The proofs take the library's word for its store and its sign-in, and trust the 
 **Only checked on every save:** that no two changes have the same slot, however they got it, unless they're in one rollout and no more than its `wave_size` (3), that only one rollout is open, and the limits on routers and open changes.
 
 **Only tested**
-- Planning: that nobody is listed needlessly, who is `unreachable`, the distances that order a plan, and what hour it is in Catalonia (5).
-- Backups: that a restart waits for a backup whose own restart has outlasted its slot (3).
-- Rollouts: which restarts share a wave and in what order, that none of them are neighbors or affect the same router, that a wave is checked for lost routers before the next is released (11), and canceling.
+- Planning: that nobody is listed needlessly, that no one-sided report takes anyone off a list (15), who is `unreachable`, the distances that order a plan, and what hour it is in Catalonia (5).
+- Backups: that a restart waits for a backup whose own restart has outlasted its slot, however many others on its route have too (3).
+- Rollouts: which restarts share a wave and in what order, that none of them are neighbors or affect the same router, that a wave is checked for lost routers before the next is released (11), that one loss halts a rollout once, regrouping after an outage, and canceling.
 - Routers: finding a key's router, saving a check-in, voiding a revoked key's links and acknowledgments, and asking again about a fallback after its link is retuned (2).
 - After a change: what follows from reports, which roofs need a visit, and that a retry never gets an earlier attempt's time (7).
 - Who sees what: what volunteers are shown, that a change is kept from the lists and residents that it doesn't concern, that nothing else gives an address away (6), and the other permissions.
 - Surviving crashes and a failing disk.
 
 The broadest tests are these:
-- src/network.tests compares whole impacts with a plain model, drawing silent, retired and unregistered routers, one-sided links, lost uplinks, several peers and hours together. It also checks that, if the routers that check in report exactly their working links, a household that's checking in is listed even when nobody can report a link on its route, and that such a link never lets a wave cut off more households, apart from one whose router has never checked in. It compares waves with a plain reading of their three conditions too.
-- src/scenes/rehearsal.tests plays whole changes through on 24 seeded networks whose routers really go offline. On twelve, a restart takes up to 70 minutes, and eight of those have unregistered relays. On another eight, backups fail or stay down, and links and hours change, though never in the last two minutes before a switch. Fourteen more runs play a rollout through, with the same troubles.
+- src/network.tests compares whole impacts with a plain model, drawing silent, retired and unregistered routers, one-sided links, lost uplinks, several peers and hours together. It also checks that, if the routers that check in report all their working links, and some one-sided ones that don't work, a household that's checking in is listed even when nobody can report a link on its route, and that such a link never lets a wave cut off more households, apart from one whose router has never checked in. It compares waves with a plain reading of their three conditions too.
+- src/scenes/rehearsal.tests plays whole changes through on 24 seeded networks whose routers really go offline. On twelve, a restart takes up to 70 minutes, and eight of those have unregistered relays. On another eight, backups fail or stay down, and links and hours change, though never in the last two minutes before a switch. Fourteen more runs play a rollout through, with the same troubles. In 32, a router dies some time after its restart, and in twelve, the routers of a backup route restart and stay down.
+- src/scenes/outages.tests fails links and routers on 30 drawn networks, and checks that a rollout then has just the times that a new one would get.
 - src/scenes/concerns.tests compares every router's list, and what each owner can read, with a plain reading of the rule, while links, owners and changes come and go.
 - src/scenes/radios.tests queues rival retunes of one antenna, has ends miss their go-aheads and withdrawals, and checks that no link stays broken.
 
@@ -183,12 +188,21 @@ slow/rollouts.sh times a rollout of 500, in waves of up to 50, on 5,000 routers 
 
 | Network | Waves | Propose | Approve | Watch | A minute's check-ins |
 |-|-|-|-|-|-|
-| A tree | 12 | 0.2 | 0.3 | 0.1 | 6 |
-| A tree in which every router also reports three unregistered ones | 293 | 0.2 | 0.4 | 0.1 | 13 |
-| A grid | 11 | 0.3 | 0.2 | 0.1 | 1.4 |
-| A ring | 500 | 0.3 | 0.2 | 0.1 | 1.3 |
-| A chain | 500 | 1.1 | 3.3 | 0.6 | 3 |
+| A tree | 12 | 0.1 | 0.1 | 0.1 | 4 |
+| A tree in which every router also reports three unregistered ones, and one link in seven is one-sided | 500 | 0.3 | 1.2 | 0.1 | 33, with five answers each |
+| A grid | 11 | 0.2 | 0.2 | 0.1 | 1 |
+| A ring | 500 | 0.3 | 0.1 | 0.1 | 1 |
+| A chain | 500 | 0.3 | 1.5 | 0.2 | 1.4 |
 
-Canceling took under 0.1. On the tree, a minute's check-ins took about 4 while a wave of 50 was being released. Check-ins take longer the more restarts affect each router, since it's told of each and acknowledges each. On the chain, where that's up to 500 and preparing takes a week, only the first half hour was measured. With 200 links for each router, the slowest call took about 7 seconds.
+Canceling took under 0.1, a router's list and an owner's details under 0.1, and regrouping after an outage from 0.4 on the tree to 4.4 on the chain. Check-ins take longer the more restarts affect each router, since it's told of each and acknowledges each. On the chain, where that's up to 500 and preparing takes a week, only the first half hour was measured. In the second tree, 2,400 homes might be behind any stranger, so each is listed for all 500 restarts, and their answers take over ten minutes.
 
-During those rollouts, on a machine about half as fast, a router's list took under 0.2 seconds, or about 1 on the chain, and an owner's details under 0.1. With 100 more open changes and 200 links for each router, a list took about 1 second, or up to 14 if nearly all those links led to different unregistered routers.
+slow/busy-rollouts.sh times that rollout with 200 links for each router, while one is silent and the rest go on checking in. A check-in waits for as long as such a call takes, and the store gives up on one that takes ten seconds.
+
+| Each router reports | Propose | Approve |
+|-|-|-|
+| The 100 before it and the 100 after it | 0.7 | 0.3 |
+| Two neighbors, and 198 unregistered ones of its own | 0.7 | 0.8 |
+| Two neighbors, and 198 unregistered ones that one other router reports too | 3.1 | 4.7 |
+| Seven other shapes, at worst | 2.8 | 0.8 |
+
+slow/halted-rollout.sh takes the first of those through a wave that loses three routers, in real time. Resuming took 1.5 seconds, and no check-in was refused. With 100 open changes and 200 links for each router, a router's list took about 0.2.

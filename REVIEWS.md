@@ -1,5 +1,7 @@
 # Reviews
 
+The bugs below have since been fixed, and firmware that fails after a few minutes now halts a rollout. The other points stand.
+
 ## 2027-01-08, of commit 84f8005
 
 ### Bugs, worst first
