@@ -205,4 +205,4 @@ slow/busy-rollouts.sh times that rollout with 200 links for each router, while o
 | Two neighbors, and 198 unregistered ones that one other router reports too | 3.1 | 4.7 |
 | Seven other shapes, at worst | 2.8 | 0.8 |
 
-slow/halted-rollout.sh takes the first of those through a wave that loses three routers, in real time. Resuming took 1.5 seconds, and no check-in was refused. With 100 open changes and 200 links for each router, a router's list took about 0.2.
+slow/halted-rollout.sh takes the first of those through a wave that loses three routers, in real time. Resuming took about 2 seconds, and no check-in was refused. With 100 open changes and 200 links for each router, a router's list took about 0.2.
