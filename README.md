@@ -121,7 +121,7 @@ A released retune is recalled if an end is silent before the switch. That takes 
 ## What's proved, and what isn't
 The numbers are those of the rules in NOTES.md.
 
-**Proved of every go-ahead,** in a rollout or not (12), from the saved check-ins, hours and approval as they are when it's given (`instruct` in src/planner.stet):
+**Proved of every go-ahead,** in a rollout or not, from the saved check-ins, hours and approval as they are when it's given (`instruct` in src/planner.stet):
 - Every router in service that could lose its route has acknowledged this change and this time (1).
 - Every end has acknowledged the very action and time that the go-ahead carries, and a retune's fallback is five minutes later. At that moment, any other end that hasn't yet reported is due the same go-ahead (2). Sending it to that end is only tested.
 - No end of a retune is silent (8).
@@ -148,7 +148,7 @@ So **the proof stops** at:
 - If a router is marked as needing a visit under a rollout's restart, when its wave ends or in the half hour that it's watched, the rollout halts (11). Noticing that a router hasn't come back, or has fallen silent since, is only tested.
 - The search for routes is exact: during any outage, it finds a route for a router if and only if a chain of the links that it was given leads there from a gateway.
 - `GET /routers` gives a resident only their own routers. Looking one up gives the same answer or refusal as if someone else's router didn't exist (6).
-- If a router acts in an open change, or could lose its route to it, its owner may read the details, and the change counts as one for that router's list (13). That the list's pages reach every such change is only tested.
+- If a router acts in an open change, or could lose its route to it, its owner may read the details, and the change counts as one for that router's list (12). That the list's pages reach every such change is only tested.
 - In the details that a resident reads, `other_households` and `might_need_visit` have no household name or address but their own (6).
 
 **Proved of every route and background job,** and checked on every save too:
@@ -158,14 +158,14 @@ So **the proof stops** at:
 - Only a coordinator resumes a halted rollout (11), though its proposer can cancel it and propose another.
 - A proposal and a rollout's approved list are never edited, and a router is never forgotten.
 
-A router's list and a change's details are read routes, and the compiler checks that those save nothing (14).
+A router's list and a change's details are read routes, and the compiler checks that those save nothing (12).
 
 The proofs take the library's word for its store and its sign-in, and trust the handlers to send what these functions return. A service that never gave a go-ahead would satisfy them too, so it's the tests that show that changes get made.
 
 **Only checked on every save:** that no two changes have the same slot, however they got it, unless they're in one rollout and no more than its `wave_size` (3), that only one rollout is open, and the limits on routers and open changes.
 
 **Only tested**
-- Planning: that nobody is listed needlessly, that no one-sided report takes anyone off a list (15), who is `unreachable`, the distances that order a plan, and what hour it is in Catalonia (5).
+- Planning: that nobody is listed needlessly, that no one-sided report takes anyone off a list (4), who is `unreachable`, the distances that order a plan, and what hour it is in Catalonia (5).
 - Backups: that a restart waits for a backup whose own restart has outlasted its slot, however many others on its route have too (3).
 - Rollouts: which restarts share a wave and in what order, that none of them are neighbors or affect the same router, that a wave is checked for lost routers before the next is released (11), that one loss halts a rollout once, regrouping after an outage, and canceling.
 - Routers: finding a key's router, saving a check-in, voiding a revoked key's links and acknowledgments, and asking again about a fallback after its link is retuned (2).

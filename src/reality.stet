@@ -78,7 +78,7 @@ pub spec fn may_lose_route(survey: Survey, action: Action, name: Text) -> Bool {
   }
 }
 
-// Rule 13 is about these routers.
+// Rule 12 is about these routers.
 pub spec fn may_disturb(survey: Survey, action: Action, name: Text) -> Bool {
   acts_in(action, name) or may_lose_route(survey, action, name)
 }
