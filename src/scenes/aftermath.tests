@@ -1,5 +1,5 @@
 import server/scenarios { becomes_true, move_clock }
-import ./village { restart, retune, today_at, with_links, with_village }
+import ./village { restart, retune, today_at, with_links, with_links_at_five_past, with_village }
 
 test "a change's status follows what both ends report, however late" with scenarios {
   with_village(town => {
@@ -118,5 +118,28 @@ test "a retry doesn't get the skipped attempt's time, though the clock is set ba
     move_clock(-25m)
     town.pass_minutes(1)
     expect town.approve(id, []).text_at("switch_at") == today_at(10, 30)
+  })
+}
+
+test "the roofs to visit are listed a page at a time" with scenarios {
+  with_links_at_five_past(village.from_tower(["a", "b", "c"]), town => {
+    expect town.times(town.roll_out(["a", "b", "c"])) == "a 10:15, b 10:15, c 10:15"
+    _ = town.run_until(10, 14)
+    town.switched_off.extend(["a", "b", "c"])
+    _ = town.run_until(10, 27)
+
+    first = town.vera.get("/visits?limit=2")
+    rest = town.vera.get("/visits?limit=2&from={first.text_at("next")}")
+    expect first.int_at("routers.size") == 2 and rest.int_at("routers.size") == 1
+    expect rest.json_at("next") == "null"
+    names = [
+      first.text_at("routers.0.name"),
+      first.text_at("routers.1.name"),
+      rest.text_at("routers.0.name"),
+    ]
+    expect names.sorted().join(" ") == "a b c"
+    for limit in [0, 201] {
+      expect town.vera.get("/visits?limit={limit}").status() == 400
+    }
   })
 }

@@ -139,6 +139,37 @@ test "a router that comes back and then dies halts its rollout, once" with scena
   })
 }
 
+test "a router is still watched after a kill, and retiring it resumes nothing" with scenarios {
+  with_late_loss(21, (town, id) => {
+    _ = town.run_until(10, 22)
+    kill()
+    start([])
+    _ = town.run_until(10, 28)
+    expect town.watch(id).text_at("status") == "halted"
+    expect town.watch(id).json_at("halted_by") == `["a"]`
+    expect town.visits() == "a {town.restart_in(id, "a")}"
+
+    expect town.cora.delete("/routers/a/key").status() == 204
+    _ = town.run_until(10, 30)
+    expect town.visits() == "" and town.watch(id).text_at("status") == "halted"
+    expect town.watch(id).json_at("halted_by") == `["a"]`
+  })
+}
+
+test "a restarted router whose key is replaced is lost unless the new key checks in"
+    with scenarios {
+  with_late_loss(22, (town, id) => {
+    town.devices["a"] = village.device(town.cora.post("/routers/a/key", ""))
+    uses_new_key = each(true, false)
+    if uses_new_key { town.switched_off.clear() }
+
+    _ = town.run_until(10, 27)
+    expect town.watch(id).text_at("status") == if uses_new_key { "running" } else { "halted" }
+    expect town.watch(id).json_at("halted_by") == if uses_new_key { "[]" } else { `["a"]` }
+    expect town.visits() == if uses_new_key { "" } else { "a {town.restart_in(id, "a")}" }
+  })
+}
+
 test "a silence that begins after half an hour isn't noticed" with scenarios {
   with_late_loss(42, (town, id) => {
     expect town.run_until(11, 0) == "c 10:45"

@@ -2,7 +2,7 @@
 import json
 import random
 import time
-import server/scenarios { wait }
+import server/scenarios { kill, start, wait }
 import ../samples { monday }
 import ./rehearsal { Job, Rehearsal }
 import ./valley { Valley }
@@ -171,6 +171,27 @@ test "an outage that displaces nothing moves nothing up" with scenarios {
     _ = town.vera.post("/changes/{town.restart_in(id, "c")}/cancel", "")
     rehearsal.pass_until(monday + 35m)
     expect town.times(id) == "a 10:15, b 10:30, c none, d 11:00"
+  })
+}
+
+test "a new link regroups a rollout, but restarting the service doesn't" with scenarios {
+  with_links_at_five_past(village.from_tower(["a", "b", "c", "x", "y"]), town => {
+    id = town.roll_out(["a", "b", "c"], 1)
+    _ = town.vera.post("/changes/{town.restart_in(id, "b")}/cancel", "")
+    _ = town.run_until(10, 10)
+    expect town.times(id) == "a 10:15, b none, c 10:45"
+
+    if each(false, true) {
+      kill()
+      start([])
+    }
+
+    _ = town.run_until(10, 12)
+    expect town.times(id) == "a 10:15, b none, c 10:45"
+
+    town.links.push(("x", "y"))
+    _ = town.run_until(10, 15)
+    expect town.times(id) == "a 10:15, b none, c 10:30"
   })
 }
 

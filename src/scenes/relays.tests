@@ -190,3 +190,20 @@ test "a restart waits for a backup route that has two routers restarting" with s
     expect town.run_until(10, 44) == "west 10:45"
   })
 }
+
+test "routers that hear strangers restart apart until a home's relay is registered" with scenarios {
+  links = from_tower(["a", "b", "ghost"]) + [("a", "ghost-a"), ("b", "ghost-b"), ("ghost", "mas")]
+  with_links_at_five_past(links, town => {
+    id = town.roll_out(["a", "b"])
+    expect routers_at(town.watch(id), "other_households") == "mas"
+    expect town.times(id) == "a none, b none"
+    _ = town.approve_rollout(id, ["mas"])
+    expect town.times(id) == "a 10:15, b 10:30"
+
+    _ = town.vera.post("/rollouts/{id}/cancel", "")
+    town.add_router("ghost", "pau", [])
+    next = town.roll_out(["a", "b"])
+    expect routers_at(town.watch(next), "other_households") == ""
+    expect town.times(next) == "a 10:15, b 10:15"
+  })
+}

@@ -1,5 +1,8 @@
-import server/scenarios { power_loss, start }
-import ./village { appoint, device, log_in, register, set_role, sign_up, with_server }
+import json
+import server/scenarios { power_loss, start, wait }
+import ./village {
+  appoint, device, log_in, register, set_role, sign_up, with_links_at_five_past, with_server,
+}
 
 test "a router is registered once, for a member, under a plain name" with scenarios {
   with_server(() => {
@@ -88,5 +91,22 @@ test "an owner sets their hours, and not even a coordinator can do it for them" 
     expect pau.put("/routers/mill/hours", `{"hours":[9]}`).status() == 404
     expect cora.put("/routers/mill/hours", `{"hours":[9]}`).status() == 403
     expect ona.get("/routers/mill").json_at("hours") == "[23,0]"
+  })
+}
+
+test "one odd name among a router's links fails its whole check-in" with scenarios {
+  with_links_at_five_past([("tower", "farm")], town => {
+    before = town.ona.get("/routers/farm").body
+    wait(1m)
+    for odd in ["AP_Gurb", "", "a".repeat(64)] {
+      status = json.object().put("links", ["tower", odd]).finish()
+      expect town.router("farm").post("/device/check-in", status).status() == 400
+      expect town.ona.get("/routers/farm").body == before
+    }
+
+    longest = "a".repeat(63)
+    town.one_sided.push(("farm", longest))
+    _ = town.check_in("farm")
+    expect town.ona.get("/routers/farm").json_at("links") == json.encode(["tower", longest])
   })
 }
