@@ -8,5 +8,7 @@ limits src/main.stet
   may edit ($DATA or data) including $MORE_DATA
   // The proofs about go-aheads are on the planner, so no route may go round it.
   only src/planner may use src/instructions.for_router, src/changes.Change.review
+  // Rule 11 needs every change's routers to be counted as it ends.
+  only src/losses may use src/changes.Change.end
   only src/device_routes may use src/changes.Change.acknowledge, src/changes.Change.record
   nobody may use saved_state.Tx.skip_proof

@@ -30,6 +30,16 @@ pub fn has_role(tx: Tx, member_id: Str, role: Role) -> Bool {
   tx.members.get(member_id) is some(member) and member.role >= role.rank
 }
 
+// Neither a proposal nor an approval outlasts the role that allowed it.
+pub fn recheck_roles(tx: Tx, edit change: Change) {
+  if not has_role(tx, change.proposal.proposer_id, :volunteer) { _ = change.cancel(tx.now) }
+  if change.approval is some(approval)
+      and change.can_be_stopped(tx.now)
+      and not has_role(tx, approval.coordinator_id, :coordinator) {
+    change.withdraw_approval()
+  }
+}
+
 pub fn permit_cancel(by: Volunteer, proposer_id: Str) {
   if by.caller.id != proposer_id and by.caller.role < coordinator_rank {
     fail error.forbidden("only its proposer or a coordinator may", code: "not_proposer")

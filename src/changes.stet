@@ -224,8 +224,9 @@ pub spec fn Change.is_going_ahead(self, now: Moment) -> Bool {
   @stage is :released(plan) and now < plan.slot.switch_at
 }
 
-// Moves the change on, given what it would do to the network as that is now. `taken` has the
-// switching times of the other changes, apart from any that it may share.
+// Moves the change on as far as its release or recall, given what it would do to the network as
+// that is now. `taken` has the switching times of the other changes, apart from any that it may
+// share.
 pub fn Change.review(
   edit self,
   impact: Impact,
@@ -250,9 +251,7 @@ pub fn Change.review(
       and now < plan.slot.switch_at
   }
 
-  claim if (old self).is_open() and @stage is :ended(plan, _) {
-    plan.slot == (old self).plan()?.slot and plan.slot.switch_at < now
-  }
+  claim @is_open() == (old self).is_open()
 
   // It only waits for routers that it affects.
   claim if @stage is :preparing(plan) {
@@ -261,15 +260,14 @@ pub fn Change.review(
     }
   }
 
-  previous = replace(edit @stage, @next_stage(impact, taken, now, terms))
+  @stage = @next_stage(impact, taken, now, terms)
   if edit @stage is :preparing(plan) { plan.excuse_unaffected(impact) }
+  @note_review(now)
+}
 
-  // A rollout is reviewed as a whole, so its restarts needn't all be saved again every minute.
+// A rollout is reviewed as a whole, so its restarts needn't all be saved again every minute.
+fn Change.note_review(edit self, now: Moment) {
   if @rollout is none { @reviewed_at = now }
-  if @stage is :waiting {
-    @reports.clear()
-    if previous is :released(plan) | :recalled(plan) { @skipped_times.push(plan.slot.switch_at) }
-  }
 }
 
 fn Change.next_stage(self, impact: Impact, taken: [Moment], now: Moment, terms: Terms) -> Stage {
@@ -286,9 +284,6 @@ fn Change.next_stage(self, impact: Impact, taken: [Moment], now: Moment, terms: 
       @new_attempt(impact, taken, now, terms) else @stage
     :released(plan) if now < plan.slot.switch_at and not @may_go_ahead(plan, impact, terms) =>
       :recalled(plan)
-    :released(plan) | :recalled(plan) if now >= plan.slot.ends_at() and @should_retry() => :waiting
-    :released(plan) if now >= plan.slot.ends_at() => :ended(plan, was_recalled: false)
-    :recalled(plan) if now >= plan.slot.ends_at() => :ended(plan, was_recalled: true)
     else => @stage
   }
 }
@@ -299,13 +294,6 @@ fn Change.is_ready(self, plan: Plan, impact: Impact, now: Moment, terms: Terms) 
     and impact.unreachable(@proposal.action).is_empty()
     and not terms.is_held
     and @may_go_ahead(plan, impact, terms)
-}
-
-// It's safe to try again only if every actor has said that it did nothing.
-fn Change.should_retry(self) -> Bool { @is_wanted and @was_skipped() }
-
-fn Change.was_skipped(self) -> Bool {
-  @proposal.action.actors().all(router => @reports.has(Report { router, outcome: :skipped }))
 }
 
 fn Change.new_attempt(self, impact: Impact, taken: [Moment], now: Moment, terms: Terms) -> Stage? {
@@ -342,6 +330,38 @@ pub fn Change.is_movable(self, impact: Impact, now: Moment, terms: Terms) -> Boo
     and @can_be_planned(impact, terms)
     and impact.unreachable(@proposal.action).is_empty()
     and not plans.suitable([plan.slot.switch_at], impact, now).is_empty()
+}
+
+// Whether it's still under way, though its slot is over.
+pub fn Change.is_overdue(self, now: Moment) -> Bool {
+  @stage is :released(plan) | :recalled(plan) and now >= plan.slot.ends_at()
+}
+
+// Ends the attempt if it's overdue. The change then waits for another, or is over.
+pub fn Change.end(edit self, now: Moment) {
+  claim @stage == old @stage or not (@is_under_way() or @stage is :preparing(_))
+  claim if (old self).is_open() and @stage is :ended(plan, _) {
+    plan.slot == (old self).plan()?.slot and plan.slot.switch_at < now
+  }
+
+  if not @is_overdue(now) { return }
+  plan = @plan() else panic("a change that's under way has a plan")
+  if @should_retry() {
+    @skipped_times.push(plan.slot.switch_at)
+    @reports.clear()
+    @stage = :waiting
+  } else {
+    @stage = :ended(plan, was_recalled: @stage is :recalled(_))
+  }
+
+  @note_review(now)
+}
+
+// It's safe to try again only if every actor has said that it did nothing.
+fn Change.should_retry(self) -> Bool { @is_wanted and @was_skipped() }
+
+fn Change.was_skipped(self) -> Bool {
+  @proposal.action.actors().all(router => @reports.has(Report { router, outcome: :skipped }))
 }
 
 // Returns false if it's too late.

@@ -97,8 +97,18 @@ test "a released change is recalled if it stops being safe before its time, but 
   early = each(1s, 0s)
   change.review(each(with_newcomer(), Impact { ..fork(), hours: [3] }), [], switch_at - early)
   expect (change.stage is :recalled(_)) == (early > 0s)
-  change.review(fork(), [], switch_at + 10m)
+  change.end(switch_at + 10m)
   expect change.stage is :ended(_, was_recalled) and was_recalled == (early > 0s)
+}
+
+test "a change ends ten minutes after its time, and never by a review" {
+  var change = ready()
+  change.review(fork(), [], switch_at - 4m)
+  late = each(599s, 600s, 1h)
+  change.review(fork(), [], switch_at + late)
+  expect change.stage is :released(_)
+  change.end(switch_at + late)
+  expect change.is_open() == (late < 10m)
 }
 
 test "a change can be canceled until its time" {
@@ -120,7 +130,7 @@ test "a recalled change is tried again if it was skipped, unless it's been cance
     change.record(Report { router: "mill", outcome: known }, switch_at, switch_at)
   }
 
-  change.review(fork(), [], switch_at + 10m)
+  change.end(switch_at + 10m)
   expect (change.stage is :waiting) == (outcome == :skipped and not is_canceled)
   if change.stage is :waiting { expect change.reports.is_empty() }
 }
@@ -141,7 +151,7 @@ test "a report on an earlier attempt is refused, however the clock moves" (start
     }
 
     change.record(skipped, time, time)
-    change.review(fork(), [], time + 10m)
+    change.end(time + 10m)
     earlier.push(time)
   }
 }

@@ -8,7 +8,6 @@ import ./actions { Action }
 import ./changes { Change, Outcome, Report }
 import ./instructions { Instruction }
 import ./planner
-import ./rollout_planner
 import ./rooftops { CheckIn, Links }
 import ./state { database }
 
@@ -41,11 +40,6 @@ fn check_in(caller: SignedIn<Text>, request: Request, status: Status) -> Respons
     }
 
     state.rooftops.put(name, rooftop)
-    rollout_planner.end_overdue_restarts(edit state, tx)
-    if planner.acts_soon(state, name, tx.now) {
-      rollout_planner.notice_late_losses(edit state, tx.now)
-    }
-
     http.json_of(200, Orders { now: tx.now, instructions: planner.instruct(edit state, tx, name) })
   })
 }

@@ -8,14 +8,14 @@ import ./backups
 import ./changes { Change, Terms }
 import ./instructions { Instruction }
 import ./link_counts { LinkCounts }
+import ./losses
 import ./network { Impact, Network }
-import ./plans { Plan }
 import ./reality { acts_in, are_harmless_together }
-import ./rollout_planner
-import ./rooftops { Rooftop, RouterName }
+import ./rooftops { RouterName }
 import ./slots
 import ./state { database, State }
 import ./survey { Survey }
+import ./timetable { is_still_to_come, time_of }
 import ./waves { Forecast }
 
 pub fn run() {
@@ -23,13 +23,14 @@ pub fn run() {
     database,
     state => state.changes.times(it => it.review_at),
     (state, tx, id) => {
-      _ = review_alone(edit state, tx, id)
-      rollout_planner.halt_for_losses_in(edit state, id, tx.now)
+      if state.changes.read(id, change => change.is_overdue(tx.now)) == true {
+        losses.end_change(edit state, tx, id)
+      } else {
+        _ = review_alone(edit state, tx, id)
+      }
     },
   )
 }
-
-spec fn time_of(state: State, id: Text) -> Moment? { state.changes.row(id)?.plan()?.slot.switch_at }
 
 // If the change is going ahead, then by the saved check-ins and hours, it harms nobody, and its
 // rollout isn't halted.
@@ -50,20 +51,6 @@ spec fn are_in_one_rollout(state: State, id: Text, other: Text) -> Bool {
   state.changes.row(id)?.rollout is some(rollout) and state.changes.row(other)?.rollout == rollout
 }
 
-spec fn is_still_to_come(state: State, id: Text, now: Moment) -> Bool {
-  not (time_of(state, id) is some(switch_at) and switch_at <= now)
-}
-
-// No change is added or removed, or gets another proposal, rollout or approval.
-pub spec fn only_moves_changes_on(state: State, before: State) -> Bool {
-  every id: Text {
-    (now, was) = (state.changes.row(id), before.changes.row(id))
-    now?.proposal == was?.proposal
-      and now?.rollout == was?.rollout
-      and (now?.approval is none or now?.approval == was?.approval)
-  }
-}
-
 pub fn review_alone(edit state: State, tx: Tx, id: Str) -> Impact {
   claim is_safe(state, id, tx.now)
 
@@ -80,7 +67,7 @@ pub fn review(edit state: State, tx: Tx, id: Str, edit forecast: Forecast) -> Im
   }
 
   claim state.changes.differs_only_at(old state.changes, id)
-  claim only_moves_changes_on(state, old state)
+  claim state.only_moves_changes_on(old state)
 
   // It never takes another change's time, unless they're in the same rollout.
   claim if time_of(state, id) is some(switch_at) and switch_at != time_of(old state, id) {
@@ -89,24 +76,11 @@ pub fn review(edit state: State, tx: Tx, id: Str, edit forecast: Forecast) -> Im
     }
   }
 
-  claim if is_still_to_come(old state, id, tx.now) {
-    is_still_to_come(state, id, tx.now) and identical(state.rooftops, old state.rooftops)
-  }
-
-  claim every router: Text {
-    lost_in = state.rooftops.row(router)?.lost_in_change
-    lost_in == id or lost_in == (old state).rooftops.row(router)?.lost_in_change
-  }
+  claim if is_still_to_come(old state, id, tx.now) { is_still_to_come(state, id, tx.now) }
+  claim identical(state.rooftops, old state.rooftops)
 
   var change = state.change(id)
-
-  // Neither a proposal nor an approval outlasts the role that allowed it.
-  if not access.has_role(tx, change.proposal.proposer_id, :volunteer) { _ = change.cancel(tx.now) }
-  if change.approval is some(approval)
-      and change.can_be_stopped(tx.now)
-      and not access.has_role(tx, approval.coordinator_id, :coordinator) {
-    change.withdraw_approval()
-  }
+  access.recheck_roles(tx, edit change)
 
   // Its ends vouched for the fallback as what their link ran on, so they're asked again.
   if was_retuned_meanwhile(state, change, tx.now)
@@ -121,23 +95,19 @@ pub fn review(edit state: State, tx: Tx, id: Str, edit forecast: Forecast) -> Im
     is_halted: state.halts(change),
   }
 
-  var taken = times_taken(state, tx.now, id)
+  var taken = timetable.times_taken(state, tx.now, id)
   if change.rollout is some(rollout) {
     times = change.usable_times(taken, impact, tx.now, terms)
     wave = first_wave_to_join(state, rollout, id, times, edit forecast)
     taken.retain(time => time != wave)
   }
 
-  (was_open, old_slot) = (change.is_open(), change.plan()?.slot)
+  old_slot = change.plan()?.slot
   change.review(impact, taken, tx.now, terms)
   if change.rollout is some(rollout)
       and change.stage is :preparing(plan)
       and plan.slot != old_slot {
     note_links(edit state, rollout, forecast.network)
-  }
-
-  if was_open and change.stage is :ended(plan, _) {
-    note_lost_routers(edit state, id, plan, tx.now)
   }
 
   if state.changes.read(id, saved => saved == change) != true { state.changes.put(id, change) }
@@ -186,15 +156,10 @@ fn is_held(state: State, change: Change, edit forecast: Forecast, now: Moment) -
   if change.rollout is none or now < plan.slot.opens_at() { return false }
 
   // The wave before ends just as this one's slot opens, and may turn out to have lost a router.
-  if not overdue_restarts(state, now).is_empty() { return true }
+  if losses.has_unchecked_wave(state, now) { return true }
 
   own = RouterName(change.proposal.action.router())
   not forecast.can_share_time(routers_under_way(state, plan.slot.switch_at) + [own])
-}
-
-// The rollouts' restarts that are still under way, though their slot is over.
-pub fn overdue_restarts(state: State, now: Moment) -> List<Text> {
-  state.changes.all_by(it => it.under_way_at).through(now - slots.recovery).keys()
 }
 
 // A recalled restart counts, since its router may not have heard.
@@ -212,7 +177,7 @@ spec fn only_stops_changes(state: State, before: State, now: Moment) -> Bool {
 
 // Recalls the wave that's about to switch, if its restarts can no longer share their time.
 pub fn recall_unsafe_wave(edit state: State, edit forecast: Forecast, now: Moment) {
-  claim only_moves_changes_on(state, old state)
+  claim state.only_moves_changes_on(old state)
   claim only_stops_changes(state, old state, now)
   claim is_wave_safe(state, (old forecast).network.roster.survey, now)
 
@@ -263,21 +228,6 @@ fn was_retuned_meanwhile(state: State, change: Change, now: Moment) -> Bool {
   })
 }
 
-fn note_lost_routers(edit state: State, id: Str, plan: Plan, now: Moment) {
-  claim identical(state.changes, old state.changes)
-
-  for step in plan.steps {
-    rooftop = state.rooftop(step.router)
-
-    // Otherwise one loss could halt a rollout twice.
-    is_lost_in_rollout =
-      rooftop.lost_in_change is some(earlier) and state.rollout_of(earlier) is not none
-    if rooftop.is_missing(now) and not is_lost_in_rollout {
-      state.rooftops.put(step.router, Rooftop { ..rooftop, lost_in_change: id })
-    }
-  }
-}
-
 // For a router whose key has been revoked. Whoever held it may not have been the router that's
 // there now.
 pub fn void_acknowledgments(edit state: State, router: Str, now: Moment) {
@@ -296,8 +246,8 @@ pub fn void_acknowledgments(edit state: State, router: Str, now: Moment) {
 
 // The router's instructions, soonest first.
 pub fn instruct(edit state: State, tx: Tx, router: Str) -> List<Instruction> {
-  claim identical(state.rooftops, old state.rooftops)
-  claim only_moves_changes_on(state, old state)
+  claim losses.halts_for_every_loss(state, old state)
+  claim losses.only_marks_and_halts(state, old state)
   claim every told in result { is_for_saved_change(state, router, told, tx.now) }
   claim every told in result {
     if told.order is :go {
@@ -308,6 +258,7 @@ pub fn instruct(edit state: State, tx: Tx, router: Str) -> List<Instruction> {
     }
   }
 
+  losses.look_before_instructing(edit state, tx, router)
   review_imminent(edit state, tx, router)
   saved_instructions(state, router, tx.now)
 }
@@ -315,18 +266,18 @@ pub fn instruct(edit state: State, tx: Tx, router: Str) -> List<Instruction> {
 // Makes sure that a go-ahead rests on the latest links, hours and approval.
 fn review_imminent(edit state: State, tx: Tx, router: Str) {
   claim identical(state.rooftops, old state.rooftops)
-  claim only_moves_changes_on(state, old state)
+  claim state.only_moves_changes_on(old state)
   claim every id: Text {
     if is_about_to_act(state, router, id, tx.now) {
       is_safe(state, id, tx.now) and is_wave_safe(state, state.survey(tx.now), tx.now)
     }
   }
 
-  if not acts_soon(state, router, tx.now) { return }
+  if not timetable.acts_soon(state, router, tx.now) { return }
 
   // They're all reviewed, so that those that have missed their time get new ones in order.
   var forecast = Forecast(state.network(tx.now))
-  ids = farthest_first(state, forecast.network, imminent(state, tx.now))
+  ids = farthest_first(state, forecast.network, timetable.imminent(state, tx.now))
   for done, id in ids {
     invariant every later in ids { is_still_to_come(state, later, tx.now) }
     invariant every other: Text {
@@ -339,33 +290,6 @@ fn review_imminent(edit state: State, tx: Tx, router: Str) {
   }
 
   recall_unsafe_wave(edit state, edit forecast, tx.now)
-}
-
-// Whether it could be given a go-ahead now.
-pub fn acts_soon(state: State, router: Str, now: Moment) -> Bool {
-  imminent(state, now).any(id => {
-    state.changes.read(id, change => change.proposal.action.actors().has(router)) == true
-  })
-}
-
-fn imminent(state: State, now: Moment) -> List<Text> {
-  claim every id: Text {
-    result.has(id)
-      == (time_of(state, id) is some(switch_at) and now < switch_at <= now + slots.notice)
-  }
-
-  ids = state.changes.all_by(it => it.switch_at).after(now).through(now + slots.notice).keys()
-  prove every id in ids {
-    time_of(state, id) is some(switch_at) and now < switch_at <= now + slots.notice
-  }
-
-  prove every id: Text {
-    if time_of(state, id) is some(switch_at) and now < switch_at <= now + slots.notice {
-      ids.has(id)
-    }
-  }
-
-  ids
 }
 
 spec fn is_about_to_act(state: State, router: Text, id: Text, now: Moment) -> Bool {
@@ -390,29 +314,4 @@ fn saved_instructions(state: State, router: Str, now: Moment) -> List<Instructio
 
 spec fn is_for_saved_change(state: State, router: Text, told: Instruction, now: Moment) -> Bool {
   state.changes.row(told.change) is some(change) and told.is_true_to(change, router, now)
-}
-
-fn times_taken(state: State, now: Moment, own_id: Str) -> List<Moment> {
-  claim every id: Text {
-    if id != own_id and time_of(state, id) is some(switch_at) and switch_at > now {
-      result.has(switch_at)
-    }
-  }
-
-  ids = state.changes.all_by(it => it.switch_at).after(now).keys()
-  prove every id: Text {
-    if time_of(state, id) is some(switch_at) and switch_at > now { ids.has(id) }
-  }
-
-  var times = List<Moment>()
-  for done, id in ids {
-    invariant every other in ids[..done] {
-      if other != own_id and time_of(state, other) is some(time) { times.has(time) }
-    }
-
-    found = state.changes.read(id, change => change.plan()?.slot.switch_at)
-    if id != own_id and found is some(some(switch_at)) { times.push(switch_at) }
-  }
-
-  times
 }

@@ -164,6 +164,16 @@ pub fn State.impact(self, action: Action, now: Moment) -> Impact {
   backups.impact_on(@network(now), action)
 }
 
+// No change is added or removed, or gets another proposal, rollout or approval.
+pub spec fn State.only_moves_changes_on(self, before: State) -> Bool {
+  every id: Text {
+    (now, was) = (@changes.row(id), before.changes.row(id))
+    now?.proposal == was?.proposal
+      and now?.rollout == was?.rollout
+      and (now?.approval is none or now?.approval == was?.approval)
+  }
+}
+
 // A transfer records the last owner's hours, and gives the next their own, or else those. Nothing
 // else touches that record.
 fn hands_hours_over(was: Rooftop, now: Rooftop) -> Bool {
