@@ -271,21 +271,24 @@ fn Change.note_review(edit self, now: Moment) {
 }
 
 fn Change.next_stage(self, impact: Impact, taken: [Moment], now: Moment, terms: Terms) -> Stage {
-  match @stage {
-    :waiting => @new_attempt(impact, taken, now, terms) else :waiting
-    :preparing(_) if terms.is_halted => :waiting
-    :preparing(plan) if now > plan.slot.release_by() =>
-      @new_attempt(impact, taken, now, terms) else :waiting
-    :preparing(plan) if @is_ready(plan, impact, now, terms) => :released(plan)
+  if @needs_new_time(impact, now) and @new_attempt(impact, taken, now, terms) is some(attempt) {
+    return attempt
+  }
 
-    // If there's no better plan, this one keeps its slot, since the trouble may pass. It often
-    // does, when it's only the change before this one that has taken some links down.
-    :preparing(plan) if not fits(plan, impact) =>
-      @new_attempt(impact, taken, now, terms) else @stage
+  // With no better plan, one that doesn't fit keeps its slot, since the trouble may pass. It often
+  // does, when it's only the change before this one that has taken some links down.
+  match @stage {
+    :preparing(plan) if terms.is_halted or now > plan.slot.release_by() => :waiting
+    :preparing(plan) if @is_ready(plan, impact, now, terms) => :released(plan)
     :released(plan) if now < plan.slot.switch_at and not @may_go_ahead(plan, impact, terms) =>
       :recalled(plan)
     else => @stage
   }
+}
+
+fn Change.needs_new_time(self, impact: Impact, now: Moment) -> Bool {
+  @stage is :waiting
+    or (@stage is :preparing(plan) and (now > plan.slot.release_by() or not fits(plan, impact)))
 }
 
 // Any unreachable router holds up a release, though only a silent end of a link recalls one.
@@ -318,9 +321,7 @@ pub fn Change.usable_times(
   now: Moment,
   terms: Terms,
 ) -> List<Moment> {
-  needs_time = @stage is :waiting
-    or (@stage is :preparing(plan) and (now > plan.slot.release_by() or not fits(plan, impact)))
-  if not needs_time or not @can_be_planned(impact, terms) { return [] }
+  if not @needs_new_time(impact, now) or not @can_be_planned(impact, terms) { return [] }
   plans.suitable(times, impact, now).filter(time => not @skipped_times.has(time))
 }
 

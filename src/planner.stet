@@ -1,21 +1,19 @@
-// Reviews the saved changes against the network as it is now.
-part proofs/planner
-
+// Reviews the saved changes against the network as it is now, and tells routers what to do.
 import server/jobs
 import server/saved_state { Tx }
 import ./access
+import ./acknowledgments
 import ./backups
-import ./changes { Change, Terms }
+import ./changes { Change }
 import ./instructions { Instruction }
 import ./link_counts { LinkCounts }
 import ./losses
 import ./network { Impact, Network }
-import ./reality { acts_in, are_harmless_together }
-import ./rooftops { RouterName }
+import ./reality { acts_in }
 import ./slots
 import ./state { database, State }
-import ./survey { Survey }
 import ./timetable { is_still_to_come, time_of }
+import ./wave_planner { has_harmless_wave, is_wave_safe }
 import ./waves { Forecast }
 
 pub fn run() {
@@ -81,26 +79,12 @@ pub fn review(edit state: State, tx: Tx, id: Str, edit forecast: Forecast) -> Im
 
   var change = state.change(id)
   access.recheck_roles(tx, edit change)
-
-  // Its ends vouched for the fallback as what their link ran on, so they're asked again.
-  if was_retuned_meanwhile(state, change, tx.now)
-      and change.proposal.action.actors().any(end => change.relies_on(end, tx.now)) {
-    change.start_over(tx.now)
-  }
+  acknowledgments.recheck_fallback(state, edit change, tx.now)
 
   impact = backups.impact_on(forecast.network, change.proposal.action)
-  terms = Terms {
-    shared_list: state.shared_list_of(change),
-    is_held: is_held(state, change, edit forecast, tx.now),
-    is_halted: state.halts(change),
-  }
-
-  var taken = timetable.times_taken(state, tx.now, id)
-  if change.rollout is some(rollout) {
-    times = change.usable_times(taken, impact, tx.now, terms)
-    wave = first_wave_to_join(state, rollout, id, times, edit forecast)
-    taken.retain(time => time != wave)
-  }
+  var terms = state.terms_of(change)
+  terms.is_held = wave_planner.is_held(state, change, edit forecast, tx.now)
+  taken = wave_planner.times_to_avoid(state, id, change, impact, terms, edit forecast, tx.now)
 
   old_slot = change.plan()?.slot
   change.review(impact, taken, tx.now, terms)
@@ -119,128 +103,6 @@ fn note_links(edit state: State, rollout: Str, network: Network) {
   if is_lower is none { state.planned_on.insert(rollout, LinkCounts(network)) }
   if is_lower == true {
     _ = state.planned_on.update(rollout, counts => counts.lower_to(network))
-  }
-}
-
-// The first of these times that the restart may share with all that have it.
-fn first_wave_to_join(
-  state: State,
-  rollout: Str,
-  id: Str,
-  times: [Moment],
-  edit forecast: Forecast,
-) -> Moment? {
-  claim every other: Text {
-    if result is not none and time_of(state, other) == result {
-      state.changes.row(other)?.rollout == rollout
-    }
-  }
-
-  wave_size = state.rollout(rollout).wave_size
-  for time in Set.of(times) {
-    var wave = state.changes_at(time)
-    wave.push_unique(id)
-    if wave.size <= wave_size
-        and wave.all(each => state.rollout_of(each) == rollout)
-        and forecast.can_share_time(wave.map(each => state.router_of(each))) {
-      return time
-    }
-  }
-
-  none
-}
-
-// Whether it's due for release, but can't go with the restarts that are under way.
-fn is_held(state: State, change: Change, edit forecast: Forecast, now: Moment) -> Bool {
-  :preparing(plan) = change.stage else return false
-  if change.rollout is none or now < plan.slot.opens_at() { return false }
-
-  // The wave before ends just as this one's slot opens, and may turn out to have lost a router.
-  if losses.has_unchecked_wave(state, now) { return true }
-
-  own = RouterName(change.proposal.action.router())
-  not forecast.can_share_time(routers_under_way(state, plan.slot.switch_at) + [own])
-}
-
-// A recalled restart counts, since its router may not have heard.
-fn routers_under_way(state: State, switch_at: Moment) -> List<RouterName> {
-  ids = state.changes.all_with_key(it => it.under_way_at, switch_at).keys()
-  ids.map(id => state.router_of(id))
-}
-
-spec fn only_stops_changes(state: State, before: State, now: Moment) -> Bool {
-  every id: Text {
-    identical(state.changes.row(id), before.changes.row(id))
-      or (state.changes.row(id) is some(change) and not change.is_going_ahead(now))
-  }
-}
-
-// Recalls the wave that's about to switch, if its restarts can no longer share their time.
-pub fn recall_unsafe_wave(edit state: State, edit forecast: Forecast, now: Moment) {
-  claim state.only_moves_changes_on(old state)
-  claim only_stops_changes(state, old state, now)
-  claim is_wave_safe(state, (old forecast).network.roster.survey, now)
-
-  coming = state.changes.all_by(it => it.under_way_at).after(now).through(now + slots.notice).keys()
-  routers = coming.map(id => state.router_of(id))
-  prove every id in coming {
-    state.changes.row(id) is some(change) and is_in_coming_wave(change, now)
-  }
-
-  prove every id: Text {
-    if state.changes.row(id) is some(change) and is_in_coming_wave(change, now) { coming.has(id) }
-  }
-
-  prove is_coming_wave(state, routers, now)
-
-  if forecast.can_share_time(routers) { return }
-  for done, id in coming {
-    invariant every other: Text {
-      if state.changes.row(other) is some(change)
-          and is_in_coming_wave(change, now)
-          and change.is_going_ahead(now) {
-        coming[done..].has(other)
-      }
-    }
-
-    invariant only_stops_changes(state, old state, now)
-
-    _ = state.changes.update(id, change => change.start_over(now))
-  }
-}
-
-// The order in which changes get times. No confirmed route is farthest, and equals go by name.
-pub fn farthest_first(state: State, network: Network, ids: [Text]) -> List<Text> {
-  ids.sorted_by(id => {
-    router = state.router_of(id)
-    (-(network.hops_of(router) else network.roster.nodes.size), router)
-  })
-}
-
-// Whether a retune that may have changed one of its links has ended since its last review.
-fn was_retuned_meanwhile(state: State, change: Change, now: Moment) -> Bool {
-  if change.proposal.action is :restart(_) { return false }
-  by_time = state.changes.all_by(it => it.switch_at)
-  ended = by_time.after(change.reviewed_at - slots.recovery).through(now - slots.recovery)
-  ended.values().any(other => {
-    action = other.proposal.action
-    other.may_have_acted(action.router(), now) and action.shares_link_with(change.proposal.action)
-  })
-}
-
-// For a router whose key has been revoked. Whoever held it may not have been the router that's
-// there now.
-pub fn void_acknowledgments(edit state: State, router: Str, now: Moment) {
-  is_retired = state.rooftop(router).is_retired
-  for id in state.changes.all_by(it => it.open).keys() {
-    is_void = state.changes.read(id, change => {
-      change.relies_on(router, now)
-        and (not is_retired or change.proposal.action.actors().has(router))
-    })
-
-    if is_void == true {
-      _ = state.changes.update(id, change => change.distrust(router, now))
-    }
   }
 }
 
@@ -277,7 +139,7 @@ fn review_imminent(edit state: State, tx: Tx, router: Str) {
 
   // They're all reviewed, so that those that have missed their time get new ones in order.
   var forecast = Forecast(state.network(tx.now))
-  ids = farthest_first(state, forecast.network, timetable.imminent(state, tx.now))
+  ids = wave_planner.farthest_first(state, forecast.network, timetable.imminent(state, tx.now))
   for done, id in ids {
     invariant every later in ids { is_still_to_come(state, later, tx.now) }
     invariant every other: Text {
@@ -289,7 +151,7 @@ fn review_imminent(edit state: State, tx: Tx, router: Str) {
     _ = review(edit state, tx, id, edit forecast)
   }
 
-  recall_unsafe_wave(edit state, edit forecast, tx.now)
+  wave_planner.recall_unsafe_wave(edit state, edit forecast, tx.now)
 }
 
 spec fn is_about_to_act(state: State, router: Text, id: Text, now: Moment) -> Bool {

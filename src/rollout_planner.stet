@@ -3,11 +3,11 @@ import server/jobs
 import server/saved_state { Tx }
 import ./access
 import ./backups
-import ./changes { Terms }
 import ./link_counts { LinkCounts }
 import ./losses
 import ./planner
 import ./state { database, review_interval, State }
+import ./wave_planner
 import ./waves { Forecast }
 
 pub fn run() {
@@ -24,7 +24,7 @@ pub fn review(edit state: State, tx: Tx, id: Str) {
   losses.look(edit state, tx)
 
   var forecast = Forecast(state.network(tx.now))
-  restarts = planner.farthest_first(state, forecast.network, state.open_restarts(id))
+  restarts = wave_planner.farthest_first(state, forecast.network, state.open_restarts(id))
   for restart in restarts { _ = planner.review(edit state, tx, restart, edit forecast) }
 
   if state.planned_on.read(id, counts => counts.has_fewer_than(forecast.network)) != false {
@@ -32,7 +32,7 @@ pub fn review(edit state: State, tx: Tx, id: Str) {
     regroup(edit state, tx, restarts, edit forecast)
   }
 
-  planner.recall_unsafe_wave(edit state, edit forecast, tx.now)
+  wave_planner.recall_unsafe_wave(edit state, edit forecast, tx.now)
 
   is_over = state.open_restarts(id).is_empty() and not losses.is_watching(state, id, tx.now)
   if is_over { state.planned_on.remove(id) }
@@ -46,7 +46,7 @@ fn regroup(edit state: State, tx: Tx, restarts: [Text], edit forecast: Forecast)
   claim state.only_moves_changes_on(old state)
 
   movable = restarts.map(id => (id, state.change(id))).filter(((_, change)) => {
-    terms = Terms { shared_list: state.shared_list_of(change), is_halted: state.halts(change) }
+    terms = state.terms_of(change)
     change.is_movable(backups.impact_on(forecast.network, change.proposal.action), tx.now, terms)
   })
 

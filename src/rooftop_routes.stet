@@ -7,8 +7,8 @@ import server/http { Created, Reply, Request, Response, SignedIn }
 import server/saved_state { Tx }
 import server/verbs { Verbs }
 import ./access { Coordinator, Role, Volunteer }
+import ./acknowledgments
 import ./pages { PageQuery }
-import ./planner
 import ./rooftops { Label, Rooftop, RouterName }
 import ./slots { Hours }
 import ./state { database, State }
@@ -171,7 +171,7 @@ fn replace_key(by: Coordinator, request: Request, name: RouterName) -> Response 
     var rooftop = Rooftop { ..error.found(state.rooftops.get(name)), is_retired: false }
     if edit rooftop.last_check_in is some(last) { last.is_revoked = true }
     state.rooftops.put(name, rooftop)
-    planner.void_acknowledgments(edit state, name, tx.now)
+    acknowledgments.void_those_of(edit state, name, tx.now)
     with_new_key(Created(view(name, rooftop)).respond(), edit tx, http.caller_of_staff(by), name)
   })
 }
@@ -187,7 +187,7 @@ fn retire(by: Coordinator, request: Request, name: RouterName) -> Response {
     })
 
     api_keys.revoke_team_keys(edit tx, name)
-    planner.void_acknowledgments(edit state, name, tx.now)
+    acknowledgments.void_those_of(edit state, name, tx.now)
     http.empty(204)
   })
 }

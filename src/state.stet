@@ -4,7 +4,7 @@ import server/store
 import ./access { Role }
 import ./actions { Action }
 import ./backups
-import ./changes { Change, SharedList }
+import ./changes { Change, SharedList, Terms }
 import ./link_counts { LinkCounts }
 import ./network { Impact, Network }
 import ./rollouts { Rollout }
@@ -124,6 +124,11 @@ pub fn State.shared_list_of(self, change: Change) -> SharedList {
 
   id = change.approval?.shared_list else return SharedList {}
   @shared_lists.get(id) else panic("a list is never removed")
+}
+
+// What's saved of its rollout's terms. Only a review can tell whether it's held.
+pub fn State.terms_of(self, change: Change) -> Terms {
+  Terms { shared_list: @shared_list_of(change), is_halted: @halts(change) }
 }
 
 pub fn State.changes_at(self, switch_at: Moment) -> List<Text> {
