@@ -1,5 +1,5 @@
-// Tells when links have returned that were missing as a rollout's restarts got their times. Saving
-// the links themselves could take a million names, so this counts each router's.
+// What regrouping.stet remembers of a network. Saving the links themselves could take a million
+// names, so this counts each router's.
 import ./network { Network }
 
 pub data LinkCounts { by_router: Map<Text, Int> }

@@ -6,10 +6,10 @@ import ./acknowledgments
 import ./backups
 import ./changes { Change }
 import ./instructions { Instruction }
-import ./link_counts { LinkCounts }
 import ./losses
-import ./network { Impact, Network }
+import ./network { Impact }
 import ./reality { acts_in }
+import ./regrouping
 import ./slots
 import ./state { database, State }
 import ./timetable { is_still_to_come, time_of }
@@ -88,22 +88,10 @@ pub fn review(edit state: State, tx: Tx, id: Str, edit forecast: Forecast) -> Im
 
   old_slot = change.plan()?.slot
   change.review(impact, taken, tx.now, terms)
-  if change.rollout is some(rollout)
-      and change.stage is :preparing(plan)
-      and plan.slot != old_slot {
-    note_links(edit state, rollout, forecast.network)
-  }
+  regrouping.note_review(edit state, change, old_slot, forecast.network)
 
   if state.changes.read(id, saved => saved == change) != true { state.changes.put(id, change) }
   impact
-}
-
-fn note_links(edit state: State, rollout: Str, network: Network) {
-  is_lower = state.planned_on.read(rollout, counts => counts.has_more_than(network))
-  if is_lower is none { state.planned_on.insert(rollout, LinkCounts(network)) }
-  if is_lower == true {
-    _ = state.planned_on.update(rollout, counts => counts.lower_to(network))
-  }
 }
 
 // The router's instructions, soonest first.

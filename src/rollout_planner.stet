@@ -2,10 +2,9 @@
 import server/jobs
 import server/saved_state { Tx }
 import ./access
-import ./backups
-import ./link_counts { LinkCounts }
 import ./losses
 import ./planner
+import ./regrouping
 import ./state { database, review_interval, State }
 import ./wave_planner
 import ./waves { Forecast }
@@ -26,39 +25,22 @@ pub fn review(edit state: State, tx: Tx, id: Str) {
   var forecast = Forecast(state.network(tx.now))
   restarts = wave_planner.farthest_first(state, forecast.network, state.open_restarts(id))
   for restart in restarts { _ = planner.review(edit state, tx, restart, edit forecast) }
-
-  if state.planned_on.read(id, counts => counts.has_fewer_than(forecast.network)) != false {
-    state.planned_on.put(id, LinkCounts(forecast.network))
-    regroup(edit state, tx, restarts, edit forecast)
-  }
-
+  regroup(edit state, tx, id, restarts, edit forecast)
   wave_planner.recall_unsafe_wave(edit state, edit forecast, tx.now)
 
   is_over = state.open_restarts(id).is_empty() and not losses.is_watching(state, id, tx.now)
-  if is_over { state.planned_on.remove(id) }
+  if is_over { regrouping.forget(edit state, id) }
   next = if is_over { none } else { some(tx.now + review_interval) }
   _ = state.rollouts.update(id, rollout => { rollout.review_at = next })
 }
 
-// Plans these restarts again as if they were newly ready, so that an outage leaves no mark on them.
-// One that gets the same time keeps its plan, or a flapping link could stop it ever being prepared.
-fn regroup(edit state: State, tx: Tx, restarts: [Text], edit forecast: Forecast) {
+fn regroup(edit state: State, tx: Tx, id: Str, restarts: [Text], edit forecast: Forecast) {
   claim state.only_moves_changes_on(old state)
 
-  movable = restarts.map(id => (id, state.change(id))).filter(((_, change)) => {
-    terms = state.terms_of(change)
-    change.is_movable(backups.impact_on(forecast.network, change.proposal.action), tx.now, terms)
-  })
-
-  for (id, _) in movable {
-    _ = state.changes.update(id, change => change.start_over(tx.now))
-  }
-
-  for (id, was) in take movable {
-    _ = planner.review(edit state, tx, id, edit forecast)
-    if state.changes.read(id, change => change.plan()?.slot == was.plan()?.slot) == true {
-      state.changes.put(id, was)
-    }
+  freed = regrouping.free_times(edit state, id, restarts, forecast.network, tx.now)
+  for (restart, was) in take freed {
+    _ = planner.review(edit state, tx, restart, edit forecast)
+    regrouping.restore_if_unmoved(edit state, restart, was)
   }
 }
 
