@@ -4,7 +4,7 @@ import ./actions { Action, Restart }
 import ./mesh { Mesh }
 import ./network { Impact, Network }
 import ./rooftops { Rooftop }
-import ./roster { Node }
+import ./roster { Roster }
 import ./slots
 import ./state { State }
 
@@ -34,7 +34,7 @@ fn still_restarting(network: Network, restart: Restart, impact: Impact) -> List<
   if network.restarting.is_empty() { return [] }
   nodes = network.roster.nodes
   (has_route, needs_route) =
-    (network.might_keep_route(restart), might_need_route(nodes, restart, impact))
+    (network.might_keep_route(restart), might_need_route(network.roster, restart, impact))
 
   neighbors = last_links(network)
   beside_route = network.restarting.filter(number => {
@@ -76,7 +76,7 @@ fn last_links(network: Network) -> List<List<Size>> {
   var neighbors = List.filled(relay + 1, List<Size>())
   for near in network.restarting {
     for link in Set.of(nodes[near].links) {
-      if link >= relay {
+      if network.roster.is_outsider(link) {
         neighbors[near].push(relay)
         neighbors[relay].push_unique(near)
       } else if link != near {
@@ -92,15 +92,13 @@ fn last_links(network: Network) -> List<List<Size>> {
 
 // Says for each node whether it's cut off, and last, whether a retired or unregistered relay might
 // lead to a household that is.
-fn might_need_route(nodes: [Node], restart: Restart, impact: Impact) -> List<Bool> {
+fn might_need_route(roster: Roster, restart: Restart, impact: Impact) -> List<Bool> {
   cut_off = Set.of(impact.affected.filter(each => each.is_cut_off).map(each => each.router))
-  is_relay_needed = nodes.any(node => {
-    cut_off.has(node.name)
-      and node.name != restart.router
-      and node.links.any(link => link >= nodes.size)
+  is_relay_needed = roster.nodes.any(node => {
+    cut_off.has(node.name) and node.name != restart.router and roster.is_beside_outsider(node)
   })
 
-  nodes.map(node => cut_off.has(node.name)) + [is_relay_needed]
+  roster.nodes.map(node => cut_off.has(node.name)) + [is_relay_needed]
 }
 
 // Whether `at` is in the slot of a restart that the router may have carried out.

@@ -22,7 +22,7 @@ pub type Network {
   pub readonly roster: Roster,
   pub readonly restarting: List<Size>,    // the nodes that fell silent during their own restarts
   pub readonly silent_areas: List<Size>,  // of the other silent nodes
-  links: Links,
+  links: JudgedLinks,
   hops: List<Int?>,
   backbone: Mesh,      // enough of the confirmed links to judge any one restart
   areas: List<Size>,   // of those with no confirmed route
@@ -34,14 +34,15 @@ pub type Network {
   claim @backbone.is_part_of(@links.confirmed)
   claim @links.are_divided(@hops.map(distance => distance is none), @areas)
 
-data Links { confirmed: Mesh, doubtful: List<List<Size>> }
+// For each router, the links that are surely routes, and those that only might be.
+data JudgedLinks { confirmed: Mesh, doubtful: List<List<Size>> }
 
 pub fn Network.new(rooftops: [(Text, Rooftop)], now: Moment, restarting: [Text] = []) -> Network {
   proved require are_distinct(rooftops)
   claim identical(result.roster.survey, Survey { rooftops, now })
 
   roster = Roster(rooftops, now)
-  links = Links(roster.nodes, roster.count)
+  links = JudgedLinks(roster.nodes, roster.count)
   hops = links.confirmed.hops(:nothing)
   still_down = restarting.filter_map(name => roster.numbers.get(name))
   var is_silent =
@@ -60,7 +61,7 @@ pub fn Network.new(rooftops: [(Text, Rooftop)], now: Moment, restarting: [Text] 
 }
 
 fn is_heard(nodes: [Node], number: Size) -> Bool {
-  number < nodes.size and not nodes[number].is_silent
+  nodes.get(number) is some(node) and not node.is_silent
 }
 
 type Verdict = confirmed | doubtful | gone
@@ -76,7 +77,7 @@ fn judge_link(nodes: [Node], near: Size, far: Size) -> Verdict {
 }
 
 // `count` includes the routers that have no node.
-fn Links.new(nodes: [Node], count: Size) -> Links {
+fn JudgedLinks.new(nodes: [Node], count: Size) -> JudgedLinks {
   proved require nodes.size <= count and every node in nodes { node.links.is_sorted() }
   claim result.are_of(nodes, count) and result.are_two_way()
 
@@ -109,17 +110,17 @@ fn Links.new(nodes: [Node], count: Size) -> Links {
     }
   }
 
-  Links { confirmed: Mesh { gateways, neighbors }, doubtful }
+  JudgedLinks { confirmed: Mesh { gateways, neighbors }, doubtful }
 }
 
 // The routers that this one might be linked to.
-fn Links.possible(self, number: Size) -> List<Size> {
+fn JudgedLinks.possible(self, number: Size) -> List<Size> {
   @confirmed.neighbors[number] + @doubtful[number]
 }
 
 // The routers that check in with no confirmed route and report a relay that isn't heard, and those
 // that may be behind them. A link may not work unless both its ends report it.
-fn Links.behind_unreported(self, nodes: [Node], hops: [Int?]) -> List<Size> {
+fn JudgedLinks.behind_unreported(self, nodes: [Node], hops: [Int?]) -> List<Size> {
   proved require hops.size == @doubtful.size and @are_two_way()
 
   var unrouted = List<Size>(), is_joined = hops.map(distance => distance is not none)
@@ -139,7 +140,7 @@ fn Links.behind_unreported(self, nodes: [Node], hops: [Int?]) -> List<Size> {
 
 // Names each router's area by one of its members. Two routers are in one area if a chain of
 // possible links joins them, and `is_inside` accepts each router on it.
-fn Links.areas(self, is_inside: [Bool]) -> List<Size> {
+fn JudgedLinks.areas(self, is_inside: [Bool]) -> List<Size> {
   proved require is_inside.size == @doubtful.size and @are_two_way()
   claim @are_divided(is_inside, result)
 
@@ -197,7 +198,7 @@ pub fn Network.might_keep_route(self, restart: Restart) -> List<Bool> {
   relay = @roster.nodes.size
   var neighbors = copy @backbone.neighbors[..relay], beside_relay = List<Size>()
   for number, node in @roster.nodes {
-    if not node.is_silent and node.links.any(link => link >= relay) {
+    if not node.is_silent and @roster.is_beside_outsider(node) {
       neighbors[number].push(relay)
       beside_relay.push(number)
     }

@@ -541,6 +541,18 @@ test "a restart waits for each restarting router on a backup route, and for no d
   expect backups_for_west([("gate-2", ["ghost-1"]), ("c", ["ghost-2", "farm"])]) == "gate-2 c"
 }
 
+test "a backup route may come in by one of a router's strangers, and go on by another" {
+  strangers = List.filled_by(each(1, 2, 5), number => "stranger-{number}")
+  rooftops = [
+    roof("gate", ["west", "ghost-1"]),
+    roof("west", ["gate", "farm"]),
+    roof("farm", ["west", "ghost-2"]),
+    roof("a", strangers.map(name => name[..]), 1h),
+  ]
+  awaited = backups.impact_on(Network(rooftops, monday, ["a"]), restart("west")).restarting_backups
+  expect awaited.has("a") == (strangers.size > 1)
+}
+
 test "a silent router is on a backup route only if it lies between restarting ones" {
   cut_off: List<(Str, List<Str>)> = [("a", ["gate", "off-1"]), ("off-1", ["a", "off-2"])]
   expect backups_for_west(cut_off + [("off-2", ["off-1", "b"]), ("b", ["off-2", "farm"])]) == "a b"

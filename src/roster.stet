@@ -6,9 +6,9 @@ import ./survey { Survey, are_distinct }
 // `links` is sorted.
 pub data Node { name: Text, hours: Hours, is_silent: Bool, has_uplink: Bool, links: List<Size> }
 
-// The routers that are in service come first. A neighbor that's retired or unregistered may still
-// be relaying, so it gets a number too, but no node. Unregistered ones come last, and may share
-// one.
+// The routers that are in service come first. An outsider is one that's retired or unregistered. It
+// may still be relaying, so it gets a number too, but no node. Unregistered ones come last, and may
+// share one.
 pub type Roster {
   pub readonly survey: ProofOnly<Survey>,
   pub readonly numbers: Map<Text, Size>,
@@ -113,7 +113,9 @@ pub fn Roster.new(rooftops: [(Text, Rooftop)], now: Moment) -> Roster {
 }
 
 // There may be a million unregistered neighbors, which would slow every search. Those that only one
-// router reports are all alike, so two of them can stand for the rest.
+// router reports are all alike, so two of them can stand for the rest. One isn't enough, since a
+// backup route may come in by one stranger and go on by another, and backups.stet would take a
+// router with a single link for a dead end.
 fn Roster.compacted(take self) -> Roster {
   claim identical(result.survey, old @survey)
 
@@ -224,5 +226,11 @@ pub fn Node.reports(self, number: Size) -> Bool {
 }
 
 pub fn Roster.has_node(self, name: Str) -> Bool {
-  @numbers.get(name) is some(number) and number < @nodes.size
+  @numbers.get(name) is some(number) and not @is_outsider(number)
+}
+
+pub fn Roster.is_outsider(self, number: Size) -> Bool { number >= @nodes.size }
+
+pub fn Roster.is_beside_outsider(self, node: Node) -> Bool {
+  node.links.any(link => @is_outsider(link))
 }

@@ -4,23 +4,22 @@ import ./network { Network }
 import ./reality { are_harmless_together }
 import ./rooftops { RouterName }
 
-// The routers that one restart affects. A relay here is one that's retired or unregistered.
+// The routers that one restart affects.
 data Footprint {
   affected: List<Size> = [],
-  is_beside_relay: Bool = false,
-  has_bystander_beside_relay: Bool = false,
+  is_beside_outsider: Bool = false,
+  has_bystander_beside_outsider: Bool = false,
 }
 
 fn Footprint.new(network: Network, router: RouterName) -> Footprint {
-  nodes = network.roster.nodes
   cut_off = network.cut_off_by(:restart(Restart { router }))
   var footprint = Footprint {}
-  for number, node in nodes {
+  for number, node in network.roster.nodes {
     if not cut_off[number] { continue }
     footprint.affected.push(number)
-    if node.links.any(link => link >= nodes.size) {
-      footprint.is_beside_relay = true
-      if node.name != router { footprint.has_bystander_beside_relay = true }
+    if network.roster.is_beside_outsider(node) {
+      footprint.is_beside_outsider = true
+      if node.name != router { footprint.has_bystander_beside_outsider = true }
     }
   }
 
@@ -48,7 +47,7 @@ pub fn Forecast.can_share_time(edit self, routers: [RouterName]) -> Bool {
     if not @footprints.has(router) { @footprints[router] = Footprint(@network, router) }
   }
 
-  if @is_any_affected_twice(routers) or @might_be_backups_by_relays(routers) { return false }
+  if @is_any_affected_twice(routers) or @might_be_backups_by_outsiders(routers) { return false }
 
   // `are_independent` searches the whole network, and on a ring every router is tried with every
   // wave. So once a wave has refused one, a single search finds the others that it will refuse.
@@ -85,9 +84,9 @@ fn Forecast.is_known_backup(self, router: Str, wave: [RouterName]) -> Bool {
     and backups.get(number) == true
 }
 
-// Nobody reports the links between relays, so a household that one of the routers cuts off might
+// Nobody reports the links between outsiders, so a household that one of the routers cuts off might
 // have a route by them through another.
-fn Forecast.might_be_backups_by_relays(self, routers: [RouterName]) -> Bool {
-  routers.any(router => @footprints[router].has_bystander_beside_relay)
-    and routers.count(router => @footprints[router].is_beside_relay) > 1
+fn Forecast.might_be_backups_by_outsiders(self, routers: [RouterName]) -> Bool {
+  routers.any(router => @footprints[router].has_bystander_beside_outsider)
+    and routers.count(router => @footprints[router].is_beside_outsider) > 1
 }

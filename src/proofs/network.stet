@@ -27,7 +27,7 @@ spec fn is_filed(
   is_gone or (lists(doubtful, a, b) and lists(doubtful, b, a))
 }
 
-spec fn Links.are_of(self, nodes: [Node], count: Int) -> Bool {
+spec fn JudgedLinks.are_of(self, nodes: [Node], count: Int) -> Bool {
   @confirmed.neighbors.size == count
     and @doubtful.size == count
     and every gateway in @confirmed.gateways {
@@ -41,7 +41,7 @@ spec fn Links.are_of(self, nodes: [Node], count: Int) -> Bool {
     }
 }
 
-spec fn Links.join(self, a: Size, b: Size) -> Bool {
+spec fn JudgedLinks.join(self, a: Size, b: Size) -> Bool {
   lists(@confirmed.neighbors, a, b) or lists(@doubtful, a, b)
 }
 
@@ -51,12 +51,12 @@ spec fn is_two_way(links: [List<Size>]) -> Bool {
   }
 }
 
-spec fn Links.are_two_way(self) -> Bool {
+spec fn JudgedLinks.are_two_way(self) -> Bool {
   is_two_way(@confirmed.neighbors) and is_two_way(@doubtful)
 }
 
 // A confirmed link from a router with a route leads to another.
-spec fn Links.keep_routes_together(self, hops: [Int?]) -> Bool {
+spec fn JudgedLinks.keep_routes_together(self, hops: [Int?]) -> Bool {
   every near, found in hops {
     found is none or @confirmed.is_followed(:nothing, hops, near)
   }
@@ -73,7 +73,13 @@ spec fn are_named(is_inside: [Bool], areas: [Size?], done: Int) -> Bool {
   }
 }
 
-spec fn Links.stays_in_area(self, is_inside: [Bool], areas: [Size?], a: Size, b: Size) -> Bool {
+spec fn JudgedLinks.stays_in_area(
+  self,
+  is_inside: [Bool],
+  areas: [Size?],
+  a: Size,
+  b: Size,
+) -> Bool {
   if is_inside.get(a) == true and is_inside.get(b) == true and @join(a, b) {
     areas.get(a) is some(none) or areas.get(a) == areas.get(b)
   } else {
@@ -93,7 +99,7 @@ spec fn Network.is_spread(self, is_reached: [Bool], near: Size, far: Size) -> Bo
 }
 
 // No link joins two areas from inside, and a router that's outside has an area to itself.
-spec fn Links.are_divided(self, is_inside: [Bool], areas: [Size]) -> Bool {
+spec fn JudgedLinks.are_divided(self, is_inside: [Bool], areas: [Size]) -> Bool {
   areas.size == is_inside.size
     and every a, area in areas {
       area < areas.size and if is_inside[a] { is_inside[area] } else { area == a }
