@@ -5,7 +5,6 @@ import server/http { Created, Reply, Request, Response, SignedIn }
 import server/verbs { Verbs }
 import ./access { Coordinator, Role, Volunteer }
 import ./actions { Action }
-import ./backups
 import ./change_views { Details, Summary }
 import ./changes { Approval, Change, Proposal }
 import ./impact_routes
@@ -123,9 +122,9 @@ fn visible_details(state: State, caller: SignedIn<Text>, id: Str, now: Moment) -
   // Anyone can join and make up an id, so that mustn't cost a reading of the network.
   if not state.changes.has(id) { fail error.not_found() }
 
-  network = state.network(now)
-  change = access.visible_change(state, caller, id, network)
-  var details = Details(state, id, backups.impact_on(network, change.proposal.action))
+  forecast = state.forecast(now)
+  change = access.visible_change(state, caller, id, forecast.network)
+  var details = Details(state, id, forecast.impact(change.proposal.action))
   if not access.sees_every_router(caller) and edit details.impact is some(impact) {
     impact.hide_homes_except(state.routers_owned_by(caller.id))
   }

@@ -3,7 +3,7 @@ import format
 import json { Json }
 import ./changes { Change, Proposal, Report }
 import ./impact_routes { ImpactView }
-import ./network { Impact }
+import ./impacts { Impact }
 import ./plans { Step }
 import ./state { State }
 

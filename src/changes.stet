@@ -1,7 +1,8 @@
 // A proposed change, and how it moves from one stage to the next. Nothing here uses a port.
 import server/store
 import ./actions { Action }
-import ./network { Impact, Network }
+import ./impacts { Impact }
+import ./network { Network }
 import ./plans { Plan }
 import ./reality { acts_in, is_end_in, may_disturb, may_lose_route }
 import ./rooftops { Label }
@@ -133,7 +134,7 @@ pub fn Change.concerns(self, routers: Set<Text>, network: Network) -> Bool {
   action = @proposal.action
   action.actors().any(actor => routers.has(actor))
     or (@plan() is some(plan) and plan.steps.any(step => routers.has(step.router)))
-    or (@is_open() and network.impact(action).affected.any(each => routers.has(each.router)))
+    or (@is_open() and network.disturbance(action).affected.any(each => routers.has(each.router)))
 }
 
 spec fn Approval.names(self, household: Text, list: SharedList) -> Bool {

@@ -6,7 +6,7 @@ import server/http { Request }
 import server/verbs { Verbs }
 import ./access { Volunteer }
 import ./actions { Action }
-import ./network { Impact }
+import ./impacts { Impact }
 import ./rooftops { Rooftop, RouterName }
 import ./state { database, State }
 
@@ -67,7 +67,7 @@ fn show_dependents(_: Volunteer, request: Request, name: RouterName) -> Dependen
   database.read(request, state => {
     if not state.rooftops.has(name) { fail error.not_found() }
     (current, restart) = (state.network(now), Action.restart(actions.Restart { router: name }))
-    dependents = households(state, current.impact(restart).bystanders(restart))
+    dependents = households(state, current.bystanders(restart))
     Dependents { hops: current.hops_of(name), dependents }
   })
 }

@@ -158,7 +158,7 @@ fn being_disturbed(state: State, now: Moment) -> Set<Text> {
   network = state.network(now)
   for change in current {
     if change.plan() is some(plan) { routers.extend(plan.steps.map(step => step.router)) }
-    routers.extend(network.impact(change.proposal.action).affected.map(each => each.router))
+    routers.extend(network.disturbance(change.proposal.action).affected.map(each => each.router))
   }
 
   routers

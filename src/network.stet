@@ -20,15 +20,13 @@ import ./survey { Survey, are_distinct }
 
 pub type Network {
   pub readonly roster: Roster,
-  pub readonly restarting: List<Size>,    // the nodes that fell silent during their own restarts
-  pub readonly silent_areas: List<Size>,  // of the other silent nodes
   links: JudgedLinks,
-  hops: List<Int?>,
-  backbone: Mesh,      // enough of the confirmed links to judge any one restart
-  areas: List<Size>,   // of those with no confirmed route
-  hidden: List<Size>,  // those whose route may have a link that nobody reports
+  pub readonly hops: List<Int?>,
+  pub readonly backbone: Mesh,  // enough of the confirmed links to judge any one restart
+  areas: List<Size>,            // of those with no confirmed route
+  hidden: List<Size>,           // those whose route may have a link that nobody reports
 }
-  claim @links.are_of(@roster.nodes, @roster.count)
+  claim @links.are_of(@roster.nodes, @roster.count) and @links.are_two_way()
   claim @hops.size == @roster.count
   claim @links.keep_routes_together(@hops)
   claim @backbone.is_part_of(@links.confirmed)
@@ -37,20 +35,14 @@ pub type Network {
 // For each router, the links that are surely routes, and those that only might be.
 data JudgedLinks { confirmed: Mesh, doubtful: List<List<Size>> }
 
-pub fn Network.new(rooftops: [(Text, Rooftop)], now: Moment, restarting: [Text] = []) -> Network {
+pub fn Network.new(rooftops: [(Text, Rooftop)], now: Moment) -> Network {
   proved require are_distinct(rooftops)
   claim identical(result.roster.survey, Survey { rooftops, now })
 
   roster = Roster(rooftops, now)
   links = JudgedLinks(roster.nodes, roster.count)
   hops = links.confirmed.hops(:nothing)
-  still_down = restarting.filter_map(name => roster.numbers.get(name))
-  var is_silent =
-    List.filled_by(roster.count, number => roster.nodes.get(number)?.is_silent == true)
-  for number in still_down { is_silent[number] = false }
   Network {
-    restarting: still_down,
-    silent_areas: links.areas(is_silent),
     backbone: links.confirmed.backbone(),
     areas: links.areas(hops.map(distance => distance is none)),
     hidden: links.behind_unreported(roster.nodes, hops),
@@ -191,46 +183,21 @@ pub fn Network.link_count(self, name: Str) -> Int {
   @links.confirmed.neighbors[number].size + if @roster.nodes[number].has_uplink { 2 } else { 1 }
 }
 
-// Says for each node whether it has a route during the restart, supposing that retired and
-// unregistered relays work. Nobody reports the links between those, so they count as one relay,
-// whose answer comes last.
-pub fn Network.might_keep_route(self, restart: Restart) -> List<Bool> {
-  relay = @roster.nodes.size
-  var neighbors = copy @backbone.neighbors[..relay], beside_relay = List<Size>()
-  for number, node in @roster.nodes {
-    if not node.is_silent and @roster.is_beside_outsider(node) {
-      neighbors[number].push(relay)
-      beside_relay.push(number)
-    }
-  }
-
-  // If none of its neighbors could be giving it a route, it has an uplink of its own.
-  var gateways = copy @links.confirmed.gateways
-  if not beside_relay.is_empty() and beside_relay.all(number => @hops[number] is none) {
-    gateways.push(relay)
-  }
-
-  neighbors.push(beside_relay)
-  hopeful = Mesh { gateways, neighbors }
-
-  // A retired router's number may be the one that stands for every relay here.
-  outage = if @roster.has_node(restart.router) { @outage(:restart(restart)) } else { :nothing }
-  hopeful.hops(outage).map(distance => distance is not none)
+// Names each router's area by one of its members. Two are in one area if they might be linked
+// through routers that `is_inside` accepts.
+pub fn Network.areas_within(self, is_inside: fn(Size) -> Bool) -> List<Size> {
+  @links.areas(List.filled_by(@roster.count, number => is_inside(number)))
 }
 
 // A router that acts in a change, or is cut off by it. One that's retired counts as silent.
 pub data Affected { router: Text, hops: Int?, is_cut_off: Bool, is_silent: Bool }
 
 // `affected` is in order, with the far ends first. `hours` are those that all their owners accept.
-pub data Impact {
-  affected: List<Affected>,
-  hours: List<Hour>,
-  restarting_backups: List<Text> = [],  // `backups.impact_on` finds these.
-}
+pub data Disturbance { affected: List<Affected>, hours: List<Hour> }
 
 // It has every router that acts, marks every one that may lose its route or is silent, and offers
 // only hours that all their owners accept.
-pub spec fn Impact.misses_nobody(self, survey: Survey, action: Action) -> Bool {
+pub spec fn Disturbance.misses_nobody(self, survey: Survey, action: Action) -> Bool {
   opaque
   has_actors = every name: Text {
     if acts_in(action, name) { includes(@affected, name) }
@@ -264,7 +231,8 @@ spec fn all_accept(survey: Survey, affected: [Affected], hours: [Hour]) -> Bool 
   }
 }
 
-pub fn Network.impact(self, action: Action) -> Impact {
+// Whom the action would disturb. It takes a forecast's whole Impact to say if it may go ahead.
+pub fn Network.disturbance(self, action: Action) -> Disturbance {
   claim result.misses_nobody(@roster.survey, action)
 
   actors = Set.of(action.actors())
@@ -309,7 +277,18 @@ pub fn Network.impact(self, action: Action) -> Impact {
   }
 
   affected.sort_by_int(each => -(each.hops else @roster.nodes.size))
-  Impact { affected, hours }
+  Disturbance { affected, hours }
+}
+
+// The households that would be cut off for someone else's router.
+pub fn bystanders_among(affected: [Affected], action: Action) -> List<Text> {
+  affected
+    .filter(each => each.is_cut_off and each.router != action.router())
+    .map(each => each.router)
+}
+
+pub fn Network.bystanders(self, action: Action) -> List<Text> {
+  bystanders_among(@disturbance(action).affected, action)
 }
 
 // Says for each number whether that router is cut off.
@@ -483,31 +462,4 @@ fn Network.reliances(self, stopped: [Size], outage: Outage, during: [Int?]) -> L
   }
 
   reliances
-}
-
-// The households that would be cut off for someone else's router.
-pub fn Impact.bystanders(self, action: Action) -> List<Text> {
-  @affected
-    .filter(each => each.is_cut_off and each.router != action.router())
-    .map(each => each.router)
-}
-
-// The routers that nobody could repair from afar if the action went wrong.
-pub fn Impact.at_risk(self, action: Action) -> List<Text> {
-  actors = Set.of(action.actors())
-  @affected.filter(each => each.is_cut_off and actors.has(each.router)).map(each => each.router)
-}
-
-// The affected routers that can't be counted on to get instructions. One that's checking in can,
-// whatever its route, but a link is only retuned if its ends have confirmed routes.
-pub fn Impact.unreachable(self, action: Action) -> List<Text> {
-  ends = Set.of(action.link_ends())
-  @affected
-    .filter(each => each.is_silent or (each.hops is none and ends.has(each.router)))
-    .map(each => each.router)
-}
-
-pub fn Impact.has_silent_end(self, action: Action) -> Bool {
-  ends = Set.of(action.link_ends())
-  @affected.any(each => each.is_silent and ends.has(each.router))
 }

@@ -1,8 +1,7 @@
 import random
-import ./backups
+import ./forecasts { Forecast }
 import ./rooftops { CheckIn, RouterName }
 import ./samples { monday, restart, retune }
-import ./waves { Forecast }
 
 // A router whose last check-in was `age` ago. It's a gateway if its name begins with "gate".
 fn roof(name: Str, links: [Str], age: Duration = 0s) -> (Text, Rooftop) {
@@ -20,7 +19,7 @@ fn roof(name: Str, links: [Str], age: Duration = 0s) -> (Text, Rooftop) {
 }
 
 fn bystanders_of(action: Action, rooftops: [(Text, Rooftop)]) -> Text {
-  Network(rooftops, monday).impact(action).bystanders(action).join(" ")
+  Network(rooftops, monday).bystanders(action).join(" ")
 }
 
 test "everyone down a chain depends on a relay, and the far end comes first" {
@@ -100,7 +99,7 @@ test "strangers and retired routers aren't listed, and a link to oneself is harm
   gone.1.is_retired = true
   rooftops = [roof("gate", ["gate", "stranger", "gone"]), gone]
   expect bystanders_of(restart("gate"), rooftops) == ""
-  expect Network(rooftops, monday).impact(restart("gone")).affected
+  expect Network(rooftops, monday).disturbance(restart("gone")).affected
     == [Affected { router: "gone", hops: none, is_cut_off: true, is_silent: true }]
 }
 
@@ -109,8 +108,8 @@ test "the hours are those that every affected owner accepts" {
   rooftops[0].1.hours = [12]
   rooftops[1].1.hours = [4, 2, 3]
   rooftops[2].1.hours = [3, 4, 5]
-  expect Network(rooftops, monday).impact(restart("a")).hours == [3, 4]
-  expect Network(rooftops, monday).impact(retune("a", ["gate"])).hours.is_empty()
+  expect Network(rooftops, monday).disturbance(restart("a")).hours == [3, 4]
+  expect Network(rooftops, monday).disturbance(retune("a", ["gate"])).hours.is_empty()
 }
 
 const names = ["gate-1", "gate-2", "a", "b", "c", "d", "e"]
@@ -153,7 +152,7 @@ test "the routers that are cut off are those that a plain model finds" (
 
   (action, after) = disturb(links, target, peer)
   before = online([0, 1], links)
-  affected = Network(rooftops, monday).impact(action).affected
+  affected = Network(rooftops, monday).disturbance(action).affected
   listed = Set.of(affected.filter(each => each.is_cut_off).map(each => each.router))
   lost = Set.of(before.difference(after).map(number => "{names[number]}"))
   if before.has(target) and before.has(peer) {
@@ -296,7 +295,7 @@ fn Sketch.cut_off(self, actors: [Str], during: Map<Text, Int>) -> List<Str> {
 }
 
 // For a retune of the links to `peers`, or a restart if there are none. It isn't put in order.
-fn Sketch.impact(self, router: Str, peers: [Str]) -> Impact {
+fn Sketch.disturbance(self, router: Str, peers: [Str]) -> Disturbance {
   before = @distances(_ => false, (_, _) => false)
   during = @distances(
     name => peers.is_empty() and name == router,
@@ -306,7 +305,7 @@ fn Sketch.impact(self, router: Str, peers: [Str]) -> Impact {
   actors = names.filter(name => name == router or peers.has(name))
   cut_off = @cut_off(actors, during)
   listed = names.filter(name => actors.has(name) or (cut_off.has(name) and @is_in_service(name)))
-  Impact {
+  Disturbance {
     affected: listed.map(name => {
       Affected {
         router: name,
@@ -329,8 +328,10 @@ test "the whole impact is a plain model's, whatever is in doubt" (seed: u32) {
     peers = List.filled_by(rng.below(4), _ => names[rng.below(7)]).filter(peer => peer != router)
     action = if peers.is_empty() { restart(router) } else { retune(router, peers) }
 
-    (found, expected) =
-      (Network(sketch.rooftops(), monday).impact(action), sketch.impact(router, peers))
+    (found, expected) = (
+      Forecast(Network(sketch.rooftops(), monday), []).impact(action),
+      sketch.disturbance(router, peers),
+    )
     expect found.affected.sorted_by(each => each.router[..])
       == expected.affected.sorted_by(each => each.router[..])
     expect found.affected.map(each => each.hops else names.size).reversed().is_sorted()
@@ -362,8 +363,8 @@ test "no report that only one end makes takes anyone off a list" (seed: u32) {
     for router in names {
       for peer in names {
         action = if peer == router { restart(router) } else { retune(router, [peer]) }
-        listed = Set.of(current.impact(action).bystanders(action))
-        expect listed.has_all(Set.of(without.impact(action).bystanders(action)))
+        listed = Set.of(current.bystanders(action))
+        expect listed.has_all(Set.of(without.bystanders(action)))
       }
     }
   }
@@ -409,7 +410,7 @@ test "whoever is checking in and really loses their route is listed" (seed: u32)
     current = Network(sketch.rooftops(), monday)
     for (a, b) in links {
       for (action, after) in [disturb(links, a, a), disturb(links, a, b)] {
-        listed = current.impact(action).affected.filter(each => each.is_cut_off)
+        listed = current.disturbance(action).affected.filter(each => each.is_cut_off)
         for loser in before.difference(after) {
           expect not sketch.is_fresh(names[loser])
             or listed.any(each => each.router == names[loser])
@@ -421,7 +422,7 @@ test "whoever is checking in and really loses their route is listed" (seed: u32)
 
 // The tests of waves.stet are here, since they need the same models.
 fn can_share_time(routers: [Str], rooftops: [(Text, Rooftop)]) -> Bool {
-  var forecast = Forecast(Network(rooftops, monday))
+  var forecast = Forecast(Network(rooftops, monday), [])
   forecast.can_share_time(routers.map(router => RouterName(router)))
 }
 
@@ -465,7 +466,7 @@ fn draw_wave(edit rng: random.Rng) -> List<Number> {
 
 // The ticket's three conditions, word for word.
 fn Sketch.allows_wave(self, wave: [Str]) -> Bool {
-  alone = wave.map(router => @impact(router, []).affected.map(each => each.router))
+  alone = wave.map(router => @disturbance(router, []).affected.map(each => each.router))
   together = @cut_off(wave, @distances(name => wave.has(name), (_, _) => false))
   not wave.any(near => wave.any(far => near != far and @reports(near, far)))
     and names.all(name => alone.count(affected => affected.has(name)) <= 1)
@@ -499,7 +500,7 @@ test "a wave really cuts off only those whom one of it would cut off alone" (see
 
     // A restart isn't released while a router that it affects is silent.
     can_be_told = wave.all(number => {
-      sketch.impact(names[number], []).affected.all(each => not each.is_silent)
+      sketch.disturbance(names[number], []).affected.all(each => not each.is_silent)
     })
 
     if not can_be_told or not can_share_time(wave.map(number => names[number]), sketch.rooftops()) {
@@ -525,12 +526,11 @@ test "a wave really cuts off only those whom one of it would cut off alone" (see
 fn backups_for_west(silent: [(Str, List<Str>)]) -> Text {
   rooftops = [roof("gate", ["west"]), roof("west", ["gate", "farm"]), roof("farm", ["west"])]
     + silent.map(((name, links)) => roof(name, links, 1h))
-  current = Network(
-    rooftops,
-    monday,
+  current = Forecast(
+    Network(rooftops, monday),
     silent.map(((name, _)) => "{name}").filter(name => not name.starts_with("off")),
   )
-  backups.impact_on(current, restart("west")).restarting_backups.join(" ")
+  current.impact(restart("west")).restarting_backups.join(" ")
 }
 
 test "a restart waits for each restarting router on a backup route, and for no dead end" {
@@ -549,7 +549,7 @@ test "a backup route may come in by one of a router's strangers, and go on by an
     roof("farm", ["west", "ghost-2"]),
     roof("a", strangers.map(name => name[..]), 1h),
   ]
-  awaited = backups.impact_on(Network(rooftops, monday, ["a"]), restart("west")).restarting_backups
+  awaited = Forecast(Network(rooftops, monday), ["a"]).impact(restart("west")).restarting_backups
   expect awaited.has("a") == (strangers.size > 1)
 }
 
@@ -573,10 +573,10 @@ test "more strangers that only one router reports change no impact" (seed: u32) 
     }
 
     restarting = few.filter(((_, rooftop)) => rooftop.is_missing(monday)).map(((name, _)) => name)
-    (plain, crowded) = (Network(few, monday, restarting), Network(many, monday, restarting))
+    plain = Forecast(Network(few, monday), restarting)
+    crowded = Forecast(Network(many, monday), restarting)
     for router in names {
-      expect backups.impact_on(crowded, restart(router))
-        == backups.impact_on(plain, restart(router))
+      expect crowded.impact(restart(router)) == plain.impact(restart(router))
     }
   }
 }

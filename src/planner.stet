@@ -3,18 +3,17 @@ import server/jobs
 import server/saved_state { Tx }
 import ./access
 import ./acknowledgments
-import ./backups
 import ./changes { Change }
+import ./forecasts { Forecast }
+import ./impacts { Impact }
 import ./instructions { Instruction }
 import ./losses
-import ./network { Impact }
 import ./reality { acts_in }
 import ./regrouping
 import ./slots
 import ./state { database, State }
 import ./timetable { is_still_to_come, time_of }
 import ./wave_planner { has_harmless_wave, is_wave_safe }
-import ./waves { Forecast }
 
 pub fn run() {
   jobs.when_due(
@@ -52,12 +51,11 @@ spec fn are_in_one_rollout(state: State, id: Text, other: Text) -> Bool {
 pub fn review_alone(edit state: State, tx: Tx, id: Str) -> Impact {
   claim is_safe(state, id, tx.now)
 
-  var forecast = Forecast(state.network(tx.now))
+  var forecast = state.forecast(tx.now)
   review(edit state, tx, id, edit forecast)
 }
 
-// Returns the impact that it went by. Reading the network is most of the work, so reviews that are
-// made together share a forecast.
+// Returns the impact that it went by.
 pub fn review(edit state: State, tx: Tx, id: Str, edit forecast: Forecast) -> Impact {
   claim identical(forecast.network, old forecast.network)
   claim if identical(forecast.network.roster.survey, (old state).survey(tx.now)) {
@@ -81,7 +79,7 @@ pub fn review(edit state: State, tx: Tx, id: Str, edit forecast: Forecast) -> Im
   access.recheck_roles(tx, edit change)
   acknowledgments.recheck_fallback(state, edit change, tx.now)
 
-  impact = backups.impact_on(forecast.network, change.proposal.action)
+  impact = forecast.impact(change.proposal.action)
   var terms = state.terms_of(change)
   terms.is_held = wave_planner.is_held(state, change, edit forecast, tx.now)
   taken = wave_planner.times_to_avoid(state, id, change, impact, terms, edit forecast, tx.now)
@@ -126,7 +124,7 @@ fn review_imminent(edit state: State, tx: Tx, router: Str) {
   if not timetable.acts_soon(state, router, tx.now) { return }
 
   // They're all reviewed, so that those that have missed their time get new ones in order.
-  var forecast = Forecast(state.network(tx.now))
+  var forecast = state.forecast(tx.now)
   ids = wave_planner.farthest_first(state, forecast.network, timetable.imminent(state, tx.now))
   for done, id in ids {
     invariant every later in ids { is_still_to_come(state, later, tx.now) }

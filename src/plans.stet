@@ -1,6 +1,6 @@
 // One attempt at a change: its switching time, and the order in which routers are prepared for it.
 import ./actions { Action }
-import ./network { Impact }
+import ./impacts { Impact }
 import ./slots { Hours, Slot }
 
 pub data Step { router: Text, hops: Int, is_acknowledged: Bool = false }

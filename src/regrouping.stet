@@ -1,8 +1,8 @@
 // An outage can spread a rollout's restarts out, since they get their times on fewer links than
 // usual. So the service remembers the fewest links that they've been planned on. Once there are
 // more, the restarts are planned again as if they were newly ready.
-import ./backups
 import ./changes { Change }
+import ./forecasts { Forecast }
 import ./link_counts { LinkCounts }
 import ./network { Network }
 import ./slots { Slot }
@@ -34,21 +34,17 @@ pub fn free_times(
   edit state: State,
   rollout: Str,
   restarts: [Text],
-  network: Network,
+  forecast: Forecast,
   now: Moment,
 ) -> List<(Text, Change)> {
   claim state.only_moves_changes_on(old state)
   claim every freed in result { (old state).changes.row(freed.0) == freed.1 }
 
-  if not have_links_returned(state, rollout, network) { return [] }
-  state.planned_on.put(rollout, LinkCounts(network))
+  if not have_links_returned(state, rollout, forecast.network) { return [] }
+  state.planned_on.put(rollout, LinkCounts(forecast.network))
 
   movable = restarts.map(id => (id, state.change(id))).filter(((_, change)) => {
-    change.is_movable(
-      backups.impact_on(network, change.proposal.action),
-      now,
-      state.terms_of(change),
-    )
+    change.is_movable(forecast.impact(change.proposal.action), now, state.terms_of(change))
   })
 
   for (id, _) in movable {

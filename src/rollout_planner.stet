@@ -2,12 +2,12 @@
 import server/jobs
 import server/saved_state { Tx }
 import ./access
+import ./forecasts { Forecast }
 import ./losses
 import ./planner
 import ./regrouping
 import ./state { database, review_interval, State }
 import ./wave_planner
-import ./waves { Forecast }
 
 pub fn run() {
   jobs.when_due(
@@ -22,7 +22,7 @@ pub fn review(edit state: State, tx: Tx, id: Str) {
 
   losses.look(edit state, tx)
 
-  var forecast = Forecast(state.network(tx.now))
+  var forecast = state.forecast(tx.now)
   restarts = wave_planner.farthest_first(state, forecast.network, state.open_restarts(id))
   for restart in restarts { _ = planner.review(edit state, tx, restart, edit forecast) }
   regroup(edit state, tx, id, restarts, edit forecast)
@@ -37,7 +37,7 @@ pub fn review(edit state: State, tx: Tx, id: Str) {
 fn regroup(edit state: State, tx: Tx, id: Str, restarts: [Text], edit forecast: Forecast) {
   claim state.only_moves_changes_on(old state)
 
-  freed = regrouping.free_times(edit state, id, restarts, forecast.network, tx.now)
+  freed = regrouping.free_times(edit state, id, restarts, forecast, tx.now)
   for (restart, was) in take freed {
     _ = planner.review(edit state, tx, restart, edit forecast)
     regrouping.restore_if_unmoved(edit state, restart, was)

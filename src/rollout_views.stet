@@ -47,7 +47,7 @@ pub fn bystanders(state: State, id: Str, now: Moment) -> List<Text> {
   var listed = Set<Text>()
   for restart in state.pending_restarts(id) {
     action = Action.restart(Restart { router: state.router_of(restart) })
-    listed.extend(network.impact(action).bystanders(action))
+    listed.extend(network.bystanders(action))
   }
 
   listed.keys().sorted()

@@ -1,6 +1,7 @@
 // Values that several modules' tests use.
 import ./actions { Action, Radio, Restart, Retune }
-import ./network { Affected, Impact }
+import ./impacts { Impact }
+import ./network { Affected }
 import ./slots
 import ./rooftops
 
@@ -23,5 +24,5 @@ pub fn fork() -> Impact {
     Affected { router, hops, is_cut_off: true, is_silent: false }
   })
 
-  Impact { affected, hours: slots.any_hour }
+  Impact { affected, hours: slots.any_hour, restarting_backups: [] }
 }

@@ -5,8 +5,10 @@ import ./access { Role }
 import ./actions { Action }
 import ./backups
 import ./changes { Change, SharedList, Terms }
+import ./forecasts { Forecast }
+import ./impacts { Impact }
 import ./link_counts { LinkCounts }
-import ./network { Impact, Network }
+import ./network { Network }
 import ./rollouts { Rollout }
 import ./rooftops { Rooftop, RouterName }
 import ./survey { Survey }
@@ -159,14 +161,20 @@ pub spec fn State.survey(self, now: Moment) -> Survey {
 pub fn State.network(self, now: Moment) -> Network {
   claim identical(result.roster.survey, @survey(now))
 
+  Network(@rooftops.all().to_list(), now)
+}
+
+pub fn State.forecast(self, now: Moment) -> Forecast {
+  claim identical(result.network.roster.survey, @survey(now))
+
   rows = @rooftops.all().to_list()
-  Network(rows, now, backups.restarting(self, rows, now))
+  Forecast(Network(rows, now), backups.restarting(self, rows, now))
 }
 
 pub fn State.impact(self, action: Action, now: Moment) -> Impact {
   claim result.misses_nobody(@survey(now), action)
 
-  backups.impact_on(@network(now), action)
+  @forecast(now).impact(action)
 }
 
 // No change is added or removed, or gets another proposal, rollout or approval.

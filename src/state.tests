@@ -1,7 +1,7 @@
 // These tests break each rule in `State.rules` on purpose. The routes never do, so nothing else
 // would notice if a rule were weakened or removed.
 import ./changes { Approval, Proposal }
-import ./network { Impact }
+import ./impacts { Impact }
 import ./rollouts { Rollout }
 import ./samples { fork, monday, restart }
 

@@ -3,15 +3,16 @@
 part proofs/wave_planner
 
 import ./changes { Change, Terms }
+import ./forecasts { Forecast }
+import ./impacts { Impact }
 import ./losses
-import ./network { Impact, Network }
+import ./network { Network }
 import ./reality { are_harmless_together }
 import ./rooftops { RouterName }
 import ./slots
 import ./state { State }
 import ./survey { Survey }
 import ./timetable { time_of }
-import ./waves { Forecast }
 
 // The other changes' times, apart from that of the first wave that this change could join.
 pub fn times_to_avoid(

@@ -26,35 +26,35 @@ fn Footprint.new(network: Network, router: RouterName) -> Footprint {
   footprint
 }
 
-// A network, and what has been worked out about it so far. Planning a rollout asks about each
+// What has been worked out about one network's waves so far. Planning a rollout asks about each
 // router hundreds of times.
-pub type Forecast {
-  pub readonly network: Network,
+pub type WaveJudge {
   footprints: Map<Text, Footprint> = Map(),
   // for each wave that has refused a router
   only_backups: Map<List<RouterName>, List<Bool>> = Map(),
 }
 
-pub fn Forecast.new(take network: Network) -> Forecast { Forecast { network } }
+pub fn WaveJudge.new() -> WaveJudge { WaveJudge {} }
 
-pub fn Forecast.can_share_time(edit self, routers: [RouterName]) -> Bool {
-  claim identical(@network, old @network)
-  claim if result { are_harmless_together(@network.roster.survey, routers) }
+pub fn WaveJudge.can_share_time(edit self, network: Network, routers: [RouterName]) -> Bool {
+  claim if result { are_harmless_together(network.roster.survey, routers) }
 
   if routers.size <= 1 { return true }
-  if are_any_linked(@network, routers) { return false }
+  if are_any_linked(network, routers) { return false }
   for router in routers {
-    if not @footprints.has(router) { @footprints[router] = Footprint(@network, router) }
+    if not @footprints.has(router) { @footprints[router] = Footprint(network, router) }
   }
 
-  if @is_any_affected_twice(routers) or @might_be_backups_by_outsiders(routers) { return false }
+  if @is_any_affected_twice(network, routers) or @might_be_backups_by_outsiders(routers) {
+    return false
+  }
 
   // `are_independent` searches the whole network, and on a ring every router is tried with every
   // wave. So once a wave has refused one, a single search finds the others that it will refuse.
   (wave, last) = (copy routers[..routers.size - 1], routers[routers.size - 1])
-  if @is_known_backup(last, wave) { return false }
-  if @network.are_independent(routers) { return true }
-  if not @only_backups.has(wave) { @only_backups[wave] = @network.only_backups_of(wave) }
+  if @is_known_backup(network, last, wave) { return false }
+  if network.are_independent(routers) { return true }
+  if not @only_backups.has(wave) { @only_backups[wave] = network.only_backups_of(wave) }
   false
 }
 
@@ -66,8 +66,8 @@ fn are_any_linked(network: Network, routers: [RouterName]) -> Bool {
   })
 }
 
-fn Forecast.is_any_affected_twice(self, routers: [RouterName]) -> Bool {
-  var is_affected = List.filled(@network.roster.nodes.size, false)
+fn WaveJudge.is_any_affected_twice(self, network: Network, routers: [RouterName]) -> Bool {
+  var is_affected = List.filled(network.roster.nodes.size, false)
   for router in routers {
     for number in @footprints[router].affected {
       if is_affected[number] { return true }
@@ -78,15 +78,15 @@ fn Forecast.is_any_affected_twice(self, routers: [RouterName]) -> Bool {
   false
 }
 
-fn Forecast.is_known_backup(self, router: Str, wave: [RouterName]) -> Bool {
+fn WaveJudge.is_known_backup(self, network: Network, router: Str, wave: [RouterName]) -> Bool {
   @only_backups.get(wave) is some(backups)
-    and @network.roster.numbers.get(router) is some(number)
+    and network.roster.numbers.get(router) is some(number)
     and backups.get(number) == true
 }
 
 // Nobody reports the links between outsiders, so a household that one of the routers cuts off might
 // have a route by them through another.
-fn Forecast.might_be_backups_by_outsiders(self, routers: [RouterName]) -> Bool {
+fn WaveJudge.might_be_backups_by_outsiders(self, routers: [RouterName]) -> Bool {
   routers.any(router => @footprints[router].has_bystander_beside_outsider)
     and routers.count(router => @footprints[router].is_beside_outsider) > 1
 }

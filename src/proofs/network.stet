@@ -1,4 +1,4 @@
-// Why `Network.impact` misses nobody.
+// Why `Network.disturbance` misses nobody.
 part of network
 
 spec fn is_heard_at(nodes: [Node], number: Int) -> Bool {
