@@ -5,9 +5,9 @@ import server/http { Created, Reply, Request, Response, SignedIn }
 import server/verbs { Verbs }
 import ./access { Coordinator, Role, Volunteer }
 import ./actions { Action }
+import ./change_requests { Consent, check_actors, incomplete_list, too_late }
 import ./change_views { Details, Summary }
 import ./changes { Approval, Change, Proposal }
-import ./impact_routes
 import ./network { Network }
 import ./pages { PageQuery }
 import ./planner
@@ -36,7 +36,7 @@ data NewChange is Json { action: Action, reason: Label }
 
 fn propose(by: Volunteer, request: Request, new: NewChange) -> Response {
   database.write(request, by.caller, (state, tx) => {
-    impact_routes.check_actors(state, new.action)
+    check_actors(state, new.action)
     id = tx.new_id()
     proposal = Proposal {
       action: new.action,
@@ -132,16 +132,6 @@ fn visible_details(state: State, caller: SignedIn<Text>, id: Str, now: Moment) -
   details
 }
 
-// The coordinator sends back the list that they read, so they can't approve one that has since
-// grown.
-pub data Consent is Json { households: List<Text> }
-
-pub fn Consent.known_households(self, state: State) -> Set<Text> {
-  are_known = @households.all(name => state.rooftops.has(name))
-  error.check(are_known, "a router is unknown", code: "unknown_router")
-  Set.of(@households)
-}
-
 fn approve(by: Coordinator, request: Request, id: Str, consent: Consent) -> Response {
   database.write(request, by, (state, tx) => {
     access.permit_coordinator(tx)
@@ -168,12 +158,4 @@ fn cancel(by: Volunteer, request: Request, id: Str) -> Response {
     state.changes.put(id, change)
     http.json_of(200, Summary(id, change))
   })
-}
-
-pub fn incomplete_list() -> error.Error {
-  error.conflict("it leaves out a household that would be cut off", code: "incomplete_list")
-}
-
-pub fn too_late() -> error.Error {
-  error.conflict("the change is past that stage", code: "too_late")
 }

@@ -2,7 +2,7 @@
 import format
 import json { Json }
 import ./changes { Change, Proposal, Report }
-import ./impact_routes { ImpactView }
+import ./impact_views { ImpactView }
 import ./impacts { Impact }
 import ./plans { Step }
 import ./state { State }

@@ -5,9 +5,8 @@ import server/http { Created, Reply, Request, Response }
 import server/verbs { Verbs }
 import ./access { Coordinator, Volunteer }
 import ./actions { Action, Restart }
-import ./change_routes { Consent, incomplete_list, too_late }
+import ./change_requests { Consent, check_actors, incomplete_list, too_late }
 import ./changes { Change, Proposal, SharedList }
-import ./impact_routes
 import ./pages { PageQuery }
 import ./rollout_planner
 import ./rollout_views { Details, Summary }
@@ -38,7 +37,7 @@ fn propose(by: Volunteer, request: Request, new: NewRollout) -> Response {
   NewRollout { reason, routers, wave_size } = new
   restarts = routers.map(router => Action.restart(Restart { router }))
   database.write(request, by.caller, (state, tx) => {
-    for action in restarts { impact_routes.check_actors(state, action) }
+    for action in restarts { check_actors(state, action) }
     if not state.open_rollouts().is_empty() {
       fail error.conflict("another rollout is running or halted", code: "rollout_open")
     }

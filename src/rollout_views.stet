@@ -3,7 +3,7 @@ import format
 import json { Json }
 import ./actions { Action, Restart }
 import ./change_views
-import ./impact_routes { Household }
+import ./impact_views { Household }
 import ./rollouts { Status }
 import ./state { State }
 
@@ -35,7 +35,7 @@ pub fn Details.new(state: State, id: Str, now: Moment) -> Details {
   changes.sort_by(change => change.proposal.action.router())
   Details {
     summary: format.Flat { value: Summary(state, id) },
-    other_households: impact_routes.households(state, bystanders(state, id, now)),
+    other_households: impact_views.households(state, bystanders(state, id, now)),
     halted_by: if state.rollout_status(id) is :halted { state.rollout(id).halted_by } else { [] },
     changes,
   }
