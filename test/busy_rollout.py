@@ -1,12 +1,9 @@
 #!/usr/bin/env python3
 """Proposes and approves a rollout of 500 on 5,000 routers of 200 links each, while all but the last
 check in once a minute. Every call has to work at the first try, on each shape that's named.
-
-With --halt, three routers of the first wave don't come back, and the rollout is resumed. That takes
-up to 40 minutes.
 """
+import argparse
 import os
-import random
 import sys
 import threading
 import time
@@ -14,69 +11,9 @@ from concurrent.futures import ThreadPoolExecutor
 from contextlib import contextmanager
 
 sys.dont_write_bytecode = True
-from largest import NAMES, ROUTERS, call, check_in, for_every_router, register, server
-from largest_rollout import chain, named, obey, tree, within
-
-ROLLED_OUT = range(5, ROUTERS, 10)
-
-
-def band(number):
-    return named([*range(number - 100, number), *range(number + 1, number + 101)])
-
-
-def own_strangers(number, known):
-    return known + [f"{number:031}-{other:031}" for other in range(200 - len(known))]
-
-
-def chain_among_strangers(number):
-    return own_strangers(number, chain(number))
-
-
-def tree_among_strangers(number):
-    return own_strangers(number, tree(number))
-
-
-def tree_among_shared_strangers(number):
-    return tree(number) + [f"stranger-{number + other}" for other in range(195)]
-
-
-def chain_among_paired_strangers(number):
-    """Half a million, each reported by two routers that have no other in common."""
-    ends = [(number - side * step) % ROUTERS for step in range(1, 100) for side in (0, 1)]
-    return chain(number) + [f"stranger-{end}-{at // 2}" for at, end in enumerate(ends)]
-
-
-def band_without_route(number):
-    return band(number) if number else []
-
-
-def one_sided(number):
-    return named(range(number + 1, number + 201))
-
-
-def band_behind_chain(number):
-    """The first 500 are the routers that restart, and each cuts the whole band off."""
-    rank = RANKS[number]
-    near = [rank - 1, rank + 1] + ([*range(rank - 99, rank + 100)] if rank >= 500 else [])
-    return named({ORDER[other] for other in near if 0 <= other < ROUTERS and other != rank})
-
-
-def three_chains_and_band(number):
-    """Any three restarts on different chains cut the band off, which no pair of them shows."""
-    rank = RANKS[number]
-    if rank == 0:
-        return named(ORDER[1:4])
-    near = [max(rank - 3, 0), rank + 3] + ([*range(rank - 99, rank + 100)] if rank > 500 else [])
-    return named({ORDER[other] for other in near if 0 <= other < ROUTERS and other != rank})
-
-
-def scattered(number):
-    return named([(number + side * step) % ROUTERS for step in STEPS for side in (1, -1)])
-
-
-ORDER = [0, *ROLLED_OUT] + [number for number in range(1, ROUTERS) if number not in ROLLED_OUT]
-RANKS = {number: rank for rank, number in enumerate(ORDER)}
-STEPS = random.Random(1).sample(range(1, ROUTERS // 2), 100)
+import shapes
+from harness import call, check_in, for_every_router, obey, register, server, within
+from shapes import NAMES, ROLLED_OUT, ROUTERS, named
 
 
 @contextmanager
@@ -112,7 +49,7 @@ def checking_in(keys, shape, doomed):
     print(f"  the slowest of {len(waits)} check-ins: {max(waits):.2f} s")
 
 
-def roll_out(shape):
+def roll_out(shape, halts):
     def ask(what, *request):
         time.sleep(1)
         return within(10, what, lambda: call(token, *request))
@@ -131,7 +68,7 @@ def roll_out(shape):
             times = [change["switch_at"] for change in approved["changes"]]
             print(f"    {sum(map(bool, times))} restarts in {len(set(filter(None, times)))} waves")
 
-            if "--halt" in sys.argv:
+            if halts:
                 first = [number for number, at in zip(ROLLED_OUT, times) if at == min(filter(None, times))]
                 doomed.update(first[:3])
                 for _ in range(80):
@@ -142,7 +79,18 @@ def roll_out(shape):
                 assert ask("resume", "POST", f"{path}/resume")["status"] == "running"
 
 
-for name in [each for each in sys.argv[1:] if each != "--halt"] or ["band", "chain_among_strangers"]:
-    print(name)
-    os.environ["DATA"] = name
-    roll_out(globals()[name])
+if __name__ == "__main__":
+    parser = argparse.ArgumentParser(description=__doc__)
+    parser.add_argument(
+        "shapes", nargs="*", default=["band", "chain_among_own_strangers"], help="from shapes.py"
+    )
+    parser.add_argument(
+        "--halt",
+        action="store_true",
+        help="lose three routers of the first wave and resume, which takes up to 40 minutes",
+    )
+    options = parser.parse_args()
+    for name in options.shapes:
+        print(name)
+        os.environ["DATA"] = name
+        roll_out(getattr(shapes, name), options.halt)
