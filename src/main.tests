@@ -3,10 +3,10 @@ import json
 import time
 import server/access_test { Customer }
 import server/request_search
-import server/scenarios { TestClient, checkpoint, move_clock, wait }
+import server/scenarios { TestClient, move_clock, wait }
 import ./scenes/village {
-  acknowledgment, device, log_in, proposal, register, restart, retune, rollout_of, set_role,
-  sign_up, with_server,
+  acknowledgment, device, log_in, now, proposal, register, restart, retune, rollout_of, set_role,
+  sign_up, time_at, with_server,
 }
 
 const status = `{"links":[],"has_uplink":true}`
@@ -28,8 +28,8 @@ fn release_restart(roof: TestClient) -> Moment {
   id = asked.text_at("instructions.0.change")
   _ = roof.post("/device/changes/{id}/acknowledge", acknowledgment(asked, 0))
 
-  switch_at = time.parse(asked.text_at("instructions.0.switch_at")) else panic("it's a time")
-  move_clock(switch_at - 4m - Moment.from_ms(checkpoint().at))
+  switch_at = time_at(asked, "instructions.0.switch_at")
+  move_clock(switch_at - 4m - now())
   _ = roof.post("/device/check-in", status)
   switch_at
 }

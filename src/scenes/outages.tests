@@ -1,5 +1,4 @@
 // What a passing outage does to a rollout's waves.
-import json
 import random
 import time
 import server/scenarios { kill, start, wait }
@@ -7,18 +6,6 @@ import ../samples { monday }
 import ./rehearsal { Job, Rehearsal }
 import ./valley { Valley }
 import ./village { Village, now, restart, routers_at, star, with_links_at_five_past }
-
-// The routers that have each time, soonest first.
-fn Village.waves(self, rollout: Str) -> List<(Moment, List<Text>)> {
-  var waves = Map<Moment, List<Text>>()
-  shown = json.parse(@watch(rollout).body)
-  for change in shown.at("changes").items() {
-    switch_at = time.parse(change.at("switch_at").text()) else panic("it's a time")
-    waves.get_or_insert(switch_at, []).push(change.at("proposal").at("action").at("router").text())
-  }
-
-  waves.keys().sorted().map(switch_at => (switch_at, waves[switch_at]))
-}
 
 fn sizes(waves: [(Moment, List<Text>)]) -> List<Int> { waves.map(wave => Int(wave.1.size)) }
 

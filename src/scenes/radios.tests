@@ -3,8 +3,8 @@
 import json
 import random
 import time
-import server/scenarios { Reply, checkpoint, wait }
-import ./village { Village, with_village }
+import server/scenarios { wait }
+import ./village { Village, now, time_at, with_village }
 
 data GoAhead { id: Text, switch_at: Moment, fall_back_at: Moment, settings: Int, fallback: Int }
 
@@ -16,12 +16,6 @@ data Radio {
 }
 
 data Antenna { town: Village, peers: List<Text>, radios: Map<Text, Radio> }
-
-fn now() -> Moment { Moment.from_ms(checkpoint().at) }
-
-fn time_at(reply: Reply, path: Str) -> Moment {
-  time.parse(reply.text_at(path)) else panic("it's a time")
-}
 
 fn Antenna.new(take town: Village, take peers: List<Text>) -> Antenna {
   Antenna { radios: Map.of(town.devices.keys(), name => (name, Radio {})), town, peers }

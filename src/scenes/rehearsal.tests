@@ -6,7 +6,7 @@ import random
 import time
 import server/scenarios { wait }
 import ./valley { Valley }
-import ./village { Village, now, restart, retune, routers_at, with_links, with_village }
+import ./village { Village, now, restart, retune, routers_at, time_at, with_links, with_village }
 
 // A restart of `router`, or a retune of its link to `peer`.
 pub data Job {
@@ -100,7 +100,7 @@ fn Rehearsal.check_in(edit self, name: Str) {
   for at in 0..reply.int_at("instructions.size") {
     id = reply.text_at("instructions.{at}.change")
     order = reply.text_at("instructions.{at}.order")
-    switch_at = time.parse(reply.text_at("instructions.{at}.switch_at")) else panic("it's a time")
+    switch_at = time_at(reply, "instructions.{at}.switch_at")
     expect reply.json_at("instructions.{at}.action") == @jobs[id].action()
     if order == "go" {
       expect not @go_aheads.has(name)
@@ -204,7 +204,7 @@ fn Rehearsal.is_settled(self, id: Str) -> Bool {
   if @made.has(id) { return true }
   shown = @town.show(id)
   if not ["recalled", "unconfirmed"].has(shown.text_at("status")) { return false }
-  switch_at = time.parse(shown.text_at("switch_at")) else panic("it's a time")
+  switch_at = time_at(shown, "switch_at")
   heard = @check_ins.filter(((_, at)) => switch_at <= at < switch_at + 10m).map(((name, _)) => name)
   now() >= switch_at + 10m and @jobs[id].actors().any(actor => not heard.has(actor))
 }

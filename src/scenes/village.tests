@@ -106,10 +106,38 @@ pub fn with_links(links: [(Str, Str)], scene: fn(edit Village)) {
   })
 }
 
+// These links, at 10:05 exactly.
+pub fn with_links_at_five_past(links: [(Str, Str)], scene: fn(edit Village)) {
+  with_links(links, town => {
+    _ = town.run_until(10, 5)
+    scene(edit town)
+  })
+}
+
+pub fn from_tower(routers: [Str]) -> List<(Str, Str)> { routers.map(router => ("tower", router)) }
+
+pub const star: List<(Str, Str)> = [
+  ("tower", "a"),
+  ("tower", "b"),
+  ("tower", "c"),
+  ("tower", "d"),
+  ("tower", "e"),
+  ("tower", "f"),
+]
+
+pub fn now() -> Moment { Moment.from_ms(checkpoint().at) }
+
 // A time by the clock in Catalonia, as the service writes it. A scene begins just after 10:00.
 pub fn today_at(hour: Int, minute: Int) -> Text {
   "2027-03-01T{(hour - 1).zero_pad(2)}:{minute.zero_pad(2)}:00.000Z"
 }
+
+// Such as "10:15", by the clock in Catalonia.
+fn clock_time(moment: Moment) -> Text { time.format(moment + 1h)[11..16] }
+
+fn parse_time(written: Str) -> Moment { time.parse(written) else panic("it's a time") }
+
+pub fn time_at(reply: Reply, path: Str) -> Moment { parse_time(reply.text_at(path)) }
 
 pub fn Village.add_router(edit self, name: Str, owner: Str, neighbors: [Str]) {
   @devices[name] = device(register(@vera, name, owner, is_gateway: name == "tower"))
@@ -199,20 +227,48 @@ pub fn Village.report(self, name: Str, id: Str, outcome: Str, switch_at: Str) ->
   @router(name).post("/device/changes/{id}/report", body.finish())
 }
 
-// After each minute, every router that's on checks in, and acknowledges what it's asked to.
-pub fn Village.pass_minutes(self, count: Int, answering: Bool = true) {
-  for _ in 0..count {
-    wait(1m)
-    for name, _ in @devices {
-      if @switched_off.has(name) { continue }
-      reply = @check_in(name)
-      for at, order in orders_in(reply) {
-        if answering and order == "acknowledge" {
-          expect @acknowledge(name, reply, at).status() == 204
-        }
+// Every router that's on checks in. It acknowledges what it's asked to if it `acknowledges`, and
+// reports the `outcome` if there is one. Returns the go-aheads, such as "a 10:15".
+fn Village.check_all_in(self, acknowledges: Bool, outcome: Str?) -> List<Text> {
+  var go_aheads = List<Text>()
+  for name, _ in @devices {
+    if @switched_off.has(name) { continue }
+    reply = @check_in(name)
+    for at, order in orders_in(reply) {
+      id = reply.text_at("instructions.{at}.change")
+      switch_at = time_at(reply, "instructions.{at}.switch_at")
+      if order == "acknowledge" and acknowledges {
+        expect @acknowledge(name, reply, at).status() == 204
+      }
+
+      if order == "go" { go_aheads.push("{name} {clock_time(switch_at)}") }
+      if order == "report" and outcome is some(known) {
+        expect @report(name, id, known, time.format(switch_at)).status() == 204
       }
     }
   }
+
+  go_aheads
+}
+
+// The routers check in after each minute, and report nothing.
+pub fn Village.pass_minutes(self, count: Int, answering: Bool = true) {
+  for _ in 0..count {
+    wait(1m)
+    _ = @check_all_in(acknowledges: answering, outcome: none)
+  }
+}
+
+// The routers check in on each minute up to that time, and report this outcome. Returns the
+// go-aheads that were given, such as "a 10:15, b 10:30".
+pub fn Village.run_until(self, hour: Int, minute: Int, outcome: Str = "applied") -> Text {
+  var go_aheads = Set<Text>()
+  while now() < monday + 1h * (hour - 10) + 1m * minute {
+    wait((now() + 1ms).round_up(1m) - now())
+    go_aheads.extend(@check_all_in(acknowledges: true, outcome: outcome))
+  }
+
+  go_aheads.keys().sorted().join(", ")
 }
 
 // Gives up after 20 minutes.
@@ -226,15 +282,6 @@ pub fn Village.pass_until_released(self, id: Str) {
 pub fn routers_at(reply: Reply, path: Str) -> Text {
   List.filled_by(reply.int_at("{path}.size"), at => reply.text_at("{path}.{at}.router")).join(" ")
 }
-
-pub const star: List<(Str, Str)> = [
-  ("tower", "a"),
-  ("tower", "b"),
-  ("tower", "c"),
-  ("tower", "d"),
-  ("tower", "e"),
-  ("tower", "f"),
-]
 
 pub fn rollout_of(routers: List<Text>, wave_size: Int = 20) -> Text {
   json.object()
@@ -255,7 +302,7 @@ pub fn Village.approve_rollout(self, id: Str, households: List<Text>) -> Reply {
 
 pub fn Village.watch(self, rollout: Str) -> Reply { @cora.get("/rollouts/{rollout}") }
 
-data ShownRestart { id: Text, router: Text, status: Text, time: Text }
+data ShownRestart { id: Text, router: Text, status: Text, switch_at: Moment? }
 
 fn Village.restarts(self, rollout: Str) -> List<ShownRestart> {
   shown = json.parse(@watch(rollout).body)
@@ -263,7 +310,7 @@ fn Village.restarts(self, rollout: Str) -> List<ShownRestart> {
     id: change.at("id").text(),
     router: change.at("proposal").at("action").at("router").text(),
     status: change.at("status").text(),
-    time: if change.at("switch_at").opt_text() is some(text) { clock_time(text) } else { "none" },
+    switch_at: change.at("switch_at").opt_text().map(written => parse_time(written)),
   })
 }
 
@@ -275,49 +322,25 @@ pub fn Village.restart_in(self, rollout: Str, router: Str) -> Text {
 
 // Such as "a 10:15, b none".
 pub fn Village.times(self, rollout: Str) -> Text {
-  @restarts(rollout).map(each => "{each.router} {each.time}").join(", ")
+  @restarts(rollout)
+    .map(each => {
+      shown = each.switch_at.map(moment => clock_time(moment)) else "none"
+      "{each.router} {shown}"
+    })
+    .join(", ")
+}
+
+// The routers that have each time, soonest first.
+pub fn Village.waves(self, rollout: Str) -> List<(Moment, List<Text>)> {
+  var waves = Map<Moment, List<Text>>()
+  for each in @restarts(rollout) {
+    switch_at = each.switch_at else panic("every restart has a time")
+    waves.get_or_insert(switch_at, []).push(each.router)
+  }
+
+  waves.keys().sorted().map(switch_at => (switch_at, waves[switch_at]))
 }
 
 pub fn Village.statuses(self, rollout: Str) -> Text {
   @restarts(rollout).map(each => each.status).join(" ")
 }
-
-// By the clock in Catalonia.
-fn clock_time(written: Str) -> Text {
-  moment = time.parse(written) else panic("it's a time")
-  time.format(moment + 1h)[11..16]
-}
-
-pub fn now() -> Moment { Moment.from_ms(checkpoint().at) }
-
-// On each minute up to that time, every router that's on checks in, acknowledges what it's asked
-// to, and reports this outcome. Returns the go-aheads that were given, such as "a 10:15, b 10:30".
-pub fn Village.run_until(self, hour: Int, minute: Int, outcome: Str = "applied") -> Text {
-  var go_aheads = Set<Text>()
-  while now() < monday + 1h * (hour - 10) + 1m * minute {
-    wait((now() + 1ms).round_up(1m) - now())
-    for name, _ in @devices {
-      if @switched_off.has(name) { continue }
-      reply = @check_in(name)
-      for at, order in orders_in(reply) {
-        id = reply.text_at("instructions.{at}.change")
-        switch_at = reply.text_at("instructions.{at}.switch_at")
-        if order == "acknowledge" { expect @acknowledge(name, reply, at).status() == 204 }
-        if order == "go" { go_aheads.add("{name} {clock_time(switch_at)}") }
-        if order == "report" { expect @report(name, id, outcome, switch_at).status() == 204 }
-      }
-    }
-  }
-
-  go_aheads.keys().sorted().join(", ")
-}
-
-// These links, at 10:05 exactly.
-pub fn with_links_at_five_past(links: [(Str, Str)], scene: fn(edit Village)) {
-  with_links(links, town => {
-    _ = town.run_until(10, 5)
-    scene(edit town)
-  })
-}
-
-pub fn from_tower(routers: [Str]) -> List<(Str, Str)> { routers.map(router => ("tower", router)) }
