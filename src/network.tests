@@ -45,7 +45,7 @@ test "a household behind a retired or unregistered relay is listed" {
     == "far"
 }
 
-test "a household that checks in from behind two such relays is listed" {
+test "a household that checks in from behind two retired or unregistered relays is listed" {
   var gone = roof("gone", [])
   gone.1.is_retired = true
   rooftops = [roof("gate", ["gone"]), gone, roof("far", ["stranger"]), roof("gate-2", [])]

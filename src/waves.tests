@@ -27,7 +27,7 @@ test "a router doesn't restart with one that might be its dependent's only backu
   )
 }
 
-test "homes that see strangers restart together, unless a home might be behind those" {
+test "homes that see strangers restart together, unless a home might be behind a stranger" {
   rooftops = [
     roof("gate", ["a", "b", "ghost"]),
     roof("a", ["gate", "stranger", "a"]),
@@ -46,7 +46,9 @@ fn draw_wave(edit rng: random.Rng) -> List<Number> {
   numbers
 }
 
-test "a wave meets the three conditions, which are enough unless a link is in doubt" (seed: u32) {
+test "a wave is allowed only if a plain model allows it, and always if no link is in doubt" (
+  seed: u32,
+) {
   var rng = random.new(seed)
   for _ in 0..30 {
     links = draw_links(edit rng)

@@ -84,7 +84,7 @@ test "an owner follows a change until it's over" with scenarios {
   })
 }
 
-test "a list follows the links straight away" with scenarios {
+test "a router's list of changes follows the links straight away" with scenarios {
   with_homes((town, admin) => {
     id = propose(admin, restart("east"))
     expect listed(town.pau, "far").is_empty()
@@ -99,7 +99,7 @@ test "a list follows the links straight away" with scenarios {
   })
 }
 
-test "a list has a rollout's restarts, newest first and a page at a time" with scenarios {
+test "a router's list has a rollout's restarts, newest first and a page at a time" with scenarios {
   with_homes((town, admin) => {
     rollout = admin.post("/rollouts", rollout_of(["tower", "mill", "farm", "east"])).text_at("id")
     retuning = propose(admin, retune("farm", "mill"))
@@ -129,7 +129,7 @@ test "other homes' changes neither fill a page nor give it a next" with scenario
   })
 }
 
-test "a list is refused just as its router is" with scenarios {
+test "a router's list of changes is refused just as the router is" with scenarios {
   with_homes((town, admin) => {
     id = propose(admin, restart("farm"))
     for by in [town.ona, town.vera] { expect listed(by, "farm") == [id] }
@@ -189,7 +189,7 @@ test "a home that regains its backup sees the restart while it's in the steps" w
   })
 }
 
-test "an end of a retune sees it, though it keeps its route" with scenarios {
+test "a retune is on each end's list, even if that keeps its route" with scenarios {
   with_homes((town, admin) => {
     id = propose(admin, retune("east", "far"))
     expect town.show(id).json_at("impact.other_households") == "[]"
@@ -197,7 +197,7 @@ test "an end of a retune sees it, though it keeps its route" with scenarios {
   })
 }
 
-test "an owner may only look" with scenarios {
+test "an owner may read a change, but not propose, approve or cancel one" with scenarios {
   with_homes((town, admin) => {
     id = propose(admin, restart("farm"))
     expect can_read(town.ona, id) and not can_read(town.ona, "unknown")

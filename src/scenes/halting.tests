@@ -170,7 +170,8 @@ test "a restarted router whose key is replaced is lost unless the new key checks
   })
 }
 
-test "a silence that begins after half an hour isn't noticed" with scenarios {
+test "a silence that shows over half an hour after a restart doesn't halt its rollout"
+    with scenarios {
   with_late_loss(42, (town, id) => {
     expect town.run_until(11, 0) == "c 10:45"
     expect town.watch(id).text_at("status") == "finished" and town.visits() == ""
@@ -266,7 +267,8 @@ test "a router isn't lost while another change cuts it off" with scenarios {
   })
 }
 
-test "nor is it if it only came to depend on that change at the last moment" with scenarios {
+test "a router isn't lost while a change that it has only just come to depend on cuts it off"
+    with scenarios {
   with_links_at_five_past(star + [("a", "home"), ("b", "home")], town => {
     id = town.roll_out(["home", "a", "tower"])
     expect town.run_until(10, 29) == "a 10:30, home 10:15"

@@ -48,7 +48,7 @@ test "a relay that's missing for a minute doesn't scatter a rollout" with scenar
   })
 }
 
-test "nor does an ordinary restart of the relay" with scenarios {
+test "an ordinary restart of a relay doesn't scatter a rollout" with scenarios {
   set_time_limit(5m)
   with_hub((town, routers) => {
     var rehearsal = Rehearsal.without_losses(town)
@@ -66,7 +66,7 @@ fn on_grid(column: Int, row: Int) -> Text {
   if column == 0 and row == 0 { "tower" } else { "g{column}{row}" }
 }
 
-test "nor do a rollout's own waves" with scenarios {
+test "the outages of a rollout's own waves don't scatter it" with scenarios {
   set_time_limit(5m)
   var links = List<(Text, Text)>()
   for line in 0..6 {

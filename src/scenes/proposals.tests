@@ -56,7 +56,8 @@ test "a change can still be approved after the clock is set back" with scenarios
   })
 }
 
-test "its proposer or a coordinator can cancel a change, which frees its time" with scenarios {
+test "a change can be canceled by its proposer or a coordinator, which frees its time"
+    with scenarios {
   with_village(town => {
     id = town.propose(restart("east"))
     switch_at = town.show(id).text_at("switch_at")

@@ -99,7 +99,8 @@ fn with_mill_and_farm(scene: fn(edit Village, Str)) {
   )
 }
 
-test "one approval has to name everyone, and the far ends don't wait for it" with scenarios {
+test "a rollout's approval has to name everyone, and the far ends don't wait for it"
+    with scenarios {
   with_mill_and_farm((town, id) => {
     expect routers_at(town.watch(id), "other_households") == "a b farm mill"
     expect town.vera.post("/rollouts/{id}/approve", `{"households":[]}`).status() == 403
@@ -171,7 +172,8 @@ fn with_first_wave_released(scene: fn(Village, Str)) {
   })
 }
 
-test "its proposer or a coordinator can cancel a rollout, and another can follow" with scenarios {
+test "a rollout can be canceled by its proposer or a coordinator, and another can follow"
+    with scenarios {
   with_first_wave_released((town, id) => {
     expect appoint("vidal", "volunteer").post("/rollouts/{id}/cancel", "").status() == 403
     canceled = each(town.vera, town.cora).post("/rollouts/{id}/cancel", "")
