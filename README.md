@@ -1,22 +1,22 @@
 # Mesh Rooftop Change Order
 
-An HTTP service that orders restarts and radio changes across a community wireless network, so that no rooftop router loses its route before it has received its instructions.
+In a community wireless network, homes reach the internet through their neighbors' rooftop routers, so restarting one router can cut off many homes. This HTTP service orders restarts and radio changes so that no router loses its route before it has received its instructions.
 
 1. Routers check in with their working links, and a volunteer proposes a change.
-2. The service lists the households that would be cut off. If there are any but the router's own, it waits for a coordinator to approve that list.
-3. It picks a switching time that every affected owner accepts, and that no other change has, apart from those in the same wave of a rollout.
+2. The service lists the other households that would be cut off. If there are any, it waits for a coordinator to approve that list.
+3. It picks a switching time that every affected owner accepts. The whole network makes only one change, or one wave of restarts, in each quarter of an hour.
 4. The affected routers acknowledge their instructions, the farthest from the internet first.
-5. Five minutes before the time, it looks at the links again, and gives the go-ahead.
+5. Five minutes before the time, the service looks at the links again, and gives the go-ahead.
 6. Routers report how it went. One that doesn't come back goes on the list of roofs to visit.
+
+NOTES.md has the rules that must always hold, and the finer points.
 
 ## Running it
 
     stet build
     ADMIN_NAME=admin ADMIN_PASSWORD='a long pass phrase' tmp/main
 
-It listens on `HOST` and `PORT` (127.0.0.1:8080), and keeps its data in the folder `DATA` (data). To serve a real network, put it behind a proxy that ends TLS, list its names in `HOSTS`, and set `STET_BEHIND_PROXY=https`, or one stranger's wrong passwords will hold up everyone's sign-in.
-
-This registers two routers, and proposes to restart the one that the other depends on:
+Then run this in another terminal. It registers two routers, and proposes and approves a restart of the tower, which the farm depends on.
 
 ```sh
 post() { curl -s "127.0.0.1:8080$2" -H "Authorization: Bearer $1" --json "$3"; echo; }
@@ -35,8 +35,12 @@ post $admin /changes/$id/approve '{"households":["farm"]}'
 post $farm /device/check-in '{"links":["tower"]}'   # The far end is asked first.
 ```
 
+The last reply tells the farm to `acknowledge` the restart and its time. The tower is asked once the farm has answered.
+
+The service listens on `HOST` and `PORT` (127.0.0.1:8080), and keeps its data in the folder `DATA` (data). To serve a real network, put it behind a proxy that ends TLS, and list its names in `HOSTS`. Also set `STET_BEHIND_PROXY=https`, or one stranger's wrong passwords will hold up everyone's sign-in.
+
 ## Routes for people
-Anyone can join, as a `resident`. The roles above that are `volunteer`, `coordinator` and `admin`, and each includes those below it. Lists take `limit`, and `from`, which is the `next` of the page before.
+Anyone can join as a `resident`. The roles above that are `volunteer`, `coordinator` and `admin`, and each includes those below it. A list takes a `limit` of 1 to 200, and `from`, which is the `next` of the page before.
 
 | Route | Who | What |
 |-|-|-|
@@ -63,13 +67,10 @@ Anyone can join, as a `resident`. The roles above that are `volunteer`, `coordin
 | `POST /rollouts/:id/cancel` | its proposer, or a coordinator | Cancels each restart that still can be, and none is tried again |
 | `GET /visits` | volunteer | The routers that haven't come back from a change |
 
-A change **concerns** a router that acts in it, is in its `steps`, or, while it's open, would be cut off by it. A resident sees other people's homes by their routers' names alone, with a null `household` and `address`. They do see the `reason`, so keep addresses out of that, and out of routers' names.
+A change **concerns** a router that acts in it, is in its `steps`, or, while it's open, would be cut off by it. A resident sees other people's homes with a null `household` and `address`. They do see routers' names and the `reason`, so keep addresses out of those.
 
-A router that returns to a former owner gets back the hours that it had when it last left them, and planned changes follow at their next review. Someone who has never owned it inherits its hours. A coordinator can still keep a router, and set its hours as its owner, or retire it.
-
-A router's key goes on working when the volunteer who was shown it loses their role. If a volunteer is no longer trusted, replace every key that they were shown.
-
-An action is a restart, as above, or new settings for the links between a router and its peers. Name every peer that uses that radio.
+### Changes
+An action is a restart, as in the example, or a retune, which gives new settings to the links between a router and its peers. Name every peer that uses that radio, since nothing checks the peers against the links.
 
 ```json
 {"type": "retune", "router": "farm", "peers": ["tower"],
@@ -77,9 +78,9 @@ An action is a restart, as above, or new settings for the links between a router
  "fallback": {"frequency_mhz": 5180, "width_mhz": 20}}
 ```
 
-An `impact` has the `other_households` that would be cut off, the routers that `might_need_visit` because they act while nobody can reach them, those that are `unreachable` already, the `restarting_backups` that haven't come back from their own restarts, the `order` of preparation, and the owners' `common_hours`.
+A change's `impact` lists the `other_households` that would be cut off, and the routers that `might_need_visit` because they act while nobody can reach them. It also has the routers that are `unreachable` already, the `restarting_backups` that haven't come back from their own restarts, the `order` of preparation, and the owners' `common_hours`.
 
-A change waits while an affected router is `unreachable`, as one that's silent or retired is. One that's checking in can be told, even with no confirmed route, as when it's behind an unregistered relay. But **an end of a retune needs a confirmed route,** and is `unreachable` without one. To retune such a link, first register the relays on its route and have them check in.
+A change waits while an affected router is `unreachable`, which means silent or retired. An end of a retune is also `unreachable` if it has no confirmed route, so register the relays on its route first.
 
 | A change's `status` | Meaning |
 |-|-|
@@ -90,14 +91,12 @@ A change waits while an affected router is `unreachable`, as one that's silent o
 | `done`, `not_applied` | Every acting router reported that it applied the change, or that it didn't |
 | `mismatched`, `unconfirmed` | Their reports disagree, or one is missing |
 
-## Rollouts
-A rollout gives each of its routers an ordinary restart, which can be read, approved or canceled alone. Every change shows its `rollout`, or null. Up to `wave_size` of them share a switching time, by the rules in NOTES.md, and routers see no difference.
+### Rollouts
+A rollout gives each of its routers an ordinary restart, which names its `rollout` and can be read, approved or canceled alone. Up to `wave_size` of them share a switching time, as one wave. An outage may spread them out, but they regroup within a minute of the links' return. A rollout shows its `changes`, the `other_households` that an approval has to name, and the routers that it's `halted_by`, each in order of router name.
 
-A rollout watches each router for 30 minutes after its switch. One that falls silent in that time goes on `/visits`, and halts the rollout if that's running. Silence takes five minutes to show, and **a later silence isn't noticed,** so firmware that fails after 25 minutes can still reach every roof.
+**Register your relays before a rollout.** A home behind an unregistered relay might depend on any router that hears a stranger, which is a neighbor that isn't registered. Each of those routers' restarts then lists that home, needs an approval, and shares no wave with the others. With one such home, and 40 of 60 routers each hearing a stranger, a rollout took 41 waves instead of 3.
 
-An outage may spread the restarts out while it lasts. Within a minute of the links' return, they're planned again as if they were newly ready.
-
-A rollout shows its `id`, `reason`, `wave_size` and `status`, and three lists in order of router name: the `other_households` that an approval has to name, the routers that it's `halted_by`, and its `changes`.
+A rollout watches each router for 30 minutes after its switch, and halts if one falls silent. Silence takes five minutes to show, so **firmware that fails after 25 minutes can still reach every roof.**
 
 | A rollout's `status` | Meaning |
 |-|-|
@@ -107,102 +106,73 @@ A rollout shows its `id`, `reason`, `wave_size` and `status`, and three lists in
 | `canceled` | Someone canceled it, or its proposer ceased to be a volunteer. Approving or canceling this or a `finished` one gets 409 `too_late` |
 
 ## What a router has to do
-Every minute, it sends `POST /device/check-in` with its key, the names of the neighbors that it can reach as `links`, and on a gateway `has_uplink`. The reply has the time as `now`, and `instructions`, which replace all earlier ones. Each has a `change`, an `action`, a `switch_at` and an `order`:
+Every minute, a router sends `POST /device/check-in` with its key as the bearer token. The body names the neighbors that it can reach as `links`, and on a gateway it also has `has_uplink`. A router is **silent** after five minutes without a check-in.
 
-| Order | The router |
+A router's name, and each name in `links`, has to be 1 to 63 lower-case ASCII letters, digits or hyphens. A neighbor needn't be registered, but **one odd name fails the whole check-in** with 400, and nothing is saved. So leave out or rewrite a name such as `AP_Gurb`, or the router will fall silent.
+
+The reply has the time as `now`, and `instructions`, which replace all earlier ones. Each has a `change`, an `action`, a `switch_at` and one of these orders.
+
+| `order` | What the router does |
 |-|-|
-| `acknowledge` | Saves the instruction, and sends its `action` and `switch_at` to `POST /device/changes/:id/acknowledge`. An end of a link does so only if the fallback is what that link runs on now |
-| `wait` | Does nothing |
-| `go` | Acts at `switch_at`, if its latest reply before then still says `go`. It never acts twice on the same `change` and `switch_at`, though it may be told to if the service's clock is set back, so it has to remember them across a restart. After a retune, it returns to the fallback if any of its retuned links is down at `fall_back_at`, or goes down in the next two minutes. That's how a peer follows an antenna that fell back because of another peer |
-| `report` | Sends an `outcome` of `applied`, `fell_back` or `skipped`, with the `switch_at` of that attempt, to `POST /device/changes/:id/report`, once that can't change. It can do so later without being asked. A report with no `switch_at` gets 400, and one with any time but the latest attempt's gets 409 `different_instructions`, and changes nothing |
+| `acknowledge` | It saves the instruction, and sends its `action` and `switch_at` to `POST /device/changes/:id/acknowledge`. An end of a link does so only if the fallback is what that link runs on now |
+| `wait` | It does nothing |
+| `go` | It acts at `switch_at`, if its latest reply before then still says `go` |
+| `report` | Once the `outcome` can't change, it sends that and the attempt's `switch_at` to `POST /device/changes/:id/report`. The outcome is `applied`, `fell_back` or `skipped`. It may also report later without being asked |
 
-A released retune is recalled if an end is silent before the switch. That takes five minutes without a check-in, so a router that stops checking in during the last five can still miss a go-ahead, or its withdrawal, and any router can miss a withdrawal in the last minute. One end of a link may then switch alone, which the fallback repairs, or a recalled restart may happen anyway.
+- A router never acts twice on the same `change` and `switch_at`, though it may be told to if the service's clock is set back. So it has to remember them across a restart.
+- After a retune, it returns to the fallback if any of its retuned links is down at `fall_back_at`, or goes down in the next two minutes. That's how a peer follows an antenna that fell back because of another peer.
+- A report with no `switch_at` gets 400. One with any time but the latest attempt's gets 409 `different_instructions`, and changes nothing.
 
-## What's proved, and what isn't
+## Limits
+The service takes up to 5,000 routers with 200 links each, and 100 open changes besides a rollout's. No real router has been tried.
+
+**The last minutes before a switch are uncertain.** A released retune is recalled if an end falls silent, but that takes five minutes to show, and any router can miss a withdrawal in the last minute. One end of a link may then switch alone, which the fallback repairs, or a recalled restart may happen anyway. A home that loses its backup in the last minute may be cut off unlisted, and never appear on `/visits`.
+
+**A home that's already down may not be listed,** once its neighbors stop reporting it. A retired router's household isn't listed at all, and its hours no longer count, even if the router still works.
+
+**Volunteers and coordinators are trusted.**
+- Whoever has a router's key can invent a backup route, and so avoid an approval. A volunteer can do the same by registering a stranger as a gateway. A key outlasts the role of the volunteer who was shown it, so replace the keys of one who is no longer trusted.
+- The proposer of a halted rollout can cancel it and propose another, with no coordinator.
+- A coordinator can give a router to themselves, and set its hours as its owner.
+
+**The largest networks have little time to spare.** The scripts in slow/ measured these on four cores, with 5,000 routers.
+- Proposing, approving or resuming a rollout of 500 usually takes under 3 seconds, and took up to 5 among half a million strangers. Check-ins wait meanwhile, and the store gives up on a call that takes 10.
+- With every limit reached at once, a minute's check-ins took about 50 seconds. A resident who asks for their list on many connections can slow such a network further.
+- **A large network among strangers may not keep up with its check-ins,** since each home that might be behind one has to acknowledge all 500 restarts. On a slower machine, slow/rollouts.sh stopped at its tree among strangers, whose minute of check-ins took 102 seconds. The plain tree took 11 there.
+
+## What's proved, and what's only tested
 The numbers are those of the rules in NOTES.md.
 
-**Proved of every go-ahead,** in a rollout or not, from the saved check-ins, hours and approval as they are when it's given (`instruct` in src/planner.stet):
+**These are proved of every go-ahead,** from the saved check-ins, hours and approval as they are when it's given.
 - Every router in service that could lose its route has acknowledged this change and this time (1).
-- Every end has acknowledged the very action and time that the go-ahead carries, and a retune's fallback is five minutes later. At that moment, any other end that hasn't yet reported is due the same go-ahead (2). Sending it to that end is only tested.
-- No end of a retune is silent (8).
-- It's given only to a router that's to act, and only in the five minutes before the switch (2, 3).
-- Every household that could lose its route is in the approval, apart from the one whose router the change names (4). So if a backup is down, nobody who relied on it is cut off unlisted (3).
-- The switch is in an hour that's accepted by the owner of every router in service that acts or could lose its route (5).
-- In a rollout, restarting all of the wave's released and recalled routers at once takes no route from a household that would keep one through each of those restarts alone (3, 10).
-- Its rollout isn't halted (11).
+- Every end of a retune has acknowledged this action and time, and none is silent. The fallback is five minutes after the switch, and any other end that hasn't reported is due the same go-ahead (2, 8).
+- The go-ahead goes only to a router that's to act, and only in the five minutes before the switch.
+- Every household that could lose its route is in the approval, apart from the one whose router the change names (4).
+- The owner of every router in service that acts or could lose its route accepts the hour of the switch (5).
+- In a rollout, the wave's restarts together cut off no household that each of them alone would spare (3, 10), and the rollout isn't halted (11).
 
-"Could lose its route", here and below, and the claim about waves, cover every network that fits the check-ins (src/reality.stet). In such a network, a link works if both ends are checking in and report it, and so does the uplink of a gateway that's checking in and reports one. Any other reported link may or may not work, except a silent router's link to a neighbor that's checking in and doesn't report it.
+"Could lose its route" covers every network that fits the check-ins, in which any link that's in doubt may or may not work. The proofs don't cover a link that nobody reports, a false check-in, a failure that the check-ins don't show yet, or anything after a router's last check-in before the switch. Nor do they cover a peer that a retune fails to name, or a household whose router is retired or unregistered.
 
-So **the proof stops** at:
-- a link that nobody reports, such as one between two unregistered relays. That a home which checks in from behind one is listed, and shown the change, is only tested
-- a false check-in, or a failure that the check-ins don't show yet
-- whatever happens after a router's last check-in before the switch
-- a peer that a retune fails to name
-- a household whose router is retired or unregistered
-
-**Also proved**
-- An acknowledgment counts only for the router whose key was found to have sent it, and only if it repeats the settings, the fallback and the time. No other step of a change creates one, or carries one over to a new time (2, 6).
-- A report is saved only if it names the latest attempt's time, and one that's refused changes nothing. No other step of a change creates one, or carries one over to a new time (7).
-- A router is asked to acknowledge only after all those that its plan puts farther out have done so (1). After a review, a plan only waits for routers that the review found to be affected.
-- Picking a time never gives a change another saved change's time, unless both are in one rollout, and two different slots never overlap (3).
-- If a router is marked as needing a visit under a rollout's restart, when its wave ends or in the half hour that it's watched, the rollout halts (11). Noticing that a router hasn't come back, or has fallen silent since, is only tested.
-- The search for routes is exact: during any outage, it finds a route for a router if and only if a chain of the links that it was given leads there from a gateway.
-- `GET /routers` gives a resident only their own routers. Looking one up gives the same answer or refusal as if someone else's router didn't exist (6).
-- If a router acts in an open change, or could lose its route to it, its owner may read the details, and the change counts as one for that router's list (12). That the list's pages reach every such change is only tested.
-- In the details that a resident reads, `other_households` and `might_need_visit` have no household name or address but their own (6).
-
-**Proved of every route and background job,** and checked on every save too:
-- Only a coordinator approves, and in their own name (4).
-- Only the owner sets a router's hours (6), though a coordinator can change who the owner is.
-- A router that returns to a former owner gets the hours that it had when it last left them. Any other transfer leaves its hours alone (9).
-- Only a coordinator resumes a halted rollout (11), though its proposer can cancel it and propose another.
+**These are proved too.**
+- An acknowledgment counts only for the router whose key was found to have sent it, and only if it repeats the action and the time. A report counts only if it names the latest attempt's time. No other step of a change creates either, or carries one over to a new time (2, 6, 7).
+- A router is asked to acknowledge only after all those that its plan puts farther out have done so (1). After a review, a plan only waits for routers that are still affected.
+- Picking a time never gives a change another's, unless both are in one rollout, and two different slots never overlap (3).
+- If a router is marked for a visit under a rollout's restart, that rollout halts. Only a coordinator resumes it (11).
+- The search for routes finds one if and only if the links that it's given have one.
+- A resident can list and look up only their own routers. In the changes that they read, `other_households` and `might_need_visit` have no household name or address but their own (6).
+- An owner may read every open change that has their router act, or could cut it off. Such a change belongs on the router's list, and reading saves nothing (12).
+- Only a coordinator approves, and in their own name (4). Only the owner sets a router's hours, and a former owner gets back the hours that they left (6, 9).
 - A proposal and a rollout's approved list are never edited, and a router is never forgotten.
 
-A router's list and a change's details are read routes, and the compiler checks that those save nothing (12).
+The proofs take the library's word for its store and its sign-in, and trust the handlers to send what the proved functions return. A service that never gave a go-ahead would satisfy them too, so it's the tests that show that changes get made.
 
-The proofs take the library's word for its store and its sign-in, and trust the handlers to send what these functions return. A service that never gave a go-ahead would satisfy them too, so it's the tests that show that changes get made.
+**Every save is checked** for a wave that's larger than its `wave_size`, any other shared time, a second open rollout, and the limits on routers and open changes.
 
-**Only checked on every save:** that no two changes have the same slot, however they got it, unless they're in one rollout and no more than its `wave_size` (3), that only one rollout is open, and the limits on routers and open changes.
+**The rest is only tested.**
+- The tests check that nobody is listed needlessly, that no one-sided report takes a home off a list, and that a home behind two unregistered relays is listed (4). They also check who is `unreachable`, the order of a plan, and what hour it is in Catalonia.
+- They check that a restart waits for a backup that's still restarting (3), which restarts share a wave, and how a rollout regroups or is canceled.
+- They check that a lost router is noticed before the next wave, that one loss halts a rollout once, and that a loss in an ordinary change halts it too (11).
+- They check how keys are matched and revoked, that each end is sent its go-ahead, that a fallback is acknowledged again after its link is retuned, and what follows from reports (2, 7).
+- They check the other permissions, that a list's pages reach every change, that nothing else gives an address away (6, 12), and that the data survives crashes and a failing disk.
 
-**Only tested**
-- Planning: that nobody is listed needlessly, that no one-sided report takes anyone off a list (4), who is `unreachable`, the distances that order a plan, and what hour it is in Catalonia (5).
-- Backups: that a restart waits for a backup whose own restart has outlasted its slot, however many others on its route have too (3).
-- Rollouts: which restarts share a wave and in what order, that none of them are neighbors or affect the same router, that a wave is checked for lost routers before the next is released (11), that one loss halts a rollout once, regrouping after an outage, and canceling.
-- Routers: finding a key's router, saving a check-in, voiding a revoked key's links and acknowledgments, and asking again about a fallback after its link is retuned (2).
-- After a change: what follows from reports, which roofs need a visit, and that a retry never gets an earlier attempt's time (7).
-- Who sees what: what volunteers are shown, that a change is kept from the lists and residents that it doesn't concern, that nothing else gives an address away (6), and the other permissions.
-- Surviving crashes and a failing disk.
-
-The broadest tests are these:
-- src/network.tests compares whole impacts with a plain model, drawing silent, retired and unregistered routers, one-sided links, lost uplinks, several peers and hours together. It also checks that, if the routers that check in report all their working links, and some one-sided ones that don't work, a household that's checking in is listed even when nobody can report a link on its route, and that such a link never lets a wave cut off more households, apart from one whose router has never checked in. It compares waves with a plain reading of their three conditions too.
-- src/scenes/rehearsal.tests plays whole changes through on 24 seeded networks whose routers really go offline. On twelve, a restart takes up to 70 minutes, and eight of those have unregistered relays. On another eight, backups fail or stay down, and links and hours change, though never in the last two minutes before a switch. Fourteen more runs play a rollout through, with the same troubles. In 32, a router dies some time after its restart, and in twelve, the routers of a backup route restart and stay down.
-- src/scenes/outages.tests fails links and routers on 30 drawn networks, and checks that a rollout then has just the times that a new one would get.
-- src/scenes/concerns.tests compares every router's list, and what each owner can read, with a plain reading of the rule, while links, owners and changes come and go.
-- src/scenes/radios.tests queues rival retunes of one antenna, has ends miss their go-aheads and withdrawals, and checks that no link stays broken.
-
-No real router has been tried.
-
-**Limits:** 5,000 routers, 200 links each, and 100 open changes, not counting a rollout's. slow/every-limit.sh reaches them all at once. There's little to spare there: just before a retune with 200 peers, a minute's check-ins took about 50 seconds on four cores.
-
-slow/rollouts.sh times a rollout of 500, in waves of up to 50, on 5,000 routers with a few links each. These are seconds on four cores. A minute's check-ins include the acknowledgments that they ask for, just after the approval.
-
-| Network | Waves | Propose | Approve | Watch | A minute's check-ins |
-|-|-|-|-|-|-|
-| A tree | 12 | 0.1 | 0.1 | 0.1 | 4 |
-| A tree in which every router also reports three unregistered ones, and one link in seven is one-sided | 500 | 0.3 | 1.2 | 0.1 | 33, with five answers each |
-| A grid | 11 | 0.2 | 0.2 | 0.1 | 1 |
-| A ring | 500 | 0.3 | 0.1 | 0.1 | 1 |
-| A chain | 500 | 0.3 | 1.5 | 0.2 | 1.4 |
-
-Canceling took under 0.1, a router's list and an owner's details under 0.1, and regrouping after an outage from 0.4 on the tree to 4.4 on the chain. Check-ins take longer the more restarts affect each router, since it's told of each and acknowledges each. On the chain, where that's up to 500 and preparing takes a week, only the first half hour was measured. In the second tree, 2,400 homes might be behind any stranger, so each is listed for all 500 restarts, and their answers take over ten minutes.
-
-slow/busy-rollouts.sh times that rollout with 200 links for each router, while one is silent and the rest go on checking in. A check-in waits for as long as such a call takes, and the store gives up on one that takes ten seconds.
-
-| Each router reports | Propose | Approve |
-|-|-|-|
-| The 100 before it and the 100 after it | 0.7 | 0.3 |
-| Two neighbors, and 198 unregistered ones of its own | 0.7 | 0.8 |
-| Two neighbors, and 198 unregistered ones that one other router reports too | 3.1 | 4.7 |
-| Seven other shapes, at worst | 2.8 | 0.8 |
-
-slow/halted-rollout.sh takes the first of those through a wave that loses three routers, in real time. Resuming took about 2 seconds, and no check-in was refused. With 100 open changes and 200 links for each router, a router's list took about 0.2.
+The broadest tests compare impacts and waves with plain models on random networks, and rehearse whole changes and rollouts with simulated routers that really go offline. To run the proofs and the tests, use `stet prove` and `stet test --scripts`.
