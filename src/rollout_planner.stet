@@ -44,6 +44,24 @@ fn regroup(edit state: State, tx: Tx, id: Str, restarts: [Text], edit forecast: 
   }
 }
 
+// Approves each restart that has yet to be released, for the households on that saved list.
+pub fn approve(edit state: State, tx: Tx, id: Str, list_id: Str) {
+  claim every restart: Text {
+    (now, was) = (state.changes.row(restart), (old state).changes.row(restart))
+    now?.proposal == was?.proposal
+      and now?.rollout == was?.rollout
+      and (now?.approval is none
+        or now?.approval == was?.approval
+        or now?.approval?.coordinator_id == tx.user_id)
+  }
+
+  for restart in state.pending_restarts(id) {
+    _ = state.changes.update(restart, change => change.approve_by_list(tx.user_id, list_id, tx.now))
+  }
+
+  review(edit state, tx, id)
+}
+
 pub fn cancel(edit state: State, id: Str, now: Moment) {
   _ = state.rollouts.update(id, rollout => { rollout.is_canceled = true })
   for restart in state.open_restarts(id) {

@@ -86,14 +86,7 @@ fn approve(by: Coordinator, request: Request, id: Str, consent: Consent) -> Resp
 
     list_id = tx.new_id()
     state.shared_lists.insert(list_id, SharedList { households: Frozen.of(households) })
-    for restart in state.pending_restarts(id) {
-      _ = state.changes.update(
-        restart,
-        change => change.approve_by_list(tx.user_id, list_id, tx.now),
-      )
-    }
-
-    rollout_planner.review(edit state, tx, id)
+    rollout_planner.approve(edit state, tx, id, list_id)
     http.json_of(200, Details(state, id, tx.now))
   })
 }
