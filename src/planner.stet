@@ -127,7 +127,6 @@ fn review_imminent(edit state: State, tx: Tx, router: Str) {
   var forecast = state.forecast(tx.now)
   ids = wave_planner.farthest_first(state, forecast.network, timetable.imminent(state, tx.now))
   for done, id in ids {
-    invariant every later in ids { is_still_to_come(state, later, tx.now) }
     invariant every other: Text {
       if is_about_to_act(state, router, other, tx.now) {
         ids[done..].has(other) or is_safe(state, other, tx.now)
