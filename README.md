@@ -136,7 +136,7 @@ The service takes up to 5,000 routers with 200 links each, and 100 open changes 
 - A coordinator can give a router to themselves, and set its hours as its owner.
 
 **The largest networks have little time to spare.** The scripts in slow/ measured these on four cores, with 5,000 routers.
-- Proposing, approving or resuming a rollout of 500 usually takes under 3 seconds, and took up to 5 among half a million strangers. Check-ins wait meanwhile, and the store gives up on a call that takes 10.
+- Proposing, approving or resuming a rollout of 500 takes a few seconds, and check-ins wait meanwhile. The store gives up on a call that takes 10, which can happen on a slower machine if there are half a million strangers that two routers each report.
 - With every limit reached at once, a minute's check-ins took about 50 seconds. A resident who asks for their list on many connections can slow such a network further.
 - **A large network among strangers may not keep up with its check-ins,** since each home that might be behind one has to acknowledge all 500 restarts. On a slower machine, slow/rollouts.sh stopped at its tree among strangers, whose minute of check-ins took 102 seconds. The plain tree took 11 there.
 
